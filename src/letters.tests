@@ -1,0 +1,39 @@
+import unicode
+
+test fold_text {
+  "Sign-In 2"  => "sign-in 2"
+  "ÉCRAN"      => "écran"
+  "ΟΔΟΣ οδος"  => "οδοσ οδοσ"
+  "STRAẞE"     => "straße"
+  "\u{212a} ſ" => "\u{212a} ſ"
+}
+
+// Puts a bar at each edge.
+fn with_edges(text: Str) -> Text {
+  var marked = ""
+  for c in text.chars {
+    if is_word_edge(text, marked.size - marked.count("|")) { marked.add("|") }
+    marked.push_char(c)
+  }
+
+  marked
+}
+
+test with_edges {
+  "it's a_b2"        => "|it|'|s| |a_b2"
+  "C++"              => "|C|+|+"
+  "“café”—мир"       => "|“|café|”|—|мир"
+  "cafe\u{301}s"     => "|cafe\u{301}s"
+  "wid\u{ad}get"     => "|wid\u{ad}get"
+  "新しいキーkey"    => "|新|し|い|キ|ー|key"
+  "カ\u{3099}ス"     => "|カ\u{3099}|ス"
+  "⚠\u{fe0f}warning" => "|⚠\u{fe0f}|warning"
+}
+
+test "a change of case never moves a word's edge" {
+  for code in unicode.case_pairs() {
+    c = Char.of(u32(code)) else panic("a case pair holds characters")
+    expect is_word_char(c) == is_word_char(fold(c))
+    expect (Int(c) < 128) == (Int(fold(c)) < 128)
+  }
+}
