@@ -1,0 +1,46 @@
+// The pairs of terms and the protected phrases, and the files that list them.
+import unicode
+import ./letters
+
+pub type Term = Text where it.size > 0
+pub data Pair { old_term: Term, new_term: Term }
+pub data Glossary { pairs: List<Pair>, protected: List<Term> = [] }
+
+pub type Problem = not_two_columns | blank_term | repeated_term(first_line: Int)
+pub data BadLine { line: Int, problem: Problem }
+
+pub fn BadLine.message(self) -> Text {
+  match @problem {
+    :not_two_columns => "line {@line}: expected an old term, a tab and a new term"
+    :blank_term => "line {@line}: a term is blank"
+    :repeated_term(first_line) => "line {@line}: this old term is already on line {first_line}"
+  }
+}
+
+// Spreadsheets and some editors begin a file with a byte-order mark.
+fn lines_of(text: Str) -> List<Str> { text.trim_prefix("\u{feff}").lines() }
+
+fn parse_term(text: Str) -> Term? { Term.of(copy unicode.trim(text)) }
+
+// Reads a pair from each line that isn't blank.
+pub fn parse_pairs(text: Str) -> List<Pair> {
+  var pairs = List<Pair>(), first_lines = Map<Text, Int>()
+  for index, row in lines_of(text) {
+    line = index + 1
+    if unicode.trim(row).is_empty() { continue }
+    columns = row.split('\t').list()
+    [left, right] = columns else fail BadLine { line, problem: :not_two_columns }
+    old_term = parse_term(left) else fail BadLine { line, problem: :blank_term }
+    new_term = parse_term(right) else fail BadLine { line, problem: :blank_term }
+
+    // Terms match in any case, so no rule could choose between two that differ only in that.
+    first_line = first_lines.get_or_insert(letters.fold_text(old_term), line)
+    if first_line != line { fail BadLine { line, problem: :repeated_term(first_line) } }
+    pairs.push(Pair { old_term, new_term })
+  }
+
+  pairs
+}
+
+// Reads a phrase from each line that isn't blank.
+pub fn parse_phrases(text: Str) -> List<Term> { lines_of(text).filter_map(parse_term) }
