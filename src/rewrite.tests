@@ -1,0 +1,94 @@
+import random
+import unicode
+import ./glossary { Pair }
+import ./plain
+
+fn rewritten(pairs: Str, protected: Str, text: Str) -> Text {
+  terms = Glossary {
+    pairs: glossary.parse_pairs(pairs),
+    protected: glossary.parse_phrases(protected),
+  }
+
+  Rewriter(terms).rewrite(text).bytes.utf8_lossy()
+}
+
+test rewritten {
+  "cat\tdog\ndog\tcat", "", "Cat bites DOG."        => "Dog bites CAT."
+  "a\ta a", "", "a a"                               => "a a a a"
+  "cat\tdog", "", "cats concat cat_id cat's"        => "cats concat cat_id dog's"
+  "a b\t1\nb c d\t2", "", "a b c d"                 => "1 c d"
+  "a\t1\na b\t2", "", "a b, a bc"                   => "2, 1 bc"
+  "master\tmain", "master card", "master, Master\nCard" => "main, Master\nCard"
+  "a\t1\na b\t2", "b c", "a b c"                    => "1 b c"
+  "c\t1", "a b\nb c", "a b c"                       => "a b c"
+  "кот\tпёс\n設定\t環境", "", "Кот, который 設定を" => "Пёс, который 環境を"
+  "a\tb", "", "\u{feff}a\r\n\u{0}a"                 => "\u{feff}b\r\n\u{0}b"
+  "a\tb", "", ""                                    => ""
+  "", "", "a"                                       => "a"
+}
+
+// There are few pieces, so that terms often overlap and share prefixes. They have characters of
+// every size in UTF-8, and ß, whose capital has another size.
+const pieces: List<Text> = [
+  "a", "b", "ab", "z", "abcdefgh", "1", "9", "_", "é", "я", "ß", "σ", "𐐨", "語", " ", " ", " ", " ",
+  " ", "-", "@", "`", "—",
+]
+
+fn pick(edit rng: random.Rng, choices: [Text]) -> Text { choices[rng.below(choices.size)] }
+
+fn in_any_case(edit rng: random.Rng, text: Str) -> Text {
+  var out = ""
+  for c in text.chars {
+    capital = if c == 'ß' { 'ẞ' } else { unicode.upper_char(c) }
+    out.push_char(if rng.below(3) == 0 { capital } else { c })
+  }
+
+  out
+}
+
+// Returns at most `count` phrases, which differ by more than their case.
+fn any_phrases(edit rng: random.Rng, count: Int) -> List<Text> {
+  var phrases = List<Text>()
+  for _ in 0..count {
+    var phrase = if phrases.size > 0 and rng.below(3) == 0 { pick(edit rng, phrases) } else { "" }
+    for _ in 0..=rng.below(4) { phrase.add(pick(edit rng, pieces)) }
+    if not phrase.is_blank() { phrases.push_unique(copy phrase.trim()) }
+  }
+
+  phrases
+}
+
+fn expect_plain_result(seed: u64, term_count: Int, text_size: Int) {
+  var rng = random.new(seed)
+  terms = any_phrases(edit rng, term_count)
+  protected = any_phrases(edit rng, rng.below(4) + term_count / 16)
+  phrases = terms + protected + pieces
+  var text = ""
+  while text.size < text_size {
+    next = pick(edit rng, phrases)
+    spaced = if rng.below(6) == 0 { next.replace(" ", "\n\u{a0}") } else { next }
+    text.add(in_any_case(edit rng, spaced))
+    if rng.below(2) == 0 { text.add(" ") }
+  }
+
+  // Some new terms are old terms too, such as 1 and 9.
+  var pairs = List<(Text, Text)>()
+  for number, term in terms { pairs.push((in_any_case(edit rng, term), "{number}")) }
+  actual = Rewriter(Glossary {
+    pairs: pairs.map(((old_term, new_term)) => Pair { old_term, new_term }),
+    protected: protected.map(phrase => glossary.Term(phrase)),
+  }).rewrite(text)
+
+  expected = plain.plain_rewrite(text, pairs, protected)
+  expect actual.bytes.utf8() == expected.text
+  expect actual.counts == expected.counts
+}
+
+test "a few terms give the plain search's output" (seed: u64, term_count: u8, text_size: u8) {
+  expect_plain_result(seed, 1 + term_count % 12, text_size)
+}
+
+test "hundreds of terms give the plain search's output" (seed: u64) {
+  set_time_limit(120s)
+  expect_plain_result(seed, 300, 400)
+}
