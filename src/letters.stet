@@ -1,7 +1,7 @@
 // What counts as the same letter, and where words begin and end.
 import unicode
 
-const ascii_word_chars = ascii_set_where(c => c is 'a'..='z' | 'A'..='Z' | '0'..='9' | '_')
+const non_ascii_cases = list_non_ascii_cases()
 
 // Returns one character for all the cases of a letter. The Kelvin sign and the long s, which
 // Unicode folds to k and s, stay as they are. So ASCII only ever matches ASCII, and the search can
@@ -18,6 +18,22 @@ pub fn fold_text(text: Str) -> Text {
   folded
 }
 
+// Returns every character that folds to `folded`.
+pub fn cases_of(folded: Char) -> List<Char> {
+  if folded is 'a'..='z' { return [folded, unicode.upper_char(folded)] }
+  if non_ascii_cases.get(folded) is some(cases) { cases } else { [folded] }
+}
+
+fn list_non_ascii_cases() -> Map<Char, List<Char>> {
+  var cases = Map<Char, List<Char>>()
+  for code in unicode.case_pairs() {
+    c = Char.of(u32(code)) else panic("a case pair holds characters")
+    if code >= 128 { cases.get_or_insert(fold(c), []).push_unique(c) }
+  }
+
+  cases
+}
+
 // Returns true for an accent or another mark, which belongs to the character before it.
 fn is_mark(c: Char) -> Bool {
   unicode.category(c) is :nonspacing_mark | :spacing_mark | :enclosing_mark
@@ -28,8 +44,13 @@ fn is_unspaced(c: Char) -> Bool {
   c == 'ー' or unicode.script(c) is :han | :hiragana | :katakana | :thai | :lao | :khmer | :myanmar
 }
 
+// This has no branches, so that it can run in vector lanes.
+pub inline fn is_ascii_word_byte(byte: u8) -> Bool {
+  (((byte | 0x20) -% 'a') < 26) | ((byte -% '0') < 10) | (byte == '_')
+}
+
 pub inline fn is_word_char(c: Char) -> Bool {
-  if Int(c) < 128 { ascii_word_chars.has(u8(Int(c))) } else { is_non_ascii_word_char(c) }
+  if Int(c) < 128 { is_ascii_word_byte(u8(Int(c))) } else { is_non_ascii_word_char(c) }
 }
 
 fn is_non_ascii_word_char(c: Char) -> Bool {

@@ -92,3 +92,15 @@ test "hundreds of terms give the plain search's output" (seed: u64) {
   set_time_limit(120s)
   expect_plain_result(seed, 300, 400)
 }
+
+test "a text of several chunks gives the plain search's output" (seed: u64) {
+  set_time_limit(120s)
+  expect_plain_result(seed, 5, 8300)
+}
+
+test "a match is found wherever a block or a chunk ends" {
+  padding = " ".repeat(each(64, 4096) - each(0..=21))
+  expect rewritten("a rather long term\tx", "", "{padding}A rather long term") == "{padding}X"
+  expect rewritten("éa\tx", "", "{padding}béa éab ÉA") == "{padding}béa éab X"
+  expect rewritten("term\tx", "long term", "{padding}a long term") == "{padding}a long term"
+}
