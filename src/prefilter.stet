@@ -86,6 +86,13 @@ pub inline fn Chunk.groups_at(self, offset: Offset) -> u32 {
   groups
 }
 
+// Returns the first or the second eight bytes from this offset.
+pub inline fn Chunk.bytes_at(self, offset: Offset, half: Int) -> u64 {
+  require 0 <= half < lookahead / 8
+
+  @bytes.load_le64(1 + Int(offset) + 8 * half)
+}
+
 // Fills `chunk` from the part of `text` that begins at `start`.
 pub fn Prefilter.scan(self, text: [u8], start: Size, edit chunk: Chunk) {
   require start < text.size
