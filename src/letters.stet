@@ -3,14 +3,40 @@ import unicode
 
 const non_ascii_cases = list_non_ascii_cases()
 
+// A mark, such as an accent, belongs to the character before it.
+data Traits { folded: Char, is_in_word: Bool, is_mark: Bool }
+
+// Unicode's tables are slow for a search's inner loop, so the characters of one or two bytes, which
+// include Latin, Greek and Cyrillic, have their own.
+const short_char_count = 0x800
+
+const short_char_traits = List.filled_by(
+  short_char_count,
+  code => look_up_traits(Char.of(u32(code)) else panic("a small number is a character")),
+)
+
+inline fn traits_of(c: Char) -> Traits {
+  if Int(c) < short_char_count { short_char_traits[Int(c)] } else { look_up_traits(c) }
+}
+
+fn look_up_traits(c: Char) -> Traits {
+  is_mark = unicode.category(c) is :nonspacing_mark | :spacing_mark | :enclosing_mark
+  is_in_word = match c {
+    '_' => true
+    '\u{ad}' | '\u{200c}' | '\u{200d}' => true  // A soft hyphen or a joiner sits inside a word.
+    '\u{fe0e}' | '\u{fe0f}' => false            // These marks are the end of an emoji.
+    else => (unicode.is_letter(c) or unicode.is_digit(c) or is_mark) and not is_unspaced(c)
+  }
+
+  folded = unicode.fold_char(c)
+  folds_into_ascii = Int(c) >= 128 and Int(folded) < 128
+  Traits { folded: if folds_into_ascii { c } else { folded }, is_in_word, is_mark }
+}
+
 // Returns one character for all the cases of a letter. The Kelvin sign and the long s, which
 // Unicode folds to k and s, stay as they are. So ASCII only ever matches ASCII, and the search can
 // compare it as bytes.
-pub inline fn fold(c: Char) -> Char {
-  if Int(c) < 128 { return c.lower_ascii() }
-  folded = unicode.fold_char(c)
-  if Int(folded) < 128 { c } else { folded }
-}
+pub inline fn fold(c: Char) -> Char { traits_of(c).folded }
 
 pub fn fold_text(text: Str) -> Text {
   var folded = ""
@@ -34,11 +60,6 @@ fn list_non_ascii_cases() -> Map<Char, List<Char>> {
   cases
 }
 
-// Returns true for an accent or another mark, which belongs to the character before it.
-fn is_mark(c: Char) -> Bool {
-  unicode.category(c) is :nonspacing_mark | :spacing_mark | :enclosing_mark
-}
-
 // These scripts put no spaces between words, so a word may begin at any of their characters.
 fn is_unspaced(c: Char) -> Bool {
   c == 'ー' or unicode.script(c) is :han | :hiragana | :katakana | :thai | :lao | :khmer | :myanmar
@@ -49,17 +70,7 @@ pub inline fn is_ascii_word_byte(byte: u8) -> Bool {
   (((byte | 0x20) -% 'a') < 26) | ((byte -% '0') < 10) | (byte == '_')
 }
 
-pub inline fn is_word_char(c: Char) -> Bool {
-  if Int(c) < 128 { is_ascii_word_byte(u8(Int(c))) } else { is_non_ascii_word_char(c) }
-}
-
-fn is_non_ascii_word_char(c: Char) -> Bool {
-  match c {
-    '\u{ad}' | '\u{200c}' | '\u{200d}' => true  // A soft hyphen or a joiner sits inside a word.
-    '\u{fe0e}' | '\u{fe0f}' => false            // These marks are the end of an emoji.
-    else => (unicode.is_letter(c) or unicode.is_digit(c) or is_mark(c)) and not is_unspaced(c)
-  }
-}
+pub inline fn is_word_char(c: Char) -> Bool { traits_of(c).is_in_word }
 
 pub fn is_continuation_byte(byte: u8) -> Bool { (byte & 0xc0) == 0x80 }
 
@@ -71,7 +82,7 @@ pub inline fn char_at(text: Str, at: Size) -> (Char, Size) {
   text.bytes.decode_char(at) else panic("a position is inside a character")
 }
 
-fn char_before(text: Str, at: Size) -> Char {
+inline fn char_before(text: Str, at: Size) -> Char {
   require 0 < at <= text.size
 
   var start = at - 1
@@ -85,7 +96,6 @@ pub fn is_word_edge(text: Str, at: Size) -> Bool {
   require at <= text.size
 
   if at == 0 or at == text.size { return true }
-  (after, _) = char_at(text, at)
-  if Int(after) >= 128 and is_mark(after) { return false }
-  not (is_word_char(after) and is_word_char(char_before(text, at)))
+  after = traits_of(char_at(text, at).0)
+  not (after.is_mark or (after.is_in_word and is_word_char(char_before(text, at))))
 }

@@ -7,6 +7,7 @@
 // 4. `Phrase.end_from` decides. It's the only stage that can accept a match.
 import ./first_word
 import ./glossary { Glossary }
+import ./letters
 import ./overlaps { Match, Span }
 import ./phrase { Phrase }
 import ./prefilter { Chunk, Offset, Prefilter, chunk_size, lookahead }
@@ -123,7 +124,11 @@ pub fn Index.find_all(self, text: Str) -> Found {
 fn Index.keep_known_words(self, text: Str, start: Size, chunk: Chunk, edit kept: [u16]) -> Size {
   var count: Size = 0
   for offset in chunk.candidates() {
-    slot = @slot_at(text, start + offset, chunk.bytes_at(offset, 0))
+    first_bytes = chunk.bytes_at(offset, 0)
+
+    // The prefilter only knows the edges of ASCII words, and other words are slow to hash.
+    if u8.wrap(first_bytes) >= 128 and not letters.is_word_edge(text, start + offset) { continue }
+    slot = @slot_at(text, start + offset, first_bytes)
     kept[count] = offset
     count += Int((@slot_groups[slot] & chunk.groups_at(offset)) != 0)
   }
