@@ -13,16 +13,60 @@ pub fn Span.ranks_with_or_above(self, other: Span) -> Bool {
   @start < other.start or (@start == other.start and @end >= other.end)
 }
 
+spec fn touches(span: Span, protected: [Span]) -> Bool {
+  any phrase in protected { phrase.overlaps(span) }
+}
+
+// The span was chosen, or it overlaps one that was chosen and doesn't rank below it.
+spec fn is_decided(span: Span, chosen: [Match]) -> Bool {
+  any winner in chosen {
+    winner.span.overlaps(span) and winner.span.ranks_with_or_above(span)
+  }
+}
+
 // Returns the matches to replace. `found` has to be in order of rank, and `protected` in order of
 // start.
 pub fn settle(found: [Match], protected: [Span]) -> List<Match> {
   require every i in 1..found.size { found[i - 1].span.ranks_with_or_above(found[i].span) }
   require every i in 1..protected.size { protected[i - 1].start <= protected[i].start }
 
+  // Only what was found is replaced, and no byte of it twice.
+  claim every winner in result { found.has(winner) }
+  claim every i in 1..result.size { result[i - 1].span.end <= result[i].span.start }
+
+  // No byte of a protected phrase is replaced.
+  claim every winner in result { not touches(winner.span, protected) }
+
+  // A match is only left out for a protected phrase, or for an earlier or longer one that's chosen.
+  claim every other in found {
+    touches(other.span, protected) or is_decided(other.span, result)
+  }
+
   var chosen = List<Match>(), free_from: Size = 0, passed: Size = 0
-  for candidate in found {
+  for at, candidate in found {
+    invariant passed <= protected.size
+    invariant if at < found.size {
+      every i in 0..passed { protected[i].end <= found[at].span.start }
+    }
+
+    invariant free_from == if chosen.last() is some(last) { last.span.end } else { 0 }
+    invariant if at < found.size and chosen.last() is some(last) {
+      last.span.ranks_with_or_above(found[at].span)
+    }
+
+    invariant every winner in chosen { found.has(winner) and not touches(winner.span, protected) }
+    invariant every i in 1..chosen.size { chosen[i - 1].span.end <= chosen[i].span.start }
+    invariant every i in 0..at {
+      touches(found[i].span, protected) or is_decided(found[i].span, chosen)
+    }
+
     span = candidate.span
-    while passed < protected.size and protected[passed].end <= span.start { passed += 1 }
+    while passed < protected.size and protected[passed].end <= span.start {
+      invariant every i in 0..passed { protected[i].end <= span.start }
+
+      passed += 1
+    }
+
     is_protected = passed < protected.size and protected[passed].start < span.end
     if span.start >= free_from and not is_protected {
       chosen.push(candidate)
