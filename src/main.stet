@@ -125,6 +125,16 @@ fn run(options: Options) -> u8 {
 }
 
 fn main() -> u8 {
+  // Nothing is removed, renamed or written over: the only way to write is to save a new file.
+  claim never uses files except [
+    files.read,
+    io.Folder.open_or_create,
+    io.Folder.make_folders,
+    io.Folder.save_new,
+    io.Folder.sync,
+    io.Folder.read,
+  ]
+
   options = cli.read<Options>("reterm") catch e { return cli.report(e) }
   run(options) catch e {
     match e {

@@ -3,6 +3,7 @@ import ./casing { Style }
 import ./glossary { Glossary }
 import ./overlaps { Match }
 import ./search { Index }
+import ./splice { Edit }
 
 // A pair's old term, and its new term in each of `Style.all`.
 type Replacement { old_term: Text, styled: List<Text> }
@@ -23,9 +24,27 @@ pub fn Rewriter.new(glossary: Glossary) -> Rewriter {
 
 // Every match is chosen in the original text, so no replacement is ever searched.
 pub fn Rewriter.rewrite(self, text: Str) -> Rewritten {
+  claim result.bytes == splice.edited(text, @edits_for(text, @choose(text)))
+  claim result.counts.size == @replacements.size
+  claim every pair, count in result.counts {
+    count == @choose(text).count(next => next.pair == pair)
+  }
+
+  chosen = @choose(text)
+  bytes = splice.apply(text, @edits_for(text, chosen))
+  Rewritten { bytes, counts: count_by_pair(chosen, @replacements.size) }
+}
+
+fn Rewriter.choose(self, text: Str) -> List<Match> {
   found = @index.find_all(text)
-  chosen = overlaps.settle(found.matches, found.protected)
-  Rewritten { bytes: @splice(text, chosen), counts: count_by_pair(chosen, @replacements.size) }
+  overlaps.settle(found.matches, found.protected)
+}
+
+fn Rewriter.edits_for(self, text: Str, chosen: [Match]) -> List<Edit> {
+  claim result.size == chosen.size
+  claim every i, next in chosen { result[i].span == next.span }
+
+  chosen.map(next => Edit { span: next.span, replacement: @replacement_for(text, next) })
 }
 
 fn Rewriter.replacement_for(self, text: Str, chosen: Match) -> Str {
@@ -34,21 +53,17 @@ fn Rewriter.replacement_for(self, text: Str, chosen: Match) -> Str {
   replacement.styled[Int(style)]
 }
 
-fn Rewriter.splice(self, text: Str, chosen: [Match]) -> List<u8> {
-  var bytes = List<u8>(), copied: Size = 0
-  bytes.reserve(text.size + text.size / 8)
-  for next in chosen {
-    bytes.extend(text.bytes[copied..next.span.start])
-    bytes.extend(@replacement_for(text, next))
-    copied = next.span.end
+fn count_by_pair(chosen: [Match], pair_count: Size) -> List<Int> {
+  claim result.size == pair_count
+  claim every pair, count in result { count == chosen.count(next => next.pair == pair) }
+
+  var counts = List.filled(pair_count, 0)
+  for at, next in chosen {
+    invariant counts.size == pair_count
+    invariant every pair, count in counts { count == chosen[..at].count(done => done.pair == pair) }
+
+    counts[next.pair] += 1
   }
 
-  bytes.extend(text.bytes[copied..])
-  bytes
-}
-
-fn count_by_pair(chosen: [Match], pair_count: Size) -> List<Int> {
-  var counts = List.filled(pair_count, 0)
-  for next in chosen { counts[next.pair] += 1 }
   counts
 }
