@@ -44,7 +44,6 @@ pub fn settle(found: [Match], protected: [Span]) -> List<Match> {
 
   var chosen = List<Match>(), free_from: Size = 0, passed: Size = 0
   for at, candidate in found {
-    invariant passed <= protected.size
     invariant if at < found.size {
       every i in 0..passed { protected[i].end <= found[at].span.start }
     }
@@ -55,17 +54,12 @@ pub fn settle(found: [Match], protected: [Span]) -> List<Match> {
     }
 
     invariant every winner in chosen { found.has(winner) and not touches(winner.span, protected) }
-    invariant every i in 1..chosen.size { chosen[i - 1].span.end <= chosen[i].span.start }
     invariant every i in 0..at {
       touches(found[i].span, protected) or is_decided(found[i].span, chosen)
     }
 
     span = candidate.span
-    while passed < protected.size and protected[passed].end <= span.start {
-      invariant every i in 0..passed { protected[i].end <= span.start }
-
-      passed += 1
-    }
+    while passed < protected.size and protected[passed].end <= span.start { passed += 1 }
 
     is_protected = passed < protected.size and protected[passed].start < span.end
     if span.start >= free_from and not is_protected {

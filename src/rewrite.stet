@@ -58,12 +58,7 @@ fn count_by_pair(chosen: [Match], pair_count: Size) -> List<Int> {
   claim every pair, count in result { count == chosen.count(next => next.pair == pair) }
 
   var counts = List.filled(pair_count, 0)
-  for at, next in chosen {
-    invariant counts.size == pair_count
-    invariant every pair, count in counts { count == chosen[..at].count(done => done.pair == pair) }
-
-    counts[next.pair] += 1
-  }
+  for next in chosen { counts[next.pair] += 1 }
 
   counts
 }

@@ -32,6 +32,8 @@ pub fn apply(text: [u8], edits: [Edit]) -> List<u8> {
   bytes.reserve(text.size + text.size / 8)
   for at, next in edits {
     invariant copied == end_of(edits[..at])
+
+    // What's been written is the answer, up to the end of the last edit that's done.
     invariant bytes == through_last(text, edits[..at])
 
     bytes.extend(text[copied..next.span.start])
