@@ -21,3 +21,23 @@ SPEC.md is silent on these. Each says what the program does today.
 7. None of my files is ever overwritten, and no new file is left half written.
 
 ## Other rules
+- Word characters are letters, digits, accents, `_`, soft hyphens and joiners. A hyphen or an
+  apostrophe ends a word, so "widget's" and "widget-based" match `widget`.
+- Only the text on both sides makes an edge, so `.NET` matches in "ASP.NET".
+- In scripts without spaces, such as Chinese, Japanese and Thai, a term may start at any character.
+- Case is compared a letter at a time, so "ß" matches "ẞ" but not "SS". Turkish "İ" and "ı" match
+  only themselves. Text isn't normalized: "é" doesn't match "e" followed by an accent.
+- If the longest term at a position overlaps a protected phrase, a shorter one there still applies.
+- Protected phrases need word edges too, and a space in one matches any run of white space.
+- Text that's spelled just as the glossary's old term gets the new term just as written. So does a
+  mix of cases that fits no row of README.md's table.
+- A new word with capitals of its own, such as iPhone or API, keeps them, unless the text found is
+  all capitals. One capital letter alone counts as capitalized, and not as all capitals.
+- Markup isn't understood, so terms in code blocks and links are replaced too.
+- Terms and phrases are trimmed, blank lines are skipped, and there are no comments.
+- A glossary with a blank term, or the same old term twice in any case, is refused.
+- A new file has its input's path inside the output folder, less a leading `/` and anything up to
+  the last `..`. If two inputs would get one path, the run is refused. Permissions aren't copied.
+- If a new file's name is taken, that input fails, unless the file there already has exactly the new
+  bytes. So a run can be repeated, but a changed glossary needs a fresh folder.
+- An input that isn't UTF-8 fails, and gets no new file.
