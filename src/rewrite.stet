@@ -36,6 +36,9 @@ pub fn Rewriter.rewrite(self, text: Str) -> Rewritten {
 }
 
 fn Rewriter.choose(self, text: Str) -> List<Match> {
+  // Everything that was found is settled, against every protected phrase that was found.
+  claim result == overlaps.settle(@index.find_all(text).matches, @index.find_all(text).protected)
+
   found = @index.find_all(text)
   overlaps.settle(found.matches, found.protected)
 }
