@@ -15,8 +15,28 @@ const short_char_traits = List.filled_by(
   code => look_up_traits(Char.of(u32(code)) else panic("a small number is a character")),
 )
 
+// The characters of three bytes, which include Japanese, are too many for that, so they have a byte
+// of flags each. The few that fold to another character are still looked up.
+const flagged_char_count = 0x10000
+const in_word_flag: u8 = 1
+const mark_flag: u8 = 2
+const folds_flag: u8 = 4
+const char_flags = List.filled_by(flagged_char_count, code => look_up_flags(code))
+
 inline fn traits_of(c: Char) -> Traits {
-  if Int(c) < short_char_count { short_char_traits[Int(c)] } else { look_up_traits(c) }
+  if Int(c) < short_char_count { return short_char_traits[Int(c)] }
+  if Int(c) >= flagged_char_count { return look_up_traits(c) }
+  flags = char_flags[Int(c)]
+  if (flags & folds_flag) != 0 { return look_up_traits(c) }
+  Traits { folded: c, is_in_word: (flags & in_word_flag) != 0, is_mark: (flags & mark_flag) != 0 }
+}
+
+fn look_up_flags(code: Int) -> u8 {
+  c = Char.of(u32(code)) else return 0  // A surrogate isn't a character.
+  traits = look_up_traits(c)
+  u8(Int(traits.is_in_word)) * in_word_flag
+    + u8(Int(traits.is_mark)) * mark_flag
+    + u8(Int(traits.folded != c)) * folds_flag
 }
 
 fn look_up_traits(c: Char) -> Traits {

@@ -43,3 +43,10 @@ test "the vector code's word bytes are the ASCII word characters" {
     expect is_ascii_word_byte(u8(byte)) == (byte < 128 and is_word_char(Char(u8(byte))))
   }
 }
+
+test "the tables agree with Unicode's" {
+  set_time_limit(120s)
+  for code in 0..=flagged_char_count {
+    if Char.of(u32(code)) is some(c) { expect traits_of(c) == look_up_traits(c) }
+  }
+}
