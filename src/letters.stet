@@ -92,7 +92,7 @@ pub inline fn is_ascii_word_byte(byte: u8) -> Bool {
 
 pub inline fn is_word_char(c: Char) -> Bool { traits_of(c).is_in_word }
 
-pub fn is_continuation_byte(byte: u8) -> Bool { (byte & 0xc0) == 0x80 }
+pub inline fn is_continuation_byte(byte: u8) -> Bool { (byte & 0xc0) == 0x80 }
 
 // Returns the character that starts at byte `at`, and its size in bytes.
 pub inline fn char_at(text: Str, at: Size) -> (Char, Size) {

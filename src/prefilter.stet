@@ -1,46 +1,91 @@
-// Rules out most positions of a text with vector lookups, 64 positions at a time.
+// Rules out most positions of a text with two rounds of vector lookups.
 //
-// The phrases are split into 32 groups. For each of a position's first four bytes, a table gives
-// the groups that have a phrase with such a byte there. A phrase can only start at a position if
-// its group is in all four answers. The tables may let through too much, but never too little.
+// 1. The phrases are split into eight groups. For four of a position's first bytes, a shuffle gives
+//    the groups that have a phrase with such a byte there. A phrase can only start at a token, and
+//    only if its group is in all four answers. This takes 64 positions at a time.
+// 2. Hundreds of words fill those tables, so each position that's left has its key, which is up to
+//    eight bytes of its first word, looked up in a table of bits. That takes 16 at a time.
+//
+// The tables may let through too much, but never too little.
 import masks
+import cpu/filters
+import cpu/simd
+import cpu/simd512
 import ./letters
 import ./phrase { Phrase }
+import ./sketch
 
-pub const group_count = 32
-pub const prefix_size = 4
 pub const chunk_size = 4096
-
-// How many bytes can be read from any position of a chunk.
-pub const lookahead = 16
-
-// A vector's lanes are bytes, so the groups are looked up in banks of eight.
-const bank_count = group_count / 8
 const block_size = 64
+const batch_size = 16
 
-pub type Group = Int where 0 <= it < group_count
-pub type Offset = u16 where it < chunk_size
+// A chunk's sketch goes on for a block, so that a phrase near its end can be compared.
+const max_blocks = chunk_size / block_size + 1
+const max_sketch_size = max_blocks * block_size
+
+// The bytes that are looked up. The last is what tells a second character of three bytes apart.
+const probes: [Int; 4] = [0, 1, 2, 5]
+const prefix_size = 6
+
+// Phrases that begin with a common letter have the first groups, and others have the rest.
+const letter_group_count = 2
+const group_count = 8
+const letter_groups: u8 = (1 << letter_group_count) - 1
 
 // A table is indexed by a byte's low five bits. That's few enough for a shuffle, tells the ASCII
 // letters apart, and is the same for both of a letter's cases.
 type Table = [u8; 32]
 
-pub type Prefilter { tables: [[Table; prefix_size]; bank_count] }
+// Few words that aren't keys find their bit set, and 1,000 keys still fit in the nearest cache.
+const bits_per_key = 64
 
-// A piece of a text, and the positions in it that got through. It's small enough to stay in the
-// nearest cache. The bytes are a copy, padded with zeros, so a text's ends need no special code.
+type Shift = Int where 32 <= it < 64
+
+pub type Prefilter { tables: [Table; prefix_size], key_bits: List<u32>, key_shift: Shift }
+
+// A piece of a text's sketch, and the positions in it that got through. It's small enough to stay
+// in the nearest cache.
 pub type Chunk {
-  bytes: [u8; 1 + chunk_size + lookahead],  // The first is the byte before the chunk.
-  banks: [[u8; chunk_size]; bank_count],
-  offsets: [u16; chunk_size + block_size],
+  sketch: [u8; max_sketch_size],
+  starts: [u16; max_sketch_size + block_size],
+  passed: [u16; max_sketch_size + block_size],
   count: Size,
 }
 
-pub fn Prefilter.new() -> Prefilter { Prefilter { tables: [[[0; 32]; prefix_size]; bank_count] } }
+// `keys` has every key that any of the phrases can have.
+pub fn Prefilter.new(phrases: [Phrase], keys: [u64]) -> Prefilter {
+  width = ((keys.size + 1) * bits_per_key).bit_width()
+  var filter = Prefilter {
+    tables: [[0; 32]; prefix_size],
+    key_bits: List.filled((1 << width) / 32, u32(0)),
+    key_shift: 64 - width,
+  }
 
-pub fn Prefilter.add(edit self, phrase: Phrase, group: Group) {
-  edit tables = @tables[group / 8]
-  bit = u8(1) << (group % 8)
+  for key in keys {
+    bit = Int(sketch.hash(key) >> filter.key_shift)
+    filter.key_bits[bit / 32] |= u32(1) << (bit % 32)
+  }
+
+  filter.add_all(phrases, true, 0, letter_group_count)
+  filter.add_all(phrases, false, letter_group_count, group_count - letter_group_count)
+  filter
+}
+
+// A group lets through every mix of its phrases' bytes, so it's best if they're alike. This splits
+// them evenly, in sorted order.
+fn Prefilter.add_all(edit self, phrases: [Phrase], are_letters: Bool, first: Int, count: Int) {
+  var numbers = List<Size>()
+  for number, phrase in phrases {
+    initials = letters.cases_of(letters.char_at(phrase.folded, 0).0)
+    if initials.any(c => sketch.is_common_letter("{c}") == are_letters) { numbers.push(number) }
+  }
+
+  numbers.sort_by(number => phrases[number].folded[..])
+  for rank, number in numbers { @add(phrases[number], first + rank * count / numbers.size) }
+}
+
+fn Prefilter.add(edit self, phrase: Phrase, group: Int) {
+  bit = u8(1) << group
 
   // The cases of a letter can differ in size, so the next one can be at any of several offsets.
   var offsets: List<Int> = [0]
@@ -50,7 +95,7 @@ pub fn Prefilter.add(edit self, phrase: Phrase, group: Group) {
     for spelling in letters.cases_of(c).map(form => "{form}") {
       for offset in offsets {
         for i, byte in spelling.bytes.first_items(prefix_size - offset) {
-          tables[offset + i][byte & 31] |= bit
+          @tables[offset + i][byte & 31] |= bit
         }
 
         if offset + spelling.size < prefix_size { next_offsets.push_unique(offset + spelling.size) }
@@ -63,99 +108,120 @@ pub fn Prefilter.add(edit self, phrase: Phrase, group: Group) {
 
   // Any bytes may follow a short phrase.
   for offset in (offsets.min() else panic("the loop leaves an offset"))..prefix_size {
-    for edit groups in tables[offset] { groups |= bit }
+    for edit groups in @tables[offset] { groups |= bit }
   }
 }
 
 pub fn Chunk.new() -> Chunk {
   Chunk {
-    bytes: [0; 1 + chunk_size + lookahead],
-    banks: [[0; chunk_size]; bank_count],
-    offsets: [0; chunk_size + block_size],
+    sketch: [0; max_sketch_size],
+    starts: [0; max_sketch_size + block_size],
+    passed: [0; max_sketch_size + block_size],
     count: 0,
   }
 }
 
 // The offsets at which a phrase may start, in order. Each is the start of a character.
-pub fn Chunk.candidates(self) -> [u16] { @offsets[..@count] }
+pub fn Chunk.candidates(self) -> [u16] { @passed[..@count] }
 
-// Returns a bit for each group that may have a phrase at this offset.
-pub inline fn Chunk.groups_at(self, offset: Offset) -> u32 {
-  var groups: u32 = 0
-  for bank in 0..bank_count { groups |= u32(@banks[bank][offset]) << (8 * bank) }
-  groups
-}
+// Returns eight bytes of the sketch. Past the end of the text, it's that of zeros.
+pub inline fn Chunk.sketch_at(self, offset: Int) -> u64 { @sketch.load_le64(offset) }
 
-// Returns the first or the second eight bytes from this offset.
-pub inline fn Chunk.bytes_at(self, offset: Offset, half: Int) -> u64 {
-  require 0 <= half < lookahead / 8
-
-  @bytes.load_le64(1 + Int(offset) + 8 * half)
-}
-
-// Fills `chunk` from the part of `text` that begins at `start`.
+// Fills `chunk` from the part of `text` that begins at `start`. A word that began before that may
+// get through as if it began there.
 pub fn Prefilter.scan(self, text: [u8], start: Size, edit chunk: Chunk) {
   require start < text.size
 
-  piece = text[start..].first_items(chunk_size + lookahead)
-  chunk.bytes[0] = if start == 0 { 0 } else { text[start - 1] }
-  chunk.bytes[1..1 + piece.size].copy_from(piece)
-  chunk.bytes[1 + piece.size..].fill(0)
+  rest = text[start..]
+  size = min(rest.size, chunk_size)
+  block_count = size.ceil_div(block_size) + 1
+  var count: Size = 0
+  if rest.size >= max_sketch_size + prefix_size {
+    count = @find_starts(rest, block_count, edit chunk)
+  } else {
+    var padded = [u8(0); max_sketch_size + prefix_size]
+    padded[..rest.size].copy_from(rest)
+    count = @find_starts(padded, block_count, edit chunk)
+  }
 
-  size = min(piece.size, chunk_size)
-  @scan_blocks(edit chunk, size.ceil_div(block_size))
-
-  // The last block may reach into the padding.
-  while chunk.count > 0 and chunk.offsets[chunk.count - 1] >= size { chunk.count -= 1 }
+  while count > 0 and chunk.starts[count - 1] >= size { count -= 1 }
+  @keep_known_keys(count, edit chunk)
 }
 
-simd fn Prefilter.scan_blocks(self, edit chunk: Chunk, block_count: Size) {
-  require block_count <= chunk_size / block_size
+inline fn has_bit(mask: u64, k: masks.Lane64) -> Bool { ((mask >> k) & 1) != 0 }
 
-  var count: Size = 0
+// Writes the sketch and the starts that pass the first round, and returns how many those are.
+simd fn Prefilter.find_starts(self, bytes: [u8], block_count: Size, edit chunk: Chunk) -> Size {
+  require block_count <= max_blocks, bytes.size >= max_sketch_size + prefix_size
+
+  var count: Size = 0, last_ends_letter: u64 = 0, last_starts_letter: u64 = 0
+  var offsets = [u16(0); 32]
+  for k in 0..32 { offsets[k] = u16(k) }
   for block in 0..block_count {
     at = block * block_size
-    var any_groups = [u8(0); block_size]
-    for bank in 0..bank_count {
-      var groups = [u8(255); block_size]
-      for i in 0..prefix_size {
-        lookup = copy @tables[bank][i]
-        for k in 0..block_size { groups[k] &= lookup[Int(chunk.bytes[1 + at + i + k] & 31)] }
-      }
+    ascii = masks.bitmask_x64(k => letters.is_ascii_word_byte(bytes[at + k]))
+    firsts = masks.bitmask_x64(k => sketch.is_two_byte_letter(bytes[at + k], bytes[at + k + 1]))
+    inner = masks.bitmask_x64(k => letters.is_continuation_byte(bytes[at + k]))
+    seconds = (firsts <<% 1) | last_starts_letter
+    after_letters = ((ascii | seconds) <<% 1) | last_ends_letter
+    last_starts_letter = firsts >> 63
+    last_ends_letter = (ascii | seconds) >> 63
+    tokens = ~(inner | ((ascii | firsts) & after_letters))
 
-      for k in 0..block_size { chunk.banks[bank][at + k] = groups[k] }
-      for k in 0..block_size { any_groups[k] |= groups[k] }
+    var row = [u8(0); block_size]
+    for k in 0..block_size {
+      kept = bytes[at + k] & sketch.kept_bits(has_bit(firsts, k), has_bit(seconds, k))
+      row[k] = if has_bit(tokens, k) { kept | sketch.token_start } else { kept }
     }
 
-    passed = masks.bitmask_x64(
-      k => (any_groups[k] != 0) & may_be_edge(chunk.bytes[at + k], chunk.bytes[1 + at + k])
-    )
-    count += write_offsets(passed, at, edit chunk.offsets[count..count + block_size])
+    for k in 0..block_size { chunk.sketch[at + k] = row[k] }
+
+    var groups = [u8(0); block_size]
+    for k in 0..block_size {
+      groups[k] = if has_bit(ascii | firsts, k) { letter_groups } else { ~letter_groups }
+    }
+
+    for i in 0..probes.size {
+      lookup = copy @tables[probes[i]]
+      for k in 0..block_size { groups[k] &= lookup[Int(bytes[at + probes[i] + k] & 31)] }
+    }
+
+    passed = tokens & masks.bitmask_x64(k => groups[k] != 0)
+    for half in 0..2 {
+      count = filters.append_selected_u16(offsets, passed >> (32 * half), edit chunk.starts, count)
+      for k in 0..32 { offsets[k] +%= 32 }
+    }
+  }
+
+  count
+}
+
+simd fn Prefilter.keep_known_keys(self, start_count: Size, edit chunk: Chunk) {
+  require start_count <= chunk_size
+
+  simd.enable_gathers()
+  simd512.enable()
+
+  // The last batch is filled up with offset 0, and what's found there is dropped.
+  chunk.starts[start_count..start_count + batch_size].fill(0)
+  words = @key_bits[..]
+  shift = @key_shift
+  var count: Size = 0
+  for at in 0..start_count by batch_size {
+    var offsets = [u16(0); batch_size], bits = [u64(0); batch_size]
+    for k in 0..batch_size { offsets[k] = chunk.starts[at + k] }
+    for k in 0..batch_size {
+      bits[k] = chunk.sketch.load_le64(Int(offsets[k] & (chunk_size - 1)))
+    }
+
+    for k in 0..batch_size { bits[k] = sketch.hash(sketch.key_of(bits[k])) >> shift }
+    var found = [u32(0); batch_size], numbers = [u32(0); batch_size]
+    for k in 0..batch_size { numbers[k] = u32.wrap(bits[k]) }
+    for k in 0..batch_size { found[k] = words[Int(numbers[k] >> 5)] }
+    known = masks.bitmask_x16(k => ((found[k] >> Int(numbers[k] & 31)) & 1) != 0)
+    wanted = (u64(1) << min(start_count - at, batch_size)) - 1
+    count = filters.append_selected_u16(offsets, u64(known) & wanted, edit chunk.passed, count)
   }
 
   chunk.count = count
-}
-
-// Returns false inside a character, and inside a word of ASCII.
-inline fn may_be_edge(before: u8, after: u8) -> Bool {
-  is_in_word = letters.is_ascii_word_byte(before) & letters.is_ascii_word_byte(after)
-  (not is_in_word) & (not letters.is_continuation_byte(after))
-}
-
-// Writes the offset of each set bit, and returns how many there are. It writes them eight at a
-// time, even past the last, since a loop that stopped exactly would be mispredicted in each block.
-inline fn write_offsets(passed: u64, at: Size, edit out: [u16]) -> Size {
-  require out.size == block_size, at < chunk_size
-
-  var left = passed
-  for first in 0..block_size by 8 {
-    for i in 0..8 {
-      out[first + i] = u16(at + masks.first_set_bit(left))
-      left = masks.clear_first_set_bit(left)
-    }
-
-    if left == 0 { break }
-  }
-
-  passed.count_ones()
 }

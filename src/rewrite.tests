@@ -1,6 +1,7 @@
 import random
 import unicode
 import ./glossary { Pair }
+import ./letters
 import ./plain
 
 fn rewritten(pairs: Str, protected: Str, text: Str) -> Text {
@@ -103,4 +104,21 @@ test "a match is found wherever a block or a chunk ends" {
   expect rewritten("a rather long term\tx", "", "{padding}A rather long term") == "{padding}X"
   expect rewritten("éa\tx", "", "{padding}béa éab ÉA") == "{padding}béa éab X"
   expect rewritten("term\tx", "long term", "{padding}a long term") == "{padding}a long term"
+}
+
+// Some cases of a letter have other sizes or other sketches than the rest.
+test "every case of every letter is found, in a term's key and after it" {
+  set_time_limit(120s)
+  before = each("", "abcdefg", "a long ")
+  for code in unicode.case_pairs().sorted().chunks_by(code => code).map(same => same[0]) {
+    c = Char.of(u32(code)) else panic("a case pair holds characters")
+    expect rewritten("{before}{letters.fold(c)}x\t1", "", "{before}{c}X") == "1"
+  }
+}
+
+test "any number of terms can share a first word" {
+  numbers = List.filled_by(each(7, 8, 9, 40), number => "{number}")
+  pairs = numbers.map(number => "set {number}\t{number}\n").join("") + "set\t-"
+  text = numbers.map(number => "set {number},").join("")
+  expect rewritten(pairs, "set aside", "{text}set,set aside") == "{numbers.join(",")},-,set aside"
 }

@@ -1,158 +1,198 @@
-// Finds every place where an old term or a protected phrase stands in a text.
+// Finds where the old terms and the protected phrases may stand in a text.
 //
 // Each stage costs more than the last, and sees far fewer positions:
-// 1. The prefilter's vector lookups say which groups of phrases may start at each position.
-// 2. The position is kept if one of those groups has a phrase with its first word.
-// 3. Those phrases' first 16 bytes are compared with the text, eight at a time.
-// 4. `Phrase.end_from` decides. It's the only stage that can accept a match.
-import ./first_word
+// 1. The prefilter's vector lookups keep the positions whose first bytes some phrase has.
+// 2. A position's key picks a small group of phrases. One vector compares the next eight bytes of
+//    the sketch with eight of them, so phrases that share a first word cost no more than one.
+// 3. What's left is compared with the text itself. Only that can accept a match.
+import masks
 import ./glossary { Glossary }
 import ./letters
 import ./overlaps { Match, Span }
 import ./phrase { Phrase }
-import ./prefilter { Chunk, Offset, Prefilter, chunk_size, lookahead }
+import ./prefilter { Chunk, Prefilter, chunk_size }
+import ./sketch { Sketch, key_size }
 
-// Most slots are left empty, so that few other words land in a phrase's slot.
-const slots_per_phrase = 16
+const lane_count = 8
+const tail_size = 8
 
-// A phrase's first bytes, and a mask of the bits that a text has to share with them.
-type Opening { bytes: [u64; 2], mask: [u64; 2] }
+// Most slots are left empty, so that few groups share one.
+const slots_per_key = 4
 
-type Entry { opening: Opening, group_bit: u32, phrase: Phrase }
+// What a text's sketch has to have after the key, in the bits of `mask`. The sketch's spare bits
+// hold some of the key's hash, to tell apart the groups that share a slot.
+data Opening { key: u64, tail: u64, mask: u64, phrase: Size }
 
-// A hash table of the phrases, by their first words.
+// Up to eight openings. An unused lane has a bit in `tails` that isn't in `masks`, so nothing fits.
+type Row { tails: [u64; lane_count] = [1; lane_count], masks: [u64; lane_count] = [0; lane_count] }
+
+// `is_continued` says that the next row is in the same slot.
+type RowInfo { protected_lanes: u8 = 0, is_continued: Bool = false }
+
+type SlotShift = Int where 32 <= it < 64
+
+// A hash table of the phrases, by their keys. In each slot, longer phrases come first.
 pub type Index {
+  phrases: List<Phrase>,  // The terms come first, so a term's number is its pair's.
   prefilter: Prefilter,
   slot_shift: SlotShift,
-  slot_groups: List<u32>,   // the groups of each slot's entries
-  slot_starts: List<Size>,  // where each slot's entries start, and where the last one's end
-  entries: List<Entry>,     // by slot, and then longest first
+  first_rows: List<u32>,  // for each slot, where an empty one has row 0, which is empty too
+  rows: List<Row> = [Row {}],
+  infos: List<RowInfo> = [RowInfo {}],
+  lane_phrases: List<u32> = List.filled(lane_count, u32(0)),
 }
 
-type SlotShift = Int where 1 <= it < 64
+// A position where the phrases in some lanes of a row may stand.
+pub data Hit { start: Size, row: u32, lanes: u8 }
 
 // Both lists are in the order that `overlaps.settle` needs, and their spans may overlap.
 pub data Found { matches: List<Match> = [], protected: List<Span> = [] }
 
 pub fn Index.new(glossary: Glossary) -> Index {
-  var phrases = glossary.protected.map(text => Phrase.of_protected(text))
+  var phrases = List<Phrase>(), openings = List<Opening>()
   for number, pair in glossary.pairs { phrases.push(Phrase.of_term(pair.old_term, number)) }
+  for text in glossary.protected { phrases.push(Phrase.of_protected(text)) }
+  for number, phrase in phrases { openings.append(openings_of(phrase, number)) }
 
-  slot_bits = ((phrases.size + 1) * slots_per_phrase).bit_width()
-  var index = Index {
-    prefilter: Prefilter(),
-    slot_shift: 64 - slot_bits,
-    slot_groups: List.filled(1 << slot_bits, u32(0)),
-    slot_starts: List.filled((1 << slot_bits) + 1, Size(0)),
-    entries: [],
-  }
+  keys = Set.of(openings.map(opening => opening.key)).keys()
+  slot_bits = ((keys.size + 1) * slots_per_key).bit_width()
+  slot_shift = 64 - slot_bits
 
   // Of two terms that match at one position, the shorter is a prefix of the longer.
-  phrases.sort_by(phrase => (index.slot_of(phrase), -phrase.folded.size))
-  groups = groups_by_prefix(phrases)
-  for phrase in take phrases {
-    group = groups.get(prefix_of(phrase)) else panic("every prefix has a group")
-    group_bit = u32(1) << group
-    slot = index.slot_of(phrase)
-    index.prefilter.add(phrase, group)
-    index.slot_groups[slot] |= group_bit
-    index.slot_starts[slot + 1] += 1
-    index.entries.push(Entry { opening: Opening(phrase), group_bit, phrase })
+  openings.sort_by_int(opening => -phrases[opening.phrase].folded.size)
+  openings.sort_by_int(opening => Int(sketch.hash(opening.key) >> slot_shift))
+  var index = Index {
+    prefilter: Prefilter(phrases, keys),
+    phrases,
+    slot_shift,
+    first_rows: List.filled(1 << slot_bits, u32(0)),
   }
 
-  for slot in 1..index.slot_starts.size { index.slot_starts[slot] += index.slot_starts[slot - 1] }
+  for group in openings.chunks_by(opening => sketch.hash(opening.key) >> slot_shift) {
+    index.first_rows[Int(sketch.hash(group[0].key) >> slot_shift)] = u32(index.rows.size)
+    for first in 0..group.size by lane_count {
+      index.add_row(group[first..].first_items(lane_count), first + lane_count < group.size)
+    }
+  }
+
   index
 }
 
-fn prefix_of(phrase: Phrase) -> [u8] { phrase.folded.bytes.first_items(prefilter.prefix_size) }
-
-// A group lets through every mix of its phrases' bytes, so it's best if they're alike. This splits
-// the prefixes evenly, in sorted order.
-fn groups_by_prefix(phrases: [Phrase]) -> Map<List<u8>, prefilter.Group> {
-  var prefixes: List<List<u8>> = phrases.map(phrase => copy prefix_of(phrase))
-  prefixes.sort()
-  prefixes.dedup()
-
-  var groups = Map<List<u8>, prefilter.Group>()
-  for rank, prefix in prefixes {
-    groups[prefix] = rank * prefilter.group_count / prefixes.size
+fn Index.add_row(edit self, openings: [Opening], is_continued: Bool) {
+  var row = Row {}, info = RowInfo { is_continued }, numbers = [u32(0); lane_count]
+  for lane, opening in openings {
+    row.tails[lane] = opening.tail
+    row.masks[lane] = opening.mask
+    numbers[lane] = u32(opening.phrase)
+    if @phrases[opening.phrase].role is :protected { info.protected_lanes |= u8(1) << lane }
   }
 
-  groups
+  @rows.push(row)
+  @infos.push(info)
+  @lane_phrases.extend(numbers)
 }
 
-// It stops at a gap or a character outside ASCII, after which a match's bytes needn't line up.
-fn Opening.new(phrase: Phrase) -> Opening {
-  var bytes = [u8(0); lookahead], mask = [u8(0); lookahead]
-  for i, byte in phrase.folded.bytes.first_items(lookahead) {
-    if byte >= 128 or phrase.is_gap(Char(byte)) { break }
-    bytes[i] = byte
-    mask[i] = if byte.is_letter() { ~u8(0x20) } else { 0xff }
+// Returns openings such that every spelling of the phrase fits one. Most phrases need just one, but
+// some letters have cases with different sketches. In the key, each of those gets its own opening,
+// and after it, the opening stops there.
+fn openings_of(phrase: Phrase, number: Size) -> List<Opening> {
+  var openings = List<Opening>(), growing: List<Sketch> = [Sketch {}]
+  for c in phrase.folded.chars {
+    if phrase.is_gap(c) or growing.is_empty() { break }
+    var grown = List<Sketch>()
+    for so_far in growing {
+      longer = with_each_case(so_far, c)
+      if so_far.has_whole_key() and (longer.size > 1 or so_far.bytes.size >= key_size + tail_size) {
+        openings.push_unique(Opening(so_far, false, number))
+      } else {
+        grown.append(longer)
+      }
+    }
+
+    growing = grown
   }
 
+  for whole in growing { openings.push_unique(Opening(whole, true, number)) }
+  openings
+}
+
+fn with_each_case(so_far: Sketch, c: Char) -> List<Sketch> {
+  var all = List<Sketch>()
+  for form in letters.cases_of(c) {
+    var longer = so_far
+    longer.add(form)
+    all.push_unique(longer)
+  }
+
+  all
+}
+
+// `ends_token` says that a token starts right after the sketch, as one does after a whole phrase.
+fn Opening.new(start: Sketch, ends_token: Bool, phrase: Size) -> Opening {
+  var bytes = [u8(0); key_size + tail_size], mask = [u8(0); key_size + tail_size]
+  for i, byte in start.bytes.first_items(bytes.size) { (bytes[i], mask[i]) = (byte, 0xff) }
+  if ends_token and start.bytes.size < bytes.size {
+    bytes[start.bytes.size] = sketch.token_start
+    mask[start.bytes.size] = sketch.token_start
+  }
+
+  key = sketch.key_of(bytes.load_le64(0))
+  tail_start = sketch.key_size_of(bytes.load_le64(0))
   Opening {
-    bytes: [bytes.load_le64(0), bytes.load_le64(8)],
-    mask: [mask.load_le64(0), mask.load_le64(8)],
+    key,
+    tail: bytes.load_le64(tail_start) | (sketch.hash(key) & sketch.spare_bits),
+    mask: mask.load_le64(tail_start) | sketch.spare_bits,
+    phrase,
   }
-}
-
-inline fn Opening.fits(self, first: u64, second: u64) -> Bool {
-  (((first ^ @bytes[0]) & @mask[0]) | ((second ^ @bytes[1]) & @mask[1])) == 0
-}
-
-inline fn Index.slot_at(self, text: Str, start: Size, first_bytes: u64) -> Int {
-  Int(first_word.hash(text, start, first_bytes) >> @slot_shift)
-}
-
-fn Index.slot_of(self, phrase: Phrase) -> Int {
-  @slot_at(phrase.folded, 0, concat([phrase.folded, [0; 8]]).load_le64(0))
 }
 
 pub fn Index.find_all(self, text: Str) -> Found {
-  var found = Found {}, chunk = Chunk(), kept = [u16(0); chunk_size]
+  var found = Found {}, chunk = Chunk(), hits = List<Hit>()
   for start in 0..text.size by chunk_size {
     @prefilter.scan(text, start, edit chunk)
-    kept_count = @keep_known_words(text, start, chunk, edit kept)
-    for offset in kept[..kept_count] { @try_phrases(text, start, chunk, offset, edit found) }
+    for hit in hits[..@compare_tails(chunk, start, edit hits, 0)] {
+      var lanes = u64(hit.lanes)
+      while lanes != 0 {
+        phrase = @phrases[@lane_phrases[Int(hit.row) * lane_count + masks.first_set_bit(lanes)]]
+        found.add_if_matches(phrase, text, hit.start)
+        lanes = masks.clear_first_set_bit(lanes)
+      }
+    }
   }
 
   found
 }
 
-// Copies the candidates that pass stage 2 to `kept`, and returns how many there are. It writes each
+// Writes the chunk's hits after the first `old_count`, and returns the new count. It writes each
 // one and then decides whether to count it, since a branch would often be mispredicted.
-fn Index.keep_known_words(self, text: Str, start: Size, chunk: Chunk, edit kept: [u16]) -> Size {
-  var count: Size = 0
+simd fn Index.compare_tails(
+  self,
+  chunk: Chunk,
+  start: Size,
+  edit hits: List<Hit>,
+  old_count: Size,
+) -> Size {
+  var count = old_count
   for offset in chunk.candidates() {
-    first_bytes = chunk.bytes_at(offset, 0)
+    first_bytes = chunk.sketch_at(offset)
+    hash = sketch.hash(sketch.key_of(first_bytes))
+    tail = chunk.sketch_at(offset + sketch.key_size_of(first_bytes)) | (hash & sketch.spare_bits)
+    var row = @first_rows[Int(hash >> @slot_shift)]
+    loop {
+      var lanes: u8 = 0
+      for k in 0..lane_count {
+        lanes |= if (tail & @rows[row].masks[k]) == @rows[row].tails[k] { u8(1) << k } else { 0 }
+      }
 
-    // The prefilter only knows the edges of ASCII words, and other words are slow to hash.
-    if u8.wrap(first_bytes) >= 128 and not letters.is_word_edge(text, start + offset) { continue }
-    slot = @slot_at(text, start + offset, first_bytes)
-    kept[count] = offset
-    count += Int((@slot_groups[slot] & chunk.groups_at(offset)) != 0)
+      if count == hits.size { hits.grow_by(count + 1, Hit { start: 0, row: 0, lanes: 0 }) }
+      hits[count] = Hit { start: start + offset, row, lanes }
+      count += Int(lanes != 0)
+      if not @infos[row].is_continued { break }
+      row += 1
+    }
   }
 
   count
-}
-
-inline fn Index.try_phrases(
-  self,
-  text: Str,
-  start: Size,
-  chunk: Chunk,
-  offset: Offset,
-  edit found: Found,
-) {
-  first = chunk.bytes_at(offset, 0)
-  second = chunk.bytes_at(offset, 1)
-  groups = chunk.groups_at(offset)
-  slot = @slot_at(text, start + offset, first)
-  for entry in @entries[@slot_starts[slot]..@slot_starts[slot + 1]] {
-    if ((groups & entry.group_bit) != 0) & entry.opening.fits(first, second) {
-      found.add_if_matches(entry.phrase, text, start + offset)
-    }
-  }
 }
 
 fn Found.add_if_matches(edit self, phrase: Phrase, text: Str, start: Size) {

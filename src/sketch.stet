@@ -1,0 +1,88 @@
+// A sketch of a text has a byte for each of its bytes. It keeps a few bits that seldom depend on
+// case, and marks where each token starts. A token is a run of common letters and digits, or else
+// one character. Every word's edge is between two tokens, so a match is always whole tokens.
+//
+// Different texts can have one sketch, so a sketch can only rule a match out.
+import ./letters
+
+pub const token_start: u8 = 0x80
+
+// A position's key is the sketch of its first token, up to this many bytes.
+pub const key_size = 8
+
+// No sketch has these bits set, in any of eight bytes.
+pub const spare_bits: u64 = 0x6060_6060_6060_6060
+
+const later_starts: u64 = 0x8080_8080_8080_8000
+
+// The characters of two bytes come in runs of eight. For each first byte, this has a bit for each
+// run that's all word characters. Those cover most of Latin, Greek, Cyrillic, Hebrew and Arabic.
+const letter_runs = list_letter_runs()
+const run_bits: [u8; 8] = [1, 2, 4, 8, 16, 32, 64, 128]
+
+fn list_letter_runs() -> [u8; 32] {
+  var runs = [u8(0); 32]
+  runs[2..].fill(0xff)
+  for code in 0x80..0x800 {
+    c = Char.of(u32(code)) else panic("a small number is a character")
+    if not letters.is_word_char(c) { runs[code / 64] &= ~run_bits[code / 8 % 8] }
+  }
+
+  runs
+}
+
+// Returns true if these two bytes are one of the common letters. It has no branches, so that it can
+// run in vector lanes.
+pub inline fn is_two_byte_letter(first: u8, second: u8) -> Bool {
+  runs = letter_runs[Int(first & 31)]
+  ((first & 0xe0) == 0xc0) & ((runs & run_bits[Int((second >> 3) & 7)]) != 0)
+}
+
+// The bits that a sketch keeps. The cases of ASCII letters differ in none of them, and nor do those
+// of most letters in Latin-1, Greek and Cyrillic.
+pub inline fn kept_bits(starts_letter: Bool, ends_letter: Bool) -> u8 {
+  if starts_letter { 0x1e } else if ends_letter { 0x0f } else { 0x1f }
+}
+
+pub fn is_common_letter(spelling: [u8]) -> Bool {
+  match spelling {
+    [byte] => letters.is_ascii_word_byte(byte)
+    [first, second] => is_two_byte_letter(first, second)
+    else => false
+  }
+}
+
+// A sketch that's made a character at a time. The prefilter makes the same bytes with vectors.
+pub data Sketch { bytes: List<u8> = [], ends_in_letter: Bool = false }
+
+pub fn Sketch.add(edit self, c: Char) {
+  spelling = "{c}"
+  is_letter = is_common_letter(spelling)
+  for i, byte in spelling.bytes {
+    is_start = i == 0 and not (is_letter and @ends_in_letter)
+    kept = byte & kept_bits(is_letter and byte >= 0xc0, is_letter and i == 1)
+    @bytes.push(if is_start { kept | token_start } else { kept })
+  }
+
+  @ends_in_letter = is_letter
+}
+
+// Returns true if adding more characters can't change the key.
+pub fn Sketch.has_whole_key(self) -> Bool {
+  @bytes.size >= key_size or @bytes.count(byte => byte >= token_start) > 1
+}
+
+// Each of these takes the eight bytes of a sketch from the start of a token.
+pub inline fn key_of(first_bytes: u64) -> u64 {
+  stops = first_bytes & later_starts
+  first_bytes & (((stops & (0 -% stops)) >> 7) -% 1)
+}
+
+pub inline fn key_size_of(first_bytes: u64) -> Int {
+  claim 0 <= result <= key_size
+
+  (first_bytes & later_starts).trailing_zeros() / 8
+}
+
+// The high bits are the best mixed.
+pub inline fn hash(key: u64) -> u64 { key *% 0x9e37_79b9_7f4a_7c15 }
