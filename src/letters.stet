@@ -119,3 +119,29 @@ pub fn is_word_edge(text: Str, at: Size) -> Bool {
   after = traits_of(char_at(text, at).0)
   not (after.is_mark or (after.is_in_word and is_word_char(char_before(text, at))))
 }
+
+// Like `is_word_edge` at both ends of a part of the text, which has more on each side.
+pub inline fn are_word_edges(text: Str, start: Size, end: Size) -> Bool {
+  require 0 < start < end < text.size
+
+  around_start = text.bytes.load_le16(start - 1)
+  around_end = text.bytes.load_le16(end - 1)
+  if ((around_start | around_end) & 0x8080) != 0 {
+    return is_word_edge(text, start) and is_word_edge(text, end)
+  }
+
+  (is_ascii_join(around_start) | is_ascii_join(around_end)) == 0
+}
+
+const ascii_word_bits = list_ascii_word_bits()
+
+fn list_ascii_word_bits() -> [u8; 256] {
+  var bits = [u8(0); 256]
+  for byte in 0..256 { bits[byte] = u8(Int(is_ascii_word_byte(u8(byte)))) }
+  bits
+}
+
+// Returns 1 if both of these bytes are in a word.
+inline fn is_ascii_join(bytes: u16) -> u8 {
+  ascii_word_bits[bytes & 0xff] & ascii_word_bits[bytes >> 8]
+}

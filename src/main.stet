@@ -68,9 +68,10 @@ fn save_new_file(out: io.Folder, name: Str, bytes: [u8]) {
 }
 
 fn rewrite_file(rewriter: Rewriter, job: Job, out: io.Folder) -> List<Int> {
-  rewritten = rewriter.rewrite(io.read_text(job.input))
-  save_new_file(out, job.name, rewritten.bytes)
-  rewritten.counts
+  var space = rewrite.Workspace(), counts = List.filled(rewriter.pair_count, 0)
+  rewriter.rewrite_into(io.read_text(job.input), edit space, edit counts)
+  save_new_file(out, job.name, space.output())
+  counts
 }
 
 fn run_job(rewriter: Rewriter, job: Job, out: io.Folder) -> Outcome {

@@ -1,67 +1,160 @@
 // Applies a whole glossary to one text.
-import ./casing { Style }
+//
+// The search lists the places where a phrase may stand. The protected phrases among those are
+// found first. Then one pass checks each term, settles its overlaps, and writes the new text.
+import masks
+import cpu/simd512
 import ./glossary { Glossary }
-import ./overlaps { Match }
-import ./search { Index }
-import ./splice { Edit }
+import ./letters
+import ./overlaps { Span }
+import ./reference { Rewritten }
+import ./search { Hit, Hits, Index }
+import ./spellings { Spellings, max_size }
 
-// A pair's old term, and its new term in each of `Style.all`.
-type Replacement { old_term: Text, styled: List<Text> }
+// The text between two replacements is copied this many bytes at a time, even past its end, since a
+// copy that stopped exactly would be mispredicted.
+const stride = 192
 
-pub type Rewriter { index: Index, replacements: List<Replacement> }
+pub type Rewriter { index: Index, spellings: Spellings, pub readonly pair_count: Size }
 
-// `counts` has the number of replacements for each pair, in the glossary's order.
-pub data Rewritten { bytes: List<u8>, counts: List<Int> }
+// The memory for rewriting one text after another.
+pub type Workspace {
+  hits: Hits = Hits(),
+  protected: List<Span> = [],
+  bytes: List<u8> = [],  // The new text is at the start, and the rest is room.
+  size: Size = 0,
+}
+
+pub fn Workspace.new() -> Workspace { Workspace {} }
+
+// The last text that was rewritten, in its new form.
+pub fn Workspace.output(self) -> [u8] { @bytes[..@size] }
+
+// How far a rewrite has come: the text before `copied` is now the output before `written`.
+data Progress { copied: Size = 0, written: Size = 0 }
 
 pub fn Rewriter.new(glossary: Glossary) -> Rewriter {
-  replacements = glossary.pairs.map(pair => Replacement {
-    old_term: pair.old_term,
-    styled: Style.all.map(style => casing.apply(style, pair.new_term)),
-  })
-
-  Rewriter { index: Index(glossary), replacements }
+  Rewriter {
+    index: Index(glossary),
+    spellings: Spellings(glossary.pairs),
+    pair_count: glossary.pairs.size,
+  }
 }
 
-// Every match is chosen in the original text, so no replacement is ever searched.
-pub fn Rewriter.rewrite(self, text: Str) -> Rewritten {
-  claim result.bytes == splice.edited(text, @edits_for(text, @choose(text)))
-  claim result.counts.size == @replacements.size
-  claim every pair, count in result.counts {
-    count == @choose(text).count(next => next.pair == pair)
+pub fn rewrite(glossary: Glossary, text: Str) -> Rewritten {
+  tested claim same as reference.rewrite
+
+  var space = Workspace(), counts = List.filled(glossary.pairs.size, 0)
+  Rewriter(glossary).rewrite_into(text, edit space, edit counts)
+  Rewritten { bytes: space.output(), counts }
+}
+
+// Adds the number of replacements for each pair to `counts`. Every match is chosen in the original
+// text, so no replacement is ever searched.
+pub fn Rewriter.rewrite_into(self, text: Str, edit space: Workspace, edit counts: [Int]) {
+  @index.find_hits(text, edit space.hits)
+  @index.find_protected(text, space.hits.found(), edit space.protected)
+  space.bytes.grow_to(text.size + text.size / 16 + stride + max_size, 0)
+
+  var progress = Progress {}, hits = space.hits.found(), protected = space.protected[..]
+  while not hits.is_empty() {
+    while protected.first() is some(next) and next.end <= hits[0].start {
+      protected = protected[1..]
+    }
+
+    // No match that ends by here can touch a protected phrase.
+    limit = protected.first()?.start else text.size
+    done = @replace_usual(text, hits, limit, edit progress, edit space.bytes, edit counts)
+    if done == 0 {
+      @replace_any(text, hits[0], limit, edit progress, edit space.bytes, edit counts)
+    }
+
+    hits = hits[max(done, 1)..]
   }
 
-  chosen = @choose(text)
-  bytes = splice.apply(text, @edits_for(text, chosen))
-  Rewritten { bytes, counts: count_by_pair(chosen, @replacements.size) }
+  append(text.bytes[progress.copied..], edit progress, edit space.bytes)
+  space.size = progress.written
 }
 
-fn Rewriter.choose(self, text: Str) -> List<Match> {
-  // Everything that was found is settled, against every protected phrase that was found.
-  claim result == overlaps.settle(@index.find_all(text).matches, @index.find_all(text).protected)
-
-  found = @index.find_all(text)
-  overlaps.settle(found.matches, found.protected)
+fn append(part: [u8], edit progress: Progress, edit out: List<u8>) {
+  end = progress.written + part.size
+  if out.size < end + stride + max_size { out.grow_to(end + end / 4 + stride + max_size, 0) }
+  out[progress.written..end].copy_from(part)
+  progress.written = end
 }
 
-fn Rewriter.edits_for(self, text: Str, chosen: [Match]) -> List<Edit> {
-  claim result.size == chosen.size
-  claim every i, next in chosen { result[i].span == next.span }
-
-  chosen.map(next => Edit { span: next.span, replacement: @replacement_for(text, next) })
+// Replaces the hit's longest term that matches and ends by `limit`, unless it's inside the last
+// match.
+fn Rewriter.replace_any(
+  self,
+  text: Str,
+  hit: Hit,
+  limit: Size,
+  edit progress: Progress,
+  edit out: List<u8>,
+  edit counts: [Int],
+) {
+  if hit.start < progress.copied or hit.start >= limit { return }
+  (pair, end) = @index.longest_term(text, hit, limit) else return
+  append(text.bytes[progress.copied..hit.start], edit progress, edit out)
+  append(@spellings.replacement_for(pair, text[hit.start..end]), edit progress, edit out)
+  progress.copied = end
+  counts[pair] += 1
 }
 
-fn Rewriter.replacement_for(self, text: Str, chosen: Match) -> Str {
-  replacement = @replacements[chosen.pair]
-  style = casing.style_of(text[chosen.span.start..chosen.span.end], replacement.old_term)
-  replacement.styled[Int(style)]
+// Does what `replace_any` would for each hit, and returns how many it has dealt with. It stops at
+// the first whose longest term isn't there in a usual spelling, or that's too near `limit` or the
+// end of the text or of `out`.
+simd fn Rewriter.replace_usual(
+  self,
+  text: Str,
+  hits: [Hit],
+  limit: Size,
+  edit progress: Progress,
+  edit out: [u8],
+  edit counts: [Int],
+) -> Size {
+  simd512.enable()
+  var copied = progress.copied, written = progress.written, done: Size = 0
+  while done < hits.size {
+    hit = hits[done]
+    start = hit.start
+    if start < copied or hit.term_lanes == 0 {
+      done += 1
+      continue
+    }
+
+    if start == 0 or start + stride > text.size { break }
+    pair = @index.phrase_in(hit.row, masks.first_set_bit(hit.term_lanes))
+    spelling = @spellings.find_at(pair, text, start) else break
+    end = start + spelling.size
+    new_start = written + (start - copied)
+    if end > limit or new_start + stride > out.size { break }
+    if not letters.are_word_edges(text, start, end) { break }
+
+    var at = 0
+    loop {
+      copy_vectors<stride>(text.bytes[copied + at..], edit out[written + at..])
+      at += stride
+      if copied + at >= start { break }
+    }
+
+    copy_vectors<max_size>(@spellings.padded_replacement(spelling), edit out[new_start..])
+    (copied, written) = (end, new_start + spelling.new_size)
+    counts[pair] += 1
+    done += 1
+  }
+
+  progress = Progress { copied, written }
+  done
 }
 
-fn count_by_pair(chosen: [Match], pair_count: Size) -> List<Int> {
-  claim result.size == pair_count
-  claim every pair, count in result { count == chosen.count(next => next.pair == pair) }
+inline fn copy_vectors<n>(from: [u8], edit to: [u8]) {
+  require from.size >= n, to.size >= n
 
-  var counts = List.filled(pair_count, 0)
-  for next in chosen { counts[next.pair] += 1 }
-
-  counts
+  for first in 0..n by 64 {
+    var row = [u8(0); 64]
+    for k in 0..64 { row[k] = from[first + k] }
+    for k in 0..64 { to[first + k] = row[k] }
+  }
 }

@@ -1,5 +1,6 @@
 import random
 import unicode
+import ./casing
 import ./glossary { Pair }
 import ./letters
 import ./plain
@@ -10,7 +11,13 @@ fn rewritten(pairs: Str, protected: Str, text: Str) -> Text {
     protected: glossary.parse_phrases(protected),
   }
 
-  Rewriter(terms).rewrite(text).bytes.utf8_lossy()
+  // The ends of a text take the slow way, so it's also tried with room around it. An accent at its
+  // start would join whatever came before.
+  before = if letters.is_word_edge("\n{text}", 1) { "\n" } else { "" }
+  after = "\n".repeat(2 * stride)
+  bytes = rewrite(terms, text).bytes
+  expect rewrite(terms, "{before}{text}{after}").bytes == concat([before, bytes, after])
+  bytes.utf8_lossy()
 }
 
 test rewritten {
@@ -75,10 +82,13 @@ fn expect_plain_result(seed: u64, term_count: Int, text_size: Int) {
   // Some new terms are old terms too, such as 1 and 9.
   var pairs = List<(Text, Text)>()
   for number, term in terms { pairs.push((in_any_case(edit rng, term), "{number}")) }
-  actual = Rewriter(Glossary {
-    pairs: pairs.map(((old_term, new_term)) => Pair { old_term, new_term }),
-    protected: protected.map(phrase => glossary.Term(phrase)),
-  }).rewrite(text)
+  actual = rewrite(
+    Glossary {
+      pairs: pairs.map(((old_term, new_term)) => Pair { old_term, new_term }),
+      protected: protected.map(phrase => glossary.Term(phrase)),
+    },
+    text,
+  )
 
   expected = plain.plain_rewrite(text, pairs, protected)
   expect actual.bytes.utf8() == expected.text
@@ -121,4 +131,43 @@ test "any number of terms can share a first word" {
   pairs = numbers.map(number => "set {number}\t{number}\n").join("") + "set\t-"
   text = numbers.map(number => "set {number},").join("")
   expect rewritten(pairs, "set aside", "{text}set,set aside") == "{numbers.join(",")},-,set aside"
+}
+
+test "terms, replacements and gaps of any size come through" {
+  size = each(1, max_size - 1, max_size, max_size + 1, stride, stride + 1, 1000)
+  (long, gap) = ("x".repeat(size), " ".repeat(size))
+  expect rewritten("{long}\ta", "", "{long}{gap}{long}x {long}") == "a{gap}{long}x a"
+  expect rewritten("a\t{long}", "", "a{gap}".repeat(20)) == "{long}{gap}".repeat(20)
+}
+
+expect rewritten("straße\tweg", "", "STRASSE Straße STRAẞE") == "STRASSE Weg WEG"
+
+fn in_usual_case(edit rng: random.Rng, text: Str) -> Text {
+  style = rng.below(casing.Style.all.size + 1)
+  if casing.Style.all.get(style) is some(usual) {
+    casing.apply(usual, text)
+  } else {
+    in_any_case(edit rng, text)
+  }
+}
+
+test "capitals are carried over as the reference does" (seed: u64, term_count: u8) {
+  var rng = random.new(seed)
+  terms = any_phrases(edit rng, 1 + term_count % 20) + ["end"]
+  protected = any_phrases(edit rng, rng.below(3))
+  phrases = terms + protected + pieces
+  var pairs = List<Pair>(), text = ""
+  for term in terms {
+    new_term = pick(edit rng, ["log on", "iPhone case", "straße", "Я", "x".repeat(70)])
+    pairs.push(Pair { old_term: in_usual_case(edit rng, term), new_term })
+  }
+
+  while text.size < 700 {
+    next = pick(edit rng, phrases)
+    text.add(in_usual_case(edit rng, next))
+    text.add(pick(edit rng, [" ", " ", "\n", "", "’", "\u{301}", "×"]))
+  }
+
+  all = Glossary { pairs, protected: protected.map(phrase => glossary.Term(phrase)) }
+  expect rewrite(all, text) == reference.rewrite(all, text)
 }

@@ -6,9 +6,10 @@
 //    the sketch with eight of them, so phrases that share a first word cost no more than one.
 // 3. What's left is compared with the text itself. Only that can accept a match.
 import masks
+import cpu/simd512
 import ./glossary { Glossary }
 import ./letters
-import ./overlaps { Match, Span }
+import ./overlaps { Span }
 import ./phrase { Phrase }
 import ./prefilter { Chunk, Prefilter, chunk_size }
 import ./sketch { Sketch, key_size }
@@ -40,13 +41,21 @@ pub type Index {
   rows: List<Row> = [Row {}],
   infos: List<RowInfo> = [RowInfo {}],
   lane_phrases: List<u32> = List.filled(lane_count, u32(0)),
+  most_rows: Size = 1,  // in any one slot
 }
 
 // A position where the phrases in some lanes of a row may stand.
-pub data Hit { start: Size, row: u32, lanes: u8 }
+pub data Hit { start: Size, row: u32, term_lanes: u8, protected_lanes: u8 }
 
-// Both lists are in the order that `overlaps.settle` needs, and their spans may overlap.
-pub data Found { matches: List<Match> = [], protected: List<Span> = [] }
+const no_hit = Hit { start: 0, row: 0, term_lanes: 0, protected_lanes: 0 }
+
+// One text's hits are at the start of `list`, and the rest is room.
+pub type Hits { chunk: Chunk, list: List<Hit> = [], count: Size = 0 }
+
+pub fn Hits.new() -> Hits { Hits { chunk: Chunk() } }
+
+// They're in order of position, and at each position, longer phrases come first.
+pub fn Hits.found(self) -> [Hit] { @list[..@count] }
 
 pub fn Index.new(glossary: Glossary) -> Index {
   var phrases = List<Phrase>(), openings = List<Opening>()
@@ -70,6 +79,7 @@ pub fn Index.new(glossary: Glossary) -> Index {
 
   for group in openings.chunks_by(opening => sketch.hash(opening.key) >> slot_shift) {
     index.first_rows[Int(sketch.hash(group[0].key) >> slot_shift)] = u32(index.rows.size)
+    index.most_rows = max(index.most_rows, group.size.ceil_div(lane_count))
     for first in 0..group.size by lane_count {
       index.add_row(group[first..].first_items(lane_count), first + lane_count < group.size)
     }
@@ -146,34 +156,35 @@ fn Opening.new(start: Sketch, ends_token: Bool, phrase: Size) -> Opening {
   }
 }
 
-pub fn Index.find_all(self, text: Str) -> Found {
-  var found = Found {}, chunk = Chunk(), hits = List<Hit>()
+pub fn Index.find_hits(self, text: [u8], edit hits: Hits) {
+  hits.count = 0
   for start in 0..text.size by chunk_size {
-    @prefilter.scan(text, start, edit chunk)
-    for hit in hits[..@compare_tails(chunk, start, edit hits, 0)] {
-      var lanes = u64(hit.lanes)
-      while lanes != 0 {
-        phrase = @phrases[@lane_phrases[Int(hit.row) * lane_count + masks.first_set_bit(lanes)]]
-        found.add_if_matches(phrase, text, hit.start)
-        lanes = masks.clear_first_set_bit(lanes)
-      }
+    @prefilter.scan(text, start, edit hits.chunk)
+    var done: Size = 0
+    while done < hits.chunk.candidates().size {
+      // There's room for a hit from each candidate, and for all that any one of them can have.
+      hits.list.grow_to(hits.count + hits.chunk.candidates().size + @most_rows, no_hit)
+      done = @compare_tails(hits.chunk, start, done, edit hits.list, edit hits.count)
     }
   }
-
-  found
 }
 
-// Writes the chunk's hits after the first `old_count`, and returns the new count. It writes each
-// one and then decides whether to count it, since a branch would often be mispredicted.
+// Adds the hits of the chunk's candidates from `first` on, until `hits` may be too full for the
+// next one's, and returns where it stopped. It writes each hit and then decides whether to count
+// it, since a branch would often be mispredicted.
 simd fn Index.compare_tails(
   self,
   chunk: Chunk,
   start: Size,
-  edit hits: List<Hit>,
-  old_count: Size,
+  first: Size,
+  edit hits: [Hit],
+  edit total: Size,
 ) -> Size {
-  var count = old_count
-  for offset in chunk.candidates() {
+  simd512.enable()
+  candidates = chunk.candidates()
+  var count = total, done = first
+  while done < candidates.size and count + @most_rows <= hits.size {
+    offset = candidates[done]
     first_bytes = chunk.sketch_at(offset)
     hash = sketch.hash(sketch.key_of(first_bytes))
     tail = chunk.sketch_at(offset + sketch.key_size_of(first_bytes)) | (hash & sketch.spare_bits)
@@ -184,22 +195,56 @@ simd fn Index.compare_tails(
         lanes |= if (tail & @rows[row].masks[k]) == @rows[row].tails[k] { u8(1) << k } else { 0 }
       }
 
-      if count == hits.size { hits.grow_by(count + 1, Hit { start: 0, row: 0, lanes: 0 }) }
-      hits[count] = Hit { start: start + offset, row, lanes }
+      info = @infos[row]
+      protected_lanes = lanes & info.protected_lanes
+      hits[count] = Hit {
+        start: start + offset,
+        row,
+        term_lanes: lanes ^ protected_lanes,
+        protected_lanes,
+      }
+
       count += Int(lanes != 0)
-      if not @infos[row].is_continued { break }
+      if not info.is_continued { break }
       row += 1
     }
+
+    done += 1
   }
 
-  count
+  total = count
+  done
 }
 
-fn Found.add_if_matches(edit self, phrase: Phrase, text: Str, start: Size) {
-  end = phrase.end_from(text, start) else return
-  span = Span { start, end }
-  match phrase.role {
-    :term(pair) => @matches.push(Match { span, pair })
-    :protected => @protected.push(span)
+// Returns the number of the phrase in a lane, which for a term is its pair's.
+pub inline fn Index.phrase_in(self, row: u32, lane: Int) -> Size {
+  @lane_phrases[Int(row) * lane_count + lane]
+}
+
+// Lists the protected phrases that stand at these hits, in order of their starts.
+pub fn Index.find_protected(self, text: Str, hits: [Hit], edit spans: List<Span>) {
+  spans.clear()
+  for hit in hits {
+    var lanes = u64(hit.protected_lanes)
+    while lanes != 0 {
+      phrase = @phrases[@phrase_in(hit.row, masks.first_set_bit(lanes))]
+      if phrase.end_from(text, hit.start) is some(end) {
+        spans.push(Span { start: hit.start, end })
+      }
+
+      lanes = masks.clear_first_set_bit(lanes)
+    }
   }
+}
+
+// Returns the pair and the end of the longest term that stands at this hit and ends by `limit`.
+pub fn Index.longest_term(self, text: Str, hit: Hit, limit: Size) -> (Size, Size)? {
+  var lanes = u64(hit.term_lanes)
+  while lanes != 0 {
+    pair = @phrase_in(hit.row, masks.first_set_bit(lanes))
+    if @phrases[pair].end_from(text, hit.start) is some(end) and end <= limit { return (pair, end) }
+    lanes = masks.clear_first_set_bit(lanes)
+  }
+
+  none
 }
