@@ -5,9 +5,11 @@ import cli
 import cores
 import io
 import system
+import ./batch { Batch }
 import ./glossary { Glossary, Pair }
 import ./output_names
 import ./rewrite { Rewriter }
+import ./stage
 
 // Replaces a whole glossary of terms in one pass, and prints a count for each pair.
 data Options {
@@ -29,11 +31,6 @@ Options is cli.Cli {
 // The run can't start, so it has written nothing.
 type Refusal { message: Text }
 
-// One input, and its new file's path inside the output folder.
-type Job { input: Path, name: Text }
-
-type Outcome = written(counts: List<Int>) | failed(message: Text)
-
 fn read_glossary(options: Options) -> Glossary {
   path = options.glossary.path()
   pairs = glossary.parse_pairs(io.read_text(path)) catch glossary.BadLine(bad) {
@@ -44,48 +41,53 @@ fn read_glossary(options: Options) -> Glossary {
   Glossary { pairs, protected }
 }
 
-fn plan_jobs(files: [cli.File]) -> List<Job> {
+fn new_names(files: [cli.File]) -> List<Text> {
   paths: List<Text> = files.map(file => copy file.text())
-  names = output_names.for_inputs(paths) catch clash {
+  output_names.for_inputs(paths) catch clash {
     fail Refusal {
       message: "{paths[clash.first]} and {paths[clash.second]} would have the same new file",
     }
   }
-
-  List.filled_by(files.size, i => Job { input: files[i].path(), name: names[i] })
 }
 
-// Never replaces a file. One that already holds these bytes counts as saved, so that a run that was
-// cut short can be repeated.
-fn save_new_file(out: io.Folder, name: Str, bytes: [u8]) {
-  folder = if name.cut_last('/') is (parent, some(_)) { parent } else { "" }
-  if folder != "" { out.make_folders(folder) }
-  out.save_new(name, bytes) catch e {
-    if e.reason is not :exists or out.read(name) != bytes { fail e }
-    out.sync(name)
-    out.sync(folder)
-  }
-}
+type Outcome = staged(counts: List<Int>) | failed(io.Error)
 
-fn rewrite_file(rewriter: Rewriter, job: Job, out: io.Folder) -> List<Int> {
+fn rewrite_file(rewriter: Rewriter, input: Path, files: Batch, job: batch.Job) -> List<Int> {
   var space = rewrite.Workspace(), counts = List.filled(rewriter.pair_count, 0)
-  rewriter.rewrite_into(io.read_text(job.input), edit space, edit counts)
-  save_new_file(out, job.name, space.output())
+  rewriter.rewrite_into(io.read_text(input), edit space, edit counts)
+  (_file, target) = files.open(job)
+  {
+    target.put(0, space.output())
+    target.end_at(space.output().size)
+  } catch reason {
+    fail files.error(job, reason)
+  }
+
   counts
 }
 
-fn run_job(rewriter: Rewriter, job: Job, out: io.Folder) -> Outcome {
-  counts = rewrite_file(rewriter, job, out) catch e { return :failed(e.unquoted()) }
-  :written(counts)
-}
-
 // The counts of the files that were written, and why the others weren't.
-type Totals { counts: List<Int>, failures: List<Text> = [] }
+type Totals { counts: List<Int>, failures: batch.Failures = Map() }
 
-fn Totals.add(edit self, take outcome: Outcome) {
-  match take outcome {
-    :written(counts) => for pair, count in counts { @counts[pair] += count }
-    :failed(message) => @failures.push(message)
+fn run_batch(rewriter: Rewriter, inputs: [cli.File], files: Batch, edit totals: Totals) {
+  jobs = files.jobs()
+  outcomes = cores.map(jobs, job => {
+    counts = rewrite_file(rewriter, inputs[job.member.file].path(), files, job) catch e {
+      return Outcome.failed(e)
+    }
+
+    Outcome.staged(counts)
+  })
+
+  for i, outcome in outcomes {
+    if outcome is :failed(e) { totals.failures[jobs[i].member.file] = e }
+  }
+
+  files.publish(edit totals.failures)
+  for i, outcome in outcomes {
+    if outcome is :staged(counts) and not totals.failures.has(jobs[i].member.file) {
+      for pair, count in counts { totals.counts[pair] += count }
+    }
   }
 }
 
@@ -105,19 +107,19 @@ fn report(exit_code: u8, message: Str) -> u8 {
 
 fn run(options: Options) -> u8 {
   terms = read_glossary(options)
-  jobs = plan_jobs(options.files)
+  names = new_names(options.files)
   out = io.Folder.open_or_create(options.out.path())
   rewriter = Rewriter(terms)
-  totals = cores.fold(
-    jobs,
-    :in_order,
-    Totals { counts: List.filled(terms.pairs.size, 0) },
-    job => run_job(rewriter, job, out),
-    (edit totals, take outcome) => totals.add(outcome),
-  )
+  var totals = Totals { counts: List.filled(terms.pairs.size, 0) }
+  for homes in batch.plan(out, names) {
+    run_batch(rewriter, options.files, Batch(out, names, homes), edit totals)
+  }
 
   var exit_code: u8 = 0
-  for message in totals.failures { exit_code = report(1, message) }
+  for file in 0..names.size {
+    if totals.failures.get(file) is some(e) { exit_code = report(1, e.unquoted()) }
+  }
+
   io.write_stdout(count_table(terms.pairs, totals.counts)) catch e {
     return report(1, "the counts were lost: {e.unquoted()}")
   }
@@ -126,14 +128,18 @@ fn run(options: Options) -> u8 {
 }
 
 fn main() -> u8 {
-  // Nothing is removed, renamed or written over: the only way to write is to save a new file.
+  // No file that's there is opened to be written, no name is replaced, and only stages are removed.
   claim never uses files except [
     files.read,
     io.Folder.open_or_create,
     io.Folder.make_folders,
-    io.Folder.save_new,
-    io.Folder.sync,
-    io.Folder.read,
+    io.Folder.create_new,
+    system.OpenFile.write_at,
+    io.Folder.rename_new,
+    io.Folder.lock,
+    io.Folder.sync_all,
+    io.Folder.sync_tree,
+    stage.remove_stage,
   ]
 
   options = cli.read<Options>("reterm") catch e { return cli.report(e) }

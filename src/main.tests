@@ -1,6 +1,7 @@
 // These tests run the real main on a simulated machine.
 import server/scenarios {
-  CommandResult, check_all_or_nothing, check_concurrent, read_file, run_command, write_file,
+  CommandResult, check_all_or_nothing, check_concurrent, main_host, read_file, run_command,
+  write_file,
 }
 
 fn with_tool(scene: fn()) {
@@ -95,4 +96,77 @@ test "two runs at once act as if one ran after the other" with scenarios {
   with_tool(() => check_concurrent("a.md -g pairs -o new", "a.md -g other-pairs -o new", busy: [
     "it's busy",
   ]))
+}
+
+fn new_files() -> List<Text> {
+  var names = List<Text>()
+  main_host().edit_disk(disk => {
+    names = disk.files.keys().filter(name => name.contains("new/"))
+  })
+
+  names.sorted()
+}
+
+test "a file that fails leaves nothing behind, even in a folder that's new" with scenarios {
+  with_tool(() => {
+    write_file("part/deep/latin1", concat(["cat caf", [0xe9]]))
+    write_file("part/other/c.md", "dog")
+    result = run_command("part/b.md part/deep/latin1 part/other/c.md -g pairs -o new")
+    expect (result.exit_code, result.stdout) == (1, counts(2, 1, 0))
+    expect new_files() == ["new/part/b.md", "new/part/other/c.md"]
+  })
+}
+
+test "files are added to any number of folders that are already there" with scenarios {
+  with_tool(() => {
+    folders = List.filled_by(70, i => "part{i}")
+    for folder in folders {
+      write_file("{folder}/a.md", "cat")
+      write_file("{folder}/b.md", "dog")
+    }
+
+    first = folders.map(folder => "{folder}/a.md").join(" ")
+    second = folders.map(folder => "{folder}/b.md").join(" ")
+    expect run_command("{first} -g pairs -o new") == CommandResult { stdout: counts(70, 0, 0) }
+    expect run_command("{second} {first} -g pairs -o new")
+      == CommandResult { stdout: counts(70, 70, 0) }
+    expect new_files().size == 140
+    expect folders.all(folder => read_file("new/{folder}/b.md") == "cat")
+  })
+}
+
+test "a file that only begins like the new one, or stops short of it, isn't taken for it"
+    with scenarios {
+  with_tool(() => {
+    write_file("new/part/b.md", each("Dog and dog.", "Dog and do", ""))
+    expect run_command("part/b.md -g pairs -o new") == CommandResult {
+      exit_code: 1,
+      stdout: counts(0, 0, 0),
+      stderr: "reterm: new/part/b.md: it already exists\n",
+    }
+  })
+}
+
+test "what a killed run left is removed, and nothing else" with scenarios {
+  with_tool(() => {
+    write_file("new/.reterm-unfinished-0123456789abcdef/part/b.md", "Dog a")
+    write_file("new/.reterm-unfinished-notes/b.md", "mine")
+    expect run_command("part/b.md -g pairs -o new").exit_code == 0
+    expect new_files() == ["new/.reterm-unfinished-notes/b.md", "new/part/b.md"]
+  })
+}
+
+test "whatever fails, a file that's added to a folder is whole or missing" with scenarios {
+  with_tool(() => {
+    write_file("new/part/old.md", "old")
+    check_all_or_nothing("part/b.md -g pairs -o new")
+  })
+}
+
+test "two runs at once can fill one new folder" with scenarios {
+  with_tool(() => {
+    write_file("part/c.md", "dog")
+    other = each("part/c.md -g pairs", "part/b.md -g pairs", "part/b.md -g other-pairs")
+    check_concurrent("part/b.md -g pairs -o new", "{other} -o new")
+  })
 }

@@ -1,0 +1,220 @@
+// Saves many new files with a few syncs, so that each is whole or missing, and none is overwritten.
+//
+// A file's home is the deepest of its folders that's already there. It's written in a stage in that
+// folder, so it gets the disk and the permissions that it would have if it were written in place.
+// Then the stages are synced, and their files moved out. A new folder moves with all that's in it.
+import io
+import system { FsError }
+import ./new_file { NewFile }
+import ./stage { Stage }
+
+// Each of a batch's stages holds a file descriptor.
+const max_homes = 64
+
+// `file` is the input's position on the command line.
+pub data Member { file: Size, is_taken: Bool }
+
+// `folder` is empty or ends in a slash.
+pub data Home { folder: Text, members: List<Member> }
+
+type Staging = not_needed | open(Stage) | failed(FsError)
+
+// `names` has the path of every input's new file, inside `out`.
+pub type Batch { out: read io.Folder, names: [Text], homes: [Home], stagings: List<Staging> }
+
+// A member of the batch's home number `home`.
+pub data Job { home: Size, member: Member }
+
+// Sorts the files by their homes, and returns the homes of each batch.
+pub fn plan(out: io.Folder, names: [Text]) -> List<List<Home>> {
+  var is_folder = Map<Text, Bool>(), members = Map<Text, List<Member>>()
+  for file, name in names {
+    var home = ""[..]
+    for folder in folders_of(name) {
+      if not is_folder.get_or_insert_by(folder, () => has_folder(out, folder)) { break }
+      home = folder
+    }
+
+    // If the name can't be looked up, saving the file will say why.
+    is_taken = home == parent_of(name) and (out.exists(name) catch _ { false })
+    members.get_or_insert(home, []).push(Member { file, is_taken })
+  }
+
+  members
+    .map((folder, list) => Home { folder, members: list })
+    .chunks(max_homes)
+    .map(homes => copy homes)
+}
+
+fn has_folder(out: io.Folder, folder: Str) -> Bool {
+  (out.stat(folder.trim_suffix("/")) catch _ { none })?.kind == :folder
+}
+
+// Returns "a/" and "a/b/" for "a/b/c".
+fn folders_of(name: Str) -> List<Str> { name.bytes.find_all_bytes("/").map(at => name[..at + 1]) }
+
+fn parent_of(name: Str) -> Str { name[..(name.find_last('/') else -1) + 1] }
+
+pub fn Batch.new(out: io.Folder, names: [Text], homes: [Home]) -> Batch {
+  var stagings = List<Staging>()
+  for home in homes {
+    stage.remove_stale(out, home.folder)
+    stagings.push(staging_for(out, home))
+  }
+
+  Batch { out, names, homes, stagings }
+}
+
+fn staging_for(out: io.Folder, home: Home) -> Staging {
+  if home.members.all(member => member.is_taken) { return :not_needed }
+  made = Stage(out, home.folder) catch e { return :failed(e.reason) }
+  :open(made)
+}
+
+pub fn Batch.jobs(self) -> List<Job> {
+  var jobs = List<Job>()
+  for number, home in @homes {
+    for member in home.members { jobs.push(Job { home: number, member }) }
+  }
+
+  jobs
+}
+
+pub fn Batch.error(self, job: Job, reason: FsError) -> io.Error {
+  @out.error(@names[job.member.file], reason)
+}
+
+// Returns where a file or a folder below this home is, while it's in the stage.
+fn Batch.staged_path(self, home: Size, name: Str) -> Text {
+  match @stagings[home] {
+    :open(made) => "{made.path}/{name[@homes[home].folder.size..]}"
+    :failed(reason) => fail @out.error(name, reason)
+    :not_needed => panic("a home that has a new file has a stage")
+  }
+}
+
+// Keep the file open for as long as the NewFile is used.
+pub fn Batch.open(self, job: Job) -> (io.File, NewFile) {
+  name = @names[job.member.file]
+  file = if job.member.is_taken { @out.open(name) } else { @create(job) }
+  target = NewFile {
+    id: file.handle.id(),
+    use: if job.member.is_taken { :compare } else { :write },
+  }
+
+  (file, target)
+}
+
+fn Batch.create(self, job: Job) -> io.File {
+  path = @staged_path(job.home, @names[job.member.file])
+  @out.create_new(path, none) catch e {
+    if e.reason is not :missing { fail @error(job, e.reason) }
+    {
+      @out.make_folders(parent_of(path).trim_suffix("/"), durable: false)
+      @out.create_new(path, none)
+    } catch again {
+      fail @error(job, again.reason)
+    }
+  }
+}
+
+// What has become of a folder that wasn't there when the run began.
+type Fate = moved_whole | split
+
+// The files of a batch that aren't saved, and why.
+pub type Failures = Map<Size, io.Error>
+
+// Gives each file its name, unless it's in `failures`, and adds those that can't be saved. The rest
+// are durable when this returns.
+pub fn Batch.publish(self, edit failures: Failures) {
+  var to_sync = Set<Text>()
+  for number in 0..@homes.size { @publish_home(number, edit failures, edit to_sync) }
+  for staging in @stagings {
+    if staging is :open(made) { made.remove(@out) }
+  }
+
+  @out.sync_all(to_sync.keys()) catch e { @fail_all(e.reason, edit failures) }
+}
+
+pub fn Batch.fail_all(self, reason: FsError, edit failures: Failures) {
+  for home in @homes {
+    for member in home.members {
+      _ = failures.get_or_insert(member.file, @out.error(@names[member.file], reason))
+    }
+  }
+}
+
+fn Batch.publish_home(self, number: Size, edit failures: Failures, edit to_sync: Set<Text>) {
+  home = @homes[number]
+
+  // A folder that has part of a file in it can't move whole.
+  var fates = Map<Text, Fate>()
+  for member in home.members {
+    if not failures.has(member.file) { continue }
+    for folder in folders_of(@names[member.file]) { fates[folder] = :split }
+  }
+
+  var sync_failure: FsError? = none
+  if @stagings[number] is :open(made) {
+    @out.sync_tree(made.path) catch e { sync_failure = e.reason }
+  }
+
+  for member in home.members {
+    if failures.has(member.file) { continue }
+    name = @names[member.file]
+    if member.is_taken {
+      add_with_folders(name, edit to_sync)
+    } else if sync_failure is some(reason) {
+      failures[member.file] = @out.error(name, reason)
+    } else {
+      @move_out(number, name, edit fates, edit to_sync) catch e { failures[member.file] = e }
+    }
+  }
+}
+
+// A name may have been made by a run that was killed before it synced, and so may its folders.
+fn add_with_folders(name: Str, edit to_sync: Set<Text>) {
+  to_sync.add(name.trim_suffix("/"))
+  to_sync.add("")
+  for folder in folders_of(name) { to_sync.add(folder.trim_suffix("/")) }
+}
+
+fn Batch.move_out(
+  self,
+  home: Size,
+  name: Str,
+  edit fates: Map<Text, Fate>,
+  edit to_sync: Set<Text>,
+) {
+  for folder in folders_of(name) {
+    if folder.size <= @homes[home].folder.size { continue }
+    if not fates.has(folder) {
+      fates[folder] = :split  // If the move fails, so does this file, which then mustn't be moved.
+      if @move(home, folder.trim_suffix("/"), edit to_sync) { fates[folder] = :moved_whole }
+    }
+
+    if fates.get(folder) == :moved_whole { return }
+  }
+
+  // Another run may have saved the same bytes meanwhile.
+  if not @move(home, name, edit to_sync) {
+    new_file.compare_files(@out.open(@staged_path(home, name)), @out.open(name))
+    add_with_folders(name, edit to_sync)
+  }
+}
+
+// Returns false if the name is taken.
+fn Batch.move(self, home: Size, name: Str, edit to_sync: Set<Text>) -> Bool {
+  parent = parent_of(name)
+  if not to_sync.has(parent.trim_suffix("/")) {
+    if parent != @homes[home].folder { @out.make_folders(parent.trim_suffix("/"), durable: false) }
+    add_with_folders(parent, edit to_sync)
+  }
+
+  @out.rename_new(@staged_path(home, name), name, durable: false) catch e {
+    if e.reason is :exists { return false }
+    fail @out.error(name, e.reason)
+  }
+
+  true
+}
