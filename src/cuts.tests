@@ -1,0 +1,44 @@
+import ./rewrite
+
+fn glossary_of(pairs: Str, protected: Str) -> Glossary {
+  Glossary { pairs: glossary.parse_pairs(pairs), protected: glossary.parse_phrases(protected) }
+}
+
+// Puts a bar at each cut.
+fn with_cuts(pairs: Str, protected: Str, text: Str) -> Text {
+  cuts = Cuts(glossary_of(pairs, protected))
+  padded = text + ".".repeat(reach)
+  var marked = List<u8>()
+  for at, byte in text.bytes {
+    if cuts.find(padded, at, at + 1) == at { marked.push('|') }
+    marked.push(byte)
+  }
+
+  marked.utf8_lossy()
+}
+
+test with_cuts {
+  "", "", " a b\r\n\r\nя 語"           => " a| b|\r\n\r\nя| 語"
+  "sign in\tx", "", "SIGN In a bin it" => "SIGN In| a| bin it"
+  "", "мой кот", "Мой\n  Кот и"        => "Мой\n  Кот| и"
+  "", "", "a \u{a0}b\t c          d"   => "a \u{a0}b\t c          d"
+}
+
+const parts: List<Text> = ["a", "b", "Я", "語", "\u{301}", "+", " ", " ", " ", "\n", "\t", "\u{a0}"]
+
+test "pieces give the same output and counts as the whole" (picks: List<u8>) {
+  terms = glossary_of("a\tone\na b\ttwo\nя  +\tthree\n語\tfour\n\u{301}\tfive", "b a\n+ 語 a")
+  text = picks.map(pick => parts[pick % parts.size]).join("") + ".".repeat(reach)
+  cuts = Cuts(terms)
+  var bytes = List<u8>(), counts = List.filled(terms.pairs.size, 0), start = 0
+  while start < text.size {
+    end = cuts.find(text, start + 1, text.size) else text.size
+    piece = rewrite.rewrite(terms, text[start..end])
+    bytes.extend(piece.bytes)
+    for pair, count in piece.counts { counts[pair] += count }
+    start = end
+  }
+
+  whole = rewrite.rewrite(terms, text)
+  expect (bytes, counts) == (whole.bytes, whole.counts)
+}
