@@ -5,6 +5,7 @@
 // Then the stages are synced, and their files moved out. A new folder moves with all that's in it.
 import io
 import system { FsError }
+import unix { FileControl }
 import ./new_file { NewFile }
 import ./stage { Stage }
 
@@ -115,6 +116,15 @@ fn Batch.create(self, job: Job) -> io.File {
     } catch again {
       fail @error(job, again.reason)
     }
+  }
+}
+
+// Has the disk write out what's in the stages, where one call can do that.
+pub fn Batch.sync_so_far(self) {
+  match FileControl.sync_filesystem(@out.handle) {
+    :done | :failed(:invalid | :busy) => {}
+    :failed(reason) => fail reason
+    else => fail FsError.other
   }
 }
 

@@ -2,14 +2,21 @@
 //
 // Writes a rewritten copy of each file, and prints a count for each pair of terms.
 import cli
-import cores
 import io
 import system
+import unix { FileControl }
 import ./batch { Batch }
+import ./cuts { Cuts }
 import ./glossary { Glossary, Pair }
 import ./output_names
+import ./pieces { PieceSize }
 import ./rewrite { Rewriter }
 import ./stage
+import ./tally
+import ./workers { Setup }
+
+// A piece and its rewrite stay in a core's own cache.
+const usual_piece_size = 256 << 10
 
 // Replaces a whole glossary of terms in one pass, and prints a count for each pair.
 data Options {
@@ -50,45 +57,35 @@ fn new_names(files: [cli.File]) -> List<Text> {
   }
 }
 
-type Outcome = staged(counts: List<Int>) | failed(io.Error)
+// The counts of the files that were written, and why the others weren't.
+type Totals { counts: List<Int>, are_counts_lost: Bool = false, failures: batch.Failures = Map() }
 
-fn rewrite_file(rewriter: Rewriter, input: Path, files: Batch, job: batch.Job) -> List<Int> {
-  var space = rewrite.Workspace(), counts = List.filled(rewriter.pair_count, 0)
-  rewriter.rewrite_into(io.read_text(input), edit space, edit counts)
-  (_file, target) = files.open(job)
-  {
-    target.put(0, space.output())
-    target.end_at(space.output().size)
-  } catch reason {
-    fail files.error(job, reason)
+fn run_batch(setup: Setup, inputs: [cli.File], files: Batch, edit totals: Totals) {
+  jobs = files.jobs()
+  (counted, sync_failure) = workers.rewrite_all(setup, inputs, files, jobs)
+  for job, e in counted.failures { totals.failures[jobs[job].member.file] = e }
+  if sync_failure is some(reason) { files.fail_all(reason, edit totals.failures) }
+  files.publish(edit totals.failures)
+
+  var saved = counted
+  for number, job in jobs {
+    if saved.failures.has(number) or not totals.failures.has(job.member.file) { continue }
+    saved.take_back(
+      number,
+      () => count_again(setup.rewriter, inputs[job.member.file].path()),
+    ) catch _ {
+      totals.are_counts_lost = true
+    }
   }
 
-  counts
+  tally.add_counts(edit totals.counts, saved.counts)
 }
 
-// The counts of the files that were written, and why the others weren't.
-type Totals { counts: List<Int>, failures: batch.Failures = Map() }
-
-fn run_batch(rewriter: Rewriter, inputs: [cli.File], files: Batch, edit totals: Totals) {
-  jobs = files.jobs()
-  outcomes = cores.map(jobs, job => {
-    counts = rewrite_file(rewriter, inputs[job.member.file].path(), files, job) catch e {
-      return Outcome.failed(e)
-    }
-
-    Outcome.staged(counts)
-  })
-
-  for i, outcome in outcomes {
-    if outcome is :failed(e) { totals.failures[jobs[i].member.file] = e }
-  }
-
-  files.publish(edit totals.failures)
-  for i, outcome in outcomes {
-    if outcome is :staged(counts) and not totals.failures.has(jobs[i].member.file) {
-      for pair, count in counts { totals.counts[pair] += count }
-    }
-  }
+fn count_again(rewriter: Rewriter, input: Path) -> List<Int>? {
+  text = io.read_text(input) catch _ { return none }
+  var space = rewrite.Workspace(), counts = List.filled(rewriter.pair_count, 0)
+  rewriter.rewrite_into(text, edit space, edit counts)
+  counts
 }
 
 fn count_table(pairs: [Pair], counts: [Int]) -> Text {
@@ -105,14 +102,14 @@ fn report(exit_code: u8, message: Str) -> u8 {
   io.report(exit_code, "reterm: {system.unquoted_line(message)}")
 }
 
-fn run(options: Options) -> u8 {
+fn run(options: Options, piece_size: PieceSize) -> u8 {
   terms = read_glossary(options)
   names = new_names(options.files)
   out = io.Folder.open_or_create(options.out.path())
-  rewriter = Rewriter(terms)
+  setup = Setup { rewriter: Rewriter(terms), cuts: Cuts(terms), piece_size }
   var totals = Totals { counts: List.filled(terms.pairs.size, 0) }
   for homes in batch.plan(out, names) {
-    run_batch(rewriter, options.files, Batch(out, names, homes), edit totals)
+    run_batch(setup, options.files, Batch(out, names, homes), edit totals)
   }
 
   var exit_code: u8 = 0
@@ -120,11 +117,25 @@ fn run(options: Options) -> u8 {
     if totals.failures.get(file) is some(e) { exit_code = report(1, e.unquoted()) }
   }
 
+  if totals.are_counts_lost {
+    return report(1, "the counts were lost: a file that failed couldn't be counted again")
+  }
+
   io.write_stdout(count_table(terms.pairs, totals.counts)) catch e {
     return report(1, "the counts were lost: {e.unquoted()}")
   }
 
   exit_code
+}
+
+fn run_with(piece_size: PieceSize) -> u8 {
+  options = cli.read<Options>("reterm") catch e { return cli.report(e) }
+  run(options, piece_size) catch e {
+    match e {
+      Refusal(refusal) => report(2, refusal.message)
+      io.Error(error) => report(2, error.unquoted())
+    }
+  }
 }
 
 fn main() -> u8 {
@@ -135,18 +146,14 @@ fn main() -> u8 {
     io.Folder.make_folders,
     io.Folder.create_new,
     system.OpenFile.write_at,
+    system.OpenFile.resize,
     io.Folder.rename_new,
     io.Folder.lock,
     io.Folder.sync_all,
     io.Folder.sync_tree,
+    FileControl.sync_filesystem,
     stage.remove_stage,
   ]
 
-  options = cli.read<Options>("reterm") catch e { return cli.report(e) }
-  run(options) catch e {
-    match e {
-      Refusal(refusal) => report(2, refusal.message)
-      io.Error(error) => report(2, error.unquoted())
-    }
-  }
+  run_with(usual_piece_size)
 }

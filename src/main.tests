@@ -1,13 +1,22 @@
 // These tests run the real main on a simulated machine.
+import sim
+import system { Fs }
+import ./reference
 import server/scenarios {
   CommandResult, check_all_or_nothing, check_concurrent, main_host, read_file, run_command,
-  write_file,
+  set_disk_fault, write_file,
 }
 
-fn with_tool(scene: fn()) {
+fn with_tool(scene: fn()) { with_main(main, scene) }
+
+// Here even the smallest file has several pieces, for three cores to share.
+fn with_small_pieces(scene: fn()) { with_main(() => run_with(5), scene) }
+
+fn with_main(program: concurrent fn() -> u8, scene: fn()) {
   scenarios.run(
-    main,
+    program,
     autostart: false,
+    settings: ["STET_CORES=3"],
     files: [
       ("pairs", "cat\tdog\ndog\tcat\nsign in\tlog on\nunused\tnever\n"),
       ("other-pairs", "cat\tlion\n"),
@@ -168,5 +177,77 @@ test "two runs at once can fill one new folder" with scenarios {
     write_file("part/c.md", "dog")
     other = each("part/c.md -g pairs", "part/b.md -g pairs", "part/b.md -g other-pairs")
     check_concurrent("part/b.md -g pairs -o new", "{other} -o new")
+  })
+}
+
+const parts: List<Text> = ["cat", "Dog", "hot", "sign", "in", "я語", " ", " ", " ", "\n", "-------"]
+
+test "files in pieces give the reference's output, in any order of the cores" (picks: [List<u8>; 3])
+    with scenarios {
+  set_time_limit(120s)
+  with_small_pieces(() => {
+    terms = Glossary {
+      pairs: glossary.parse_pairs(read_file("pairs") else panic("it's there")),
+      protected: ["hot dog"],
+    }
+
+    texts = picks.map(list => list.first_items(60).map(pick => parts[pick % parts.size]).join(""))
+    for i, text in texts { write_file("{i}.md", text) }
+    total = reference.rewrite(terms, texts.join(",")).counts
+
+    // The second run compares its pieces with the first's files.
+    simulate(
+      only: [],
+      () => for _ in 0..2 {
+        expect run_command("0.md 1.md 2.md -g pairs -p keep -o new")
+          == CommandResult { stdout: counts(total[0], total[1], total[2]) }
+      },
+    )
+
+    for i, text in texts {
+      expect read_file("new/{i}.md") == reference.rewrite(terms, text).bytes.utf8_lossy()
+    }
+  })
+}
+
+test "a bad byte in any piece fails the whole file" with scenarios {
+  with_small_pieces(() => {
+    var bytes = copy "cat cat cat cat cat cat cat cat".bytes
+    bytes[each(0, 3, 4, 16, 30)] = 0xc3
+    write_file("bad", bytes)
+    if each(false, true) { write_file("new/bad", "other") }
+    expect run_command("bad part/b.md -g pairs -o new") == CommandResult {
+      exit_code: 1,
+      stdout: counts(2, 0, 0),
+      stderr: "reterm: bad: it isn't UTF-8 text\n",
+    }
+
+    expect read_file("new/bad") is none | some("other")
+  })
+}
+
+test "whatever fails, a file in pieces is whole or missing" with scenarios {
+  set_time_limit(120s)
+  with_small_pieces(() => check_all_or_nothing("a.md -g pairs -o new"))
+}
+
+// With one argument, this is an editor that writes it over a.md.
+fn tool_or_editor() -> u8 {
+  [word] = Env.args() else return run_with(5)
+  text = "{word} ".repeat(8)
+  if Fs.write("a.md", text) is :done { 0 } else { 1 }
+}
+
+test "a file that changes as it's read is rewritten as one version or the other" with scenarios {
+  with_main(tool_or_editor, () => check_concurrent("a.md -g pairs -o new", each("dog", "catalog")))
+}
+
+test "files whose sync fails aren't counted" with scenarios {
+  with_tool(() => {
+    write_file("empty", "")
+    write_file("new/old.md", "")
+    set_disk_fault(:error_after(each(1, 2, 3)))
+    result = run_command("a.md part/b.md empty -g pairs -o new")
+    expect (result.exit_code, result.stdout) == (1, counts(0, 0, 0))
   })
 }

@@ -31,6 +31,13 @@ pub fn NewFile.end_at(self, size: Size) {
   if @use is :compare and @id.size() != size { fail system.FsError.exists }
 }
 
+// Puts all of the file's bytes, in place of any that were put before.
+pub fn NewFile.put_whole(self, bytes: [u8]) {
+  @put(0, bytes)
+  if @use is :write and @id.size() > bytes.size { @id.resize(bytes.size) }
+  @end_at(bytes.size)
+}
+
 // Fails with `exists` unless the two files have the same bytes.
 pub fn compare_files(staged: io.File, taken: io.File) {
   target = NewFile { id: taken.handle.id(), use: :compare }

@@ -38,6 +38,22 @@ ln -s ../../manual/a.md linked/manual/a.md
 expect_exit 1 "$PROGRAM" manual/a.md -g pairs -o linked
 expect_text manual/a.md 'Sign in'
 
+# A pipe and an empty file are read whole, and a folder isn't read at all.
+mkfifo pipe
+: > empty
+cat manual/a.md > pipe &
+expect_exit 1 "$PROGRAM" pipe empty manual -g pairs -p keep -o odd
+wait
+cmp new/manual/a.md odd/pipe
+cmp empty odd/empty
+printf '1\tsign in\tlog on\n1\tmaster\tmain\n1\twhitelist\tallow list\n' | diff - out
+[ "$(ls -A odd | tr '\n' ' ')" = 'empty pipe ' ]
+
+# A file with no white space has nowhere to be cut.
+yes master | head -n 200000 | tr '\n' , > line
+expect_exit 0 "$PROGRAM" line -g pairs -o odd
+yes main | head -n 200000 | tr '\n' , | cmp - odd/line
+
 expect_exit 1 "$PROGRAM" missing -g pairs -o new
 expect_text err 'no such file or folder'
 
