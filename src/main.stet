@@ -16,7 +16,7 @@ import ./tally
 import ./workers { Setup }
 
 // A piece and its rewrite stay in a core's own cache.
-const usual_piece_size = 256 << 10
+const usual_piece_size = 255 << 10
 
 // Replaces a whole glossary of terms in one pass, and prints a count for each pair.
 data Options {

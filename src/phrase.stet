@@ -20,12 +20,28 @@ pub fn Phrase.is_gap(self, c: Char) -> Bool { c == ' ' and @role is :protected }
 pub fn Phrase.end_from(self, text: Str, start: Size) -> Size? {
   require start < text.size
 
-  var at = start
-  for wanted in @folded.chars {
+  // Bytes that are the same need no folding. A gap at their end may go on in the text.
+  var done: Size = @folded.bytes.common_prefix(text.bytes[start..]).size
+  while 0 < done < @folded.size
+      and (letters.is_continuation_byte(@folded[done]) or @folded[done - 1] == ' ') {
+    done -= 1
+  }
+
+  var at = start + done
+  while done < @folded.size {
     if at == text.size { return none }
+
+    // ASCII only matches ASCII, so it's compared as bytes.
+    if ' ' < text[at] < 128 {
+      if text[at].lower_ascii() != @folded[done] { return none }
+      (at, done) = (at + 1, done + 1)
+      continue
+    }
+
+    (wanted, wanted_size) = letters.char_at(@folded, done)
     (c, size) = letters.char_at(text, at)
     if letters.fold(c) != wanted and not (@is_gap(wanted) and c.is_space()) { return none }
-    at += size
+    (at, done) = (at + size, done + wanted_size)
     if @is_gap(wanted) { at = skip_spaces(text, at) }
   }
 

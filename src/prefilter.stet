@@ -17,7 +17,7 @@ import ./sketch
 
 pub const chunk_size = 4096
 const block_size = 64
-const batch_size = 16
+const batch_size = 32
 
 // A chunk's sketch goes on for a block, so that a phrase near its end can be compared.
 const max_blocks = chunk_size / block_size + 1
@@ -48,13 +48,14 @@ pub type Prefilter { tables: [Table; prefix_size], key_bits: List<u32>, key_shif
 pub type Chunk {
   sketch: [u8; max_sketch_size],
   starts: [u16; max_sketch_size + block_size],
+  hashes: [u32; chunk_size],  // of the starts' keys
   passed: [u16; max_sketch_size + block_size],
   count: Size,
 }
 
 // `keys` has every key that any of the phrases can have.
 pub fn Prefilter.new(phrases: [Phrase], keys: [u64]) -> Prefilter {
-  width = ((keys.size + 1) * bits_per_key).bit_width()
+  width = min(((keys.size + 1) * bits_per_key).bit_width(), 32)
   var filter = Prefilter {
     tables: [[0; 32]; prefix_size],
     key_bits: List.filled((1 << width) / 32, u32(0)),
@@ -116,6 +117,7 @@ pub fn Chunk.new() -> Chunk {
   Chunk {
     sketch: [0; max_sketch_size],
     starts: [0; max_sketch_size + block_size],
+    hashes: [0; chunk_size],
     passed: [0; max_sketch_size + block_size],
     count: 0,
   }
@@ -160,40 +162,63 @@ simd fn Prefilter.find_starts(self, bytes: [u8], block_count: Size, edit chunk: 
   for block in 0..block_count {
     at = block * block_size
     ascii = masks.bitmask_x64(k => letters.is_ascii_word_byte(bytes[at + k]))
-    firsts = masks.bitmask_x64(k => sketch.is_two_byte_letter(bytes[at + k], bytes[at + k + 1]))
     inner = masks.bitmask_x64(k => letters.is_continuation_byte(bytes[at + k]))
-    seconds = (firsts <<% 1) | last_starts_letter
-    after_letters = ((ascii | seconds) <<% 1) | last_ends_letter
-    last_starts_letter = firsts >> 63
-    last_ends_letter = (ascii | seconds) >> 63
-    tokens = ~(inner | ((ascii | firsts) & after_letters))
+    leads = masks.bitmask_x64(k => (bytes[at + k] & 0xe0) == 0xc0)
 
-    var row = [u8(0); block_size]
-    for k in 0..block_size {
-      kept = bytes[at + k] & sketch.kept_bits(has_bit(firsts, k), has_bit(seconds, k))
-      row[k] = if has_bit(tokens, k) { kept | sketch.token_start } else { kept }
+    // Most blocks have no characters of two bytes, and so get a copy of the code that's simpler.
+    var starts: u64 = 0
+    if (leads | last_starts_letter) == 0 {
+      tokens = ~(inner | (ascii & ((ascii <<% 1) | last_ends_letter)))
+      last_ends_letter = ascii >> 63
+      write_sketch(bytes[at..], tokens, 0, 0, edit chunk.sketch[at..])
+      starts = tokens & @look_up(bytes[at..], ascii)
+    } else {
+      firsts = masks.bitmask_x64(k => sketch.is_two_byte_letter(bytes[at + k], bytes[at + k + 1]))
+      seconds = (firsts <<% 1) | last_starts_letter
+      after_letters = ((ascii | seconds) <<% 1) | last_ends_letter
+      tokens = ~(inner | ((ascii | firsts) & after_letters))
+      last_starts_letter = firsts >> 63
+      last_ends_letter = (ascii | seconds) >> 63
+      write_sketch(bytes[at..], tokens, firsts, seconds, edit chunk.sketch[at..])
+      starts = tokens & @look_up(bytes[at..], ascii | firsts)
     }
 
-    for k in 0..block_size { chunk.sketch[at + k] = row[k] }
-
-    var groups = [u8(0); block_size]
-    for k in 0..block_size {
-      groups[k] = if has_bit(ascii | firsts, k) { letter_groups } else { ~letter_groups }
-    }
-
-    for i in 0..probes.size {
-      lookup = copy @tables[probes[i]]
-      for k in 0..block_size { groups[k] &= lookup[Int(bytes[at + probes[i] + k] & 31)] }
-    }
-
-    passed = tokens & masks.bitmask_x64(k => groups[k] != 0)
     for half in 0..2 {
-      count = filters.append_selected_u16(offsets, passed >> (32 * half), edit chunk.starts, count)
+      count = filters.append_selected_u16(offsets, starts >> (32 * half), edit chunk.starts, count)
       for k in 0..32 { offsets[k] +%= 32 }
     }
   }
 
   count
+}
+
+// The masks have the starts of tokens, and the first and second bytes of letters that have two.
+inline fn write_sketch(bytes: [u8], tokens: u64, firsts: u64, seconds: u64, edit out: [u8]) {
+  require bytes.size >= block_size, out.size >= block_size
+
+  var row = [u8(0); block_size]
+  for k in 0..block_size {
+    row[k] = sketch.of_byte(bytes[k], has_bit(tokens, k), has_bit(firsts, k), has_bit(seconds, k))
+  }
+
+  for k in 0..block_size { out[k] = row[k] }
+}
+
+// Returns a bit for each position of a block that some group has in all its tables.
+inline fn Prefilter.look_up(self, bytes: [u8], common_letters: u64) -> u64 {
+  require bytes.size >= block_size + prefix_size
+
+  var groups = [u8(0); block_size]
+  for k in 0..block_size {
+    groups[k] = if has_bit(common_letters, k) { letter_groups } else { ~letter_groups }
+  }
+
+  for i in 0..probes.size {
+    lookup = copy @tables[probes[i]]
+    for k in 0..block_size { groups[k] &= lookup[Int(bytes[probes[i] + k] & 31)] }
+  }
+
+  masks.bitmask_x64(k => groups[k] != 0)
 }
 
 simd fn Prefilter.keep_known_keys(self, start_count: Size, edit chunk: Chunk) {
@@ -204,21 +229,25 @@ simd fn Prefilter.keep_known_keys(self, start_count: Size, edit chunk: Chunk) {
 
   // The last batch is filled up with offset 0, and what's found there is dropped.
   chunk.starts[start_count..start_count + batch_size].fill(0)
-  words = @key_bits[..]
   shift = @key_shift
+  for at in 0..start_count by 16 {
+    var offsets = [u32(0); 16], keys = [u64(0); 16]
+    for k in 0..16 { offsets[k] = u32(chunk.starts[at + k]) % chunk_size }
+    for k in 0..16 { keys[k] = chunk.sketch.load_le64(Int(offsets[k])) }
+    for k in 0..16 {
+      chunk.hashes[at + k] = u32.wrap(sketch.hash(sketch.key_of(keys[k])) >> shift)
+    }
+  }
+
+  words = @key_bits[..]
   var count: Size = 0
   for at in 0..start_count by batch_size {
-    var offsets = [u16(0); batch_size], bits = [u64(0); batch_size]
+    var bits = [u32(0); batch_size], found = [u32(0); batch_size], offsets = [u16(0); batch_size]
+    for k in 0..batch_size { bits[k] = chunk.hashes[at + k] }
+    for k in 0..batch_size { found[k] = words[Int(bits[k] / 32)] }
+    for k in 0..batch_size { found[k] = (found[k] >> Int(bits[k] % 32)) <<% 31 }
     for k in 0..batch_size { offsets[k] = chunk.starts[at + k] }
-    for k in 0..batch_size {
-      bits[k] = chunk.sketch.load_le64(Int(offsets[k] & (chunk_size - 1)))
-    }
-
-    for k in 0..batch_size { bits[k] = sketch.hash(sketch.key_of(bits[k])) >> shift }
-    var found = [u32(0); batch_size], numbers = [u32(0); batch_size]
-    for k in 0..batch_size { numbers[k] = u32.wrap(bits[k]) }
-    for k in 0..batch_size { found[k] = words[Int(numbers[k] >> 5)] }
-    known = masks.bitmask_x16(k => ((found[k] >> Int(numbers[k] & 31)) & 1) != 0)
+    known = masks.bitmask_x32(k => found[k] != 0)
     wanted = (u64(1) << min(start_count - at, batch_size)) - 1
     count = filters.append_selected_u16(offsets, u64(known) & wanted, edit chunk.passed, count)
   }

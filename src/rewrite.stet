@@ -2,7 +2,6 @@
 //
 // The search lists the places where a phrase may stand. The protected phrases among those are
 // found first. Then one pass checks each term, settles its overlaps, and writes the new text.
-import masks
 import cpu/simd512
 import ./glossary { Glossary }
 import ./letters
@@ -14,6 +13,9 @@ import ./spellings { Spellings, max_size }
 // The text between two replacements is copied this many bytes at a time, even past its end, since a
 // copy that stopped exactly would be mispredicted.
 const stride = 192
+
+// A hit's spellings are fetched this many hits early.
+const lookahead = 4
 
 pub type Rewriter { index: Index, spellings: Spellings, pub readonly pair_count: Size }
 
@@ -34,11 +36,8 @@ pub fn Workspace.output(self) -> [u8] { @bytes[..@size] }
 data Progress { copied: Size = 0, written: Size = 0 }
 
 pub fn Rewriter.new(glossary: Glossary) -> Rewriter {
-  Rewriter {
-    index: Index(glossary),
-    spellings: Spellings(glossary.pairs),
-    pair_count: glossary.pairs.size,
-  }
+  spellings = Spellings(glossary.pairs)
+  Rewriter { index: Index(glossary, spellings.tags), spellings, pair_count: glossary.pairs.size }
 }
 
 pub fn rewrite(glossary: Glossary, text: Str) -> Rewritten {
@@ -57,19 +56,19 @@ pub fn Rewriter.rewrite_into(self, text: Str, edit space: Workspace, edit counts
   space.bytes.grow_to(text.size + text.size / 16 + stride + max_size, 0)
 
   var progress = Progress {}, hits = space.hits.found(), protected = space.protected[..]
-  while not hits.is_empty() {
-    while protected.first() is some(next) and next.end <= hits[0].start {
+  var limit = protected.first()?.start else text.size
+  loop {
+    hits = hits[@replace_usual(text, hits, limit, edit progress, edit space.bytes, edit counts)..]
+    hit = hits.first() else break
+
+    // A match that starts here or later, and ends by `limit`, touches no protected phrase.
+    if protected.first() is some(next) and next.end <= hit.start {
       protected = protected[1..]
+      limit = protected.first()?.start else text.size
+    } else {
+      @replace_any(text, hit, limit, edit progress, edit space.bytes, edit counts)
+      hits = hits[1..]
     }
-
-    // No match that ends by here can touch a protected phrase.
-    limit = protected.first()?.start else text.size
-    done = @replace_usual(text, hits, limit, edit progress, edit space.bytes, edit counts)
-    if done == 0 {
-      @replace_any(text, hits[0], limit, edit progress, edit space.bytes, edit counts)
-    }
-
-    hits = hits[max(done, 1)..]
   }
 
   append(text.bytes[progress.copied..], edit progress, edit space.bytes)
@@ -117,6 +116,7 @@ simd fn Rewriter.replace_usual(
   simd512.enable()
   var copied = progress.copied, written = progress.written, done: Size = 0
   while done < hits.size {
+    if hits.get(done + lookahead) is some(later) { @spellings.prefetch(later.tag) }
     hit = hits[done]
     start = hit.start
     if start < copied or hit.term_lanes == 0 {
@@ -124,9 +124,8 @@ simd fn Rewriter.replace_usual(
       continue
     }
 
-    if start == 0 or start + stride > text.size { break }
-    pair = @index.phrase_in(hit.row, masks.first_set_bit(hit.term_lanes))
-    spelling = @spellings.find_at(pair, text, start) else break
+    if start == 0 or start >= limit or start + stride > text.size { break }
+    spelling = @spellings.find_at(hit.tag, text, start) else break
     end = start + spelling.size
     new_start = written + (start - copied)
     if end > limit or new_start + stride > out.size { break }
@@ -141,7 +140,7 @@ simd fn Rewriter.replace_usual(
 
     copy_vectors<max_size>(@spellings.padded_replacement(spelling), edit out[new_start..])
     (copied, written) = (end, new_start + spelling.new_size)
-    counts[pair] += 1
+    counts[@spellings.pair_of(hit.tag)] += 1
     done += 1
   }
 

@@ -171,3 +171,13 @@ test "capitals are carried over as the reference does" (seed: u64, term_count: u
   all = Glossary { pairs, protected: protected.map(phrase => glossary.Term(phrase)) }
   expect rewrite(all, text) == reference.rewrite(all, text)
 }
+
+test "a protected phrase's gap can be any white space, wherever it falls in the sketch" {
+  first = "abcdefghijklmnopq"[..each(1..=17)]
+  gap = each(" ", "\n", "  ", " \u{a0}", "\u{a0}", "\u{3000}", "\r\n\t")
+  last = each("cat", "кот")
+  text = "{first}{gap}{last}"
+  expect rewritten("cat\tx\nкот\tx", "{first} {last}", "{text}, {last}") == "{text}, x"
+}
+
+expect rewrite(Glossary { pairs: [], protected: [" "] }, "").bytes.is_empty()

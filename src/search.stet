@@ -5,6 +5,7 @@
 // 2. A position's key picks a small group of phrases. One vector compares the next eight bytes of
 //    the sketch with eight of them, so phrases that share a first word cost no more than one.
 // 3. What's left is compared with the text itself. Only that can accept a match.
+import hint
 import masks
 import cpu/simd512
 import ./glossary { Glossary }
@@ -12,7 +13,7 @@ import ./letters
 import ./overlaps { Span }
 import ./phrase { Phrase }
 import ./prefilter { Chunk, Prefilter, chunk_size }
-import ./sketch { Sketch, key_size }
+import ./sketch { Sketch, key_size, token_start }
 
 const lane_count = 8
 const tail_size = 8
@@ -28,7 +29,11 @@ data Opening { key: u64, tail: u64, mask: u64, phrase: Size }
 type Row { tails: [u64; lane_count] = [1; lane_count], masks: [u64; lane_count] = [0; lane_count] }
 
 // `is_continued` says that the next row is in the same slot.
-type RowInfo { protected_lanes: u8 = 0, is_continued: Bool = false }
+type RowInfo {
+  tags: [u32; lane_count] = [0; lane_count],
+  protected_lanes: u8 = 0,
+  is_continued: Bool = false,
+}
 
 type SlotShift = Int where 32 <= it < 64
 
@@ -45,22 +50,28 @@ pub type Index {
 }
 
 // A position where the phrases in some lanes of a row may stand.
-pub data Hit { start: Size, row: u32, term_lanes: u8, protected_lanes: u8 }
+// `tag` is that of the longest term among them.
+pub data Hit { start: Size, row: u32, tag: u32, term_lanes: u8, protected_lanes: u8 }
 
-const no_hit = Hit { start: 0, row: 0, term_lanes: 0, protected_lanes: 0 }
+const no_hit = Hit { start: 0, row: 0, tag: 0, term_lanes: 0, protected_lanes: 0 }
+
+// A candidate, with what follows its key, and the first row of its key's slot.
+data Probe { tail: u64, row: u32, offset: u16 }
 
 // One text's hits are at the start of `list`, and the rest is room.
-pub type Hits { chunk: Chunk, list: List<Hit> = [], count: Size = 0 }
+pub type Hits { chunk: Chunk, probes: List<Probe> = [], list: List<Hit> = [], count: Size = 0 }
 
 pub fn Hits.new() -> Hits { Hits { chunk: Chunk() } }
 
 // They're in order of position, and at each position, longer phrases come first.
 pub fn Hits.found(self) -> [Hit] { @list[..@count] }
 
-pub fn Index.new(glossary: Glossary) -> Index {
+// `tags` has a number for each pair, which its hits carry, to save the caller from looking it up.
+pub fn Index.new(glossary: Glossary, tags: [u32]) -> Index {
   var phrases = List<Phrase>(), openings = List<Opening>()
   for number, pair in glossary.pairs { phrases.push(Phrase.of_term(pair.old_term, number)) }
   for text in glossary.protected { phrases.push(Phrase.of_protected(text)) }
+  phrases.retain(phrase => not phrase.folded.is_empty())  // Only white space was protected.
   for number, phrase in phrases { openings.append(openings_of(phrase, number)) }
 
   keys = Set.of(openings.map(opening => opening.key)).keys()
@@ -81,20 +92,23 @@ pub fn Index.new(glossary: Glossary) -> Index {
     index.first_rows[Int(sketch.hash(group[0].key) >> slot_shift)] = u32(index.rows.size)
     index.most_rows = max(index.most_rows, group.size.ceil_div(lane_count))
     for first in 0..group.size by lane_count {
-      index.add_row(group[first..].first_items(lane_count), first + lane_count < group.size)
+      index.add_row(group[first..].first_items(lane_count), first + lane_count < group.size, tags)
     }
   }
 
   index
 }
 
-fn Index.add_row(edit self, openings: [Opening], is_continued: Bool) {
+fn Index.add_row(edit self, openings: [Opening], is_continued: Bool, tags: [u32]) {
   var row = Row {}, info = RowInfo { is_continued }, numbers = [u32(0); lane_count]
   for lane, opening in openings {
     row.tails[lane] = opening.tail
     row.masks[lane] = opening.mask
     numbers[lane] = u32(opening.phrase)
-    if @phrases[opening.phrase].role is :protected { info.protected_lanes |= u8(1) << lane }
+    match @phrases[opening.phrase].role {
+      :term(pair) => info.tags[lane] = tags[pair]
+      :protected => info.protected_lanes |= u8(1) << lane
+    }
   }
 
   @rows.push(row)
@@ -103,32 +117,46 @@ fn Index.add_row(edit self, openings: [Opening], is_continued: Bool) {
 }
 
 // Returns openings such that every spelling of the phrase fits one. Most phrases need just one, but
-// some letters have cases with different sketches. In the key, each of those gets its own opening,
-// and after it, the opening stops there.
+// a gap or a letter can have several sketches. Each of those in the key is followed further. After
+// the key only the usual one is, and the others' openings stop there.
 fn openings_of(phrase: Phrase, number: Size) -> List<Opening> {
-  var openings = List<Opening>(), growing: List<Sketch> = [Sketch {}]
+  var finished = List<Sketch>(), growing: List<Sketch> = [Sketch {}]
   for c in phrase.folded.chars {
-    if phrase.is_gap(c) or growing.is_empty() { break }
+    if growing.all(so_far => so_far.bytes.size >= key_size + tail_size) { break }
     var grown = List<Sketch>()
     for so_far in growing {
-      longer = with_each_case(so_far, c)
-      if so_far.has_whole_key() and (longer.size > 1 or so_far.bytes.size >= key_size + tail_size) {
-        openings.push_unique(Opening(so_far, false, number))
-      } else {
-        grown.append(longer)
-      }
+      var longer = if phrase.is_gap(c) { with_each_gap(so_far) } else { with_each_case(so_far, c) }
+      if phrase.is_gap(c) or so_far.has_whole_key() { finished.append(longer.split_off(1)) }
+      grown.append(longer)
     }
 
     growing = grown
   }
 
-  for whole in growing { openings.push_unique(Opening(whole, true, number)) }
+  // A token starts right after a phrase.
+  for whole in take growing { finished.push(marked(whole, token_start)) }
+
+  var openings = List<Opening>()
+  for start in finished { openings.push_unique(Opening(start, number)) }
   openings
 }
 
-fn with_each_case(so_far: Sketch, c: Char) -> List<Sketch> {
+// A gap is usually one byte. Any other has a second byte of white space.
+fn with_each_gap(so_far: Sketch) -> List<Sketch> {
+  one_byte = marked(so_far, token_start)
+  [one_byte, marked(one_byte, sketch.space_like)]
+}
+
+fn marked(take so_far: Sketch, bits: u8) -> Sketch {
+  var longer = so_far
+  longer.add_marks(bits)
+  longer
+}
+
+// The folded one comes first.
+fn with_each_case(so_far: Sketch, folded: Char) -> List<Sketch> {
   var all = List<Sketch>()
-  for form in letters.cases_of(c) {
+  for form in letters.cases_of(folded).sorted_by(c => c != folded) {
     var longer = so_far
     longer.add(form)
     all.push_unique(longer)
@@ -137,13 +165,10 @@ fn with_each_case(so_far: Sketch, c: Char) -> List<Sketch> {
   all
 }
 
-// `ends_token` says that a token starts right after the sketch, as one does after a whole phrase.
-fn Opening.new(start: Sketch, ends_token: Bool, phrase: Size) -> Opening {
+fn Opening.new(start: Sketch, phrase: Size) -> Opening {
   var bytes = [u8(0); key_size + tail_size], mask = [u8(0); key_size + tail_size]
-  for i, byte in start.bytes.first_items(bytes.size) { (bytes[i], mask[i]) = (byte, 0xff) }
-  if ends_token and start.bytes.size < bytes.size {
-    bytes[start.bytes.size] = sketch.token_start
-    mask[start.bytes.size] = sketch.token_start
+  for i in 0..min(start.bytes.size, bytes.size) {
+    (bytes[i], mask[i]) = (start.bytes[i], start.mask[i])
   }
 
   key = sketch.key_of(bytes.load_le64(0))
@@ -160,35 +185,50 @@ pub fn Index.find_hits(self, text: [u8], edit hits: Hits) {
   hits.count = 0
   for start in 0..text.size by chunk_size {
     @prefilter.scan(text, start, edit hits.chunk)
+    count = hits.chunk.candidates().size
+    hits.probes.grow_to(count, Probe { tail: 0, row: 0, offset: 0 })
+    @make_probes(hits.chunk, edit hits.probes[..count])
     var done: Size = 0
-    while done < hits.chunk.candidates().size {
+    while done < count {
       // There's room for a hit from each candidate, and for all that any one of them can have.
-      hits.list.grow_to(hits.count + hits.chunk.candidates().size + @most_rows, no_hit)
-      done = @compare_tails(hits.chunk, start, done, edit hits.list, edit hits.count)
+      hits.list.grow_to(hits.count + count + @most_rows, no_hit)
+      done += @compare_tails(hits.probes[done..count], start, edit hits.list, edit hits.count)
     }
   }
 }
 
-// Adds the hits of the chunk's candidates from `first` on, until `hits` may be too full for the
-// next one's, and returns where it stopped. It writes each hit and then decides whether to count
-// it, since a branch would often be mispredicted.
+// This is a loop of its own, so that the rows are on their way before they're needed.
+simd fn Index.make_probes(self, chunk: Chunk, edit probes: [Probe]) {
+  require probes.size == chunk.candidates().size
+
+  for i, offset in chunk.candidates() {
+    first_bytes = chunk.sketch_at(offset)
+    hash = sketch.hash(sketch.key_of(first_bytes))
+    tail = chunk.sketch_at(offset + sketch.key_size_of(first_bytes)) | (hash & sketch.spare_bits)
+    row = @first_rows[Int(hash >> @slot_shift)]
+    probes[i] = Probe { tail, row, offset }
+    @rows[row].tails.prefetch(0)
+    @rows[row].masks.prefetch(0)
+    @rows[row].masks.prefetch(7)
+    @infos.prefetch(row)
+  }
+}
+
+// Adds the probes' hits until `hits` may be too full for the next one's, and returns how many
+// probes that was. It writes each hit and then decides whether to count it, since a branch would
+// often be mispredicted.
 simd fn Index.compare_tails(
   self,
-  chunk: Chunk,
+  probes: [Probe],
   start: Size,
-  first: Size,
   edit hits: [Hit],
   edit total: Size,
 ) -> Size {
   simd512.enable()
-  candidates = chunk.candidates()
-  var count = total, done = first
-  while done < candidates.size and count + @most_rows <= hits.size {
-    offset = candidates[done]
-    first_bytes = chunk.sketch_at(offset)
-    hash = sketch.hash(sketch.key_of(first_bytes))
-    tail = chunk.sketch_at(offset + sketch.key_size_of(first_bytes)) | (hash & sketch.spare_bits)
-    var row = @first_rows[Int(hash >> @slot_shift)]
+  var count = total, done: Size = 0
+  while done < probes.size and count + @most_rows <= hits.size {
+    Probe { tail, row: first_row, offset } = probes[done]
+    var row = first_row
     loop {
       var lanes: u8 = 0
       for k in 0..lane_count {
@@ -197,13 +237,9 @@ simd fn Index.compare_tails(
 
       info = @infos[row]
       protected_lanes = lanes & info.protected_lanes
-      hits[count] = Hit {
-        start: start + offset,
-        row,
-        term_lanes: lanes ^ protected_lanes,
-        protected_lanes,
-      }
-
+      term_lanes = lanes ^ protected_lanes
+      tag = info.tags[masks.first_set_bit(u64(term_lanes)) % lane_count]
+      hits[count] = Hit { start: start + offset, row, tag, term_lanes, protected_lanes }
       count += Int(lanes != 0)
       if not info.is_continued { break }
       row += 1
@@ -217,7 +253,7 @@ simd fn Index.compare_tails(
 }
 
 // Returns the number of the phrase in a lane, which for a term is its pair's.
-pub inline fn Index.phrase_in(self, row: u32, lane: Int) -> Size {
+fn Index.phrase_in(self, row: u32, lane: Int) -> Size {
   @lane_phrases[Int(row) * lane_count + lane]
 }
 
@@ -225,15 +261,17 @@ pub inline fn Index.phrase_in(self, row: u32, lane: Int) -> Size {
 pub fn Index.find_protected(self, text: Str, hits: [Hit], edit spans: List<Span>) {
   spans.clear()
   for hit in hits {
-    var lanes = u64(hit.protected_lanes)
-    while lanes != 0 {
-      phrase = @phrases[@phrase_in(hit.row, masks.first_set_bit(lanes))]
-      if phrase.end_from(text, hit.start) is some(end) {
-        spans.push(Span { start: hit.start, end })
-      }
+    if hit.protected_lanes != 0 { @add_protected(text, hit, edit spans) }
+  }
+}
 
-      lanes = masks.clear_first_set_bit(lanes)
-    }
+fn Index.add_protected(self, text: Str, hit: Hit, edit spans: List<Span>) {
+  hint.no_inline()
+  var lanes = u64(hit.protected_lanes)
+  while lanes != 0 {
+    phrase = @phrases[@phrase_in(hit.row, masks.first_set_bit(lanes))]
+    if phrase.end_from(text, hit.start) is some(end) { spans.push(Span { start: hit.start, end }) }
+    lanes = masks.clear_first_set_bit(lanes)
   }
 }
 

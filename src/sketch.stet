@@ -7,11 +7,14 @@ import ./letters
 
 pub const token_start: u8 = 0x80
 
+// This marks each byte that may be part of white space, which takes in all that aren't ASCII.
+pub const space_like: u8 = 0x20
+
 // A position's key is the sketch of its first token, up to this many bytes.
 pub const key_size = 8
 
 // No sketch has these bits set, in any of eight bytes.
-pub const spare_bits: u64 = 0x6060_6060_6060_6060
+pub const spare_bits: u64 = 0x4040_4040_4040_4040
 
 const later_starts: u64 = 0x8080_8080_8080_8000
 
@@ -38,10 +41,12 @@ pub inline fn is_two_byte_letter(first: u8, second: u8) -> Bool {
   ((first & 0xe0) == 0xc0) & ((runs & run_bits[Int((second >> 3) & 7)]) != 0)
 }
 
-// The bits that a sketch keeps. The cases of ASCII letters differ in none of them, and nor do those
-// of most letters in Latin-1, Greek and Cyrillic.
-pub inline fn kept_bits(starts_letter: Bool, ends_letter: Bool) -> u8 {
-  if starts_letter { 0x1e } else if ends_letter { 0x0f } else { 0x1f }
+// Returns the sketch of a byte that may be in a letter of two bytes. The cases of ASCII letters
+// differ in none of the bits that it keeps, and nor do most in Latin-1, Greek and Cyrillic.
+pub inline fn of_byte(byte: u8, starts_token: Bool, starts_letter: Bool, ends_letter: Bool) -> u8 {
+  kept = byte & if starts_letter { 0x1e } else if ends_letter { 0x0f } else { 0x1f }
+  marked = if i8.wrap(byte) <= 0x20 { kept | space_like } else { kept }
+  if starts_token { marked | token_start } else { marked }
 }
 
 pub fn is_common_letter(spelling: [u8]) -> Bool {
@@ -53,18 +58,26 @@ pub fn is_common_letter(spelling: [u8]) -> Bool {
 }
 
 // A sketch that's made a character at a time. The prefilter makes the same bytes with vectors.
-pub data Sketch { bytes: List<u8> = [], ends_in_letter: Bool = false }
+// `mask` has the bits that are known.
+pub data Sketch { bytes: List<u8> = [], mask: List<u8> = [], ends_in_letter: Bool = false }
 
 pub fn Sketch.add(edit self, c: Char) {
   spelling = "{c}"
   is_letter = is_common_letter(spelling)
   for i, byte in spelling.bytes {
     is_start = i == 0 and not (is_letter and @ends_in_letter)
-    kept = byte & kept_bits(is_letter and byte >= 0xc0, is_letter and i == 1)
-    @bytes.push(if is_start { kept | token_start } else { kept })
+    @bytes.push(of_byte(byte, is_start, is_letter and byte >= 0xc0, is_letter and i == 1))
+    @mask.push(0xff)
   }
 
   @ends_in_letter = is_letter
+}
+
+// Adds a byte of which nothing is known but these bits, and that's not part of a letter.
+pub fn Sketch.add_marks(edit self, bits: u8) {
+  @bytes.push(bits)
+  @mask.push(bits)
+  @ends_in_letter = false
 }
 
 // Returns true if adding more characters can't change the key.

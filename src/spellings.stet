@@ -9,21 +9,20 @@ import ./letters
 // A spelling is compared in one vector of this size. A longer one isn't listed.
 pub const max_size = 64
 
-// The spellings that are tried for each pair, most common first. Any other takes the slow way.
-const spellings_per_pair = 5
+// In the pool, a pair has its number, and then its spellings, with the most common first. Each is
+// its size, its replacement's size, its bytes and its replacement's. A size of 0 ends the list.
+const number_size = 4
+const header_size = 2
 
-// Where a spelling is in the pool. Its replacement comes right after it.
-pub data Spelling { start: u32, size: u16, new_size: u16 }
-
-// A size of 0 ends a pair's spellings early.
-const no_spelling = Spelling { start: 0, size: 0, new_size: 0 }
+// The sizes of a spelling that was found, and where its replacement is in the pool.
+pub data Spelling { size: u8, new_size: u8, replacement: Size }
 
 // A pair's old term, and its new term in each of `Style.all`.
 type Replacement { old_term: Text, styled: List<Text> }
 
 pub type Spellings {
   replacements: List<Replacement>,
-  by_pair: List<[Spelling; spellings_per_pair]>,
+  pub readonly tags: List<u32>,  // where each pair is in the pool
   pool: List<u8>,  // It ends in padding, so that a whole vector can be read from anywhere.
 }
 
@@ -33,24 +32,24 @@ pub fn Spellings.new(pairs: [Pair]) -> Spellings {
     styled: Style.all.map(style => casing.apply(style, pair.new_term)),
   })
 
-  var by_pair = List<[Spelling; spellings_per_pair]>(), pool = List<u8>()
-  for pair in replacements {
-    var listed = [no_spelling; spellings_per_pair], count = 0
+  // The pool begins with an empty list, for any pairs that a tag is too small for.
+  var tags = List.filled(pairs.size, u32(0)), pool = List.filled(number_size + 1, u8(0))
+  for number, pair in replacements {
+    tags[number] = u32.of(pool.size) else break
+    pool.put_le32(u32(number))
     for found in usual_spellings(pair.old_term) {
       replacement = pair.for_spelling(found)
-      start = u32.of(pool.size) else break
       if found.size > max_size or replacement.size > max_size { continue }
-      listed[count] = Spelling { start, size: u16(found.size), new_size: u16(replacement.size) }
-      count += 1
+      pool.extend([u8(found.size), u8(replacement.size)])
       pool.extend(found)
       pool.extend(replacement)
     }
 
-    by_pair.push(listed)
+    pool.push(0)
   }
 
-  pool.grow_by(max_size, 0)
-  Spellings { replacements, by_pair, pool }
+  pool.grow_by(header_size + max_size, 0)
+  Spellings { replacements, tags, pool }
 }
 
 fn usual_spellings(term: Str) -> List<Text> {
@@ -75,22 +74,33 @@ pub fn Spellings.replacement_for(self, pair: Size, found: Str) -> Str {
   @replacements[pair].for_spelling(found)
 }
 
+pub inline fn Spellings.prefetch(self, tag: u32) {
+  @pool.prefetch(tag)
+  @pool.prefetch(Int(tag) + max_size)
+}
+
+pub inline fn Spellings.pair_of(self, tag: u32) -> Size { @pool.load_le32(tag) }
+
 // Returns the pair's listed spelling that's at `start`, if there is one.
-pub inline fn Spellings.find_at(self, pair: Size, text: [u8], start: Size) -> Spelling? {
+pub inline fn Spellings.find_at(self, tag: u32, text: [u8], start: Size) -> Spelling? {
   require start + max_size <= text.size
 
-  for spelling in @by_pair[pair] {
-    if spelling.size == 0 { break }
-    expected = @pool[Int(spelling.start)..Int(spelling.start) + max_size]
-    differences = masks.bitmask_x64(k => text[start + k] != expected[k])
-    if masks.first_set_bit(differences) >= spelling.size { return spelling }
-  }
+  var at = Int(tag) + number_size
+  loop {
+    entry = @pool[at..at + header_size + max_size]
+    (size, new_size) = (entry[0], entry[1])
+    if size == 0 { return none }
+    differences = masks.bitmask_x64(k => text[start + k] != entry[header_size + k])
+    at += header_size + size
+    if masks.first_set_bit(differences) >= size {
+      return Spelling { size, new_size, replacement: at }
+    }
 
-  none
+    at += new_size
+  }
 }
 
 // Returns `max_size` bytes that begin with the replacement.
 pub inline fn Spellings.padded_replacement(self, spelling: Spelling) -> [u8] {
-  start = Int(spelling.start) + Int(spelling.size)
-  @pool[start..start + max_size]
+  @pool[spelling.replacement..spelling.replacement + max_size]
 }
