@@ -42,6 +42,7 @@ pub type Board {
   jobs_left: Size,     // that haven't ended
   opening: Size = 0,   // jobs that may yet add a transfer
   unsynced: Size = 0,  // bytes
+  is_sync_due: Bool = false,
   tally: Tally,
   sync_failure: FsError? = none,
 }
@@ -62,8 +63,10 @@ pub const task_ready = tasks.Notify.new()
 pub const piece_placed = tasks.Notify.new()
 pub const sync_wanted = tasks.Notify.new()
 
-// The disk starts on what's been written after this many bytes, while the cores carry on.
+// The disk starts on what's been written after this many bytes, while the cores carry on. A sync
+// holds up a core that's creating a file, so there are fewer until all the files are open.
 const sync_size = 32 << 20
+const early_sync_size = 256 << 20
 
 pub fn Board.new(job_count: Size, core_count: Size, pair_count: Size) -> Board {
   shares = List.filled_by(core_count, core => Share {
@@ -149,8 +152,11 @@ pub fn Board.finish_piece(
   counts: [Int],
   fault: Fault?,
 ) -> Transfer? {
-  if @unsynced < sync_size <= @unsynced + size { sync_wanted.wake_all() }
   @unsynced += size
+  if not @is_sync_due and @unsynced >= @sync_threshold() {
+    @is_sync_due = true
+    sync_wanted.wake_all()
+  }
 
   position = @position_of(job)
   edit transfer = @transfers[position]
@@ -162,6 +168,10 @@ pub fn Board.finish_piece(
   } else {
     none
   }
+}
+
+fn Board.sync_threshold(self) -> Size {
+  if @shares.all(share => share.first == share.end) { sync_size } else { early_sync_size }
 }
 
 fn weight_of(fault: Fault?) -> Int {
@@ -188,8 +198,8 @@ pub fn Board.end_unopened(edit self) {
 // Returns true if it's time for a sync, false if all the jobs have ended, and otherwise none.
 pub fn Board.wants_sync(edit self) -> Bool? {
   if @jobs_left == 0 { return false }
-  if @unsynced < sync_size { return none }
-  @unsynced = 0
+  if not @is_sync_due { return none }
+  (@unsynced, @is_sync_due) = (0, false)
   true
 }
 

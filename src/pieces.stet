@@ -1,6 +1,6 @@
 // Reads one piece of a file. Piece n runs from the first cut in the file's nth stretch of
 // `piece_size` bytes to the first cut after that stretch, and is empty if the stretch has none.
-import system { FileId, FsError }
+import system { Disk, FileId, FsError }
 import ./cuts { Cuts, reach_back }
 
 // The next cut is nearly always within this many bytes.
@@ -38,5 +38,10 @@ pub fn Source.read_piece(self, number: Size, cuts: Cuts, edit buffer: List<u8>) 
 
 fn Source.read_more(self, offset: Size, from: Size, to: Size, edit buffer: List<u8>) {
   buffer.grow_to(to, 0)
-  if @id.read(offset + from, edit buffer[from..to]) < to - from { fail FsError.changed }
+
+  // The core has nothing else to do, so this blocks. A read that yields may go to another thread.
+  match Disk.read_at(@id, offset + from, edit buffer[from..to]) {
+    :ok(size) => if size < to - from { fail FsError.changed }
+    :failed(reason) => fail reason
+  }
 }
