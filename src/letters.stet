@@ -94,15 +94,17 @@ pub inline fn is_word_char(c: Char) -> Bool { traits_of(c).is_in_word }
 
 pub inline fn is_continuation_byte(byte: u8) -> Bool { (byte & 0xc0) == 0x80 }
 
+// From here on, `text` has to be UTF-8.
+//
 // Returns the character that starts at byte `at`, and its size in bytes.
-pub inline fn char_at(text: Str, at: Size) -> (Char, Size) {
+pub inline fn char_at(text: [u8], at: Size) -> (Char, Size) {
   require at < text.size
 
   if text[at] < 128 { return (Char(text[at]), 1) }
-  text.bytes.decode_char(at) else panic("a position is inside a character")
+  text.decode_char(at) else panic("a position is inside a character")
 }
 
-inline fn char_before(text: Str, at: Size) -> Char {
+inline fn char_before(text: [u8], at: Size) -> Char {
   require 0 < at <= text.size
 
   var start = at - 1
@@ -112,7 +114,7 @@ inline fn char_before(text: Str, at: Size) -> Char {
 
 // Returns true if a match may start or end at `at`, which is between two characters. It may not
 // split a word, or take a character away from its accent.
-pub fn is_word_edge(text: Str, at: Size) -> Bool {
+pub fn is_word_edge(text: [u8], at: Size) -> Bool {
   require at <= text.size
 
   if at == 0 or at == text.size { return true }
@@ -121,11 +123,11 @@ pub fn is_word_edge(text: Str, at: Size) -> Bool {
 }
 
 // Like `is_word_edge` at both ends of a part of the text, which has more on each side.
-pub inline fn are_word_edges(text: Str, start: Size, end: Size) -> Bool {
+pub inline fn are_word_edges(text: [u8], start: Size, end: Size) -> Bool {
   require 0 < start < end < text.size
 
-  around_start = text.bytes.load_le16(start - 1)
-  around_end = text.bytes.load_le16(end - 1)
+  around_start = text.load_le16(start - 1)
+  around_end = text.load_le16(end - 1)
   if ((around_start | around_end) & 0x8080) != 0 {
     return is_word_edge(text, start) and is_word_edge(text, end)
   }

@@ -17,11 +17,11 @@ pub fn Phrase.of_protected(text: Str) -> Phrase {
 pub fn Phrase.is_gap(self, c: Char) -> Bool { c == ' ' and @role is :protected }
 
 // Returns where the phrase ends, if it starts at `start` and has a word's edge at both ends.
-pub fn Phrase.end_from(self, text: Str, start: Size) -> Size? {
+pub fn Phrase.end_from(self, text: [u8], start: Size) -> Size? {
   require start < text.size
 
   // Bytes that are the same need no folding. A gap at their end may go on in the text.
-  var done: Size = @folded.bytes.common_prefix(text.bytes[start..]).size
+  var done: Size = @folded.bytes.common_prefix(text[start..]).size
   while 0 < done < @folded.size
       and (letters.is_continuation_byte(@folded[done]) or @folded[done - 1] == ' ') {
     done -= 1
@@ -48,7 +48,7 @@ pub fn Phrase.end_from(self, text: Str, start: Size) -> Size? {
   if letters.is_word_edge(text, at) and letters.is_word_edge(text, start) { at } else { none }
 }
 
-fn skip_spaces(text: Str, from: Size) -> Size {
+fn skip_spaces(text: [u8], from: Size) -> Size {
   var at = from
   while at < text.size {
     (c, size) = letters.char_at(text, at)

@@ -22,6 +22,7 @@ pub fn rewrite(glossary: Glossary, text: Str) -> Rewritten { Reference(glossary)
 
 fn Reference.new(glossary: Glossary) -> Reference {
   var phrases = glossary.protected.map(text => Phrase.of_protected(text))
+  phrases.retain(phrase => not phrase.folded.is_empty())
   for number, pair in glossary.pairs { phrases.push(Phrase.of_term(pair.old_term, number)) }
 
   // Of two terms that match at one position, the shorter is a prefix of the longer.

@@ -49,8 +49,8 @@ pub fn rewrite(glossary: Glossary, text: Str) -> Rewritten {
 }
 
 // Adds the number of replacements for each pair to `counts`. Every match is chosen in the original
-// text, so no replacement is ever searched.
-pub fn Rewriter.rewrite_into(self, text: Str, edit space: Workspace, edit counts: [Int]) {
+// text, so no replacement is ever searched. The text has to be UTF-8.
+pub fn Rewriter.rewrite_into(self, text: [u8], edit space: Workspace, edit counts: [Int]) {
   @index.find_hits(text, edit space.hits)
   @index.find_protected(text, space.hits.found(), edit space.protected)
   space.bytes.grow_to(text.size + text.size / 16 + stride + max_size, 0)
@@ -71,7 +71,7 @@ pub fn Rewriter.rewrite_into(self, text: Str, edit space: Workspace, edit counts
     }
   }
 
-  append(text.bytes[progress.copied..], edit progress, edit space.bytes)
+  append(text[progress.copied..], edit progress, edit space.bytes)
   space.size = progress.written
 }
 
@@ -86,7 +86,7 @@ fn append(part: [u8], edit progress: Progress, edit out: List<u8>) {
 // match.
 fn Rewriter.replace_any(
   self,
-  text: Str,
+  text: [u8],
   hit: Hit,
   limit: Size,
   edit progress: Progress,
@@ -95,8 +95,9 @@ fn Rewriter.replace_any(
 ) {
   if hit.start < progress.copied or hit.start >= limit { return }
   (pair, end) = @index.longest_term(text, hit, limit) else return
-  append(text.bytes[progress.copied..hit.start], edit progress, edit out)
-  append(@spellings.replacement_for(pair, text[hit.start..end]), edit progress, edit out)
+  found = text[hit.start..end].utf8() else panic("a match is whole characters")
+  append(text[progress.copied..hit.start], edit progress, edit out)
+  append(@spellings.replacement_for(pair, found), edit progress, edit out)
   progress.copied = end
   counts[pair] += 1
 }
@@ -106,7 +107,7 @@ fn Rewriter.replace_any(
 // end of the text or of `out`.
 simd fn Rewriter.replace_usual(
   self,
-  text: Str,
+  text: [u8],
   hits: [Hit],
   limit: Size,
   edit progress: Progress,
@@ -133,7 +134,7 @@ simd fn Rewriter.replace_usual(
 
     var at = 0
     loop {
-      copy_vectors<stride>(text.bytes[copied + at..], edit out[written + at..])
+      copy_vectors<stride>(text[copied + at..], edit out[written + at..])
       at += stride
       if copied + at >= start { break }
     }

@@ -258,14 +258,14 @@ fn Index.phrase_in(self, row: u32, lane: Int) -> Size {
 }
 
 // Lists the protected phrases that stand at these hits, in order of their starts.
-pub fn Index.find_protected(self, text: Str, hits: [Hit], edit spans: List<Span>) {
+pub fn Index.find_protected(self, text: [u8], hits: [Hit], edit spans: List<Span>) {
   spans.clear()
   for hit in hits {
     if hit.protected_lanes != 0 { @add_protected(text, hit, edit spans) }
   }
 }
 
-fn Index.add_protected(self, text: Str, hit: Hit, edit spans: List<Span>) {
+fn Index.add_protected(self, text: [u8], hit: Hit, edit spans: List<Span>) {
   hint.no_inline()
   var lanes = u64(hit.protected_lanes)
   while lanes != 0 {
@@ -276,7 +276,7 @@ fn Index.add_protected(self, text: Str, hit: Hit, edit spans: List<Span>) {
 }
 
 // Returns the pair and the end of the longest term that stands at this hit and ends by `limit`.
-pub fn Index.longest_term(self, text: Str, hit: Hit, limit: Size) -> (Size, Size)? {
+pub fn Index.longest_term(self, text: [u8], hit: Hit, limit: Size) -> (Size, Size)? {
   var lanes = u64(hit.term_lanes)
   while lanes != 0 {
     pair = @phrase_in(hit.row, masks.first_set_bit(lanes))

@@ -10,6 +10,7 @@ import ./new_file { NewFile }
 import ./pieces { PieceSize, Source }
 import ./rewrite { Rewriter, Workspace }
 import ./tally { Outcome, Tally }
+import ./utf8
 
 // What every core reads.
 pub data Setup { rewriter: Rewriter, cuts: Cuts, piece_size: PieceSize }
@@ -124,7 +125,8 @@ fn Worker.read_and_rewrite(edit self, piece: Piece) -> Fault? {
     return :unread
   }
 
-  text = @buffer[start..end].utf8() else return :not_utf8
+  text = @buffer[start..end]
+  if not utf8.is_valid(text) { return :not_utf8 }
   @setup.rewriter.rewrite_into(text, edit @space, edit @counts)
   none
 }
