@@ -39,18 +39,20 @@ type Table = [u8; 32]
 // Few words that aren't keys find their bit set, and 1,000 keys still fit in the nearest cache.
 const bits_per_key = 64
 
+pub type Count = Int where 0 <= it <= chunk_size
 type Shift = Int where 32 <= it < 64
 
 pub type Prefilter { tables: [Table; prefix_size], key_bits: List<u32>, key_shift: Shift }
 
 // A piece of a text's sketch, and the positions in it that got through. It's small enough to stay
-// in the nearest cache.
+// in the nearest cache. Past the end of the text, the sketch is that of zeros. The first `count` of
+// `passed` are the offsets at which a phrase may start, in order. Each is the start of a character.
 pub type Chunk {
-  sketch: [u8; max_sketch_size],
+  pub readonly sketch: [u8; max_sketch_size],
   starts: [u16; max_sketch_size + block_size],
   hashes: [u32; chunk_size],  // of the starts' keys
-  passed: [u16; max_sketch_size + block_size],
-  count: Size,
+  pub readonly passed: [u16; max_sketch_size + block_size],
+  pub readonly count: Count,
 }
 
 // `keys` has every key that any of the phrases can have.
@@ -122,12 +124,6 @@ pub fn Chunk.new() -> Chunk {
     count: 0,
   }
 }
-
-// The offsets at which a phrase may start, in order. Each is the start of a character.
-pub fn Chunk.candidates(self) -> [u16] { @passed[..@count] }
-
-// Returns eight bytes of the sketch. Past the end of the text, it's that of zeros.
-pub inline fn Chunk.sketch_at(self, offset: Int) -> u64 { @sketch.load_le64(offset) }
 
 // Fills `chunk` from the part of `text` that begins at `start`. A word that began before that may
 // get through as if it began there.

@@ -1,6 +1,8 @@
 import unicode
 import ./sketch { Sketch }
 
+fn Chunk.candidates(self) -> [u16] { @passed[..@count] }
+
 fn sketch_of(text: Str) -> List<u8> {
   var made = Sketch {}
   for c in text.chars { made.add(c) }

@@ -52,10 +52,10 @@ pub fn rewrite(glossary: Glossary, text: Str) -> Rewritten {
 // text, so no replacement is ever searched. The text has to be UTF-8.
 pub fn Rewriter.rewrite_into(self, text: [u8], edit space: Workspace, edit counts: [Int]) {
   @index.find_hits(text, edit space.hits)
-  @index.find_protected(text, space.hits.found(), edit space.protected)
+  @index.find_protected(text, space.hits, edit space.protected)
   space.bytes.grow_to(text.size + text.size / 16 + stride + max_size, 0)
 
-  var progress = Progress {}, hits = space.hits.found(), protected = space.protected[..]
+  var progress = Progress {}, hits = space.hits.terms[..], protected = space.protected[..]
   var limit = protected.first()?.start else text.size
   loop {
     hits = hits[@replace_usual(text, hits, limit, edit progress, edit space.bytes, edit counts)..]
@@ -120,7 +120,7 @@ simd fn Rewriter.replace_usual(
     if hits.get(done + lookahead) is some(later) { @spellings.prefetch(later.tag) }
     hit = hits[done]
     start = hit.start
-    if start < copied or hit.term_lanes == 0 {
+    if start < copied {
       done += 1
       continue
     }

@@ -127,7 +127,7 @@ test "every case of every letter is found, in a term's key and after it" {
 }
 
 test "any number of terms can share a first word" {
-  numbers = List.filled_by(each(7, 8, 9, 40), number => "{number}")
+  numbers = List.filled_by(each(5, 6, 7, 8, 9, 40), number => "{number}")
   pairs = numbers.map(number => "set {number}\t{number}\n").join("") + "set\t-"
   text = numbers.map(number => "set {number},").join("")
   expect rewritten(pairs, "set aside", "{text}set,set aside") == "{numbers.join(",")},-,set aside"

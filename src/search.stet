@@ -3,10 +3,11 @@
 // Each stage costs more than the last, and sees far fewer positions:
 // 1. The prefilter's vector lookups keep the positions whose first bytes some phrase has.
 // 2. A position's key picks a small group of phrases. One vector compares the next eight bytes of
-//    the sketch with eight of them, so phrases that share a first word cost no more than one.
+//    the sketch with seven of them, so phrases that share a first word cost no more than one.
 // 3. What's left is compared with the text itself. Only that can accept a match.
-import hint
 import masks
+import cpu/filters
+import cpu/simd
 import cpu/simd512
 import ./glossary { Glossary }
 import ./letters
@@ -18,6 +19,10 @@ import ./sketch { Sketch, key_size, token_start }
 const lane_count = 8
 const tail_size = 8
 
+// A row's last lane has no phrase. Everything fits it if the slot goes on in the next row.
+const phrases_per_row = lane_count - 1
+const next_row_lane: u8 = 1 << phrases_per_row
+
 // Most slots are left empty, so that few groups share one.
 const slots_per_key = 4
 
@@ -25,15 +30,10 @@ const slots_per_key = 4
 // hold some of the key's hash, to tell apart the groups that share a slot.
 data Opening { key: u64, tail: u64, mask: u64, phrase: Size }
 
-// Up to eight openings. An unused lane has a bit in `tails` that isn't in `masks`, so nothing fits.
+// An unused lane has a bit in `tails` that isn't in `masks`, so nothing fits.
 type Row { tails: [u64; lane_count] = [1; lane_count], masks: [u64; lane_count] = [0; lane_count] }
 
-// `is_continued` says that the next row is in the same slot.
-type RowInfo {
-  tags: [u32; lane_count] = [0; lane_count],
-  protected_lanes: u8 = 0,
-  is_continued: Bool = false,
-}
+type RowInfo { tags: [u32; phrases_per_row] = [0; phrases_per_row], protected_lanes: u8 = 0 }
 
 type SlotShift = Int where 32 <= it < 64
 
@@ -46,25 +46,33 @@ pub type Index {
   rows: List<Row> = [Row {}],
   infos: List<RowInfo> = [RowInfo {}],
   lane_phrases: List<u32> = List.filled(lane_count, u32(0)),
-  most_rows: Size = 1,  // in any one slot
 }
 
-// A position where the phrases in some lanes of a row may stand.
-// `tag` is that of the longest term among them.
-pub data Hit { start: Size, row: u32, tag: u32, term_lanes: u8, protected_lanes: u8 }
+// A position where the phrases in some lanes of a row may stand. `tag` is the longest one's, if
+// they're terms.
+pub data Hit { start: Size, row: u32, tag: u32, lanes: u8 }
 
-const no_hit = Hit { start: 0, row: 0, tag: 0, term_lanes: 0, protected_lanes: 0 }
+const batch_size = 32
+const padded_size = chunk_size + batch_size
 
-// A candidate, with what follows its key, and the first row of its key's slot.
-data Probe { tail: u64, row: u32, offset: u16 }
+// For each of a chunk's candidates, this has what follows its key, the first row of its key's slot,
+// and the lanes there that it fits. `fitting` has the numbers of those that fit any.
+type Probes {
+  tails: [u64; chunk_size] = [0; chunk_size],
+  rows: [u32; chunk_size] = [0; chunk_size],
+  lanes: [u8; chunk_size] = [0; chunk_size],
+  fitting: [u16; padded_size] = [0; padded_size],
+}
 
-// One text's hits are at the start of `list`, and the rest is room.
-pub type Hits { chunk: Chunk, probes: List<Probe> = [], list: List<Hit> = [], count: Size = 0 }
+// One text's hits. They're in order of position, and at each position, longer phrases come first.
+pub type Hits {
+  pub readonly terms: List<Hit> = [],
+  protected: List<Hit> = [],
+  chunk: Chunk = Chunk(),
+  probes: Probes = Probes {},
+}
 
-pub fn Hits.new() -> Hits { Hits { chunk: Chunk() } }
-
-// They're in order of position, and at each position, longer phrases come first.
-pub fn Hits.found(self) -> [Hit] { @list[..@count] }
+pub fn Hits.new() -> Hits { Hits {} }
 
 // `tags` has a number for each pair, which its hits carry, to save the caller from looking it up.
 pub fn Index.new(glossary: Glossary, tags: [u32]) -> Index {
@@ -90,9 +98,12 @@ pub fn Index.new(glossary: Glossary, tags: [u32]) -> Index {
 
   for group in openings.chunks_by(opening => sketch.hash(opening.key) >> slot_shift) {
     index.first_rows[Int(sketch.hash(group[0].key) >> slot_shift)] = u32(index.rows.size)
-    index.most_rows = max(index.most_rows, group.size.ceil_div(lane_count))
-    for first in 0..group.size by lane_count {
-      index.add_row(group[first..].first_items(lane_count), first + lane_count < group.size, tags)
+    for first in 0..group.size by phrases_per_row {
+      index.add_row(
+        group[first..].first_items(phrases_per_row),
+        first + phrases_per_row < group.size,
+        tags,
+      )
     }
   }
 
@@ -100,7 +111,8 @@ pub fn Index.new(glossary: Glossary, tags: [u32]) -> Index {
 }
 
 fn Index.add_row(edit self, openings: [Opening], is_continued: Bool, tags: [u32]) {
-  var row = Row {}, info = RowInfo { is_continued }, numbers = [u32(0); lane_count]
+  var row = Row {}, info = RowInfo {}, numbers = [u32(0); lane_count]
+  if is_continued { row.tails[phrases_per_row] = 0 }
   for lane, opening in openings {
     row.tails[lane] = opening.tail
     row.masks[lane] = opening.mask
@@ -182,74 +194,95 @@ fn Opening.new(start: Sketch, phrase: Size) -> Opening {
 }
 
 pub fn Index.find_hits(self, text: [u8], edit hits: Hits) {
-  hits.count = 0
+  hits.terms.clear()
+  hits.protected.clear()
   for start in 0..text.size by chunk_size {
     @prefilter.scan(text, start, edit hits.chunk)
-    count = hits.chunk.candidates().size
-    hits.probes.grow_to(count, Probe { tail: 0, row: 0, offset: 0 })
-    @make_probes(hits.chunk, edit hits.probes[..count])
-    var done: Size = 0
-    while done < count {
-      // There's room for a hit from each candidate, and for all that any one of them can have.
-      hits.list.grow_to(hits.count + count + @most_rows, no_hit)
-      done += @compare_tails(hits.probes[done..count], start, edit hits.list, edit hits.count)
-    }
+    @make_probes(hits.chunk, edit hits.probes)
+    count = @try_first_rows(hits.chunk.count, edit hits.probes)
+    @add_hits(start, count, edit hits)
   }
 }
 
-// This is a loop of its own, so that the rows are on their way before they're needed.
-simd fn Index.make_probes(self, chunk: Chunk, edit probes: [Probe]) {
-  require probes.size == chunk.candidates().size
-
-  for i, offset in chunk.candidates() {
-    first_bytes = chunk.sketch_at(offset)
-    hash = sketch.hash(sketch.key_of(first_bytes))
-    tail = chunk.sketch_at(offset + sketch.key_size_of(first_bytes)) | (hash & sketch.spare_bits)
-    row = @first_rows[Int(hash >> @slot_shift)]
-    probes[i] = Probe { tail, row, offset }
-    @rows[row].tails.prefetch(0)
-    @rows[row].masks.prefetch(0)
-    @rows[row].masks.prefetch(7)
-    @infos.prefetch(row)
-  }
-}
-
-// Adds the probes' hits until `hits` may be too full for the next one's, and returns how many
-// probes that was. It writes each hit and then decides whether to count it, since a branch would
-// often be mispredicted.
-simd fn Index.compare_tails(
-  self,
-  probes: [Probe],
-  start: Size,
-  edit hits: [Hit],
-  edit total: Size,
-) -> Size {
+// The last batch runs past the candidates, where any offset will do.
+simd fn Index.make_probes(self, chunk: Chunk, edit probes: Probes) {
+  simd.enable_gathers()
   simd512.enable()
-  var count = total, done: Size = 0
-  while done < probes.size and count + @most_rows <= hits.size {
-    Probe { tail, row: first_row, offset } = probes[done]
-    var row = first_row
-    loop {
-      var lanes: u8 = 0
-      for k in 0..lane_count {
-        lanes |= if (tail & @rows[row].masks[k]) == @rows[row].tails[k] { u8(1) << k } else { 0 }
-      }
+  first_rows = @first_rows[..]
+  shift = @slot_shift
+  for at in 0..chunk.count by 8 {
+    var offsets = [u64(0); 8], words = [u64(0); 8], hashes = [u64(0); 8], tails = [u64(0); 8]
+    for k in 0..8 { offsets[k] = u64(chunk.passed[at + k]) % chunk_size }
+    for k in 0..8 { words[k] = chunk.sketch.load_le64(Int(offsets[k])) }
+    for k in 0..8 { hashes[k] = sketch.hash(sketch.key_of(words[k])) }
+    for k in 0..8 { offsets[k] += u64(sketch.key_size_of(words[k])) }
+    for k in 0..8 { tails[k] = chunk.sketch.load_le64(Int(offsets[k])) }
+    for k in 0..8 {
+      probes.tails[at + k] = tails[k] | (hashes[k] & sketch.spare_bits)
+    }
 
+    var rows = [u32(0); 8]
+    for k in 0..8 { rows[k] = first_rows[Int(hashes[k] >> shift)] }
+    for k in 0..8 { probes.rows[at + k] = rows[k] }
+  }
+}
+
+inline fn Row.lanes_for(self, tail: u64) -> u8 {
+  var lanes: u8 = 0
+  for k in 0..lane_count {
+    lanes |= if (tail & @masks[k]) == @tails[k] { u8(1) << k } else { 0 }
+  }
+
+  lanes
+}
+
+// Returns how many of the probes fit. About half do, so a branch would often be mispredicted.
+simd fn Index.try_first_rows(self, probe_count: Size, edit probes: Probes) -> Size {
+  require probe_count <= chunk_size
+
+  simd512.enable()
+  rows = @rows[..]
+  for i in 0..probe_count {
+    probes.lanes[i] = rows[probes.rows[i]].lanes_for(probes.tails[i])
+  }
+
+  var count: Size = 0, numbers = [u16(0); batch_size]
+  for at in 0..probe_count by batch_size {
+    for k in 0..batch_size { numbers[k] = u16(at + k) }
+    fitting = u64(masks.bitmask_x32(k => probes.lanes[at + k] != 0))
+    wanted = (u64(1) << min(probe_count - at, batch_size)) - 1
+    count = filters.append_selected_u16(numbers, fitting & wanted, edit probes.fitting, count)
+  }
+
+  count
+}
+
+simd fn Index.add_hits(self, chunk_start: Size, count: Size, edit hits: Hits) {
+  for number in hits.probes.fitting[..count] {
+    start = chunk_start + hits.chunk.passed[number]
+    var row = hits.probes.rows[number], lanes = hits.probes.lanes[number]
+    loop {
       info = @infos[row]
       protected_lanes = lanes & info.protected_lanes
-      term_lanes = lanes ^ protected_lanes
-      tag = info.tags[masks.first_set_bit(u64(term_lanes)) % lane_count]
-      hits[count] = Hit { start: start + offset, row, tag, term_lanes, protected_lanes }
-      count += Int(lanes != 0)
-      if not info.is_continued { break }
+      term_lanes = lanes & ~(protected_lanes | next_row_lane)
+      if protected_lanes != 0 {
+        hits.protected.push(Hit { start, row, tag: 0, lanes: protected_lanes })
+      }
+
+      if term_lanes != 0 {
+        hits.terms.push(Hit {
+          start,
+          row,
+          tag: info.tags[term_lanes.trailing_zeros()],
+          lanes: term_lanes,
+        })
+      }
+
+      if lanes < next_row_lane { break }
       row += 1
+      lanes = @rows[row].lanes_for(hits.probes.tails[number])
     }
-
-    done += 1
   }
-
-  total = count
-  done
 }
 
 // Returns the number of the phrase in a lane, which for a term is its pair's.
@@ -258,26 +291,24 @@ fn Index.phrase_in(self, row: u32, lane: Int) -> Size {
 }
 
 // Lists the protected phrases that stand at these hits, in order of their starts.
-pub fn Index.find_protected(self, text: [u8], hits: [Hit], edit spans: List<Span>) {
+pub fn Index.find_protected(self, text: [u8], hits: Hits, edit spans: List<Span>) {
   spans.clear()
-  for hit in hits {
-    if hit.protected_lanes != 0 { @add_protected(text, hit, edit spans) }
-  }
-}
+  for hit in hits.protected {
+    var lanes = u64(hit.lanes)
+    while lanes != 0 {
+      phrase = @phrases[@phrase_in(hit.row, masks.first_set_bit(lanes))]
+      if phrase.end_from(text, hit.start) is some(end) {
+        spans.push(Span { start: hit.start, end })
+      }
 
-fn Index.add_protected(self, text: [u8], hit: Hit, edit spans: List<Span>) {
-  hint.no_inline()
-  var lanes = u64(hit.protected_lanes)
-  while lanes != 0 {
-    phrase = @phrases[@phrase_in(hit.row, masks.first_set_bit(lanes))]
-    if phrase.end_from(text, hit.start) is some(end) { spans.push(Span { start: hit.start, end }) }
-    lanes = masks.clear_first_set_bit(lanes)
+      lanes = masks.clear_first_set_bit(lanes)
+    }
   }
 }
 
 // Returns the pair and the end of the longest term that stands at this hit and ends by `limit`.
 pub fn Index.longest_term(self, text: [u8], hit: Hit, limit: Size) -> (Size, Size)? {
-  var lanes = u64(hit.term_lanes)
+  var lanes = u64(hit.lanes)
   while lanes != 0 {
     pair = @phrase_in(hit.row, masks.first_set_bit(lanes))
     if @phrases[pair].end_from(text, hit.start) is some(end) and end <= limit { return (pair, end) }
