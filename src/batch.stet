@@ -23,8 +23,8 @@ type Staging = not_needed | open(Stage) | failed(FsError)
 // `names` has the path of every input's new file, inside `out`.
 pub type Batch { out: read io.Folder, names: [Text], homes: [Home], stagings: List<Staging> }
 
-// A member of the batch's home number `home`.
-pub data Job { home: Size, member: Member }
+// A member of the batch's home number `home`. `is_created` says that its staged file is there.
+pub data Job { home: Size, member: Member, is_created: Bool = false }
 
 // Sorts the files by their homes, and returns the homes of each batch.
 pub fn plan(out: io.Folder, names: [Text]) -> List<List<Home>> {
@@ -97,13 +97,27 @@ fn Batch.staged_path(self, home: Size, name: Str) -> Text {
 // Keep the file open for as long as the NewFile is used.
 pub fn Batch.open(self, job: Job) -> (io.File, NewFile) {
   name = @names[job.member.file]
-  file = if job.member.is_taken { @out.open(name) } else { @create(job) }
+  file = if job.member.is_taken {
+    @out.open(name)
+  } else if job.is_created {
+    stage.reopen(@out, @staged_path(job.home, name)) catch e { fail @error(job, e.reason) }
+  } else {
+    @create(job)
+  }
+
   target = NewFile {
     id: file.handle.id(),
     use: if job.member.is_taken { :compare } else { :write },
   }
 
   (file, target)
+}
+
+// Returns true if it made the job's staged file, which is empty. If not, `open` tries again.
+pub fn Batch.create_early(self, job: Job) -> Bool {
+  if job.member.is_taken { return false }
+  _ = @create(job) catch _ { return false }
+  true
 }
 
 fn Batch.create(self, job: Job) -> io.File {

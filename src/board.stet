@@ -63,10 +63,8 @@ pub const task_ready = tasks.Notify.new()
 pub const piece_placed = tasks.Notify.new()
 pub const sync_wanted = tasks.Notify.new()
 
-// The disk starts on what's been written after this many bytes, while the cores carry on. A sync
-// holds up a core that's creating a file, so there are fewer until all the files are open.
+// The disk starts on what's been written after this many bytes, while the cores carry on.
 const sync_size = 32 << 20
-const early_sync_size = 256 << 20
 
 pub fn Board.new(job_count: Size, core_count: Size, pair_count: Size) -> Board {
   shares = List.filled_by(core_count, core => Share {
@@ -153,7 +151,7 @@ pub fn Board.finish_piece(
   fault: Fault?,
 ) -> Transfer? {
   @unsynced += size
-  if not @is_sync_due and @unsynced >= @sync_threshold() {
+  if not @is_sync_due and @unsynced >= sync_size {
     @is_sync_due = true
     sync_wanted.wake_all()
   }
@@ -168,10 +166,6 @@ pub fn Board.finish_piece(
   } else {
     none
   }
-}
-
-fn Board.sync_threshold(self) -> Size {
-  if @shares.all(share => share.first == share.end) { sync_size } else { early_sync_size }
 }
 
 fn weight_of(fault: Fault?) -> Int {

@@ -61,7 +61,7 @@ fn new_names(files: [cli.File]) -> List<Text> {
 type Totals { counts: List<Int>, are_counts_lost: Bool = false, failures: batch.Failures = Map() }
 
 fn run_batch(setup: Setup, inputs: [cli.File], files: Batch, edit totals: Totals) {
-  jobs = files.jobs()
+  jobs = workers.create_all(inputs, files)
   (counted, sync_failure) = workers.rewrite_all(setup, inputs, files, jobs)
   for job, e in counted.failures { totals.failures[jobs[job].member.file] = e }
   if sync_failure is some(reason) { files.fail_all(reason, edit totals.failures) }
@@ -139,7 +139,7 @@ fn run_with(piece_size: PieceSize) -> u8 {
 }
 
 fn main() -> u8 {
-  // No file that's there is opened to be written, no name is replaced, and only stages are removed.
+  // Only new or staged files are written, no name is replaced, and only stages are removed.
   claim never uses files except [
     files.read,
     io.Folder.open_or_create,
@@ -152,6 +152,7 @@ fn main() -> u8 {
     io.Folder.sync_all,
     io.Folder.sync_tree,
     FileControl.sync_filesystem,
+    stage.reopen,
     stage.remove_stage,
   ]
 

@@ -126,6 +126,14 @@ test "a file that fails leaves nothing behind, even in a folder that's new" with
   })
 }
 
+test "an input that isn't a file takes no name from the others" with scenarios {
+  with_tool(() => {
+    result = run_command("part a.md/gone part/b.md a.md -g pairs -p keep -o new")
+    expect (result.exit_code, result.stdout) == (1, counts(3, 1, 1))
+    expect new_files() == ["new/a.md", "new/part/b.md"]
+  })
+}
+
 test "files are added to any number of folders that are already there" with scenarios {
   with_tool(() => {
     folders = List.filled_by(70, i => "part{i}")

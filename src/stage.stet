@@ -33,6 +33,13 @@ pub fn Stage.new(out: io.Folder, home: Str) -> Stage {
   }
 }
 
+// This is the only place where the program opens a file that's already there, to write it.
+pub fn reopen(out: io.Folder, path: Str) -> io.File {
+  require path.split('/').any(is_stage_name)
+
+  out.open_to_write(path, create: false, durable: false)
+}
+
 // A stage that can't be removed does no harm, and a later run tries again.
 pub fn Stage.remove(self, out: io.Folder) {
   remove_stage(out, @path) catch _ {}

@@ -25,6 +25,30 @@ type Worker {
   counts: List<Int>,
 }
 
+// Returns the batch's jobs, with most of their staged files created. A sync locks the folders that
+// it's writing out, so a core that created a file during one would wait for the disk.
+pub fn create_all(inputs: [cli.File], files: Batch) -> List<Job> {
+  var jobs = files.jobs()
+  share_size = jobs.size.ceil_div(cores.count())
+  firsts = List.filled_by(jobs.size.ceil_div(share_size), share => share * share_size)
+  created = cores.map(
+    firsts,
+    first => jobs[first..].first_items(share_size)
+      .map(job => is_file(inputs[job.member.file].path()) and files.create_early(job)),
+  )
+
+  for number, edit job in jobs {
+    job.is_created = created[number / share_size][number % share_size]
+  }
+
+  jobs
+}
+
+// An input that's a folder mustn't take the name that the files in it need.
+fn is_file(input: Path) -> Bool {
+  (io.stat(input) catch _ { none })?.kind == :file
+}
+
 // Writes each job's new file in its stage, or compares it with the one that has its name. Also
 // returns why a sync failed, if one did.
 pub fn rewrite_all(
