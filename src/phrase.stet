@@ -1,16 +1,46 @@
 // An old term or a protected phrase, and whether it stands at one position of a text.
+import masks
 import unicode
+import cpu/simd512
 import ./letters
 
 pub type Role = term(pair: Size) | protected
-pub type Phrase { pub readonly folded: Text, pub readonly role: Role }
 
-pub fn Phrase.of_term(term: Str, pair: Size) -> Phrase {
-  Phrase { folded: letters.fold_text(term), role: :term(pair) }
+const window_size = 64
+type Window = [u8; window_size]
+
+// `small` is the start of `folded`, and `capital` is the same with most of its letters in capitals.
+pub type Phrase {
+  pub readonly folded: Text,
+  pub readonly role: Role,
+  small: Window,
+  capital: Window,
 }
 
+fn Phrase.new(text: Str, role: Role) -> Phrase {
+  folded = letters.fold_text(text)
+  var capitals = ""
+  for c in folded.chars { capitals.push_char(short_capital(c) else c) }
+  Phrase { small: window_of(folded), capital: window_of(capitals), folded, role }
+}
+
+// Returns a folded letter's capital, if both have one byte or both have two.
+fn short_capital(c: Char) -> Char? {
+  capital = unicode.upper_char(c)
+  is_alike = letters.fold(capital) == c and capital.utf8_size() == c.utf8_size()
+  if is_alike and c.utf8_size() <= 2 { capital } else { none }
+}
+
+fn window_of(bytes: [u8]) -> Window {
+  var window = [u8(0); window_size]
+  for i, byte in bytes.first_items(window_size) { window[i] = byte }
+  window
+}
+
+pub fn Phrase.of_term(term: Str, pair: Size) -> Phrase { Phrase(term, :term(pair)) }
+
 pub fn Phrase.of_protected(text: Str) -> Phrase {
-  Phrase { folded: letters.fold_text(unicode.words(text).join(" ")), role: :protected }
+  Phrase(unicode.words(text).join(" "), :protected)
 }
 
 // A space in a protected phrase stands for any white space, so wrapping a line can't expose it.
@@ -20,14 +50,40 @@ pub fn Phrase.is_gap(self, c: Char) -> Bool { c == ' ' and @role is :protected }
 pub fn Phrase.end_from(self, text: [u8], start: Size) -> Size? {
   require start < text.size
 
-  // Bytes that are the same need no folding. A gap at their end may go on in the text.
-  var done: Size = @folded.bytes.common_prefix(text[start..]).size
+  @end_after(text, start, 0)
+}
+
+// Like `end_from`, but one vector passes over the start that's spelled in a usual way.
+pub fn Phrase.quick_end_from(self, text: [u8], start: Size) -> Size? {
+  require start < text.size
+
+  if start + window_size > text.size { return @end_from(text, start) }
+  var done: Size = min(@count_usual_bytes(text[start..]), @folded.size)
+
+  // A character may be only half compared, and a gap may go on in the text.
   while 0 < done < @folded.size
       and (letters.is_continuation_byte(@folded[done]) or @folded[done - 1] == ' ') {
     done -= 1
   }
 
-  var at = start + done
+  @end_after(text, start, done)
+}
+
+// A character's bytes all have to be from the same one of the two spellings.
+simd fn Phrase.count_usual_bytes(self, text: [u8]) -> Size {
+  require text.size >= window_size
+
+  simd512.enable()
+  small = masks.bitmask_x64(k => text[k] == @small[k])
+  capital = masks.bitmask_x64(k => text[k] == @capital[k])
+  inner = masks.bitmask_x64(k => letters.is_continuation_byte(text[k]))
+  unmixed = (small & (small <<% 1)) | (capital & (capital <<% 1))
+  masks.first_set_bit(~(small | capital) | (inner & ~unmixed))
+}
+
+// The phrase's first `matched` bytes are known to match as many in the text.
+fn Phrase.end_after(self, text: [u8], start: Size, matched: Size) -> Size? {
+  var at = start + matched, done = matched
   while done < @folded.size {
     if at == text.size { return none }
 

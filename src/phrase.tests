@@ -24,3 +24,39 @@ test protected_end {
   "Master Card", "Master "           => none
   "Master Card", "Master Cards"      => none
 }
+
+fn expect_same_end(phrase: Phrase, text: Str) {
+  padded = text + ".".repeat(window_size)
+  expect phrase.quick_end_from(padded, 0) == phrase.end_from(padded, 0)
+}
+
+// Mixing the bytes of р and Р gives Ѐ and Ѡ, which are other letters.
+const lookalikes: List<Text> = [
+  "a",
+  "A",
+  "р",
+  "Р",
+  "Ѐ",
+  "Ѡ",
+  "ß",
+  "ẞ",
+  "ı",
+  "I",
+  "ⴀ",
+  "Ⴀ",
+  "𐐨",
+  "𐐀",
+  " ",
+  "  ",
+  "\n",
+  "\u{0}",
+]
+
+test "the quick comparison agrees with the plain one, even across the end of its window" {
+  before = "x".repeat(each(1, window_size - 2, window_size - 1, window_size))
+  after = each("", "y")
+  (wanted, found) = (each(lookalikes), each(lookalikes))
+  text = "{before}{found}{after}"
+  expect_same_end(Phrase.of_term("{before}{wanted}{after}", 0), text)
+  expect_same_end(Phrase.of_protected("{before}{wanted}{after}"), text)
+}

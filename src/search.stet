@@ -297,7 +297,7 @@ pub fn Index.find_protected(self, text: [u8], hits: Hits, edit spans: List<Span>
     var lanes = u64(hit.lanes)
     while lanes != 0 {
       phrase = @phrases[@phrase_in(hit.row, masks.first_set_bit(lanes))]
-      if phrase.end_from(text, hit.start) is some(end) {
+      if phrase.quick_end_from(text, hit.start) is some(end) {
         spans.push(Span { start: hit.start, end })
       }
 
@@ -311,7 +311,10 @@ pub fn Index.longest_term(self, text: [u8], hit: Hit, limit: Size) -> (Size, Siz
   var lanes = u64(hit.lanes)
   while lanes != 0 {
     pair = @phrase_in(hit.row, masks.first_set_bit(lanes))
-    if @phrases[pair].end_from(text, hit.start) is some(end) and end <= limit { return (pair, end) }
+    if @phrases[pair].quick_end_from(text, hit.start) is some(end) and end <= limit {
+      return (pair, end)
+    }
+
     lanes = masks.clear_first_set_bit(lanes)
   }
 
