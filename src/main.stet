@@ -61,7 +61,7 @@ fn new_names(files: [cli.File]) -> List<Text> {
 type Totals { counts: List<Int>, are_counts_lost: Bool = false, failures: batch.Failures = Map() }
 
 fn run_batch(setup: Setup, inputs: [cli.File], files: Batch, edit totals: Totals) {
-  jobs = workers.create_all(inputs, files)
+  jobs = workers.create_all(setup, inputs, files)
   (counted, sync_failure) = workers.rewrite_all(setup, inputs, files, jobs)
   for job, e in counted.failures { totals.failures[jobs[job].member.file] = e }
   if sync_failure is some(reason) { files.fail_all(reason, edit totals.failures) }
@@ -106,7 +106,8 @@ fn run(options: Options, piece_size: PieceSize) -> u8 {
   terms = read_glossary(options)
   names = new_names(options.files)
   out = io.Folder.open_or_create(options.out.path())
-  setup = Setup { rewriter: Rewriter(terms), cuts: Cuts(terms), piece_size }
+  are_names_nested = output_names.are_nested(names)
+  setup = Setup { rewriter: Rewriter(terms), cuts: Cuts(terms), piece_size, are_names_nested }
   var totals = Totals { counts: List.filled(terms.pairs.size, 0) }
   for homes in batch.plan(out, names) {
     run_batch(setup, options.files, Batch(out, names, homes), edit totals)

@@ -120,7 +120,7 @@ test "a file that fails leaves nothing behind, even in a folder that's new" with
   with_tool(() => {
     write_file("part/deep/latin1", concat(["cat caf", [0xe9]]))
     write_file("part/other/c.md", "dog")
-    result = run_command("part/b.md part/deep/latin1 part/other/c.md -g pairs -o new")
+    result = run_command("part/b.md part/deep/latin1 part/other/c.md lost/gone -g pairs -o new")
     expect (result.exit_code, result.stdout) == (1, counts(2, 1, 0))
     expect new_files() == ["new/part/b.md", "new/part/other/c.md"]
   })

@@ -24,6 +24,26 @@ fn name_for(path: Str) -> Text {
   names.join("/")
 }
 
+// Returns true if one of these names is a folder that holds another.
+pub fn are_nested(names: [Text]) -> Bool {
+  var folders = Set<Text>()
+  for name in names {
+    var rest = name[..]
+    while rest.cut_last('/') is (folder, some(_)) and not folders.has(folder) {
+      folders.add(folder)
+      rest = folder
+    }
+  }
+
+  names.any(name => folders.has(name))
+}
+
+test are_nested {
+  ["a/b", "a/c", "ab", "b"] => false
+  ["a", "a/b/c"]            => true
+  ["a/d", "a/b/c", "a/b"]   => true
+}
+
 test name_for {
   "a.md"                => "a.md"
   "./manual//a.md"      => "manual/a.md"

@@ -13,7 +13,7 @@ import ./tally { Outcome, Tally }
 import ./utf8
 
 // What every core reads.
-pub data Setup { rewriter: Rewriter, cuts: Cuts, piece_size: PieceSize }
+pub data Setup { rewriter: Rewriter, cuts: Cuts, piece_size: PieceSize, are_names_nested: Bool }
 
 type Worker {
   setup: read Setup,
@@ -27,15 +27,18 @@ type Worker {
 
 // Returns the batch's jobs, with most of their staged files created. A sync locks the folders that
 // it's writing out, so a core that created a file during one would wait for the disk.
-pub fn create_all(inputs: [cli.File], files: Batch) -> List<Job> {
+pub fn create_all(setup: Setup, inputs: [cli.File], files: Batch) -> List<Job> {
   var jobs = files.jobs()
   share_size = jobs.size.ceil_div(cores.count())
   firsts = List.filled_by(jobs.size.ceil_div(share_size), share => share * share_size)
-  created = cores.map(
-    firsts,
-    first => jobs[first..].first_items(share_size)
-      .map(job => is_file(inputs[job.member.file].path()) and files.create_early(job)),
-  )
+  created = cores.map(firsts, first => {
+    share = jobs[first..].first_items(share_size)
+    share.map(job => {
+      // An input that's a folder mustn't take the name that the files in it need.
+      if setup.are_names_nested and not is_file(inputs[job.member.file].path()) { return false }
+      files.create_early(job)
+    })
+  })
 
   for number, edit job in jobs {
     job.is_created = created[number / share_size][number % share_size]
@@ -44,7 +47,6 @@ pub fn create_all(inputs: [cli.File], files: Batch) -> List<Job> {
   jobs
 }
 
-// An input that's a folder mustn't take the name that the files in it need.
 fn is_file(input: Path) -> Bool {
   (io.stat(input) catch _ { none })?.kind == :file
 }
