@@ -9,6 +9,7 @@ import ./letters
 
 const max_char_size = 4
 const max_gap = 8
+const gap_bytes = ascii_set(" \n\r")
 
 // How many bytes decide, before a position and from it on.
 pub const reach_back = max_char_size
@@ -36,8 +37,12 @@ fn Cuts.add_joins(edit self, phrase: Str) {
 // Returns the first cut that's at or after `from`, and before `to`. There's none in the last
 // `reach` bytes. They needn't be UTF-8, and a cut never changes whether they are.
 pub fn Cuts.find(self, bytes: [u8], from: Size, to: Size) -> Size? {
-  for at in max(from, 1)..min(to, bytes.size - reach) {
-    if bytes[at] is ' ' | '\n' | '\r' and @is_cut(bytes, at) { return at }
+  end = min(to, bytes.size - reach)
+  var at = max(from, 1)
+  while at < end {
+    at += try bytes[at..end].find_in(gap_bytes)
+    if @is_cut(bytes, at) { return at }
+    at = bytes[..end].skip(at, gap_bytes)
   }
 
   none
@@ -49,7 +54,7 @@ fn Cuts.is_cut(self, bytes: [u8], at: Size) -> Bool {
     start -= 1
   }
 
-  while end < at + max_gap and bytes[end] is ' ' | '\n' | '\r' { end += 1 }
+  while end < at + max_gap and gap_bytes.has(bytes[end]) { end += 1 }
   (before, _) = bytes.decode_char(start) else return false
   (after, _) = bytes.decode_char(end) else return false
   not (before.is_space()
