@@ -54,6 +54,18 @@ yes master | head -n 200000 | tr '\n' , > line
 expect_exit 0 "$PROGRAM" line -g pairs -o odd
 yes main | head -n 200000 | tr '\n' , | cmp - odd/line
 
+# Thousands of small pages, which all the cores create and write at once.
+for part in $(seq 30); do
+  mkdir -p pages/$part wanted/pages/$part
+  for page in $(seq 100); do
+    echo "Master $part.$page" > pages/$part/$page.md
+    echo "Main $part.$page" > wanted/pages/$part/$page.md
+  done
+done
+expect_exit 0 "$PROGRAM" pages/*/*.md -g pairs -o many
+diff -r wanted many
+printf '0\tsign in\tlog on\n3000\tmaster\tmain\n0\twhitelist\tallow list\n' | diff - out
+
 expect_exit 1 "$PROGRAM" missing -g pairs -o new
 expect_text err 'no such file or folder'
 
