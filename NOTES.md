@@ -41,3 +41,11 @@ SPEC.md is silent on these. Each says what the program does today.
 - If a new file's name is taken, that input fails, unless the file there already has exactly the new
   bytes. So a run can be repeated, but a changed glossary needs a fresh folder.
 - An input that isn't UTF-8 fails, and gets no new file.
+- New files get their names together, near the end of a run. Until then they're in a hidden folder
+  inside the output folder, named `.reterm-unfinished-` and 16 hex digits. A killed run leaves it
+  behind, and the next run that saves a file beside it removes it.
+- A large run syncs the output's whole disk, so it may wait for other programs' writes too. If a sync
+  fails, so do all the files that shared it.
+- An input that changes while it's read is read again.
+- If a file can't be given its name, and its input has changed or gone by then, no counts are
+  printed, since they'd be wrong. The run says so, and exits with 1.

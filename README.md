@@ -39,38 +39,44 @@ searched, so two terms can swap. With the pair `sign in` and `log on`:
 [NOTES.md](NOTES.md) has the finer rules, and the open questions.
 
 ## Speed
-Vector lookups on the first four bytes of each position say which of 32 groups of terms could start
-there, and the position's first word picks the few to compare (src/prefilter.stet, src/search.stet).
-Files are spread over the cores. These times are for one 100 MB file on a Xeon with AVX-512, and
-include reading, writing and syncing it.
+Vector lookups on a few of each position's first bytes, and then on its first word, leave a small
+group of terms to compare (src/prefilter.stet, src/search.stet). The cores share the files in pieces
+of about 256 KB (src/workers.stet). New files are written in a hidden folder, synced together, and
+only then given their names (src/batch.stet).
 
-| Text | Terms | Time |
-|-|-:|-:|
-| English | 20 | 0.2 s |
-| English | 500 | 0.3 s, or 0.4 s with AVX2 |
-| English | 5,000 | 0.7 s |
-| Cyrillic | 500 | 0.7 s |
-| Mixed scripts, where most terms begin with one of 60 common words (test/large.py) | 500 | 2 s |
+bench/make_load.py writes 2 GB of manuals in four languages, with 800 pairs and 100 protected
+phrases. These times are for four cores of a Xeon, with the input cached. They include writing and
+syncing the new files, so they vary with the disk.
 
-A file is held in memory while it's rewritten. That takes about twice its size, and up to 100 bytes
-for each match.
+| The manuals as | AVX-512 | AVX2 | Memory |
+|-|-:|-:|-:|
+| 5 files of 300 to 500 MB | 1.4 s | 1.6 s | 9 MB |
+| 30,000 pages | 2.0 s | 2.1 s | 37 MB |
+
+A piece ends at white space that no phrase could span. A file that has none, or a pipe, is held in
+memory whole. That takes about twice its size, and some 20 bytes for each possible match.
 
 ## What's proved and what's tested
-Proved, for runs that don't panic:
+**The code that the command rewrites text with is only tested.** The proofs are about a plain
+version, src/reference.stet, which the command doesn't run. For that version, unless it panics:
 - Of the matches that were found, the ones replaced don't overlap each other, or a protected phrase
   that was found. One is left out only for such a phrase, or for an earlier or longer match that's
   replaced.
-- A file's new text is the original, byte for byte, with a replacement in place of each of those
-  matches and nothing else changed. So no replacement is replaced again.
-- A file's count for a pair is the number of that pair's matches that were replaced.
+- The new text is the original, byte for byte, with a replacement in place of each of those matches
+  and nothing else changed. So no replacement is replaced again.
+- A pair's count is the number of that pair's matches that were replaced.
 
-The compiler checks that the program writes only by making folders and by the library's call that
-saves a file under an unused name. That the matches reach the overlap rule in order is checked on
-every call.
+The compiler checks that the program has no call that moves a file over another, and that just one
+function removes files and one opens an existing file to write it. That those two stay inside the
+program's hidden folders is checked on every call.
 
 Only tested:
+- That the command's text and counts equal the plain version's, on generated glossaries and texts,
+  whole and in pieces.
 - Finding the terms and protected phrases, with their word edges and case. The whole output is
-  compared with a plain search on generated glossaries, and on 100 MB through the built program.
-- Each replacement's wording and capitalization, reading the glossary, and adding up the files' counts.
+  compared with a separate plain search on generated glossaries, and on 100 MB through the built
+  program.
+- Each replacement's wording and capitalization, checking UTF-8, reading the glossary, and adding up
+  the files' counts.
 - That a new file is whole or missing after a kill, a power loss or a failing disk, and that two runs
   at once don't write over each other.
