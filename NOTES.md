@@ -10,6 +10,8 @@ SPEC.md is silent on these. Each says what the program does today.
 - **Is `_` part of a word?** It is, which keeps `widget_id` safe but misses Markdown's `_widget_`.
 - **Is the capital in a pair such as `Widget` to `gadget` meant?** It's taken to be, so "Widget"
   becomes "gadget" even at the start of a sentence. With `widget` to `gadget`, it becomes "Gadget".
+- **Should a name such as "WiFi" pass on its first capital?** It does, so with `wifi` to `wireless`
+  it becomes "Wireless", even in the middle of a sentence.
 
 ## Rules that must always hold
 1. My protected phrases are never touched, even by a term that only overlaps one.
@@ -26,11 +28,13 @@ SPEC.md is silent on these. Each says what the program does today.
 - Only the text on both sides makes an edge, so `.NET` matches in "ASP.NET".
 - In scripts without spaces, such as Chinese, Japanese and Thai, a term may start at any character.
 - Case is compared a letter at a time, so "ß" matches "ẞ" but not "SS". Turkish "İ" and "ı" match
-  only themselves. Text isn't normalized: "é" doesn't match "e" followed by an accent.
+  only themselves, and so do the Kelvin sign and the long s. Text isn't normalized: "é" doesn't match
+  "e" followed by an accent.
 - If the longest term at a position overlaps a protected phrase, a shorter one there still applies.
 - Protected phrases need word edges too, and a space in one matches any run of white space.
-- Text that's spelled just as the glossary's old term gets the new term just as written. So does a
-  mix of cases that fits no row of README.md's table.
+- Text that's spelled just as the glossary's old term gets the new term just as written. In a mix of
+  cases that fits no row of README.md's table, only the words' first letters count, so "SIgn in" is
+  taken as "Sign in". If those fit no row either, as in "sign In", the new term is as written.
 - A new word with capitals of its own, such as iPhone or API, keeps them, unless the text found is
   all capitals. One capital letter alone counts as capitalized, and not as all capitals.
 - Markup isn't understood, so terms in code blocks and links are replaced too.

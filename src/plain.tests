@@ -1,24 +1,53 @@
-// A plain search that tries every term at every position, as a model of the rewriter. It calls none
-// of the program's code. It knows only the characters that the tests generate, and doesn't carry
-// case over, so the tests give it new terms that have no case.
-import unicode
+// A plain search that tries every term at every position, as a model of the rewriter. It's written
+// from the rules in README.md and NOTES.md, and calls neither the program's code nor Unicode's
+// tables. So it knows only ASCII and the characters that are listed here.
 
 pub data PlainResult { text: Text, counts: List<Int> }
 
+// Each of these is a small letter, its capital, and any other small form.
+const letters: List<Text> = ["éÉ", "яЯ", "ßẞ", "σΣς", "𐐨𐐀"]
+
+// These match only themselves. The second capital is the Kelvin sign.
+const lone_capitals = "İ\u{212a}"
+const lone_small_letters = "ıſ"
+
+const accents = "\u{301}\u{3099}"
+const joiners = "\u{ad}\u{200c}\u{200d}"
+
+// These belong to the character before them, but aren't part of a word: an emoji's last character,
+// and a Thai vowel sign.
+const other_marks = "\u{fe0f}\u{e31}"
+
+fn is_in(chars: Str, c: Char) -> Bool { chars.char_list().has(c) }
+
+fn forms_of(c: Char) -> List<Char> {
+  if c is 'a'..='z' | 'A'..='Z' { return [Char(u8(Int(c) | 0x20)), Char(u8(Int(c) & 0x5f))] }
+
+  if letters.first_where(forms => is_in(forms, c)) is some(forms) { forms.char_list() } else { [c] }
+}
+
+fn small_of(c: Char) -> Char { forms_of(c)[0] }
+pub fn capital_of(c: Char) -> Char { forms_of(c).get(1) else c }
+fn is_capital(c: Char) -> Bool { forms_of(c).get(1) == c or is_in(lone_capitals, c) }
+
+fn is_small(c: Char) -> Bool {
+  (forms_of(c).size > 1 and not is_capital(c)) or is_in(lone_small_letters, c)
+}
+
 fn is_in_word(c: Char) -> Bool {
-  c == '_' or c.is_digit() or (unicode.is_letter(c) and c != '語')
+  c is '_' | '0'..='9' or is_small(c) or is_capital(c) or is_in(accents, c) or is_in(joiners, c)
 }
 
-fn is_edge(text: [Char], at: Int) -> Bool {
-  at == 0 or at == text.size or not (is_in_word(text[at - 1]) and is_in_word(text[at]))
+// Returns whether a match may start or end before each character, and at the end.
+fn edges_of(text: [Char]) -> List<Bool> {
+  List.filled_by(text.size + 1, at => {
+    if at == 0 or at == text.size { return true }
+    if is_in(accents, text[at]) or is_in(other_marks, text[at]) { return false }
+    not (is_in_word(text[at - 1]) and is_in_word(text[at]))
+  })
 }
 
-fn folded_chars(text: Str) -> List<Char> { unicode.fold_simple(text).char_list() }
-
-fn has_term_at(text: [Char], at: Int, term: [Char]) -> Bool {
-  end = at + term.size
-  end <= text.size and text[at..end] == term and is_edge(text, at) and is_edge(text, end)
-}
+pub fn folded_chars(text: Str) -> List<Char> { text.char_list().map(small_of) }
 
 // Returns where the words end, if they stand at `start` with white space between them.
 fn end_of_words(text: [Char], start: Int, words: [List<Char>]) -> Int? {
@@ -31,39 +60,96 @@ fn end_of_words(text: [Char], start: Int, words: [List<Char>]) -> Int? {
     at += word.size
   }
 
-  if is_edge(text, start) and is_edge(text, at) { at } else { none }
+  at
 }
 
-fn protected_chars(text: [Char], phrases: [Text]) -> List<Bool> {
+fn protected_chars(text: [Char], is_edge: [Bool], phrases: [Text]) -> List<Bool> {
   var is_protected = List.filled(text.size, false)
   for phrase in phrases {
-    words = unicode.words(phrase).map(folded_chars)
+    var words = List<List<Char>>()
+    for word in folded_chars(phrase).split_where(c => c.is_space()) {
+      if not word.is_empty() { words.push(copy word) }
+    }
+
     for start in 0..text.size {
-      if end_of_words(text, start, words) is some(end) { is_protected[start..end].fill(true) }
+      end = end_of_words(text, start, words) else continue
+      if is_edge[start] and is_edge[end] { is_protected[start..end].fill(true) }
     }
   }
 
   is_protected
 }
 
+// A word's initial is its first letter or digit.
+fn find_initial(word: [Char]) -> Int? {
+  word.find_where(c => c is '0'..='9' | '語' | 'カ' | 'ก' or is_small(c) or is_capital(c))
+}
+
+fn has_initial(word: [Char], is_wanted: fn(Char) -> Bool) -> Bool {
+  find_initial(word) is some(at) and is_wanted(word[at])
+}
+
+fn words_of(text: [Char]) -> List<[Char]> { text.split_where(c => c == ' ') }
+
+fn count_later_capitals(text: [Char]) -> Int {
+  words_of(text)[1..].count(word => has_initial(word, is_capital))
+}
+
+// Returns the new term in the case of the text that was found.
+fn in_case_of(found: [Char], old_term: [Char], new_term: Str) -> Text {
+  if found == old_term { return new_term }
+  is_all_small = not found.any(is_capital)
+  is_all_capitals = found.count(is_capital) >= 2 and not found.any(is_small)
+  gains_first = has_initial(found, is_capital) and not has_initial(old_term, is_capital)
+  gains_all = count_later_capitals(found) > count_later_capitals(old_term)
+    and words_of(found).all(word => not has_initial(word, is_small))
+
+  var out = ""
+  new_chars = new_term.char_list()
+  for number, word in words_of(new_chars) {
+    if number > 0 { out.add(" ") }
+    initial = find_initial(word)
+    has_own_capitals = any at, c in word { is_capital(c) and at != initial }
+    for at, c in word {
+      if is_all_capitals {
+        out.add(if c == 'ß' { "SS" } else { "{capital_of(c)}" })
+      } else if has_own_capitals or at != initial {
+        out.push_char(c)
+      } else if is_all_small {
+        out.push_char(small_of(c))
+      } else {
+        out.push_char(if gains_all or (gains_first and number == 0) { capital_of(c) } else { c })
+      }
+    }
+  }
+
+  out
+}
+
 pub fn plain_rewrite(original: Str, pairs: [(Text, Text)], phrases: [Text]) -> PlainResult {
   chars = original.char_list()
   text = folded_chars(original)
   terms = pairs.map(pair => folded_chars(pair.0))
-  is_protected = protected_chars(text, phrases)
+  is_edge = edges_of(chars)
+  is_protected = protected_chars(text, is_edge, phrases)
   var out = "", counts = List.filled(pairs.size, 0), at = 0
   while at < text.size {
     var best: Int? = none, longest = 0
     for number, term in terms {
+      end = at + term.size
       if term.size > longest
-          and has_term_at(text, at, term)
-          and not is_protected[at..at + term.size].has(true) {
+          and end <= text.size
+          and text[at..end] == term
+          and is_edge[at]
+          and is_edge[end]
+          and not is_protected[at..end].has(true) {
         (best, longest) = (number, term.size)
       }
     }
 
     if best is some(number) {
-      out.add(pairs[number].1)
+      (old_term, new_term) = pairs[number]
+      out.add(in_case_of(chars[at..at + longest], old_term.char_list(), new_term))
       counts[number] += 1
       at += longest
     } else {

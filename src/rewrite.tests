@@ -1,9 +1,7 @@
-import random
 import unicode
-import ./casing
-import ./glossary { Pair }
+import ./glossary
 import ./letters
-import ./plain
+import ./samples
 
 fn rewritten(pairs: Str, protected: Str, text: Str) -> Text {
   terms = Glossary {
@@ -35,64 +33,11 @@ test rewritten {
   "", "", "a"                                       => "a"
 }
 
-// There are few pieces, so that terms often overlap and share prefixes. They have characters of
-// every size in UTF-8, and ß, whose capital has another size.
-const pieces: List<Text> = [
-  "a", "b", "ab", "z", "abcdefgh", "1", "9", "_", "é", "я", "ß", "σ", "𐐨", "語", " ", " ", " ", " ",
-  " ", "-", "@", "`", "—",
-]
-
-fn pick(edit rng: random.Rng, choices: [Text]) -> Text { choices[rng.below(choices.size)] }
-
-fn in_any_case(edit rng: random.Rng, text: Str) -> Text {
-  var out = ""
-  for c in text.chars {
-    capital = if c == 'ß' { 'ẞ' } else { unicode.upper_char(c) }
-    out.push_char(if rng.below(3) == 0 { capital } else { c })
-  }
-
-  out
-}
-
-// Returns at most `count` phrases, which differ by more than their case.
-fn any_phrases(edit rng: random.Rng, count: Int) -> List<Text> {
-  var phrases = List<Text>()
-  for _ in 0..count {
-    var phrase = if phrases.size > 0 and rng.below(3) == 0 { pick(edit rng, phrases) } else { "" }
-    for _ in 0..=rng.below(4) { phrase.add(pick(edit rng, pieces)) }
-    if not phrase.is_blank() { phrases.push_unique(copy phrase.trim()) }
-  }
-
-  phrases
-}
-
 fn expect_plain_result(seed: u64, term_count: Int, text_size: Int) {
-  var rng = random.new(seed)
-  terms = any_phrases(edit rng, term_count)
-  protected = any_phrases(edit rng, rng.below(4) + term_count / 16)
-  phrases = terms + protected + pieces
-  var text = ""
-  while text.size < text_size {
-    next = pick(edit rng, phrases)
-    spaced = if rng.below(6) == 0 { next.replace(" ", "\n\u{a0}") } else { next }
-    text.add(in_any_case(edit rng, spaced))
-    if rng.below(2) == 0 { text.add(" ") }
-  }
-
-  // Some new terms are old terms too, such as 1 and 9.
-  var pairs = List<(Text, Text)>()
-  for number, term in terms { pairs.push((in_any_case(edit rng, term), "{number}")) }
-  actual = rewrite(
-    Glossary {
-      pairs: pairs.map(((old_term, new_term)) => Pair { old_term, new_term }),
-      protected: protected.map(phrase => glossary.Term(phrase)),
-    },
-    text,
-  )
-
-  expected = plain.plain_rewrite(text, pairs, protected)
-  expect actual.bytes.utf8() == expected.text
-  expect actual.counts == expected.counts
+  sample = samples.any_sample(seed, term_count, text_size)
+  actual = rewrite(sample.glossary, sample.text)
+  expect actual.bytes.utf8() == sample.expected.text
+  expect actual.counts == sample.expected.counts
 }
 
 test "a few terms give the plain search's output" (seed: u64, term_count: u8, text_size: u8) {
@@ -142,34 +87,27 @@ test "terms, replacements and gaps of any size come through" {
 
 expect rewritten("straße\tweg", "", "STRASSE Straße STRAẞE") == "STRASSE Weg WEG"
 
-fn in_usual_case(edit rng: random.Rng, text: Str) -> Text {
-  style = rng.below(casing.Style.all.size + 1)
-  if casing.Style.all.get(style) is some(usual) {
-    casing.apply(usual, text)
-  } else {
-    in_any_case(edit rng, text)
-  }
+// This text is long enough for most matches to take the fast way.
+test "capitals are carried over as the plain search and the reference do" (seed: u64, terms: u8) {
+  sample = samples.any_sample(seed, 1 + terms % 20, 700)
+  actual = rewrite(sample.glossary, sample.text)
+  expect (actual.bytes.utf8_lossy(), actual.counts)
+    == (sample.expected.text, sample.expected.counts)
+  expect actual == reference.rewrite(sample.glossary, sample.text)
 }
 
-test "capitals are carried over as the reference does" (seed: u64, term_count: u8) {
-  var rng = random.new(seed)
-  terms = any_phrases(edit rng, 1 + term_count % 20) + ["end"]
-  protected = any_phrases(edit rng, rng.below(3))
-  phrases = terms + protected + pieces
-  var pairs = List<Pair>(), text = ""
-  for term in terms {
-    new_term = pick(edit rng, ["log on", "iPhone case", "straße", "Я", "x".repeat(70)])
-    pairs.push(Pair { old_term: in_usual_case(edit rng, term), new_term })
+test "a workspace keeps nothing from one text to the next" (seed: u64, sizes: [u16; 3]) {
+  set_time_limit(120s)
+  sample = samples.any_sample(seed, 8, 5000)
+  rewriter = Rewriter(sample.glossary)
+  var space = Workspace(), counts = List.filled(rewriter.pair_count, 0), total = copy counts
+  for size in sizes {
+    text = sample.text.last_bytes(size % 5000)
+    rewriter.rewrite_into(text, edit space, edit counts)
+    alone = rewrite(sample.glossary, text)
+    for pair, count in alone.counts { total[pair] += count }
+    expect space.output() == alone.bytes and counts == total
   }
-
-  while text.size < 700 {
-    next = pick(edit rng, phrases)
-    text.add(in_usual_case(edit rng, next))
-    text.add(pick(edit rng, [" ", " ", "\n", "", "’", "\u{301}", "×"]))
-  }
-
-  all = Glossary { pairs, protected: protected.map(phrase => glossary.Term(phrase)) }
-  expect rewrite(all, text) == reference.rewrite(all, text)
 }
 
 test "a protected phrase's gap can be any white space, wherever it falls in the sketch" {

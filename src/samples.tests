@@ -1,0 +1,113 @@
+// Generates a glossary and a text that's full of its phrases, with what the plain search makes of
+// it.
+import random
+import ./glossary { Glossary, Pair }
+import ./plain { PlainResult }
+
+pub data Sample { glossary: Glossary, text: Text, expected: PlainResult }
+
+// There are few parts, so that terms often overlap and share prefixes. They have characters of
+// every size in UTF-8, and ß, whose capital has another size.
+const common_parts: List<Text> = [
+  "a", "b", "ab", "z", "abcdefgh", "1", "9", "_", "é", "я", "ß", "σ", "𐐨", "語", " ", " ", " ", " ",
+  " ", "-", "@", "`", "—",
+]
+
+// Marks, joiners, unspaced scripts, odd white space, and letters that only seem to be another's
+// case.
+const rare_parts: List<Text> = [
+  "\u{301}",
+  "\u{3099}",
+  "\u{fe0f}",
+  "\u{e31}",
+  "\u{ad}",
+  "\u{200c}",
+  "\u{200d}",
+  "カ",
+  "ก",
+  "ς",
+  "i",
+  "İ",
+  "ı",
+  "k",
+  "\u{212a}",
+  "s",
+  "ſ",
+  "'",
+  "×",
+  "\u{a0}",
+]
+
+const gaps: List<Text> = ["\n", "\n\u{a0}", "\r\n  ", "\u{3000}", "\t", "          "]
+
+// Some of these are old terms too.
+const new_terms: List<Text> = [
+  "1", "a b", "log on", "iPhone case", "Straße", "Я", "(3rd é", "(éa API",
+]
+
+fn pick(edit rng: random.Rng, choices: [Text]) -> Text { choices[rng.below(choices.size)] }
+
+fn any_part(edit rng: random.Rng) -> Text {
+  if rng.below(6) == 0 { pick(edit rng, rare_parts) } else { pick(edit rng, common_parts) }
+}
+
+fn in_any_case(edit rng: random.Rng, text: Str) -> Text {
+  style = rng.below(6)
+  var out = "", is_word_start = true
+  for c in text.chars {
+    is_capital = match style {
+      0 => false
+      1 => out.is_empty()
+      2 => is_word_start
+      3 => true
+      else => rng.below(3) == 0
+    }
+
+    out.push_char(if is_capital { plain.capital_of(c) } else { c })
+    is_word_start = c == ' '
+  }
+
+  out
+}
+
+// Returns at most `count` phrases, which differ by more than their case.
+fn any_phrases(edit rng: random.Rng, count: Int) -> List<Text> {
+  var phrases = List<Text>(), seen = Set<List<Char>>()
+  for _ in 0..count {
+    var phrase = if phrases.size > 0 and rng.below(3) == 0 { pick(edit rng, phrases) } else { "" }
+    for _ in 0..=rng.below(4) { phrase.add(any_part(edit rng)) }
+    trimmed = glossary.parse_phrases(phrase).pop() else continue
+    if seen.add(plain.folded_chars(trimmed)) { phrases.push(trimmed) }
+  }
+
+  phrases
+}
+
+pub fn any_sample(seed: u64, term_count: Int, text_size: Int) -> Sample {
+  var rng = random.new(seed)
+  terms = any_phrases(edit rng, term_count)
+  protected = any_phrases(edit rng, rng.below(4) + term_count / 16)
+  phrases = terms + protected + common_parts
+  var text = ""
+  while text.size < text_size {
+    next = if rng.below(8) == 0 { pick(edit rng, rare_parts) } else { pick(edit rng, phrases) }
+    spaced = if rng.below(6) == 0 { next.replace(" ", pick(edit rng, gaps)) } else { next }
+    text.add(in_any_case(edit rng, spaced))
+    if rng.below(2) == 0 { text.add(" ") }
+  }
+
+  var pairs = List<(Text, Text)>()
+  for number, term in terms {
+    ending = if rng.below(16) == 0 { "x".repeat(70) } else { pick(edit rng, ["", "{number}"]) }
+    pairs.push((in_any_case(edit rng, term), pick(edit rng, new_terms) + ending))
+  }
+
+  Sample {
+    glossary: Glossary {
+      pairs: pairs.map(((old_term, new_term)) => Pair { old_term, new_term }),
+      protected: protected.map(phrase => glossary.Term(phrase)),
+    },
+    expected: plain.plain_rewrite(text, pairs, protected),
+    text,
+  }
+}
