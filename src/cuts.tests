@@ -1,4 +1,6 @@
+import ./reference { Rewritten }
 import ./rewrite
+import ./samples
 
 fn glossary_of(pairs: Str, protected: Str) -> Glossary {
   Glossary { pairs: glossary.parse_pairs(pairs), protected: glossary.parse_phrases(protected) }
@@ -29,16 +31,27 @@ const parts: List<Text> = ["a", "b", "Я", "語", "\u{301}", "+", " ", " ", " ",
 test "pieces give the same output and counts as the whole" (picks: List<u8>) {
   terms = glossary_of("a\tone\na b\ttwo\nя  +\tthree\n語\tfour\n\u{301}\tfive", "b a\n+ 語 a")
   text = picks.map(pick => parts[pick % parts.size]).join("") + ".".repeat(reach)
-  cuts = Cuts(terms)
+  expect rewrite_in_pieces(terms, text) == rewrite.rewrite(terms, text)
+}
+
+test "pieces give the plain search's output, whatever the glossary" (seed: u64, term_count: u8) {
+  sample = samples.any_sample(seed, 1 + term_count % 12, 300)
+  actual = rewrite_in_pieces(sample.glossary, sample.text)
+  expect actual.bytes.utf8() == sample.expected.text
+  expect actual.counts == sample.expected.counts
+}
+
+// Cuts the text wherever it can be cut.
+fn rewrite_in_pieces(terms: Glossary, text: Str) -> Rewritten {
+  (cuts, rewriter) = (Cuts(terms), rewrite.Rewriter(terms))
   var bytes = List<u8>(), counts = List.filled(terms.pairs.size, 0), start = 0
+  var space = rewrite.Workspace()
   while start < text.size {
     end = cuts.find(text, start + 1, text.size) else text.size
-    piece = rewrite.rewrite(terms, text[start..end])
-    bytes.extend(piece.bytes)
-    for pair, count in piece.counts { counts[pair] += count }
+    rewriter.rewrite_into(text[start..end], edit space, edit counts)
+    bytes.extend(space.output())
     start = end
   }
 
-  whole = rewrite.rewrite(terms, text)
-  expect (bytes, counts) == (whole.bytes, whole.counts)
+  Rewritten { bytes, counts }
 }

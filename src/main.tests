@@ -2,6 +2,7 @@
 import sim
 import system { Fs }
 import ./reference
+import ./samples
 import server/scenarios {
   CommandResult, check_all_or_nothing, check_concurrent, main_host, read_file, run_command,
   set_disk_fault, write_file,
@@ -216,6 +217,39 @@ test "files in pieces give the reference's output, in any order of the cores" (p
       expect read_file("new/{i}.md") == reference.rewrite(terms, text).bytes.utf8_lossy()
     }
   })
+}
+
+test "a file in pieces gives the plain search's output, whatever the glossary" (seed: u64)
+    with scenarios {
+  set_time_limit(120s)
+  sample = samples.any_sample(seed, 6, 700)
+  with_small_pieces(() => {
+    var rows = "", table = ""
+    for number, pair in sample.glossary.pairs {
+      rows.add("{pair.old_term}\t{pair.new_term}\n")
+      table.add("{sample.expected.counts[number]}\t{pair.old_term}\t{pair.new_term}\n")
+    }
+
+    write_file("pairs", rows)
+    write_file("keep", sample.glossary.protected.map(phrase => "{phrase}\n").join(""))
+    write_file("a.md", sample.text)
+    expect run_command("a.md -g pairs -p keep -o new") == CommandResult { stdout: table }
+    expect read_file("new/a.md") == sample.expected.text
+  })
+}
+
+test "a piece runs on to a cut that's far away" with scenarios {
+  set_time_limit(120s)
+  with_main(
+    () => run_with(100),
+    () => {
+      run = "cat,".repeat(each(100, 146, 147, 148, 149, 150, 151, 152, 153, 600))
+      write_file("a.md", "{run}hot dog {run} sign in and then a dog")
+      expect run_command("a.md -g pairs -p keep -o new").stdout == counts(run.size / 2, 1, 1)
+      swapped = run.replace("cat", "dog")
+      expect read_file("new/a.md") == "{swapped}hot dog {swapped} log on and then a cat"
+    },
+  )
 }
 
 test "a bad byte in any piece fails the whole file" with scenarios {
