@@ -42,6 +42,7 @@ pub type Board {
   jobs_left: Size,     // that haven't ended
   opening: Size = 0,   // jobs that may yet add a transfer
   unsynced: Size = 0,  // bytes
+  sync_size: Size,
   is_sync_due: Bool = false,
   tally: Tally,
   sync_failure: FsError? = none,
@@ -63,16 +64,13 @@ pub const task_ready = tasks.Notify.new()
 pub const piece_placed = tasks.Notify.new()
 pub const sync_wanted = tasks.Notify.new()
 
-// The disk starts on what's been written after this many bytes, while the cores carry on.
-const sync_size = 32 << 20
-
-pub fn Board.new(job_count: Size, core_count: Size, pair_count: Size) -> Board {
+pub fn Board.new(job_count: Size, core_count: Size, pair_count: Size, sync_size: Size) -> Board {
   shares = List.filled_by(core_count, core => Share {
     first: job_count * core / core_count,
     end: job_count * (core + 1) / core_count,
   })
 
-  Board { shares, jobs_left: job_count, tally: Tally(job_count, pair_count) }
+  Board { shares, jobs_left: job_count, sync_size, tally: Tally(job_count, pair_count) }
 }
 
 // Returns none if there's nothing to do until another core has opened its file. With more files
@@ -151,7 +149,7 @@ pub fn Board.finish_piece(
   fault: Fault?,
 ) -> Transfer? {
   @unsynced += size
-  if not @is_sync_due and @unsynced >= sync_size {
+  if not @is_sync_due and @unsynced >= @sync_size {
     @is_sync_due = true
     sync_wanted.wake_all()
   }

@@ -9,14 +9,10 @@ import ./batch { Batch }
 import ./cuts { Cuts }
 import ./glossary { Glossary, Pair }
 import ./output_names
-import ./pieces { PieceSize }
 import ./rewrite { Rewriter }
 import ./stage
 import ./tally
-import ./workers { Setup }
-
-// A piece and its rewrite stay in a core's own cache.
-const usual_piece_size = 255 << 10
+import ./workers { Setup, Sizes }
 
 // Replaces a whole glossary of terms in one pass, and prints a count for each pair.
 data Options {
@@ -102,12 +98,12 @@ fn report(exit_code: u8, message: Str) -> u8 {
   io.report(exit_code, "reterm: {system.unquoted_line(message)}")
 }
 
-fn run(options: Options, piece_size: PieceSize) -> u8 {
+fn run(options: Options, sizes: Sizes) -> u8 {
   terms = read_glossary(options)
   names = new_names(options.files)
   out = io.Folder.open_or_create(options.out.path())
   are_names_nested = output_names.are_nested(names)
-  setup = Setup { rewriter: Rewriter(terms), cuts: Cuts(terms), piece_size, are_names_nested }
+  setup = Setup { rewriter: Rewriter(terms), cuts: Cuts(terms), sizes, are_names_nested }
   var totals = Totals { counts: List.filled(terms.pairs.size, 0) }
   for homes in batch.plan(out, names) {
     run_batch(setup, options.files, Batch(out, names, homes), edit totals)
@@ -129,9 +125,9 @@ fn run(options: Options, piece_size: PieceSize) -> u8 {
   exit_code
 }
 
-fn run_with(piece_size: PieceSize) -> u8 {
+fn run_with(sizes: Sizes) -> u8 {
   options = cli.read<Options>("reterm") catch e { return cli.report(e) }
-  run(options, piece_size) catch e {
+  run(options, sizes) catch e {
     match e {
       Refusal(refusal) => report(2, refusal.message)
       io.Error(error) => report(2, error.unquoted())
@@ -157,5 +153,5 @@ fn main() -> u8 {
     stage.remove_stage,
   ]
 
-  run_with(usual_piece_size)
+  run_with(Sizes {})
 }

@@ -1,17 +1,20 @@
 // These tests run the real main on a simulated machine.
 import sim
 import system { Fs }
+import tasks
 import ./reference
 import ./samples
 import server/scenarios {
-  CommandResult, check_all_or_nothing, check_concurrent, main_host, read_file, run_command,
-  set_disk_fault, write_file,
+  CommandResult, check_all_or_nothing, check_concurrent, main_host, power_loss, read_file,
+  run_command, set_disk_fault, wait, write_file,
 }
 
 fn with_tool(scene: fn()) { with_main(main, scene) }
 
-// Here even the smallest file has several pieces, for three cores to share.
-fn with_small_pieces(scene: fn()) { with_main(() => run_with(5), scene) }
+// Here even the smallest file has several pieces, for three cores to share, and is synced early.
+const small = Sizes { piece: 5, sync: 10 }
+
+fn with_small_pieces(scene: fn()) { with_main(() => run_with(small), scene) }
 
 fn with_main(program: concurrent fn() -> u8, scene: fn()) {
   scenarios.run(
@@ -241,7 +244,7 @@ test "a file in pieces gives the plain search's output, whatever the glossary" (
 test "a piece runs on to a cut that's far away" with scenarios {
   set_time_limit(120s)
   with_main(
-    () => run_with(100),
+    () => run_with(Sizes { piece: 100 }),
     () => {
       run = "cat,".repeat(each(100, 146, 147, 148, 149, 150, 151, 152, 153, 600))
       write_file("a.md", "{run}hot dog {run} sign in and then a dog")
@@ -275,7 +278,7 @@ test "whatever fails, a file in pieces is whole or missing" with scenarios {
 
 // With one argument, this is an editor that writes it over a.md.
 fn tool_or_editor() -> u8 {
-  [word] = Env.args() else return run_with(5)
+  [word] = Env.args() else return run_with(small)
   text = "{word} ".repeat(8)
   if Fs.write("a.md", text) is :done { 0 } else { 1 }
 }
@@ -291,5 +294,94 @@ test "files whose sync fails aren't counted" with scenarios {
     set_disk_fault(:error_after(each(1, 2, 3)))
     result = run_command("a.md part/b.md empty -g pairs -o new")
     expect (result.exit_code, result.stdout) == (1, counts(0, 0, 0))
+  })
+}
+
+// One input is held up for a second, so the other's bytes are synced while the run goes on.
+fn run_with_early_sync() -> CommandResult {
+  write_file("new/part/old.md", "old")
+  write_file("long.md", "cat ".repeat(30))
+  set_disk_fault(:stalled("part/b.md"))
+  (result, _) = tasks.all(
+    () => run_command("long.md part/b.md -g pairs -o new"),
+    () => {
+      wait(1s)
+      expect FileControl.sync_filesystem called
+      set_disk_fault(:ok)
+    },
+  )
+
+  result
+}
+
+// A disk may report a lost write to just one sync, so the last ones, which succeed, don't save it.
+test "if an early sync fails, so do all the files that it could have covered" with scenarios {
+  with_small_pieces(() => {
+    FileControl.sync_filesystem.answer_next(:failed(:full))
+    expect run_with_early_sync() == CommandResult {
+      exit_code: 1,
+      stdout: counts(0, 0, 0),
+      stderr: "reterm: new/long.md: the disk is full\nreterm: new/part/b.md: the disk is full\n",
+    }
+
+    expect new_files() == ["new/part/old.md"]
+  })
+}
+
+test "an early sync that works, or can't be made, leaves the files to the last one" with scenarios {
+  with_small_pieces(() => {
+    if each(false, true) {
+      FileControl.sync_filesystem.answer_next(:failed(each(:invalid, :busy)))
+    }
+
+    expect run_with_early_sync() == CommandResult { stdout: counts(32, 0, 0) }
+    power_loss()
+    expect read_file("new/long.md") == "dog ".repeat(30)
+    expect read_file("new/part/b.md") == "Dog and dog"
+  })
+}
+
+// Before each file operation in turn, another program takes a new file's name and edits its input.
+test "if a file loses its name after it's counted, the counts are right or aren't printed"
+    with scenarios {
+  set_time_limit(120s)
+  (edited, must_lose_counts) = each(("cat, cat", false), ("cat", true), ("cat dog", true))
+  with_tool(() => {
+    var were_counts_lost = false, operation = 0
+    loop {
+      operation += 1
+      out = "new{operation}"
+      write_file("b.md", "Cat and cat")
+      (result, was_free) = sim.pause_at_file_operation(
+        operation,
+        1m,
+        () => run_command("a.md b.md -g pairs -p keep -o {out}"),
+        _ => {
+          if read_file("{out}/b.md") is not none { return false }
+          write_file("{out}/b.md", "mine")
+          write_file("b.md", edited)
+          true
+        },
+      )
+
+      expect read_file("{out}/a.md") == "Log On, dog.\nA hot dog for the CAT.\n"
+      if was_free != true {
+        expect result == CommandResult { stdout: counts(3, 1, 1) }
+        if was_free is none { break }
+        continue
+      }
+
+      expect read_file("{out}/b.md") == "mine"
+      taken = "reterm: {out}/b.md: it already exists\n"
+      lost = "reterm: the counts were lost: a file that failed couldn't be counted again\n"
+      if result.stdout.is_empty() {
+        expect result == CommandResult { exit_code: 1, stderr: taken + lost }
+        were_counts_lost = true
+      } else {
+        expect result == CommandResult { exit_code: 1, stdout: counts(1, 1, 1), stderr: taken }
+      }
+    }
+
+    expect were_counts_lost == must_lose_counts
   })
 }

@@ -12,8 +12,14 @@ import ./rewrite { Rewriter, Workspace }
 import ./tally { Outcome, Tally }
 import ./utf8
 
+// Tests make these small, to reach with a few bytes what otherwise takes megabytes.
+pub data Sizes {
+  piece: PieceSize = 255 << 10,  // A piece and its rewrite stay in a core's own cache.
+  sync: Size = 32 << 20,  // The disk starts on this many new bytes, while the cores carry on.
+}
+
 // What every core reads.
-pub data Setup { rewriter: Rewriter, cuts: Cuts, piece_size: PieceSize, are_names_nested: Bool }
+pub data Setup { rewriter: Rewriter, cuts: Cuts, sizes: Sizes, are_names_nested: Bool }
 
 type Worker {
   setup: read Setup,
@@ -61,7 +67,7 @@ pub fn rewrite_all(
 ) -> (Tally, FsError?) {
   core_count = min(cores.count(), 255)
   pair_count = setup.rewriter.pair_count
-  with Work = Board(jobs.size, core_count, pair_count) {
+  with Work = Board(jobs.size, core_count, pair_count, setup.sizes.sync) {
     cores.each(core_count + 1, core => {
       if core == core_count { return sync_meanwhile(files) }
       var worker = Worker { setup, inputs, files, jobs, counts: List.filled(pair_count, 0) }
@@ -102,7 +108,7 @@ fn Worker.begin(edit self, job: Size) {
   if opened.kind is :folder or opened.size == 0 { return @rewrite_whole(job, none) }
   (output, target) = @files.open(@jobs[job]) catch _ { return @rewrite_whole(job, none) }
 
-  source = Source { id: input.handle.id(), size: opened.size, piece_size: @setup.piece_size }
+  source = Source { id: input.handle.id(), size: opened.size, piece_size: @setup.sizes.piece }
   counts = List.filled(@counts.size, 0)
   @rewrite_piece(Work.add(Transfer { job, input, opened, source, output, target, counts }))
 }
