@@ -44,3 +44,6 @@ pub fn parse_pairs(text: Str) -> List<Pair> {
 
 // Reads a phrase from each line that isn't blank.
 pub fn parse_phrases(text: Str) -> List<Term> { lines_of(text).filter_map(parse_term) }
+
+// Returns a protected phrase with one space between its words, or none if it has no words.
+pub fn single_spaced(phrase: Str) -> Term? { Term.of(unicode.words(phrase).join(" ")) }

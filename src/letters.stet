@@ -1,7 +1,12 @@
 // What counts as the same letter, and where words begin and end.
+part proofs/letters
+
 import unicode
 
-const non_ascii_cases = list_non_ascii_cases()
+const case_table = list_cases()
+
+// No character from here on has a case.
+const cased_char_count = 0x20000
 
 // A mark, such as an accent, belongs to the character before it.
 data Traits { folded: Char, is_in_word: Bool, is_mark: Bool }
@@ -24,6 +29,9 @@ const folds_flag: u8 = 4
 const char_flags = List.filled_by(flagged_char_count, code => look_up_flags(code))
 
 inline fn traits_of(c: Char) -> Traits {
+  claim never panics
+  claim terminates
+
   if Int(c) < short_char_count { return short_char_traits[Int(c)] }
   if Int(c) >= flagged_char_count { return look_up_traits(c) }
   flags = char_flags[Int(c)]
@@ -48,36 +56,78 @@ fn look_up_traits(c: Char) -> Traits {
     else => (unicode.is_letter(c) or unicode.is_digit(c) or is_mark) and not is_unspaced(c)
   }
 
+  Traits { folded: look_up_fold(c), is_in_word, is_mark }
+}
+
+fn look_up_fold(c: Char) -> Char {
   folded = unicode.fold_char(c)
-  folds_into_ascii = Int(c) >= 128 and Int(folded) < 128
-  Traits { folded: if folds_into_ascii { c } else { folded }, is_in_word, is_mark }
+  if Int(c) >= 128 and Int(folded) < 128 { c } else { folded }
 }
 
 // Returns one character for all the cases of a letter. The Kelvin sign and the long s, which
 // Unicode folds to k and s, stay as they are. So ASCII only ever matches ASCII, and the search can
 // compare it as bytes.
-pub inline fn fold(c: Char) -> Char { traits_of(c).folded }
+pub inline fn fold(c: Char) -> Char {
+  if Int(c) < flagged_char_count { return traits_of(c).folded }
+  if Int(c) < cased_char_count { look_up_fold(c) } else { c }
+}
 
 pub fn fold_text(text: Str) -> Text {
-  var folded = ""
-  for c in text.chars { folded.push_char(fold(c)) }
+  claim result.bytes == folded_from(text, 0)
+
+  var folded = "", at: Size = 0
+  while at < text.size {
+    invariant folded.bytes + folded_from(text, at) == folded_from(text, 0)
+
+    (c, size) = char_at(text, at)
+    folded.push_char(fold(c))
+    at += size
+  }
+
   folded
 }
 
-// Returns every character that folds to `folded`.
+// Returns every character that folds to `folded`, starting with itself.
 pub fn cases_of(folded: Char) -> List<Char> {
-  if folded is 'a'..='z' { return [folded, unicode.upper_char(folded)] }
-  if non_ascii_cases.get(folded) is some(cases) { cases } else { [folded] }
-}
-
-fn list_non_ascii_cases() -> Map<Char, List<Char>> {
-  var cases = Map<Char, List<Char>>()
-  for code in unicode.case_pairs() {
-    c = Char.of(u32(code)) else panic("a case pair holds characters")
-    if code >= 128 { cases.get_or_insert(fold(c), []).push_unique(c) }
+  claim result.first() == folded
+  claim every c: Char {
+    if fold(c) == folded { result.has(c) }
+  } by {
+    folds_well(c)
   }
 
-  cases
+  var all: List<Char> = [folded]
+  if case_table.others.get(folded) is some(others) { all.extend(others) }
+  all
+}
+
+// For each character, the others that fold to it.
+type Cases { others: Map<Char, List<Char>> }
+  claim every c: Char { is_listed(@others, c) }
+
+spec fn is_listed(others: Map<Char, List<Char>>, c: Char) -> Bool {
+  fold(c) == c or (is_plain_case(c) and others.get(fold(c)) is some(list) and list.has(c))
+}
+
+fn is_plain_case(c: Char) -> Bool {
+  fold(fold(c)) == fold(c) and not c.is_space() and not fold(c).is_space()
+}
+
+// The build runs this on every character, so the proofs needn't follow Unicode's tables.
+fn list_cases() -> Cases {
+  var others = Map<Char, List<Char>>()
+  for code in 0..cased_char_count {
+    invariant every c: Char {
+      if Int(c) < code { is_listed(others, c) }
+    }
+
+    c = Char.of(u32(code)) else continue
+    if fold(c) == c { continue }
+    if not is_plain_case(c) { panic("a case folds just once, and isn't white space") }
+    others.get_or_insert(fold(c), []).push(c)
+  }
+
+  Cases { others }
 }
 
 // These scripts put no spaces between words, so a word may begin at any of their characters.
@@ -94,11 +144,55 @@ pub inline fn is_word_char(c: Char) -> Bool { traits_of(c).is_in_word }
 
 pub inline fn is_continuation_byte(byte: u8) -> Bool { (byte & 0xc0) == 0x80 }
 
+// These say what the functions below have to work out, for claims.
+pub spec fn is_char_at(text: [u8], at: Int) -> Bool { 0 <= at < text.size and utf8_whole(text, at) }
+
+pub spec fn char_in(text: [u8], at: Int) -> Char {
+  opaque
+
+  claim if is_char_at(text, at) { Int(result) == utf8_point(text, at) }
+
+  if is_char_at(text, at) { Char.of(u32(utf8_point(text, at))) else '?' } else { '?' }
+}
+
+pub spec fn size_at(text: [u8], at: Int) -> Int {
+  if is_char_at(text, at) { utf8_width(text[at]) } else { 1 }
+}
+
+pub spec fn bytes_of(c: Char) -> [u8] { utf8_of(Int(c)) }
+
+// The text from `at` on, with each character folded.
+pub spec fn folded_from(text: [u8], at: Int) -> [u8] {
+  decreases text.size - at
+
+  if not is_char_at(text, at) { return [] }
+  bytes_of(fold(char_in(text, at))) + folded_from(text, at + size_at(text, at))
+}
+
+pub spec fn start_before(text: [u8], at: Int) -> Int {
+  if 0 < at <= text.size and is_continuation_byte(text[at - 1]) {
+    start_before(text, at - 1)
+  } else {
+    at - 1
+  }
+}
+
+// No word goes on across this position, and no accent follows it.
+pub spec fn is_edge(text: [u8], at: Int) -> Bool {
+  opaque
+
+  (before, after) = (char_in(text, start_before(text, at)), char_in(text, at))
+  at == 0
+    or at == text.size
+    or not (traits_of(after).is_mark or (is_word_char(before) and is_word_char(after)))
+}
+
 // From here on, `text` has to be UTF-8.
 //
 // Returns the character that starts at byte `at`, and its size in bytes.
 pub inline fn char_at(text: [u8], at: Size) -> (Char, Size) {
   require at < text.size
+  claim is_char_at(text, at) and result == (char_in(text, at), size_at(text, at))
 
   if text[at] < 128 { return (Char(text[at]), 1) }
   text.decode_char(at) else panic("a position is inside a character")
@@ -106,9 +200,15 @@ pub inline fn char_at(text: [u8], at: Size) -> (Char, Size) {
 
 inline fn char_before(text: [u8], at: Size) -> Char {
   require 0 < at <= text.size
+  claim result == char_in(text, start_before(text, at))
 
   var start = at - 1
-  while is_continuation_byte(text[start]) { start -= 1 }
+  while is_continuation_byte(text[start]) {
+    invariant start_before(text, start + 1) == start_before(text, at)
+
+    start -= 1
+  }
+
   char_at(text, start).0
 }
 
@@ -116,6 +216,7 @@ inline fn char_before(text: [u8], at: Size) -> Char {
 // split a word, or take a character away from its accent.
 pub fn is_word_edge(text: [u8], at: Size) -> Bool {
   require at <= text.size
+  claim result == is_edge(text, at)
 
   if at == 0 or at == text.size { return true }
   after = traits_of(char_at(text, at).0)
@@ -125,6 +226,7 @@ pub fn is_word_edge(text: [u8], at: Size) -> Bool {
 // Like `is_word_edge` at both ends of a part of the text, which has more on each side.
 pub inline fn are_word_edges(text: [u8], start: Size, end: Size) -> Bool {
   require 0 < start < end < text.size
+  claim result == (is_edge(text, start) and is_edge(text, end))
 
   around_start = text.load_le16(start - 1)
   around_end = text.load_le16(end - 1)
@@ -132,6 +234,8 @@ pub inline fn are_word_edges(text: [u8], start: Size, end: Size) -> Bool {
     return is_word_edge(text, start) and is_word_edge(text, end)
   }
 
+  proof ascii_edge(text, start)
+  proof ascii_edge(text, end)
   (is_ascii_join(around_start) | is_ascii_join(around_end)) == 0
 }
 

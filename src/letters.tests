@@ -44,6 +44,10 @@ test "the vector code's word bytes are the ASCII word characters" {
   }
 }
 
+test "no character past the table of cases has one" {
+  expect unicode.case_pairs().all(code => code < cased_char_count)
+}
+
 test "the tables agree with Unicode's" {
   set_time_limit(120s)
   for code in 0..=flagged_char_count {

@@ -1,8 +1,12 @@
 // An old term or a protected phrase, and whether it stands at one position of a text.
+part proofs/phrase
+
 import masks
 import unicode
 import cpu/simd512
-import ./letters
+import ./glossary { Term }
+import ./letters { bytes_of, char_in, is_char_at, size_at }
+import ./rules { Pattern }
 
 pub type Role = term(pair: Size) | protected
 
@@ -16,22 +20,76 @@ pub type Phrase {
   small: Window,
   capital: Window,
 }
+  claim @folded.size > 0 and is_window_of(@small, @folded)
+  claim every at in 0..@folded.size {
+    if is_char_at(@folded, at) {
+      is_usual_at(@folded, @role, at) and has_capital_at(@capital, @folded, at)
+    }
+  }
 
-fn Phrase.new(text: Str, role: Role) -> Phrase {
-  folded = letters.fold_text(text)
-  var capitals = ""
-  for c in folded.chars { capitals.push_char(short_capital(c) else c) }
-  Phrase { small: window_of(folded), capital: window_of(capitals), folded, role }
+pub spec fn Phrase.pattern(self) -> Pattern {
+  Pattern { folded: @folded.bytes, has_gaps: @role is :protected }
 }
 
-// Returns a folded letter's capital, if both have one byte or both have two.
-fn short_capital(c: Char) -> Char? {
+fn Phrase.new(text: Str, role: Role) -> Phrase {
+  require text.size > 0
+  claim result.folded.bytes == letters.folded_from(text, 0) and result.role == role
+
+  folded = letters.fold_text(text)
+  var capitals = "", at: Size = 0
+  while at < folded.size {
+    invariant capitals.size == at
+    invariant every i in 0..at {
+      if is_char_at(folded, i) {
+        is_usual_at(folded, role, i)
+          and i + size_at(folded, i) <= at
+          and has_capital_at(capitals, folded, i)
+      }
+    }
+
+    (c, size) = letters.char_at(folded, at)
+    if c == ' '
+        and role is :protected
+        and (at == 0 or letters.char_at(folded, at + 1).0.is_space()) {
+      panic("a gap is between two words")
+    }
+
+    proof letters.folded_stays(text, 0, at)
+    proof letters.char_has_bytes(folded, at)
+    spec before = capitals.bytes
+    capitals.push_char(usual_capital(c))
+    prove capitals.bytes == before + bytes_of(usual_capital(c))
+    prove has_capital_at(capitals, folded, at)
+    prove every i in 0..at {
+      if is_char_at(folded, i) { has_capital_at(capitals, folded, i) }
+    }
+
+    at += size
+  }
+
+  capital = window_of(capitals)
+  prove every i in 0..folded.size {
+    if is_char_at(folded, i) { has_capital_at(capital, folded, i) }
+  }
+
+  Phrase { small: window_of(folded), capital, folded, role }
+}
+
+// Returns a folded letter's capital, if both have one byte or both have two, and else the letter.
+fn usual_capital(c: Char) -> Char {
+  claim never panics
+  claim terminates
+  claim bytes_of(result).size == bytes_of(c).size
+  claim result == c or (letters.fold(result) == c and bytes_of(c).size <= 2)
+
   capital = unicode.upper_char(c)
   is_alike = letters.fold(capital) == c and capital.utf8_size() == c.utf8_size()
-  if is_alike and c.utf8_size() <= 2 { capital } else { none }
+  if is_alike and c.utf8_size() <= 2 { capital } else { c }
 }
 
 fn window_of(bytes: [u8]) -> Window {
+  claim is_window_of(result, bytes)
+
   var window = [u8(0); window_size]
   for i, byte in bytes.first_items(window_size) { window[i] = byte }
   window
@@ -39,8 +97,9 @@ fn window_of(bytes: [u8]) -> Window {
 
 pub fn Phrase.of_term(term: Str, pair: Size) -> Phrase { Phrase(term, :term(pair)) }
 
-pub fn Phrase.of_protected(text: Str) -> Phrase {
-  Phrase(unicode.words(text).join(" "), :protected)
+// Returns none if the text is only white space.
+pub fn Phrase.of_protected(text: Str) -> Phrase? {
+  Phrase(try glossary.single_spaced(text), :protected)
 }
 
 // A space in a protected phrase stands for any white space, so wrapping a line can't expose it.
@@ -49,6 +108,7 @@ pub fn Phrase.is_gap(self, c: Char) -> Bool { c == ' ' and @role is :protected }
 // Returns where the phrase ends, if it starts at `start` and has a word's edge at both ends.
 pub fn Phrase.end_from(self, text: [u8], start: Size) -> Size? {
   require start < text.size
+  claim result == @pattern().end_from(text, start)
 
   @end_after(text, start, 0)
 }
@@ -56,9 +116,11 @@ pub fn Phrase.end_from(self, text: [u8], start: Size) -> Size? {
 // Like `end_from`, but one vector passes over the start that's spelled in a usual way.
 pub fn Phrase.quick_end_from(self, text: [u8], start: Size) -> Size? {
   require start < text.size
+  claim result == @pattern().end_from(text, start)
 
   if start + window_size > text.size { return @end_from(text, start) }
-  var done: Size = min(@count_usual_bytes(text[start..]), @folded.size)
+  usual = @count_usual_bytes(text[start..])
+  var done: Size = min(usual, @folded.size)
 
   // A character may be only half compared, and a gap may go on in the text.
   while 0 < done < @folded.size
@@ -66,29 +128,51 @@ pub fn Phrase.quick_end_from(self, text: [u8], start: Size) -> Size? {
     done -= 1
   }
 
+  prove every k in 0..done { is_usual_byte(self, text, start, k) } by {
+    prove is_usual_byte(self, text[start..], 0, k)
+  }
+
+  proof usual_start_matches(self, text, start, 0, done)
   @end_after(text, start, done)
 }
 
 // A character's bytes all have to be from the same one of the two spellings.
 simd fn Phrase.count_usual_bytes(self, text: [u8]) -> Size {
   require text.size >= window_size
+  claim result <= window_size and every k in 0..result { is_usual_byte(self, text, 0, k) }
 
   simd512.enable()
   small = masks.bitmask_x64(k => text[k] == @small[k])
   capital = masks.bitmask_x64(k => text[k] == @capital[k])
   inner = masks.bitmask_x64(k => letters.is_continuation_byte(text[k]))
   unmixed = (small & (small <<% 1)) | (capital & (capital <<% 1))
-  masks.first_set_bit(~(small | capital) | (inner & ~unmixed))
+  unusual = ~(small | capital) | (inner & ~unmixed)
+  prove every k in 0..64 {
+    has_bit(unusual, k)
+      or ((has_bit(small, k) or has_bit(capital, k))
+        and (not has_bit(inner, k)
+          or (has_bit(small, k) and has_bit(small, k - 1))
+          or (has_bit(capital, k) and has_bit(capital, k - 1))))
+  }
+
+  masks.first_set_bit(unusual)
 }
 
 // The phrase's first `matched` bytes are known to match as many in the text.
 fn Phrase.end_after(self, text: [u8], start: Size, matched: Size) -> Size? {
+  proved require @pattern().rest_end(matched, text, start + matched)
+    == @pattern().rest_end(0, text, start)
+  claim result == @pattern().end_from(text, start)
+
   var at = start + matched, done = matched
   while done < @folded.size {
+    invariant @pattern().rest_end(done, text, at) == @pattern().rest_end(0, text, start)
+
     if at == text.size { return none }
 
     // ASCII only matches ASCII, so it's compared as bytes.
     if ' ' < text[at] < 128 {
+      proof letters.ascii_folds(char_in(text, at))
       if text[at].lower_ascii() != @folded[done] { return none }
       (at, done) = (at + 1, done + 1)
       continue
@@ -96,6 +180,7 @@ fn Phrase.end_after(self, text: [u8], start: Size, matched: Size) -> Size? {
 
     (wanted, wanted_size) = letters.char_at(@folded, done)
     (c, size) = letters.char_at(text, at)
+    proof letters.folds_well(c)
     if letters.fold(c) != wanted and not (@is_gap(wanted) and c.is_space()) { return none }
     (at, done) = (at + size, done + wanted_size)
     if @is_gap(wanted) { at = skip_spaces(text, at) }
@@ -105,8 +190,12 @@ fn Phrase.end_after(self, text: [u8], start: Size, matched: Size) -> Size? {
 }
 
 fn skip_spaces(text: [u8], from: Size) -> Size {
+  claim result == rules.after_spaces(text, from)
+
   var at = from
   while at < text.size {
+    invariant rules.after_spaces(text, at) == rules.after_spaces(text, from)
+
     (c, size) = letters.char_at(text, at)
     if not c.is_space() { break }
     at += size

@@ -13,7 +13,9 @@ test term_end {
   "caf", "café", 0           => none
 }
 
-fn protected_end(phrase: Str, text: Str) -> Size? { Phrase.of_protected(phrase).end_from(text, 0) }
+fn protected_end(phrase: Str, text: Str) -> Size? {
+  (try Phrase.of_protected(phrase)).end_from(text, 0)
+}
 
 test protected_end {
   "Master Card", "master card"       => 11
@@ -58,5 +60,5 @@ test "the quick comparison agrees with the plain one, even across the end of its
   (wanted, found) = (each(lookalikes), each(lookalikes))
   text = "{before}{found}{after}"
   expect_same_end(Phrase.of_term("{before}{wanted}{after}", 0), text)
-  expect_same_end(Phrase.of_protected("{before}{wanted}{after}"), text)
+  expect_same_end(Phrase.of_protected("{before}{wanted}{after}") else panic("it has a word"), text)
 }

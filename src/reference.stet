@@ -21,8 +21,7 @@ type Reference { phrases: List<Phrase>, replacements: List<Replacement> }
 pub fn rewrite(glossary: Glossary, text: Str) -> Rewritten { Reference(glossary).rewrite(text) }
 
 fn Reference.new(glossary: Glossary) -> Reference {
-  var phrases = glossary.protected.map(text => Phrase.of_protected(text))
-  phrases.retain(phrase => not phrase.folded.is_empty())
+  var phrases = glossary.protected.filter_map(text => Phrase.of_protected(text))
   for number, pair in glossary.pairs { phrases.push(Phrase.of_term(pair.old_term, number)) }
 
   // Of two terms that match at one position, the shorter is a prefix of the longer.

@@ -78,8 +78,7 @@ pub fn Hits.new() -> Hits { Hits {} }
 pub fn Index.new(glossary: Glossary, tags: [u32]) -> Index {
   var phrases = List<Phrase>(), openings = List<Opening>()
   for number, pair in glossary.pairs { phrases.push(Phrase.of_term(pair.old_term, number)) }
-  for text in glossary.protected { phrases.push(Phrase.of_protected(text)) }
-  phrases.retain(phrase => not phrase.folded.is_empty())  // Only white space was protected.
+  for text in glossary.protected { phrases.push(Phrase.of_protected(text) else continue) }
   for number, phrase in phrases { openings.append(openings_of(phrase, number)) }
 
   keys = Set.of(openings.map(opening => opening.key)).keys()

@@ -1,0 +1,63 @@
+part of letters
+
+pub proof fn folds_well(c: Char) {
+  claim fold(fold(c)) == fold(c)
+  claim fold(c) == c or not (c.is_space() or fold(c).is_space())
+  claim is_listed(case_table.others, c)
+
+  prove is_listed(case_table.others, c)
+}
+
+pub proof fn ascii_folds(c: Char) {
+  require Int(c) < 128
+  claim Int(fold(c)) == u8(Int(c)).lower_ascii()
+  claim is_word_char(c) == is_ascii_word_byte(u8(Int(c)))
+}
+
+// A character is spelled in just one way.
+pub proof fn char_has_bytes(text: [u8], at: Int) {
+  require is_char_at(text, at)
+  claim bytes_of(char_in(text, at)).size == size_at(text, at)
+  claim appears_at(text, bytes_of(char_in(text, at)), at)
+
+  prove Int(char_in(text, at)) == utf8_point(text, at)
+}
+
+pub proof fn bytes_are_char(text: [u8], at: Int, c: Char) {
+  require appears_at(text, bytes_of(c), at)
+  claim is_char_at(text, at) and char_in(text, at) == c and size_at(text, at) == bytes_of(c).size
+
+  prove every i in 0..bytes_of(c).size { text[at + i] == bytes_of(c)[i] }
+  prove is_char_at(text, at) and utf8_point(text, at) == Int(c)
+}
+
+pub proof fn folded_stays(text: [u8], from: Int, at: Int) {
+  require is_char_at(folded_from(text, from), at)
+  claim fold(char_in(folded_from(text, from), at)) == char_in(folded_from(text, from), at)
+  decreases at
+
+  whole = folded_from(text, from)
+  (first, rest) = (fold(char_in(text, from)), folded_from(text, from + size_at(text, from)))
+  prove whole == bytes_of(first) + rest
+  bytes_are_char(whole, 0, first)
+  if at == 0 {
+    folds_well(char_in(text, from))
+  } else {
+    size = bytes_of(first).size
+    prove at >= size
+    char_has_bytes(whole, at)
+    bytes_are_char(rest, at - size, char_in(whole, at))
+    folded_stays(text, from + size_at(text, from), at - size)
+  }
+}
+
+proof fn ascii_edge(text: [u8], at: Int) {
+  require 0 < at < text.size, text[at - 1] < 128, text[at] < 128
+  claim is_edge(text, at) == ((ascii_word_bits[text[at - 1]] & ascii_word_bits[text[at]]) == 0)
+}
+
+pub proof fn next_char(text: [u8], at: Int) {
+  require is_utf8(text), 0 <= at < text.size, not is_continuation_byte(text[at])
+  claim is_char_at(text, at)
+  claim at + size_at(text, at) == text.size or is_char_at(text, at + size_at(text, at))
+}

@@ -1,0 +1,102 @@
+part of phrase
+
+spec fn is_window_of(window: [u8], bytes: [u8]) -> Bool {
+  every i in 0..min(bytes.size, window.size) { window[i] == bytes[i] }
+}
+
+// The character here is folded, and if it's a gap, it's between two that aren't white space.
+spec fn is_usual_at(folded: [u8], role: Role, at: Int) -> Bool {
+  c = char_in(folded, at)
+  letters.fold(c) == c
+    and (c != ' '
+      or role is not :protected
+      or (at > 0 and is_char_at(folded, at + 1) and not char_in(folded, at + 1).is_space()))
+}
+
+spec fn has_capital_at(capitals: [u8], folded: [u8], at: Int) -> Bool {
+  require at >= 0
+
+  every i, byte in bytes_of(usual_capital(char_in(folded, at))) {
+    at + i >= capitals.size or capitals[at + i] == byte
+  }
+}
+
+spec fn is_usual_byte(phrase: Phrase, text: [u8], start: Int, k: Int) -> Bool {
+  0 <= k < window_size
+    and 0 <= start
+    and start + k < text.size
+    and if is_continuation_byte(text, start + k) {
+      k > 0
+        and ((text[start + k] == phrase.small[k] and text[start + k - 1] == phrase.small[k - 1])
+          or (text[start + k] == phrase.capital[k]
+            and text[start + k - 1] == phrase.capital[k - 1]))
+    } else {
+      text[start + k] == phrase.small[k] or text[start + k] == phrase.capital[k]
+    }
+}
+
+proof fn usual_char_matches(phrase: Phrase, text: [u8], start: Int, at: Int) {
+  require is_char_at(phrase.folded, at)
+  require every k in at..at + size_at(phrase.folded, at) { is_usual_byte(phrase, text, start, k) }
+  claim is_char_at(text, start + at) and size_at(text, start + at) == size_at(phrase.folded, at)
+  claim letters.fold(char_in(text, start + at)) == char_in(phrase.folded, at)
+
+  (c, size) = (char_in(phrase.folded, at), size_at(phrase.folded, at))
+  capital = usual_capital(c)
+  letters.char_has_bytes(phrase.folded, at)
+  prove is_usual_at(phrase.folded, phrase.role, at)
+    and has_capital_at(phrase.capital, phrase.folded, at)
+  prove is_usual_byte(phrase, text, start, at) and is_usual_byte(phrase, text, start, at + size - 1)
+  prove every i in 0..size {
+    phrase.small[at + i] == bytes_of(c)[i] and phrase.capital[at + i] == bytes_of(capital)[i]
+  }
+
+  if capital == c {
+    prove every i in 0..size { text[start + at + i] == bytes_of(c)[i] } by {
+      prove is_usual_byte(phrase, text, start, at + i)
+    }
+
+    letters.bytes_are_char(text, start + at, c)
+  } else {
+    prove size == 1 or (128 <= bytes_of(c)[1] < 192 and 128 <= bytes_of(capital)[1] < 192)
+    found = if text[start + at] == phrase.small[at]
+        and text[start + at + size - 1] == phrase.small[at + size - 1] {
+      c
+    } else {
+      capital
+    }
+
+    prove text[start + at] == bytes_of(found)[0]
+      and text[start + at + size - 1] == bytes_of(found)[size - 1]
+    letters.bytes_are_char(text, start + at, found)
+  }
+}
+
+proof fn usual_start_matches(phrase: Phrase, text: [u8], start: Int, from: Int, to: Int) {
+  require 0 <= from <= to <= phrase.folded.size
+  require not is_continuation_byte(phrase.folded, from), not is_continuation_byte(phrase.folded, to)
+  require to == 0 or to == phrase.folded.size or phrase.folded[to - 1] != ' '
+  require every k in 0..to { is_usual_byte(phrase, text, start, k) }
+  claim phrase.pattern().rest_end(from, text, start + from)
+    == phrase.pattern().rest_end(to, text, start + to)
+  decreases to - from
+
+  if from < to {
+    next = from + size_at(phrase.folded, from)
+    letters.next_char(phrase.folded, from)
+    prove next <= to
+    usual_char_matches(phrase, text, start, from)
+    if phrase.is_gap(char_in(phrase.folded, from)) {
+      prove is_usual_at(phrase.folded, phrase.role, from)
+      prove next == from + 1 and phrase.folded[from] == ' '
+      prove next + size_at(phrase.folded, next) <= to
+      usual_char_matches(phrase, text, start, next)
+      letters.folds_well(char_in(text, start + from))
+      letters.folds_well(char_in(text, start + next))
+      prove rules.after_spaces(text, start + next) == start + next
+      prove rules.after_spaces(text, start + from) == start + next
+    }
+
+    usual_start_matches(phrase, text, start, next, to)
+  }
+}
