@@ -1,10 +1,14 @@
 // Carries capitalization over from the text that was found to its replacement.
 import unicode
+import ./glossary { Term }
 
 pub type Style = as_written | lower | sentence | title | upper
 
 // Returns how `found` differs from the old term that it matched, as the glossary spells that.
 pub fn style_of(found: Str, old_term: Str) -> Style {
+  claim never panics
+  claim terminates
+
   if found == old_term { return :as_written }
   capitals = count_chars(found, is_capital)
   if capitals == 0 { return :lower }
@@ -27,6 +31,10 @@ pub fn apply(style: Style, term: Str) -> Text {
 
   words.join(" ")
 }
+
+// This is how claims name `apply`'s answer, which a proof can't take for granted, as it may not fit
+// in memory.
+pub fn styled_term(style: Style, term: Term) -> Term? { Term.of(apply(style, term)) }
 
 fn count_chars(text: Str, is_counted: fn(Char) -> Bool) -> Int {
   var count = 0

@@ -13,12 +13,12 @@ pub fn Span.ranks_with_or_above(self, other: Span) -> Bool {
   @start < other.start or (@start == other.start and @end >= other.end)
 }
 
-spec fn touches(span: Span, protected: [Span]) -> Bool {
+pub spec fn touches(span: Span, protected: [Span]) -> Bool {
   any phrase in protected { phrase.overlaps(span) }
 }
 
 // The span was chosen, or it overlaps one that was chosen and doesn't rank below it.
-spec fn is_decided(span: Span, chosen: [Match]) -> Bool {
+pub spec fn is_decided(span: Span, chosen: [Match]) -> Bool {
   any winner in chosen {
     winner.span.overlaps(span) and winner.span.ranks_with_or_above(span)
   }

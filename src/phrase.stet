@@ -4,7 +4,7 @@ part proofs/phrase
 import masks
 import unicode
 import cpu/simd512
-import ./glossary { Term }
+import ./glossary { Glossary }
 import ./letters { bytes_of, char_in, is_char_at, size_at }
 import ./rules { Pattern }
 
@@ -100,6 +100,62 @@ pub fn Phrase.of_term(term: Str, pair: Size) -> Phrase { Phrase(term, :term(pair
 // Returns none if the text is only white space.
 pub fn Phrase.of_protected(text: Str) -> Phrase? {
   Phrase(try glossary.single_spaced(text), :protected)
+}
+
+pub spec fn Phrase.is_from(self, terms: Glossary) -> Bool {
+  match @role {
+    :term(number) =>
+      terms.pairs.get(number) is some(pair) and rules.term_pattern(pair) == @pattern()
+    :protected => any text in terms.protected { rules.protected_pattern(text) == @pattern() }
+  }
+}
+
+// These are all of the glossary's phrases, and no others.
+pub spec fn are_phrases_of(terms: Glossary, phrases: [Phrase]) -> Bool {
+  (every phrase in phrases { phrase.is_from(terms) })
+    and (every pair in 0..terms.pairs.size {
+      any phrase in phrases { phrase.role is :term(number) and number == pair }
+    })
+    and every text in terms.protected {
+      if rules.protected_pattern(text) is some(pattern) {
+        any phrase in phrases { phrase.pattern() == pattern }
+      }
+    }
+}
+
+// The terms come first, so a term's number is its pair's.
+pub fn list_all(terms: Glossary) -> List<Phrase> {
+  claim are_phrases_of(terms, result)
+  claim every number, phrase in result {
+    if phrase.role is :term(pair) { pair == number }
+  }
+
+  var phrases = List<Phrase>()
+  for number, pair in terms.pairs {
+    invariant phrases.size == number
+    invariant every i, phrase in phrases { phrase.role == :term(i) and phrase.is_from(terms) }
+
+    phrases.push(Phrase.of_term(pair.old_term, number))
+  }
+
+  for at, text in terms.protected {
+    invariant phrases.size >= terms.pairs.size
+    invariant every i, phrase in phrases {
+      phrase.is_from(terms)
+        and phrase.role == if i < terms.pairs.size { Role.term(i) } else { :protected }
+    }
+
+    invariant every i in 0..at {
+      if rules.protected_pattern(terms.protected[i]) is some(pattern) {
+        any phrase in phrases { phrase.pattern() == pattern }
+      }
+    }
+
+    phrases.push(Phrase.of_protected(text) else continue)
+  }
+
+  prove every pair in 0..terms.pairs.size { phrases[pair].role == :term(pair) }
+  phrases
 }
 
 // A space in a protected phrase stands for any white space, so wrapping a line can't expose it.

@@ -1,10 +1,11 @@
 // The plain way to apply a glossary: try every phrase at every position, settle the overlaps, and
 // splice the replacements in. The command doesn't run this. It's what the rewriter has to equal.
-import unicode
 import ./casing
-import ./glossary { Glossary, Pair }
+import ./glossary { Glossary }
+import ./letters
 import ./overlaps { Match, Span }
 import ./phrase { Phrase }
+import ./rules
 import ./splice { Edit }
 
 // `counts` has the number of replacements for each pair, in the glossary's order.
@@ -13,58 +14,104 @@ pub data Rewritten { bytes: List<u8>, counts: List<Int> }
 // Both lists are in the order that `overlaps.settle` needs, and their spans may overlap.
 data Found { matches: List<Match> = [], protected: List<Span> = [] }
 
-// A pair's old term, and its new term in each of `Style.all`.
-type Replacement { old_term: Text, styled: List<Text> }
-
-type Reference { phrases: List<Phrase>, replacements: List<Replacement> }
+type Reference { terms: read Glossary, phrases: List<Phrase> }
+  claim phrase.are_phrases_of(@terms, @phrases)
 
 pub fn rewrite(glossary: Glossary, text: Str) -> Rewritten { Reference(glossary).rewrite(text) }
 
-fn Reference.new(glossary: Glossary) -> Reference {
-  var phrases = glossary.protected.filter_map(text => Phrase.of_protected(text))
-  for number, pair in glossary.pairs { phrases.push(Phrase.of_term(pair.old_term, number)) }
+fn Reference.new(terms: Glossary) -> Reference {
+  claim identical(result.terms, terms)
 
   // Of two terms that match at one position, the shorter is a prefix of the longer.
-  phrases.sort_by(phrase => -phrase.folded.size)
-  replacements = glossary.pairs.map(pair => Replacement {
-    old_term: pair.old_term,
-    styled: casing.Style.all.map(style => casing.apply(style, pair.new_term)),
-  })
+  var phrases = phrase.list_all(terms)
+  phrases.sort_by(next => -next.folded.size)
+  Reference { terms, phrases }
+}
 
-  Reference { phrases, replacements }
+// The phrase is in `found`, if it stands at `start`.
+spec fn Found.has(self, next: Phrase, text: [u8], start: Int) -> Bool {
+  end = next.pattern().end_from(text, start) else return true
+  match next.role {
+    :term(pair) => any other in @matches {
+      other.pair == pair and other.span.start == start and other.span.end == end
+    }
+    :protected => any span in @protected { span.start == start and span.end == end }
+  }
+}
+
+spec fn Found.is_sound(self, terms: Glossary, text: [u8]) -> Bool {
+  (every other in @matches { rules.is_term(terms, text, other) })
+    and every span in @protected { rules.is_protected(terms, text, span) }
 }
 
 fn Reference.find_all(self, text: Str) -> Found {
+  // Nothing is made up, and nothing is missed.
+  claim result.is_sound(@terms, text)
+  claim every other: Match {
+    if rules.is_term(@terms, text, other) { result.matches.has(other) }
+  }
+
+  claim every span: Span {
+    if rules.is_protected(@terms, text, span) { result.protected.has(span) }
+  }
+
   var found = Found {}
-  for (start, _) in unicode.char_indices(text) {
-    for phrase in @phrases {
-      end = phrase.end_from(text, start) else continue
-      match phrase.role {
-        :term(pair) => found.matches.push(Match { span: Span { start, end }, pair })
-        :protected => found.protected.push(Span { start, end })
+  for start in 0..text.size {
+    invariant found.is_sound(@terms, text)
+    invariant every earlier in 0..start {
+      every next in @phrases { found.has(next, text, earlier) }
+    }
+
+    if letters.is_continuation_byte(text[start]) { continue }
+    for at, next in @phrases {
+      invariant found.is_sound(@terms, text)
+      invariant every earlier in 0..start {
+        every other in @phrases { found.has(other, text, earlier) }
       }
+
+      invariant every i in 0..at { found.has(@phrases[i], text, start) }
+
+      found.add(@terms, next, text, start)
     }
   }
 
   found
 }
 
+fn Found.add(edit self, terms: Glossary, next: Phrase, text: Str, start: Size) {
+  require start < text.size
+  proved require next.is_from(terms) and @is_sound(terms, text)
+  claim @is_sound(terms, text) and @has(next, text, start)
+  claim every other: Phrase {
+    every at in 0..text.size {
+      if (old self).has(other, text, at) { @has(other, text, at) }
+    }
+  }
+
+  end = next.end_from(text, start) else return
+  match next.role {
+    :term(pair) => @matches.push(Match { span: Span { start, end }, pair })
+    :protected => @protected.push(Span { start, end })
+  }
+}
+
 // Every match is chosen in the original text, so no replacement is ever searched.
 fn Reference.rewrite(self, text: Str) -> Rewritten {
   claim result.bytes == splice.edited(text, @edits_for(text, @choose(text)))
-  claim result.counts.size == @replacements.size
-  claim every pair, count in result.counts {
-    count == @choose(text).count(next => next.pair == pair)
-  }
+  claim result.bytes == rules.replaced(@terms, text, @choose(text))
+  claim result.counts.size == @terms.pairs.size
+  claim every pair, count in result.counts { count == rules.count_of(@choose(text), pair) }
 
   chosen = @choose(text)
-  bytes = splice.apply(text, @edits_for(text, chosen))
-  Rewritten { bytes, counts: count_by_pair(chosen, @replacements.size) }
+  edits = @edits_for(text, chosen)
+  proof splice.follows_rules(@terms, text, chosen, edits)
+  Rewritten { bytes: splice.apply(text, edits), counts: count_by_pair(chosen, @terms.pairs.size) }
 }
 
 fn Reference.choose(self, text: Str) -> List<Match> {
   // Everything that was found is settled, against every protected phrase that was found.
   claim result == overlaps.settle(@find_all(text).matches, @find_all(text).protected)
+  claim rules.is_choice(@terms, text, result)
 
   found = @find_all(text)
   overlaps.settle(found.matches, found.protected)
@@ -72,15 +119,20 @@ fn Reference.choose(self, text: Str) -> List<Match> {
 
 fn Reference.edits_for(self, text: Str, chosen: [Match]) -> List<Edit> {
   claim result.size == chosen.size
-  claim every i, next in chosen { result[i].span == next.span }
+  claim every i, next in chosen {
+    result[i].span == next.span
+      and result[i].replacement.bytes == rules.replacement(@terms, text, next)
+  }
 
   chosen.map(next => Edit { span: next.span, replacement: @replacement_for(text, next) })
 }
 
-fn Reference.replacement_for(self, text: Str, chosen: Match) -> Str {
-  replacement = @replacements[chosen.pair]
-  style = casing.style_of(text[chosen.span.start..chosen.span.end], replacement.old_term)
-  replacement.styled[Int(style)]
+fn Reference.replacement_for(self, text: Str, chosen: Match) -> Text {
+  claim result.bytes == rules.replacement(@terms, text, chosen)
+
+  pair = @terms.pairs[chosen.pair]
+  style = casing.style_of(text[chosen.span.start..chosen.span.end], pair.old_term)
+  casing.styled_term(style, pair.new_term) else panic("a term keeps its letters")
 }
 
 fn count_by_pair(chosen: [Match], pair_count: Size) -> List<Int> {

@@ -1,6 +1,11 @@
 // What it means to apply a glossary. These definitions never run. The claims about the command's
 // rewriter, and about the reference, are in their terms.
-import ./letters { char_in, fold, is_char_at, is_edge, size_at }
+part proofs/rules
+
+import ./casing
+import ./glossary { Glossary, Pair }
+import ./overlaps { Match, Span }
+import ./letters { folded_from, char_in, fold, is_char_at, is_edge, size_at }
 
 pub spec fn after_spaces(text: [u8], at: Int) -> Int {
   claim at <= result <= max(at, text.size)
@@ -32,4 +37,87 @@ pub spec fn Pattern.rest_end(self, done: Int, text: [u8], at: Int) -> Int? {
 pub spec fn Pattern.end_from(self, text: [u8], start: Int) -> Int? {
   end = try @rest_end(0, text, start)
   if start < end and is_edge(text, start) and is_edge(text, end) { end } else { none }
+}
+
+pub spec fn term_pattern(pair: Pair) -> Pattern {
+  Pattern { folded: folded_from(pair.old_term, 0), has_gaps: false }
+}
+
+pub spec fn protected_pattern(phrase: Str) -> Pattern? {
+  require phrase.size <= 1 << 48
+
+  Pattern { folded: folded_from(try glossary.single_spaced(phrase), 0), has_gaps: true }
+}
+
+// The span holds the old term of the match's pair.
+pub spec fn is_term(terms: Glossary, text: [u8], found: Match) -> Bool {
+  terms.pairs.get(found.pair) is some(pair)
+    and term_pattern(pair).end_from(text, found.span.start) == found.span.end
+}
+
+// The span holds a protected phrase.
+pub spec fn is_protected(terms: Glossary, text: [u8], span: Span) -> Bool {
+  any phrase in terms.protected {
+    protected_pattern(phrase) is some(pattern) and pattern.end_from(text, span.start) == span.end
+  }
+}
+
+pub spec fn touches_protected(terms: Glossary, text: [u8], span: Span) -> Bool {
+  any other: Span { is_protected(terms, text, other) and other.overlaps(span) }
+}
+
+pub spec fn may_replace(terms: Glossary, text: [u8], found: Match) -> Bool {
+  is_term(terms, text, found) and not touches_protected(terms, text, found.span)
+}
+
+// `chosen` has the matches to replace.
+pub spec fn is_choice(terms: Glossary, text: [u8], chosen: [Match]) -> Bool {
+  // Only terms are replaced, no byte of a protected phrase is, and no byte is replaced twice.
+  (every winner in chosen { may_replace(terms, text, winner) })
+    and (every i in 1..chosen.size { chosen[i - 1].span.end <= chosen[i].span.start })
+    // Any other term is left only for an earlier or a longer one that overlaps it.
+    and every other: Match {
+      if may_replace(terms, text, other) { overlaps.is_decided(other.span, chosen) }
+    }
+}
+
+// The pair's new term, with the capitals of the text that was found.
+pub spec fn wording(pair: Pair, found: [u8]) -> [u8] {
+  opaque
+
+  if found.size > 1 << 48 { return [] }
+  spelling = found.utf8() else return []
+  style = casing.style_of(spelling, pair.old_term)
+  if casing.styled_term(style, pair.new_term) is some(term) { term.bytes } else { [] }
+}
+
+pub spec fn between(text: [u8], start: Int, end: Int) -> [u8] {
+  if 0 <= start <= end <= text.size { text[start..end] } else { [] }
+}
+
+pub spec fn replacement(terms: Glossary, text: [u8], found: Match) -> [u8] {
+  pair = terms.pairs.get(found.pair) else return []
+  wording(pair, between(text, found.span.start, found.span.end))
+}
+
+pub spec fn end_of(chosen: [Match]) -> Int {
+  if chosen.last() is some(last) { last.span.end } else { 0 }
+}
+
+// Each replacement, after the original bytes that lead up to it.
+pub spec fn through_last(terms: Glossary, text: [u8], chosen: [Match]) -> [u8] {
+  last = chosen.last() else return []
+  earlier = chosen[..chosen.size - 1]
+  through_last(terms, text, earlier)
+    + between(text, end_of(earlier), last.span.start)
+    + replacement(terms, text, last)
+}
+
+// The original, byte for byte, but for the replacements.
+pub spec fn replaced(terms: Glossary, text: [u8], chosen: [Match]) -> [u8] {
+  through_last(terms, text, chosen) + between(text, end_of(chosen), text.size)
+}
+
+pub spec fn count_of(chosen: [Match], pair: Int) -> Int {
+  chosen.count(found => found.pair == pair)
 }

@@ -1,14 +1,12 @@
 // Builds the new text from the original and the replacements that were chosen.
-import ./overlaps { Span }
+import ./glossary { Glossary }
+import ./overlaps { Match, Span }
+import ./rules { between }
 
-pub data Edit { span: Span, replacement: Str }
+pub data Edit { span: Span, replacement: Text }
 
 spec fn end_of(edits: [Edit]) -> Int {
   if edits.last() is some(last) { last.span.end } else { 0 }
-}
-
-spec fn between(text: [u8], start: Int, end: Int) -> [u8] {
-  if 0 <= start <= end <= text.size { text[start..end] } else { [] }
 }
 
 // Each replacement, after the original bytes that lead up to it.
@@ -43,4 +41,19 @@ pub fn apply(text: [u8], edits: [Edit]) -> List<u8> {
 
   bytes.extend(text[copied..])
   bytes
+}
+
+pub proof fn follows_rules(terms: Glossary, text: [u8], chosen: [Match], edits: [Edit]) {
+  require edits.size == chosen.size
+  require every i, next in chosen {
+    edits[i].span == next.span
+      and edits[i].replacement.bytes == rules.replacement(terms, text, next)
+  }
+
+  claim through_last(text, edits) == rules.through_last(terms, text, chosen)
+  claim edited(text, edits) == rules.replaced(terms, text, chosen)
+
+  if chosen.size > 0 {
+    follows_rules(terms, text, chosen[..chosen.size - 1], edits[..edits.size - 1])
+  }
 }
