@@ -7,10 +7,13 @@
 //    eight bytes of its first word, looked up in a table of bits. That takes 16 at a time.
 //
 // The tables may let through too much, but never too little.
+part proofs/prefilter
+
 import masks
 import cpu/filters
 import cpu/simd
 import cpu/simd512
+import ./lanes { is_rising, numbers_below }
 import ./letters
 import ./phrase { Phrase }
 import ./sketch
@@ -125,37 +128,108 @@ pub fn Chunk.new() -> Chunk {
   }
 }
 
+// Some group has the bytes at this position in all its tables.
+pub spec fn Prefilter.has_start(self, text: [u8], at: Int) -> Bool {
+  opaque
+
+  groups_after(self, text, at, probes.size) != 0
+}
+
+pub spec fn Prefilter.has_key(self, key: u64) -> Bool {
+  has_key_bit(@key_bits, Int(sketch.hash(key) >> @key_shift))
+}
+
+pub spec fn Chunk.key_at(self, offset: Int) -> u64 { key_in(@sketch, offset) }
+
 // Fills `chunk` from the part of `text` that begins at `start`. A word that began before that may
 // get through as if it began there.
 pub fn Prefilter.scan(self, text: [u8], start: Size, edit chunk: Chunk) {
   require start < text.size
+  spec view = text[start..]
+  spec end = min(view.size, chunk_size)
+  claim every at in 0..end + block_size { chunk.sketch[at] == sketch.mark_at(view, at) }
+
+  // No offset comes twice, out of order, or from outside the text.
+  claim is_rising(chunk.passed[..chunk.count])
+  claim every offset in chunk.passed[..chunk.count] { offset < end }
+
+  // The vectors drop only what the tables rule out.
+  claim every at in 0..end {
+    if sketch.is_token(view, at) and @has_start(view, at) and @has_key(chunk.key_at(at)) {
+      chunk.passed[..chunk.count].has(u16(at))
+    }
+  }
 
   rest = text[start..]
   size = min(rest.size, chunk_size)
   block_count = size.ceil_div(block_size) + 1
   var count: Size = 0
   if rest.size >= max_sketch_size + prefix_size {
-    count = @find_starts(rest, block_count, edit chunk)
+    count = @find_starts(rest, proof_only(rest), block_count, edit chunk)
   } else {
     var padded = [u8(0); max_sketch_size + prefix_size]
     padded[..rest.size].copy_from(rest)
-    count = @find_starts(padded, block_count, edit chunk)
+    count = @find_starts(padded, proof_only(rest), block_count, edit chunk)
   }
 
-  while count > 0 and chunk.starts[count - 1] >= size { count -= 1 }
+  spec all = chunk.starts[..count]
+  proof lanes.filter_rises(numbers_below(block_count * block_size), at => is_start(self, rest, at))
+  prove is_rising(all)
+  prove every at in 0..size {
+    if is_start(self, rest, at) { all.has(u16(at)) }
+  } by {
+    prove numbers_below(block_count * block_size)[at] == at
+  }
+
+  while count > 0 and chunk.starts[count - 1] >= size {
+    invariant count <= all.size and every i in count..all.size { all[i] >= size }
+
+    count -= 1
+  }
+
+  spec starts = chunk.starts[..count]
+  spec marks = chunk.sketch
+  prove is_rising(starts) and every offset in starts { offset < size }
+  prove every at in 0..size {
+    if is_start(self, rest, at) { starts.has(u16(at)) }
+  }
+
   @keep_known_keys(count, edit chunk)
+  proof lanes.filter_rises(starts, at => @has_key(key_in(marks, at)))
 }
 
-inline fn has_bit(mask: u64, k: masks.Lane64) -> Bool { ((mask >> k) & 1) != 0 }
+inline fn is_set(mask: u64, k: masks.Lane64) -> Bool { ((mask >> k) & 1) != 0 }
 
 // Writes the sketch and the starts that pass the first round, and returns how many those are.
-simd fn Prefilter.find_starts(self, bytes: [u8], block_count: Size, edit chunk: Chunk) -> Size {
+simd fn Prefilter.find_starts(
+  self,
+  bytes: [u8],
+  text: ProofOnly<List<u8>>,
+  block_count: Size,
+  edit chunk: Chunk,
+) -> Size {
   require block_count <= max_blocks, bytes.size >= max_sketch_size + prefix_size
+  proved require every at in 0..max_sketch_size + prefix_size {
+    bytes[at] == sketch.byte_at(text, at)
+  }
 
+  claim every at in 0..block_count * block_size { chunk.sketch[at] == sketch.mark_at(text, at) }
+  claim result <= block_count * block_size
+  claim chunk.starts[..result]
+    == numbers_below(block_count * block_size).filter(at => is_start(self, text, at))
+
+  spec all = numbers_below(block_count * block_size)
   var count: Size = 0, last_ends_letter: u64 = 0, last_starts_letter: u64 = 0
   var offsets = [u16(0); 32]
   for k in 0..32 { offsets[k] = u16(k) }
   for block in 0..block_count {
+    invariant every k in 0..32 { offsets[k] == block * block_size + k }
+    invariant last_ends_letter == u64(Int(sketch.ends_letter(text, block * block_size - 1)))
+    invariant last_starts_letter == u64(Int(sketch.is_first_of_two(text, block * block_size - 1)))
+    invariant every i in 0..block * block_size { chunk.sketch[i] == sketch.mark_at(text, i) }
+    invariant count <= block * block_size
+      and chunk.starts[..count] == all[..block * block_size].filter(i => is_start(self, text, i))
+
     at = block * block_size
     ascii = masks.bitmask_x64(k => letters.is_ascii_word_byte(bytes[at + k]))
     inner = masks.bitmask_x64(k => letters.is_continuation_byte(bytes[at + k]))
@@ -165,21 +239,48 @@ simd fn Prefilter.find_starts(self, bytes: [u8], block_count: Size, edit chunk: 
     var starts: u64 = 0
     if (leads | last_starts_letter) == 0 {
       tokens = ~(inner | (ascii & ((ascii <<% 1) | last_ends_letter)))
+      prove every k in 0..64 { not sketch.is_first_of_two(text, at + k) } by {
+        prove not has_bit(leads, k)
+      }
+
+      proof masks_mark(text, at, ascii, inner, 0, 0, last_ends_letter)
+      prove are_masks_at(text, at, tokens, 0, 0, ascii)
       last_ends_letter = ascii >> 63
       write_sketch(bytes[at..], tokens, 0, 0, edit chunk.sketch[at..])
-      starts = tokens & @look_up(bytes[at..], ascii)
+      prove every k in 0..64 { chunk.sketch[at + k] == sketch.mark_at(text, at + k) }
+      starts = tokens & @look_up(bytes[at..], ascii, proof_only(text), proof_only(at))
+      prove every k in 0..64 { has_bit(starts, k) == is_start(self, text, at + k) }
     } else {
       firsts = masks.bitmask_x64(k => sketch.is_two_byte_letter(bytes[at + k], bytes[at + k + 1]))
       seconds = (firsts <<% 1) | last_starts_letter
       after_letters = ((ascii | seconds) <<% 1) | last_ends_letter
       tokens = ~(inner | ((ascii | firsts) & after_letters))
+      proof masks_mark(text, at, ascii, inner, firsts, last_starts_letter, last_ends_letter)
+      prove are_masks_at(text, at, tokens, firsts, seconds, ascii | firsts)
       last_starts_letter = firsts >> 63
       last_ends_letter = (ascii | seconds) >> 63
       write_sketch(bytes[at..], tokens, firsts, seconds, edit chunk.sketch[at..])
-      starts = tokens & @look_up(bytes[at..], ascii | firsts)
+      prove every k in 0..64 { chunk.sketch[at + k] == sketch.mark_at(text, at + k) }
+      starts = tokens & @look_up(bytes[at..], ascii | firsts, proof_only(text), proof_only(at))
+      prove every k in 0..64 { has_bit(starts, k) == is_start(self, text, at + k) }
     }
 
     for half in 0..2 {
+      invariant every k in 0..32 { offsets[k] == at + 32 * half + k }
+      invariant count <= at + 32 * half
+        and chunk.starts[..count] == all[..at + 32 * half].filter(i => is_start(self, text, i))
+
+      prove every k in 0..32 {
+        has_bit(starts >> (32 * half), k) == has_bit(starts, 32 * half + k)
+      }
+
+      proof lanes.batch_filters(
+        all,
+        i => is_start(self, text, i),
+        at + 32 * half,
+        offsets,
+        starts >> (32 * half),
+      )
       count = filters.append_selected_u16(offsets, starts >> (32 * half), edit chunk.starts, count)
       for k in 0..32 { offsets[k] +%= 32 }
     }
@@ -191,25 +292,44 @@ simd fn Prefilter.find_starts(self, bytes: [u8], block_count: Size, edit chunk: 
 // The masks have the starts of tokens, and the first and second bytes of letters that have two.
 inline fn write_sketch(bytes: [u8], tokens: u64, firsts: u64, seconds: u64, edit out: [u8]) {
   require bytes.size >= block_size, out.size >= block_size
+  claim every k in 0..block_size {
+    out[k] == sketch.of_byte(bytes[k], has_bit(tokens, k), has_bit(firsts, k), has_bit(seconds, k))
+  }
+
+  claim out[block_size..] == (old out)[block_size..]
 
   var row = [u8(0); block_size]
   for k in 0..block_size {
-    row[k] = sketch.of_byte(bytes[k], has_bit(tokens, k), has_bit(firsts, k), has_bit(seconds, k))
+    row[k] = sketch.of_byte(bytes[k], is_set(tokens, k), is_set(firsts, k), is_set(seconds, k))
   }
 
   for k in 0..block_size { out[k] = row[k] }
 }
 
 // Returns a bit for each position of a block that some group has in all its tables.
-inline fn Prefilter.look_up(self, bytes: [u8], common_letters: u64) -> u64 {
+inline fn Prefilter.look_up(
+  self,
+  bytes: [u8],
+  common_letters: u64,
+  text: ProofOnly<List<u8>>,
+  at: ProofOnly<Int>,
+) -> u64 {
   require bytes.size >= block_size + prefix_size
+  proved require every k in 0..block_size + prefix_size { bytes[k] == sketch.byte_at(text, at + k) }
+  proved require every k in 0..block_size {
+    has_bit(common_letters, k) == sketch.starts_letter(text, at + k)
+  }
+
+  claim every k in 0..block_size { has_bit(result, k) == @has_start(text, at + k) }
 
   var groups = [u8(0); block_size]
   for k in 0..block_size {
-    groups[k] = if has_bit(common_letters, k) { letter_groups } else { ~letter_groups }
+    groups[k] = if is_set(common_letters, k) { letter_groups } else { ~letter_groups }
   }
 
   for i in 0..probes.size {
+    invariant every k in 0..block_size { groups[k] == groups_after(self, text, at + k, i) }
+
     lookup = copy @tables[probes[i]]
     for k in 0..block_size { groups[k] &= lookup[Int(bytes[probes[i] + k] & 31)] }
   }
@@ -219,6 +339,11 @@ inline fn Prefilter.look_up(self, bytes: [u8], common_letters: u64) -> u64 {
 
 simd fn Prefilter.keep_known_keys(self, start_count: Size, edit chunk: Chunk) {
   require start_count <= chunk_size
+  proved require every offset in chunk.starts[..start_count] { offset < chunk_size }
+  spec starts = (old chunk).starts[..start_count]
+  spec marks = (old chunk).sketch
+  claim chunk.sketch == marks
+  claim chunk.passed[..chunk.count] == starts.filter(at => @has_key(key_in(marks, at)))
 
   simd.enable_gathers()
   simd512.enable()
@@ -227,6 +352,10 @@ simd fn Prefilter.keep_known_keys(self, start_count: Size, edit chunk: Chunk) {
   chunk.starts[start_count..start_count + batch_size].fill(0)
   shift = @key_shift
   for at in 0..start_count by 16 {
+    invariant every i in 0..min(at, start_count) {
+      chunk.hashes[i] == sketch.hash(key_in(marks, starts[i])) >> shift
+    }
+
     var offsets = [u32(0); 16], keys = [u64(0); 16]
     for k in 0..16 { offsets[k] = u32(chunk.starts[at + k]) % chunk_size }
     for k in 0..16 { keys[k] = chunk.sketch.load_le64(Int(offsets[k])) }
@@ -238,13 +367,31 @@ simd fn Prefilter.keep_known_keys(self, start_count: Size, edit chunk: Chunk) {
   words = @key_bits[..]
   var count: Size = 0
   for at in 0..start_count by batch_size {
+    invariant count <= at
+      and chunk.passed[..count]
+        == starts[..min(at, start_count)].filter(i => @has_key(key_in(marks, i)))
+
     var bits = [u32(0); batch_size], found = [u32(0); batch_size], offsets = [u16(0); batch_size]
     for k in 0..batch_size { bits[k] = chunk.hashes[at + k] }
-    for k in 0..batch_size { found[k] = words[Int(bits[k] / 32)] }
+    for k in 0..batch_size {
+      invariant every j in 0..k { words.get(Int(bits[j] / 32)) == found[j] }
+
+      found[k] = words[Int(bits[k] / 32)]
+    }
+
     for k in 0..batch_size { found[k] = (found[k] >> Int(bits[k] % 32)) <<% 31 }
     for k in 0..batch_size { offsets[k] = chunk.starts[at + k] }
     known = masks.bitmask_x32(k => found[k] != 0)
     wanted = (u64(1) << min(start_count - at, batch_size)) - 1
+    prove every k in 0..32 { has_bit(wanted, k) == (at + k < start_count) }
+    prove every k in 0..32 { has_bit(known, k) == has_key_bit(@key_bits, bits[k]) }
+    proof lanes.batch_filters(
+      starts,
+      i => @has_key(key_in(marks, i)),
+      at,
+      offsets,
+      u64(known) & wanted,
+    )
     count = filters.append_selected_u16(offsets, u64(known) & wanted, edit chunk.passed, count)
   }
 

@@ -43,8 +43,8 @@ pub inline fn is_two_byte_letter(first: u8, second: u8) -> Bool {
 
 // Returns the sketch of a byte that may be in a letter of two bytes. The cases of ASCII letters
 // differ in none of the bits that it keeps, and nor do most in Latin-1, Greek and Cyrillic.
-pub inline fn of_byte(byte: u8, starts_token: Bool, starts_letter: Bool, ends_letter: Bool) -> u8 {
-  kept = byte & if starts_letter { 0x1e } else if ends_letter { 0x0f } else { 0x1f }
+pub inline fn of_byte(byte: u8, starts_token: Bool, is_first: Bool, is_second: Bool) -> u8 {
+  kept = byte & if is_first { 0x1e } else if is_second { 0x0f } else { 0x1f }
   marked = if i8.wrap(byte) <= 0x20 { kept | space_like } else { kept }
   if starts_token { marked | token_start } else { marked }
 }
@@ -55,6 +55,39 @@ pub fn is_common_letter(spelling: [u8]) -> Bool {
     [first, second] => is_two_byte_letter(first, second)
     else => false
   }
+}
+
+// These define a text's sketch, for claims. Outside the text, it's that of zeros.
+pub spec fn byte_at(text: [u8], at: Int) -> u8 {
+  if 0 <= at < text.size { text[at] } else { 0 }
+}
+
+pub spec fn is_first_of_two(text: [u8], at: Int) -> Bool {
+  is_two_byte_letter(byte_at(text, at), byte_at(text, at + 1))
+}
+
+pub spec fn starts_letter(text: [u8], at: Int) -> Bool {
+  letters.is_ascii_word_byte(byte_at(text, at)) or is_first_of_two(text, at)
+}
+
+pub spec fn ends_letter(text: [u8], at: Int) -> Bool {
+  letters.is_ascii_word_byte(byte_at(text, at)) or is_first_of_two(text, at - 1)
+}
+
+pub spec fn is_token(text: [u8], at: Int) -> Bool {
+  not (letters.is_continuation_byte(byte_at(text, at))
+    or (starts_letter(text, at) and ends_letter(text, at - 1)))
+}
+
+pub spec fn mark_at(text: [u8], at: Int) -> u8 {
+  opaque
+
+  of_byte(
+    byte_at(text, at),
+    is_token(text, at),
+    is_first_of_two(text, at),
+    is_first_of_two(text, at - 1),
+  )
 }
 
 // A sketch that's made a character at a time. The prefilter makes the same bytes with vectors.
