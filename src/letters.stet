@@ -161,6 +161,12 @@ pub spec fn size_at(text: [u8], at: Int) -> Int {
 
 pub spec fn bytes_of(c: Char) -> [u8] { utf8_of(Int(c)) }
 
+pub fn spell(c: Char) -> Text {
+  claim result.bytes == bytes_of(c)
+
+  "{c}"
+}
+
 // The text from `at` on, with each character folded.
 pub spec fn folded_from(text: [u8], at: Int) -> [u8] {
   decreases text.size - at

@@ -28,6 +28,8 @@ pub type Phrase {
   }
 
 pub spec fn Phrase.pattern(self) -> Pattern {
+  claim result.begins_with_char()
+
   Pattern { folded: @folded.bytes, has_gaps: @role is :protected }
 }
 

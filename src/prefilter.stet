@@ -16,6 +16,7 @@ import cpu/simd512
 import ./lanes { is_rising, numbers_below }
 import ./letters
 import ./phrase { Phrase }
+import ./rules { Pattern }
 import ./sketch
 
 pub const chunk_size = 4096
@@ -34,10 +35,13 @@ const prefix_size = 6
 const letter_group_count = 2
 const group_count = 8
 const letter_groups: u8 = (1 << letter_group_count) - 1
+type Group = Int where 0 <= it < group_count
 
 // A table is indexed by a byte's low five bits. That's few enough for a shuffle, tells the ASCII
 // letters apart, and is the same for both of a letter's cases.
 type Table = [u8; 32]
+type Tables = [Table; prefix_size]
+type Offset = Int where 0 <= it < prefix_size
 
 // Few words that aren't keys find their bit set, and 1,000 keys still fit in the nearest cache.
 const bits_per_key = 64
@@ -45,7 +49,7 @@ const bits_per_key = 64
 pub type Count = Int where 0 <= it <= chunk_size
 type Shift = Int where 32 <= it < 64
 
-pub type Prefilter { tables: [Table; prefix_size], key_bits: List<u32>, key_shift: Shift }
+pub type Prefilter { tables: Tables, key_bits: List<u32>, key_shift: Shift }
 
 // A piece of a text's sketch, and the positions in it that got through. It's small enough to stay
 // in the nearest cache. Past the end of the text, the sketch is that of zeros. The first `count` of
@@ -60,62 +64,186 @@ pub type Chunk {
 
 // `keys` has every key that any of the phrases can have.
 pub fn Prefilter.new(phrases: [Phrase], keys: [u64]) -> Prefilter {
+  claim every key in keys { result.has_key(key) }
+  claim every phrase in phrases { result.lets_through(phrase.pattern()) }
+
   width = min(((keys.size + 1) * bits_per_key).bit_width(), 32)
-  var filter = Prefilter {
-    tables: [[0; 32]; prefix_size],
-    key_bits: List.filled((1 << width) / 32, u32(0)),
-    key_shift: 64 - width,
+  key_shift = 64 - width
+  var key_bits = List.filled((1 << width) / 32, u32(0))
+  for at, key in keys {
+    invariant every i in 0..at {
+      has_key_bit(key_bits, Int(sketch.hash(keys[i]) >> key_shift))
+    }
+
+    set_key_bit(edit key_bits, Int(sketch.hash(key) >> key_shift))
   }
 
-  for key in keys {
-    bit = Int(sketch.hash(key) >> filter.key_shift)
-    filter.key_bits[bit / 32] |= u32(1) << (bit % 32)
+  var tables = [[u8(0); 32]; prefix_size]
+  add_all(edit tables, phrases, true)
+  add_all(edit tables, phrases, false)
+  filter = Prefilter { tables, key_bits, key_shift }
+  prove every phrase in phrases { filter.lets_through(phrase.pattern()) } by {
+    groups_let_through(filter, phrase.pattern())
   }
 
-  filter.add_all(phrases, true, 0, letter_group_count)
-  filter.add_all(phrases, false, letter_group_count, group_count - letter_group_count)
   filter
+}
+
+// Wherever the pattern is spelled, the position passes the first round.
+pub spec fn Prefilter.lets_through(self, pattern: Pattern) -> Bool {
+  opaque
+
+  every text: List<u8> {
+    every start in 0..text.size {
+      if pattern.rest_end(0, text, start) is not none { @has_start(text, start) }
+    }
+  }
+}
+
+fn set_key_bit(edit words: [u32], bit: Size) {
+  claim has_key_bit(words, bit)
+  claim every other: Int {
+    if has_key_bit(old words, other) { has_key_bit(words, other) }
+  }
+
+  words[bit / 32] |= u32(1) << (bit % 32)
 }
 
 // A group lets through every mix of its phrases' bytes, so it's best if they're alike. This splits
 // them evenly, in sorted order.
-fn Prefilter.add_all(edit self, phrases: [Phrase], are_letters: Bool, first: Int, count: Int) {
+fn add_all(edit tables: Tables, phrases: [Phrase], are_letters: Bool) {
+  claim has_more(tables, old tables)
+  claim every phrase in phrases { has_a_group(tables, phrase.pattern(), are_letters) }
+  claim every phrase in phrases {
+    if has_a_group(old tables, phrase.pattern(), not are_letters) {
+      has_a_group(tables, phrase.pattern(), not are_letters)
+    }
+  }
+
   var numbers = List<Size>()
   for number, phrase in phrases {
+    invariant every i in 0..number {
+      if may_begin(phrases[i].pattern(), are_letters) { numbers.has(i) }
+    }
+
     initials = letters.cases_of(letters.char_at(phrase.folded, 0).0)
-    if initials.any(c => sketch.is_common_letter("{c}") == are_letters) { numbers.push(number) }
+    if initials.any(c => sketch.is_common_char(c) == are_letters) { numbers.push(number) }
   }
 
   numbers.sort_by(number => phrases[number].folded[..])
-  for rank, number in numbers { @add(phrases[number], first + rank * count / numbers.size) }
-}
-
-fn Prefilter.add(edit self, phrase: Phrase, group: Int) {
-  bit = u8(1) << group
-
-  // The cases of a letter can differ in size, so the next one can be at any of several offsets.
-  var offsets: List<Int> = [0]
-  for c in phrase.folded.chars {
-    if phrase.is_gap(c) { break }
-    var next_offsets = List<Int>()
-    for spelling in letters.cases_of(c).map(form => "{form}") {
-      for offset in offsets {
-        for i, byte in spelling.bytes.first_items(prefix_size - offset) {
-          @tables[offset + i][byte & 31] |= bit
-        }
-
-        if offset + spelling.size < prefix_size { next_offsets.push_unique(offset + spelling.size) }
-      }
+  for rank, number in numbers {
+    invariant has_more(tables, old tables)
+    invariant every i in 0..rank {
+      numbers[i] < phrases.size and has_a_group(tables, phrases[numbers[i]].pattern(), are_letters)
     }
 
-    offsets = next_offsets
-    if offsets.is_empty() { return }
+    spec before = tables
+    group = group_for(are_letters, rank, numbers.size)
+    add(edit tables, phrases[number], group)
+    prove every i in 0..rank {
+      has_a_group(tables, phrases[numbers[i]].pattern(), are_letters)
+    } by {
+      group_stays(tables, before, phrases[numbers[i]].pattern(), are_letters)
+    }
+  }
+
+  prove every phrase in phrases {
+    if has_a_group(old tables, phrase.pattern(), not are_letters) {
+      has_a_group(tables, phrase.pattern(), not are_letters)
+    }
+  } by {
+    group_stays(tables, old tables, phrase.pattern(), not are_letters)
+  }
+}
+
+fn group_for(are_letters: Bool, rank: Size, count: Size) -> Group {
+  require rank < count
+  claim (result < letter_group_count) == are_letters
+
+  if are_letters { return rank * letter_group_count / count }
+  letter_group_count + rank * (group_count - letter_group_count) / count
+}
+
+fn add(edit tables: Tables, phrase: Phrase, group: Group) {
+  claim has_more(tables, old tables) and is_in_group(tables, phrase.pattern(), group)
+
+  // The cases of a letter can differ in size, so the next one can be at any of several offsets.
+  var offsets: List<Offset> = [0], done: Size = 0
+  proof track_begins(tables, phrase.pattern(), group)
+  while done < phrase.folded.size and not offsets.is_empty() {
+    invariant has_more(tables, old tables)
+    invariant is_on_track(tables, phrase.pattern(), group, done, offsets)
+
+    (c, size) = letters.char_at(phrase.folded, done)
+    if phrase.is_gap(c) { break }
+    spec before = tables
+    next = add_char(edit tables, c, offsets, group)
+    proof track_goes_on(tables, before, phrase.pattern(), group, done, offsets, next)
+    (offsets, done) = (next, done + size)
   }
 
   // Any bytes may follow a short phrase.
-  for offset in (offsets.min() else panic("the loop leaves an offset"))..prefix_size {
-    for edit groups in @tables[offset] { groups |= bit }
+  spec before = tables
+  first = offsets.min() else prefix_size
+  for offset in first..prefix_size {
+    invariant has_more(tables, before) and is_full(tables, group, first, offset)
+
+    for byte in 0..32 {
+      invariant has_more(tables, before) and is_full(tables, group, first, offset)
+      invariant every i in 0..byte { has_bit(tables[offset][i], group) }
+
+      add_byte(edit tables, offset, u8(byte), group)
+    }
   }
+
+  proof track_ends(tables, before, phrase.pattern(), group, done, offsets, first)
+}
+
+// Adds each case of the character at each of the offsets, and returns where the next one may be.
+fn add_char(edit tables: Tables, folded: Char, offsets: [Offset], group: Group) -> List<Offset> {
+  claim has_more(tables, old tables)
+  claim every form: Char {
+    if letters.fold(form) == folded {
+      every offset in offsets { has_form(tables, group, form, offset, result) }
+    }
+  }
+
+  var next = List<Offset>()
+  forms = letters.cases_of(folded)
+  for done, form in forms {
+    invariant has_more(tables, old tables)
+    invariant every i in 0..done {
+      every offset in offsets { has_form(tables, group, forms[i], offset, next) }
+    }
+
+    spelling = letters.spell(form)
+    for at, offset in offsets {
+      invariant has_more(tables, old tables)
+      invariant every i in 0..done {
+        every other in offsets { has_form(tables, group, forms[i], other, next) }
+      }
+
+      invariant every i in 0..at { has_form(tables, group, form, offsets[i], next) }
+
+      spec before = tables
+      for i in 0..min(spelling.size, prefix_size - offset) {
+        invariant has_more(tables, before)
+        invariant every j in 0..i { has_bit(tables[offset + j][spelling[j] & 31], group) }
+
+        add_byte(edit tables, offset + i, spelling[i], group)
+      }
+
+      if Offset.of(offset + spelling.size) is some(end) { next.push_unique(end) }
+    }
+  }
+
+  next
+}
+
+fn add_byte(edit tables: Tables, offset: Offset, byte: u8, group: Group) {
+  claim has_more(tables, old tables) and has_bit(tables[offset][byte & 31], group)
+
+  tables[offset][byte & 31] |= u8(1) << group
 }
 
 pub fn Chunk.new() -> Chunk {

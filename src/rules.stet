@@ -18,6 +18,10 @@ pub spec fn after_spaces(text: [u8], at: Int) -> Int {
 // A phrase whose letters are folded. If it has gaps, each space stands for any run of white space.
 pub spec data Pattern { folded: [u8], has_gaps: Bool }
 
+pub spec fn Pattern.is_gap_at(self, at: Int) -> Bool { @has_gaps and char_in(@folded, at) == ' ' }
+
+pub spec fn Pattern.begins_with_char(self) -> Bool { is_char_at(@folded, 0) and not @is_gap_at(0) }
+
 // Returns where the pattern's bytes from `done` on end, if they're spelled at `at` in any case.
 pub spec fn Pattern.rest_end(self, done: Int, text: [u8], at: Int) -> Int? {
   claim if result is some(end) and done < @folded.size { 0 <= at < end <= text.size }
@@ -26,7 +30,7 @@ pub spec fn Pattern.rest_end(self, done: Int, text: [u8], at: Int) -> Int? {
   if done >= @folded.size { return at }
   if not (is_char_at(@folded, done) and is_char_at(text, at)) { return none }
   (wanted, found, next) = (char_in(@folded, done), char_in(text, at), done + size_at(@folded, done))
-  if @has_gaps and wanted == ' ' {
+  if @is_gap_at(done) {
     if found.is_space() { @rest_end(next, text, after_spaces(text, at)) } else { none }
   } else {
     if fold(found) == wanted { @rest_end(next, text, at + size_at(text, at)) } else { none }

@@ -3,7 +3,9 @@
 // one character. Every word's edge is between two tokens, so a match is always whole tokens.
 //
 // Different texts can have one sketch, so a sketch can only rule a match out.
-import ./letters
+part proofs/sketch
+
+import ./letters { bytes_of, char_in, is_char_at, size_at }
 
 pub const token_start: u8 = 0x80
 
@@ -49,12 +51,13 @@ pub inline fn of_byte(byte: u8, starts_token: Bool, is_first: Bool, is_second: B
   if starts_token { marked | token_start } else { marked }
 }
 
-pub fn is_common_letter(spelling: [u8]) -> Bool {
-  match spelling {
-    [byte] => letters.is_ascii_word_byte(byte)
-    [first, second] => is_two_byte_letter(first, second)
-    else => false
-  }
+pub fn is_common_char(c: Char) -> Bool {
+  claim never panics
+  claim terminates
+
+  code = Int(c)
+  if code < 0x80 { return letters.is_ascii_word_byte(u8(code)) }
+  code < 0x800 and is_two_byte_letter(u8(0xc0 + code / 64), u8(0x80 + code % 64))
 }
 
 // These define a text's sketch, for claims. Outside the text, it's that of zeros.
@@ -96,7 +99,7 @@ pub data Sketch { bytes: List<u8> = [], mask: List<u8> = [], ends_in_letter: Boo
 
 pub fn Sketch.add(edit self, c: Char) {
   spelling = "{c}"
-  is_letter = is_common_letter(spelling)
+  is_letter = is_common_char(c)
   for i, byte in spelling.bytes {
     is_start = i == 0 and not (is_letter and @ends_in_letter)
     @bytes.push(of_byte(byte, is_start, is_letter and byte >= 0xc0, is_letter and i == 1))

@@ -29,6 +29,6 @@ test "a key ends at the second token, or after eight bytes" {
 test "every common letter is a word character" {
   for code in 0..0x900 {
     c = Char.of(u32(code)) else panic("a small number is a character")
-    expect letters.is_word_char(c) or not is_common_letter("{c}")
+    expect letters.is_word_char(c) or not is_common_char(c)
   }
 }

@@ -76,3 +76,217 @@ proof fn masks_mark(
     has_bit(after_letters, k) == sketch.ends_letter(text, at + k - 1)
   }
 }
+
+spec fn has_more(tables: Tables, before: Tables) -> Bool {
+  every offset in 0..prefix_size {
+    every byte in 0..32 {
+      every group in 0..group_count {
+        if has_bit(before[offset][byte], group) { has_bit(tables[offset][byte], group) }
+      }
+    }
+  }
+}
+
+spec fn is_full(tables: Tables, group: Int, from: Int, to: Int) -> Bool {
+  every offset in max(from, 0)..min(to, prefix_size) {
+    every byte in 0..32 { has_bit(tables[offset][byte], group) }
+  }
+}
+
+// The group has the first `size` bytes from `start` in its tables.
+spec fn passes(tables: Tables, group: Int, text: [u8], start: Int, size: Int) -> Bool {
+  every offset in 0..min(size, prefix_size) {
+    has_bit(tables[offset][sketch.byte_at(text, start + offset) & 31], group)
+  }
+}
+
+spec fn is_in_group(tables: Tables, pattern: Pattern, group: Int) -> Bool {
+  opaque
+
+  every text: List<u8> {
+    every start in 0..text.size {
+      if pattern.rest_end(0, text, start) is not none {
+        passes(tables, group, text, start, prefix_size)
+      }
+    }
+  }
+}
+
+// Some spelling of the pattern begins with a common letter, or with something else.
+spec fn may_begin(pattern: Pattern, is_letter: Bool) -> Bool {
+  any c: Char {
+    letters.fold(c) == letters.char_in(pattern.folded, 0) and sketch.is_common_char(c) == is_letter
+  }
+}
+
+spec fn has_a_group(tables: Tables, pattern: Pattern, is_letter: Bool) -> Bool {
+  not may_begin(pattern, is_letter) or any group in 0..group_count {
+    (group < letter_group_count) == is_letter and is_in_group(tables, pattern, group)
+  }
+}
+
+proof fn group_stays(tables: Tables, before: Tables, pattern: Pattern, is_letter: Bool) {
+  require has_more(tables, before), has_a_group(before, pattern, is_letter)
+  claim has_a_group(tables, pattern, is_letter)
+
+  prove every group in 0..group_count {
+    if is_in_group(before, pattern, group) { is_in_group(tables, pattern, group) }
+  }
+}
+
+proof fn groups_let_through(filter: Prefilter, pattern: Pattern) {
+  require pattern.begins_with_char(),
+    has_a_group(filter.tables, pattern, true),
+    has_a_group(filter.tables, pattern, false)
+  claim filter.lets_through(pattern)
+
+  prove every text: List<u8> {
+    every start in 0..text.size {
+      if pattern.rest_end(0, text, start) is not none { filter.has_start(text, start) }
+    }
+  } by {
+    start_passes(filter, pattern, text, start)
+  }
+}
+
+proof fn start_passes(filter: Prefilter, pattern: Pattern, text: List<u8>, start: Int) {
+  require pattern.begins_with_char(),
+    has_a_group(filter.tables, pattern, true),
+    has_a_group(filter.tables, pattern, false)
+  require text.size <= 1 << 48, pattern.rest_end(0, text, start) is not none
+  claim filter.has_start(text, start)
+
+  is_letter = sketch.starts_letter(text, start)
+  sketch.common_char_starts_letter(text, start)
+  prove letters.fold(letters.char_in(text, start)) == letters.char_in(pattern.folded, 0)
+  prove may_begin(pattern, is_letter)
+  prove every group in 0..group_count {
+    if (group < letter_group_count) == is_letter and is_in_group(filter.tables, pattern, group) {
+      filter.has_start(text, start)
+    }
+  } by {
+    prove passes(filter.tables, group, text, start, prefix_size)
+    prove every count in 0..probes.size + 1 {
+      has_bit(groups_after(filter, text, start, count), group)
+    }
+  }
+}
+
+spec fn has_form(tables: Tables, group: Int, form: Char, offset: Int, next: [Offset]) -> Bool {
+  spelling = letters.bytes_of(form)
+  offset >= 0
+    and (every i in 0..min(spelling.size, prefix_size - offset) {
+      has_bit(tables[offset + i][spelling[i] & 31], group)
+    })
+    and (offset + spelling.size >= prefix_size or any end in next { end == offset + spelling.size })
+}
+
+// The spelling at `start` has passed, or has so far, and its byte `done` is at one of the offsets.
+spec fn is_tracked(
+  tables: Tables,
+  pattern: Pattern,
+  group: Int,
+  done: Int,
+  offsets: [Offset],
+  text: [u8],
+  start: Int,
+) -> Bool {
+  passes(tables, group, text, start, prefix_size) or any offset in offsets {
+    passes(tables, group, text, start, offset)
+      and pattern.rest_end(done, text, start + offset) is not none
+  }
+}
+
+spec fn is_on_track(
+  tables: Tables,
+  pattern: Pattern,
+  group: Int,
+  done: Int,
+  offsets: [Offset],
+) -> Bool {
+  opaque
+
+  every text: List<u8> {
+    every start in 0..text.size {
+      if pattern.rest_end(0, text, start) is not none {
+        is_tracked(tables, pattern, group, done, offsets, text, start)
+      }
+    }
+  }
+}
+
+proof fn track_begins(tables: Tables, pattern: Pattern, group: Int) {
+  claim is_on_track(tables, pattern, group, 0, [0])
+}
+
+proof fn track_goes_on(
+  tables: Tables,
+  before: Tables,
+  pattern: Pattern,
+  group: Group,
+  done: Int,
+  offsets: [Offset],
+  next: [Offset],
+) {
+  require has_more(tables, before), is_on_track(before, pattern, group, done, offsets)
+  require letters.is_char_at(pattern.folded, done), not pattern.is_gap_at(done)
+  require every form: Char {
+    if letters.fold(form) == letters.char_in(pattern.folded, done) {
+      every offset in offsets { has_form(tables, group, form, offset, next) }
+    }
+  }
+
+  spec later = done + letters.size_at(pattern.folded, done)
+  claim is_on_track(tables, pattern, group, later, next)
+
+  prove every text: List<u8> {
+    every start in 0..text.size {
+      if pattern.rest_end(0, text, start) is not none {
+        is_tracked(tables, pattern, group, later, next, text, start)
+      }
+    }
+  } by {
+    prove is_tracked(before, pattern, group, done, offsets, text, start)
+    prove every offset in offsets {
+      if passes(before, group, text, start, offset)
+          and pattern.rest_end(done, text, start + offset) is not none {
+        is_tracked(tables, pattern, group, later, next, text, start)
+      }
+    } by {
+      (form, end) =
+        (letters.char_in(text, start + offset), offset + letters.size_at(text, start + offset))
+      letters.char_has_bytes(text, start + offset)
+      prove has_form(tables, group, form, offset, next)
+      prove every i in offset..end {
+        sketch.byte_at(text, start + i) == letters.bytes_of(form)[i - offset]
+      }
+
+      prove passes(tables, group, text, start, end)
+      prove pattern.rest_end(later, text, start + end) is not none
+    }
+  }
+}
+
+proof fn track_ends(
+  tables: Tables,
+  before: Tables,
+  pattern: Pattern,
+  group: Group,
+  done: Int,
+  offsets: [Offset],
+  first: Int,
+) {
+  require has_more(tables, before), is_on_track(before, pattern, group, done, offsets)
+  require is_full(tables, group, first, prefix_size), every offset in offsets { first <= offset }
+  claim is_in_group(tables, pattern, group)
+
+  prove every text: List<u8> {
+    every start in 0..text.size {
+      if pattern.rest_end(0, text, start) is not none {
+        passes(tables, group, text, start, prefix_size)
+      }
+    }
+  } by {
+    prove is_tracked(before, pattern, group, done, offsets, text, start)
+  }
+}
