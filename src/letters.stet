@@ -190,7 +190,8 @@ pub spec fn is_edge(text: [u8], at: Int) -> Bool {
   (before, after) = (char_in(text, start_before(text, at)), char_in(text, at))
   at == 0
     or at == text.size
-    or not (traits_of(after).is_mark or (is_word_char(before) and is_word_char(after)))
+    or (is_char_at(text, at)
+      and not (traits_of(after).is_mark or (is_word_char(before) and is_word_char(after))))
 }
 
 // From here on, `text` has to be UTF-8.

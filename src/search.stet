@@ -10,14 +10,13 @@ import cpu/filters
 import cpu/simd
 import cpu/simd512
 import ./glossary { Glossary }
-import ./letters
+import ./opening { Opening }
 import ./overlaps { Span }
 import ./phrase { Phrase }
 import ./prefilter { Chunk, Prefilter, chunk_size }
-import ./sketch { Sketch, key_size, token_start }
+import ./sketch
 
 const lane_count = 8
-const tail_size = 8
 
 // A row's last lane has no phrase. Everything fits it if the slot goes on in the next row.
 const phrases_per_row = lane_count - 1
@@ -25,10 +24,6 @@ const next_row_lane: u8 = 1 << phrases_per_row
 
 // Most slots are left empty, so that few groups share one.
 const slots_per_key = 4
-
-// What a text's sketch has to have after the key, in the bits of `mask`. The sketch's spare bits
-// hold some of the key's hash, to tell apart the groups that share a slot.
-data Opening { key: u64, tail: u64, mask: u64, phrase: Size }
 
 // An unused lane has a bit in `tails` that isn't in `masks`, so nothing fits.
 type Row { tails: [u64; lane_count] = [1; lane_count], masks: [u64; lane_count] = [0; lane_count] }
@@ -79,15 +74,15 @@ pub fn Index.new(glossary: Glossary, tags: [u32]) -> Index {
   var phrases = List<Phrase>(), openings = List<Opening>()
   for number, pair in glossary.pairs { phrases.push(Phrase.of_term(pair.old_term, number)) }
   for text in glossary.protected { phrases.push(Phrase.of_protected(text) else continue) }
-  for number, phrase in phrases { openings.append(openings_of(phrase, number)) }
+  for number, phrase in phrases { openings.append(opening.list_for(phrase, number)) }
 
-  keys = Set.of(openings.map(opening => opening.key)).keys()
+  keys = Set.of(openings.map(next => next.key)).keys()
   slot_bits = ((keys.size + 1) * slots_per_key).bit_width()
   slot_shift = 64 - slot_bits
 
   // Of two terms that match at one position, the shorter is a prefix of the longer.
-  openings.sort_by_int(opening => -phrases[opening.phrase].folded.size)
-  openings.sort_by_int(opening => Int(sketch.hash(opening.key) >> slot_shift))
+  openings.sort_by_int(next => -phrases[next.phrase].folded.size)
+  openings.sort_by_int(next => Int(sketch.hash(next.key) >> slot_shift))
   var index = Index {
     prefilter: Prefilter(phrases, keys),
     phrases,
@@ -95,7 +90,7 @@ pub fn Index.new(glossary: Glossary, tags: [u32]) -> Index {
     first_rows: List.filled(1 << slot_bits, u32(0)),
   }
 
-  for group in openings.chunks_by(opening => sketch.hash(opening.key) >> slot_shift) {
+  for group in openings.chunks_by(next => sketch.hash(next.key) >> slot_shift) {
     index.first_rows[Int(sketch.hash(group[0].key) >> slot_shift)] = u32(index.rows.size)
     for first in 0..group.size by phrases_per_row {
       index.add_row(
@@ -112,11 +107,11 @@ pub fn Index.new(glossary: Glossary, tags: [u32]) -> Index {
 fn Index.add_row(edit self, openings: [Opening], is_continued: Bool, tags: [u32]) {
   var row = Row {}, info = RowInfo {}, numbers = [u32(0); lane_count]
   if is_continued { row.tails[phrases_per_row] = 0 }
-  for lane, opening in openings {
-    row.tails[lane] = opening.tail
-    row.masks[lane] = opening.mask
-    numbers[lane] = u32(opening.phrase)
-    match @phrases[opening.phrase].role {
+  for lane, next in openings {
+    row.tails[lane] = next.tail
+    row.masks[lane] = next.mask
+    numbers[lane] = u32(next.phrase)
+    match @phrases[next.phrase].role {
       :term(pair) => info.tags[lane] = tags[pair]
       :protected => info.protected_lanes |= u8(1) << lane
     }
@@ -125,71 +120,6 @@ fn Index.add_row(edit self, openings: [Opening], is_continued: Bool, tags: [u32]
   @rows.push(row)
   @infos.push(info)
   @lane_phrases.extend(numbers)
-}
-
-// Returns openings such that every spelling of the phrase fits one. Most phrases need just one, but
-// a gap or a letter can have several sketches. Each of those in the key is followed further. After
-// the key only the usual one is, and the others' openings stop there.
-fn openings_of(phrase: Phrase, number: Size) -> List<Opening> {
-  var finished = List<Sketch>(), growing: List<Sketch> = [Sketch {}]
-  for c in phrase.folded.chars {
-    if growing.all(so_far => so_far.bytes.size >= key_size + tail_size) { break }
-    var grown = List<Sketch>()
-    for so_far in growing {
-      var longer = if phrase.is_gap(c) { with_each_gap(so_far) } else { with_each_case(so_far, c) }
-      if phrase.is_gap(c) or so_far.has_whole_key() { finished.append(longer.split_off(1)) }
-      grown.append(longer)
-    }
-
-    growing = grown
-  }
-
-  // A token starts right after a phrase.
-  for whole in take growing { finished.push(marked(whole, token_start)) }
-
-  var openings = List<Opening>()
-  for start in finished { openings.push_unique(Opening(start, number)) }
-  openings
-}
-
-// A gap is usually one byte. Any other has a second byte of white space.
-fn with_each_gap(so_far: Sketch) -> List<Sketch> {
-  one_byte = marked(so_far, token_start)
-  [one_byte, marked(one_byte, sketch.space_like)]
-}
-
-fn marked(take so_far: Sketch, bits: u8) -> Sketch {
-  var longer = so_far
-  longer.add_marks(bits)
-  longer
-}
-
-// The folded one comes first.
-fn with_each_case(so_far: Sketch, folded: Char) -> List<Sketch> {
-  var all = List<Sketch>()
-  for form in letters.cases_of(folded).sorted_by(c => c != folded) {
-    var longer = so_far
-    longer.add(form)
-    all.push_unique(longer)
-  }
-
-  all
-}
-
-fn Opening.new(start: Sketch, phrase: Size) -> Opening {
-  var bytes = [u8(0); key_size + tail_size], mask = [u8(0); key_size + tail_size]
-  for i in 0..min(start.bytes.size, bytes.size) {
-    (bytes[i], mask[i]) = (start.bytes[i], start.mask[i])
-  }
-
-  key = sketch.key_of(bytes.load_le64(0))
-  tail_start = sketch.key_size_of(bytes.load_le64(0))
-  Opening {
-    key,
-    tail: bytes.load_le64(tail_start) | (sketch.hash(key) & sketch.spare_bits),
-    mask: mask.load_le64(tail_start) | sketch.spare_bits,
-    phrase,
-  }
 }
 
 pub fn Index.find_hits(self, text: [u8], edit hits: Hits) {

@@ -97,10 +97,45 @@ pub spec fn mark_at(text: [u8], at: Int) -> u8 {
 // `mask` has the bits that are known.
 pub data Sketch { bytes: List<u8> = [], mask: List<u8> = [], ends_in_letter: Bool = false }
 
+// The text's sketch begins with this one, as far as this one's known.
+pub spec fn Sketch.fits(self, text: [u8]) -> Bool {
+  @mask.size == @bytes.size and every i, byte in @bytes { (mark_at(text, i) & @mask[i]) == byte }
+}
+
+// It also ends between two of the text's characters, and knows if the first is a common letter.
+pub spec fn Sketch.is_start_of(self, text: [u8]) -> Bool {
+  @fits(text)
+    and @ends_in_letter == ends_letter(text, @bytes.size - 1)
+    and not is_first_of_two(text, @bytes.size - 1)
+}
+
+// Every bit is known, up to the second token.
+pub spec fn Sketch.is_key_known(self) -> Bool {
+  @mask.size == @bytes.size and every i, bits in @mask {
+    bits == 0xff or any j in 1..i + 1 { @bytes[j] >= token_start }
+  }
+}
+
+pub spec fn Sketch.is_key_whole(self) -> Bool {
+  @bytes.size >= key_size or any j in 1..@bytes.size { @bytes[j] >= token_start }
+}
+
+// This is `before` with one more character.
+pub spec fn Sketch.adds(self, before: Sketch, c: Char) -> Bool {
+  @bytes == before.bytes + marks_of(c, before.ends_in_letter)
+    and @mask == before.mask + repeated_byte(0xff, bytes_of(c).size)
+    and @ends_in_letter == is_common_char(c)
+}
+
 pub fn Sketch.add(edit self, c: Char) {
-  spelling = "{c}"
+  claim @adds(old self, c)
+
+  spelling = letters.spell(c)
   is_letter = is_common_char(c)
   for i, byte in spelling.bytes {
+    invariant @bytes == old @bytes + marks_of(c, @ends_in_letter)[..i]
+    invariant @mask == old @mask + repeated_byte(0xff, i)
+
     is_start = i == 0 and not (is_letter and @ends_in_letter)
     @bytes.push(of_byte(byte, is_start, is_letter and byte >= 0xc0, is_letter and i == 1))
     @mask.push(0xff)
@@ -118,7 +153,9 @@ pub fn Sketch.add_marks(edit self, bits: u8) {
 
 // Returns true if adding more characters can't change the key.
 pub fn Sketch.has_whole_key(self) -> Bool {
-  @bytes.size >= key_size or @bytes.count(byte => byte >= token_start) > 1
+  claim result == @is_key_whole()
+
+  @bytes.size >= key_size or (@bytes.size > 0 and @bytes[1..].any(byte => byte >= token_start))
 }
 
 // Each of these takes the eight bytes of a sketch from the start of a token.
