@@ -5,15 +5,19 @@
 // 2. A position's key picks a small group of phrases. One vector compares the next eight bytes of
 //    the sketch with seven of them, so phrases that share a first word cost no more than one.
 // 3. What's left is compared with the text itself. Only that can accept a match.
+part proofs/index
+
 import masks
 import cpu/filters
 import cpu/simd
 import cpu/simd512
 import ./glossary { Glossary }
+import ./lanes { is_rising, numbers_below }
 import ./opening { Opening }
 import ./overlaps { Span }
 import ./phrase { Phrase }
 import ./prefilter { Chunk, Prefilter, chunk_size }
+import ./rules
 import ./sketch
 
 const lane_count = 8
@@ -32,16 +36,42 @@ type RowInfo { tags: [u32; phrases_per_row] = [0; phrases_per_row], protected_la
 
 type SlotShift = Int where 32 <= it < 64
 
+// Row 0 is empty. `openings` has what's in each row's lanes.
+type Table {
+  rows: List<Row> = [Row {}],
+  infos: List<RowInfo> = [RowInfo {}],
+  lane_phrases: List<u32> = List.filled(lane_count, u32(0)),
+  openings: ProofOnly<List<List<Opening>>> = proof_only([[]]),
+}
+
 // A hash table of the phrases, by their keys. In each slot, longer phrases come first.
 pub type Index {
   phrases: List<Phrase>,  // The terms come first, so a term's number is its pair's.
   prefilter: Prefilter,
   slot_shift: SlotShift,
-  first_rows: List<u32>,  // for each slot, where an empty one has row 0, which is empty too
-  rows: List<Row> = [Row {}],
-  infos: List<RowInfo> = [RowInfo {}],
-  lane_phrases: List<u32> = List.filled(lane_count, u32(0)),
+  first_rows: List<u32>,  // for each slot, where an empty one has row 0
+  table: Table,
+  pub readonly terms: ProofOnly<Glossary>,
+  pub readonly tags: ProofOnly<List<u32>>,
+  openings: ProofOnly<List<List<Opening>>>,  // of each phrase
 }
+  claim phrase.are_phrases_of(@terms, @phrases)
+  claim every number, next in @phrases {
+    if next.role is :term(pair) { pair == number }
+  }
+  claim @table.is_valid(@phrases, @tags)
+
+  // However a phrase is spelled, the prefilter lets it through, and its slot has a lane that it
+  // fits.
+  claim are_openings_of(@phrases, @openings)
+  claim every next in @phrases { @prefilter.lets_through(next.pattern()) }
+  claim every list in @openings {
+    every next in list {
+      @prefilter.has_key(next.key)
+        and @first_rows.get(slot_of(next.key, @slot_shift)) is some(row)
+        and @table.leads_to(row, next)
+    }
+  }
 
 // A position where the phrases in some lanes of a row may stand. `tag` is the longest one's, if
 // they're terms.
@@ -70,48 +100,184 @@ pub type Hits {
 pub fn Hits.new() -> Hits { Hits {} }
 
 // `tags` has a number for each pair, which its hits carry, to save the caller from looking it up.
-pub fn Index.new(glossary: Glossary, tags: [u32]) -> Index {
-  var phrases = List<Phrase>(), openings = List<Opening>()
-  for number, pair in glossary.pairs { phrases.push(Phrase.of_term(pair.old_term, number)) }
-  for text in glossary.protected { phrases.push(Phrase.of_protected(text) else continue) }
-  for number, phrase in phrases { openings.append(opening.list_for(phrase, number)) }
+pub fn Index.new(terms: Glossary, tags: [u32]) -> Index {
+  claim identical(result.terms, terms) and result.tags == tags
 
-  keys = Set.of(openings.map(next => next.key)).keys()
-  slot_bits = ((keys.size + 1) * slots_per_key).bit_width()
-  slot_shift = 64 - slot_bits
+  phrases = phrase.list_all(terms)
+  lists = list_openings(phrases)
+  var openings = lists.flat_map(list => list)
+  prove every list in lists {
+    every next in list { openings.has(next) }
+  }
+
+  prove every next in openings { next.phrase < phrases.size }
 
   // Of two terms that match at one position, the shorter is a prefix of the longer.
-  openings.sort_by_int(next => -phrases[next.phrase].folded.size)
-  openings.sort_by_int(next => Int(sketch.hash(next.key) >> slot_shift))
-  var index = Index {
+  openings.sort_by_int(next => -size_of(phrases, next))
+  prove every list in lists {
+    every next in list { openings.has(next) }
+  }
+
+  keys = Set.of(openings.map(next => next.key)).keys()
+  prove every next in openings { keys.has(next.key) }
+  slot_shift = 64 - ((keys.size + 1) * slots_per_key).bit_width()
+  slots = group_by_slot(openings, phrases, slot_shift)
+  (table, first_rows) = fill_table(slots, phrases, tags)
+  Index {
     prefilter: Prefilter(phrases, keys),
     phrases,
     slot_shift,
-    first_rows: List.filled(1 << slot_bits, u32(0)),
+    first_rows,
+    table,
+    terms: proof_only(terms),
+    tags: proof_only(tags),
+    openings: proof_only(lists),
+  }
+}
+
+fn list_openings(phrases: [Phrase]) -> List<List<Opening>> {
+  claim are_openings_of(phrases, result)
+
+  var lists = List<List<Opening>>()
+  for number, next in phrases {
+    invariant are_openings_of(phrases[..number], lists)
+
+    lists.push(opening.list_for(next, number))
   }
 
-  for group in openings.chunks_by(next => sketch.hash(next.key) >> slot_shift) {
-    index.first_rows[Int(sketch.hash(group[0].key) >> slot_shift)] = u32(index.rows.size)
-    for first in 0..group.size by phrases_per_row {
-      index.add_row(
-        group[first..].first_items(phrases_per_row),
-        first + phrases_per_row < group.size,
-        tags,
-      )
+  lists
+}
+
+fn size_of(phrases: [Phrase], next: Opening) -> Size {
+  claim result == phrase_size(phrases, next.phrase)
+
+  if phrases.get(next.phrase) is some(found) { found.folded.size } else { 0 }
+}
+
+inline fn slot_of(key: u64, shift: SlotShift) -> Size { Int(sketch.hash(key) >> shift) }
+
+fn group_by_slot(openings: [Opening], phrases: [Phrase], shift: SlotShift) -> List<List<Opening>> {
+  proved require is_longest_first(openings, phrases)
+  claim every slot in result { is_longest_first(slot, phrases) }
+  claim every next in openings {
+    result.get(slot_of(next.key, shift)) is some(slot) and slot.has(next)
+  }
+
+  var slots = List.filled(1 << (64 - shift), List<Opening>())
+  for at, next in openings {
+    invariant every slot in slots { is_longest_first(slot, phrases) }
+    invariant at == openings.size or every slot in slots {
+      every earlier in slot {
+        phrase_size(phrases, earlier.phrase) >= phrase_size(phrases, openings[at].phrase)
+      }
+    }
+
+    invariant every i in 0..at {
+      slots.get(slot_of(openings[i].key, shift)) is some(slot) and slot.has(openings[i])
+    }
+
+    slots[slot_of(next.key, shift)].push(next)
+  }
+
+  slots
+}
+
+// Also returns each slot's first row.
+fn fill_table(slots: [List<Opening>], phrases: [Phrase], tags: [u32]) -> (Table, List<u32>) {
+  proved require every slot in slots { is_longest_first(slot, phrases) }
+  claim result.0.is_valid(phrases, tags) and result.1.size == slots.size
+  claim every number, slot in slots {
+    every next in slot { result.0.leads_to(result.1[number], next) }
+  }
+
+  var table = Table {}, first_rows = List<u32>()
+  for number, slot in slots {
+    invariant table.is_valid(phrases, tags) and not table.goes_on(table.rows.size - 1)
+    invariant first_rows.size == number
+    invariant every i in 0..number {
+      every next in slots[i] { table.leads_to(first_rows[i], next) }
+    }
+
+    first_rows.push(if slot.is_empty() { 0 } else { u32(table.rows.size) })
+    table.add_slot(slot, phrases, tags)
+  }
+
+  (table, first_rows)
+}
+
+fn Table.add_slot(edit self, slot: [Opening], phrases: [Phrase], tags: [u32]) {
+  proved require @is_valid(phrases, tags)
+    and not @goes_on(@rows.size - 1)
+    and is_longest_first(slot, phrases)
+  claim @is_valid(phrases, tags) and not @goes_on(@rows.size - 1)
+  claim every next in slot { @leads_to(old @rows.size, next) }
+  claim every row: u32 {
+    every next: Opening {
+      if (old self).leads_to(row, next) { @leads_to(row, next) }
     }
   }
 
-  index
+  var first: Size = 0
+  while first < slot.size {
+    invariant first <= slot.size and @is_valid(phrases, tags) and @extends(old self)
+    invariant @goes_on(@rows.size - 1) == (0 < first < slot.size)
+    invariant first == slot.size or every row in old @rows.size..@rows.size { @goes_on(row) }
+    invariant first == 0
+      or (@openings[@rows.size - 1].size > 0 and every next in @openings[@rows.size - 1] {
+        any i in 0..first { slot[i] == next }
+      })
+
+    invariant every i in 0..first { @leads_to(old @rows.size, slot[i]) }
+
+    end = min(first + phrases_per_row, slot.size)
+    spec before = self
+    @add_row(slot[first..end], end < slot.size, phrases, tags)
+    prove every i in 0..first { @leads_to(old @rows.size, slot[i]) } by {
+      still_leads(self, before, old @rows.size, slot[i])
+    }
+
+    prove every i in first..end { @leads_to(old @rows.size, slot[i]) } by {
+      prove @openings[before.rows.size][i - first] == slot[i]
+    }
+
+    first = end
+  }
+
+  prove every row: u32 {
+    every next: Opening {
+      if (old self).leads_to(row, next) { @leads_to(row, next) }
+    }
+  } by {
+    still_leads(self, old self, row, next)
+  }
 }
 
-fn Index.add_row(edit self, openings: [Opening], is_continued: Bool, tags: [u32]) {
+fn Table.add_row(edit self, openings: [Opening], goes_on: Bool, phrases: [Phrase], tags: [u32]) {
+  require 0 < openings.size <= phrases_per_row
+  proved require @is_valid(phrases, tags) and is_longest_first(openings, phrases)
+  proved require if @goes_on(@rows.size - 1) {
+    are_no_shorter(@openings[@rows.size - 1], openings, phrases)
+  }
+
+  claim @is_valid(phrases, tags) and @extends(old self)
+  claim @openings == old @openings + [openings] and @goes_on(@rows.size - 1) == goes_on
+
   var row = Row {}, info = RowInfo {}, numbers = [u32(0); lane_count]
-  if is_continued { row.tails[phrases_per_row] = 0 }
+  if goes_on { row.tails[phrases_per_row] = 0 }
   for lane, next in openings {
+    invariant row.masks[phrases_per_row] == 0
+      and row.tails[phrases_per_row] == if goes_on { 0 } else { 1 }
+    invariant every k in 0..lane {
+      is_lane(row, info, numbers[k], k, openings[k], phrases, tags)
+    }
+
+    invariant every k in lane..phrases_per_row { row.masks[k] == 0 and row.tails[k] == 1 }
+    invariant every k in lane..lane_count { not has_bit(info.protected_lanes, k) }
+
     row.tails[lane] = next.tail
     row.masks[lane] = next.mask
     numbers[lane] = u32(next.phrase)
-    match @phrases[next.phrase].role {
+    match phrases[next.phrase].role {
       :term(pair) => info.tags[lane] = tags[pair]
       :protected => info.protected_lanes |= u8(1) << lane
     }
@@ -120,6 +286,11 @@ fn Index.add_row(edit self, openings: [Opening], is_continued: Bool, tags: [u32]
   @rows.push(row)
   @infos.push(info)
   @lane_phrases.extend(numbers)
+  @openings = proof_only(@openings + [openings])
+  prove @has_row(old @rows.size, phrases, tags)
+  prove every number in 0..old @rows.size { @has_row(number, phrases, tags) } by {
+    prove (old self).has_row(number, phrases, tags)
+  }
 }
 
 pub fn Index.find_hits(self, text: [u8], edit hits: Hits) {
@@ -170,7 +341,7 @@ simd fn Index.try_first_rows(self, probe_count: Size, edit probes: Probes) -> Si
   require probe_count <= chunk_size
 
   simd512.enable()
-  rows = @rows[..]
+  rows = @table.rows[..]
   for i in 0..probe_count {
     probes.lanes[i] = rows[probes.rows[i]].lanes_for(probes.tails[i])
   }
@@ -191,7 +362,7 @@ simd fn Index.add_hits(self, chunk_start: Size, count: Size, edit hits: Hits) {
     start = chunk_start + hits.chunk.passed[number]
     var row = hits.probes.rows[number], lanes = hits.probes.lanes[number]
     loop {
-      info = @infos[row]
+      info = @table.infos[row]
       protected_lanes = lanes & info.protected_lanes
       term_lanes = lanes & ~(protected_lanes | next_row_lane)
       if protected_lanes != 0 {
@@ -209,14 +380,14 @@ simd fn Index.add_hits(self, chunk_start: Size, count: Size, edit hits: Hits) {
 
       if lanes < next_row_lane { break }
       row += 1
-      lanes = @rows[row].lanes_for(hits.probes.tails[number])
+      lanes = @table.rows[row].lanes_for(hits.probes.tails[number])
     }
   }
 }
 
 // Returns the number of the phrase in a lane, which for a term is its pair's.
 fn Index.phrase_in(self, row: u32, lane: Int) -> Size {
-  @lane_phrases[Int(row) * lane_count + lane]
+  @table.lane_phrases[Int(row) * lane_count + lane]
 }
 
 // Lists the protected phrases that stand at these hits, in order of their starts.
