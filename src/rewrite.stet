@@ -51,6 +51,8 @@ pub fn rewrite(glossary: Glossary, text: Str) -> Rewritten {
 // Adds the number of replacements for each pair to `counts`. Every match is chosen in the original
 // text, so no replacement is ever searched. The text has to be UTF-8.
 pub fn Rewriter.rewrite_into(self, text: [u8], edit space: Workspace, edit counts: [Int]) {
+  proved require is_utf8(text)
+
   @index.find_hits(text, edit space.hits)
   @index.find_protected(text, space.hits, edit space.protected)
   space.bytes.grow_to(text.size + text.size / 16 + stride + max_size, 0)

@@ -5,7 +5,7 @@
 // 2. A position's key picks a small group of phrases. One vector compares the next eight bytes of
 //    the sketch with seven of them, so phrases that share a first word cost no more than one.
 // 3. What's left is compared with the text itself. Only that can accept a match.
-part proofs/index
+part proofs/hits, proofs/index
 
 import masks
 import cpu/filters
@@ -95,6 +95,12 @@ pub type Hits {
   protected: List<Hit> = [],
   chunk: Chunk = Chunk(),
   probes: Probes = Probes {},
+}
+
+// The hits are in order, and there's one for every phrase, wherever it stands in the text.
+pub spec fn Index.are_hits_of(self, text: [u8], hits: Hits) -> Bool {
+  @are_listed(hits.terms, hits.protected, text.size)
+    and @has_all_before(text, hits.terms, hits.protected, text.size)
 }
 
 pub fn Hits.new() -> Hits { Hits {} }
@@ -294,23 +300,48 @@ fn Table.add_row(edit self, openings: [Opening], goes_on: Bool, phrases: [Phrase
 }
 
 pub fn Index.find_hits(self, text: [u8], edit hits: Hits) {
+  proved require is_utf8(text)
+  claim @are_hits_of(text, hits)
+
   hits.terms.clear()
   hits.protected.clear()
   for start in 0..text.size by chunk_size {
+    invariant @are_listed(hits.terms, hits.protected, min(start, text.size))
+    invariant @has_all_before(text, hits.terms, hits.protected, start)
+
+    spec terms_before = hits.terms
+    spec protected_before = hits.protected
     @prefilter.scan(text, start, edit hits.chunk)
     @make_probes(hits.chunk, edit hits.probes)
     count = @try_first_rows(hits.chunk.count, edit hits.probes)
-    @add_hits(start, count, edit hits)
+    @add_hits(start, proof_only(min(start + chunk_size, text.size)), count, edit hits)
+    prove every at in start..min(start + chunk_size, text.size) {
+      every number in 0..@phrases.size {
+        if @stands(number, text, at) { @has_hit(hits.terms, hits.protected, at, number) }
+      }
+    } by {
+      chunk_has_hit(self, text, start, hits, at, number)
+    }
+
+    proof all_stay_listed(
+      self, text, terms_before, protected_before, hits.terms, hits.protected, start,
+    )
+    prove @has_all_before(text, hits.terms, hits.protected, start + chunk_size)
   }
 }
 
 // The last batch runs past the candidates, where any offset will do.
 simd fn Index.make_probes(self, chunk: Chunk, edit probes: Probes) {
+  proved require every offset in chunk.passed[..chunk.count] { offset < chunk_size }
+  claim every i in 0..chunk.count { @is_probe(chunk, probes, i) }
+
   simd.enable_gathers()
   simd512.enable()
   first_rows = @first_rows[..]
   shift = @slot_shift
   for at in 0..chunk.count by 8 {
+    invariant every i in 0..min(at, chunk.count) { @is_probe(chunk, probes, i) }
+
     var offsets = [u64(0); 8], words = [u64(0); 8], hashes = [u64(0); 8], tails = [u64(0); 8]
     for k in 0..8 { offsets[k] = u64(chunk.passed[at + k]) % chunk_size }
     for k in 0..8 { words[k] = chunk.sketch.load_le64(Int(offsets[k])) }
@@ -322,14 +353,31 @@ simd fn Index.make_probes(self, chunk: Chunk, edit probes: Probes) {
     }
 
     var rows = [u32(0); 8]
-    for k in 0..8 { rows[k] = first_rows[Int(hashes[k] >> shift)] }
+    for k in 0..8 {
+      invariant every j in 0..k { first_rows.get(Int(hashes[j] >> shift)) == rows[j] }
+
+      rows[k] = first_rows[Int(hashes[k] >> shift)]
+    }
+
     for k in 0..8 { probes.rows[at + k] = rows[k] }
+    prove every i in at..min(at + 8, chunk.count) { @is_probe(chunk, probes, i) } by {
+      prove chunk.passed[..chunk.count][i] < chunk_size
+      probe_is_loaded(chunk, chunk.passed[i])
+      prove words[i - at] == chunk.sketch.load_le64(chunk.passed[i])
+      prove probes.tails[i] == probe_at(chunk, chunk.passed[i]).tail
+    }
   }
 }
 
 inline fn Row.lanes_for(self, tail: u64) -> u8 {
+  claim @are_lanes(tail, result)
+
   var lanes: u8 = 0
   for k in 0..lane_count {
+    invariant every j in 0..lane_count {
+      has_bit(lanes, j) == (j < k and (tail & @masks[j]) == @tails[j])
+    }
+
     lanes |= if (tail & @masks[k]) == @tails[k] { u8(1) << k } else { 0 }
   }
 
@@ -339,49 +387,224 @@ inline fn Row.lanes_for(self, tail: u64) -> u8 {
 // Returns how many of the probes fit. About half do, so a branch would often be mispredicted.
 simd fn Index.try_first_rows(self, probe_count: Size, edit probes: Probes) -> Size {
   require probe_count <= chunk_size
+  claim probes.tails == old probes.tails and probes.rows == old probes.rows
+  claim @are_tried(probes, probe_count, result)
 
   simd512.enable()
   rows = @table.rows[..]
   for i in 0..probe_count {
+    invariant every j in 0..i {
+      @table.has_lanes(probes.rows[j], probes.tails[j], probes.lanes[j])
+    }
+
     probes.lanes[i] = rows[probes.rows[i]].lanes_for(probes.tails[i])
   }
 
+  spec all = numbers_below(probe_count)
+  spec found = probes.lanes
   var count: Size = 0, numbers = [u16(0); batch_size]
   for at in 0..probe_count by batch_size {
+    invariant count <= at
+      and probes.fitting[..count] == all[..min(at, probe_count)].filter(i => has_any_lane(found, i))
+
     for k in 0..batch_size { numbers[k] = u16(at + k) }
     fitting = u64(masks.bitmask_x32(k => probes.lanes[at + k] != 0))
     wanted = (u64(1) << min(probe_count - at, batch_size)) - 1
+    prove every k in 0..32 { has_bit(wanted, k) == (at + k < probe_count) }
+    proof lanes.batch_filters(all, i => has_any_lane(found, i), at, numbers, fitting & wanted)
     count = filters.append_selected_u16(numbers, fitting & wanted, edit probes.fitting, count)
+  }
+
+  proof lanes.filter_rises(all, i => has_any_lane(found, i))
+  prove every i in 0..probe_count {
+    if found[i] != 0 { probes.fitting[..count].has(u16(i)) }
+  } by {
+    prove all[i] == i
   }
 
   count
 }
 
-simd fn Index.add_hits(self, chunk_start: Size, count: Size, edit hits: Hits) {
-  for number in hits.probes.fitting[..count] {
-    start = chunk_start + hits.chunk.passed[number]
-    var row = hits.probes.rows[number], lanes = hits.probes.lanes[number]
-    loop {
-      info = @table.infos[row]
-      protected_lanes = lanes & info.protected_lanes
-      term_lanes = lanes & ~(protected_lanes | next_row_lane)
-      if protected_lanes != 0 {
-        hits.protected.push(Hit { start, row, tag: 0, lanes: protected_lanes })
-      }
+simd fn Index.add_hits(self, chunk_start: Size, end: ProofOnly<Int>, count: Size, edit hits: Hits) {
+  spec passed = (old hits).chunk.passed[..(old hits).chunk.count]
+  proved require @are_listed(hits.terms, hits.protected, chunk_start) and chunk_start <= end
+  proved require @are_tried(hits.probes, hits.chunk.count, count)
+  proved require is_rising(hits.chunk.passed[..hits.chunk.count])
+  proved require every offset in hits.chunk.passed[..hits.chunk.count] {
+    chunk_start + offset < end
+  }
 
-      if term_lanes != 0 {
-        hits.terms.push(Hit {
-          start,
-          row,
-          tag: info.tags[term_lanes.trailing_zeros()],
-          lanes: term_lanes,
-        })
-      }
+  claim identical(hits.chunk, old hits.chunk) and identical(hits.probes, old hits.probes)
+  claim @are_listed(hits.terms, hits.protected, end)
+  claim (old hits).terms.is_prefix_of(hits.terms)
+    and (old hits).protected.is_prefix_of(hits.protected)
+  claim every i, offset in passed {
+    @has_all_at(
+      hits.terms,
+      hits.protected,
+      chunk_start + offset,
+      hits.probes.rows[i],
+      hits.probes.tails[i],
+    )
+  }
 
-      if lanes < next_row_lane { break }
-      row += 1
-      lanes = @table.rows[row].lanes_for(hits.probes.tails[number])
+  spec fitting = hits.probes.fitting[..count]
+  for at, number in hits.probes.fitting[..count] {
+    invariant @are_listed(
+      hits.terms,
+      hits.protected,
+      if at == 0 { chunk_start } else { chunk_start + passed[fitting[at - 1]] + 1 },
+    )
+    invariant (old hits).terms.is_prefix_of(hits.terms)
+      and (old hits).protected.is_prefix_of(hits.protected)
+    invariant every i in fitting[..at] {
+      @has_all_at(
+        hits.terms,
+        hits.protected,
+        chunk_start + passed[i],
+        hits.probes.rows[i],
+        hits.probes.tails[i],
+      )
     }
+
+    spec terms_before = hits.terms
+    spec protected_before = hits.protected
+    prove at == 0 or passed[fitting[at - 1]] < passed[number]
+    @add_hits_at(
+      chunk_start + hits.chunk.passed[number],
+      hits.probes,
+      number,
+      edit hits.terms,
+      edit hits.protected,
+    )
+    prove every i in fitting[..at] {
+      @has_all_at(
+        hits.terms,
+        hits.protected,
+        chunk_start + passed[i],
+        hits.probes.rows[i],
+        hits.probes.tails[i],
+      )
+    } by {
+      all_stay_at(
+        self,
+        terms_before,
+        protected_before,
+        hits.terms,
+        hits.protected,
+        chunk_start + passed[i],
+        hits.probes.rows[i],
+        hits.probes.tails[i],
+      )
+    }
+  }
+
+  prove every i, offset in passed {
+    @has_all_at(
+      hits.terms,
+      hits.protected,
+      chunk_start + offset,
+      hits.probes.rows[i],
+      hits.probes.tails[i],
+    )
+  } by {
+    if hits.probes.lanes[i] == 0 {
+      nothing_fits(
+        self,
+        hits.terms,
+        hits.protected,
+        chunk_start + offset,
+        hits.probes.rows[i],
+        hits.probes.tails[i],
+      )
+    } else {
+      prove fitting.has(u16(i))
+    }
+  }
+}
+
+// Adds a probe's hits, from each row of its slot.
+inline fn Index.add_hits_at(
+  self,
+  start: Size,
+  probes: Probes,
+  number: u16,
+  edit terms: List<Hit>,
+  edit protected: List<Hit>,
+) {
+  require number < chunk_size
+  proved require @are_listed(terms, protected, start)
+  proved require @table.has_lanes(probes.rows[number], probes.tails[number], probes.lanes[number])
+  claim @are_listed(terms, protected, start + 1)
+  claim (old terms).is_prefix_of(terms) and (old protected).is_prefix_of(protected)
+  claim @has_all_at(terms, protected, start, probes.rows[number], probes.tails[number])
+
+  spec first = probes.rows[number]
+  spec tail = probes.tails[number]
+  var row = probes.rows[number], fitting = probes.lanes[number]
+  loop {
+    invariant first <= row
+      and @table.has_lanes(row, tail, fitting)
+      and @are_listed(terms, protected, start + 1)
+    invariant (old terms).is_prefix_of(terms) and (old protected).is_prefix_of(protected)
+    invariant @may_follow(terms, start, row)
+    invariant every earlier in first..row {
+      @table.goes_on(earlier) and @has_row_at(terms, protected, start, earlier, tail)
+    }
+
+    spec terms_before = terms
+    spec protected_before = protected
+    @add_row_hits(start, row, fitting, proof_only(tail), edit terms, edit protected)
+    prove every earlier in first..row { @has_row_at(terms, protected, start, earlier, tail) } by {
+      row_stays(self, terms_before, protected_before, terms, protected, start, earlier, tail)
+    }
+
+    proof last_lane_goes_on(self, row, tail, fitting)
+    if fitting < next_row_lane { break }
+    row += 1
+    fitting = @table.rows[row].lanes_for(probes.tails[number])
+    proof next_row_may_follow(self, terms, start, row - 1)
+  }
+
+  prove every earlier in first..row + 1 { @has_row_at(terms, protected, start, earlier, tail) }
+}
+
+inline fn Index.add_row_hits(
+  self,
+  start: Size,
+  row: u32,
+  fitting: u8,
+  tail: ProofOnly<u64>,
+  edit terms: List<Hit>,
+  edit protected: List<Hit>,
+) {
+  proved require @table.has_lanes(row, tail, fitting)
+    and @are_listed(terms, protected, start + 1)
+    and @may_follow(terms, start, row)
+  claim @are_listed(terms, protected, start + 1) and @has_row_at(terms, protected, start, row, tail)
+  claim (old terms).is_prefix_of(terms) and (old protected).is_prefix_of(protected)
+  claim every i in old terms.size..terms.size { terms[i].row == row }
+
+  info = @table.infos[row]
+  protected_lanes = fitting & info.protected_lanes
+  term_lanes = fitting & ~(protected_lanes | next_row_lane)
+  proof lanes_are_split(self, row, tail, fitting, protected_lanes, term_lanes)
+  if protected_lanes != 0 {
+    protected.push(Hit { start, row, tag: 0, lanes: protected_lanes })
+    prove @is_hit(protected[protected.size - 1], true)
+  }
+
+  if term_lanes != 0 {
+    terms.push(Hit { start, row, tag: info.tags[term_lanes.trailing_zeros()], lanes: term_lanes })
+    prove @is_hit(terms[terms.size - 1], false)
+  }
+
+  prove every lane, next in @table.openings[row] {
+    if (tail & next.mask) == next.tail { @has_hit(terms, protected, start, next.phrase) }
+  } by {
+    prove has_bit(protected_lanes, lane) or has_bit(term_lanes, lane)
+    prove if has_bit(protected_lanes, lane) { @offers(protected[protected.size - 1], next.phrase) }
+    prove if has_bit(term_lanes, lane) { @offers(terms[terms.size - 1], next.phrase) }
   }
 }
 

@@ -290,3 +290,20 @@ proof fn track_ends(
     prove is_tracked(before, pattern, group, done, offsets, text, start)
   }
 }
+
+// The first round looks only forward, so it doesn't matter where a chunk begins.
+pub proof fn pattern_passes(filter: Prefilter, pattern: Pattern, text: [u8], base: Int, at: Int) {
+  require text.size <= 1 << 48, 0 <= base <= at < text.size
+  require filter.lets_through(pattern), pattern.rest_end(0, text, at) is not none
+  claim filter.has_start(text[base..], at - base)
+
+  prove filter.has_start(text, at)
+  prove every i in 0..prefix_size {
+    sketch.byte_at(text[base..], at - base + i) == sketch.byte_at(text, at + i)
+  }
+
+  prove sketch.starts_letter(text[base..], at - base) == sketch.starts_letter(text, at)
+  prove every count in 0..probes.size + 1 {
+    groups_after(filter, text[base..], at - base, count) == groups_after(filter, text, at, count)
+  }
+}
