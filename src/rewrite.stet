@@ -5,7 +5,7 @@
 import cpu/simd512
 import ./glossary { Glossary }
 import ./letters
-import ./overlaps { Span }
+import ./overlaps { Match, Span }
 import ./reference { Rewritten }
 import ./search { Hit, Hits, Index }
 import ./spellings { Spellings, max_size }
@@ -96,7 +96,8 @@ fn Rewriter.replace_any(
   edit counts: [Int],
 ) {
   if hit.start < progress.copied or hit.start >= limit { return }
-  (pair, end) = @index.longest_term(text, hit, limit) else return
+  Match { span, pair } = @index.longest_term(text, hit, limit) else return
+  end = span.end
   found = text[hit.start..end].utf8() else panic("a match is whole characters")
   append(text[progress.copied..hit.start], edit progress, edit out)
   append(@spellings.replacement_for(pair, found), edit progress, edit out)
@@ -128,7 +129,7 @@ simd fn Rewriter.replace_usual(
     }
 
     if start == 0 or start >= limit or start + stride > text.size { break }
-    spelling = @spellings.find_at(hit.tag, text, start) else break
+    spelling = @spellings.find_at(hit.tag, proof_only(@index.first_in(hit)), text, start) else break
     end = start + spelling.size
     new_start = written + (start - copied)
     if end > limit or new_start + stride > out.size { break }
@@ -143,7 +144,7 @@ simd fn Rewriter.replace_usual(
 
     copy_vectors<max_size>(@spellings.padded_replacement(spelling), edit out[new_start..])
     (copied, written) = (end, new_start + spelling.new_size)
-    counts[@spellings.pair_of(hit.tag)] += 1
+    counts[spelling.pair] += 1
     done += 1
   }
 

@@ -125,3 +125,14 @@ pub spec fn replaced(terms: Glossary, text: [u8], chosen: [Match]) -> [u8] {
 pub spec fn count_of(chosen: [Match], pair: Int) -> Int {
   chosen.count(found => found.pair == pair)
 }
+
+// These are all the places where a protected phrase stands, in order of their starts.
+pub spec fn are_all_protected(terms: Glossary, text: [u8], spans: [Span]) -> Bool {
+  (every span in spans { is_protected(terms, text, span) })
+    and (every span: Span {
+      if is_protected(terms, text, span) { spans.has(span) }
+    })
+    and every j in 0..spans.size {
+      every i in 0..j { spans[i].start <= spans[j].start }
+    }
+}

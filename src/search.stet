@@ -5,7 +5,7 @@
 // 2. A position's key picks a small group of phrases. One vector compares the next eight bytes of
 //    the sketch with seven of them, so phrases that share a first word cost no more than one.
 // 3. What's left is compared with the text itself. Only that can accept a match.
-part proofs/hits, proofs/index
+part proofs/hits, proofs/index, proofs/matches
 
 import masks
 import cpu/filters
@@ -14,7 +14,7 @@ import cpu/simd512
 import ./glossary { Glossary }
 import ./lanes { is_rising, numbers_below }
 import ./opening { Opening }
-import ./overlaps { Span }
+import ./overlaps { Match, Span }
 import ./phrase { Phrase }
 import ./prefilter { Chunk, Prefilter, chunk_size }
 import ./rules
@@ -610,36 +610,137 @@ inline fn Index.add_row_hits(
 
 // Returns the number of the phrase in a lane, which for a term is its pair's.
 fn Index.phrase_in(self, row: u32, lane: Int) -> Size {
+  claim if @openings_in(row).get(lane) is some(next) { result == next.phrase }
+
+  prove row >= @table.rows.size or @table.has_row(row, @phrases, @tags)
   @table.lane_phrases[Int(row) * lane_count + lane]
 }
 
 // Lists the protected phrases that stand at these hits, in order of their starts.
 pub fn Index.find_protected(self, text: [u8], hits: Hits, edit spans: List<Span>) {
+  proved require @are_hits_of(text, hits)
+  claim rules.are_all_protected(@terms, text, spans)
+
   spans.clear()
-  for hit in hits.protected {
-    var lanes = u64(hit.lanes)
-    while lanes != 0 {
-      phrase = @phrases[@phrase_in(hit.row, masks.first_set_bit(lanes))]
-      if phrase.quick_end_from(text, hit.start) is some(end) {
-        spans.push(Span { start: hit.start, end })
+  for at, hit in hits.protected {
+    invariant @are_sound(text, spans, if at == 0 { 0 } else { hits.protected[at - 1].start })
+    invariant every i in 0..at { @has_spans(text, spans, hits.protected[i], lane_count) }
+
+    spec before = spans
+    @add_protected(text, hit, edit spans)
+    prove every i in 0..at { @has_spans(text, spans, hits.protected[i], lane_count) } by {
+      spans_stay(self, text, before, spans, hits.protected[i], lane_count)
+    }
+  }
+
+  prove every span: Span {
+    if rules.is_protected(@terms, text, span) { spans.has(span) }
+  } by {
+    protected_is_listed(self, text, hits, spans, span)
+  }
+}
+
+inline fn Index.add_protected(self, text: [u8], hit: Hit, edit spans: List<Span>) {
+  proved require @is_hit(hit, true) and @are_sound(text, spans, hit.start)
+  claim @are_sound(text, spans, hit.start) and (old spans).is_prefix_of(spans)
+  claim @has_spans(text, spans, hit, lane_count)
+
+  var left = u64(hit.lanes)
+  spec var passed = 0
+  while left != 0 {
+    invariant are_left(left, hit.lanes, passed)
+    invariant @are_sound(text, spans, hit.start) and (old spans).is_prefix_of(spans)
+    invariant @has_spans(text, spans, hit, passed)
+
+    lane = masks.first_set_bit(left)
+    spec before = spans
+    prove @has_kind(hit.row, hit.lanes, true) and has_bit(hit.lanes, lane) and lane < lane_count
+    found = @phrases[@phrase_in(hit.row, lane)]
+    prove found.is_from(@terms) and found.role is :protected
+    if found.quick_end_from(text, hit.start) is some(end) {
+      spans.push(Span { start: hit.start, end })
+      prove rules.is_protected(@terms, text, Span { start: hit.start, end })
+    }
+
+    proof spans_stay(self, text, before, spans, hit, passed)
+    prove @has_spans(text, spans, hit, lane + 1)
+    left = masks.clear_first_set_bit(left)
+    spec passed = lane + 1
+  }
+}
+
+// Returns the longest term that stands at this hit and ends by `limit`.
+pub fn Index.longest_term(self, text: [u8], hit: Hit, limit: Size) -> Match? {
+  proved require @is_hit(hit, false)
+  claim if result is some(found) { @has_match(hit, text, found) and found.span.end <= limit }
+  claim every other: Match {
+    if @has_match(hit, text, other) and other.span.end <= limit {
+      result is some(found) and found.span.end >= other.span.end
+    }
+  }
+
+  var left = u64(hit.lanes)
+  spec var passed = 0
+  while left != 0 {
+    invariant are_left(left, hit.lanes, passed)
+    invariant every lane, next in @openings_in(hit.row) {
+      if lane < passed and has_bit(hit.lanes, lane) {
+        not (@end_of(next.phrase, text, hit.start) is some(end) and end <= limit)
+      }
+    }
+
+    lane = masks.first_set_bit(left)
+    prove @has_kind(hit.row, hit.lanes, false) and has_bit(hit.lanes, lane) and lane < lane_count
+    pair = @phrase_in(hit.row, lane)
+    if @phrases[pair].quick_end_from(text, hit.start) is some(end) and end <= limit {
+      found = Match { span: Span { start: hit.start, end }, pair }
+      proof term_is_phrase(self, text, found)
+      prove @has_match(hit, text, found)
+      prove every other: Match {
+        if @has_match(hit, text, other) and other.span.end <= limit { end >= other.span.end }
+      } by {
+        term_is_phrase(self, text, other)
+        earlier_lane_is_longer(self, text, hit, lane, found, other)
       }
 
-      lanes = masks.clear_first_set_bit(lanes)
+      return found
+    }
+
+    left = masks.clear_first_set_bit(left)
+    spec passed = lane + 1
+  }
+
+  prove every other: Match {
+    not (@has_match(hit, text, other) and other.span.end <= limit)
+  } by {
+    term_is_phrase(self, text, other)
+  }
+
+  none
+}
+
+// The match is a term of the glossary that stands in the text, and one of this hit's.
+pub spec fn Index.has_match(self, hit: Hit, text: [u8], found: Match) -> Bool {
+  found.span.start == hit.start and @offers(hit, found.pair) and rules.is_term(@terms, text, found)
+}
+
+// An earlier hit's terms start earlier, or are no shorter.
+pub spec fn Index.are_ranked(self, hits: [Hit], text: [u8]) -> Bool {
+  (every hit in hits { @is_hit(hit, false) }) and every j in 0..hits.size {
+    every i in 0..j {
+      hits[i].start <= hits[j].start and @outranks(hits[i], hits[j], text)
     }
   }
 }
 
-// Returns the pair and the end of the longest term that stands at this hit and ends by `limit`.
-pub fn Index.longest_term(self, text: [u8], hit: Hit, limit: Size) -> (Size, Size)? {
-  var lanes = u64(hit.lanes)
-  while lanes != 0 {
-    pair = @phrase_in(hit.row, masks.first_set_bit(lanes))
-    if @phrases[pair].quick_end_from(text, hit.start) is some(end) and end <= limit {
-      return (pair, end)
+pub spec fn Index.outranks(self, earlier: Hit, later: Hit, text: [u8]) -> Bool {
+  opaque
+
+  every one: Match {
+    every other: Match {
+      if @has_match(earlier, text, one) and @has_match(later, text, other) {
+        one.span.ranks_with_or_above(other.span)
+      }
     }
-
-    lanes = masks.clear_first_set_bit(lanes)
   }
-
-  none
 }

@@ -1,10 +1,13 @@
 // The usual ways to spell each old term, with the replacement for each worked out in advance. Most
 // matches then take one comparison of bytes, and no thought about case.
+part proofs/spellings
+
 import masks
 import unicode
 import ./casing { Style }
-import ./glossary { Pair }
+import ./glossary { Pair, Term }
 import ./letters
+import ./rules
 
 // A spelling is compared in one vector of this size. A longer one isn't listed.
 pub const max_size = 64
@@ -14,45 +17,105 @@ pub const max_size = 64
 const number_size = 4
 const header_size = 2
 
-// The sizes of a spelling that was found, and where its replacement is in the pool.
-pub data Spelling { size: u8, new_size: u8, replacement: Size }
+// The sizes of a spelling that was found, where its replacement is in the pool, and its pair's
+// number.
+pub data Spelling { size: u8, new_size: u8, replacement: Size, pair: Size }
 
-// A pair's old term, and its new term in each of `Style.all`.
-type Replacement { old_term: Text, styled: List<Text> }
+// A pair, and its new term in each of `Style.all`.
+type Replacement { pair: Pair, styled: List<Term> }
+  claim every style: Style {
+    @styled.get(Int(style)) is some(term) and casing.styled_term(style, @pair.new_term) == term
+  }
 
 pub type Spellings {
   replacements: List<Replacement>,
   pub readonly tags: List<u32>,  // where each pair is in the pool
   pool: List<u8>,  // It ends in padding, so that a whole vector can be read from anywhere.
+  pub readonly pairs: ProofOnly<List<Pair>>,
+}
+  claim @replacements.size == @pairs.size and @tags.size == @pairs.size
+  claim every number, pair in @pairs {
+    @replacements[number].pair == pair and is_record(@pool, @tags[number], number, pair)
+  }
+
+fn Replacement.new(pair: Pair) -> Replacement {
+  claim result.pair == pair
+
+  styled = Style.all.map(
+    style => casing.styled_term(style, pair.new_term) else panic("a term keeps its letters")
+  )
+  Replacement { pair, styled }
 }
 
 pub fn Spellings.new(pairs: [Pair]) -> Spellings {
-  replacements = pairs.map(pair => Replacement {
-    old_term: pair.old_term,
-    styled: Style.all.map(style => casing.apply(style, pair.new_term)),
-  })
+  claim result.pairs == pairs
 
   // The pool begins with an empty list, for any pairs that a tag is too small for.
-  var tags = List.filled(pairs.size, u32(0)), pool = List.filled(number_size + 1, u8(0))
-  for number, pair in replacements {
-    tags[number] = u32.of(pool.size) else break
-    pool.put_le32(u32(number))
-    for found in usual_spellings(pair.old_term) {
-      replacement = pair.for_spelling(found)
-      if found.size > max_size or replacement.size > max_size { continue }
-      pool.extend([u8(found.size), u8(replacement.size)])
-      pool.extend(found)
-      pool.extend(replacement)
+  var replacements = List<Replacement>()
+  var tags = List<u32>()
+  var pool = List.filled(number_size + 1, u8(0))
+  for number, pair in pairs {
+    invariant replacements.size == number and tags.size == number and pool.get(number_size) == 0
+    invariant every i in 0..number {
+      replacements[i].pair == pairs[i] and is_record(pool, tags[i], i, pairs[i])
     }
 
-    pool.push(0)
+    spec before = pool
+    replacement = Replacement(pair)
+    tag = u32.of(pool.size) else 0
+    if tag > 0 { add_record(edit pool, number, replacement) }
+    prove every i in 0..number { is_record(pool, tags[i], i, pairs[i]) } by {
+      record_stays(before, pool, tags[i], i, pairs[i])
+    }
+
+    prove is_record(pool, tag, number, pair)
+    tags.push(tag)
+    replacements.push(replacement)
   }
 
+  spec unpadded = pool
   pool.grow_by(header_size + max_size, 0)
-  Spellings { replacements, tags, pool }
+  prove every i, pair in pairs { is_record(pool, tags[i], i, pair) } by {
+    record_stays(unpadded, pool, tags[i], i, pair)
+  }
+
+  Spellings { replacements, tags, pool, pairs: proof_only(pairs) }
+}
+
+fn add_record(edit pool: List<u8>, number: Size, replacement: Replacement) {
+  claim (old pool).is_prefix_of(pool) and is_record(pool, old pool.size, number, replacement.pair)
+
+  pool.put_le32(u32(number))
+  spec numbered = pool
+  for found in usual_spellings(replacement.pair.old_term) {
+    invariant numbered.is_prefix_of(pool)
+      and is_run(pool, numbered.size, pool.size, replacement.pair)
+
+    new_term = replacement.for_spelling(found)
+    if found.size > max_size or new_term.size > max_size { continue }
+    spec before = pool
+    pool.extend([u8(found.size), u8(new_term.size)])
+    pool.extend(found)
+    pool.extend(new_term)
+    prove pool[before.size + header_size..][..found.size] == found.bytes
+    prove pool[before.size + header_size + found.size..] == new_term.bytes
+    prove is_entry(pool, before.size, replacement.pair)
+    proof run_stays(before, pool, numbered.size, before.size, replacement.pair)
+    proof run_grows(pool, numbered.size, before.size, replacement.pair)
+  }
+
+  spec listed = pool
+  pool.push(0)
+  proof run_stays(listed, pool, numbered.size, listed.size, replacement.pair)
+  prove pool.le32(old pool.size) == numbered.le32(old pool.size)
+  prove is_list(pool, numbered.size, replacement.pair)
 }
 
 fn usual_spellings(term: Str) -> List<Text> {
+  claim every spelling in result {
+    letters.folded_from(spelling, 0) == letters.folded_from(term, 0)
+  }
+
   lower = unicode.lower(term)
   var all: List<Text> = [term]
   for style in [Style.lower, :sentence, :title, :upper] {
@@ -66,11 +129,15 @@ fn usual_spellings(term: Str) -> List<Text> {
 }
 
 fn Replacement.for_spelling(self, found: Str) -> Str {
-  @styled[Int(casing.style_of(found, @old_term))]
+  claim result.bytes == rules.wording(@pair, found)
+
+  @styled[Int(casing.style_of(found, @pair.old_term))]
 }
 
 // Returns the replacement for any spelling of the pair's old term.
 pub fn Spellings.replacement_for(self, pair: Size, found: Str) -> Str {
+  claim @pairs.get(pair) is some(terms) and result.bytes == rules.wording(terms, found)
+
   @replacements[pair].for_spelling(found)
 }
 
@@ -79,25 +146,61 @@ pub inline fn Spellings.prefetch(self, tag: u32) {
   @pool.prefetch(Int(tag) + max_size)
 }
 
-pub inline fn Spellings.pair_of(self, tag: u32) -> Size { @pool.load_le32(tag) }
-
 // Returns the pair's listed spelling that's at `start`, if there is one.
-pub inline fn Spellings.find_at(self, tag: u32, text: [u8], start: Size) -> Spelling? {
+pub inline fn Spellings.find_at(
+  self,
+  tag: u32,
+  number: ProofOnly<Int>,
+  text: [u8],
+  start: Size,
+) -> Spelling? {
   require start + max_size <= text.size
+  proved require @tags.get(number) == tag
+  claim if result is some(spelling) { spelling.pair == number and @is_at(spelling, text, start) }
 
+  spec pair = @pairs[number]
   var at = Int(tag) + number_size
   loop {
+    invariant is_list(@pool, at, pair) and (@pool.le32(tag) == number or @pool.get(at) == 0)
+
     entry = @pool[at..at + header_size + max_size]
     (size, new_size) = (entry[0], entry[1])
     if size == 0 { return none }
+    proof list_goes_on(@pool, at, pair)
     differences = masks.bitmask_x64(k => text[start + k] != entry[header_size + k])
     at += header_size + size
     if masks.first_set_bit(differences) >= size {
-      return Spelling { size, new_size, replacement: at }
+      prove text[start..start + size] == @pool[at - size..at] by {
+        prove every k in 0..size { text[start + k] == @pool[at - size + k] } by {
+          prove not has_bit(differences, k)
+        }
+      }
+
+      proof rules.folding_alike_matches(
+        rules.term_pattern(pair),
+        0,
+        text[start..start + size],
+        0,
+        text,
+        start,
+      )
+      return Spelling { size, new_size, replacement: at, pair: @pool.load_le32(tag) }
     }
 
     at += new_size
   }
+}
+
+// The text spells the pair's old term here, and the pool has the right wording for that spelling.
+pub spec fn Spellings.is_at(self, spelling: Spelling, text: [u8], start: Int) -> Bool {
+  end = start + spelling.size
+  0 < spelling.size <= max_size
+    and spelling.new_size <= max_size
+    and @pairs.get(spelling.pair) is some(pair)
+    and rules.term_pattern(pair).rest_end(0, text, start) == end
+    and rules.between(@pool, spelling.replacement, spelling.replacement + spelling.new_size)
+      == rules.wording(pair, rules.between(text, start, end))
+    and spelling.replacement + spelling.new_size <= @pool.size
 }
 
 // Returns `max_size` bytes that begin with the replacement.

@@ -31,3 +31,55 @@ proof fn comes_no_later(terms: Glossary, text: [u8], one: [Match], other: [Match
   prove every i in at..other.size { other[at].span.ranks_with_or_above(other[i].span) }
   prove overlaps.is_decided(one[at].span, other)
 }
+
+// A term matches any text that folds to the same letters.
+pub proof fn folding_alike_matches(
+  term: Pattern,
+  done: Int,
+  found: [u8],
+  at: Int,
+  text: [u8],
+  start: Int,
+) {
+  require not term.has_gaps, is_utf8(found), appears_at(text, found, start)
+  require 0 <= at <= found.size, not is_continuation_byte(found, at)
+  require 0 <= done <= term.folded.size, term.folded[done..] == folded_from(found, at)
+  claim term.rest_end(done, text, start + at) == start + found.size
+  decreases found.size - at
+
+  if at < found.size {
+    letters.next_char(found, at)
+    (c, next) = (char_in(found, at), at + size_at(found, at))
+    wanted = letters.bytes_of(fold(c))
+    prove term.folded[done..] == wanted + folded_from(found, next)
+    letters.char_has_bytes(found, at)
+    letters.bytes_are_char(text, start + at, c)
+    letters.bytes_are_char(term.folded, done, fold(c))
+    folding_alike_matches(term, done + wanted.size, found, next, text, start)
+  }
+}
+
+// Of two terms that are spelled at one position, the one with more bytes ends no sooner.
+pub proof fn longer_ends_later(longer: Pattern, shorter: Pattern, done: Int, text: [u8], at: Int) {
+  require not longer.has_gaps, not shorter.has_gaps, longer.folded.size >= shorter.folded.size
+  claim if longer.rest_end(done, text, at) is some(late)
+      and shorter.rest_end(done, text, at) is some(early) {
+    late >= early
+  }
+
+  decreases shorter.folded.size - done
+
+  if done < shorter.folded.size
+      and is_char_at(longer.folded, done)
+      and is_char_at(shorter.folded, done) {
+    letters.char_has_bytes(longer.folded, done)
+    letters.char_has_bytes(shorter.folded, done)
+    longer_ends_later(
+      longer,
+      shorter,
+      done + size_at(shorter.folded, done),
+      text,
+      at + size_at(text, at),
+    )
+  }
+}
