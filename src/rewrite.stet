@@ -2,11 +2,14 @@
 //
 // The search lists the places where a phrase may stand. The protected phrases among those are
 // found first. Then one pass checks each term, settles its overlaps, and writes the new text.
+part proofs/rewrite
+
 import cpu/simd512
 import ./glossary { Glossary }
 import ./letters
 import ./overlaps { Match, Span }
 import ./reference { Rewritten }
+import ./rules
 import ./search { Hit, Hits, Index }
 import ./spellings { Spellings, max_size }
 
@@ -18,6 +21,10 @@ const stride = 192
 const lookahead = 4
 
 pub type Rewriter { index: Index, spellings: Spellings, pub readonly pair_count: Size }
+  claim @spellings.pairs == @index.terms.pairs and @spellings.tags == @index.tags
+  claim @pair_count == @index.terms.pairs.size
+
+pub spec fn Rewriter.terms(self) -> Glossary { @index.terms }
 
 // The memory for rewriting one text after another.
 pub type Workspace {
@@ -25,7 +32,9 @@ pub type Workspace {
   protected: List<Span> = [],
   bytes: List<u8> = [],  // The new text is at the start, and the rest is room.
   size: Size = 0,
+  pub readonly chosen: ProofOnly<List<Match>> = proof_only([]),  // the matches that were replaced
 }
+  claim @size <= @bytes.size
 
 pub fn Workspace.new() -> Workspace { Workspace {} }
 
@@ -33,9 +42,15 @@ pub fn Workspace.new() -> Workspace { Workspace {} }
 pub fn Workspace.output(self) -> [u8] { @bytes[..@size] }
 
 // How far a rewrite has come: the text before `copied` is now the output before `written`.
-data Progress { copied: Size = 0, written: Size = 0 }
+data Progress {
+  copied: Size = 0,
+  written: Size = 0,
+  chosen: ProofOnly<List<Match>> = proof_only([]),
+}
 
 pub fn Rewriter.new(glossary: Glossary) -> Rewriter {
+  claim identical(result.terms(), glossary)
+
   spellings = Spellings(glossary.pairs)
   Rewriter { index: Index(glossary, spellings.tags), spellings, pair_count: glossary.pairs.size }
 }
@@ -53,56 +68,105 @@ pub fn rewrite(glossary: Glossary, text: Str) -> Rewritten {
 pub fn Rewriter.rewrite_into(self, text: [u8], edit space: Workspace, edit counts: [Int]) {
   proved require is_utf8(text)
 
+  // Of all the terms in the text that touch no protected phrase, the earliest and then the longest
+  // are replaced. Nothing else changes, and nothing that `space` held before matters.
+  claim rules.is_choice(@terms(), text, space.chosen)
+  claim space.output() == rules.replaced(@terms(), text, space.chosen)
+  claim every pair, count in counts {
+    count == (old counts)[pair] + rules.count_of(space.chosen, pair)
+  }
+
   @index.find_hits(text, edit space.hits)
   @index.find_protected(text, space.hits, edit space.protected)
   space.bytes.grow_to(text.size + text.size / 16 + stride + max_size, 0)
 
   var progress = Progress {}, hits = space.hits.terms[..], protected = space.protected[..]
   var limit = protected.first()?.start else text.size
+  spec all = space.protected
+  spec room = space.bytes.size
+  spec var passed = 0
+  proof search.terms_are_hit(@index, text, space.hits)
+  prove @is_settled_but(hits, text, [])
   loop {
+    invariant @is_settled_but(hits, text, progress.chosen)
+      and @is_written(text, progress, space.bytes)
+    invariant are_counted(counts, progress.chosen, old counts, []) and space.bytes.size >= room
+    invariant 0 <= passed <= all.size
+      and protected == all[passed..]
+      and limit == limit_at(all, passed, text)
+    invariant hits.is_empty() or every i in 0..passed { all[i].end <= hits[0].start }
+
+    spec before = hits
+    prove @index.are_ranked(before, text)
+    proof if not hits.is_empty() { limit_is_clear(self, text, all, passed, hits[0].start) }
     hits = hits[@replace_usual(text, hits, limit, edit progress, edit space.bytes, edit counts)..]
     hit = hits.first() else break
+    prove hit.start >= before[0].start and @index.are_ranked(hits, text)
 
     // A match that starts here or later, and ends by `limit`, touches no protected phrase.
     if protected.first() is some(next) and next.end <= hit.start {
       protected = protected[1..]
       limit = protected.first()?.start else text.size
+      spec passed += 1
     } else {
-      @replace_any(text, hit, limit, edit progress, edit space.bytes, edit counts)
+      proof limit_is_clear(self, text, all, passed, hit.start)
+      @replace_any(text, hits, limit, edit progress, edit space.bytes, edit counts)
       hits = hits[1..]
     }
   }
 
-  append(text[progress.copied..], edit progress, edit space.bytes)
-  space.size = progress.written
+  append(text[progress.copied..], edit progress.written, edit space.bytes)
+  (space.size, space.chosen) = (progress.written, progress.chosen)
 }
 
-fn append(part: [u8], edit progress: Progress, edit out: List<u8>) {
-  end = progress.written + part.size
+fn append(part: [u8], edit written: Size, edit out: List<u8>) {
+  proved require written <= out.size
+  claim written <= out.size and out[..written] == (old out)[..old written] + part
+  claim out.size >= old out.size
+
+  end = written + part.size
   if out.size < end + stride + max_size { out.grow_to(end + end / 4 + stride + max_size, 0) }
-  out[progress.written..end].copy_from(part)
-  progress.written = end
+  out[written..end].copy_from(part)
+  written = end
 }
 
-// Replaces the hit's longest term that matches and ends by `limit`, unless it's inside the last
-// match.
+// Replaces the first hit's longest term that matches and ends by `limit`, unless it's inside the
+// last match.
 fn Rewriter.replace_any(
   self,
   text: [u8],
-  hit: Hit,
+  hits: [Hit],
   limit: Size,
   edit progress: Progress,
   edit out: List<u8>,
   edit counts: [Int],
 ) {
-  if hit.start < progress.copied or hit.start >= limit { return }
-  Match { span, pair } = @index.longest_term(text, hit, limit) else return
-  end = span.end
-  found = text[hit.start..end].utf8() else panic("a match is whole characters")
-  append(text[progress.copied..hit.start], edit progress, edit out)
-  append(@spellings.replacement_for(pair, found), edit progress, edit out)
-  progress.copied = end
-  counts[pair] += 1
+  require hits.size > 0
+  proved require @is_settled_but(hits, text, progress.chosen) and @is_written(text, progress, out)
+  proved require @is_clear(text, hits[0].start, limit) and @is_blocked(text, hits[0].start, limit)
+  claim @is_settled_but(hits[1..], text, progress.chosen) and @is_written(text, progress, out)
+  claim are_counted(counts, progress.chosen, old counts, (old progress).chosen)
+    and out.size >= old out.size
+
+  hit = hits[0]
+  prove @index.is_hit(hit, false)
+  if hit.start < progress.copied or hit.start >= limit {
+    proof hit_is_passed(self, hits, text, progress.chosen)
+    return
+  }
+
+  found = @index.longest_term(text, hit, limit) else {
+    proof hit_is_passed(self, hits, text, progress.chosen)
+    return
+  }
+
+  proof hit_is_taken(self, hits, text, progress.chosen, found, limit)
+  spelling = text[hit.start..found.span.end].utf8() else panic("a match is whole characters")
+  append(text[progress.copied..hit.start], edit progress.written, edit out)
+  append(@spellings.replacement_for(found.pair, spelling), edit progress.written, edit out)
+  proof match_is_added(@terms(), text, progress.chosen, found)
+  (progress.copied, progress.chosen) = (found.span.end, proof_only(progress.chosen + [found]))
+  counts[found.pair] += 1
 }
 
 // Does what `replace_any` would for each hit, and returns how many it has dealt with. It stops at
@@ -117,47 +181,91 @@ simd fn Rewriter.replace_usual(
   edit out: [u8],
   edit counts: [Int],
 ) -> Size {
+  proved require @is_settled_but(hits, text, progress.chosen) and @is_written(text, progress, out)
+  proved require hits.is_empty() or @is_clear(text, hits[0].start, limit)
+  claim result <= hits.size and @is_settled_but(hits[result..], text, progress.chosen)
+  claim @is_written(text, progress, out)
+  claim are_counted(counts, progress.chosen, old counts, (old progress).chosen)
+
   simd512.enable()
-  var copied = progress.copied, written = progress.written, done: Size = 0
+  var copied = progress.copied, written = progress.written, chosen = progress.chosen, done: Size = 0
+  prove @index.are_ranked(hits, text)
   while done < hits.size {
+    invariant done <= hits.size and @is_settled_but(hits[done..], text, chosen)
+    invariant @is_written(text, Progress { copied, written, chosen }, out)
+    invariant are_counted(counts, chosen, old counts, progress.chosen)
+
     if hits.get(done + lookahead) is some(later) { @spellings.prefetch(later.tag) }
     hit = hits[done]
     start = hit.start
+    prove hits[done..][1..] == hits[done + 1..] and hits[done..][0] == hit
     if start < copied {
+      proof hit_is_passed(self, hits[done..], text, chosen)
       done += 1
       continue
     }
 
     if start == 0 or start >= limit or start + stride > text.size { break }
+    proof search.tag_is_first(@index, hit)
     spelling = @spellings.find_at(hit.tag, proof_only(@index.first_in(hit)), text, start) else break
     end = start + spelling.size
     new_start = written + (start - copied)
     if end > limit or new_start + stride > out.size { break }
     if not letters.are_word_edges(text, start, end) { break }
 
-    var at = 0
-    loop {
-      copy_vectors<stride>(text[copied + at..], edit out[written + at..])
-      at += stride
-      if copied + at >= start { break }
-    }
+    spec found = Match { span: Span { start, end }, pair: spelling.pair }
+    prove @index.has_match(hit, text, found)
+    proof search.first_is_longest(@index, text, hit, found)
+    prove hits[0].start <= start and @is_clear(text, start, limit)
+    proof hit_is_taken(self, hits[done..], text, chosen, found, limit)
+    proof match_is_added(@terms(), text, chosen, found)
 
-    copy_vectors<max_size>(@spellings.padded_replacement(spelling), edit out[new_start..])
+    spec before = out[..written]
+    copy_with_excess(text, copied, start, edit out, written)
+    replacement = @spellings.padded_replacement(spelling)
+    prove replacement[..spelling.new_size] == rules.replacement(@terms(), text, found)
+    copy_vectors<max_size>(replacement, 0, edit out, new_start)
+    prove out[new_start..new_start + spelling.new_size] == replacement[..spelling.new_size]
+    prove out[..new_start + spelling.new_size]
+      == before + text[copied..start] + replacement[..spelling.new_size]
     (copied, written) = (end, new_start + spelling.new_size)
+    chosen = proof_only(chosen + [found])
     counts[spelling.pair] += 1
     done += 1
   }
 
-  progress = Progress { copied, written }
+  progress = Progress { copied, written, chosen }
   done
 }
 
-inline fn copy_vectors<n>(from: [u8], edit to: [u8]) {
-  require from.size >= n, to.size >= n
+// Copies the text from `start` up to `end`, and up to `stride` bytes more.
+inline fn copy_with_excess(text: [u8], start: Size, end: Size, edit out: [u8], to: Size) {
+  proved require start <= end and to <= out.size
+  claim to + (end - start) <= out.size and end <= text.size
+  claim out[..to + (end - start)] == (old out)[..to] + text[start..end]
+
+  var at: Size = 0
+  loop {
+    invariant to + at <= out.size and out[..to] == (old out)[..to]
+    invariant start + at <= text.size or at == 0
+    invariant every i in 0..at { out[to + i] == text[start + i] }
+
+    copy_vectors<stride>(text, start + at, edit out, to + at)
+    at += stride
+    if start + at >= end { break }
+  }
+}
+
+inline fn copy_vectors<n>(from: [u8], start: Size, edit out: [u8], to: Size) {
+  require start + n <= from.size, to + n <= out.size, n % 64 == 0
+  claim out[..to] == (old out)[..to] and every i in 0..n { out[to + i] == from[start + i] }
 
   for first in 0..n by 64 {
+    invariant out[..to] == (old out)[..to]
+      and every i in 0..min(first, n) { out[to + i] == from[start + i] }
+
     var row = [u8(0); 64]
-    for k in 0..64 { row[k] = from[first + k] }
-    for k in 0..64 { to[first + k] = row[k] }
+    for k in 0..64 { row[k] = from[start + first + k] }
+    for k in 0..64 { out[to + first + k] = row[k] }
   }
 }

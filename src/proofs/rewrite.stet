@@ -1,0 +1,144 @@
+part of rewrite
+
+// The rules hold so far. Each term that they don't decide yet is at one of these hits, past the
+// last match that was chosen.
+spec fn Rewriter.is_settled_but(self, hits: [Hit], text: [u8], chosen: [Match]) -> Bool {
+  opaque
+
+  @index.are_ranked(hits, text)
+    and (every winner in chosen { rules.may_replace(@terms(), text, winner) })
+    and (every i in 1..chosen.size { chosen[i - 1].span.end <= chosen[i].span.start })
+    and every other: Match {
+      if rules.may_replace(@terms(), text, other) {
+        overlaps.is_decided(other.span, chosen)
+          or (other.span.start >= rules.end_of(chosen)
+            and any hit in hits { @index.has_match(hit, text, other) })
+      }
+    }
+}
+
+spec fn Rewriter.is_written(self, text: [u8], progress: Progress, out: [u8]) -> Bool {
+  progress.copied == rules.end_of(progress.chosen)
+    and progress.written <= out.size
+    and out[..progress.written] == rules.through_last(@terms(), text, progress.chosen)
+}
+
+spec fn are_counted(
+  counts: [Int],
+  chosen: [Match],
+  earlier_counts: [Int],
+  earlier: [Match],
+) -> Bool {
+  counts.size == earlier_counts.size and every pair, count in counts {
+    count - rules.count_of(chosen, pair) == earlier_counts[pair] - rules.count_of(earlier, pair)
+  }
+}
+
+spec fn limit_at(protected: [Span], passed: Int, text: [u8]) -> Int {
+  if protected.get(passed) is some(next) { next.start } else { text.size }
+}
+
+// No protected phrase has a byte from `start` up to `limit`.
+spec fn Rewriter.is_clear(self, text: [u8], start: Int, limit: Int) -> Bool {
+  every span: Span {
+    if rules.is_protected(@terms(), text, span) { span.end <= start or limit <= span.start }
+  }
+}
+
+// No term that starts here and goes past `limit` may be replaced.
+spec fn Rewriter.is_blocked(self, text: [u8], start: Int, limit: Int) -> Bool {
+  every other: Match {
+    if other.span.start == start and rules.may_replace(@terms(), text, other) {
+      other.span.end <= limit
+    }
+  }
+}
+
+proof fn limit_is_clear(
+  rewriter: Rewriter,
+  text: [u8],
+  protected: [Span],
+  passed: Int,
+  start: Int,
+) {
+  require rules.are_all_protected(rewriter.terms(), text, protected), 0 <= passed <= protected.size
+  require every i in 0..passed { protected[i].end <= start }
+
+  spec limit = limit_at(protected, passed, text)
+  claim rewriter.is_clear(text, start, limit)
+  claim if passed == protected.size or protected[passed].end > start {
+    rewriter.is_blocked(text, start, limit)
+  }
+
+  prove passed == protected.size or rules.is_protected(rewriter.terms(), text, protected[passed])
+}
+
+proof fn hit_is_passed(rewriter: Rewriter, hits: [Hit], text: [u8], chosen: [Match]) {
+  require hits.size > 0, rewriter.is_settled_but(hits, text, chosen)
+  require hits[0].start < rules.end_of(chosen) or every other: Match {
+    not (rewriter.index.has_match(hits[0], text, other)
+      and rules.may_replace(rewriter.terms(), text, other))
+  }
+
+  claim rewriter.is_settled_but(hits[1..], text, chosen)
+
+  prove rewriter.index.are_ranked(hits[1..], text)
+  prove every other: Match {
+    if rules.may_replace(rewriter.terms(), text, other)
+        and not overlaps.is_decided(other.span, chosen) {
+      other.span.start >= rules.end_of(chosen)
+        and any hit in hits[1..] { rewriter.index.has_match(hit, text, other) }
+    }
+  }
+}
+
+proof fn hit_is_taken(
+  rewriter: Rewriter,
+  hits: [Hit],
+  text: [u8],
+  chosen: [Match],
+  found: Match,
+  limit: Int,
+) {
+  require hits.size > 0, rewriter.is_settled_but(hits, text, chosen)
+  require rewriter.index.has_match(hits[0], text, found), rules.end_of(chosen) <= found.span.start
+  require rewriter.is_clear(text, found.span.start, limit), found.span.end <= limit
+  require every other: Match {
+    if rewriter.index.has_match(hits[0], text, other)
+        and rules.may_replace(rewriter.terms(), text, other) {
+      found.span.end >= other.span.end
+    }
+  }
+
+  claim rewriter.is_settled_but(hits[1..], text, chosen + [found])
+
+  more = chosen + [found]
+  prove rewriter.index.are_ranked(hits, text) and rewriter.index.are_ranked(hits[1..], text)
+  prove rules.may_replace(rewriter.terms(), text, found)
+  prove every other: Match {
+    if rules.may_replace(rewriter.terms(), text, other) {
+      overlaps.is_decided(other.span, more)
+        or (other.span.start >= rules.end_of(more)
+          and any hit in hits[1..] { rewriter.index.has_match(hit, text, other) })
+    }
+  } by {
+    prove more[chosen.size] == found
+    if overlaps.is_decided(other.span, chosen) {
+      prove overlaps.is_decided(other.span, more)
+    } else {
+      prove any hit in hits { rewriter.index.has_match(hit, text, other) }
+      prove every i in 1..hits.size { rewriter.index.outranks(hits[0], hits[i], text) }
+      prove found.span.ranks_with_or_above(other.span)
+    }
+  }
+}
+
+proof fn match_is_added(terms: Glossary, text: [u8], chosen: [Match], found: Match) {
+  claim rules.through_last(terms, text, chosen + [found])
+    == rules.through_last(terms, text, chosen)
+      + rules.between(text, rules.end_of(chosen), found.span.start)
+      + rules.replacement(terms, text, found)
+  claim every pair: Int {
+    rules.count_of(chosen + [found], pair) == rules.count_of(chosen, pair) + Int(pair == found.pair)
+  }
+}
