@@ -3,9 +3,12 @@
 // A cut is at the start of the white space between two words. No phrase can reach across it, unless
 // the phrase has white space between those same two characters. Only the bytes near a position
 // decide, so two cores that read different parts of a file agree on it.
-import unicode
+part proofs/cuts
+
 import ./glossary { Glossary }
-import ./letters
+import ./letters { after_spaces, char_in, is_char_at, size_at }
+import ./overlaps { Match }
+import ./rules { Pattern }
 
 const max_char_size = 4
 const max_gap = 8
@@ -16,48 +19,160 @@ pub const reach_back = max_char_size
 pub const reach = max_gap + max_char_size
 
 // The characters on the two sides of each gap in a phrase, folded.
-pub type Cuts { joins: Set<(Char, Char)> }
+type Joins = Set<(Char, Char)>
 
-pub fn Cuts.new(glossary: Glossary) -> Cuts {
-  var cuts = Cuts { joins: Set() }
-  for pair in glossary.pairs { cuts.add_joins(pair.old_term) }
-  for phrase in glossary.protected { cuts.add_joins(phrase) }
-  cuts
+pub type Cuts { joins: Joins, pub readonly terms: ProofOnly<Glossary> }
+  claim every pair in @terms.pairs { has_joins(@joins, rules.term_pattern(pair).folded) }
+  claim every phrase in @terms.protected {
+    if rules.protected_pattern(phrase) is some(pattern) { has_joins(@joins, pattern.folded) }
+  }
+
+pub fn Cuts.new(terms: Glossary) -> Cuts {
+  claim identical(result.terms, terms)
+
+  var joins: Joins = Set()
+  for at, pair in terms.pairs {
+    invariant every i in 0..at { has_joins(joins, rules.term_pattern(terms.pairs[i]).folded) }
+
+    add_joins(edit joins, letters.fold_text(pair.old_term))
+  }
+
+  for at, phrase in terms.protected {
+    invariant every pair in terms.pairs { has_joins(joins, rules.term_pattern(pair).folded) }
+    invariant every i in 0..at {
+      if rules.protected_pattern(terms.protected[i]) is some(pattern) {
+        has_joins(joins, pattern.folded)
+      }
+    }
+
+    add_joins(edit joins, letters.fold_text(glossary.single_spaced(phrase) else continue))
+  }
+
+  Cuts { joins, terms: proof_only(terms) }
 }
 
-fn Cuts.add_joins(edit self, phrase: Str) {
-  var last: Char? = none
-  for word in unicode.words(phrase) {
-    chars = letters.fold_text(word).char_list()
-    if last is some(before) { @joins.add((before, chars[0])) }
-    last = chars.last()
+// The phrase can't end in white space.
+fn add_joins(edit joins: Joins, folded: Str) {
+  claim has_joins(joins, folded) and joins.has_all(old joins)
+
+  var at: Size = 0
+  while at < folded.size {
+    invariant joins.has_all(old joins) and every i in 0..at { has_join_at(joins, folded, i) }
+
+    (c, size) = letters.char_at(folded, at)
+    next = letters.skip_spaces(folded, at + size)
+    if next > at + size and not c.is_space() { joins.add((c, letters.char_at(folded, next).0)) }
+    prove has_join_at(joins, folded, at)
+      and every i in at + 1..at + size { not is_char_at(folded, i) }
+    at += size
   }
 }
 
-// Returns the first cut that's at or after `from`, and before `to`. There's none in the last
-// `reach` bytes. They needn't be UTF-8, and a cut never changes whether they are.
+// There's a cut at this position. There's none in the last `reach` bytes.
+pub spec fn Cuts.is_at(self, bytes: [u8], at: Int) -> Bool {
+  opaque
+
+  if not (0 < at < bytes.size - reach and gap_bytes.has(bytes[at])) { return false }
+  (start, end) =
+    (start_of_last(bytes, at, max(at - reach_back, 0)), end_of_gap(bytes, at, at + max_gap))
+  (before, after) = (char_in(bytes, start), char_in(bytes, end))
+  is_char_at(bytes, start)
+    and is_char_at(bytes, end)
+    and not (before.is_space()
+      or after.is_space()
+      or @joins.has((letters.fold(before), letters.fold(after))))
+}
+
+// Returns the first cut that's at or after `from`, and before `to`. The bytes needn't be UTF-8.
 pub fn Cuts.find(self, bytes: [u8], from: Size, to: Size) -> Size? {
+  claim if result is some(cut) { from <= cut < to and @is_at(bytes, cut) }
+  claim every at in from..(result else to) { not @is_at(bytes, at) }
+
   end = min(to, bytes.size - reach)
   var at = max(from, 1)
   while at < end {
+    invariant every i in from..at { not @is_at(bytes, i) }
+
     at += try bytes[at..end].find_in(gap_bytes)
     if @is_cut(bytes, at) { return at }
+    spec first = at
     at = bytes[..end].skip(at, gap_bytes)
+    prove every i in first + 1..at { not @is_at(bytes, i) } by { none_inside_gap(self, bytes, i) }
   }
 
   none
 }
 
 fn Cuts.is_cut(self, bytes: [u8], at: Size) -> Bool {
+  proved require 0 < at < bytes.size - reach and gap_bytes.has(bytes[at])
+  claim result == @is_at(bytes, at)
+
   var start = at - 1, end = at
-  while start > max(at - reach_back, 0) and letters.is_continuation_byte(bytes[start]) {
+  first = max(at - reach_back, 0)
+  while start > first and letters.is_continuation_byte(bytes[start]) {
+    invariant start_of_last(bytes, start + 1, first) == start_of_last(bytes, at, first)
+
     start -= 1
   }
 
-  while end < at + max_gap and gap_bytes.has(bytes[end]) { end += 1 }
+  while end < at + max_gap and gap_bytes.has(bytes[end]) {
+    invariant end_of_gap(bytes, end, at + max_gap) == end_of_gap(bytes, at, at + max_gap)
+
+    end += 1
+  }
+
   (before, _) = bytes.decode_char(start) else return false
   (after, _) = bytes.decode_char(end) else return false
+  prove before == char_in(bytes, start) and after == char_in(bytes, end)
   not (before.is_space()
     or after.is_space()
     or @joins.has((letters.fold(before), letters.fold(after))))
+}
+
+// No term and no protected phrase reaches across a cut.
+pub proof fn nothing_spans(cuts: Cuts, text: [u8], cut: Int, found: Match) {
+  require is_utf8(text), cuts.is_at(text, cut)
+  require rules.is_term(cuts.terms, text, found) or rules.is_protected(cuts.terms, text, found.span)
+  claim found.span.end <= cut or cut <= found.span.start
+
+  if found.span.start < cut {
+    if rules.is_term(cuts.terms, text, found) {
+      stops_at_cut(
+        cuts,
+        rules.term_pattern(cuts.terms.pairs[found.pair]),
+        0,
+        text,
+        found.span.start,
+        cut,
+      )
+    } else {
+      prove every phrase in cuts.terms.protected {
+        if rules.protected_pattern(phrase) is some(pattern)
+            and pattern.rest_end(0, text, found.span.start) is some(end) {
+          end <= cut
+        }
+      } by {
+        if rules.protected_pattern(phrase) is some(pattern) {
+          stops_at_cut(cuts, pattern, 0, text, found.span.start, cut)
+        }
+      }
+    }
+  }
+}
+
+// A part of a file has the same cuts as the whole, wherever it has the bytes that decide.
+pub proof fn part_agrees(cuts: Cuts, whole: [u8], from: Int, to: Int, at: Int) {
+  require 0 <= from <= to <= whole.size
+  require from == 0 or at >= reach_back, to == whole.size or from + at < to - reach
+  claim cuts.is_at(whole[from..to], at) == cuts.is_at(whole, from + at)
+
+  part = whole[from..to]
+  if 0 < at < part.size - reach {
+    (start, end) =
+      (start_of_last(part, at, max(at - reach_back, 0)), end_of_gap(part, at, at + max_gap))
+    same_start(whole, from, to, at, max(at - reach_back, 0))
+    same_gap_end(whole, from, to, at, at + max_gap)
+    letters.char_in_part(whole, from, to, start)
+    letters.char_in_part(whole, from, to, end)
+  }
 }

@@ -183,6 +183,14 @@ pub spec fn start_before(text: [u8], at: Int) -> Int {
   }
 }
 
+pub spec fn after_spaces(text: [u8], at: Int) -> Int {
+  claim at <= result <= max(at, text.size)
+  decreases text.size - at
+
+  if not (is_char_at(text, at) and char_in(text, at).is_space()) { return at }
+  after_spaces(text, at + size_at(text, at))
+}
+
 // No word goes on across this position, and no accent follows it.
 pub spec fn is_edge(text: [u8], at: Int) -> Bool {
   opaque
@@ -217,6 +225,21 @@ inline fn char_before(text: [u8], at: Size) -> Char {
   }
 
   char_at(text, start).0
+}
+
+pub fn skip_spaces(text: [u8], from: Size) -> Size {
+  claim result == after_spaces(text, from)
+
+  var at = from
+  while at < text.size {
+    invariant after_spaces(text, at) == after_spaces(text, from)
+
+    (c, size) = char_at(text, at)
+    if not c.is_space() { break }
+    at += size
+  }
+
+  at
 }
 
 // Returns true if a match may start or end at `at`, which is between two characters. It may not

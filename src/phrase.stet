@@ -241,23 +241,8 @@ fn Phrase.end_after(self, text: [u8], start: Size, matched: Size) -> Size? {
     proof letters.folds_well(c)
     if letters.fold(c) != wanted and not (@is_gap(wanted) and c.is_space()) { return none }
     (at, done) = (at + size, done + wanted_size)
-    if @is_gap(wanted) { at = skip_spaces(text, at) }
+    if @is_gap(wanted) { at = letters.skip_spaces(text, at) }
   }
 
   if letters.is_word_edge(text, at) and letters.is_word_edge(text, start) { at } else { none }
-}
-
-fn skip_spaces(text: [u8], from: Size) -> Size {
-  claim result == rules.after_spaces(text, from)
-
-  var at = from
-  while at < text.size {
-    invariant rules.after_spaces(text, at) == rules.after_spaces(text, from)
-
-    (c, size) = letters.char_at(text, at)
-    if not c.is_space() { break }
-    at += size
-  }
-
-  at
 }

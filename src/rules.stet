@@ -5,15 +5,7 @@ part proofs/rules
 import ./casing
 import ./glossary { Glossary, Pair }
 import ./overlaps { Match, Span }
-import ./letters { folded_from, char_in, fold, is_char_at, is_edge, size_at }
-
-pub spec fn after_spaces(text: [u8], at: Int) -> Int {
-  claim at <= result <= max(at, text.size)
-  decreases text.size - at
-
-  if not (is_char_at(text, at) and char_in(text, at).is_space()) { return at }
-  after_spaces(text, at + size_at(text, at))
-}
+import ./letters { after_spaces, folded_from, char_in, fold, is_char_at, is_edge, size_at }
 
 // A phrase whose letters are folded. If it has gaps, each space stands for any run of white space.
 pub spec data Pattern { folded: [u8], has_gaps: Bool }

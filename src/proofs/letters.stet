@@ -61,3 +61,20 @@ pub proof fn next_char(text: [u8], at: Int) {
   claim is_char_at(text, at)
   claim at + size_at(text, at) == text.size or is_char_at(text, at + size_at(text, at))
 }
+
+// A part of a text has the text's characters, unless it ends inside one.
+pub proof fn char_in_part(text: [u8], from: Int, to: Int, at: Int) {
+  require 0 <= from <= to <= text.size, 0 <= at < to - from
+  require from + at + 4 <= to or to == text.size or not is_continuation_byte(text[to])
+
+  spec part = text[from..to]
+  claim is_char_at(part, at) == is_char_at(text, from + at)
+  claim char_in(part, at) == char_in(text, from + at)
+    and size_at(part, at) == size_at(text, from + at)
+
+  prove is_char_at(part, at) == is_char_at(text, from + at)
+  if is_char_at(part, at) {
+    char_has_bytes(part, at)
+    bytes_are_char(text, from + at, char_in(part, at))
+  }
+}

@@ -183,8 +183,8 @@ proof fn gap_fits(
   prove one_byte.is_start_of(view)
   if 0x20 < sketch.byte_at(text, at + 1) < 0x80 {
     prove letters.size_at(text, at) == 1 and not letters.char_in(text, at + 1).is_space()
-    prove rules.after_spaces(text, at + 1) == at + 1
-    prove rules.after_spaces(text, at) == at + 1
+    prove letters.after_spaces(text, at + 1) == at + 1
+    prove letters.after_spaces(text, at) == at + 1
     prove has_rest(one_byte, pattern, done + 1, text, start)
   } else {
     prove wide.fits(view)

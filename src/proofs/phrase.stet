@@ -93,8 +93,8 @@ proof fn usual_start_matches(phrase: Phrase, text: [u8], start: Int, from: Int, 
       usual_char_matches(phrase, text, start, next)
       letters.folds_well(char_in(text, start + from))
       letters.folds_well(char_in(text, start + next))
-      prove rules.after_spaces(text, start + next) == start + next
-      prove rules.after_spaces(text, start + from) == start + next
+      prove letters.after_spaces(text, start + next) == start + next
+      prove letters.after_spaces(text, start + from) == start + next
     }
 
     usual_start_matches(phrase, text, start, next, to)
