@@ -83,6 +83,22 @@ pub spec fn Cuts.is_at(self, bytes: [u8], at: Int) -> Bool {
       or @joins.has((letters.fold(before), letters.fold(after))))
 }
 
+// The first cut that's at or after `from`, or else the end.
+pub spec fn Cuts.first_from(self, bytes: [u8], from: Int) -> Int {
+  claim min(from, bytes.size) <= result <= bytes.size
+    and (result == bytes.size or @is_at(bytes, result))
+  claim every at in from..result { not @is_at(bytes, at) }
+  decreases bytes.size - from
+
+  if from >= bytes.size {
+    bytes.size
+  } else if @is_at(bytes, from) {
+    from
+  } else {
+    @first_from(bytes, from + 1)
+  }
+}
+
 // Returns the first cut that's at or after `from`, and before `to`. The bytes needn't be UTF-8.
 pub fn Cuts.find(self, bytes: [u8], from: Size, to: Size) -> Size? {
   claim if result is some(cut) { from <= cut < to and @is_at(bytes, cut) }
