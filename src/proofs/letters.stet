@@ -78,3 +78,10 @@ pub proof fn char_in_part(text: [u8], from: Int, to: Int, at: Int) {
     bytes_are_char(text, from + at, char_in(part, at))
   }
 }
+
+pub proof fn ascii_space_is_edge(text: [u8], at: Int) {
+  require 0 <= at < text.size, text[at] == ' ' or text[at] == '\n' or text[at] == '\r'
+  claim is_edge(text, at)
+
+  prove char_in(text, at) == ' ' or char_in(text, at) == '\n' or char_in(text, at) == '\r'
+}

@@ -1,0 +1,321 @@
+part of seams
+
+spec fn moved(found: Match, by_size: Int) -> Match {
+  if not (0 <= found.span.start + by_size and found.span.end + by_size <= 1 << 56) { return found }
+  Match {
+    span: Span { start: found.span.start + by_size, end: found.span.end + by_size },
+    pair: found.pair,
+  }
+}
+
+spec fn all_moved(chosen: [Match], by_size: Int) -> [Match] {
+  claim result.size == chosen.size
+    and every i, found in chosen { result[i] == moved(found, by_size) }
+
+  last = chosen.last() else return []
+  all_moved(chosen[..chosen.size - 1], by_size) + [moved(last, by_size)]
+}
+
+// A piece runs from `from` up to `to`.
+spec fn is_piece(cuts: Cuts, text: [u8], from: Int, to: Int) -> Bool {
+  is_utf8(text)
+    and 0 <= from <= to <= text.size <= 1 << 56
+    and (from == 0 or from == text.size or cuts.is_at(text, from))
+    and (to == 0 or to == text.size or cuts.is_at(text, to))
+}
+
+proof fn cut_is_edge(cuts: Cuts, text: [u8], at: Int) {
+  require is_utf8(text), at == 0 or at == text.size or cuts.is_at(text, at)
+  claim is_edge(text, at) and not is_continuation_byte(text, at)
+
+  if at == 0 and text.size > 0 { utf8_rest(text) }
+  if 0 < at < text.size {
+    prove text[at] == ' ' or text[at] == '\n' or text[at] == '\r'
+    letters.ascii_space_is_edge(text, at)
+  }
+}
+
+proof fn same_spaces(cuts: Cuts, text: [u8], from: Int, to: Int, at: Int) {
+  require is_piece(cuts, text, from, to), from <= at <= to, at < to or to == text.size
+  claim from + after_spaces(text[from..to], at - from) == after_spaces(text, at)
+    and after_spaces(text, at) <= to
+  decreases to - at
+
+  cut_is_edge(cuts, text, to)
+  if at < to {
+    letters.char_in_part(text, from, to, at - from)
+    if is_char_at(text, at) and char_in(text, at).is_space() {
+      if to < text.size { cut_follows_word(cuts, text, to, at) }
+      same_spaces(cuts, text, from, to, at + size_at(text, at))
+    }
+  }
+}
+
+proof fn same_rest(
+  cuts: Cuts,
+  text: [u8],
+  from: Int,
+  to: Int,
+  pattern: Pattern,
+  done: Int,
+  at: Int,
+) {
+  require is_piece(cuts, text, from, to), from <= at <= to
+
+  spec in_piece = pattern.rest_end(done, text[from..to], at - from)
+  claim if pattern.rest_end(done, text, at) is some(end) and end <= to {
+    in_piece == end - from
+  } else {
+    in_piece is none
+  }
+
+  decreases pattern.folded.size - done
+
+  cut_is_edge(cuts, text, to)
+  if at < to and done < pattern.folded.size {
+    letters.char_in_part(text, from, to, at - from)
+    same_spaces(cuts, text, from, to, at)
+    next = if pattern.is_gap_at(done) { after_spaces(text, at) } else { at + size_at(text, at) }
+    same_rest(cuts, text, from, to, pattern, done + size_at(pattern.folded, done), next)
+  }
+}
+
+proof fn same_start_before(text: [u8], from: Int, to: Int, at: Int) {
+  require 0 <= from < at <= to <= text.size, not is_continuation_byte(text, from)
+  claim from + letters.start_before(text[from..to], at - from) == letters.start_before(text, at)
+  claim from <= letters.start_before(text, at) < at
+  decreases at
+
+  if at - 1 > from { same_start_before(text, from, to, at - 1) }
+}
+
+proof fn same_edge(cuts: Cuts, text: [u8], from: Int, to: Int, at: Int) {
+  require is_piece(cuts, text, from, to), from <= at <= to
+  claim is_edge(text[from..to], at - from) == is_edge(text, at)
+
+  cut_is_edge(cuts, text, from)
+  cut_is_edge(cuts, text, to)
+  if from < at < to {
+    same_start_before(text, from, to, at)
+    letters.char_in_part(text, from, to, at - from)
+    letters.char_in_part(text, from, to, letters.start_before(text, at) - from)
+  }
+}
+
+proof fn same_end(
+  cuts: Cuts,
+  text: [u8],
+  from: Int,
+  to: Int,
+  pattern: Pattern,
+  start: Int,
+  end: Int,
+) {
+  require is_piece(cuts, text, from, to), from <= start < end <= to
+  claim (pattern.end_from(text[from..to], start - from) == end - from)
+    == (pattern.end_from(text, start) == end)
+
+  same_rest(cuts, text, from, to, pattern, 0, start)
+  same_edge(cuts, text, from, to, start)
+  same_edge(cuts, text, from, to, end)
+}
+
+// Inside a piece, the same terms and protected phrases stand as in the whole.
+proof fn same_phrases(cuts: Cuts, text: [u8], from: Int, to: Int, found: Match) {
+  require is_piece(cuts, text, from, to), found.span.end <= to - from
+
+  spec outer = moved(found, from)
+  claim rules.is_term(cuts.terms, text[from..to], found) == rules.is_term(cuts.terms, text, outer)
+  claim rules.is_protected(cuts.terms, text[from..to], found.span)
+    == rules.is_protected(cuts.terms, text, outer.span)
+
+  (start, end) = (from + found.span.start, from + found.span.end)
+  if cuts.terms.pairs.get(found.pair) is some(pair) {
+    same_end(cuts, text, from, to, rules.term_pattern(pair), start, end)
+  }
+
+  prove every phrase in cuts.terms.protected {
+    if rules.protected_pattern(phrase) is some(pattern) {
+      (pattern.end_from(text[from..to], found.span.start) == found.span.end)
+        == (pattern.end_from(text, start) == end)
+    }
+  } by {
+    if rules.protected_pattern(phrase) is some(pattern) {
+      same_end(cuts, text, from, to, pattern, start, end)
+    }
+  }
+}
+
+// A phrase that has a byte in a piece is all inside it.
+proof fn stays_inside(cuts: Cuts, text: [u8], from: Int, to: Int, found: Match) {
+  require is_piece(cuts, text, from, to), found.span.start < to, from < found.span.end
+  require rules.is_term(cuts.terms, text, found) or rules.is_protected(cuts.terms, text, found.span)
+  claim from <= found.span.start and found.span.end <= to
+
+  prove found.span.end <= text.size
+
+  if cuts.is_at(text, from) { nothing_spans(cuts, text, from, found) }
+  if cuts.is_at(text, to) { nothing_spans(cuts, text, to, found) }
+}
+
+proof fn same_permission(cuts: Cuts, text: [u8], from: Int, to: Int, found: Match) {
+  require is_piece(cuts, text, from, to), found.span.end <= to - from
+  claim rules.may_replace(cuts.terms, text[from..to], found)
+    == rules.may_replace(cuts.terms, text, moved(found, from))
+
+  (piece, outer) = (text[from..to], moved(found, from))
+  same_phrases(cuts, text, from, to, found)
+  prove every span: Span {
+    if rules.is_protected(cuts.terms, piece, span) and span.overlaps(found.span) {
+      rules.touches_protected(cuts.terms, text, outer.span)
+    }
+  } by {
+    inner = Match { span, pair: 0 }
+    prove span.end <= piece.size
+    same_phrases(cuts, text, from, to, inner)
+    prove moved(inner, from).span.overlaps(outer.span)
+  }
+
+  prove every span: Span {
+    if rules.is_protected(cuts.terms, text, span) and span.overlaps(outer.span) {
+      rules.touches_protected(cuts.terms, piece, found.span)
+    }
+  } by {
+    stays_inside(cuts, text, from, to, Match { span, pair: 0 })
+    inner = moved(Match { span, pair: 0 }, -from)
+    same_phrases(cuts, text, from, to, inner)
+    prove moved(inner, from).span == span and inner.span.overlaps(found.span)
+  }
+}
+
+// Like `rules.is_choice`, for the text up to `end`.
+spec fn is_choice_before(terms: Glossary, text: [u8], chosen: [Match], end: Int) -> Bool {
+  rules.end_of(chosen) <= end
+    and (every winner in chosen { rules.may_replace(terms, text, winner) })
+    and (every i in 1..chosen.size { chosen[i - 1].span.end <= chosen[i].span.start })
+    and every other: Match {
+      if rules.may_replace(terms, text, other) and other.span.start < end {
+        overlaps.is_decided(other.span, chosen)
+      }
+    }
+}
+
+proof fn choice_grows(
+  cuts: Cuts,
+  text: [u8],
+  from: Int,
+  to: Int,
+  earlier: [Match],
+  chosen: [Match],
+) {
+  require is_piece(cuts, text, from, to), is_choice_before(cuts.terms, text, earlier, from)
+  require rules.is_choice(cuts.terms, text[from..to], chosen)
+  claim every found in chosen { found.span.end <= to - from }
+  claim is_choice_before(cuts.terms, text, earlier + all_moved(chosen, from), to)
+
+  later = all_moved(chosen, from)
+  prove every found in chosen { found.span.end <= to - from }
+  prove every i, found in chosen { rules.may_replace(cuts.terms, text, later[i]) } by {
+    same_permission(cuts, text, from, to, found)
+  }
+
+  prove every i, found in chosen {
+    later[i].span.start == from + found.span.start and later[i].span.end == from + found.span.end
+  }
+
+  prove every other: Match {
+    if rules.may_replace(cuts.terms, text, other) and other.span.start < to {
+      overlaps.is_decided(other.span, earlier + later)
+    }
+  } by {
+    if other.span.start < from {
+      prove overlaps.is_decided(other.span, earlier)
+    } else {
+      stays_inside(cuts, text, from, to, other)
+      inner = moved(other, -from)
+      same_permission(cuts, text, from, to, inner)
+      prove moved(inner, from) == other and overlaps.is_decided(inner.span, chosen)
+      prove overlaps.is_decided(other.span, later)
+    }
+  }
+}
+
+// The new text, as far as `end` of the old one.
+spec fn replaced_before(terms: Glossary, text: [u8], chosen: [Match], end: Int) -> [u8] {
+  rules.through_last(terms, text, chosen) + between(text, rules.end_of(chosen), end)
+}
+
+proof fn output_grows(
+  terms: Glossary,
+  text: [u8],
+  from: Int,
+  to: Int,
+  earlier: [Match],
+  chosen: [Match],
+  end: Int,
+) {
+  require rules.end_of(earlier) <= from <= to <= text.size <= 1 << 56,
+    rules.end_of(chosen) <= end <= to - from
+  require every i in 1..chosen.size { chosen[i - 1].span.end <= chosen[i].span.start }
+  claim replaced_before(terms, text, earlier + all_moved(chosen, from), from + end)
+    == replaced_before(terms, text, earlier, from)
+      + replaced_before(terms, text[from..to], chosen, end)
+  decreases chosen.size
+
+  piece = text[from..to]
+  if chosen.last() is some(last) {
+    (rest, outer) = (chosen[..chosen.size - 1], moved(last, from))
+    before = earlier + all_moved(rest, from)
+    output_grows(terms, text, from, to, earlier, rest, last.span.start)
+    prove earlier + all_moved(chosen, from) == before + [outer]
+    prove between(piece, last.span.start, last.span.end)
+      == between(text, outer.span.start, outer.span.end)
+    prove rules.replacement(terms, piece, last) == rules.replacement(terms, text, outer)
+    prove between(piece, last.span.end, end) == between(text, outer.span.end, from + end)
+    prove rules.through_last(terms, text, before + [outer])
+      == replaced_before(terms, text, before, outer.span.start)
+        + rules.replacement(terms, text, outer)
+  } else {
+    prove earlier + all_moved(chosen, from) == earlier
+    prove between(text, rules.end_of(earlier), from + end)
+      == between(text, rules.end_of(earlier), from) + between(piece, 0, end)
+  }
+}
+
+proof fn moving_keeps_count(chosen: [Match], by_size: Int, pair: Int) {
+  claim rules.count_of(all_moved(chosen, by_size), pair) == rules.count_of(chosen, pair)
+}
+
+proof fn first_pieces_join(source: Source, cuts: Cuts, text: [u8], choices: [List<Match>]) {
+  require is_utf8(text), text.size == source.size
+  require every number, chosen in choices {
+    rules.is_choice(cuts.terms, source.piece(cuts, text, number), chosen)
+  }
+
+  spec whole = joined_choice(source, cuts, text, choices)
+  spec to = source.piece_start(cuts, text, choices.size)
+  claim is_choice_before(cuts.terms, text, whole, to)
+  claim joined_output(source, cuts, text, choices) == replaced_before(cuts.terms, text, whole, to)
+  claim every pair: Size {
+    rules.count_of(whole, pair) == choices.sum(chosen => rules.count_of(chosen, pair))
+  }
+
+  decreases choices.size
+
+  if choices.last() is some(last) {
+    rest = choices[..choices.size - 1]
+    (from, earlier) =
+      (source.piece_start(cuts, text, rest.size), joined_choice(source, cuts, text, rest))
+    first_pieces_join(source, cuts, text, rest)
+    pieces.starts_rise(source, cuts, text, rest.size)
+    prove source.piece(cuts, text, rest.size) == text[from..to]
+      and whole == earlier + all_moved(last, from)
+    choice_grows(cuts, text, from, to, earlier, last)
+    output_grows(cuts.terms, text, from, to, earlier, last, to - from)
+    prove every pair: Size {
+      rules.count_of(whole, pair) == rules.count_of(earlier, pair) + rules.count_of(last, pair)
+    } by {
+      moving_keeps_count(last, from, pair)
+    }
+  }
+}

@@ -1,0 +1,46 @@
+// Proves that rewriting a file's pieces one by one gives a rewrite of the whole. Nothing here runs.
+part proofs/seams
+
+import ./cuts { Cuts, cut_follows_word, nothing_spans }
+import ./glossary { Glossary }
+import ./letters { after_spaces, char_in, is_char_at, is_edge, size_at }
+import ./overlaps { Match, Span }
+import ./pieces { Source }
+import ./rules { Pattern, between }
+
+// `choices` has the matches that were replaced in each of the first pieces. This lists them all,
+// with their positions in the file.
+spec fn joined_choice(source: Source, cuts: Cuts, text: [u8], choices: [List<Match>]) -> [Match] {
+  last = choices.last() else return []
+  joined_choice(source, cuts, text, choices[..choices.size - 1])
+    + all_moved(last, source.piece_start(cuts, text, choices.size - 1))
+}
+
+// The new pieces, end to end.
+spec fn joined_output(source: Source, cuts: Cuts, text: [u8], choices: [List<Match>]) -> [u8] {
+  last = choices.last() else return []
+  joined_output(source, cuts, text, choices[..choices.size - 1])
+    + rules.replaced(cuts.terms, source.piece(cuts, text, choices.size - 1), last)
+}
+
+pub proof fn pieces_rewrite_the_whole(
+  source: Source,
+  cuts: Cuts,
+  text: [u8],
+  choices: [List<Match>],
+) {
+  require is_utf8(text), text.size == source.size, choices.size == source.piece_count()
+  require every number, chosen in choices {
+    rules.is_choice(cuts.terms, source.piece(cuts, text, number), chosen)
+  }
+
+  spec whole = joined_choice(source, cuts, text, choices)
+  claim rules.is_choice(cuts.terms, text, whole)
+  claim joined_output(source, cuts, text, choices) == rules.replaced(cuts.terms, text, whole)
+  claim every pair: Size {
+    rules.count_of(whole, pair) == choices.sum(chosen => rules.count_of(chosen, pair))
+  }
+
+  first_pieces_join(source, cuts, text, choices)
+  prove source.piece_start(cuts, text, choices.size) == text.size
+}
