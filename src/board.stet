@@ -5,6 +5,7 @@
 import io
 import system { FsError }
 import tasks
+import ./assembly { Assembly }
 import ./new_file { NewFile }
 import ./pieces { Source }
 import ./tally { Tally }
@@ -20,11 +21,7 @@ pub data Transfer {
   source: Source,
   output: io.File,
   target: NewFile,
-  counts: List<Int>,
-  started: Size = 0,  // These three count pieces.
-  placed: Size = 0,
-  finished: Size = 0,
-  new_size: Size = 0,  // of the pieces that are placed
+  assembly: Assembly,
   fault: Fault? = none,
 }
 
@@ -82,8 +79,8 @@ pub fn Board.next_task(edit self, core: Size) -> Task? {
     best = @transfers.find_min_by(
       transfer => (
         not has_pieces_left(transfer),
-        transfer.started - transfer.finished,
-        transfer.started - transfer.source.piece_count(),
+        transfer.assembly.started - transfer.assembly.finished,
+        transfer.assembly.started - transfer.assembly.piece_count,
       )
     ) else panic("a transfer has pieces left")
 
@@ -93,11 +90,10 @@ pub fn Board.next_task(edit self, core: Size) -> Task? {
   if @opening == 0 { :stop } else { none }
 }
 
-fn has_pieces_left(transfer: Transfer) -> Bool { transfer.started < transfer.source.piece_count() }
+fn has_pieces_left(transfer: Transfer) -> Bool { transfer.assembly.has_pieces_left() }
 
 fn Transfer.start_piece(edit self) -> Piece {
-  @started += 1
-  Piece { job: @job, number: @started - 1, source: @source, target: @target }
+  Piece { job: @job, number: @assembly.start(), source: @source, target: @target }
 }
 
 // A core that has finished its share takes the second half of the largest.
@@ -131,23 +127,15 @@ fn Board.position_of(self, job: Size) -> Size {
 }
 
 // Returns the piece's offset in the new file, or none until the one before it has been placed.
-pub fn Board.place(edit self, piece: Piece, size: Size) -> Size? {
-  edit transfer = @transfers[@position_of(piece.job)]
-  if transfer.placed != piece.number { return none }
-  transfer.placed += 1
-  transfer.new_size += size
-  if transfer.started > transfer.placed { piece_placed.wake_all() }
-  transfer.new_size - size
+pub fn Board.place(edit self, piece: Piece, size: Size, counts: [Int]) -> Size? {
+  edit file = @transfers[@position_of(piece.job)].assembly
+  offset = try file.place(piece.number, size, counts)
+  if file.started > file.placed { piece_placed.wake_all() }
+  offset
 }
 
 // Returns the file, once all its pieces are finished.
-pub fn Board.finish_piece(
-  edit self,
-  job: Size,
-  size: Size,
-  counts: [Int],
-  fault: Fault?,
-) -> Transfer? {
+pub fn Board.finish_piece(edit self, job: Size, size: Size, fault: Fault?) -> Transfer? {
   @unsynced += size
   if not @is_sync_due and @unsynced >= @sync_size {
     @is_sync_due = true
@@ -156,14 +144,8 @@ pub fn Board.finish_piece(
 
   position = @position_of(job)
   edit transfer = @transfers[position]
-  tally.add_counts(edit transfer.counts, counts)
   if weight_of(fault) > weight_of(transfer.fault) { transfer.fault = fault }
-  transfer.finished += 1
-  if transfer.finished == transfer.source.piece_count() {
-    @transfers.swap_remove(position)
-  } else {
-    none
-  }
+  if transfer.assembly.finish() { @transfers.swap_remove(position) } else { none }
 }
 
 fn weight_of(fault: Fault?) -> Int {

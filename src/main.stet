@@ -6,7 +6,6 @@ import io
 import system
 import unix { FileControl }
 import ./batch { Batch }
-import ./cuts { Cuts }
 import ./glossary { Glossary, Pair }
 import ./output_names
 import ./rewrite { Rewriter }
@@ -102,8 +101,7 @@ fn run(options: Options, sizes: Sizes) -> u8 {
   terms = read_glossary(options)
   names = new_names(options.files)
   out = io.Folder.open_or_create(options.out.path())
-  are_names_nested = output_names.are_nested(names)
-  setup = Setup { rewriter: Rewriter(terms), cuts: Cuts(terms), sizes, are_names_nested }
+  setup = Setup(terms, sizes, output_names.are_nested(names))
   var totals = Totals { counts: List.filled(terms.pairs.size, 0) }
   for homes in batch.plan(out, names) {
     run_batch(setup, options.files, Batch(out, names, homes), edit totals)

@@ -25,6 +25,7 @@ pub fn Tally.new(job_count: Size, pair_count: Size) -> Tally {
 
 pub simd fn add_counts(edit totals: [Int], counts: [Int]) {
   require totals.size == counts.size
+  claim every pair, total in totals { total == (old totals)[pair] + counts[pair] }
 
   for pair in 0..counts.size { totals[pair] += counts[pair] }
 }
@@ -40,6 +41,15 @@ simd fn fingerprint(counts: [Int]) -> u64 {
 }
 
 pub fn Tally.add(edit self, job: Size, take outcome: Outcome) {
+  // A file that failed isn't counted.
+  claim @counts.size == old @counts.size
+  claim match old outcome {
+    :streamed(counts) | :read_once(counts) => every pair, total in @counts {
+      total == (old @counts)[pair] + counts[pair]
+    }
+    :failed(_) => @counts == old @counts and @failures.has(job)
+  }
+
   match take outcome {
     :streamed(counts) => {
       add_counts(edit @counts, counts)

@@ -3,12 +3,16 @@ import cli
 import cores
 import io
 import system { FsError }
+import ./assembly { Assembly }
 import ./batch { Batch, Job }
 import ./board { Board, Fault, Piece, Transfer, Work }
 import ./cuts { Cuts }
+import ./glossary { Glossary }
 import ./new_file { NewFile }
+import ./overlaps { Match }
 import ./pieces { PieceSize, Source }
 import ./rewrite { Rewriter, Workspace }
+import ./rules
 import ./tally { Outcome, Tally }
 import ./utf8
 
@@ -19,7 +23,14 @@ pub data Sizes {
 }
 
 // What every core reads.
-pub data Setup { rewriter: Rewriter, cuts: Cuts, sizes: Sizes, are_names_nested: Bool }
+pub type Setup { pub readonly rewriter: Rewriter, cuts: Cuts, sizes: Sizes, are_names_nested: Bool }
+  claim identical(@rewriter.terms(), @cuts.terms)
+
+pub fn Setup.new(terms: Glossary, sizes: Sizes, are_names_nested: Bool) -> Setup {
+  claim identical(result.rewriter.terms(), terms)
+
+  Setup { rewriter: Rewriter(terms), cuts: Cuts(terms), sizes, are_names_nested }
+}
 
 type Worker {
   setup: read Setup,
@@ -109,8 +120,8 @@ fn Worker.begin(edit self, job: Size) {
   (output, target) = @files.open(@jobs[job]) catch _ { return @rewrite_whole(job, none) }
 
   source = Source { id: input.handle.id(), size: opened.size, piece_size: @setup.sizes.piece }
-  counts = List.filled(@counts.size, 0)
-  @rewrite_piece(Work.add(Transfer { job, input, opened, source, output, target, counts }))
+  assembly = Assembly(source.piece_count(), @counts.size)
+  @rewrite_piece(Work.add(Transfer { job, input, opened, source, output, target, assembly }))
 }
 
 // A pipe can only be opened once, so it's passed as `stream`.
@@ -128,7 +139,27 @@ fn Worker.rewrite_whole(edit self, job: Size, take stream: io.File?) {
   Work.end_job(job, outcome)
 }
 
+spec fn is_rewrite(
+  terms: Glossary,
+  text: [u8],
+  chosen: [Match],
+  bytes: [u8],
+  counts: [Int],
+) -> Bool {
+  rules.is_choice(terms, text, chosen)
+    and bytes == rules.replaced(terms, text, chosen)
+    and every pair, count in counts { count == rules.count_of(chosen, pair) }
+}
+
+// The workspace has the text's rewrite, and the counts are those of this text alone.
+spec fn Worker.has_rewritten(self, text: [u8]) -> Bool {
+  is_rewrite(@setup.rewriter.terms(), text, @space.chosen, @space.output(), @counts)
+}
+
 fn Worker.rewrite_bytes(edit self, job: Size, bytes: [u8]) {
+  claim if succeeds { @has_rewritten(bytes) }
+  claim fails == not is_utf8(bytes)
+
   text = bytes.utf8() else fail io.error(@path_of(job), :not_utf8)
   @counts.fill(0)
   @setup.rewriter.rewrite_into(text, edit @space, edit @counts)
@@ -140,19 +171,60 @@ fn Worker.save_whole(self, job: Size, target: NewFile) -> Outcome {
 }
 
 fn Worker.rewrite_piece(edit self, piece: Piece) {
-  @counts.fill(0)
+  // What's written for a piece that was read is its rewrite, and what's added is its counts.
+  claim write_piece.calls.size == 1
+  claim before write_piece(written, bytes, counts, chosen) {
+    written.number == piece.number and every contents: List<u8> {
+      if contents.size == piece.source.size
+          and pieces.reads_agree_with(contents)
+          and Worker.read_and_rewrite returned none {
+        text = piece.source.piece((old self).setup.cuts, contents, piece.number)
+        is_rewrite((old self).setup.rewriter.terms(), text, chosen, bytes, counts)
+      }
+    }
+  }
+
   var fault = @read_and_rewrite(piece)
   bytes = if fault is none { @space.output() } else { [] }
-  :ok(at) = board.piece_placed.wait_for_item(() => Work.place(piece, bytes.size))
-    else panic("nothing cancels a core")
-  piece.target.put(at, bytes) catch reason { fault = :unwritten(reason) }
+  write_piece(piece, bytes, @counts, @space.chosen) catch reason { fault = :unwritten(reason) }
 
-  transfer = Work.finish_piece(piece.job, bytes.size, @counts, fault) else return
+  transfer = Work.finish_piece(piece.job, bytes.size, fault) else return
   outcome = @finish(transfer) catch e { Outcome.failed(e) }
   Work.end_job(piece.job, outcome)
 }
 
+// `_chosen` lets the caller's claim name the matches that were replaced.
+fn write_piece(piece: Piece, bytes: [u8], counts: [Int], _chosen: ProofOnly<List<Match>>) {
+  // A piece is placed once, and written once, at the place that it was given.
+  claim wait_for_place.calls.size == 1 and NewFile.put.calls.size == 1
+  claim before NewFile.put(_, at, written) {
+    written == bytes and any wait_for_place(placed, size, added) returned offset {
+      placed.number == piece.number and size == bytes.size and added == counts and offset == at
+    }
+  }
+
+  piece.target.put(wait_for_place(piece, bytes.size, counts), bytes)
+}
+
+fn wait_for_place(piece: Piece, size: Size, counts: [Int]) -> Size {
+  :ok(at) = board.piece_placed.wait_for_item(() => Work.place(piece, size, counts))
+    else panic("nothing cancels a core")
+  at
+}
+
 fn Worker.read_and_rewrite(edit self, piece: Piece) -> Fault? {
+  claim every contents: List<u8> {
+    if contents.size == piece.source.size and pieces.reads_agree_with(contents) {
+      text = piece.source.piece(@setup.cuts, contents, piece.number)
+      match result {
+        none => is_utf8(text) and @has_rewritten(text)
+        some(:not_utf8) => not is_utf8(text)
+        some(fault) => fault is :unread
+      }
+    }
+  }
+
+  @counts.fill(0)
   (start, end) = piece.source.read_piece(piece.number, @setup.cuts, edit @buffer) catch _ {
     return :unread
   }
@@ -174,6 +246,9 @@ fn Worker.finish(edit self, take transfer: Transfer) -> Outcome {
 
   if transfer.fault is some(:not_utf8) { fail io.error(@path_of(job), :not_utf8) }
   if transfer.fault is some(:unwritten(reason)) { fail @files.error(@jobs[job], reason) }
-  transfer.target.end_at(transfer.new_size) catch reason { fail @files.error(@jobs[job], reason) }
-  :streamed(take transfer.counts)
+  transfer.target.end_at(transfer.assembly.new_size) catch reason {
+    fail @files.error(@jobs[job], reason)
+  }
+
+  :streamed(transfer.assembly.counts)
 }
