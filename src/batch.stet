@@ -7,7 +7,7 @@ import io
 import system { FsError }
 import unix { FileControl }
 import ./new_file { NewFile }
-import ./stage { Stage }
+import ./stage { HomePath, Stage }
 
 // Each of a batch's stages holds a file descriptor.
 const max_homes = 64
@@ -15,8 +15,7 @@ const max_homes = 64
 // `file` is the input's position on the command line.
 pub data Member { file: Size, is_taken: Bool }
 
-// `folder` is empty or ends in a slash.
-pub data Home { folder: Text, members: List<Member> }
+pub data Home { folder: HomePath, members: List<Member> }
 
 type Staging = not_needed | open(Stage) | failed(FsError)
 
@@ -42,7 +41,7 @@ pub fn plan(out: io.Folder, names: [Text]) -> List<List<Home>> {
   }
 
   members
-    .map((folder, list) => Home { folder, members: list })
+    .map((folder, list) => Home { folder: HomePath(folder), members: list })
     .chunks(max_homes)
     .map(homes => copy homes)
 }
@@ -85,13 +84,20 @@ pub fn Batch.error(self, job: Job, reason: FsError) -> io.Error {
   @out.error(@names[job.member.file], reason)
 }
 
-// Returns where a file or a folder below this home is, while it's in the stage.
-fn Batch.staged_path(self, home: Size, name: Str) -> Text {
+// Returns the stage of a file or a folder below this home, and its name in there.
+fn Batch.stage_of(self, home: Size, name: Str) -> (read Stage, Str) {
   match @stagings[home] {
-    :open(made) => "{made.path}/{name[@homes[home].folder.size..]}"
+    :open(made) => (made, name[@homes[home].folder.size..])
     :failed(reason) => fail @out.error(name, reason)
     :not_needed => panic("a home that has a new file has a stage")
   }
+}
+
+fn Batch.staged_path(self, home: Size, name: Str) -> Text {
+  claim if succeeds { stage.is_in_stage(result) }
+
+  (made, below) = @stage_of(home, name)
+  made.path_of(below)
 }
 
 // Keep the file open for as long as the NewFile is used.
@@ -100,7 +106,8 @@ pub fn Batch.open(self, job: Job) -> (io.File, NewFile) {
   file = if job.member.is_taken {
     @out.open(name)
   } else if job.is_created {
-    stage.reopen(@out, @staged_path(job.home, name)) catch e { fail @error(job, e.reason) }
+    (made, below) = @stage_of(job.home, name)
+    made.reopen(@out, below) catch e { fail @error(job, e.reason) }
   } else {
     @create(job)
   }
@@ -169,6 +176,12 @@ pub fn Batch.fail_all(self, reason: FsError, edit failures: Failures) {
 }
 
 fn Batch.publish_home(self, number: Size, edit failures: Failures, edit to_sync: Set<Text>) {
+  // Nothing gets its name until its stage has been synced.
+  claim before io.Folder.rename_new(_, _, _) {
+    @stagings.get(number) is some(:open(made))
+      and any io.Folder.sync_tree(_, synced) returned _ { synced == made.path }
+  }
+
   home = @homes[number]
 
   // A folder that has part of a file in it can't move whole.

@@ -133,23 +133,33 @@ fn run_with(sizes: Sizes) -> u8 {
   }
 }
 
-fn main() -> u8 {
-  // Only new or staged files are written, no name is replaced, and only stages are removed.
-  claim never uses files except [
-    files.read,
-    io.Folder.open_or_create,
-    io.Folder.make_folders,
-    io.Folder.create_new,
-    system.OpenFile.write_at,
-    system.OpenFile.resize,
-    io.Folder.rename_new,
-    io.Folder.lock,
-    io.Folder.sync_all,
-    io.Folder.sync_tree,
-    FileControl.sync_filesystem,
-    stage.reopen,
-    stage.remove_stage,
-  ]
+// A file is only ever created or opened for writing inside a stage. `write_at` and `resize` need a
+// file that was opened like that, so they can't reach any other.
+claim before io.Folder.create_new(_, path) { stage.is_in_stage(path) }
+claim before io.Folder.open_to_write(_, path) { stage.is_in_stage(path) }
+claim never uses io.Folder.open_to_write except [stage.Stage.reopen]
 
-  run_with(Sizes {})
-}
+claim never uses io.Folder.rename_new except [batch.Batch.publish_home]
+
+// Only what's in a stage is moved, and only stages are removed.
+claim before io.Folder.rename_new(_, from, _) { stage.is_in_stage(from) }
+claim before io.Folder.remove_tree(_, path) { stage.is_stage(path) }
+
+// There's no other way to change a file, and none at all to replace a name.
+claim never uses files except [
+  files.read,
+  io.Folder.open_or_create,
+  io.Folder.make_folders,
+  io.Folder.create_new,
+  io.Folder.open_to_write,
+  system.OpenFile.write_at,
+  system.OpenFile.resize,
+  io.Folder.rename_new,
+  io.Folder.remove_tree,
+  io.Folder.lock,
+  io.Folder.sync_all,
+  io.Folder.sync_tree,
+  FileControl.sync_filesystem,
+]
+
+fn main() -> u8 { run_with(Sizes {}) }

@@ -177,6 +177,18 @@ test "what a killed run left is removed, and nothing else" with scenarios {
   })
 }
 
+test "a folder of mine that's only named like a stage is left alone" with scenarios {
+  with_tool(() => {
+    digits = each("0123456789abcde", "0123456789abcdef0", "0123456789ABCDEF", "0123456789abcdeg")
+    write_file("new/.reterm-unfinished-{digits}/b.md", "mine")
+    write_file("new/.reterm-unfinished-0123456789abcdef", "a file")
+    write_file("new/my.reterm-unfinished-0123456789abcdef/b.md", "mine")
+    before = new_files()
+    expect run_command("part/b.md -g pairs -o new").exit_code == 0
+    expect new_files() == before + ["new/part/b.md"]
+  })
+}
+
 test "whatever fails, a file that's added to a folder is whole or missing" with scenarios {
   with_tool(() => {
     write_file("new/part/old.md", "old")

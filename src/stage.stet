@@ -8,16 +8,40 @@ import io
 const prefix = ".reterm-unfinished-"
 const random_bytes = 8
 
+const name_size = prefix.size + 2 * random_bytes
+
+// A folder inside the output folder, as a path that's empty or ends in a slash.
+pub type HomePath = Text where it.is_empty() or it.ends_with("/")
+
 // `path` is inside the output folder. There's no lock on a disk that has none.
 pub type Stage { pub readonly path: Text, lock: io.Lock? }
+  claim is_stage(@path)
 
-pub fn is_stage_name(name: Str) -> Bool {
-  digits = name.strip_prefix(prefix) else return false
-  digits.size == 2 * random_bytes and codec.from_hex(digits) is not none
+// The path's last name is the prefix and then 16 hex digits.
+pub spec fn is_stage(path: [u8]) -> Bool {
+  start = path.size - name_size
+  start >= 0
+    and (start == 0 or path[start - 1] == '/')
+    and appears_at(path, prefix, start)
+    and every digit in path[start + prefix.size..] { digit is '0'..='9' | 'a'..='f' }
 }
 
-// `home` is a folder inside `out`, as a path that's empty or ends in a slash.
-pub fn Stage.new(out: io.Folder, home: Str) -> Stage {
+pub spec fn is_in_stage(path: [u8]) -> Bool {
+  any end in 0..path.size { path[end] == '/' and is_stage(path[..end]) }
+}
+
+fn is_stage_name(name: Str) -> Bool {
+  claim result == (name.size == name_size and is_stage(name))
+
+  digits = name.strip_prefix(prefix) else return false
+  digits.size == 2 * random_bytes and digits.bytes.all(digit => digit is '0'..='9' | 'a'..='f')
+}
+
+pub fn Stage.new(out: io.Folder, home: HomePath) -> Stage {
+  claim if succeeds {
+    any io.Folder.make_folders(_, made) returned _ { made == result.path }
+  }
+
   loop {
     path = "{home}{prefix}{codec.hex(Random.bytes(random_bytes))}"
     out.make_folders(path, durable: false)
@@ -33,19 +57,27 @@ pub fn Stage.new(out: io.Folder, home: Str) -> Stage {
   }
 }
 
-// This is the only place where the program opens a file that's already there, to write it.
-pub fn reopen(out: io.Folder, path: Str) -> io.File {
-  require path.split('/').any(is_stage_name)
+pub fn Stage.path_of(self, name: Str) -> Text {
+  claim result == "{@path}/{name}" and is_in_stage(result)
 
-  out.open_to_write(path, create: false, durable: false)
+  path = "{@path}/{name}"
+  prove path.bytes[..@path.size] == @path.bytes and path[@path.size] == '/'
+  path
+}
+
+// Opens a file that's already there, to write it. Only this run's own stages allow that.
+pub fn Stage.reopen(self, out: io.Folder, name: Str) -> io.File {
+  claim before io.Folder.open_to_write(_, path) { path == "{@path}/{name}" }
+
+  out.open_to_write(@path_of(name), create: false, durable: false)
 }
 
 // A stage that can't be removed does no harm, and a later run tries again.
 pub fn Stage.remove(self, out: io.Folder) {
-  remove_stage(out, @path) catch _ {}
+  out.remove_tree(@path, durable: false) catch _ {}
 }
 
-pub fn remove_stale(out: io.Folder, home: Str) {
+pub fn remove_stale(out: io.Folder, home: HomePath) {
   names = out.list_names(home.trim_suffix("/")) catch _ { return }
   for name in names {
     if is_stage_name(name) {
@@ -55,13 +87,9 @@ pub fn remove_stale(out: io.Folder, home: Str) {
 }
 
 fn remove_if_unlocked(out: io.Folder, path: Str) {
+  proved require is_stage(path)
+  claim before io.Folder.remove_tree(_, _) { io.Folder.lock returned _ }
+
   _lock = out.subfolder(path).lock(wait: 0s)
-  remove_stage(out, path)
-}
-
-// This is the only place where the program removes anything.
-pub fn remove_stage(out: io.Folder, path: Str) {
-  require is_stage_name(path.cut_last('/').1 else path)
-
   out.remove_tree(path, durable: false)
 }
