@@ -128,3 +128,31 @@ pub spec fn are_all_protected(terms: Glossary, text: [u8], spans: [Span]) -> Boo
       every i in 0..j { spans[i].start <= spans[j].start }
     }
 }
+
+// These two say what must never happen to a manual, apart from how the rules above prevent it.
+//
+// A protected phrase comes through whole, byte for byte.
+pub proof fn protected_survives(terms: Glossary, text: [u8], chosen: [Match], span: Span) {
+  require is_choice(terms, text, chosen), is_protected(terms, text, span)
+  claim has_part(replaced(terms, text, chosen), text[span.start..span.end])
+
+  prove every winner in chosen {
+    not span.overlaps(winner.span) and winner.span.end <= text.size
+  }
+
+  untouched_survives(terms, text, chosen, span, text.size)
+}
+
+// No character is torn.
+pub proof fn output_is_utf8(terms: Glossary, text: [u8], chosen: [Match]) {
+  require is_utf8(text), is_choice(terms, text, chosen)
+  claim is_utf8(replaced(terms, text, chosen))
+
+  prove every winner in chosen { is_whole(text, winner.span) }
+
+  whole_stays_utf8(terms, text, chosen, text.size)
+}
+
+spec fn has_part(bytes: [u8], part: [u8]) -> Bool {
+  any at in 0..bytes.size + 1 { appears_at(bytes, part, at) }
+}

@@ -83,3 +83,57 @@ pub proof fn longer_ends_later(longer: Pattern, shorter: Pattern, done: Int, tex
     )
   }
 }
+
+proof fn untouched_survives(terms: Glossary, text: [u8], chosen: [Match], span: Span, end: Int) {
+  require span.end <= end <= text.size, end_of(chosen) <= end
+  require every winner in chosen { not span.overlaps(winner.span) }
+  require every i in 1..chosen.size { chosen[i - 1].span.end <= chosen[i].span.start }
+
+  spec done = through_last(terms, text, chosen)
+  spec part = text[span.start..span.end]
+  claim has_part(done + between(text, end_of(chosen), end), part)
+
+  decreases chosen.size
+
+  rest = between(text, end_of(chosen), end)
+  if end_of(chosen) <= span.start {
+    prove appears_at(done + rest, part, done.size + span.start - end_of(chosen))
+  } else {
+    (earlier, last) = (chosen[..chosen.size - 1], chosen[chosen.size - 1])
+    untouched_survives(terms, text, earlier, span, last.span.start)
+    before = through_last(terms, text, earlier) + between(text, end_of(earlier), last.span.start)
+    prove done + rest == before + (replacement(terms, text, last) + rest)
+    prove every at in 0..before.size + 1 {
+      if appears_at(before, part, at) { appears_at(done + rest, part, at) }
+    }
+  }
+}
+
+spec fn is_whole(text: [u8], span: Span) -> Bool {
+  span.end <= text.size
+    and not is_continuation_byte(text, span.start)
+    and not is_continuation_byte(text, span.end)
+}
+
+proof fn whole_stays_utf8(terms: Glossary, text: [u8], chosen: [Match], end: Int) {
+  require is_utf8(text), end_of(chosen) <= end <= text.size, not is_continuation_byte(text, end)
+  require every winner in chosen { is_whole(text, winner.span) }
+  require every i in 1..chosen.size { chosen[i - 1].span.end <= chosen[i].span.start }
+  claim is_utf8(through_last(terms, text, chosen) + between(text, end_of(chosen), end))
+  decreases chosen.size
+
+  if chosen.last() is some(last) {
+    earlier = chosen[..chosen.size - 1]
+    whole_stays_utf8(terms, text, earlier, last.span.start)
+    prove is_utf8(replacement(terms, text, last))
+    utf8_join(
+      through_last(terms, text, earlier) + between(text, end_of(earlier), last.span.start),
+      replacement(terms, text, last),
+    )
+  } else if text.size > 0 {
+    utf8_rest(text)
+  }
+
+  utf8_part(text, end_of(chosen), end)
+  utf8_join(through_last(terms, text, chosen), text[end_of(chosen)..end])
+}
