@@ -47,7 +47,7 @@ SPEC.md is silent on these. Each says what the program does today.
 - An input that isn't UTF-8 fails, and gets no new file.
 - New files get their names together, near the end of a run. Until then they're in a hidden folder
   inside the output folder, named `.reterm-unfinished-` and 16 small hex digits. A killed run leaves it
-  behind, and the next run that saves a file beside it removes it.
+  behind, and the next run that saves a file beside it removes it, unless the disk has no locks.
 - A large run syncs the output's whole disk, so it may wait for other programs' writes too. If a sync
   fails, so do all the files that shared it.
 - An input that changes while it's read is read again.

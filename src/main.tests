@@ -95,6 +95,10 @@ test "a run that can't start writes nothing" with scenarios {
       "a.md -g keep -o new",
       "keep: line 1: expected an old term, a tab and a new term",
     )
+    write_file("blank", "cat\t \n")
+    write_file("twice", "cat\tdog\n\nCAT\tlion\n")
+    expect_refusal("a.md -g blank -o new", "blank: line 1: a term is blank")
+    expect_refusal("a.md -g twice -o new", "twice: line 3: this old term is already on line 1")
     expect_refusal("a.md -g pairs -p gone -o new", "gone: no such file or folder")
     expect_refusal("a.md ./a.md -g pairs -o new", "a.md and ./a.md would have the same new file")
     expect run_command("-g pairs -o new").exit_code == 2
@@ -174,6 +178,18 @@ test "what a killed run left is removed, and nothing else" with scenarios {
     write_file("new/.reterm-unfinished-notes/b.md", "mine")
     expect run_command("part/b.md -g pairs -o new").exit_code == 0
     expect new_files() == ["new/.reterm-unfinished-notes/b.md", "new/part/b.md"]
+  })
+}
+
+// There, nothing tells a killed run's stage from that of a run that's still going.
+test "on a disk with no locks, files are saved, and no other run's stage is removed"
+    with scenarios {
+  with_tool(() => {
+    other = "new/.reterm-unfinished-0123456789abcdef/a.md"
+    write_file(other, "Log")
+    main_host().edit_disk(disk => { disk.has_flock = false })
+    expect run_command("part/b.md -g pairs -o new") == CommandResult { stdout: counts(2, 0, 0) }
+    expect new_files() == [other, "new/part/b.md"]
   })
 }
 
