@@ -62,8 +62,6 @@ fn add_joins(edit joins: Joins, folded: Str) {
     (c, size) = letters.char_at(folded, at)
     next = letters.skip_spaces(folded, at + size)
     if next > at + size and not c.is_space() { joins.add((c, letters.char_at(folded, next).0)) }
-    prove has_join_at(joins, folded, at)
-      and every i in at + 1..at + size { not is_char_at(folded, i) }
     at += size
   }
 }
@@ -111,9 +109,7 @@ pub fn Cuts.find(self, bytes: [u8], from: Size, to: Size) -> Size? {
 
     at += try bytes[at..end].find_in(gap_bytes)
     if @is_cut(bytes, at) { return at }
-    spec first = at
     at = bytes[..end].skip(at, gap_bytes)
-    prove every i in first + 1..at { not @is_at(bytes, i) } by { none_inside_gap(self, bytes, i) }
   }
 
   none
@@ -184,11 +180,7 @@ pub proof fn part_agrees(cuts: Cuts, whole: [u8], from: Int, to: Int, at: Int) {
 
   part = whole[from..to]
   if 0 < at < part.size - reach {
-    (start, end) =
-      (start_of_last(part, at, max(at - reach_back, 0)), end_of_gap(part, at, at + max_gap))
     same_start(whole, from, to, at, max(at - reach_back, 0))
     same_gap_end(whole, from, to, at, at + max_gap)
-    letters.char_in_part(whole, from, to, start)
-    letters.char_in_part(whole, from, to, end)
   }
 }

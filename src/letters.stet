@@ -92,8 +92,6 @@ pub fn cases_of(folded: Char) -> List<Char> {
   claim result.first() == folded
   claim every c: Char {
     if fold(c) == folded { result.has(c) }
-  } by {
-    folds_well(c)
   }
 
   var all: List<Char> = [folded]
@@ -218,11 +216,7 @@ inline fn char_before(text: [u8], at: Size) -> Char {
   claim result == char_in(text, start_before(text, at))
 
   var start = at - 1
-  while is_continuation_byte(text[start]) {
-    invariant start_before(text, start + 1) == start_before(text, at)
-
-    start -= 1
-  }
+  while is_continuation_byte(text[start]) { start -= 1 }
 
   char_at(text, start).0
 }
@@ -232,8 +226,6 @@ pub fn skip_spaces(text: [u8], from: Size) -> Size {
 
   var at = from
   while at < text.size {
-    invariant after_spaces(text, at) == after_spaces(text, from)
-
     (c, size) = char_at(text, at)
     if not c.is_space() { break }
     at += size
@@ -265,7 +257,6 @@ pub inline fn are_word_edges(text: [u8], start: Size, end: Size) -> Bool {
   }
 
   proof ascii_edge(text, start)
-  proof ascii_edge(text, end)
   (is_ascii_join(around_start) | is_ascii_join(around_end)) == 0
 }
 

@@ -55,14 +55,7 @@ pub fn list_for(phrase: Phrase, number: Size) -> List<Opening> {
 
   sketches = sketches_from(phrase, 0, Sketch {})
   var openings = List<Opening>()
-  for at, start in sketches {
-    invariant every opening in openings { opening.phrase == number }
-    invariant every i in 0..at {
-      any opening in openings { opening.stands_for(sketches[i]) }
-    }
-
-    openings.push_unique(Opening(start, number))
-  }
+  for start in sketches { openings.push_unique(Opening(start, number)) }
 
   proof sketches_cover(openings, sketches, phrase.pattern())
   openings
@@ -76,16 +69,12 @@ fn sketches_from(phrase: Phrase, done: Size, so_far: Sketch) -> List<Sketch> {
   claim every start in result { start.is_key_known() and start.is_key_whole() }
   claim go_on_from(result, so_far, phrase.pattern(), done)
 
-  if so_far.bytes.size >= size {
-    proof stopping_is_safe(so_far, phrase.pattern(), done)
-    return [so_far]
-  }
+  if so_far.bytes.size >= size { return [so_far] }
 
   // A token starts right after a phrase.
   if done == phrase.folded.size {
     whole = marked(so_far, token_start)
     proof token_follows(whole, so_far, phrase.pattern())
-    prove whole.bytes[so_far.bytes.size] >= token_start
     return [whole]
   }
 
@@ -94,9 +83,6 @@ fn sketches_from(phrase: Phrase, done: Size, so_far: Sketch) -> List<Sketch> {
   if phrase.is_gap(c) {
     one_byte = marked(so_far, token_start)
     wide = marked(one_byte, sketch.space_like)
-    prove done > 0
-      and one_byte.bytes[so_far.bytes.size] >= token_start
-      and wide.bytes[so_far.bytes.size] >= token_start
     var all = sketches_from(phrase, done + 1, one_byte)
     proof gap_goes_on(all, wide, one_byte, so_far, phrase.pattern(), done)
     all.push(wide)
@@ -106,23 +92,12 @@ fn sketches_from(phrase: Phrase, done: Size, so_far: Sketch) -> List<Sketch> {
   var all = List<Sketch>()
   forms = with_each_case(so_far, c)
   for number, longer in forms {
-    invariant every start in all { start.is_key_known() and start.is_key_whole() }
-    invariant every i in 0..number {
-      go_on_from(all, forms[i], phrase.pattern(), done + char_size)
-    }
-
     var more: List<Sketch> = [longer]
     if number == 0 or not so_far.has_whole_key() {
       more = sketches_from(phrase, done + char_size, longer)
     }
 
-    proof stopping_is_safe(longer, phrase.pattern(), done + char_size)
     proof joined_go_on(all, more, longer, phrase.pattern(), done + char_size)
-    prove every i in 0..number {
-      go_on_from(all + more, forms[i], phrase.pattern(), done + char_size)
-    } by {
-      joined_go_on(all, more, forms[i], phrase.pattern(), done + char_size)
-    }
 
     all.append(more)
   }
@@ -152,16 +127,9 @@ fn with_each_case(so_far: Sketch, folded: Char) -> List<Sketch> {
 
   var all = List<Sketch>()
   forms = letters.cases_of(folded)
-  for at, form in forms {
-    invariant every i in 0..at {
-      any longer in all { longer.adds(so_far, forms[i]) }
-    }
-
-    invariant every longer in all { keeps_key(longer, so_far) }
-
+  for form in forms {
     var longer = so_far
     longer.add(form)
-    proof sketch.char_keeps_key(longer, so_far, form)
     all.push_unique(longer)
   }
 
@@ -173,11 +141,7 @@ fn Opening.new(start: Sketch, phrase: Size) -> Opening {
   claim result.stands_for(start) and result.phrase == phrase
 
   var bytes = [u8(0); size], mask = [u8(0); size]
-  for i in 0..min(start.bytes.size, size) {
-    invariant is_padded(bytes, start.bytes[..i]) and is_padded(mask, start.mask[..i])
-
-    (bytes[i], mask[i]) = (start.bytes[i], start.mask[i])
-  }
+  for i in 0..min(start.bytes.size, size) { (bytes[i], mask[i]) = (start.bytes[i], start.mask[i]) }
 
   key = sketch.key_of(bytes.load_le64(0))
   tail_start = sketch.key_size_of(bytes.load_le64(0))

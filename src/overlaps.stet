@@ -54,6 +54,8 @@ pub fn settle(found: [Match], protected: [Span]) -> List<Match> {
     }
 
     invariant every winner in chosen { found.has(winner) and not touches(winner.span, protected) }
+
+    // Each match that's been passed was chosen, or left out for a reason.
     invariant every i in 0..at {
       touches(found[i].span, protected) or is_decided(found[i].span, chosen)
     }

@@ -57,11 +57,7 @@ fn Phrase.new(text: Str, role: Role) -> Phrase {
     }
 
     proof letters.folded_stays(text, 0, at)
-    proof letters.char_has_bytes(folded, at)
-    spec before = capitals.bytes
     capitals.push_char(usual_capital(c))
-    prove capitals.bytes == before + bytes_of(usual_capital(c))
-    prove has_capital_at(capitals, folded, at)
     prove every i in 0..at {
       if is_char_at(folded, i) { has_capital_at(capitals, folded, i) }
     }
@@ -70,9 +66,6 @@ fn Phrase.new(text: Str, role: Role) -> Phrase {
   }
 
   capital = window_of(capitals)
-  prove every i in 0..folded.size {
-    if is_char_at(folded, i) { has_capital_at(capital, folded, i) }
-  }
 
   Phrase { small: window_of(folded), capital, folded, role }
 }
@@ -141,12 +134,6 @@ pub fn list_all(terms: Glossary) -> List<Phrase> {
   }
 
   for at, text in terms.protected {
-    invariant phrases.size >= terms.pairs.size
-    invariant every i, phrase in phrases {
-      phrase.is_from(terms)
-        and phrase.role == if i < terms.pairs.size { Role.term(i) } else { :protected }
-    }
-
     invariant every i in 0..at {
       if rules.protected_pattern(terms.protected[i]) is some(pattern) {
         any phrase in phrases { phrase.pattern() == pattern }
@@ -156,7 +143,6 @@ pub fn list_all(terms: Glossary) -> List<Phrase> {
     phrases.push(Phrase.of_protected(text) else continue)
   }
 
-  prove every pair in 0..terms.pairs.size { phrases[pair].role == :term(pair) }
   phrases
 }
 
@@ -186,10 +172,6 @@ pub fn Phrase.quick_end_from(self, text: [u8], start: Size) -> Size? {
     done -= 1
   }
 
-  prove every k in 0..done { is_usual_byte(self, text, start, k) } by {
-    prove is_usual_byte(self, text[start..], 0, k)
-  }
-
   proof usual_start_matches(self, text, start, 0, done)
   @end_after(text, start, done)
 }
@@ -205,13 +187,6 @@ simd fn Phrase.count_usual_bytes(self, text: [u8]) -> Size {
   inner = masks.bitmask_x64(k => letters.is_continuation_byte(text[k]))
   unmixed = (small & (small <<% 1)) | (capital & (capital <<% 1))
   unusual = ~(small | capital) | (inner & ~unmixed)
-  prove every k in 0..64 {
-    has_bit(unusual, k)
-      or ((has_bit(small, k) or has_bit(capital, k))
-        and (not has_bit(inner, k)
-          or (has_bit(small, k) and has_bit(small, k - 1))
-          or (has_bit(capital, k) and has_bit(capital, k - 1))))
-  }
 
   masks.first_set_bit(unusual)
 }

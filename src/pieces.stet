@@ -123,21 +123,11 @@ pub proof fn pieces_cover(source: Source, cuts: Cuts, contents: [u8]) {
   prove every n in 0..count + 1 {
     source.join_pieces(cuts, contents, n)
       == between(contents, 0, source.piece_start(cuts, contents, n))
-  } by {
-    if n > 0 { starts_rise(source, cuts, contents, n - 1) }
   }
 
-  prove source.piece_start(cuts, contents, count) == contents.size
-  if is_utf8(contents) {
-    prove every number in 0..count { is_utf8(source.piece(cuts, contents, number)) } by {
-      starts_rise(source, cuts, contents, number)
-      utf8_part(
-        contents,
-        source.piece_start(cuts, contents, number),
-        source.piece_start(cuts, contents, number + 1),
-      )
-    }
-  } else if every number in 0..count { is_utf8(source.piece(cuts, contents, number)) } {
+  if is_utf8(contents) {} else if every number in 0..count {
+    is_utf8(source.piece(cuts, contents, number))
+  } {
     prove every n in 0..count + 1 { is_utf8(source.join_pieces(cuts, contents, n)) } by {
       if n > 0 {
         utf8_join(source.join_pieces(cuts, contents, n - 1), source.piece(cuts, contents, n - 1))
@@ -177,7 +167,6 @@ proof fn found_in_part(
   }
 
   if found is not none or end == contents.size or to <= part.size - reach {
-    prove if found is some(cut) { cut < part.size - reach }
     prove every at in start + from..start + (found else to) { not cuts.is_at(contents, at) } by {
       part_agrees(cuts, contents, start, end, at - start)
     }

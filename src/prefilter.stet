@@ -132,7 +132,6 @@ fn add_all(edit tables: Tables, phrases: [Phrase], are_letters: Bool) {
 
   numbers.sort_by(number => phrases[number].folded[..])
   for rank, number in numbers {
-    invariant has_more(tables, old tables)
     invariant every i in 0..rank {
       numbers[i] < phrases.size and has_a_group(tables, phrases[numbers[i]].pattern(), are_letters)
     }
@@ -145,14 +144,6 @@ fn add_all(edit tables: Tables, phrases: [Phrase], are_letters: Bool) {
     } by {
       group_stays(tables, before, phrases[numbers[i]].pattern(), are_letters)
     }
-  }
-
-  prove every phrase in phrases {
-    if has_a_group(old tables, phrase.pattern(), not are_letters) {
-      has_a_group(tables, phrase.pattern(), not are_letters)
-    }
-  } by {
-    group_stays(tables, old tables, phrase.pattern(), not are_letters)
   }
 }
 
@@ -169,9 +160,7 @@ fn add(edit tables: Tables, phrase: Phrase, group: Group) {
 
   // The cases of a letter can differ in size, so the next one can be at any of several offsets.
   var offsets: List<Offset> = [0], done: Size = 0
-  proof track_begins(tables, phrase.pattern(), group)
   while done < phrase.folded.size and not offsets.is_empty() {
-    invariant has_more(tables, old tables)
     invariant is_on_track(tables, phrase.pattern(), group, done, offsets)
 
     (c, size) = letters.char_at(phrase.folded, done)
@@ -186,8 +175,6 @@ fn add(edit tables: Tables, phrase: Phrase, group: Group) {
   spec before = tables
   first = offsets.min() else prefix_size
   for offset in first..prefix_size {
-    invariant has_more(tables, before) and is_full(tables, group, first, offset)
-
     for byte in 0..32 {
       invariant has_more(tables, before) and is_full(tables, group, first, offset)
       invariant every i in 0..byte { has_bit(tables[offset][i], group) }
@@ -211,23 +198,15 @@ fn add_char(edit tables: Tables, folded: Char, offsets: [Offset], group: Group) 
   var next = List<Offset>()
   forms = letters.cases_of(folded)
   for done, form in forms {
-    invariant has_more(tables, old tables)
-    invariant every i in 0..done {
-      every offset in offsets { has_form(tables, group, forms[i], offset, next) }
-    }
-
     spelling = letters.spell(form)
     for at, offset in offsets {
-      invariant has_more(tables, old tables)
       invariant every i in 0..done {
         every other in offsets { has_form(tables, group, forms[i], other, next) }
       }
 
       invariant every i in 0..at { has_form(tables, group, form, offsets[i], next) }
 
-      spec before = tables
       for i in 0..min(spelling.size, prefix_size - offset) {
-        invariant has_more(tables, before)
         invariant every j in 0..i { has_bit(tables[offset + j][spelling[j] & 31], group) }
 
         add_byte(edit tables, offset + i, spelling[i], group)
@@ -351,10 +330,6 @@ simd fn Prefilter.find_starts(
   var offsets = [u16(0); 32]
   for k in 0..32 { offsets[k] = u16(k) }
   for block in 0..block_count {
-    invariant every k in 0..32 { offsets[k] == block * block_size + k }
-    invariant last_ends_letter == u64(Int(sketch.ends_letter(text, block * block_size - 1)))
-    invariant last_starts_letter == u64(Int(sketch.is_first_of_two(text, block * block_size - 1)))
-    invariant every i in 0..block * block_size { chunk.sketch[i] == sketch.mark_at(text, i) }
     invariant count <= block * block_size
       and chunk.starts[..count] == all[..block * block_size].filter(i => is_start(self, text, i))
 
@@ -367,12 +342,9 @@ simd fn Prefilter.find_starts(
     var starts: u64 = 0
     if (leads | last_starts_letter) == 0 {
       tokens = ~(inner | (ascii & ((ascii <<% 1) | last_ends_letter)))
-      prove every k in 0..64 { not sketch.is_first_of_two(text, at + k) } by {
-        prove not has_bit(leads, k)
-      }
+      prove every k in 0..64 { not sketch.is_first_of_two(text, at + k) }
 
       proof masks_mark(text, at, ascii, inner, 0, 0, last_ends_letter)
-      prove are_masks_at(text, at, tokens, 0, 0, ascii)
       last_ends_letter = ascii >> 63
       write_sketch(bytes[at..], tokens, 0, 0, edit chunk.sketch[at..])
       prove every k in 0..64 { chunk.sketch[at + k] == sketch.mark_at(text, at + k) }

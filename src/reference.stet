@@ -65,9 +65,6 @@ fn Reference.find_all(self, text: Str) -> Found {
     if letters.is_continuation_byte(text[start]) { continue }
     for at, next in @phrases {
       invariant found.is_sound(@terms, text)
-      invariant every earlier in 0..start {
-        every other in @phrases { found.has(other, text, earlier) }
-      }
 
       invariant every i in 0..at { found.has(@phrases[i], text, start) }
 

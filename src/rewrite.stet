@@ -88,6 +88,7 @@ pub fn Rewriter.rewrite_into(self, text: [u8], edit space: Workspace, edit count
   proof search.terms_are_hit(@index, text, space.hits)
   prove @is_settled_but(hits, text, [])
   loop {
+    // The rules hold but for the hits that are left, and the output is right up to the last match.
     invariant @is_settled_but(hits, text, progress.chosen)
       and @is_written(text, progress, space.bytes)
     invariant are_counted(counts, progress.chosen, old counts, []) and space.bytes.size >= room
@@ -96,12 +97,8 @@ pub fn Rewriter.rewrite_into(self, text: [u8], edit space: Workspace, edit count
       and limit == limit_at(all, passed, text)
     invariant hits.is_empty() or every i in 0..passed { all[i].end <= hits[0].start }
 
-    spec before = hits
-    prove @index.are_ranked(before, text)
-    proof if not hits.is_empty() { limit_is_clear(self, text, all, passed, hits[0].start) }
     hits = hits[@replace_usual(text, hits, limit, edit progress, edit space.bytes, edit counts)..]
     hit = hits.first() else break
-    prove hit.start >= before[0].start and @index.are_ranked(hits, text)
 
     // A match that starts here or later, and ends by `limit`, touches no protected phrase.
     if protected.first() is some(next) and next.end <= hit.start {
@@ -149,22 +146,14 @@ fn Rewriter.replace_any(
     and out.size >= old out.size
 
   hit = hits[0]
-  prove @index.is_hit(hit, false)
-  if hit.start < progress.copied or hit.start >= limit {
-    proof hit_is_passed(self, hits, text, progress.chosen)
-    return
-  }
+  if hit.start < progress.copied or hit.start >= limit { return }
 
-  found = @index.longest_term(text, hit, limit) else {
-    proof hit_is_passed(self, hits, text, progress.chosen)
-    return
-  }
+  found = @index.longest_term(text, hit, limit) else return
 
   proof hit_is_taken(self, hits, text, progress.chosen, found, limit)
   spelling = text[hit.start..found.span.end].utf8() else panic("a match is whole characters")
   append(text[progress.copied..hit.start], edit progress.written, edit out)
   append(@spellings.replacement_for(found.pair, spelling), edit progress.written, edit out)
-  proof match_is_added(@terms(), text, progress.chosen, found)
   (progress.copied, progress.chosen) = (found.span.end, proof_only(progress.chosen + [found]))
   counts[found.pair] += 1
 }
@@ -191,6 +180,7 @@ simd fn Rewriter.replace_usual(
   var copied = progress.copied, written = progress.written, chosen = progress.chosen, done: Size = 0
   prove @index.are_ranked(hits, text)
   while done < hits.size {
+    // Each hit is passed over, or its match is chosen, just as in `replace_any`.
     invariant done <= hits.size and @is_settled_but(hits[done..], text, chosen)
     invariant @is_written(text, Progress { copied, written, chosen }, out)
     invariant are_counted(counts, chosen, old counts, progress.chosen)
@@ -198,9 +188,7 @@ simd fn Rewriter.replace_usual(
     if hits.get(done + lookahead) is some(later) { @spellings.prefetch(later.tag) }
     hit = hits[done]
     start = hit.start
-    prove hits[done..][1..] == hits[done + 1..] and hits[done..][0] == hit
     if start < copied {
-      proof hit_is_passed(self, hits[done..], text, chosen)
       done += 1
       continue
     }
@@ -214,20 +202,12 @@ simd fn Rewriter.replace_usual(
     if not letters.are_word_edges(text, start, end) { break }
 
     spec found = Match { span: Span { start, end }, pair: spelling.pair }
-    prove @index.has_match(hit, text, found)
     proof search.first_is_longest(@index, text, hit, found)
-    prove hits[0].start <= start and @is_clear(text, start, limit)
     proof hit_is_taken(self, hits[done..], text, chosen, found, limit)
-    proof match_is_added(@terms(), text, chosen, found)
 
-    spec before = out[..written]
     copy_with_excess(text, copied, start, edit out, written)
     replacement = @spellings.padded_replacement(spelling)
-    prove replacement[..spelling.new_size] == rules.replacement(@terms(), text, found)
     copy_vectors<max_size>(replacement, 0, edit out, new_start)
-    prove out[new_start..new_start + spelling.new_size] == replacement[..spelling.new_size]
-    prove out[..new_start + spelling.new_size]
-      == before + text[copied..start] + replacement[..spelling.new_size]
     (copied, written) = (end, new_start + spelling.new_size)
     chosen = proof_only(chosen + [found])
     counts[spelling.pair] += 1
@@ -247,7 +227,6 @@ inline fn copy_with_excess(text: [u8], start: Size, end: Size, edit out: [u8], t
   var at: Size = 0
   loop {
     invariant to + at <= out.size and out[..to] == (old out)[..to]
-    invariant start + at <= text.size or at == 0
     invariant every i in 0..at { out[to + i] == text[start + i] }
 
     copy_vectors<stride>(text, start + at, edit out, to + at)
@@ -261,9 +240,6 @@ inline fn copy_vectors<n>(from: [u8], start: Size, edit out: [u8], to: Size) {
   claim out[..to] == (old out)[..to] and every i in 0..n { out[to + i] == from[start + i] }
 
   for first in 0..n by 64 {
-    invariant out[..to] == (old out)[..to]
-      and every i in 0..min(first, n) { out[to + i] == from[start + i] }
-
     var row = [u8(0); 64]
     for k in 0..64 { row[k] = from[start + first + k] }
     for k in 0..64 { out[to + first + k] = row[k] }

@@ -136,10 +136,6 @@ pub proof fn protected_survives(terms: Glossary, text: [u8], chosen: [Match], sp
   require is_choice(terms, text, chosen), is_protected(terms, text, span)
   claim has_part(replaced(terms, text, chosen), text[span.start..span.end])
 
-  prove every winner in chosen {
-    not span.overlaps(winner.span) and winner.span.end <= text.size
-  }
-
   untouched_survives(terms, text, chosen, span, text.size)
 }
 

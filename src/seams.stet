@@ -42,5 +42,4 @@ pub proof fn pieces_rewrite_the_whole(
   }
 
   first_pieces_join(source, cuts, text, choices)
-  prove source.piece_start(cuts, text, choices.size) == text.size
 }

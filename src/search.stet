@@ -112,11 +112,6 @@ pub fn Index.new(terms: Glossary, tags: [u32]) -> Index {
   phrases = phrase.list_all(terms)
   lists = list_openings(phrases)
   var openings = lists.flat_map(list => list)
-  prove every list in lists {
-    every next in list { openings.has(next) }
-  }
-
-  prove every next in openings { next.phrase < phrases.size }
 
   // Of two terms that match at one position, the shorter is a prefix of the longer.
   openings.sort_by_int(next => -size_of(phrases, next))
@@ -145,11 +140,7 @@ fn list_openings(phrases: [Phrase]) -> List<List<Opening>> {
   claim are_openings_of(phrases, result)
 
   var lists = List<List<Opening>>()
-  for number, next in phrases {
-    invariant are_openings_of(phrases[..number], lists)
-
-    lists.push(opening.list_for(next, number))
-  }
+  for number, next in phrases { lists.push(opening.list_for(next, number)) }
 
   lists
 }
@@ -171,7 +162,6 @@ fn group_by_slot(openings: [Opening], phrases: [Phrase], shift: SlotShift) -> Li
 
   var slots = List.filled(1 << (64 - shift), List<Opening>())
   for at, next in openings {
-    invariant every slot in slots { is_longest_first(slot, phrases) }
     invariant at == openings.size or every slot in slots {
       every earlier in slot {
         phrase_size(phrases, earlier.phrase) >= phrase_size(phrases, openings[at].phrase)
@@ -197,13 +187,7 @@ fn fill_table(slots: [List<Opening>], phrases: [Phrase], tags: [u32]) -> (Table,
   }
 
   var table = Table {}, first_rows = List<u32>()
-  for number, slot in slots {
-    invariant table.is_valid(phrases, tags) and not table.goes_on(table.rows.size - 1)
-    invariant first_rows.size == number
-    invariant every i in 0..number {
-      every next in slots[i] { table.leads_to(first_rows[i], next) }
-    }
-
+  for slot in slots {
     first_rows.push(if slot.is_empty() { 0 } else { u32(table.rows.size) })
     table.add_slot(slot, phrases, tags)
   }
@@ -225,36 +209,15 @@ fn Table.add_slot(edit self, slot: [Opening], phrases: [Phrase], tags: [u32]) {
 
   var first: Size = 0
   while first < slot.size {
-    invariant first <= slot.size and @is_valid(phrases, tags) and @extends(old self)
     invariant @goes_on(@rows.size - 1) == (0 < first < slot.size)
     invariant first == slot.size or every row in old @rows.size..@rows.size { @goes_on(row) }
-    invariant first == 0
-      or (@openings[@rows.size - 1].size > 0 and every next in @openings[@rows.size - 1] {
-        any i in 0..first { slot[i] == next }
-      })
 
     invariant every i in 0..first { @leads_to(old @rows.size, slot[i]) }
 
     end = min(first + phrases_per_row, slot.size)
-    spec before = self
     @add_row(slot[first..end], end < slot.size, phrases, tags)
-    prove every i in 0..first { @leads_to(old @rows.size, slot[i]) } by {
-      still_leads(self, before, old @rows.size, slot[i])
-    }
-
-    prove every i in first..end { @leads_to(old @rows.size, slot[i]) } by {
-      prove @openings[before.rows.size][i - first] == slot[i]
-    }
 
     first = end
-  }
-
-  prove every row: u32 {
-    every next: Opening {
-      if (old self).leads_to(row, next) { @leads_to(row, next) }
-    }
-  } by {
-    still_leads(self, old self, row, next)
   }
 }
 
@@ -271,13 +234,10 @@ fn Table.add_row(edit self, openings: [Opening], goes_on: Bool, phrases: [Phrase
   var row = Row {}, info = RowInfo {}, numbers = [u32(0); lane_count]
   if goes_on { row.tails[phrases_per_row] = 0 }
   for lane, next in openings {
-    invariant row.masks[phrases_per_row] == 0
-      and row.tails[phrases_per_row] == if goes_on { 0 } else { 1 }
     invariant every k in 0..lane {
       is_lane(row, info, numbers[k], k, openings[k], phrases, tags)
     }
 
-    invariant every k in lane..phrases_per_row { row.masks[k] == 0 and row.tails[k] == 1 }
     invariant every k in lane..lane_count { not has_bit(info.protected_lanes, k) }
 
     row.tails[lane] = next.tail
@@ -293,10 +253,6 @@ fn Table.add_row(edit self, openings: [Opening], goes_on: Bool, phrases: [Phrase
   @infos.push(info)
   @lane_phrases.extend(numbers)
   @openings = proof_only(@openings + [openings])
-  prove @has_row(old @rows.size, phrases, tags)
-  prove every number in 0..old @rows.size { @has_row(number, phrases, tags) } by {
-    prove (old self).has_row(number, phrases, tags)
-  }
 }
 
 pub fn Index.find_hits(self, text: [u8], edit hits: Hits) {
@@ -306,11 +262,8 @@ pub fn Index.find_hits(self, text: [u8], edit hits: Hits) {
   hits.terms.clear()
   hits.protected.clear()
   for start in 0..text.size by chunk_size {
-    invariant @are_listed(hits.terms, hits.protected, min(start, text.size))
     invariant @has_all_before(text, hits.terms, hits.protected, start)
 
-    spec terms_before = hits.terms
-    spec protected_before = hits.protected
     @prefilter.scan(text, start, edit hits.chunk)
     @make_probes(hits.chunk, edit hits.probes)
     count = @try_first_rows(hits.chunk.count, edit hits.probes)
@@ -322,11 +275,6 @@ pub fn Index.find_hits(self, text: [u8], edit hits: Hits) {
     } by {
       chunk_has_hit(self, text, start, hits, at, number)
     }
-
-    proof all_stay_listed(
-      self, text, terms_before, protected_before, hits.terms, hits.protected, start,
-    )
-    prove @has_all_before(text, hits.terms, hits.protected, start + chunk_size)
   }
 }
 
@@ -340,8 +288,6 @@ simd fn Index.make_probes(self, chunk: Chunk, edit probes: Probes) {
   first_rows = @first_rows[..]
   shift = @slot_shift
   for at in 0..chunk.count by 8 {
-    invariant every i in 0..min(at, chunk.count) { @is_probe(chunk, probes, i) }
-
     var offsets = [u64(0); 8], words = [u64(0); 8], hashes = [u64(0); 8], tails = [u64(0); 8]
     for k in 0..8 { offsets[k] = u64(chunk.passed[at + k]) % chunk_size }
     for k in 0..8 { words[k] = chunk.sketch.load_le64(Int(offsets[k])) }
@@ -361,7 +307,6 @@ simd fn Index.make_probes(self, chunk: Chunk, edit probes: Probes) {
 
     for k in 0..8 { probes.rows[at + k] = rows[k] }
     prove every i in at..min(at + 8, chunk.count) { @is_probe(chunk, probes, i) } by {
-      prove chunk.passed[..chunk.count][i] < chunk_size
       probe_is_loaded(chunk, chunk.passed[i])
       prove words[i - at] == chunk.sketch.load_le64(chunk.passed[i])
       prove probes.tails[i] == probe_at(chunk, chunk.passed[i]).tail
@@ -374,10 +319,6 @@ inline fn Row.lanes_for(self, tail: u64) -> u8 {
 
   var lanes: u8 = 0
   for k in 0..lane_count {
-    invariant every j in 0..lane_count {
-      has_bit(lanes, j) == (j < k and (tail & @masks[j]) == @tails[j])
-    }
-
     lanes |= if (tail & @masks[k]) == @tails[k] { u8(1) << k } else { 0 }
   }
 
@@ -410,7 +351,6 @@ simd fn Index.try_first_rows(self, probe_count: Size, edit probes: Probes) -> Si
     for k in 0..batch_size { numbers[k] = u16(at + k) }
     fitting = u64(masks.bitmask_x32(k => probes.lanes[at + k] != 0))
     wanted = (u64(1) << min(probe_count - at, batch_size)) - 1
-    prove every k in 0..32 { has_bit(wanted, k) == (at + k < probe_count) }
     proof lanes.batch_filters(all, i => has_any_lane(found, i), at, numbers, fitting & wanted)
     count = filters.append_selected_u16(numbers, fitting & wanted, edit probes.fitting, count)
   }
@@ -455,8 +395,6 @@ simd fn Index.add_hits(self, chunk_start: Size, end: ProofOnly<Int>, count: Size
       hits.protected,
       if at == 0 { chunk_start } else { chunk_start + passed[fitting[at - 1]] + 1 },
     )
-    invariant (old hits).terms.is_prefix_of(hits.terms)
-      and (old hits).protected.is_prefix_of(hits.protected)
     invariant every i in fitting[..at] {
       @has_all_at(
         hits.terms,
@@ -469,7 +407,6 @@ simd fn Index.add_hits(self, chunk_start: Size, end: ProofOnly<Int>, count: Size
 
     spec terms_before = hits.terms
     spec protected_before = hits.protected
-    prove at == 0 or passed[fitting[at - 1]] < passed[number]
     @add_hits_at(
       chunk_start + hits.chunk.passed[number],
       hits.probes,
@@ -543,15 +480,6 @@ inline fn Index.add_hits_at(
   spec tail = probes.tails[number]
   var row = probes.rows[number], fitting = probes.lanes[number]
   loop {
-    invariant first <= row
-      and @table.has_lanes(row, tail, fitting)
-      and @are_listed(terms, protected, start + 1)
-    invariant (old terms).is_prefix_of(terms) and (old protected).is_prefix_of(protected)
-    invariant @may_follow(terms, start, row)
-    invariant every earlier in first..row {
-      @table.goes_on(earlier) and @has_row_at(terms, protected, start, earlier, tail)
-    }
-
     spec terms_before = terms
     spec protected_before = protected
     @add_row_hits(start, row, fitting, proof_only(tail), edit terms, edit protected)
@@ -565,8 +493,6 @@ inline fn Index.add_hits_at(
     fitting = @table.rows[row].lanes_for(probes.tails[number])
     proof next_row_may_follow(self, terms, start, row - 1)
   }
-
-  prove every earlier in first..row + 1 { @has_row_at(terms, protected, start, earlier, tail) }
 }
 
 inline fn Index.add_row_hits(
@@ -591,20 +517,10 @@ inline fn Index.add_row_hits(
   proof lanes_are_split(self, row, tail, fitting, protected_lanes, term_lanes)
   if protected_lanes != 0 {
     protected.push(Hit { start, row, tag: 0, lanes: protected_lanes })
-    prove @is_hit(protected[protected.size - 1], true)
   }
 
   if term_lanes != 0 {
     terms.push(Hit { start, row, tag: info.tags[term_lanes.trailing_zeros()], lanes: term_lanes })
-    prove @is_hit(terms[terms.size - 1], false)
-  }
-
-  prove every lane, next in @table.openings[row] {
-    if (tail & next.mask) == next.tail { @has_hit(terms, protected, start, next.phrase) }
-  } by {
-    prove has_bit(protected_lanes, lane) or has_bit(term_lanes, lane)
-    prove if has_bit(protected_lanes, lane) { @offers(protected[protected.size - 1], next.phrase) }
-    prove if has_bit(term_lanes, lane) { @offers(terms[terms.size - 1], next.phrase) }
   }
 }
 
@@ -612,7 +528,6 @@ inline fn Index.add_row_hits(
 fn Index.phrase_in(self, row: u32, lane: Int) -> Size {
   claim if @openings_in(row).get(lane) is some(next) { result == next.phrase }
 
-  prove row >= @table.rows.size or @table.has_row(row, @phrases, @tags)
   @table.lane_phrases[Int(row) * lane_count + lane]
 }
 
@@ -624,13 +539,8 @@ pub fn Index.find_protected(self, text: [u8], hits: Hits, edit spans: List<Span>
   spans.clear()
   for at, hit in hits.protected {
     invariant @are_sound(text, spans, if at == 0 { 0 } else { hits.protected[at - 1].start })
-    invariant every i in 0..at { @has_spans(text, spans, hits.protected[i], lane_count) }
 
-    spec before = spans
     @add_protected(text, hit, edit spans)
-    prove every i in 0..at { @has_spans(text, spans, hits.protected[i], lane_count) } by {
-      spans_stay(self, text, before, spans, hits.protected[i], lane_count)
-    }
   }
 
   prove every span: Span {
@@ -653,17 +563,12 @@ inline fn Index.add_protected(self, text: [u8], hit: Hit, edit spans: List<Span>
     invariant @has_spans(text, spans, hit, passed)
 
     lane = masks.first_set_bit(left)
-    spec before = spans
     prove @has_kind(hit.row, hit.lanes, true) and has_bit(hit.lanes, lane) and lane < lane_count
     found = @phrases[@phrase_in(hit.row, lane)]
-    prove found.is_from(@terms) and found.role is :protected
     if found.quick_end_from(text, hit.start) is some(end) {
       spans.push(Span { start: hit.start, end })
-      prove rules.is_protected(@terms, text, Span { start: hit.start, end })
     }
 
-    proof spans_stay(self, text, before, spans, hit, passed)
-    prove @has_spans(text, spans, hit, lane + 1)
     left = masks.clear_first_set_bit(left)
     spec passed = lane + 1
   }
@@ -695,7 +600,6 @@ pub fn Index.longest_term(self, text: [u8], hit: Hit, limit: Size) -> Match? {
     if @phrases[pair].quick_end_from(text, hit.start) is some(end) and end <= limit {
       found = Match { span: Span { start: hit.start, end }, pair }
       proof term_is_phrase(self, text, found)
-      prove @has_match(hit, text, found)
       prove every other: Match {
         if @has_match(hit, text, other) and other.span.end <= limit { end >= other.span.end }
       } by {

@@ -134,7 +134,6 @@ pub fn Sketch.add(edit self, c: Char) {
   is_letter = is_common_char(c)
   for i, byte in spelling.bytes {
     invariant @bytes == old @bytes + marks_of(c, @ends_in_letter)[..i]
-    invariant @mask == old @mask + repeated_byte(0xff, i)
 
     is_start = i == 0 and not (is_letter and @ends_in_letter)
     @bytes.push(of_byte(byte, is_start, is_letter and byte >= 0xc0, is_letter and i == 1))

@@ -68,16 +68,11 @@ pub fn Spellings.new(pairs: [Pair]) -> Spellings {
       record_stays(before, pool, tags[i], i, pairs[i])
     }
 
-    prove is_record(pool, tag, number, pair)
     tags.push(tag)
     replacements.push(replacement)
   }
 
-  spec unpadded = pool
   pool.grow_by(header_size + max_size, 0)
-  prove every i, pair in pairs { is_record(pool, tags[i], i, pair) } by {
-    record_stays(unpadded, pool, tags[i], i, pair)
-  }
 
   Spellings { replacements, tags, pool, pairs: proof_only(pairs) }
 }
@@ -88,18 +83,12 @@ fn add_record(edit pool: List<u8>, number: Size, replacement: Replacement) {
   pool.put_le32(u32(number))
   spec numbered = pool
   for found in usual_spellings(replacement.pair.old_term) {
-    invariant numbered.is_prefix_of(pool)
-      and is_run(pool, numbered.size, pool.size, replacement.pair)
-
     new_term = replacement.for_spelling(found)
     if found.size > max_size or new_term.size > max_size { continue }
     spec before = pool
     pool.extend([u8(found.size), u8(new_term.size)])
     pool.extend(found)
     pool.extend(new_term)
-    prove pool[before.size + header_size..][..found.size] == found.bytes
-    prove pool[before.size + header_size + found.size..] == new_term.bytes
-    prove is_entry(pool, before.size, replacement.pair)
     proof run_stays(before, pool, numbered.size, before.size, replacement.pair)
     proof run_grows(pool, numbered.size, before.size, replacement.pair)
   }
@@ -108,7 +97,6 @@ fn add_record(edit pool: List<u8>, number: Size, replacement: Replacement) {
   pool.push(0)
   proof run_stays(listed, pool, numbered.size, listed.size, replacement.pair)
   prove pool.le32(old pool.size) == numbered.le32(old pool.size)
-  prove is_list(pool, numbered.size, replacement.pair)
 }
 
 fn usual_spellings(term: Str) -> List<Text> {
@@ -161,8 +149,6 @@ pub inline fn Spellings.find_at(
   spec pair = @pairs[number]
   var at = Int(tag) + number_size
   loop {
-    invariant is_list(@pool, at, pair) and (@pool.le32(tag) == number or @pool.get(at) == 0)
-
     entry = @pool[at..at + header_size + max_size]
     (size, new_size) = (entry[0], entry[1])
     if size == 0 { return none }
@@ -170,11 +156,7 @@ pub inline fn Spellings.find_at(
     differences = masks.bitmask_x64(k => text[start + k] != entry[header_size + k])
     at += header_size + size
     if masks.first_set_bit(differences) >= size {
-      prove text[start..start + size] == @pool[at - size..at] by {
-        prove every k in 0..size { text[start + k] == @pool[at - size + k] } by {
-          prove not has_bit(differences, k)
-        }
-      }
+      prove text[start..start + size] == @pool[at - size..at]
 
       proof rules.folding_alike_matches(
         rules.term_pattern(pair),

@@ -61,7 +61,6 @@ pub fn Stage.path_of(self, name: Str) -> Text {
   claim result == "{@path}/{name}" and is_in_stage(result)
 
   path = "{@path}/{name}"
-  prove path.bytes[..@path.size] == @path.bytes and path[@path.size] == '/'
   path
 }
 

@@ -14,6 +14,7 @@ pub fn is_valid(bytes: [u8]) -> Bool {
 
   var checked: Size = 0
   while checked < bytes.size {
+    // What's been checked is whole characters.
     invariant checked <= bytes.size and is_utf8(bytes[..checked])
     decreases bytes.size - checked
 
@@ -38,15 +39,7 @@ proof fn grows(bytes: [u8], from: Int, to: Int) {
   claim if is_utf8(bytes[from..to]) { is_utf8(bytes[..to]) }
   claim if is_utf8(bytes) and not is_continuation_byte(bytes, to) { is_utf8(bytes[from..to]) }
 
-  if is_utf8(bytes[from..to]) {
-    utf8_join(bytes[..from], bytes[from..to])
-    prove bytes[..from] + bytes[from..to] == bytes[..to]
-  }
-
-  if is_utf8(bytes) and not is_continuation_byte(bytes, to) {
-    utf8_match(bytes, bytes[..from], 0)
-    utf8_part(bytes, from, to)
-  }
+  if is_utf8(bytes) and not is_continuation_byte(bytes, to) { utf8_match(bytes, bytes[..from], 0) }
 }
 
 spec fn is_at_least(bytes: [u8], at: Int, least: Int) -> Bool {

@@ -36,14 +36,6 @@ spec fn has_joins(joins: Joins, folded: [u8]) -> Bool {
   every at in 0..folded.size { has_join_at(joins, folded, at) }
 }
 
-proof fn none_inside_gap(cuts: Cuts, bytes: [u8], at: Int) {
-  require 0 < at <= bytes.size, gap_bytes.has(bytes[at - 1])
-  claim not cuts.is_at(bytes, at)
-
-  prove start_of_last(bytes, at, max(at - reach_back, 0)) == at - 1
-  prove char_in(bytes, at - 1).is_space()
-}
-
 proof fn same_start(whole: [u8], from: Int, to: Int, at: Int, first: Int) {
   require 0 <= from <= to <= whole.size, 0 <= first < at <= to - from
   claim from + start_of_last(whole[from..to], at, first)
@@ -73,13 +65,9 @@ pub proof fn cut_follows_word(cuts: Cuts, text: [u8], cut: Int, at: Int) {
   decreases cut - at
 
   next = at + size_at(text, at)
-  prove cut < text.size and text[cut] < 128 and next <= cut
   if next == cut {
-    prove at == start_of_last(text, cut, max(cut - reach_back, 0)) by {
-      unfold start_of_last(text, cut, max(cut - reach_back, 0)) 4
-    }
+    prove at == start_of_last(text, cut, max(cut - reach_back, 0))
   } else {
-    letters.next_char(text, at)
     cut_follows_word(cuts, text, cut, next)
   }
 }
@@ -102,13 +90,7 @@ proof fn stops_at_cut(cuts: Cuts, pattern: Pattern, done: Int, text: [u8], at: I
         and not char_in(text, gap_end).is_space()
         and not char_in(text, at).is_space()
       letters.folds_well(char_in(text, at))
-      letters.folds_well(char_in(text, cut))
-      prove pattern.rest_end(later, text, cut) is not none
-        and char_in(pattern.folded, later).is_space()
-      prove after_spaces(pattern.folded, later) > later
-        and has_join_at(cuts.joins, pattern.folded, done)
       gap_leads_to(pattern, later, text, cut, gap_end)
-      prove false
     }
   }
 }
@@ -124,13 +106,8 @@ proof fn gap_leads_to(pattern: Pattern, done: Int, text: [u8], at: Int, end: Int
   decreases pattern.folded.size - done
 
   letters.folds_well(char_in(text, at))
-  prove done < pattern.folded.size and is_char_at(pattern.folded, done)
   if at < end {
-    prove char_in(text, at).is_space()
-      and size_at(text, at) == 1
-      and char_in(pattern.folded, done).is_space()
     prove every i in 0..end - at + 1 { after_spaces(text, end - i) == end }
-    prove after_spaces(text, end - (end - at)) == end
     gap_leads_to(
       pattern,
       done + size_at(pattern.folded, done),

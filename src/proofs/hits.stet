@@ -164,25 +164,6 @@ proof fn probe_is_loaded(chunk: Chunk, offset: Int) {
   claim probe_at(chunk, offset).tail
     == chunk.sketch.load_le64(offset + sketch.key_size_of(word))
       | (sketch.hash(sketch.key_of(word)) & sketch.spare_bits)
-
-  marks = chunk.sketch[offset..offset + opening.size]
-  prove every i in 0..9 { marks.load_le64(i) == chunk.sketch.load_le64(offset + i) }
-  prove marks.load_le64(0) == word
-}
-
-proof fn hit_stays(
-  index: Index,
-  terms: [Hit],
-  protected: [Hit],
-  more_terms: [Hit],
-  more_protected: [Hit],
-  start: Int,
-  number: Int,
-) {
-  require terms.is_prefix_of(more_terms), protected.is_prefix_of(more_protected)
-  claim if index.has_hit(terms, protected, start, number) {
-    index.has_hit(more_terms, more_protected, start, number)
-  }
 }
 
 proof fn row_stays(
@@ -199,14 +180,6 @@ proof fn row_stays(
   claim if index.has_row_at(terms, protected, start, row, tail) {
     index.has_row_at(more_terms, more_protected, start, row, tail)
   }
-
-  prove every next in index.openings_in(row) {
-    if index.has_hit(terms, protected, start, next.phrase) {
-      index.has_hit(more_terms, more_protected, start, next.phrase)
-    }
-  } by {
-    hit_stays(index, terms, protected, more_terms, more_protected, start, next.phrase)
-  }
 }
 
 proof fn all_stay_at(
@@ -222,46 +195,11 @@ proof fn all_stay_at(
   require terms.is_prefix_of(more_terms), protected.is_prefix_of(more_protected)
   require index.has_all_at(terms, protected, start, first, tail)
   claim index.has_all_at(more_terms, more_protected, start, first, tail)
-
-  prove every row in first..index.table.rows.size {
-    if index.has_row_at(terms, protected, start, row, tail) {
-      index.has_row_at(more_terms, more_protected, start, row, tail)
-    }
-  } by {
-    row_stays(index, terms, protected, more_terms, more_protected, start, row, tail)
-  }
-}
-
-proof fn all_stay_listed(
-  index: Index,
-  text: [u8],
-  terms: [Hit],
-  protected: [Hit],
-  more_terms: [Hit],
-  more_protected: [Hit],
-  end: Int,
-) {
-  require terms.is_prefix_of(more_terms), protected.is_prefix_of(more_protected)
-  require index.has_all_before(text, terms, protected, end)
-  claim index.has_all_before(text, more_terms, more_protected, end)
-
-  prove every start in 0..min(end, text.size) {
-    every number in 0..index.phrases.size {
-      if index.stands(number, text, start) {
-        index.has_hit(more_terms, more_protected, start, number)
-      }
-    }
-  } by {
-    hit_stays(index, terms, protected, more_terms, more_protected, start, number)
-  }
 }
 
 proof fn last_lane_goes_on(index: Index, row: Int, tail: u64, lanes: u8) {
   require index.table.has_lanes(row, tail, lanes)
   claim (lanes >= next_row_lane) == index.table.goes_on(row)
-
-  prove index.table.has_row(row, index.phrases, index.tags)
-  prove has_bit(lanes, phrases_per_row) == index.table.goes_on(row)
 }
 
 proof fn nothing_fits(
@@ -276,12 +214,6 @@ proof fn nothing_fits(
   claim index.has_all_at(terms, protected, start, row, tail)
 
   last_lane_goes_on(index, row, tail, 0)
-  prove index.table.has_row(row, index.phrases, index.tags)
-  prove every lane, next in index.openings_in(row) { (tail & next.mask) != next.tail } by {
-    prove not has_bit(0, lane)
-  }
-
-  prove index.has_row_at(terms, protected, start, row, tail)
 }
 
 proof fn next_row_may_follow(index: Index, terms: [Hit], start: Int, row: Int) {
@@ -325,14 +257,6 @@ proof fn lanes_are_split(index: Index, row: u32, tail: u64, lanes: u8, protected
         == index.table.infos[row].tags[terms.trailing_zeros()])
 
   prove index.table.has_row(row, index.phrases, index.tags)
-  prove every lane in 0..lane_count {
-    has_bit(protected, lane)
-        == (has_bit(lanes, lane) and has_bit(index.table.infos[row].protected_lanes, lane))
-      and has_bit(terms, lane)
-        == (has_bit(lanes, lane) and not has_bit(protected, lane) and lane < phrases_per_row)
-  }
-
-  prove terms == 0 or has_bit(terms, terms.trailing_zeros())
 }
 
 // This joins the stages: a phrase's position passes the prefilter, and its probe fits a lane.
@@ -370,7 +294,6 @@ proof fn chunk_has_hit(index: Index, text: [u8], start: Int, hits: Hits, at: Int
   (offset, pattern) = (at - start, index.phrases[number].pattern())
   probe = opening.probe_of(opening.first_marks(text[at..]))
   sketch.edge_is_token(text, start, at)
-  prove view[offset..] == text[at..]
   prove every i in 0..opening.size {
     chunk.sketch[offset + i] == sketch.mark_at(text[at..], i)
   } by {
@@ -378,7 +301,6 @@ proof fn chunk_has_hit(index: Index, text: [u8], start: Int, hits: Hits, at: Int
   }
 
   prove chunk.sketch[offset..offset + opening.size] == opening.first_marks(text[at..])
-  prove probe_at(chunk, offset) == probe
   probe_is_loaded(chunk, offset)
   prefilter.pattern_passes(index.prefilter, pattern, text, start, at)
   prove opening.cover(index.openings[number], pattern)
@@ -394,7 +316,6 @@ proof fn chunk_has_hit(index: Index, text: [u8], start: Int, hits: Hits, at: Int
   } by {
     prove index.is_probe(chunk, hits.probes, i) and next.phrase == number
     prove index.table.leads_to(hits.probes.rows[i], next)
-    prove index.has_all_at(hits.terms, hits.protected, at, hits.probes.rows[i], probe.tail)
     prove any row in 0..index.table.rows.size {
       index.openings_in(row).has(next)
         and index.has_row_at(hits.terms, hits.protected, at, row, probe.tail)

@@ -90,8 +90,3 @@ spec fn Table.leads_to(self, first: Int, next: Opening) -> Bool {
 spec fn Table.extends(self, before: Table) -> Bool {
   before.rows.is_prefix_of(@rows) and before.openings.is_prefix_of(@openings)
 }
-
-proof fn still_leads(table: Table, before: Table, first: Int, next: Opening) {
-  require table.extends(before), before.leads_to(first, next)
-  claim table.leads_to(first, next)
-}

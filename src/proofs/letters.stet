@@ -19,16 +19,11 @@ pub proof fn char_has_bytes(text: [u8], at: Int) {
   require is_char_at(text, at)
   claim bytes_of(char_in(text, at)).size == size_at(text, at)
   claim appears_at(text, bytes_of(char_in(text, at)), at)
-
-  prove Int(char_in(text, at)) == utf8_point(text, at)
 }
 
 pub proof fn bytes_are_char(text: [u8], at: Int, c: Char) {
   require appears_at(text, bytes_of(c), at)
   claim is_char_at(text, at) and char_in(text, at) == c and size_at(text, at) == bytes_of(c).size
-
-  prove every i in 0..bytes_of(c).size { text[at + i] == bytes_of(c)[i] }
-  prove is_char_at(text, at) and utf8_point(text, at) == Int(c)
 }
 
 pub proof fn folded_stays(text: [u8], from: Int, at: Int) {
@@ -36,17 +31,11 @@ pub proof fn folded_stays(text: [u8], from: Int, at: Int) {
   claim fold(char_in(folded_from(text, from), at)) == char_in(folded_from(text, from), at)
   decreases at
 
-  whole = folded_from(text, from)
   (first, rest) = (fold(char_in(text, from)), folded_from(text, from + size_at(text, from)))
-  prove whole == bytes_of(first) + rest
-  bytes_are_char(whole, 0, first)
   if at == 0 {
     folds_well(char_in(text, from))
   } else {
     size = bytes_of(first).size
-    prove at >= size
-    char_has_bytes(whole, at)
-    bytes_are_char(rest, at - size, char_in(whole, at))
     folded_stays(text, from + size_at(text, from), at - size)
   }
 }
@@ -71,17 +60,9 @@ pub proof fn char_in_part(text: [u8], from: Int, to: Int, at: Int) {
   claim is_char_at(part, at) == is_char_at(text, from + at)
   claim char_in(part, at) == char_in(text, from + at)
     and size_at(part, at) == size_at(text, from + at)
-
-  prove is_char_at(part, at) == is_char_at(text, from + at)
-  if is_char_at(part, at) {
-    char_has_bytes(part, at)
-    bytes_are_char(text, from + at, char_in(part, at))
-  }
 }
 
 pub proof fn ascii_space_is_edge(text: [u8], at: Int) {
   require 0 <= at < text.size, text[at] == ' ' or text[at] == '\n' or text[at] == '\r'
   claim is_edge(text, at)
-
-  prove char_in(text, at) == ' ' or char_in(text, at) == '\n' or char_in(text, at) == '\r'
 }

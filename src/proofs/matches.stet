@@ -31,26 +31,16 @@ spec fn Index.has_spans(self, text: [u8], spans: [Span], hit: Hit, count: Int) -
   }
 }
 
-proof fn spans_stay(index: Index, text: [u8], spans: [Span], more: [Span], hit: Hit, count: Int) {
-  require spans.is_prefix_of(more), index.has_spans(text, spans, hit, count)
-  claim index.has_spans(text, more, hit, count)
-}
-
 proof fn protected_is_listed(index: Index, text: [u8], hits: Hits, spans: [Span], span: Span) {
   require index.are_hits_of(text, hits), rules.is_protected(index.terms, text, span)
   require every hit in hits.protected { index.has_spans(text, spans, hit, lane_count) }
   claim spans.has(span)
-
-  prove any found in index.phrases {
-    found.role is :protected and found.pattern().end_from(text, span.start) == span.end
-  }
 
   prove every number in 0..index.phrases.size {
     if index.is_protected(number) and index.end_of(number, text, span.start) == span.end {
       spans.has(span)
     }
   } by {
-    prove index.stands(number, text, span.start) and span.start < text.size
     prove index.has_hit(hits.terms, hits.protected, span.start, number)
   }
 }
@@ -60,10 +50,6 @@ proof fn term_is_phrase(index: Index, text: [u8], found: Match) {
   claim rules.is_term(index.terms, text, found)
     == (not index.is_protected(found.pair)
       and index.end_of(found.pair, text, found.span.start) == found.span.end)
-
-  prove found.pair >= index.phrases.size or index.phrases[found.pair].is_from(index.terms)
-  prove found.pair >= index.terms.pairs.size
-    or (found.pair < index.phrases.size and index.phrases[found.pair].role == :term(found.pair))
 }
 
 proof fn larger_ends_later(index: Index, text: [u8], one: Match, other: Match) {
@@ -74,7 +60,6 @@ proof fn larger_ends_later(index: Index, text: [u8], one: Match, other: Match) {
   claim one.span.end >= other.span.end
 
   term_is_phrase(index, text, one)
-  term_is_phrase(index, text, other)
   rules.longer_ends_later(
     index.phrases[one.pair].pattern(),
     index.phrases[other.pair].pattern(),
@@ -101,7 +86,6 @@ proof fn earlier_lane_is_longer(
   claim one.span.end >= other.span.end
 
   prove index.table.has_row(hit.row, index.phrases, index.tags)
-  prove is_longest_first(index.openings_in(hit.row), index.phrases)
 
   larger_ends_later(index, text, one, other)
 }
@@ -110,8 +94,6 @@ proof fn earlier_lane_is_longer(
 pub proof fn tag_is_first(index: Index, hit: Hit) {
   require index.is_hit(hit, false)
   claim index.tags.get(index.first_in(hit)) == hit.tag and index.offers(hit, index.first_in(hit))
-
-  prove has_bit(hit.lanes, hit.lanes.trailing_zeros())
 }
 
 pub proof fn first_is_longest(index: Index, text: [u8], hit: Hit, first: Match) {
@@ -121,7 +103,6 @@ pub proof fn first_is_longest(index: Index, text: [u8], hit: Hit, first: Match) 
   claim every other: Match {
     if index.has_match(hit, text, other) { first.span.end >= other.span.end }
   } by {
-    prove every i in 0..hit.lanes.trailing_zeros() { not has_bit(hit.lanes, i) }
     earlier_lane_is_longer(index, text, hit, hit.lanes.trailing_zeros(), first, other)
   }
 }
@@ -134,10 +115,6 @@ pub proof fn terms_are_hit(index: Index, text: [u8], hits: Hits) {
     if rules.is_term(index.terms, text, found) {
       any hit in hits.terms { index.has_match(hit, text, found) }
     }
-  } by {
-    term_is_phrase(index, text, found)
-    prove index.stands(found.pair, text, found.span.start) and found.span.start < text.size
-    prove index.has_hit(hits.terms, hits.protected, found.span.start, found.pair)
   }
 
   prove every j in 0..hits.terms.size {

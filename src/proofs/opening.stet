@@ -63,9 +63,6 @@ proof fn same_tail(marks: [u8], mask: [u8], bytes: [u8], at: Int, hash: u64) {
   spec spare = hash & sketch.spare_bits
   claim ((marks.load_le64(at) | spare) & (mask.load_le64(at) | sketch.spare_bits))
     == (bytes.load_le64(at) | spare)
-
-  prove (marks.load_le64(at) & mask.load_le64(at)) == bytes.load_le64(at)
-  prove (marks.load_le64(at) & sketch.spare_bits) == 0
 }
 
 // The text at `start` begins with this sketch, and then has the pattern's bytes from `done` on.
@@ -92,10 +89,6 @@ spec fn go_on_from(sketches: [Sketch], so_far: Sketch, pattern: Pattern, done: I
   }
 }
 
-proof fn stopping_is_safe(so_far: Sketch, pattern: Pattern, done: Int) {
-  claim go_on_from([so_far], so_far, pattern, done)
-}
-
 proof fn joined_go_on(
   first: [Sketch],
   second: [Sketch],
@@ -105,14 +98,6 @@ proof fn joined_go_on(
 ) {
   require go_on_from(first, so_far, pattern, done) or go_on_from(second, so_far, pattern, done)
   claim go_on_from(first + second, so_far, pattern, done)
-
-  prove every text: List<u8> {
-    every start in 0..text.size {
-      if has_rest(so_far, pattern, done, text, start) { fit_any(first + second, text[start..]) }
-    }
-  } by {
-    prove fit_any(first, text[start..]) or fit_any(second, text[start..])
-  }
 }
 
 proof fn token_follows(whole: Sketch, so_far: Sketch, pattern: Pattern) {
@@ -128,7 +113,6 @@ proof fn token_follows(whole: Sketch, so_far: Sketch, pattern: Pattern) {
   } by {
     sketch.edge_is_token(text, start, start + so_far.bytes.size)
     sketch.mark_has_bits(text[start..], so_far.bytes.size)
-    prove whole.fits(text[start..])
   }
 }
 
@@ -151,7 +135,6 @@ proof fn gap_goes_on(
     }
   } by {
     gap_fits(wide, one_byte, so_far, pattern, done, text, start)
-    prove wide.fits(text[start..]) or fit_any(rest, text[start..])
   }
 }
 
@@ -173,22 +156,10 @@ proof fn gap_fits(
   (view, offset, at) = (text[start..], so_far.bytes.size, start + so_far.bytes.size)
   prove letters.is_char_at(text, at) and letters.char_in(text, at).is_space()
   prove letters.size_at(pattern.folded, done) == 1
-  prove sketch.byte_at(view, offset) == text[at]
-    and sketch.byte_at(view, offset + 1) == sketch.byte_at(text, at + 1)
-  sketch.common_char_starts_letter(text, at)
   if sketch.starts_letter(text, at) { sketch.common_char_is_in_word(letters.char_in(text, at)) }
-  prove not sketch.starts_letter(view, offset) and sketch.is_token(view, offset)
   sketch.mark_has_bits(view, offset)
   sketch.mark_has_bits(view, offset + 1)
-  prove one_byte.is_start_of(view)
-  if 0x20 < sketch.byte_at(text, at + 1) < 0x80 {
-    prove letters.size_at(text, at) == 1 and not letters.char_in(text, at + 1).is_space()
-    prove letters.after_spaces(text, at + 1) == at + 1
-    prove letters.after_spaces(text, at) == at + 1
-    prove has_rest(one_byte, pattern, done + 1, text, start)
-  } else {
-    prove wide.fits(view)
-  }
+  if 0x20 < sketch.byte_at(text, at + 1) < 0x80 { prove letters.after_spaces(text, at) == at + 1 }
 }
 
 proof fn char_goes_on(all: [Sketch], forms: [Sketch], so_far: Sketch, pattern: Pattern, done: Int) {
@@ -214,13 +185,10 @@ proof fn char_goes_on(all: [Sketch], forms: [Sketch], so_far: Sketch, pattern: P
     form = letters.char_in(text, at)
     prove letters.is_char_at(text, at)
       and letters.fold(form) == letters.char_in(pattern.folded, done)
-    letters.char_has_bytes(text, at)
-    prove appears_at(text[start..], letters.bytes_of(form), so_far.bytes.size)
     prove every longer in forms {
       if longer.adds(so_far, form) { fit_any(all, text[start..]) }
     } by {
       sketch.char_fits(longer, so_far, form, text[start..])
-      prove has_rest(longer, pattern, later, text, start)
     }
   }
 }
@@ -232,15 +200,4 @@ proof fn sketches_cover(openings: [Opening], sketches: [Sketch], pattern: Patter
   }
 
   claim cover(openings, pattern)
-
-  prove every text: List<u8> {
-    every start in 0..text.size {
-      if is_utf8(text) and pattern.end_from(text, start) is not none {
-        any opening in openings { opening.fits(probe_of(first_marks(text[start..]))) }
-      }
-    }
-  } by {
-    prove has_rest(Sketch {}, pattern, 0, text, start)
-    prove fit_any(sketches, text[start..])
-  }
 }

@@ -43,22 +43,10 @@ proof fn usual_char_matches(phrase: Phrase, text: [u8], start: Int, at: Int) {
 
   (c, size) = (char_in(phrase.folded, at), size_at(phrase.folded, at))
   capital = usual_capital(c)
-  letters.char_has_bytes(phrase.folded, at)
-  prove is_usual_at(phrase.folded, phrase.role, at)
-    and has_capital_at(phrase.capital, phrase.folded, at)
-  prove is_usual_byte(phrase, text, start, at) and is_usual_byte(phrase, text, start, at + size - 1)
-  prove every i in 0..size {
-    phrase.small[at + i] == bytes_of(c)[i] and phrase.capital[at + i] == bytes_of(capital)[i]
-  }
 
   if capital == c {
-    prove every i in 0..size { text[start + at + i] == bytes_of(c)[i] } by {
-      prove is_usual_byte(phrase, text, start, at + i)
-    }
-
     letters.bytes_are_char(text, start + at, c)
   } else {
-    prove size == 1 or (128 <= bytes_of(c)[1] < 192 and 128 <= bytes_of(capital)[1] < 192)
     found = if text[start + at] == phrase.small[at]
         and text[start + at + size - 1] == phrase.small[at + size - 1] {
       c
@@ -66,8 +54,6 @@ proof fn usual_char_matches(phrase: Phrase, text: [u8], start: Int, at: Int) {
       capital
     }
 
-    prove text[start + at] == bytes_of(found)[0]
-      and text[start + at + size - 1] == bytes_of(found)[size - 1]
     letters.bytes_are_char(text, start + at, found)
   }
 }
@@ -84,17 +70,11 @@ proof fn usual_start_matches(phrase: Phrase, text: [u8], start: Int, from: Int, 
   if from < to {
     next = from + size_at(phrase.folded, from)
     letters.next_char(phrase.folded, from)
-    prove next <= to
     usual_char_matches(phrase, text, start, from)
     if phrase.is_gap(char_in(phrase.folded, from)) {
-      prove is_usual_at(phrase.folded, phrase.role, from)
-      prove next == from + 1 and phrase.folded[from] == ' '
-      prove next + size_at(phrase.folded, next) <= to
       usual_char_matches(phrase, text, start, next)
       letters.folds_well(char_in(text, start + from))
-      letters.folds_well(char_in(text, start + next))
       prove letters.after_spaces(text, start + next) == start + next
-      prove letters.after_spaces(text, start + from) == start + next
     }
 
     usual_start_matches(phrase, text, start, next, to)

@@ -63,18 +63,6 @@ proof fn masks_mark(
   claim are_masks_at(text, at, tokens, firsts, seconds, ascii | firsts)
   claim firsts >> 63 == u64(Int(sketch.is_first_of_two(text, at + 63)))
   claim (ascii | seconds) >> 63 == u64(Int(sketch.ends_letter(text, at + 63)))
-
-  prove every k in 0..64 {
-    has_bit(seconds, k) == sketch.is_first_of_two(text, at + k - 1)
-  }
-
-  prove every k in 0..64 {
-    has_bit(ascii | seconds, k) == sketch.ends_letter(text, at + k)
-  }
-
-  prove every k in 0..64 {
-    has_bit(after_letters, k) == sketch.ends_letter(text, at + k - 1)
-  }
 }
 
 spec fn has_more(tables: Tables, before: Tables) -> Bool {
@@ -157,9 +145,6 @@ proof fn start_passes(filter: Prefilter, pattern: Pattern, text: List<u8>, start
   claim filter.has_start(text, start)
 
   is_letter = sketch.starts_letter(text, start)
-  sketch.common_char_starts_letter(text, start)
-  prove letters.fold(letters.char_in(text, start)) == letters.char_in(pattern.folded, 0)
-  prove may_begin(pattern, is_letter)
   prove every group in 0..group_count {
     if (group < letter_group_count) == is_letter and is_in_group(filter.tables, pattern, group) {
       filter.has_start(text, start)
@@ -215,10 +200,6 @@ spec fn is_on_track(
   }
 }
 
-proof fn track_begins(tables: Tables, pattern: Pattern, group: Int) {
-  claim is_on_track(tables, pattern, group, 0, [0])
-}
-
 proof fn track_goes_on(
   tables: Tables,
   before: Tables,
@@ -246,7 +227,6 @@ proof fn track_goes_on(
       }
     }
   } by {
-    prove is_tracked(before, pattern, group, done, offsets, text, start)
     prove every offset in offsets {
       if passes(before, group, text, start, offset)
           and pattern.rest_end(done, text, start + offset) is not none {
@@ -257,12 +237,6 @@ proof fn track_goes_on(
         (letters.char_in(text, start + offset), offset + letters.size_at(text, start + offset))
       letters.char_has_bytes(text, start + offset)
       prove has_form(tables, group, form, offset, next)
-      prove every i in offset..end {
-        sketch.byte_at(text, start + i) == letters.bytes_of(form)[i - offset]
-      }
-
-      prove passes(tables, group, text, start, end)
-      prove pattern.rest_end(later, text, start + end) is not none
     }
   }
 }
@@ -279,16 +253,6 @@ proof fn track_ends(
   require has_more(tables, before), is_on_track(before, pattern, group, done, offsets)
   require is_full(tables, group, first, prefix_size), every offset in offsets { first <= offset }
   claim is_in_group(tables, pattern, group)
-
-  prove every text: List<u8> {
-    every start in 0..text.size {
-      if pattern.rest_end(0, text, start) is not none {
-        passes(tables, group, text, start, prefix_size)
-      }
-    }
-  } by {
-    prove is_tracked(before, pattern, group, done, offsets, text, start)
-  }
 }
 
 // The first round looks only forward, so it doesn't matter where a chunk begins.
@@ -296,14 +260,4 @@ pub proof fn pattern_passes(filter: Prefilter, pattern: Pattern, text: [u8], bas
   require text.size <= 1 << 48, 0 <= base <= at < text.size
   require filter.lets_through(pattern), pattern.rest_end(0, text, at) is not none
   claim filter.has_start(text[base..], at - base)
-
-  prove filter.has_start(text, at)
-  prove every i in 0..prefix_size {
-    sketch.byte_at(text[base..], at - base + i) == sketch.byte_at(text, at + i)
-  }
-
-  prove sketch.starts_letter(text[base..], at - base) == sketch.starts_letter(text, at)
-  prove every count in 0..probes.size + 1 {
-    groups_after(filter, text[base..], at - base, count) == groups_after(filter, text, at, count)
-  }
 }

@@ -69,27 +69,6 @@ proof fn limit_is_clear(
   claim if passed == protected.size or protected[passed].end > start {
     rewriter.is_blocked(text, start, limit)
   }
-
-  prove passed == protected.size or rules.is_protected(rewriter.terms(), text, protected[passed])
-}
-
-proof fn hit_is_passed(rewriter: Rewriter, hits: [Hit], text: [u8], chosen: [Match]) {
-  require hits.size > 0, rewriter.is_settled_but(hits, text, chosen)
-  require hits[0].start < rules.end_of(chosen) or every other: Match {
-    not (rewriter.index.has_match(hits[0], text, other)
-      and rules.may_replace(rewriter.terms(), text, other))
-  }
-
-  claim rewriter.is_settled_but(hits[1..], text, chosen)
-
-  prove rewriter.index.are_ranked(hits[1..], text)
-  prove every other: Match {
-    if rules.may_replace(rewriter.terms(), text, other)
-        and not overlaps.is_decided(other.span, chosen) {
-      other.span.start >= rules.end_of(chosen)
-        and any hit in hits[1..] { rewriter.index.has_match(hit, text, other) }
-    }
-  }
 }
 
 proof fn hit_is_taken(
@@ -112,33 +91,6 @@ proof fn hit_is_taken(
 
   claim rewriter.is_settled_but(hits[1..], text, chosen + [found])
 
-  more = chosen + [found]
   prove rewriter.index.are_ranked(hits, text) and rewriter.index.are_ranked(hits[1..], text)
   prove rules.may_replace(rewriter.terms(), text, found)
-  prove every other: Match {
-    if rules.may_replace(rewriter.terms(), text, other) {
-      overlaps.is_decided(other.span, more)
-        or (other.span.start >= rules.end_of(more)
-          and any hit in hits[1..] { rewriter.index.has_match(hit, text, other) })
-    }
-  } by {
-    prove more[chosen.size] == found
-    if overlaps.is_decided(other.span, chosen) {
-      prove overlaps.is_decided(other.span, more)
-    } else {
-      prove any hit in hits { rewriter.index.has_match(hit, text, other) }
-      prove every i in 1..hits.size { rewriter.index.outranks(hits[0], hits[i], text) }
-      prove found.span.ranks_with_or_above(other.span)
-    }
-  }
-}
-
-proof fn match_is_added(terms: Glossary, text: [u8], chosen: [Match], found: Match) {
-  claim rules.through_last(terms, text, chosen + [found])
-    == rules.through_last(terms, text, chosen)
-      + rules.between(text, rules.end_of(chosen), found.span.start)
-      + rules.replacement(terms, text, found)
-  claim every pair: Int {
-    rules.count_of(chosen + [found], pair) == rules.count_of(chosen, pair) + Int(pair == found.pair)
-  }
 }

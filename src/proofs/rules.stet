@@ -5,15 +5,9 @@ pub proof fn choice_is_unique(terms: Glossary, text: [u8], one: [Match], other: 
   require is_choice(terms, text, one), is_choice(terms, text, other)
   claim one.size == other.size and every i in 0..one.size { one[i].span == other[i].span }
 
-  prove every i in 0..min(one.size, other.size) + 1 { agree_before(one, other, i) } by {
-    if i > 0 {
-      comes_no_later(terms, text, one, other, i - 1)
-      comes_no_later(terms, text, other, one, i - 1)
-    }
-  }
+  prove every i in 0..min(one.size, other.size) + 1 { agree_before(one, other, i) }
 
   size = min(one.size, other.size)
-  prove agree_before(one, other, size)
   if size < one.size { comes_no_later(terms, text, one, other, size) }
   if size < other.size { comes_no_later(terms, text, other, one, size) }
 }
@@ -28,8 +22,6 @@ proof fn comes_no_later(terms: Glossary, text: [u8], one: [Match], other: [Match
   claim at < other.size and other[at].span.ranks_with_or_above(one[at].span)
 
   prove every i in 0..at { one[i].span.end <= one[at].span.start }
-  prove every i in at..other.size { other[at].span.ranks_with_or_above(other[i].span) }
-  prove overlaps.is_decided(one[at].span, other)
 }
 
 // A term matches any text that folds to the same letters.
@@ -48,13 +40,8 @@ pub proof fn folding_alike_matches(
   decreases found.size - at
 
   if at < found.size {
-    letters.next_char(found, at)
     (c, next) = (char_in(found, at), at + size_at(found, at))
     wanted = letters.bytes_of(fold(c))
-    prove term.folded[done..] == wanted + folded_from(found, next)
-    letters.char_has_bytes(found, at)
-    letters.bytes_are_char(text, start + at, c)
-    letters.bytes_are_char(term.folded, done, fold(c))
     folding_alike_matches(term, done + wanted.size, found, next, text, start)
   }
 }
@@ -72,8 +59,6 @@ pub proof fn longer_ends_later(longer: Pattern, shorter: Pattern, done: Int, tex
   if done < shorter.folded.size
       and is_char_at(longer.folded, done)
       and is_char_at(shorter.folded, done) {
-    letters.char_has_bytes(longer.folded, done)
-    letters.char_has_bytes(shorter.folded, done)
     longer_ends_later(
       longer,
       shorter,
@@ -101,11 +86,6 @@ proof fn untouched_survives(terms: Glossary, text: [u8], chosen: [Match], span: 
   } else {
     (earlier, last) = (chosen[..chosen.size - 1], chosen[chosen.size - 1])
     untouched_survives(terms, text, earlier, span, last.span.start)
-    before = through_last(terms, text, earlier) + between(text, end_of(earlier), last.span.start)
-    prove done + rest == before + (replacement(terms, text, last) + rest)
-    prove every at in 0..before.size + 1 {
-      if appears_at(before, part, at) { appears_at(done + rest, part, at) }
-    }
   }
 }
 
@@ -125,15 +105,9 @@ proof fn whole_stays_utf8(terms: Glossary, text: [u8], chosen: [Match], end: Int
   if chosen.last() is some(last) {
     earlier = chosen[..chosen.size - 1]
     whole_stays_utf8(terms, text, earlier, last.span.start)
-    prove is_utf8(replacement(terms, text, last))
     utf8_join(
       through_last(terms, text, earlier) + between(text, end_of(earlier), last.span.start),
       replacement(terms, text, last),
     )
-  } else if text.size > 0 {
-    utf8_rest(text)
-  }
-
-  utf8_part(text, end_of(chosen), end)
-  utf8_join(through_last(terms, text, chosen), text[end_of(chosen)..end])
+  } else if text.size > 0 {}
 }

@@ -28,10 +28,8 @@ proof fn cut_is_edge(cuts: Cuts, text: [u8], at: Int) {
   require is_utf8(text), at == 0 or at == text.size or cuts.is_at(text, at)
   claim is_edge(text, at) and not is_continuation_byte(text, at)
 
-  if at == 0 and text.size > 0 { utf8_rest(text) }
   if 0 < at < text.size {
     prove text[at] == ' ' or text[at] == '\n' or text[at] == '\r'
-    letters.ascii_space_is_edge(text, at)
   }
 }
 
@@ -41,9 +39,7 @@ proof fn same_spaces(cuts: Cuts, text: [u8], from: Int, to: Int, at: Int) {
     and after_spaces(text, at) <= to
   decreases to - at
 
-  cut_is_edge(cuts, text, to)
   if at < to {
-    letters.char_in_part(text, from, to, at - from)
     if is_char_at(text, at) and char_in(text, at).is_space() {
       if to < text.size { cut_follows_word(cuts, text, to, at) }
       same_spaces(cuts, text, from, to, at + size_at(text, at))
@@ -71,9 +67,7 @@ proof fn same_rest(
 
   decreases pattern.folded.size - done
 
-  cut_is_edge(cuts, text, to)
   if at < to and done < pattern.folded.size {
-    letters.char_in_part(text, from, to, at - from)
     same_spaces(cuts, text, from, to, at)
     next = if pattern.is_gap_at(done) { after_spaces(text, at) } else { at + size_at(text, at) }
     same_rest(cuts, text, from, to, pattern, done + size_at(pattern.folded, done), next)
@@ -94,12 +88,7 @@ proof fn same_edge(cuts: Cuts, text: [u8], from: Int, to: Int, at: Int) {
   claim is_edge(text[from..to], at - from) == is_edge(text, at)
 
   cut_is_edge(cuts, text, from)
-  cut_is_edge(cuts, text, to)
-  if from < at < to {
-    same_start_before(text, from, to, at)
-    letters.char_in_part(text, from, to, at - from)
-    letters.char_in_part(text, from, to, letters.start_before(text, at) - from)
-  }
+  if from < at < to { same_start_before(text, from, to, at) }
 }
 
 proof fn same_end(
@@ -117,7 +106,6 @@ proof fn same_end(
 
   same_rest(cuts, text, from, to, pattern, 0, start)
   same_edge(cuts, text, from, to, start)
-  same_edge(cuts, text, from, to, end)
 }
 
 // Inside a piece, the same terms and protected phrases stand as in the whole.
@@ -152,8 +140,6 @@ proof fn stays_inside(cuts: Cuts, text: [u8], from: Int, to: Int, found: Match) 
   require rules.is_term(cuts.terms, text, found) or rules.is_protected(cuts.terms, text, found.span)
   claim from <= found.span.start and found.span.end <= to
 
-  prove found.span.end <= text.size
-
   if cuts.is_at(text, from) { nothing_spans(cuts, text, from, found) }
   if cuts.is_at(text, to) { nothing_spans(cuts, text, to, found) }
 }
@@ -171,9 +157,7 @@ proof fn same_permission(cuts: Cuts, text: [u8], from: Int, to: Int, found: Matc
     }
   } by {
     inner = Match { span, pair: 0 }
-    prove span.end <= piece.size
     same_phrases(cuts, text, from, to, inner)
-    prove moved(inner, from).span.overlaps(outer.span)
   }
 
   prove every span: Span {
@@ -184,7 +168,6 @@ proof fn same_permission(cuts: Cuts, text: [u8], from: Int, to: Int, found: Matc
     stays_inside(cuts, text, from, to, Match { span, pair: 0 })
     inner = moved(Match { span, pair: 0 }, -from)
     same_phrases(cuts, text, from, to, inner)
-    prove moved(inner, from).span == span and inner.span.overlaps(found.span)
   }
 }
 
@@ -219,23 +202,15 @@ proof fn choice_grows(
     same_permission(cuts, text, from, to, found)
   }
 
-  prove every i, found in chosen {
-    later[i].span.start == from + found.span.start and later[i].span.end == from + found.span.end
-  }
-
   prove every other: Match {
     if rules.may_replace(cuts.terms, text, other) and other.span.start < to {
       overlaps.is_decided(other.span, earlier + later)
     }
   } by {
-    if other.span.start < from {
-      prove overlaps.is_decided(other.span, earlier)
-    } else {
+    if other.span.start < from {} else {
       stays_inside(cuts, text, from, to, other)
       inner = moved(other, -from)
       same_permission(cuts, text, from, to, inner)
-      prove moved(inner, from) == other and overlaps.is_decided(inner.span, chosen)
-      prove overlaps.is_decided(other.span, later)
     }
   }
 }
@@ -262,23 +237,9 @@ proof fn output_grows(
       + replaced_before(terms, text[from..to], chosen, end)
   decreases chosen.size
 
-  piece = text[from..to]
   if chosen.last() is some(last) {
     (rest, outer) = (chosen[..chosen.size - 1], moved(last, from))
-    before = earlier + all_moved(rest, from)
     output_grows(terms, text, from, to, earlier, rest, last.span.start)
-    prove earlier + all_moved(chosen, from) == before + [outer]
-    prove between(piece, last.span.start, last.span.end)
-      == between(text, outer.span.start, outer.span.end)
-    prove rules.replacement(terms, piece, last) == rules.replacement(terms, text, outer)
-    prove between(piece, last.span.end, end) == between(text, outer.span.end, from + end)
-    prove rules.through_last(terms, text, before + [outer])
-      == replaced_before(terms, text, before, outer.span.start)
-        + rules.replacement(terms, text, outer)
-  } else {
-    prove earlier + all_moved(chosen, from) == earlier
-    prove between(text, rules.end_of(earlier), from + end)
-      == between(text, rules.end_of(earlier), from) + between(piece, 0, end)
   }
 }
 
@@ -307,9 +268,6 @@ proof fn first_pieces_join(source: Source, cuts: Cuts, text: [u8], choices: [Lis
     (from, earlier) =
       (source.piece_start(cuts, text, rest.size), joined_choice(source, cuts, text, rest))
     first_pieces_join(source, cuts, text, rest)
-    pieces.starts_rise(source, cuts, text, rest.size)
-    prove source.piece(cuts, text, rest.size) == text[from..to]
-      and whole == earlier + all_moved(last, from)
     choice_grows(cuts, text, from, to, earlier, last)
     output_grows(cuts.terms, text, from, to, earlier, last, to - from)
     prove every pair: Size {

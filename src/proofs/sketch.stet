@@ -3,10 +3,6 @@ part of sketch
 pub proof fn common_char_starts_letter(text: [u8], at: Int) {
   require is_char_at(text, at)
   claim starts_letter(text, at) == is_common_char(char_in(text, at))
-
-  letters.char_has_bytes(text, at)
-  prove text[at] == bytes_of(char_in(text, at))[0]
-  prove size_at(text, at) == 1 or text[at + 1] == bytes_of(char_in(text, at))[1]
 }
 
 spec fn marks_of(c: Char, is_after_letter: Bool) -> [u8] {
@@ -38,14 +34,7 @@ pub proof fn char_fits(longer: Sketch, before: Sketch, c: Char, text: [u8]) {
   claim longer.is_start_of(text)
 
   (at, size) = (before.bytes.size, bytes_of(c).size)
-  letters.bytes_are_char(text, at, c)
-  common_char_starts_letter(text, at)
-  prove every i in 0..size { byte_at(text, at + i) == bytes_of(c)[i] }
-  prove every i in 1..size {
-    128 <= text[at + i] < 192 and not is_first_of_two(text, at + i)
-  }
 
-  prove is_first_of_two(text, at) == (is_common_char(c) and size == 2)
   prove every i in 0..size {
     mark_at(text, at + i) == marks_of(c, before.ends_in_letter)[i]
   } by {
@@ -73,7 +62,6 @@ pub proof fn common_char_is_in_word(c: Char) {
   claim letters.is_word_char(c) and not c.is_space()
 
   prove every code in 0..0x800 { is_usual_char(Char.of(u32(code)) else ' ') }
-  prove is_usual_char(Char.of(u32(Int(c))) else ' ')
 }
 
 spec fn is_usual_char(c: Char) -> Bool {
@@ -87,7 +75,6 @@ pub proof fn edge_is_token(text: [u8], base: Int, at: Int) {
   spec view = text[base..]
   claim is_token(view, at - base) and not is_first_of_two(view, at - base - 1)
 
-  if at == 0 and text.size > 0 { utf8_rest(text) }
   prove not is_continuation_byte(text, at)
   prove every i in base..text.size + 2 { byte_at(view, i - base) == byte_at(text, i) }
   if at > base and text[at - 1] >= 0xc0 { letters.next_char(text, at - 1) }
@@ -100,12 +87,9 @@ pub proof fn edge_is_token(text: [u8], base: Int, at: Int) {
       and starts_letter(text, at)
     letters.next_char(text, start)
     letters.next_char(text, at)
-    prove letters.start_before(text, at) == start by { unfold letters.start_before(text, at) 2 }
-    common_char_starts_letter(text, start)
-    common_char_starts_letter(text, at)
+    prove letters.start_before(text, at) == start
     common_char_is_in_word(char_in(text, start))
     common_char_is_in_word(char_in(text, at))
-    prove false
   }
 }
 
@@ -119,11 +103,6 @@ pub proof fn sketch_restarts(text: [u8], start: Int, at: Int) {
 
   view = text[start..]
   prove every i in 0..at + 2 { byte_at(view, i) == byte_at(text, start + i) }
-  prove byte_at(view, -1) == 0 and byte_at(view, -2) == 0
-  prove is_first_of_two(view, at) == is_first_of_two(text, start + at)
-  prove is_first_of_two(view, at - 1) == is_first_of_two(text, start + at - 1)
-  prove at == 0 or is_first_of_two(view, at - 2) == is_first_of_two(text, start + at - 2)
-  prove is_token(view, at) == is_token(text, start + at) by { cases at == 0 }
 }
 
 // A key depends only on the bytes up to the second token.
@@ -134,9 +113,6 @@ pub proof fn same_key(one: [u8], other: [u8], end: Int) {
   claim key_size_of(one.load_le64(0)) == key_size_of(other.load_le64(0))
 
   (a, b) = (one.load_le64(0), other.load_le64(0))
-  prove every i in 0..8 {
-    u8.wrap(a >> (8 * i)) == one[i] and u8.wrap(b >> (8 * i)) == other[i]
-  }
 
   same_key_in_words(a, b, end)
 }

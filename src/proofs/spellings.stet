@@ -42,9 +42,6 @@ proof fn run_stays(pool: [u8], longer: [u8], at: Int, end: Int, pair: Pair) {
 
   if at < end {
     (middle, next) = (at + header_size + pool[at], entry_end(pool, at))
-    prove longer[at + header_size..middle] == pool[at + header_size..middle]
-      and longer[middle..next] == pool[middle..next]
-    prove is_entry(longer, at, pair) and next <= end
     run_stays(pool, longer, next, end, pair)
   }
 }
@@ -54,12 +51,7 @@ proof fn run_grows(pool: [u8], at: Int, end: Int, pair: Pair) {
   claim is_run(pool, at, entry_end(pool, end), pair)
   decreases end - at
 
-  if at < end {
-    prove entry_end(pool, at) <= end
-    run_grows(pool, entry_end(pool, at), end, pair)
-  } else {
-    prove is_run(pool, entry_end(pool, end), entry_end(pool, end), pair)
-  }
+  if at < end { run_grows(pool, entry_end(pool, at), end, pair) }
 }
 
 proof fn record_stays(pool: [u8], longer: [u8], tag: u32, number: Int, pair: Pair) {
@@ -71,8 +63,6 @@ proof fn record_stays(pool: [u8], longer: [u8], tag: u32, number: Int, pair: Pai
   } by {
     run_stays(pool, longer, tag + number_size, end, pair)
   }
-
-  prove longer.le32(tag) == pool.le32(tag)
 }
 
 proof fn list_goes_on(pool: [u8], at: Int, pair: Pair) {
