@@ -5,7 +5,7 @@
 // 2. A position's key picks a small group of phrases. One vector compares the next eight bytes of
 //    the sketch with seven of them, so phrases that share a first word cost no more than one.
 // 3. What's left is compared with the text itself. Only that can accept a match.
-part proofs/hits, proofs/index, proofs/matches
+part indexing, proofs/hits, proofs/index, proofs/matches
 
 import masks
 import cpu/filters
@@ -104,156 +104,6 @@ pub spec fn Index.are_hits_of(self, text: [u8], hits: Hits) -> Bool {
 }
 
 pub fn Hits.new() -> Hits { Hits {} }
-
-// `tags` has a number for each pair, which its hits carry, to save the caller from looking it up.
-pub fn Index.new(terms: Glossary, tags: [u32]) -> Index {
-  claim identical(result.terms, terms) and result.tags == tags
-
-  phrases = phrase.list_all(terms)
-  lists = list_openings(phrases)
-  var openings = lists.flat_map(list => list)
-
-  // Of two terms that match at one position, the shorter is a prefix of the longer.
-  openings.sort_by_int(next => -size_of(phrases, next))
-  prove every list in lists {
-    every next in list { openings.has(next) }
-  }
-
-  keys = Set.of(openings.map(next => next.key)).keys()
-  prove every next in openings { keys.has(next.key) }
-  slot_shift = 64 - ((keys.size + 1) * slots_per_key).bit_width()
-  slots = group_by_slot(openings, phrases, slot_shift)
-  (table, first_rows) = fill_table(slots, phrases, tags)
-  Index {
-    prefilter: Prefilter(phrases, keys),
-    phrases,
-    slot_shift,
-    first_rows,
-    table,
-    terms: proof_only(terms),
-    tags: proof_only(tags),
-    openings: proof_only(lists),
-  }
-}
-
-fn list_openings(phrases: [Phrase]) -> List<List<Opening>> {
-  claim are_openings_of(phrases, result)
-
-  var lists = List<List<Opening>>()
-  for number, next in phrases { lists.push(opening.list_for(next, number)) }
-
-  lists
-}
-
-fn size_of(phrases: [Phrase], next: Opening) -> Size {
-  claim result == phrase_size(phrases, next.phrase)
-
-  if phrases.get(next.phrase) is some(found) { found.folded.size } else { 0 }
-}
-
-inline fn slot_of(key: u64, shift: SlotShift) -> Size { Int(sketch.hash(key) >> shift) }
-
-fn group_by_slot(openings: [Opening], phrases: [Phrase], shift: SlotShift) -> List<List<Opening>> {
-  proved require is_longest_first(openings, phrases)
-  claim every slot in result { is_longest_first(slot, phrases) }
-  claim every next in openings {
-    result.get(slot_of(next.key, shift)) is some(slot) and slot.has(next)
-  }
-
-  var slots = List.filled(1 << (64 - shift), List<Opening>())
-  for at, next in openings {
-    invariant at == openings.size or every slot in slots {
-      every earlier in slot {
-        phrase_size(phrases, earlier.phrase) >= phrase_size(phrases, openings[at].phrase)
-      }
-    }
-
-    invariant every i in 0..at {
-      slots.get(slot_of(openings[i].key, shift)) is some(slot) and slot.has(openings[i])
-    }
-
-    slots[slot_of(next.key, shift)].push(next)
-  }
-
-  slots
-}
-
-// Also returns each slot's first row.
-fn fill_table(slots: [List<Opening>], phrases: [Phrase], tags: [u32]) -> (Table, List<u32>) {
-  proved require every slot in slots { is_longest_first(slot, phrases) }
-  claim result.0.is_valid(phrases, tags) and result.1.size == slots.size
-  claim every number, slot in slots {
-    every next in slot { result.0.leads_to(result.1[number], next) }
-  }
-
-  var table = Table {}, first_rows = List<u32>()
-  for slot in slots {
-    first_rows.push(if slot.is_empty() { 0 } else { u32(table.rows.size) })
-    table.add_slot(slot, phrases, tags)
-  }
-
-  (table, first_rows)
-}
-
-fn Table.add_slot(edit self, slot: [Opening], phrases: [Phrase], tags: [u32]) {
-  proved require @is_valid(phrases, tags)
-    and not @goes_on(@rows.size - 1)
-    and is_longest_first(slot, phrases)
-  claim @is_valid(phrases, tags) and not @goes_on(@rows.size - 1)
-  claim every next in slot { @leads_to(old @rows.size, next) }
-  claim every row: u32 {
-    every next: Opening {
-      if (old self).leads_to(row, next) { @leads_to(row, next) }
-    }
-  }
-
-  var first: Size = 0
-  while first < slot.size {
-    invariant @goes_on(@rows.size - 1) == (0 < first < slot.size)
-    invariant first == slot.size or every row in old @rows.size..@rows.size { @goes_on(row) }
-
-    invariant every i in 0..first { @leads_to(old @rows.size, slot[i]) }
-
-    end = min(first + phrases_per_row, slot.size)
-    @add_row(slot[first..end], end < slot.size, phrases, tags)
-
-    first = end
-  }
-}
-
-fn Table.add_row(edit self, openings: [Opening], goes_on: Bool, phrases: [Phrase], tags: [u32]) {
-  require 0 < openings.size <= phrases_per_row
-  proved require @is_valid(phrases, tags) and is_longest_first(openings, phrases)
-  proved require if @goes_on(@rows.size - 1) {
-    are_no_shorter(@openings[@rows.size - 1], openings, phrases)
-  }
-
-  claim @is_valid(phrases, tags) and @extends(old self)
-  claim @openings == old @openings + [openings] and @goes_on(@rows.size - 1) == goes_on
-
-  var row = Row {}, info = RowInfo {}, numbers = [u32(0); lane_count]
-  if goes_on { row.tails[phrases_per_row] = 0 }
-  for lane, next in openings {
-    invariant every k in 0..lane {
-      is_lane(row, info, numbers[k], k, openings[k], phrases, tags)
-    }
-
-    invariant every k in lane..lane_count { not has_bit(info.protected_lanes, k) }
-
-    row.tails[lane] = next.tail
-    row.masks[lane] = next.mask
-    numbers[lane] = u32(next.phrase)
-    match phrases[next.phrase].role {
-      :term(pair) => info.tags[lane] = tags[pair]
-      :protected => info.protected_lanes |= u8(1) << lane
-    }
-  }
-
-  @rows.push(row)
-  @infos.push(info)
-  @lane_phrases.extend(numbers)
-  @openings = proof_only(@openings + [openings])
-}
 
 pub fn Index.find_hits(self, text: [u8], edit hits: Hits) {
   proved require is_utf8(text)
@@ -378,15 +228,7 @@ simd fn Index.add_hits(self, chunk_start: Size, end: ProofOnly<Int>, count: Size
   claim @are_listed(hits.terms, hits.protected, end)
   claim (old hits).terms.is_prefix_of(hits.terms)
     and (old hits).protected.is_prefix_of(hits.protected)
-  claim every i, offset in passed {
-    @has_all_at(
-      hits.terms,
-      hits.protected,
-      chunk_start + offset,
-      hits.probes.rows[i],
-      hits.probes.tails[i],
-    )
-  }
+  claim every i in 0..passed.size { @has_probe_hits(hits, chunk_start, i) }
 
   spec fitting = hits.probes.fitting[..count]
   for at, number in hits.probes.fitting[..count] {
@@ -395,65 +237,19 @@ simd fn Index.add_hits(self, chunk_start: Size, end: ProofOnly<Int>, count: Size
       hits.protected,
       if at == 0 { chunk_start } else { chunk_start + passed[fitting[at - 1]] + 1 },
     )
-    invariant every i in fitting[..at] {
-      @has_all_at(
-        hits.terms,
-        hits.protected,
-        chunk_start + passed[i],
-        hits.probes.rows[i],
-        hits.probes.tails[i],
-      )
-    }
+    invariant every i in fitting[..at] { @has_probe_hits(hits, chunk_start, i) }
 
-    spec terms_before = hits.terms
-    spec protected_before = hits.protected
-    @add_hits_at(
-      chunk_start + hits.chunk.passed[number],
-      hits.probes,
-      number,
-      edit hits.terms,
-      edit hits.protected,
-    )
-    prove every i in fitting[..at] {
-      @has_all_at(
-        hits.terms,
-        hits.protected,
-        chunk_start + passed[i],
-        hits.probes.rows[i],
-        hits.probes.tails[i],
-      )
-    } by {
-      all_stay_at(
-        self,
-        terms_before,
-        protected_before,
-        hits.terms,
-        hits.protected,
-        chunk_start + passed[i],
-        hits.probes.rows[i],
-        hits.probes.tails[i],
-      )
+    spec before = hits
+    start = chunk_start + hits.chunk.passed[number]
+    @add_hits_at(start, hits.probes, number, edit hits.terms, edit hits.protected)
+    prove every i in fitting[..at] { @has_probe_hits(hits, chunk_start, i) } by {
+      probe_hits_stay(self, before, hits, chunk_start, i)
     }
   }
 
-  prove every i, offset in passed {
-    @has_all_at(
-      hits.terms,
-      hits.protected,
-      chunk_start + offset,
-      hits.probes.rows[i],
-      hits.probes.tails[i],
-    )
-  } by {
+  prove every i in 0..passed.size { @has_probe_hits(hits, chunk_start, i) } by {
     if hits.probes.lanes[i] == 0 {
-      nothing_fits(
-        self,
-        hits.terms,
-        hits.protected,
-        chunk_start + offset,
-        hits.probes.rows[i],
-        hits.probes.tails[i],
-      )
+      nothing_fits(self, hits, chunk_start, i)
     } else {
       prove fitting.has(u16(i))
     }

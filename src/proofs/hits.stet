@@ -114,6 +114,12 @@ spec fn Index.has_all_at(
   }
 }
 
+spec fn Index.has_probe_hits(self, hits: Hits, chunk_start: Int, i: Int) -> Bool {
+  if not (0 <= i < chunk_size) { return false }
+  start = chunk_start + hits.chunk.passed[i]
+  @has_all_at(hits.terms, hits.protected, start, hits.probes.rows[i], hits.probes.tails[i])
+}
+
 spec fn Index.may_follow(self, terms: [Hit], start: Int, row: Int) -> Bool {
   every hit in terms {
     if hit.start == start { @rows_descend(hit.row, row) }
@@ -182,19 +188,11 @@ proof fn row_stays(
   }
 }
 
-proof fn all_stay_at(
-  index: Index,
-  terms: [Hit],
-  protected: [Hit],
-  more_terms: [Hit],
-  more_protected: [Hit],
-  start: Int,
-  first: Int,
-  tail: u64,
-) {
-  require terms.is_prefix_of(more_terms), protected.is_prefix_of(more_protected)
-  require index.has_all_at(terms, protected, start, first, tail)
-  claim index.has_all_at(more_terms, more_protected, start, first, tail)
+proof fn probe_hits_stay(index: Index, before: Hits, hits: Hits, chunk_start: Int, i: Int) {
+  require before.terms.is_prefix_of(hits.terms), before.protected.is_prefix_of(hits.protected)
+  require identical(hits.chunk, before.chunk), identical(hits.probes, before.probes)
+  require index.has_probe_hits(before, chunk_start, i)
+  claim index.has_probe_hits(hits, chunk_start, i)
 }
 
 proof fn last_lane_goes_on(index: Index, row: Int, tail: u64, lanes: u8) {
@@ -202,18 +200,11 @@ proof fn last_lane_goes_on(index: Index, row: Int, tail: u64, lanes: u8) {
   claim (lanes >= next_row_lane) == index.table.goes_on(row)
 }
 
-proof fn nothing_fits(
-  index: Index,
-  terms: [Hit],
-  protected: [Hit],
-  start: Int,
-  row: Int,
-  tail: u64,
-) {
-  require index.table.has_lanes(row, tail, 0)
-  claim index.has_all_at(terms, protected, start, row, tail)
+proof fn nothing_fits(index: Index, hits: Hits, chunk_start: Int, i: Int) {
+  require 0 <= i < chunk_size, index.table.has_lanes(hits.probes.rows[i], hits.probes.tails[i], 0)
+  claim index.has_probe_hits(hits, chunk_start, i)
 
-  last_lane_goes_on(index, row, tail, 0)
+  last_lane_goes_on(index, hits.probes.rows[i], hits.probes.tails[i], 0)
 }
 
 proof fn next_row_may_follow(index: Index, terms: [Hit], start: Int, row: Int) {
@@ -279,15 +270,7 @@ proof fn chunk_has_hit(index: Index, text: [u8], start: Int, hits: Hits, at: Int
   }
 
   require every i in 0..chunk.count { index.is_probe(chunk, hits.probes, i) }
-  require every i, offset in chunk.passed[..chunk.count] {
-    index.has_all_at(
-      hits.terms,
-      hits.protected,
-      start + offset,
-      hits.probes.rows[i],
-      hits.probes.tails[i],
-    )
-  }
+  require every i in 0..chunk.count { index.has_probe_hits(hits, start, i) }
 
   claim index.has_hit(hits.terms, hits.protected, at, number)
 
