@@ -95,6 +95,9 @@ fn Batch.stage_of(self, home: Size, name: Str) -> (read Stage, Str) {
 
 fn Batch.staged_path(self, home: Size, name: Str) -> Text {
   claim if succeeds { stage.is_in_stage(result) }
+  claim if succeeds {
+    @stagings[home] is :open(made) and result.starts_with("{made.path}/")
+  }
 
   (made, below) = @stage_of(home, name)
   made.path_of(below)
@@ -177,9 +180,10 @@ pub fn Batch.fail_all(self, reason: FsError, edit failures: Failures) {
 
 fn Batch.publish_home(self, number: Size, edit failures: Failures, edit to_sync: Set<Text>) {
   // Nothing gets its name until its stage has been synced.
-  claim before io.Folder.rename_new(_, _, _) {
-    @stagings.get(number) is some(:open(made))
-      and any io.Folder.sync_tree(_, synced) returned _ { synced == made.path }
+  claim before io.Folder.rename_new(_, from, _) {
+    any io.Folder.sync_tree(_, synced) returned _ {
+      stage.is_stage(synced) and from.starts_with("{synced}/")
+    }
   }
 
   home = @homes[number]
