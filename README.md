@@ -57,26 +57,51 @@ A piece ends at white space that no phrase could span. A file that has none, or 
 memory whole. That takes about twice its size, and some 20 bytes for each possible match.
 
 ## What's proved and what's tested
-**The code that the command rewrites text with is only tested.** The proofs are about a plain
-version, src/reference.stet, which the command doesn't run. For that version, unless it panics:
-- Of the matches that were found, the ones replaced don't overlap each other, or a protected phrase
-  that was found. One is left out only for such a phrase, or for an earlier or longer match that's
-  replaced.
-- The new text is the original, byte for byte, with a replacement in place of each of those matches
-  and nothing else changed. So no replacement is replaced again.
-- A pair's count is the number of that pair's matches that were replaced.
+The proofs are about the code that the command runs, vector search included. They hold for every
+glossary and UTF-8 text, unless the run panics or never ends, which only the tests rule out.
 
-The compiler checks that the program has no call that moves a file over another, and that just one
-function removes files and one opens an existing file to write it. That those two stay inside the
-program's hidden folders is checked on every call.
+**Rewriting a text** (`Rewriter.rewrite_into`, against the definitions in src/rules.stet):
+- Only old terms are replaced, and only with a word's edge at both ends.
+- A protected phrase comes through byte for byte, wherever it stands.
+- No term is missed. One is left only if it overlaps a protected phrase, or an earlier or longer
+  match that's replaced. Just one choice of places fits these rules.
+- Each match gets its own pair's new term. All else is the original, so no replacement is replaced
+  again, and the new text is UTF-8.
+- A pair's count is the number of its matches that were replaced.
+- None of that depends on what a core rewrote before.
 
-Only tested:
-- That the command's text and counts equal the plain version's, on generated glossaries and texts,
-  whole and in pieces.
-- Finding the terms and protected phrases, with their word edges and case. The whole output is
-  compared with a separate plain search on generated glossaries, and on 100 MB through the built
-  program.
-- Each replacement's wording and capitalization, checking UTF-8, reading the glossary, and adding up
-  the files' counts.
-- That a new file is whole or missing after a kill, a power loss or a failing disk, and that two runs
-  at once don't write over each other.
+The plain version in src/reference.stet is proved to follow the same rules. The definitions share
+four things with the code, so these are only tested: which characters are cases of one letter, which
+are part of a word or are accents, how capitals are carried over, and how a protected phrase is split
+into words. The tests compare them with a plain search that shares no code with the program.
+
+**A file in pieces,** as long as the file doesn't change while it's read:
+- The pieces hold each of its bytes once, and no term or protected phrase spans a cut.
+- The pieces' rewrites, end to end, are a rewrite of the whole file by the rules above, and their
+  counts add up to its counts (src/seams.stet).
+- A piece is refused as not UTF-8 just if it isn't, and a file is UTF-8 just if all its pieces are.
+- A core that has read a piece passes its rewrite on to be written once, at the offset that it's
+  given. Offsets are given end to end in order, and each piece's counts are added to its file's once.
+
+These stop at the board that the cores share. That it hands out every file and piece, and gives each
+core the right file and its own piece's offset, is only tested, with the cores in many orders.
+
+**Your files** (the claims above `main`). A stage is a folder with the hidden name in NOTES.md.
+- A file is only ever created, or opened for writing, inside a stage. So no other is written to.
+- Only what's in a stage is moved, only after that stage has been synced, and never over a name
+  that's taken.
+- Only stages are removed. A folder of yours with exactly such a name would count as one.
+
+**Checked as it runs,** with a panic if not: that an old term doesn't end in white space, that a
+protected phrase has single spaces between its words, and that no more pieces are finished than were
+placed.
+
+**Only tested:**
+- Reading the glossary, naming the new files, and noticing that an input has changed.
+- Adding up the files' counts, taking off those of a file that fails late, and printing them.
+- Saving a file that's read whole, such as a pipe, and comparing a file whose name is taken.
+- That a new file is whole or missing after a kill, a power loss, or a failed write or sync, early
+  ones included.
+- That two runs at once don't write over each other, or remove each other's stages.
+- That the command's text and counts are the very same as the plain version's, and the built
+  program's as those of a separate search on 100 MB.

@@ -1,5 +1,5 @@
 // The plain way to apply a glossary: try every phrase at every position, settle the overlaps, and
-// splice the replacements in. The command doesn't run this. It's what the rewriter has to equal.
+// splice the replacements in. The command doesn't run this. Tests compare the rewriter with it.
 import ./casing
 import ./glossary { Glossary }
 import ./letters
