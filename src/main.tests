@@ -325,6 +325,27 @@ test "files whose sync fails aren't counted" with scenarios {
   })
 }
 
+// A stage of more than 32 files is synced with the whole disk, and so with the other stages.
+test "if one stage's sync fails, a stage that it covered isn't saved" with scenarios {
+  set_time_limit(120s)
+  with_tool(() => {
+    pages = List.filled_by(40, i => "{i}.md")
+    for page in pages { write_file(page, "cat") }
+    write_file("new/part/old.md", "old")
+    (result, _) = sim.pause_at_file_operation(
+      100,
+      1m,
+      () => run_command("{pages.join(" ")} part/b.md -g pairs -o new"),
+      _ => main_host().edit_disk(disk => { disk.failing_syncs = 1 }),
+    )
+
+    power_loss()
+    expect read_file("new/part/b.md") is none
+    expect (result.exit_code, result.stdout) == (1, counts(0, 0, 0))
+    expect result.stderr.ends_with("reterm: new/part/b.md: the system reported an error\n")
+  })
+}
+
 // One input is held up for a second, so the other's bytes are synced while the run goes on.
 fn run_with_early_sync() -> CommandResult {
   write_file("new/part/old.md", "old")
