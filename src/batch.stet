@@ -161,6 +161,9 @@ pub type Failures = Map<Size, io.Error>
 // Gives each file its name, unless it's in `failures`, and adds those that can't be saved. The rest
 // are durable when this returns.
 pub fn Batch.publish(self, edit failures: Failures) {
+  // A stage's sync may cover the whole disk, and a write that's lost is reported to just one sync.
+  claim before io.Folder.rename_new(_, _, _) { io.Folder.sync_tree never failed _ }
+
   var to_sync = Set<Text>()
   for number in 0..@homes.size { @publish_home(number, edit failures, edit to_sync) }
   for staging in @stagings {
