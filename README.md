@@ -89,7 +89,7 @@ core the right file and its own piece's offset, is only tested, with the cores i
 **Your files** (the claims above `main`). A stage is a folder with the hidden name in NOTES.md.
 - A file is only ever created, or opened for writing, inside a stage. So no other is written to.
 - Only what's in a stage is moved, only after that stage has been synced, and never over a name
-  that's taken.
+  that's taken. Once a stage's sync has failed, nothing more is moved from any that were open.
 - Only stages are removed. A folder of yours with exactly such a name would count as one.
 
 **Checked as it runs,** with a panic if not: that an old term doesn't end in white space, that a

@@ -165,7 +165,13 @@ pub fn Batch.publish(self, edit failures: Failures) {
   claim before io.Folder.rename_new(_, _, _) { io.Folder.sync_tree never failed _ }
 
   var to_sync = Set<Text>()
-  for number in 0..@homes.size { @publish_home(number, edit failures, edit to_sync) }
+  for number in 0..@homes.size {
+    @publish_home(number, edit failures, edit to_sync) catch e {
+      @fail_homes(@homes[number..], e.reason, edit failures)
+      break
+    }
+  }
+
   for staging in @stagings {
     if staging is :open(made) { made.remove(@out) }
   }
@@ -174,13 +180,18 @@ pub fn Batch.publish(self, edit failures: Failures) {
 }
 
 pub fn Batch.fail_all(self, reason: FsError, edit failures: Failures) {
-  for home in @homes {
+  @fail_homes(@homes, reason, edit failures)
+}
+
+fn Batch.fail_homes(self, homes: [Home], reason: FsError, edit failures: Failures) {
+  for home in homes {
     for member in home.members {
       _ = failures.get_or_insert(member.file, @out.error(@names[member.file], reason))
     }
   }
 }
 
+// Fails, having moved nothing, if the home's stage can't be synced.
 fn Batch.publish_home(self, number: Size, edit failures: Failures, edit to_sync: Set<Text>) {
   // Nothing gets its name until its stage has been synced.
   claim before io.Folder.rename_new(_, from, _) {
@@ -198,18 +209,12 @@ fn Batch.publish_home(self, number: Size, edit failures: Failures, edit to_sync:
     for folder in folders_of(@names[member.file]) { fates[folder] = :split }
   }
 
-  var sync_failure: FsError? = none
-  if @stagings[number] is :open(made) {
-    @out.sync_tree(made.path) catch e { sync_failure = e.reason }
-  }
-
+  if @stagings[number] is :open(made) { @out.sync_tree(made.path) }
   for member in home.members {
     if failures.has(member.file) { continue }
     name = @names[member.file]
     if member.is_taken {
       add_with_folders(name, edit to_sync)
-    } else if sync_failure is some(reason) {
-      failures[member.file] = @out.error(name, reason)
     } else {
       @move_out(number, name, edit fates, edit to_sync) catch e { failures[member.file] = e }
     }
