@@ -134,6 +134,40 @@ test "a file that fails leaves nothing behind, even in a folder that's new" with
   })
 }
 
+test "a file that fails gets no name from another spelling of its folder" with scenarios {
+  with_small_pieces(() => {
+    main_host().edit_disk(disk => { disk.ignores_case = true })
+    write_file("part/c.md", concat(["cat cat cat cat cat cat cat cat caf", [0xe9]]))
+    expect run_command("Part/c.md part/b.md -g pairs -o new") == CommandResult {
+      exit_code: 1,
+      stdout: counts(2, 0, 0),
+      stderr: "reterm: Part/c.md: it isn't UTF-8 text\n",
+    }
+
+    expect new_files() == ["new/part/b.md"]
+  })
+}
+
+test "a file that moved under another spelling of its folder is counted" with scenarios {
+  with_tool(() => {
+    main_host().edit_disk(disk => { disk.ignores_case = true })
+    write_file("part/c.md", "cat")
+    expect run_command("Part/c.md part/b.md -g pairs -o new")
+      == CommandResult { stdout: counts(3, 0, 0) }
+  })
+}
+
+test "a file whose move fails doesn't move with the next one's folder" with scenarios {
+  with_tool(() => {
+    write_file("part/deep/c.md", "cat")
+    write_file("part/deep/d.md", "dog")
+    FileControl.rename_new_in.answer_next(:failed(:full))
+    result = run_command("part/deep/c.md part/deep/d.md -g pairs -o new")
+    expect (result.exit_code, result.stdout) == (1, counts(0, 1, 0))
+    expect new_files() == ["new/part/deep/d.md"]
+  })
+}
+
 test "an input that isn't a file takes no name from the others" with scenarios {
   with_tool(() => {
     result = run_command("part a.md/gone part/b.md a.md -g pairs -p keep -o new")
