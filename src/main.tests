@@ -168,6 +168,62 @@ test "a file whose move fails doesn't move with the next one's folder" with scen
   })
 }
 
+// To a disk that ignores case, some of these are one folder, and so are the two ways to write é.
+const spelled_folders: List<Text> = [
+  "",
+  "part/",
+  "Part/",
+  "part/deep/",
+  "PART/deep/",
+  "part/Deep/er/",
+  "é/",
+  "E\u{301}/",
+]
+
+fn any_folder(pick: u8) -> Str { spelled_folders[pick % spelled_folders.size] }
+
+// Each page picks its folder, and whether it ends in a byte that isn't UTF-8.
+test "the files that aren't reported are just those that are saved and counted" (
+  pages: [(u8, u8); 5],
+  ignores_case: Bool,
+  old_folder: u8,
+  move_fails_after: u8,
+) with scenarios {
+  set_time_limit(120s)
+  with_small_pieces(() => {
+    main_host().edit_disk(disk => { disk.ignores_case = ignores_case })
+    write_file("new/{any_folder(old_folder)}old.txt", "old")
+    names = List.filled_by(pages.size, i => "{any_folder(pages[i].0)}{i}.md")
+    for i, name in names {
+      last: u8 = if pages[i].1 % 5 == 1 { 0xe9 } else { '.' }
+      write_file(name, concat(["cat ".repeat(5 + i), [last]]))
+    }
+
+    (result, _) = sim.pause_at_file_operation(
+      1 + 2 * Int(move_fails_after),
+      1m,
+      () => run_command("{names.join(" ")} -g pairs -o new"),
+      _ => FileControl.rename_new_in.answer_next(:failed(:full)),
+    )
+
+    var cats = 0, unexplained = 0
+    for i, name in names {
+      saved = new_files().filter(path => path.ends_with("/{i}.md")).filter_map(read_file)
+      if result.stderr.contains("{name}: ") {
+        expect saved == []
+        unexplained += Int(not result.stderr.contains("{name}: it isn't UTF-8 text"))
+      } else {
+        expect saved == ["dog ".repeat(5 + i) + "."]
+        cats += 5 + i
+      }
+    }
+
+    expect unexplained == result.stderr.count("the disk is full") and unexplained <= 1
+    expect result.stdout == counts(cats, 0, 0)
+    expect result.exit_code == if result.stderr.is_empty() { 0 } else { 1 }
+  })
+}
+
 test "an input that isn't a file takes no name from the others" with scenarios {
   with_tool(() => {
     result = run_command("part a.md/gone part/b.md a.md -g pairs -p keep -o new")
