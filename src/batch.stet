@@ -2,9 +2,11 @@
 //
 // A file's home is the deepest of its folders that's already there. It's written in a stage in that
 // folder, so it gets the disk and the permissions that it would have if it were written in place.
-// Then the stages are synced, and their files moved out. A new folder moves with all that's in it.
+// Then the stages are synced, and their files moved out. A new folder moves with all that's in it,
+// unless a file of its stage has failed.
 import io
 import system { FsError }
+import unicode
 import unix { FileControl }
 import ./new_file { NewFile }
 import ./stage { HomePath, Stage }
@@ -202,23 +204,36 @@ fn Batch.publish_home(self, number: Size, edit failures: Failures, edit to_sync:
 
   home = @homes[number]
 
-  // A folder that has part of a file in it can't move whole.
-  var fates = Map<Text, Fate>()
-  for member in home.members {
-    if not failures.has(member.file) { continue }
-    for folder in folders_of(@names[member.file]) { fates[folder] = :split }
-  }
-
   if @stagings[number] is :open(made) { @out.sync_tree(made.path) }
+
+  // A folder takes all that's in it along, and only the disk knows for sure which names lead there.
+  var fates = Map<Text, Fate>()
+  var may_move_folders = not home.members.any(member => failures.has(member.file))
+    and not have_alike_folders(home.members.map(member => @names[member.file][..]))
   for member in home.members {
     if failures.has(member.file) { continue }
     name = @names[member.file]
     if member.is_taken {
       add_with_folders(name, edit to_sync)
     } else {
-      @move_out(number, name, edit fates, edit to_sync) catch e { failures[member.file] = e }
+      @move_out(number, name, may_move_folders, edit fates, edit to_sync) catch e {
+        failures[member.file] = @out.error(name, e.reason)
+        may_move_folders = false
+      }
     }
   }
+}
+
+// Returns true if these names have two folders that a disk which ignores case could take for one.
+fn have_alike_folders(names: [Str]) -> Bool {
+  var folders = Set<Text>(), keys = Set<Text>()
+  for name in names {
+    for folder in folders_of(name) {
+      if folders.add(folder) and not keys.add(unicode.name_key(folder)) { return true }
+    }
+  }
+
+  false
 }
 
 // A name may have been made by a run that was killed before it synced, and so may its folders.
@@ -232,14 +247,15 @@ fn Batch.move_out(
   self,
   home: Size,
   name: Str,
+  may_move_folders: Bool,
   edit fates: Map<Text, Fate>,
   edit to_sync: Set<Text>,
 ) {
   for folder in folders_of(name) {
     if folder.size <= @homes[home].folder.size { continue }
-    if not fates.has(folder) {
-      fates[folder] = :split  // If the move fails, so does this file, which then mustn't be moved.
-      if @move(home, folder.trim_suffix("/"), edit to_sync) { fates[folder] = :moved_whole }
+    if may_move_folders and not fates.has(folder) {
+      was_free = @move(home, folder.trim_suffix("/"), edit to_sync)
+      fates[folder] = if was_free { :moved_whole } else { :split }
     }
 
     if fates.get(folder) == :moved_whole { return }
