@@ -53,6 +53,15 @@ test "every list of protected phrases applies" with scenarios {
   })
 }
 
+test "a protected phrase is safe in a list with CR line ends, or one that cat has joined"
+    with scenarios {
+  with_tool(() => {
+    write_file("keep", each("Visa\rhot dog\r", "\u{feff}Visa\r\n\u{feff}hot dog\r\n"))
+    expect run_command("a.md -g pairs -p keep -o new") == CommandResult { stdout: counts(1, 1, 1) }
+    expect read_file("new/a.md") == "Log On, dog.\nA hot dog for the CAT.\n"
+  })
+}
+
 test "a file that fails isn't counted, and doesn't stop the others" with scenarios {
   with_tool(() => {
     write_file("latin1", concat(["cat caf", [0xe9]]))
