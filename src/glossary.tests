@@ -22,3 +22,27 @@ test "an old term may be listed only once, in any case" {
 test "each line is a protected phrase" {
   expect parse_phrases("\u{feff}Master Card\r\n\n  git master \n") == ["Master Card", "git master"]
 }
+
+// Each pick says whether its row begins a file that has a byte-order mark, and how its line ends.
+fn list_of(rows: [Text], picks: [(Bool, u8)], endings: [Text]) -> Text {
+  var text = ""
+  for i, (has_mark, ending) in picks {
+    if has_mark { text.add("\u{feff}") }
+    text.add(rows[i] + endings[ending % endings.size])
+  }
+
+  text
+}
+
+test "every phrase and pair is read, whatever wrote its line" (picks: List<(Bool, u8)>) {
+  terms = List.filled_by(picks.size, i => Term("term {i}"))
+  phrases = list_of(terms.map(term => "{term}"), picks, ["\n", "\r\n", "\r", "\n\u{feff}"])
+  expect parse_phrases(phrases) == terms
+
+  // `paste` leaves a CR before the tab, if its first file has CR LF.
+  gap = each("\t", "\r\t")
+  rows = list_of(terms.map(term => "{term}{gap}new"), picks, ["\n", "\r\n", "\n\u{feff}"])
+  expect parse_pairs(rows) == terms.map(term => Pair { old_term: term, new_term: "new" })
+}
+
+expect parse_pairs("a\tb\rc\td\r") fails BadLine { line: 1, problem: :not_two_columns }
