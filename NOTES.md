@@ -38,7 +38,8 @@ SPEC.md is silent on these. Each says what the program does today.
 - A new word with capitals of its own, such as iPhone or API, keeps them, unless the text found is
   all capitals. One capital letter alone counts as capitalized, and not as all capitals.
 - Markup isn't understood, so terms in code blocks and links are replaced too.
-- Terms and phrases are trimmed, blank lines are skipped, and there are no comments.
+- Terms and phrases are trimmed of white space and byte-order marks, blank lines are skipped, and
+  there are no comments. A phrase's line may end in a CR alone, but a glossary like that is refused.
 - A glossary with a blank term, or the same old term twice in any case, is refused.
 - A new file has its input's path inside the output folder, less a leading `/` and anything up to
   the last `..`. If two inputs would get one path, the run is refused. Permissions aren't copied.

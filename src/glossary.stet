@@ -17,17 +17,19 @@ pub fn BadLine.message(self) -> Text {
   }
 }
 
-// Spreadsheets and some editors begin a file with a byte-order mark.
-fn lines_of(text: Str) -> List<Str> { text.trim_prefix("\u{feff}").lines() }
+// Spreadsheets and some editors begin a file with a byte-order mark, and files get joined.
+fn trim(text: Str) -> Str {
+  unicode.trim_where(text, c => c.is_space() or c == '\u{feff}')
+}
 
-fn parse_term(text: Str) -> Term? { Term.of(copy unicode.trim(text)) }
+fn parse_term(text: Str) -> Term? { Term.of(copy trim(text)) }
 
 // Reads a pair from each line that isn't blank.
 pub fn parse_pairs(text: Str) -> List<Pair> {
   var pairs = List<Pair>(), first_lines = Map<Text, Int>()
-  for index, row in lines_of(text) {
+  for index, row in text.lines() {
     line = index + 1
-    if unicode.trim(row).is_empty() { continue }
+    if trim(row).is_empty() { continue }
     columns = row.split('\t').list()
     [left, right] = columns else fail BadLine { line, problem: :not_two_columns }
     old_term = parse_term(left) else fail BadLine { line, problem: :blank_term }
@@ -42,8 +44,11 @@ pub fn parse_pairs(text: Str) -> List<Pair> {
   pairs
 }
 
-// Reads a phrase from each line that isn't blank.
-pub fn parse_phrases(text: Str) -> List<Term> { lines_of(text).filter_map(parse_term) }
+const line_ends = ascii_set("\n\r")
+
+// Reads a phrase from each line that isn't blank. Any text is a phrase, so nothing would notice if
+// lines that end in a CR alone were run together.
+pub fn parse_phrases(text: Str) -> List<Term> { text.split_in(line_ends).filter_map(parse_term) }
 
 // Returns a protected phrase with one space between its words, or none if it has no words.
 pub fn single_spaced(phrase: Str) -> Term? { Term.of(unicode.words(phrase).join(" ")) }
