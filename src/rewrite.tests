@@ -33,6 +33,15 @@ test rewritten {
   "", "", "a"                                       => "a"
 }
 
+test "a phrase is found next to Japanese, however that's encoded" {
+  before = each("サーバー", "ｻｰﾊﾞｰ", "ﾀｸﾞ", "タク\u{3099}", "葛\u{e0100}", "〆")
+  expect rewritten("key\tbutton", "", "{before}key") == "{before}button"
+  expect rewritten("card\tpass", "master card", "{before}Master Card") == "{before}Master Card"
+}
+
+// The first word is "bug", and its last character is ｸ with a voicing mark.
+expect rewritten("ﾊﾞｸ\t獏", "", "ﾊﾞｸﾞ ﾊﾞｸ") == "ﾊﾞｸﾞ 獏"
+
 fn expect_plain_result(seed: u64, term_count: Int, text_size: Int) {
   sample = samples.any_sample(seed, term_count, text_size)
   actual = rewrite(sample.glossary, sample.text)
