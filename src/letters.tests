@@ -30,6 +30,39 @@ test with_edges {
   "⚠\u{fe0f}warning" => "|⚠\u{fe0f}|warning"
 }
 
+fn chars_with(property: Str) -> List<Char> {
+  var chars = List<Char>()
+  for range in (unicode.property_ranges(property) else panic("it's a property")).chunks(2) {
+    for code in range[0]..=range[1] { chars.push(Char.of(u32(code)) else continue) }
+  }
+
+  chars
+}
+
+// A script's extensions take in the characters that it shares with a few others.
+test "no character of an unspaced script joins the word after it, unless Latin has it too" {
+  set_time_limit(120s)
+  script = each("Han", "Hiragana", "Katakana", "Thai", "Lao", "Khmer", "Myanmar")
+  latin = Set.of(chars_with("scx=Latin"))
+  expect chars_with("scx={script}").filter(c => is_word_char(c) and not latin.has(c)) == []
+}
+
+test "half-width kana have the edges of their usual forms" {
+  for code in 0xff61..=0xff9f {
+    text = "a{Char.of(u32(code)) else panic("it's a character")}a"
+    expect unicode.nfkd(with_edges(text)) == with_edges(unicode.nfkd(text))
+  }
+}
+
+// Mongolian has selectors of its own, which stand inside its words.
+test "choosing a glyph for a kanji or an emoji doesn't join it to the word after it" {
+  for c in chars_with("Variation_Selector") {
+    if unicode.script(c) is not :mongolian { expect with_edges("葛{c}a") == "|葛{c}|a" }
+  }
+
+  expect with_edges("1\u{fe0f}\u{20e3}a") == "|1\u{fe0f}\u{20e3}|a"
+}
+
 test "a change of case never moves a word's edge" {
   for code in unicode.case_pairs() {
     c = Char.of(u32(code)) else panic("a case pair holds characters")
