@@ -23,10 +23,11 @@ SPEC.md is silent on these. Each says what the program does today.
 7. None of my files is ever overwritten, and no new file is left half written.
 
 ## Other rules
-- Word characters are letters, digits, accents, `_`, soft hyphens and joiners. A hyphen or an
-  apostrophe ends a word, so "widget's" and "widget-based" match `widget`.
+- Word characters are letters, digits, accents, `_`, soft hyphens and the joiners U+200C and U+200D.
+  A hyphen or an apostrophe ends a word, so "widget's" and "widget-based" match `widget`.
 - Only the text on both sides makes an edge, so `.NET` matches in "ASP.NET".
-- In scripts without spaces, such as Chinese, Japanese and Thai, a term may start at any character.
+- In Chinese, Japanese, Thai, Lao, Khmer and Burmese, which have no spaces, a term may start or end
+  at any character, but doesn't part one from its marks.
 - Case is compared a letter at a time, so "ß" matches "ẞ" but not "SS". Turkish "İ" and "ı" match
   only themselves, and so do the Kelvin sign and the long s. Text isn't normalized: "é" doesn't match
   "e" followed by an accent.

@@ -49,10 +49,13 @@ fn look_up_flags(code: Int) -> u8 {
 
 fn look_up_traits(c: Char) -> Traits {
   is_mark = unicode.category(c) is :nonspacing_mark | :spacing_mark | :enclosing_mark
+    or c is '\u{ff9e}' | '\u{ff9f}'  // Unicode lists the half-width voicing marks as letters.
   is_in_word = match c {
     '_' => true
     '\u{ad}' | '\u{200c}' | '\u{200d}' => true  // A soft hyphen or a joiner sits inside a word.
-    '\u{fe0e}' | '\u{fe0f}' => false            // These marks are the end of an emoji.
+
+    // A keycap and the variation selectors are the end of an emoji, a symbol or a kanji.
+    '\u{20e3}' | '\u{fe00}'..='\u{fe0f}' | '\u{e0100}'..='\u{e01ef}' => false
     else => (unicode.is_letter(c) or unicode.is_digit(c) or is_mark) and not is_unspaced(c)
   }
 
@@ -130,7 +133,12 @@ fn list_cases() -> Cases {
 
 // These scripts put no spaces between words, so a word may begin at any of their characters.
 fn is_unspaced(c: Char) -> Bool {
-  c == 'ー' or unicode.script(c) is :han | :hiragana | :katakana | :thai | :lao | :khmer | :myanmar
+  match c {
+    // Han and the kana share these, so Unicode gives them to no script.
+    'ー' | 'ｰ' | '〆' | '〼' | '〱'..='〵' => true
+    '\u{302a}'..='\u{302d}' | '\u{3099}' | '\u{309a}' | '\u{ff9e}' | '\u{ff9f}' => true
+    else => unicode.script(c) is :han | :hiragana | :katakana | :thai | :lao | :khmer | :myanmar
+  }
 }
 
 // This has no branches, so that it can run in vector lanes.

@@ -11,12 +11,12 @@ const letters: List<Text> = ["éÉ", "яЯ", "ßẞ", "σΣς", "𐐨𐐀"]
 const lone_capitals = "İ\u{212a}"
 const lone_small_letters = "ıſ"
 
-const accents = "\u{301}\u{3099}"
+const accents = "\u{301}"
 const joiners = "\u{ad}\u{200c}\u{200d}"
 
 // These belong to the character before them, but aren't part of a word: an emoji's last character,
-// and a Thai vowel sign.
-const other_marks = "\u{fe0f}\u{e31}"
+// a Thai vowel sign, and a kana's voicing mark.
+const other_marks = "\u{fe0f}\u{e31}\u{3099}"
 
 fn is_in(chars: Str, c: Char) -> Bool { chars.char_list().has(c) }
 
