@@ -52,6 +52,6 @@ SPEC.md is silent on these. Each says what the program does today.
   behind, and the next run that saves a file beside it removes it, unless the disk has no locks.
 - A large run syncs the output's whole disk, so it may wait for other programs' writes too. If a sync
   fails, so do all the files that may have shared it, even in other folders.
-- An input that changes while it's read is read again.
+- An input whose size or time changes while it's read is read again.
 - If a file can't be given its name, and its input has changed or gone by then, no counts are
   printed, since they'd be wrong. The run says so, and exits with 1.

@@ -128,7 +128,7 @@ fn Worker.begin(edit self, job: Size) {
 fn Worker.rewrite_whole(edit self, job: Size, take stream: io.File?) {
   Work.end_unopened()
   outcome = {
-    bytes = if stream is some(file) { file.read_all() } else { io.read(@path_of(job)) }
+    bytes = if stream is some(file) { file.read_all() } else { read_whole(@path_of(job)) }
     @rewrite_bytes(job, bytes)
     (_output, target) = @files.open(@jobs[job])
     @save_whole(job, target)
@@ -138,6 +138,9 @@ fn Worker.rewrite_whole(edit self, job: Size, take stream: io.File?) {
 
   Work.end_job(job, outcome)
 }
+
+// `io.read` would take a file that's replaced by a longer version for one that was appended to.
+fn read_whole(input: Path) -> List<u8> { io.open(input).read_all() }
 
 spec fn is_rewrite(
   terms: Glossary,
@@ -240,7 +243,7 @@ fn Worker.finish(edit self, take transfer: Transfer) -> Outcome {
 
   // The pieces of a file that has changed may be from different versions, so it's read again.
   if transfer.fault is some(:unread) or transfer.input.stat() != transfer.opened {
-    @rewrite_bytes(job, io.read(@path_of(job)))
+    @rewrite_bytes(job, read_whole(@path_of(job)))
     return @save_whole(job, transfer.target)
   }
 
