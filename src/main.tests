@@ -533,3 +533,22 @@ test "if a file loses its name after it's counted, the counts are right or aren'
     expect were_counts_lost == must_lose_counts
   })
 }
+
+fn largest_read() -> Int {
+  results = Disk.read_at.calls.map(call => if call.result is some(:ok(size)) { size } else { 0 })
+    + Disk.read_at_yielding.calls.map(call => if call.result is some(:ok(size)) { size } else { 0 })
+    + Fs.read.calls.map(call => if call.result is some(:ok(bytes)) { bytes.size } else { 0 })
+  results.max() else 0
+}
+
+test "an input isn't read whole just to say that its name is a folder's" with scenarios {
+  with_main(
+    () => run_with(Sizes { piece: 400 }),
+    () => {
+      write_file("long.md", "cat ".repeat(500))
+      write_file("new/long.md/old.md", "old")
+      expect run_command("long.md -g pairs -o new").stderr == "reterm: new/long.md: it's a folder\n"
+      expect largest_read() < 1000
+    },
+  )
+}
