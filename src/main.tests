@@ -552,3 +552,35 @@ test "an input isn't read whole just to say that its name is a folder's" with sc
     },
   )
 }
+
+// The fault comes before each file operation in turn, so it also comes after the file is counted.
+test "whatever befalls its new file, an input is only read in pieces" with scenarios {
+  set_time_limit(120s)
+  fault = each("full", "sync", "taken")
+  with_main(
+    () => run_with(Sizes { piece: 400 }),
+    () => {
+      write_file("long.md", "cat ".repeat(500))
+      var operation = 0
+      loop {
+        operation += 1
+        out = "new{operation}"
+        main_host().edit_disk(disk => { (disk.free_bytes, disk.failing_syncs) = (1 << 30, 0) })
+        (result, was_paused) = sim.pause_at_file_operation(
+          operation,
+          1m,
+          () => run_command("long.md -g pairs -o {out}"),
+          _ => match fault {
+            "full" => main_host().edit_disk(disk => { disk.free_bytes = 0 })
+            "sync" => main_host().edit_disk(disk => { disk.failing_syncs = 1 })
+            else => if read_file("{out}/long.md") is none { write_file("{out}/long.md", "mine") }
+          },
+        )
+
+        expect largest_read() < 1000
+        expect result.stdout == [counts(500, 0, 0), counts(0, 0, 0), ""][result.exit_code]
+        if was_paused is none { break }
+      }
+    },
+  )
+}
