@@ -53,8 +53,9 @@ syncing the new files, so they vary with the disk.
 | 5 files of 300 to 500 MB | 1.4 s | 1.6 s | 9 MB |
 | 30,000 pages | 2.0 s | 2.1 s | 37 MB |
 
-A piece ends at white space that no phrase could span. A file that has none, or a pipe, is held in
-memory whole. That takes about twice its size, and some 20 bytes for each possible match.
+A piece ends at white space that no phrase could span. A file that has none, a file that changes
+while it's read, or a pipe is held in memory whole. That takes about twice its size, and some 20
+bytes for each possible match.
 
 ## What's proved and what's tested
 The proofs are about the code that the command runs, vector search included. They hold for every

@@ -8,7 +8,6 @@ import unix { FileControl }
 import ./batch { Batch }
 import ./glossary { Glossary, Pair }
 import ./output_names
-import ./rewrite { Rewriter }
 import ./stage
 import ./tally
 import ./workers { Setup, Sizes }
@@ -67,20 +66,13 @@ fn run_batch(setup: Setup, inputs: [cli.File], files: Batch, edit totals: Totals
     if saved.failures.has(number) or not totals.failures.has(job.member.file) { continue }
     saved.take_back(
       number,
-      () => count_again(setup.rewriter, inputs[job.member.file].path()),
+      () => workers.count_again(setup, inputs[job.member.file].path()),
     ) catch _ {
       totals.are_counts_lost = true
     }
   }
 
   tally.add_counts(edit totals.counts, saved.counts)
-}
-
-fn count_again(rewriter: Rewriter, input: Path) -> List<Int>? {
-  text = io.read_text(input) catch _ { return none }
-  var space = rewrite.Workspace(), counts = List.filled(rewriter.pair_count, 0)
-  rewriter.rewrite_into(text, edit space, edit counts)
-  counts
 }
 
 fn count_table(pairs: [Pair], counts: [Int]) -> Text {

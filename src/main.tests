@@ -554,13 +554,14 @@ test "an input isn't read whole just to say that its name is a folder's" with sc
 }
 
 // The fault comes before each file operation in turn, so it also comes after the file is counted.
+// The library reads a staged file 64 KB at a time, to compare it with one that took its name.
 test "whatever befalls its new file, an input is only read in pieces" with scenarios {
   set_time_limit(120s)
   fault = each("full", "sync", "taken")
   with_main(
-    () => run_with(Sizes { piece: 400 }),
+    () => run_with(Sizes { piece: 60_000 }),
     () => {
-      write_file("long.md", "cat ".repeat(500))
+      write_file("long.md", "cat {"x".repeat(395)} ".repeat(500))
       var operation = 0
       loop {
         operation += 1
@@ -577,7 +578,7 @@ test "whatever befalls its new file, an input is only read in pieces" with scena
           },
         )
 
-        expect largest_read() < 1000
+        expect largest_read() <= 64 * 1024
         expect result.stdout == [counts(500, 0, 0), counts(0, 0, 0), ""][result.exit_code]
         if was_paused is none { break }
       }

@@ -112,24 +112,26 @@ fn Worker.run(edit self, core: Size) {
 fn Worker.path_of(self, job: Size) -> Path { @inputs[@jobs[job].member.file].path() }
 
 fn Worker.begin(edit self, job: Size) {
-  // Whatever can't be read in pieces is read whole, which also says best why it can't be read.
-  input = io.open(@path_of(job)) catch _ { return @rewrite_whole(job, none) }
-  opened = input.stat() catch _ { return @rewrite_whole(job, input) }
-  if opened.kind is not :file | :folder { return @rewrite_whole(job, input) }
-  if opened.kind is :folder or opened.size == 0 { return @rewrite_whole(job, none) }
-  (output, target) = @files.open(@jobs[job]) catch _ { return @rewrite_whole(job, none) }
+  input = io.open(@path_of(job)) catch e { return give_up(job, e) }
+  opened = input.stat() catch e { return give_up(job, e) }
+  if opened.kind is not :file or opened.size == 0 { return @rewrite_whole(job, input) }
+  (output, target) = @files.open(@jobs[job]) catch e { return give_up(job, e) }
 
   source = Source { id: input.handle.id(), size: opened.size, piece_size: @setup.sizes.piece }
   assembly = Assembly(source.piece_count(), @counts.size)
   @rewrite_piece(Work.add(Transfer { job, input, opened, source, output, target, assembly }))
 }
 
-// A pipe can only be opened once, so it's passed as `stream`.
-fn Worker.rewrite_whole(edit self, job: Size, take stream: io.File?) {
+fn give_up(job: Size, take e: io.Error) {
+  Work.end_unopened()
+  Work.end_job(job, :failed(e))
+}
+
+// This is for an input whose size isn't known, such as a pipe or a file in /proc.
+fn Worker.rewrite_whole(edit self, job: Size, input: io.File) {
   Work.end_unopened()
   outcome = {
-    bytes = if stream is some(file) { file.read_all() } else { read_whole(@path_of(job)) }
-    @rewrite_bytes(job, bytes)
+    @rewrite_bytes(job, input.read_all())
     (_output, target) = @files.open(@jobs[job])
     @save_whole(job, target)
   } catch e {
@@ -138,9 +140,6 @@ fn Worker.rewrite_whole(edit self, job: Size, take stream: io.File?) {
 
   Work.end_job(job, outcome)
 }
-
-// `io.read` would take a file that's replaced by a longer version for one that was appended to.
-fn read_whole(input: Path) -> List<u8> { io.open(input).read_all() }
 
 spec fn is_rewrite(
   terms: Glossary,
@@ -242,8 +241,9 @@ fn Worker.finish(edit self, take transfer: Transfer) -> Outcome {
   job = transfer.job
 
   // The pieces of a file that has changed may be from different versions, so it's read again.
+  // `io.read` would take a longer version that's saved meanwhile for more of this one.
   if transfer.fault is some(:unread) or transfer.input.stat() != transfer.opened {
-    @rewrite_bytes(job, read_whole(@path_of(job)))
+    @rewrite_bytes(job, io.open(@path_of(job)).read_all())
     return @save_whole(job, transfer.target)
   }
 
@@ -254,4 +254,19 @@ fn Worker.finish(edit self, take transfer: Transfer) -> Outcome {
   }
 
   :streamed(transfer.assembly.counts)
+}
+
+// Returns an input's counts, or none if it can't be read as text.
+pub fn count_again(setup: Setup, path: Path) -> List<Int>? {
+  input = io.open(path) catch _ { return none }
+  size = input.size() catch _ { return none }
+  source = Source { id: input.handle.id(), size, piece_size: setup.sizes.piece }
+  var buffer = List<u8>(), space = Workspace(), counts = List.filled(setup.rewriter.pair_count, 0)
+  for number in 0..source.piece_count() {
+    (start, end) = source.read_piece(number, setup.cuts, edit buffer) catch _ { return none }
+    if not utf8.is_valid(buffer[start..end]) { return none }
+    setup.rewriter.rewrite_into(buffer[start..end], edit space, edit counts)
+  }
+
+  counts
 }
