@@ -114,6 +114,13 @@ test "a run that can't start writes nothing" with scenarios {
   })
 }
 
+test "a second glossary or output folder is refused, and doesn't hide the first" with scenarios {
+  with_tool(() => {
+    expect_refusal("a.md -g pairs -g other-pairs -o new", "--glossary was given twice (see --help)")
+    expect_refusal("a.md -g pairs -o old -o new", "--out was given twice (see --help)")
+  })
+}
+
 test "whatever fails, a new file is whole or missing" with scenarios {
   with_tool(() => check_all_or_nothing("part/b.md -g pairs -o new"))
 }
