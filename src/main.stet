@@ -116,7 +116,7 @@ fn run(options: Options, sizes: Sizes) -> u8 {
 }
 
 fn run_with(sizes: Sizes) -> u8 {
-  options = cli.read<Options>("reterm") catch e { return cli.report(e) }
+  options = cli.read<Options>("reterm", reject_repeats: true) catch e { return cli.report(e) }
   run(options, sizes) catch e {
     match e {
       Refusal(refusal) => report(2, refusal.message)
