@@ -3,6 +3,19 @@
 ## Open questions
 SPEC.md is silent on these. Each says what the program does today.
 
+- **Should a protected phrase be found more loosely than a term?** It needs word edges and its exact
+  letters and punctuation, and no warning says that one was never found. So with "Visa Master Card"
+  protected, "Master" is still replaced in Markdown's `_Visa Master Card_`, in "Visa Master Cards",
+  and where `&nbsp;` or a quote's `> ` comes between the words. `'` doesn't match `’`, and a
+  Japanese phrase isn't found across a line break. Listing each such form protects it.
+- **Should a folder be removed on its name alone?** One that's named exactly like a killed run's
+  hidden folder is, with all that's in it, even an input. A marker file inside could tell them
+  apart, but a run that was killed before it wrote one would then leave its folder for good.
+- **Should a new file be as private as its input?** It gets the usual permissions, so a page that
+  only its owner could read may become readable by all.
+- **Should an apostrophe, or a dot between digits, end a word?** It does, so `can` to `may` turns
+  "can't" into "may't", and `version 2` matches in "version 2.5". Otherwise "widget's" and "l'écran"
+  would be missed.
 - **Should a term match when it's wrapped over two lines?** It doesn't: a space in an old term
   matches one space. Otherwise a heading's last word could be joined to the line below it. A
   protected phrase does match across a line break, since that only leaves more text alone.
@@ -12,6 +25,14 @@ SPEC.md is silent on these. Each says what the program does today.
   becomes "gadget" even at the start of a sentence. With `widget` to `gadget`, it becomes "Gadget".
 - **Should a name such as "WiFi" pass on its first capital?** It does, so with `wifi` to `wireless`
   it becomes "Wireless", even in the middle of a sentence.
+- **Should more capitals be carried over?** Only a space begins a word for that, so with `sign-up`
+  to `opt-in`, "Sign-Up" becomes "Opt-in". And the glossary's later capitals stay unless the text
+  has none at all, so with `Sign In` to `Log On`, "Sign in" becomes "Log On".
+- **Should it know a manual's language?** It doesn't. Turkish "iptal" is capitalized as "IPTAL",
+  Greek "οδός" misses "ΟΔΟΣ", and Korean "위젯" misses "위젯을", whose particle is part of the word.
+- **Is a size and a time enough to tell that an input has changed?** An input is read again only if
+  one of them differs. So one that's overwritten mid-run by a tool that keeps both may come out as a
+  mix of two versions. Reading every input twice would catch that.
 
 ## Rules that must always hold
 1. My protected phrases are never touched, even by a term that only overlaps one.
@@ -50,8 +71,8 @@ SPEC.md is silent on these. Each says what the program does today.
 - New files get their names together, near the end of a run. Until then they're in a hidden folder
   inside the output folder, named `.reterm-unfinished-` and 16 small hex digits. A killed run leaves it
   behind, and the next run that saves a file beside it removes it, unless the disk has no locks.
-- A large run syncs the output's whole disk, so it may wait for other programs' writes too. If a sync
-  fails, so do all the files that may have shared it, even in other folders.
-- An input whose size or time changes while it's read is read again.
+- A large run syncs the output's whole disk, so it may wait for other programs' writes too. If a
+  sync fails, so do all the files that may have shared it, even in other folders. If it's the last
+  one, they have their names by then, and are whole. The same command, run again, counts them.
 - If a file can't be given its name, and its input has changed or gone by then, no counts are
   printed, since they'd be wrong. The run says so, and exits with 1.

@@ -19,7 +19,7 @@ This prints the counts, and new/intro.md reads `Log On: main is RIGHT, Master Ca
     1	right	left
 
 Each line of the glossary has an old term, a tab and a new term. Each line of a `--protect` file has
-a phrase. Give as many input files as you like. All files are UTF-8.
+a phrase. Give one glossary, and as many input and `--protect` files as you like. All are UTF-8.
 
 The exit code is 0 if all went well, and 1 if a file failed, in which case the others are still
 written and counted. It's 2 if the run couldn't start, as with a bad glossary.
@@ -55,7 +55,8 @@ syncing the new files, so they vary with the disk.
 
 A piece ends at white space that no phrase could span. A file that has none, a file that changes
 while it's read, or a pipe is held in memory whole. That takes about twice its size, and some 20
-bytes for each possible match.
+bytes for each possible match. Terms that share their first 16 bytes are all possible matches at
+once, so 2,000 of those can take 50 times the size of a text that's full of them.
 
 ## What's proved and what's tested
 The proofs are about the code that the command runs, vector search included. They hold for every
@@ -63,7 +64,8 @@ glossary and UTF-8 text, unless the run panics or never ends, which only the tes
 
 **Rewriting a text** (`Rewriter.rewrite_into`, against the definitions in src/rules.stet):
 - Only old terms are replaced, and only with a word's edge at both ends.
-- A protected phrase comes through byte for byte, wherever it stands.
+- A protected phrase comes through byte for byte, wherever it has a word's edge at both ends. It has
+  none inside Markdown's `_…_` (see NOTES.md).
 - No term is missed. One is left only if it overlaps a protected phrase, or an earlier or longer
   match that's replaced. Just one choice of places fits these rules.
 - Each match gets its own pair's new term. All else is the original, so no replacement is replaced
@@ -93,6 +95,10 @@ core the right file and its own piece's offset, is only tested, with the cores i
   that's taken. Once a stage's sync has failed, nothing more is moved from any that were open.
 - Only stages are removed. A folder of yours with exactly such a name would count as one.
 
+These rely on the system. A disk that has neither hard links nor a rename that refuses a taken name
+could lose a file that arrives just as its name is given. And a large run may not hear of a lost
+write that was first reported to another program's sync.
+
 **Checked as it runs,** with a panic if not: that an old term doesn't end in white space, that a
 protected phrase has single spaces between its words, and that no more pieces are finished than were
 placed.
@@ -103,6 +109,7 @@ placed.
 - Saving a file that's read whole, such as a pipe, and comparing a file whose name is taken.
 - That a new file is whole or missing after a kill, a power loss, or a failed write or sync, early
   ones included.
+- That a file that fails stays in its stage, even on a disk that ignores case.
 - That two runs at once don't write over each other, or remove each other's stages.
 - That the command's text and counts are the very same as the plain version's, and the built
   program's as those of a separate search on 100 MB.
