@@ -62,6 +62,32 @@ test "a protected phrase is safe in a list with CR line ends, or one that cat ha
   })
 }
 
+// Runs the command on one page, both whole and in small pieces.
+fn expect_page(pairs: Str, keep: Str, page: Str, new_page: Str, table: Str) {
+  sizes = each(Sizes {}, small)
+  with_main(
+    () => run_with(sizes),
+    () => {
+      write_file("terms.tsv", pairs)
+      write_file("keep.txt", keep)
+      write_file("a.md", page)
+      result = run_command("a.md -g terms.tsv -p keep.txt -o new")
+      expect read_file("new/a.md") == new_page
+      expect result == CommandResult { stdout: table }
+    },
+  )
+}
+
+test "a protected phrase is safe between underscores" with scenarios {
+  expect_page(
+    "master\tmain\n",
+    "Visa Master Card\n",
+    "_Visa Master Card_ and __Visa Master Card__, Visa Master Cards, _master_, master\n",
+    "_Visa Master Card_ and __Visa Master Card__, Visa Main Cards, _master_, main\n",
+    "2\tmaster\tmain\n",
+  )
+}
+
 test "a file that fails isn't counted, and doesn't stop the others" with scenarios {
   with_tool(() => {
     write_file("latin1", concat(["cat caf", [0xe9]]))
