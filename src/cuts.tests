@@ -41,6 +41,12 @@ test "pieces give the plain search's output, whatever the glossary" (seed: u64, 
   expect actual.counts == sample.expected.counts
 }
 
+test "a protected phrase comes through in all its forms, whole or in pieces" (seed: u64) {
+  (terms, page) = samples.any_protected_page(seed)
+  expect rewrite.rewrite(terms, page).bytes.utf8() == page
+  expect rewrite_in_pieces(terms, page).bytes.utf8() == page
+}
+
 // Cuts the text wherever it can be cut.
 fn rewrite_in_pieces(terms: Glossary, text: Str) -> Rewritten {
   (cuts, rewriter) = (Cuts(terms), rewrite.Rewriter(terms))

@@ -73,7 +73,9 @@ fn protected_chars(text: [Char], is_edge: [Bool], phrases: [Text]) -> List<Bool>
 
     for start in 0..text.size {
       end = end_of_words(text, start, words) else continue
-      if is_edge[start] and is_edge[end] { is_protected[start..end].fill(true) }
+      if (is_edge[start] or text[start - 1] == '_') and (is_edge[end] or text[end] == '_') {
+        is_protected[start..end].fill(true)
+      }
     }
   }
 

@@ -111,3 +111,29 @@ pub fn any_sample(seed: u64, term_count: Int, text_size: Int) -> Sample {
     text,
   }
 }
+
+const phrase_words: List<Text> = ["a", "visa", "master", "abcdefghijk", "ßя", "語", "2", "+"]
+const before_phrase: List<Text> = ["", "(", "**", "_", "__", "x_", "я_"]
+const after_phrase: List<Text> = ["", ")", "**", "_", "__", "_x", "_я"]
+
+// Returns a page that has one protected phrase in many forms, and a glossary that has a pair for
+// each of its words. So no byte of the page may change.
+pub fn any_protected_page(seed: u64) -> (Glossary, Text) {
+  var rng = random.new(seed), words = List<Text>(), page = ""
+  for _ in 0..=rng.below(5) { words.push(pick(edit rng, phrase_words)) }
+  for _ in 0..12 {
+    page.add(pick(edit rng, before_phrase))
+    for number, word in words {
+      if number > 0 {
+        page.add(if rng.below(2) == 0 { " " } else { pick(edit rng, gaps) })
+      }
+
+      page.add(in_any_case(edit rng, word))
+    }
+
+    page.add("{pick(edit rng, after_phrase)}, and\n")
+  }
+
+  pairs = Set.of(words).map(word => Pair { old_term: word, new_term: "changed" })
+  (Glossary { pairs, protected: [words.join(" ")] }, page)
+}

@@ -52,7 +52,8 @@ def plain_rewrite(text):
     lower = text.lower()
     is_protected = bytearray(len(text))
     for phrase in protected:
-        for found in re.finditer(r"\b(?=(" + phrase.replace(" ", r"\s+") + r")\b)", lower):
+        words = phrase.replace(" ", r"\s+")
+        for found in re.finditer(rf"(?<![^\W_])(?=({words})(?![^\W_]))", lower):
             is_protected[found.start(1):found.end(1)] = b"\1" * len(found[1])
 
     words = [word.span() for word in re.finditer(r"\w+", text)]
