@@ -3,9 +3,9 @@
 ## Open questions
 SPEC.md is silent on these. Each says what the program does today.
 
-- **Should a protected phrase be found more loosely than a term?** It needs word edges and its exact
+- **Should a protected phrase be found more loosely than a term?** It needs its exact
   letters and punctuation, and no warning says that one was never found. So with "Visa Master Card"
-  protected, "Master" is still replaced in Markdown's `_Visa Master Card_`, in "Visa Master Cards",
+  protected, "Master" is still replaced in "Visa Master Cards",
   and where `&nbsp;` or a quote's `> ` comes between the words. `'` doesn't match `’`, and a
   Japanese phrase isn't found across a line break. Listing each such form protects it.
 - **Should a folder be removed on its name alone?** One that's named exactly like a killed run's
@@ -53,7 +53,8 @@ SPEC.md is silent on these. Each says what the program does today.
   only themselves, and so do the Kelvin sign and the long s. Text isn't normalized: "é" doesn't match
   "e" followed by an accent.
 - If the longest term at a position overlaps a protected phrase, a shorter one there still applies.
-- Protected phrases need word edges too, and a space in one matches any run of white space.
+- A protected phrase begins at a word's edge or just after an underscore, and ends at a word's edge
+  or just before one. A space in it matches any run of white space.
 - Text that's spelled just as the glossary's old term gets the new term just as written. In a mix of
   cases that fits no row of README.md's table, only the words' first letters count, so "SIgn in" is
   taken as "Sign in". If those fit no row either, as in "sign In", the new term is as written.

@@ -64,8 +64,8 @@ glossary and UTF-8 text, unless the run panics or never ends, which only the tes
 
 **Rewriting a text** (`Rewriter.rewrite_into`, against the definitions in src/rules.stet):
 - Only old terms are replaced, and only with a word's edge at both ends.
-- A protected phrase comes through byte for byte, wherever it has a word's edge at both ends. It has
-  none inside Markdown's `_…_` (see NOTES.md).
+- A protected phrase comes through byte for byte, wherever it has a word's edge or an underscore at
+  each end.
 - No term is missed. One is left only if it overlaps a protected phrase, or an earlier or longer
   match that's replaced. Just one choice of places fits these rules.
 - Each match gets its own pair's new term. All else is the original, so no replacement is replaced

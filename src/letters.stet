@@ -142,9 +142,11 @@ fn is_unspaced(c: Char) -> Bool {
 }
 
 // This has no branches, so that it can run in vector lanes.
-pub inline fn is_ascii_word_byte(byte: u8) -> Bool {
-  (((byte | 0x20) -% 'a') < 26) | ((byte -% '0') < 10) | (byte == '_')
+pub inline fn is_ascii_alphanumeric(byte: u8) -> Bool {
+  (((byte | 0x20) -% 'a') < 26) | ((byte -% '0') < 10)
 }
+
+fn is_ascii_word_byte(byte: u8) -> Bool { is_ascii_alphanumeric(byte) or byte == '_' }
 
 pub inline fn is_word_char(c: Char) -> Bool { traits_of(c).is_in_word }
 

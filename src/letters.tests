@@ -71,7 +71,7 @@ test "a change of case never moves a word's edge" {
   }
 }
 
-test "the vector code's word bytes are the ASCII word characters" {
+test "the quick test's word bytes are the ASCII word characters" {
   for byte in 0..256 {
     expect is_ascii_word_byte(u8(byte)) == (byte < 128 and is_word_char(Char(u8(byte))))
   }

@@ -30,7 +30,7 @@ pub type Phrase {
 pub spec fn Phrase.pattern(self) -> Pattern {
   claim result.begins_with_char()
 
-  Pattern { folded: @folded.bytes, has_gaps: @role is :protected }
+  Pattern { folded: @folded.bytes, is_protected: @role is :protected }
 }
 
 fn Phrase.new(text: Str, role: Role) -> Phrase {
@@ -149,7 +149,19 @@ pub fn list_all(terms: Glossary) -> List<Phrase> {
 // A space in a protected phrase stands for any white space, so wrapping a line can't expose it.
 pub fn Phrase.is_gap(self, c: Char) -> Bool { c == ' ' and @role is :protected }
 
-// Returns where the phrase ends, if it starts at `start` and has a word's edge at both ends.
+fn Phrase.may_start(self, text: [u8], at: Size) -> Bool {
+  claim result == @pattern().may_start(text, at)
+
+  letters.is_word_edge(text, at) or (@role is :protected and text[at - 1] == '_')
+}
+
+fn Phrase.may_end(self, text: [u8], at: Size) -> Bool {
+  claim result == @pattern().may_end(text, at)
+
+  letters.is_word_edge(text, at) or (@role is :protected and text[at] == '_')
+}
+
+// Returns where the phrase ends, if it stands at `start`.
 pub fn Phrase.end_from(self, text: [u8], start: Size) -> Size? {
   require start < text.size
   claim result == @pattern().end_from(text, start)
@@ -219,5 +231,5 @@ fn Phrase.end_after(self, text: [u8], start: Size, matched: Size) -> Size? {
     if @is_gap(wanted) { at = letters.skip_spaces(text, at) }
   }
 
-  if letters.is_word_edge(text, at) and letters.is_word_edge(text, start) { at } else { none }
+  if @may_end(text, at) and @may_start(text, start) { at } else { none }
 }

@@ -25,6 +25,8 @@ test protected_end {
   "Master Card", "MasterCard"        => none
   "Master Card", "Master "           => none
   "Master Card", "Master Cards"      => none
+  "Master Card", "Master Card_s"     => 11
+  "Master_", "Master_Card"           => none
 }
 
 fn expect_same_end(phrase: Phrase, text: Str) {

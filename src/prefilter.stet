@@ -334,7 +334,7 @@ simd fn Prefilter.find_starts(
       and chunk.starts[..count] == all[..block * block_size].filter(i => is_start(self, text, i))
 
     at = block * block_size
-    ascii = masks.bitmask_x64(k => letters.is_ascii_word_byte(bytes[at + k]))
+    ascii = masks.bitmask_x64(k => letters.is_ascii_alphanumeric(bytes[at + k]))
     inner = masks.bitmask_x64(k => letters.is_continuation_byte(bytes[at + k]))
     leads = masks.bitmask_x64(k => (bytes[at + k] & 0xe0) == 0xc0)
 

@@ -7,12 +7,24 @@ import ./glossary { Glossary, Pair }
 import ./overlaps { Match, Span }
 import ./letters { after_spaces, folded_from, char_in, fold, is_char_at, is_edge, size_at }
 
-// A phrase whose letters are folded. If it has gaps, each space stands for any run of white space.
-pub spec data Pattern { folded: [u8], has_gaps: Bool }
+// A phrase whose letters are folded. In a protected one, each space is a gap, which stands for any
+// run of white space.
+pub spec data Pattern { folded: [u8], is_protected: Bool }
 
-pub spec fn Pattern.is_gap_at(self, at: Int) -> Bool { @has_gaps and char_in(@folded, at) == ' ' }
+pub spec fn Pattern.is_gap_at(self, at: Int) -> Bool {
+  @is_protected and char_in(@folded, at) == ' '
+}
 
 pub spec fn Pattern.begins_with_char(self) -> Bool { is_char_at(@folded, 0) and not @is_gap_at(0) }
+
+// A protected phrase may also begin just after an underscore, and end just before one.
+pub spec fn Pattern.may_start(self, text: [u8], at: Int) -> Bool {
+  is_edge(text, at) or (@is_protected and text.get(at - 1) == '_')
+}
+
+pub spec fn Pattern.may_end(self, text: [u8], at: Int) -> Bool {
+  is_edge(text, at) or (@is_protected and text.get(at) == '_')
+}
 
 // Returns where the pattern's bytes from `done` on end, if they're spelled at `at` in any case.
 pub spec fn Pattern.rest_end(self, done: Int, text: [u8], at: Int) -> Int? {
@@ -29,20 +41,20 @@ pub spec fn Pattern.rest_end(self, done: Int, text: [u8], at: Int) -> Int? {
   }
 }
 
-// Returns where the pattern ends, if it's spelled at `start`, with a word's edge at both ends.
+// Returns where the pattern ends, if it's spelled at `start`, and may start and end there.
 pub spec fn Pattern.end_from(self, text: [u8], start: Int) -> Int? {
   end = try @rest_end(0, text, start)
-  if start < end and is_edge(text, start) and is_edge(text, end) { end } else { none }
+  if start < end and @may_start(text, start) and @may_end(text, end) { end } else { none }
 }
 
 pub spec fn term_pattern(pair: Pair) -> Pattern {
-  Pattern { folded: folded_from(pair.old_term, 0), has_gaps: false }
+  Pattern { folded: folded_from(pair.old_term, 0), is_protected: false }
 }
 
 pub spec fn protected_pattern(phrase: Str) -> Pattern? {
   require phrase.size <= 1 << 48
 
-  Pattern { folded: folded_from(try glossary.single_spaced(phrase), 0), has_gaps: true }
+  Pattern { folded: folded_from(try glossary.single_spaced(phrase), 0), is_protected: true }
 }
 
 // The span holds the old term of the match's pair.

@@ -1,6 +1,7 @@
 // A sketch of a text has a byte for each of its bytes. It keeps a few bits that seldom depend on
 // case, and marks where each token starts. A token is a run of common letters and digits, or else
-// one character. Every word's edge is between two tokens, so a match is always whole tokens.
+// one character. Every word's edge is between two tokens, and an underscore is a token of its own,
+// so a match is always whole tokens.
 //
 // Different texts can have one sketch, so a sketch can only rule a match out.
 part proofs/sketch
@@ -56,7 +57,7 @@ pub fn is_common_char(c: Char) -> Bool {
   claim terminates
 
   code = Int(c)
-  if code < 0x80 { return letters.is_ascii_word_byte(u8(code)) }
+  if code < 0x80 { return letters.is_ascii_alphanumeric(u8(code)) }
   code < 0x800 and is_two_byte_letter(u8(0xc0 + code / 64), u8(0x80 + code % 64))
 }
 
@@ -70,11 +71,11 @@ pub spec fn is_first_of_two(text: [u8], at: Int) -> Bool {
 }
 
 pub spec fn starts_letter(text: [u8], at: Int) -> Bool {
-  letters.is_ascii_word_byte(byte_at(text, at)) or is_first_of_two(text, at)
+  letters.is_ascii_alphanumeric(byte_at(text, at)) or is_first_of_two(text, at)
 }
 
 pub spec fn ends_letter(text: [u8], at: Int) -> Bool {
-  letters.is_ascii_word_byte(byte_at(text, at)) or is_first_of_two(text, at - 1)
+  letters.is_ascii_alphanumeric(byte_at(text, at)) or is_first_of_two(text, at - 1)
 }
 
 pub spec fn is_token(text: [u8], at: Int) -> Bool {

@@ -71,7 +71,7 @@ spec fn has_rest(so_far: Sketch, pattern: Pattern, done: Int, text: [u8], start:
     and 0 <= start <= text.size - so_far.bytes.size
     and so_far.is_start_of(text[start..])
     and pattern.rest_end(done, text, start + so_far.bytes.size) is some(end)
-    and letters.is_edge(text, end)
+    and pattern.may_end(text, end)
 }
 
 spec fn fit_any(sketches: [Sketch], text: [u8]) -> Bool {

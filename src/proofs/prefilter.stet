@@ -49,7 +49,7 @@ proof fn masks_mark(
   last_ends: u64,
 ) {
   require every k in 0..64 {
-    has_bit(ascii, k) == letters.is_ascii_word_byte(sketch.byte_at(text, at + k))
+    has_bit(ascii, k) == letters.is_ascii_alphanumeric(sketch.byte_at(text, at + k))
       and has_bit(inner, k) == letters.is_continuation_byte(sketch.byte_at(text, at + k))
       and has_bit(firsts, k) == sketch.is_first_of_two(text, at + k)
   }

@@ -33,7 +33,7 @@ pub proof fn folding_alike_matches(
   text: [u8],
   start: Int,
 ) {
-  require not term.has_gaps, is_utf8(found), appears_at(text, found, start)
+  require not term.is_protected, is_utf8(found), appears_at(text, found, start)
   require 0 <= at <= found.size, not is_continuation_byte(found, at)
   require 0 <= done <= term.folded.size, term.folded[done..] == folded_from(found, at)
   claim term.rest_end(done, text, start + at) == start + found.size
@@ -48,7 +48,9 @@ pub proof fn folding_alike_matches(
 
 // Of two terms that are spelled at one position, the one with more bytes ends no sooner.
 pub proof fn longer_ends_later(longer: Pattern, shorter: Pattern, done: Int, text: [u8], at: Int) {
-  require not longer.has_gaps, not shorter.has_gaps, longer.folded.size >= shorter.folded.size
+  require not longer.is_protected,
+    not shorter.is_protected,
+    longer.folded.size >= shorter.folded.size
   claim if longer.rest_end(done, text, at) is some(late)
       and shorter.rest_end(done, text, at) is some(early) {
     late >= early

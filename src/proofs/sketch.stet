@@ -68,9 +68,11 @@ spec fn is_usual_char(c: Char) -> Bool {
   not is_common_char(c) or (letters.is_word_char(c) and not c.is_space())
 }
 
-// Every word's edge is between two tokens, wherever the sketch begins.
+// Every word's edge is between two tokens, wherever the sketch begins, and so is each side of an
+// underscore.
 pub proof fn edge_is_token(text: [u8], base: Int, at: Int) {
-  require is_utf8(text), 0 <= base <= at <= text.size, letters.is_edge(text, at)
+  require is_utf8(text), 0 <= base <= at <= text.size
+  require letters.is_edge(text, at) or text.get(at - 1) == '_' or text.get(at) == '_'
 
   spec view = text[base..]
   claim is_token(view, at - base) and not is_first_of_two(view, at - base - 1)
