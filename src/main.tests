@@ -88,6 +88,16 @@ test "a protected phrase is safe between underscores" with scenarios {
   )
 }
 
+test "a protected phrase is safe with either apostrophe, but a term needs its own" with scenarios {
+  expect_page(
+    "master\tmain\nuser's guide\thandbook\n",
+    "master's degree\nKing’s Master\n",
+    "A master’s degree, King's Master, the master’s key, a user’s guide.\n",
+    "A master’s degree, King's Master, the main’s key, a user’s guide.\n",
+    "1\tmaster\tmain\n0\tuser's guide\thandbook\n",
+  )
+}
+
 test "a file that fails isn't counted, and doesn't stop the others" with scenarios {
   with_tool(() => {
     write_file("latin1", concat(["cat caf", [0xe9]]))
