@@ -63,11 +63,14 @@ fn end_of_words(text: [Char], start: Int, words: [List<Char>]) -> Int? {
   at
 }
 
-fn protected_chars(text: [Char], is_edge: [Bool], phrases: [Text]) -> List<Bool> {
+fn loose_chars(text: Str) -> List<Char> { folded_chars(text.replace("’", "'")) }
+
+fn protected_chars(original: Str, is_edge: [Bool], phrases: [Text]) -> List<Bool> {
+  text = loose_chars(original)
   var is_protected = List.filled(text.size, false)
   for phrase in phrases {
     var words = List<List<Char>>()
-    for word in folded_chars(phrase).split_where(c => c.is_space()) {
+    for word in loose_chars(phrase).split_where(c => c.is_space()) {
       if not word.is_empty() { words.push(copy word) }
     }
 
@@ -133,7 +136,7 @@ pub fn plain_rewrite(original: Str, pairs: [(Text, Text)], phrases: [Text]) -> P
   text = folded_chars(original)
   terms = pairs.map(pair => folded_chars(pair.0))
   is_edge = edges_of(chars)
-  is_protected = protected_chars(text, is_edge, phrases)
+  is_protected = protected_chars(original, is_edge, phrases)
   var out = "", counts = List.filled(pairs.size, 0), at = 0
   while at < text.size {
     var best: Int? = none, longest = 0

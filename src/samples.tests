@@ -34,6 +34,7 @@ const rare_parts: List<Text> = [
   "s",
   "ſ",
   "'",
+  "’",
   "×",
   "\u{a0}",
 ]
@@ -70,6 +71,15 @@ fn in_any_case(edit rng: random.Rng, text: Str) -> Text {
   out
 }
 
+fn with_any_apostrophes(edit rng: random.Rng, text: Str) -> Text {
+  var out = ""
+  for c in text.chars {
+    out.push_char(if c is '\'' | '’' { ['\'', '’'][rng.below(2)] } else { c })
+  }
+
+  out
+}
+
 // Returns at most `count` phrases, which differ by more than their case.
 fn any_phrases(edit rng: random.Rng, count: Int) -> List<Text> {
   var phrases = List<Text>(), seen = Set<List<Char>>()
@@ -92,7 +102,8 @@ pub fn any_sample(seed: u64, term_count: Int, text_size: Int) -> Sample {
   while text.size < text_size {
     next = if rng.below(8) == 0 { pick(edit rng, rare_parts) } else { pick(edit rng, phrases) }
     spaced = if rng.below(6) == 0 { next.replace(" ", pick(edit rng, gaps)) } else { next }
-    text.add(in_any_case(edit rng, spaced))
+    spelled = if rng.below(3) == 0 { with_any_apostrophes(edit rng, spaced) } else { spaced }
+    text.add(in_any_case(edit rng, spelled))
     if rng.below(2) == 0 { text.add(" ") }
   }
 
@@ -112,7 +123,10 @@ pub fn any_sample(seed: u64, term_count: Int, text_size: Int) -> Sample {
   }
 }
 
-const phrase_words: List<Text> = ["a", "visa", "master", "abcdefghijk", "ßя", "語", "2", "+"]
+const phrase_words: List<Text> = [
+  "a", "visa", "master", "abcdefghijk", "ßя", "語", "2", "+", "a's", "visa’", "'2", "abcdefghijk’a",
+]
+
 const before_phrase: List<Text> = ["", "(", "**", "_", "__", "x_", "я_"]
 const after_phrase: List<Text> = ["", ")", "**", "_", "__", "_x", "_я"]
 
@@ -128,7 +142,8 @@ pub fn any_protected_page(seed: u64) -> (Glossary, Text) {
         page.add(if rng.below(2) == 0 { " " } else { pick(edit rng, gaps) })
       }
 
-      page.add(in_any_case(edit rng, word))
+      spelled = with_any_apostrophes(edit rng, word)
+      page.add(in_any_case(edit rng, spelled))
     }
 
     page.add("{pick(edit rng, after_phrase)}, and\n")
