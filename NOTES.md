@@ -6,7 +6,7 @@ SPEC.md is silent on these. Each says what the program does today.
 - **Should a protected phrase be found more loosely than a term?** It needs its exact
   letters and punctuation, and no warning says that one was never found. So with "Visa Master Card"
   protected, "Master" is still replaced in "Visa Master Cards",
-  and where `&nbsp;` or a quote's `> ` comes between the words. `'` doesn't match `’`, and a
+  and where `&nbsp;` or a quote's `> ` comes between the words. A
   Japanese phrase isn't found across a line break. Listing each such form protects it.
 - **Should a folder be removed on its name alone?** One that's named exactly like a killed run's
   hidden folder is, with all that's in it, even an input. A marker file inside could tell them
@@ -54,7 +54,8 @@ SPEC.md is silent on these. Each says what the program does today.
   "e" followed by an accent.
 - If the longest term at a position overlaps a protected phrase, a shorter one there still applies.
 - A protected phrase begins at a word's edge or just after an underscore, and ends at a word's edge
-  or just before one. A space in it matches any run of white space.
+  or just before one. A space in it matches any run of white space, and `'` and `’` match each
+  other. In a term they don't.
 - Text that's spelled just as the glossary's old term gets the new term just as written. In a mix of
   cases that fits no row of README.md's table, only the words' first letters count, so "SIgn in" is
   taken as "Sign in". If those fit no row either, as in "sign In", the new term is as written.

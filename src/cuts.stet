@@ -21,6 +21,11 @@ pub const reach = max_gap + max_char_size
 // The characters on the two sides of each gap in a phrase, folded.
 type Joins = Set<(Char, Char)>
 
+// A protected phrase matches with either apostrophe, so a join doesn't tell them apart.
+fn join_of(before: Char, after: Char) -> (Char, Char) {
+  (letters.straighten(before), letters.straighten(after))
+}
+
 pub type Cuts { joins: Joins, pub readonly terms: ProofOnly<Glossary> }
   claim every pair in @terms.pairs { has_joins(@joins, rules.term_pattern(pair).folded) }
   claim every phrase in @terms.protected {
@@ -61,7 +66,10 @@ fn add_joins(edit joins: Joins, folded: Str) {
 
     (c, size) = letters.char_at(folded, at)
     next = letters.skip_spaces(folded, at + size)
-    if next > at + size and not c.is_space() { joins.add((c, letters.char_at(folded, next).0)) }
+    if next > at + size and not c.is_space() {
+      joins.add(join_of(c, letters.char_at(folded, next).0))
+    }
+
     at += size
   }
 }
@@ -78,7 +86,7 @@ pub spec fn Cuts.is_at(self, bytes: [u8], at: Int) -> Bool {
     and is_char_at(bytes, end)
     and not (before.is_space()
       or after.is_space()
-      or @joins.has((letters.fold(before), letters.fold(after))))
+      or @joins.has(join_of(letters.fold(before), letters.fold(after))))
 }
 
 // The first cut that's at or after `from`, or else the end.
@@ -138,7 +146,7 @@ fn Cuts.is_cut(self, bytes: [u8], at: Size) -> Bool {
   prove before == char_in(bytes, start) and after == char_in(bytes, end)
   not (before.is_space()
     or after.is_space()
-    or @joins.has((letters.fold(before), letters.fold(after))))
+    or @joins.has(join_of(letters.fold(before), letters.fold(after))))
 }
 
 // No term and no protected phrase reaches across a cut.

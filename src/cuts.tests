@@ -23,6 +23,7 @@ test with_cuts {
   "", "", " a b\r\n\r\nя 語"           => " a| b|\r\n\r\nя| 語"
   "sign in\tx", "", "SIGN In a bin it" => "SIGN In| a| bin it"
   "", "мой кот", "Мой\n  Кот и"        => "Мой\n  Кот| и"
+  "", "kids' ’n", "kids’ 'n it"        => "kids’ 'n| it"
   "", "", "a \u{a0}b\t c          d"   => "a \u{a0}b\t c          d"
 }
 

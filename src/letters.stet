@@ -75,6 +75,13 @@ pub inline fn fold(c: Char) -> Char {
   if Int(c) < cased_char_count { look_up_fold(c) } else { c }
 }
 
+pub fn is_apostrophe(c: Char) -> Bool { c is '\'' | '’' }
+
+// Returns one character for both apostrophes.
+pub fn straighten(c: Char) -> Char {
+  if is_apostrophe(c) { '\'' } else { c }
+}
+
 pub fn fold_text(text: Str) -> Text {
   claim result.bytes == folded_from(text, 0)
 

@@ -62,8 +62,8 @@ pub fn list_for(phrase: Phrase, number: Size) -> List<Opening> {
 }
 
 // Returns the ways in which the sketch can go on, from the phrase's byte `done`. Most phrases have
-// just one, but a gap or a letter can have several. Each of those in the key is followed further.
-// After the key only the usual one is, and the others stop there.
+// just one, but a gap, a letter or an apostrophe can have several. Each of those in the key is
+// followed further. After the key only the usual one is, and the others stop there.
 fn sketches_from(phrase: Phrase, done: Size, so_far: Sketch) -> List<Sketch> {
   proved require so_far.is_key_known() and (done == 0 or so_far.bytes.size > 0)
   claim every start in result { start.is_key_known() and start.is_key_whole() }
@@ -90,7 +90,7 @@ fn sketches_from(phrase: Phrase, done: Size, so_far: Sketch) -> List<Sketch> {
   }
 
   var all = List<Sketch>()
-  forms = with_each_case(so_far, c)
+  forms = with_each(so_far, phrase.forms_of(c))
   for number, longer in forms {
     var more: List<Sketch> = [longer]
     if number == 0 or not so_far.has_whole_key() {
@@ -114,19 +114,16 @@ fn marked(take so_far: Sketch, bits: u8) -> Sketch {
   longer
 }
 
-// The folded one comes first.
-fn with_each_case(so_far: Sketch, folded: Char) -> List<Sketch> {
+// The first form's comes first.
+fn with_each(so_far: Sketch, forms: [Char]) -> List<Sketch> {
   proved require so_far.is_key_known()
-  claim every form: Char {
-    if letters.fold(form) == folded {
-      any longer in result { longer.adds(so_far, form) }
-    }
+  claim every form in forms {
+    any longer in result { longer.adds(so_far, form) }
   }
 
   claim every longer in result { keeps_key(longer, so_far) }
 
   var all = List<Sketch>()
-  forms = letters.cases_of(folded)
   for form in forms {
     var longer = so_far
     longer.add(form)

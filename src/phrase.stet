@@ -149,6 +149,30 @@ pub fn list_all(terms: Glossary) -> List<Phrase> {
 // A space in a protected phrase stands for any white space, so wrapping a line can't expose it.
 pub fn Phrase.is_gap(self, c: Char) -> Bool { c == ' ' and @role is :protected }
 
+fn Phrase.accepts(self, wanted: Char, found: Char) -> Bool {
+  claim result == @pattern().accepts(wanted, found)
+
+  letters.fold(found) == wanted or (@is_either_apostrophe(wanted) and letters.is_apostrophe(found))
+}
+
+fn Phrase.is_either_apostrophe(self, c: Char) -> Bool {
+  @role is :protected and letters.is_apostrophe(c)
+}
+
+// Returns every character that matches one of the phrase's, starting with itself.
+pub fn Phrase.forms_of(self, wanted: Char) -> List<Char> {
+  claim every form: Char {
+    if @pattern().accepts(wanted, form) { result.has(form) }
+  }
+
+  var forms = letters.cases_of(wanted)
+  if @is_either_apostrophe(wanted) {
+    forms.push(if wanted == '’' { '\'' } else { '’' })
+  }
+
+  forms
+}
+
 fn Phrase.may_start(self, text: [u8], at: Size) -> Bool {
   claim result == @pattern().may_start(text, at)
 
@@ -215,8 +239,8 @@ fn Phrase.end_after(self, text: [u8], start: Size, matched: Size) -> Size? {
 
     if at == text.size { return none }
 
-    // ASCII only matches ASCII, so it's compared as bytes.
-    if ' ' < text[at] < 128 {
+    // But for white space and the apostrophe, ASCII only matches ASCII, so it's compared as bytes.
+    if ' ' < text[at] < 128 and text[at] != '\'' {
       proof letters.ascii_folds(char_in(text, at))
       if text[at].lower_ascii() != @folded[done] { return none }
       (at, done) = (at + 1, done + 1)
@@ -226,7 +250,7 @@ fn Phrase.end_after(self, text: [u8], start: Size, matched: Size) -> Size? {
     (wanted, wanted_size) = letters.char_at(@folded, done)
     (c, size) = letters.char_at(text, at)
     proof letters.folds_well(c)
-    if letters.fold(c) != wanted and not (@is_gap(wanted) and c.is_space()) { return none }
+    if not @accepts(wanted, c) and not (@is_gap(wanted) and c.is_space()) { return none }
     (at, done) = (at + size, done + wanted_size)
     if @is_gap(wanted) { at = letters.skip_spaces(text, at) }
   }

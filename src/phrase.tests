@@ -54,6 +54,9 @@ const lookalikes: List<Text> = [
   "  ",
   "\n",
   "\u{0}",
+  "'",
+  "’",
+  "‘",
 ]
 
 test "the quick comparison agrees with the plain one, even across the end of its window" {

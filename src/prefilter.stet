@@ -126,7 +126,7 @@ fn add_all(edit tables: Tables, phrases: [Phrase], are_letters: Bool) {
       if may_begin(phrases[i].pattern(), are_letters) { numbers.has(i) }
     }
 
-    initials = letters.cases_of(letters.char_at(phrase.folded, 0).0)
+    initials = phrase.forms_of(letters.char_at(phrase.folded, 0).0)
     if initials.any(c => sketch.is_common_char(c) == are_letters) { numbers.push(number) }
   }
 
@@ -166,7 +166,7 @@ fn add(edit tables: Tables, phrase: Phrase, group: Group) {
     (c, size) = letters.char_at(phrase.folded, done)
     if phrase.is_gap(c) { break }
     spec before = tables
-    next = add_char(edit tables, c, offsets, group)
+    next = add_char(edit tables, phrase.forms_of(c), offsets, group)
     proof track_goes_on(tables, before, phrase.pattern(), group, done, offsets, next)
     (offsets, done) = (next, done + size)
   }
@@ -186,17 +186,14 @@ fn add(edit tables: Tables, phrase: Phrase, group: Group) {
   proof track_ends(tables, before, phrase.pattern(), group, done, offsets, first)
 }
 
-// Adds each case of the character at each of the offsets, and returns where the next one may be.
-fn add_char(edit tables: Tables, folded: Char, offsets: [Offset], group: Group) -> List<Offset> {
+// Adds each form of a character at each of the offsets, and returns where the next one may be.
+fn add_char(edit tables: Tables, forms: [Char], offsets: [Offset], group: Group) -> List<Offset> {
   claim has_more(tables, old tables)
-  claim every form: Char {
-    if letters.fold(form) == folded {
-      every offset in offsets { has_form(tables, group, form, offset, result) }
-    }
+  claim every form in forms {
+    every offset in offsets { has_form(tables, group, form, offset, result) }
   }
 
   var next = List<Offset>()
-  forms = letters.cases_of(folded)
   for done, form in forms {
     spelling = letters.spell(form)
     for at, offset in offsets {

@@ -17,6 +17,12 @@ pub spec fn Pattern.is_gap_at(self, at: Int) -> Bool {
 
 pub spec fn Pattern.begins_with_char(self) -> Bool { is_char_at(@folded, 0) and not @is_gap_at(0) }
 
+// A letter matches in any case, and in a protected phrase an apostrophe matches either one.
+pub spec fn Pattern.accepts(self, wanted: Char, found: Char) -> Bool {
+  fold(found) == wanted
+    or (@is_protected and letters.is_apostrophe(wanted) and letters.is_apostrophe(found))
+}
+
 // A protected phrase may also begin just after an underscore, and end just before one.
 pub spec fn Pattern.may_start(self, text: [u8], at: Int) -> Bool {
   is_edge(text, at) or (@is_protected and text.get(at - 1) == '_')
@@ -37,7 +43,7 @@ pub spec fn Pattern.rest_end(self, done: Int, text: [u8], at: Int) -> Int? {
   if @is_gap_at(done) {
     if found.is_space() { @rest_end(next, text, after_spaces(text, at)) } else { none }
   } else {
-    if fold(found) == wanted { @rest_end(next, text, at + size_at(text, at)) } else { none }
+    if @accepts(wanted, found) { @rest_end(next, text, at + size_at(text, at)) } else { none }
   }
 }
 

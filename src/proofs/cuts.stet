@@ -28,7 +28,7 @@ spec fn has_join_at(joins: Joins, folded: [u8], at: Int) -> Bool {
   end = at + size_at(folded, at)
   next = after_spaces(folded, end)
   if is_char_at(folded, at) and not char_in(folded, at).is_space() and next > end {
-    is_char_at(folded, next) and joins.has((char_in(folded, at), char_in(folded, next)))
+    is_char_at(folded, next) and joins.has(join_of(char_in(folded, at), char_in(folded, next)))
   }
 }
 
@@ -101,8 +101,10 @@ proof fn gap_leads_to(pattern: Pattern, done: Int, text: [u8], at: Int, end: Int
   require is_char_at(text, end), not char_in(text, end).is_space()
   require pattern.rest_end(done, text, at) is not none,
     is_char_at(pattern.folded, after_spaces(pattern.folded, done))
-  claim char_in(pattern.folded, after_spaces(pattern.folded, done))
-    == letters.fold(char_in(text, end))
+  claim pattern.accepts(
+    char_in(pattern.folded, after_spaces(pattern.folded, done)),
+    char_in(text, end),
+  )
   decreases pattern.folded.size - done
 
   letters.folds_well(char_in(text, at))

@@ -165,7 +165,7 @@ proof fn gap_fits(
 proof fn char_goes_on(all: [Sketch], forms: [Sketch], so_far: Sketch, pattern: Pattern, done: Int) {
   require letters.is_char_at(pattern.folded, done), not pattern.is_gap_at(done)
   require every form: Char {
-    if letters.fold(form) == letters.char_in(pattern.folded, done) {
+    if pattern.accepts(letters.char_in(pattern.folded, done), form) {
       any longer in forms { longer.adds(so_far, form) }
     }
   }
@@ -184,7 +184,7 @@ proof fn char_goes_on(all: [Sketch], forms: [Sketch], so_far: Sketch, pattern: P
     at = start + so_far.bytes.size
     form = letters.char_in(text, at)
     prove letters.is_char_at(text, at)
-      and letters.fold(form) == letters.char_in(pattern.folded, done)
+      and pattern.accepts(letters.char_in(pattern.folded, done), form)
     prove every longer in forms {
       if longer.adds(so_far, form) { fit_any(all, text[start..]) }
     } by {

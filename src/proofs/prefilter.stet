@@ -103,7 +103,7 @@ spec fn is_in_group(tables: Tables, pattern: Pattern, group: Int) -> Bool {
 // Some spelling of the pattern begins with a common letter, or with something else.
 spec fn may_begin(pattern: Pattern, is_letter: Bool) -> Bool {
   any c: Char {
-    letters.fold(c) == letters.char_in(pattern.folded, 0) and sketch.is_common_char(c) == is_letter
+    pattern.accepts(letters.char_in(pattern.folded, 0), c) and sketch.is_common_char(c) == is_letter
   }
 }
 
@@ -212,7 +212,7 @@ proof fn track_goes_on(
   require has_more(tables, before), is_on_track(before, pattern, group, done, offsets)
   require letters.is_char_at(pattern.folded, done), not pattern.is_gap_at(done)
   require every form: Char {
-    if letters.fold(form) == letters.char_in(pattern.folded, done) {
+    if pattern.accepts(letters.char_in(pattern.folded, done), form) {
       every offset in offsets { has_form(tables, group, form, offset, next) }
     }
   }
