@@ -98,6 +98,16 @@ test "a protected phrase is safe with either apostrophe, but a term needs its ow
   )
 }
 
+test "a protected phrase is safe when it's wrapped in a quotation" with scenarios {
+  expect_page(
+    "master\tmain\n",
+    "Visa Master Card\n",
+    "> Visa Master\n> Card\n\n> > Visa\r\n> > Master Card\n\nVisa > Master Card\n",
+    "> Visa Master\n> Card\n\n> > Visa\r\n> > Master Card\n\nVisa > Main Card\n",
+    "1\tmaster\tmain\n",
+  )
+}
+
 test "a file that fails isn't counted, and doesn't stop the others" with scenarios {
   with_tool(() => {
     write_file("latin1", concat(["cat caf", [0xe9]]))
