@@ -49,18 +49,24 @@ fn edges_of(text: [Char]) -> List<Bool> {
 
 pub fn folded_chars(text: Str) -> List<Char> { text.char_list().map(small_of) }
 
-// Returns where the words end, if they stand at `start` with white space between them.
-fn end_of_words(text: [Char], start: Int, words: [List<Char>]) -> Int? {
-  var at = start
-  for index, word in words {
-    gap_start = at
-    while index > 0 and at < text.size and text[at].is_space() { at += 1 }
-    if index > 0 and at == gap_start { return none }
-    if at + word.size > text.size or text[at..at + word.size] != word { return none }
-    at += word.size
+// Returns true if this can stand between two words of a protected phrase.
+fn is_gap(chars: [Char]) -> Bool {
+  first_break = chars.find_where(c => c is '\n' | '\r') else chars.size
+  every at, c in chars { c.is_space() or (c == '>' and at > first_break) }
+}
+
+// Returns each place where the words can end, if they stand at `start` with gaps between them.
+fn ends_of_words(text: [Char], start: Int, words: [List<Char>]) -> List<Int> {
+  end = start + words[0].size
+  if end > text.size or text[start..end] != words[0] { return [] }
+  if words.size == 1 { return [end] }
+  var ends = List<Int>(), next = end + 1
+  while next < text.size and is_gap(text[end..next]) {
+    ends.append(ends_of_words(text, next, words[1..]))
+    next += 1
   }
 
-  at
+  ends
 }
 
 fn loose_chars(text: Str) -> List<Char> { folded_chars(text.replace("’", "'")) }
@@ -75,9 +81,9 @@ fn protected_chars(original: Str, is_edge: [Bool], phrases: [Text]) -> List<Bool
     }
 
     for start in 0..text.size {
-      end = end_of_words(text, start, words) else continue
-      if (is_edge[start] or text[start - 1] == '_') and (is_edge[end] or text[end] == '_') {
-        is_protected[start..end].fill(true)
+      if not (is_edge[start] or text[start - 1] == '_') { continue }
+      for end in ends_of_words(text, start, words) {
+        if is_edge[end] or text[end] == '_' { is_protected[start..end].fill(true) }
       }
     }
   }

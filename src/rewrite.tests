@@ -1,6 +1,7 @@
 import unicode
 import ./glossary
 import ./letters
+import ./plain
 import ./samples
 
 fn rewritten(pairs: Str, protected: Str, text: Str) -> Text {
@@ -31,6 +32,18 @@ test rewritten {
   "a\tb", "", "\u{feff}a\r\n\u{0}a"                 => "\u{feff}b\r\n\u{0}b"
   "a\tb", "", ""                                    => ""
   "", "", "a"                                       => "a"
+}
+
+// A phrase's own marks can be taken for a quotation's, so this tries short runs of them in full.
+test "marks and white space are told apart as the plain search does" {
+  set_time_limit(120s)
+  phrase = each("a b", "a > b", "a >b", "a> b", "a > > b", "a >", "a > >", "> b")
+  parts: List<Text> = [">", " ", "\n", "\u{301}", "b"]
+  for code in 0..parts.size.pow(5) {
+    text = "a{List.filled_by(5, i => parts[code / parts.size.pow(i) % parts.size]).join("")}"
+    expect rewritten("a\t1\nb\t2\n>\t3", phrase, text)
+      == plain.plain_rewrite(text, [("a", "1"), ("b", "2"), (">", "3")], [phrase]).text
+  }
 }
 
 test "a phrase is found next to Japanese, however that's encoded" {

@@ -10,7 +10,7 @@ pub data Sample { glossary: Glossary, text: Text, expected: PlainResult }
 // every size in UTF-8, and ß, whose capital has another size.
 const common_parts: List<Text> = [
   "a", "b", "ab", "z", "abcdefgh", "1", "9", "_", "é", "я", "ß", "σ", "𐐨", "語", " ", " ", " ", " ",
-  " ", "-", "@", "`", "—",
+  " ", "-", "@", "`", "—", ">",
 ]
 
 // Marks, joiners, unspaced scripts, odd white space, and letters that only seem to be another's
@@ -39,7 +39,18 @@ const rare_parts: List<Text> = [
   "\u{a0}",
 ]
 
-const gaps: List<Text> = ["\n", "\n\u{a0}", "\r\n  ", "\u{3000}", "\t", "          "]
+const gaps: List<Text> = [
+  "\n",
+  "\n\u{a0}",
+  "\r\n  ",
+  "\u{3000}",
+  "\t",
+  "          ",
+  "\n>",
+  "\n> ",
+  " \r> > ",
+  "\r\n>>\n\u{a0}>\t",
+]
 
 // Some of these are old terms too.
 const new_terms: List<Text> = [
@@ -125,6 +136,7 @@ pub fn any_sample(seed: u64, term_count: Int, text_size: Int) -> Sample {
 
 const phrase_words: List<Text> = [
   "a", "visa", "master", "abcdefghijk", "ßя", "語", "2", "+", "a's", "visa’", "'2", "abcdefghijk’a",
+  ">", ">>", ">a",
 ]
 
 const before_phrase: List<Text> = ["", "(", "**", "_", "__", "x_", "я_"]

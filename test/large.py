@@ -33,7 +33,7 @@ protected = {any_phrase(2) for _ in range(50)}
 
 sources = [vocabulary] * 6 + [common, common, old_terms, sorted(protected)]
 cases = [str.lower] * 6 + [str.capitalize, str.title, str.upper]
-separators = [" "] * 12 + [", ", ".\n", "—", "_"]
+separators = [" "] * 12 + [", ", ".\n", "—", "_", "\n> ", " > "]
 page = "".join(
     rng.choice(cases)(rng.choice(rng.choice(sources))) + rng.choice(separators)
     for _ in range(100_000)
@@ -52,7 +52,7 @@ def plain_rewrite(text):
     lower = text.lower()
     is_protected = bytearray(len(text))
     for phrase in protected:
-        words = phrase.replace(" ", r"\s+")
+        words = phrase.replace(" ", r"(?:\s+|\s*\n[\s>]*)")
         for found in re.finditer(rf"(?<![^\W_])(?=({words})(?![^\W_]))", lower):
             is_protected[found.start(1):found.end(1)] = b"\1" * len(found[1])
 
