@@ -3,11 +3,8 @@
 ## Open questions
 SPEC.md is silent on these. Each says what the program does today.
 
-- **Should a protected phrase be found more loosely than a term?** It needs its exact
-  letters and punctuation, and no warning says that one was never found. So with "Visa Master Card"
-  protected, "Master" is still replaced in "Visa Master Cards",
-  and where `&nbsp;` or a quote's `> ` comes between the words. A
-  Japanese phrase isn't found across a line break. Listing each such form protects it.
+- **Should a protected phrase be found more loosely still?** No warning says that one was never
+  found, and a Japanese phrase isn't found across a line break, since it has no space there.
 - **Should a folder be removed on its name alone?** One that's named exactly like a killed run's
   hidden folder is, with all that's in it, even an input. A marker file inside could tell them
   apart, but a run that was killed before it wrote one would then leave its folder for good.
@@ -56,6 +53,9 @@ SPEC.md is silent on these. Each says what the program does today.
 - A protected phrase begins at a word's edge or just after an underscore, and ends at a word's edge
   or just before one. A space in it matches any run of white space, and `'` and `’` match each
   other. In a term they don't.
+- Once the white space between two of a protected phrase's words has had a line break (LF or CR),
+  `>` marks may count as more of it. They may also be the phrase's own, as in "File > Save", and
+  every reading is protected.
 - Text that's spelled just as the glossary's old term gets the new term just as written. In a mix of
   cases that fits no row of README.md's table, only the words' first letters count, so "SIgn in" is
   taken as "Sign in". If those fit no row either, as in "sign In", the new term is as written.

@@ -36,6 +36,10 @@ searched, so two terms can swap. With the pair `sign in` and `log on`:
 | Sign In | Log On |
 | SIGN IN | LOG ON |
 
+A protected phrase is found in any case, with `'` or `’`, inside `_…_`, and wrapped over lines, even
+in a `>` quotation. Plurals and forms with `&nbsp;` must still be listed: "Visa Master Card" protects
+neither "Visa Master Cards" nor `Visa&nbsp;Master Card`.
+
 [NOTES.md](NOTES.md) has the finer rules, and the open questions.
 
 ## Speed

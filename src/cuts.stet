@@ -1,8 +1,9 @@
 // Where a text can be cut, so that its pieces can be rewritten separately with the same result.
 //
 // A cut is at the start of the white space between two words. No phrase can reach across it, unless
-// the phrase has white space between those same two characters. Only the bytes near a position
-// decide, so two cores that read different parts of a file agree on it.
+// the phrase has white space between those same two characters, or a quotation's `>` stands for
+// one of them. Only the bytes near a position decide, so two cores that read different parts of a
+// file agree on it.
 part proofs/cuts
 
 import ./glossary { Glossary }
@@ -18,7 +19,7 @@ const gap_bytes = ascii_set(" \n\r")
 pub const reach_back = max_char_size
 pub const reach = max_gap + max_char_size
 
-// The characters on the two sides of each gap in a phrase, folded.
+// The characters that can be on the two sides of white space in a phrase, folded.
 type Joins = Set<(Char, Char)>
 
 // A protected phrase matches with either apostrophe, so a join doesn't tell them apart.
@@ -66,8 +67,10 @@ fn add_joins(edit joins: Joins, folded: Str) {
 
     (c, size) = letters.char_at(folded, at)
     next = letters.skip_spaces(folded, at + size)
-    if next > at + size and not c.is_space() {
-      joins.add(join_of(c, letters.char_at(folded, next).0))
+    if c.is_space() or next > at + size {
+      before = if c.is_space() { '>' } else { c }
+      joins.add(join_of(before, letters.char_at(folded, next).0))
+      joins.add(join_of(before, '>'))
     }
 
     at += size
@@ -163,6 +166,7 @@ pub proof fn nothing_spans(cuts: Cuts, text: [u8], cut: Int, found: Match) {
         0,
         text,
         found.span.start,
+        false,
         cut,
       )
     } else {
@@ -173,7 +177,7 @@ pub proof fn nothing_spans(cuts: Cuts, text: [u8], cut: Int, found: Match) {
         }
       } by {
         if rules.protected_pattern(phrase) is some(pattern) {
-          stops_at_cut(cuts, pattern, 0, text, found.span.start, cut)
+          stops_at_cut(cuts, pattern, 0, text, found.span.start, false, cut)
         }
       }
     }

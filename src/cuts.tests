@@ -24,6 +24,7 @@ test with_cuts {
   "sign in\tx", "", "SIGN In a bin it" => "SIGN In| a| bin it"
   "", "мой кот", "Мой\n  Кот и"        => "Мой\n  Кот| и"
   "", "kids' ’n", "kids’ 'n it"        => "kids’ 'n| it"
+  "", "a b", "a\n> > b\n> c"           => "a\n> > b|\n>| c"
   "", "", "a \u{a0}b\t c          d"   => "a \u{a0}b\t c          d"
 }
 

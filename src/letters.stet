@@ -75,6 +75,8 @@ pub inline fn fold(c: Char) -> Char {
   if Int(c) < cased_char_count { look_up_fold(c) } else { c }
 }
 
+pub fn is_line_break(c: Char) -> Bool { c is '\n' | '\r' }
+
 pub fn is_apostrophe(c: Char) -> Bool { c is '\'' | '’' }
 
 // Returns one character for both apostrophes.

@@ -78,11 +78,11 @@ fn sketches_from(phrase: Phrase, done: Size, so_far: Sketch) -> List<Sketch> {
     return [whole]
   }
 
-  // A gap is usually one byte. Any other has a second byte of white space.
+  // A gap is usually one byte. Any other has a second byte of white space, or a `>`.
   (c, char_size) = letters.char_at(phrase.folded, done)
   if phrase.is_gap(c) {
     one_byte = marked(so_far, token_start)
-    wide = marked(one_byte, sketch.space_like)
+    wide = marked(one_byte, sketch.gap_like)
     var all = sketches_from(phrase, done + 1, one_byte)
     proof gap_goes_on(all, wide, one_byte, so_far, phrase.pattern(), done)
     all.push(wide)

@@ -1,5 +1,5 @@
 // An old term or a protected phrase, and whether it stands at one position of a text.
-part proofs/phrase
+part readings, proofs/phrase
 
 import masks
 import unicode
@@ -250,9 +250,21 @@ fn Phrase.end_after(self, text: [u8], start: Size, matched: Size) -> Size? {
     (wanted, wanted_size) = letters.char_at(@folded, done)
     (c, size) = letters.char_at(text, at)
     proof letters.folds_well(c)
-    if not @accepts(wanted, c) and not (@is_gap(wanted) and c.is_space()) { return none }
-    (at, done) = (at + size, done + wanted_size)
-    if @is_gap(wanted) { at = letters.skip_spaces(text, at) }
+    if @is_gap(wanted) {
+      if not c.is_space() { return none }
+      end = letters.skip_spaces(text, at)
+      if text.get(end) == '>' {
+        return if @may_start(text, start) { @furthest_end(done, text, at) } else { none }
+      }
+
+      proof rules.gap_takes_spaces(@pattern(), done, text, at, false)
+      at = end
+    } else {
+      if not @accepts(wanted, c) { return none }
+      at += size
+    }
+
+    done += wanted_size
   }
 
   if @may_end(text, at) and @may_start(text, start) { at } else { none }

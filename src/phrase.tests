@@ -26,7 +26,22 @@ test protected_end {
   "Master Card", "Master "           => none
   "Master Card", "Master Cards"      => none
   "Master Card", "Master Card_s"     => 11
+  "Master Card", "Master\n> >Card"   => 14
+  "Master Card", "Master > Card"     => none
+  "Master Card", "Master>\nCard"     => none
+  "File > Save", "File\n> Save"      => 11
+  "File > Save", "File\n> > Save"    => 13
+  "File > Save", "File >\n> Save"    => 13
+  "File > Save", "File\n>Save"       => none
+  "File >", "File\n> > Save"         => 8
   "Master_", "Master_Card"           => none
+}
+
+test "a phrase of many marks doesn't take exponential time" {
+  marks = " >".repeat(20)
+  text = "a{"\n>".repeat(60)} b"
+  expect protected_end("a{marks} b", text) == text.size
+  expect protected_end("a{marks} c", text) is none
 }
 
 fn expect_same_end(phrase: Phrase, text: Str) {

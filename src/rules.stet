@@ -8,7 +8,7 @@ import ./overlaps { Match, Span }
 import ./letters { after_spaces, folded_from, char_in, fold, is_char_at, is_edge, size_at }
 
 // A phrase whose letters are folded. In a protected one, each space is a gap, which stands for any
-// run of white space.
+// run of white space. After a line break, a gap may also take in a quotation's `>` marks.
 pub spec data Pattern { folded: [u8], is_protected: Bool }
 
 pub spec fn Pattern.is_gap_at(self, at: Int) -> Bool {
@@ -32,25 +32,47 @@ pub spec fn Pattern.may_end(self, text: [u8], at: Int) -> Bool {
   is_edge(text, at) or (@is_protected and text.get(at) == '_')
 }
 
-// Returns where the pattern's bytes from `done` on end, if they're spelled at `at` in any case.
-pub spec fn Pattern.rest_end(self, done: Int, text: [u8], at: Int) -> Int? {
-  claim if result is some(end) and done < @folded.size { 0 <= at < end <= text.size }
-  decreases @folded.size - done
+pub spec fn further(one: Int?, other: Int?) -> Int? {
+  if one is some(a) and other is some(b) { max(a, b) } else { one else other }
+}
 
-  if done >= @folded.size { return at }
-  if not (is_char_at(@folded, done) and is_char_at(text, at)) { return none }
-  (wanted, found, next) = (char_in(@folded, done), char_in(text, at), done + size_at(@folded, done))
-  if @is_gap_at(done) {
-    if found.is_space() { @rest_end(next, text, after_spaces(text, at)) } else { none }
-  } else {
-    if @accepts(wanted, found) { @rest_end(next, text, at + size_at(text, at)) } else { none }
+// Returns where the pattern's bytes from `done` on end, if they're spelled at `at` and may end so.
+pub spec fn Pattern.rest_end(self, done: Int, text: [u8], at: Int) -> Int? {
+  @reading_end(done, text, at, false)
+}
+
+// A `>` may be part of a gap or of the phrase, so this is the furthest end that any reading has.
+// `is_after_break` says that the gap at `done` has begun, and has had a line break.
+pub spec fn Pattern.reading_end(
+  self,
+  done: Int,
+  text: [u8],
+  at: Int,
+  is_after_break: Bool,
+) -> Int? {
+  claim if result is some(end) and done < @folded.size { 0 <= at < end <= text.size }
+  claim if result is some(end) { at <= end and @may_end(text, end) }
+  decreases text.size - at
+
+  if done >= @folded.size {
+    return if @may_end(text, at) { at } else { none }
   }
+
+  if not (is_char_at(@folded, done) and is_char_at(text, at)) { return none }
+  (found, after) = (char_in(text, at), at + size_at(text, at))
+  rest = @reading_end(done + size_at(@folded, done), text, after, false)
+  if not @is_gap_at(done) {
+    return if @accepts(char_in(@folded, done), found) { rest } else { none }
+  }
+
+  if not (found.is_space() or (found == '>' and is_after_break)) { return none }
+  further(rest, @reading_end(done, text, after, is_after_break or letters.is_line_break(found)))
 }
 
 // Returns where the pattern ends, if it's spelled at `start`, and may start and end there.
 pub spec fn Pattern.end_from(self, text: [u8], start: Int) -> Int? {
   end = try @rest_end(0, text, start)
-  if start < end and @may_start(text, start) and @may_end(text, end) { end } else { none }
+  if start < end and @may_start(text, start) { end } else { none }
 }
 
 pub spec fn term_pattern(pair: Pair) -> Pattern {
@@ -147,7 +169,7 @@ pub spec fn are_all_protected(terms: Glossary, text: [u8], spans: [Span]) -> Boo
     }
 }
 
-// These two say what must never happen to a manual, apart from how the rules above prevent it.
+// These three say what must never happen to a manual, apart from how the rules above prevent it.
 //
 // A protected phrase comes through whole, byte for byte.
 pub proof fn protected_survives(terms: Glossary, text: [u8], chosen: [Match], span: Span) {
@@ -155,6 +177,37 @@ pub proof fn protected_survives(terms: Glossary, text: [u8], chosen: [Match], sp
   claim has_part(replaced(terms, text, chosen), text[span.start..span.end])
 
   untouched_survives(terms, text, chosen, span, text.size)
+}
+
+// So does one that's spelled in the plainest way, even if its own `>` could be a quotation's.
+pub proof fn plain_phrase_survives(terms: Glossary, text: [u8], chosen: [Match], span: Span) {
+  require text.size <= 1 << 48, is_choice(terms, text, chosen)
+  require is_edge(text, span.start), is_edge(text, span.end)
+  require any phrase in terms.protected {
+    protected_pattern(phrase) is some(pattern)
+      and pattern.plain_end(0, text, span.start) == span.end
+  }
+
+  claim has_part(replaced(terms, text, chosen), text[span.start..span.end])
+
+  plain_phrase_is_untouched(terms, text, chosen, span)
+  untouched_survives(terms, text, chosen, span, text.size)
+}
+
+// Returns where the pattern ends, if it's there with its own punctuation, and only white space in
+// its gaps.
+spec fn Pattern.plain_end(self, done: Int, text: [u8], at: Int) -> Int? {
+  claim if result is some(end) and done < @folded.size { 0 <= at < end <= text.size }
+  decreases @folded.size - done
+
+  if done >= @folded.size { return at }
+  if not (is_char_at(@folded, done) and is_char_at(text, at)) { return none }
+  (wanted, found, next) = (char_in(@folded, done), char_in(text, at), done + size_at(@folded, done))
+  if @is_gap_at(done) {
+    if found.is_space() { @plain_end(next, text, after_spaces(text, at)) } else { none }
+  } else {
+    if fold(found) == wanted { @plain_end(next, text, at + size_at(text, at)) } else { none }
+  }
 }
 
 // No character is torn.

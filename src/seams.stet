@@ -1,9 +1,9 @@
 // Proves that rewriting a file's pieces one by one gives a rewrite of the whole. Nothing here runs.
 part proofs/seams
 
-import ./cuts { Cuts, cut_follows_word, nothing_spans }
+import ./cuts { Cuts, nothing_spans, stops_at_cut }
 import ./glossary { Glossary }
-import ./letters { after_spaces, char_in, is_char_at, is_edge, size_at }
+import ./letters { char_in, is_char_at, is_edge, size_at }
 import ./overlaps { Match, Span }
 import ./pieces { Source }
 import ./rules { Pattern, between }

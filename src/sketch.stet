@@ -10,8 +10,9 @@ import ./letters { bytes_of, char_in, is_char_at, size_at }
 
 pub const token_start: u8 = 0x80
 
-// This marks each byte that may be part of white space, which takes in all that aren't ASCII.
-pub const space_like: u8 = 0x20
+// This marks each byte that may be part of a gap. For one comparison to do, that's all up to `>`,
+// and all that aren't ASCII.
+pub const gap_like: u8 = 0x20
 
 // A position's key is the sketch of its first token, up to this many bytes.
 pub const key_size = 8
@@ -48,7 +49,7 @@ pub inline fn is_two_byte_letter(first: u8, second: u8) -> Bool {
 // differ in none of the bits that it keeps, and nor do most in Latin-1, Greek and Cyrillic.
 pub inline fn of_byte(byte: u8, starts_token: Bool, is_first: Bool, is_second: Bool) -> u8 {
   kept = byte & if is_first { 0x1e } else if is_second { 0x0f } else { 0x1f }
-  marked = if i8.wrap(byte) <= 0x20 { kept | space_like } else { kept }
+  marked = if i8.wrap(byte) <= 0x3e { kept | gap_like } else { kept }
   if starts_token { marked | token_start } else { marked }
 }
 

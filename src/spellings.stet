@@ -179,7 +179,8 @@ pub spec fn Spellings.is_at(self, spelling: Spelling, text: [u8], start: Int) ->
   0 < spelling.size <= max_size
     and spelling.new_size <= max_size
     and @pairs.get(spelling.pair) is some(pair)
-    and rules.term_pattern(pair).rest_end(0, text, start) == end
+    and (rules.term_pattern(pair).rest_end(0, text, start) == end
+      or not rules.term_pattern(pair).may_end(text, end))
     and rules.between(@pool, spelling.replacement, spelling.replacement + spelling.new_size)
       == rules.wording(pair, rules.between(text, start, end))
     and spelling.replacement + spelling.new_size <= @pool.size

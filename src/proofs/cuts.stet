@@ -23,12 +23,15 @@ spec fn end_of_gap(bytes: [u8], at: Int, last: Int) -> Int {
   }
 }
 
-// If white space follows the character here, it's joined with the one after that.
+// If white space follows the character here, it's joined with the one after that, and with a `>`.
+// White space itself may end in a `>`, which is joined in the same way.
 spec fn has_join_at(joins: Joins, folded: [u8], at: Int) -> Bool {
-  end = at + size_at(folded, at)
-  next = after_spaces(folded, end)
-  if is_char_at(folded, at) and not char_in(folded, at).is_space() and next > end {
-    is_char_at(folded, next) and joins.has(join_of(char_in(folded, at), char_in(folded, next)))
+  (c, end) = (char_in(folded, at), at + size_at(folded, at))
+  (before, next) = (if c.is_space() { '>' } else { c }, after_spaces(folded, end))
+  if is_char_at(folded, at) and (c.is_space() or next > end) {
+    is_char_at(folded, next)
+      and joins.has(join_of(before, char_in(folded, next)))
+      and joins.has(join_of(before, '>'))
   }
 }
 
@@ -54,7 +57,7 @@ proof fn same_gap_end(whole: [u8], from: Int, to: Int, at: Int, last: Int) {
 }
 
 // A cut is at ASCII white space, just after a character that isn't white space.
-pub proof fn cut_follows_word(cuts: Cuts, text: [u8], cut: Int, at: Int) {
+proof fn cut_follows_word(cuts: Cuts, text: [u8], cut: Int, at: Int) {
   require is_utf8(text), cuts.is_at(text, cut), is_char_at(text, at), at < cut
   claim cut < text.size and text[cut] < 128 and char_in(text, cut).is_space()
   claim at + size_at(text, at) <= cut and after_spaces(text, at) < cut
@@ -72,49 +75,77 @@ pub proof fn cut_follows_word(cuts: Cuts, text: [u8], cut: Int, at: Int) {
   }
 }
 
-proof fn stops_at_cut(cuts: Cuts, pattern: Pattern, done: Int, text: [u8], at: Int, cut: Int) {
-  require is_utf8(text), cuts.is_at(text, cut), has_joins(cuts.joins, pattern.folded), at < cut
-  claim if pattern.rest_end(done, text, at) is some(end) { end <= cut }
-  decreases pattern.folded.size - done
+// The cuts were made with this pattern in mind.
+pub spec fn Cuts.knows(self, pattern: Pattern) -> Bool { has_joins(@joins, pattern.folded) }
 
-  if done < pattern.folded.size and pattern.rest_end(done, text, at) is not none {
+pub proof fn stops_at_cut(
+  cuts: Cuts,
+  pattern: Pattern,
+  done: Int,
+  text: [u8],
+  at: Int,
+  is_after_break: Bool,
+  cut: Int,
+) {
+  require is_utf8(text), cuts.is_at(text, cut), cuts.knows(pattern), at < cut
+  claim if pattern.reading_end(done, text, at, is_after_break) is some(end) { end <= cut }
+  decreases cut - at
+
+  if done < pattern.folded.size
+      and pattern.reading_end(done, text, at, is_after_break) is not none {
     (later, next) = (done + size_at(pattern.folded, done), at + size_at(text, at))
+    has_broken = is_after_break or letters.is_line_break(char_in(text, at))
     cut_follows_word(cuts, text, cut, at)
-    if pattern.is_gap_at(done) {
-      stops_at_cut(cuts, pattern, later, text, after_spaces(text, at), cut)
-    } else if next < cut {
-      stops_at_cut(cuts, pattern, later, text, next, cut)
-    } else if later < pattern.folded.size {
+    if next < cut {
+      stops_at_cut(cuts, pattern, later, text, next, false, cut)
+      stops_at_cut(cuts, pattern, done, text, next, has_broken, cut)
+    } else {
       gap_end = end_of_gap(text, cut, cut + max_gap)
       prove is_char_at(text, gap_end)
         and not char_in(text, gap_end).is_space()
         and not char_in(text, at).is_space()
       letters.folds_well(char_in(text, at))
-      gap_leads_to(pattern, later, text, cut, gap_end)
+      letters.folds_well(char_in(text, cut))
+      letters.ascii_folds('>')
+      prove has_join_at(cuts.joins, pattern.folded, done)
+      gap_leads_to(pattern, later, text, cut, false, gap_end)
+      gap_leads_to(pattern, done, text, cut, has_broken, gap_end)
+      prove later >= pattern.folded.size or pattern.rest_end(later, text, cut) is none
+      prove if pattern.is_gap_at(done) { pattern.reading_end(done, text, cut, has_broken) is none }
     }
   }
 }
 
-// If the pattern goes on past the text's gap, it has the same character after its own.
-proof fn gap_leads_to(pattern: Pattern, done: Int, text: [u8], at: Int, end: Int) {
+// If the pattern goes on past the text's white space, a `>` follows that, or the pattern's next
+// character.
+proof fn gap_leads_to(
+  pattern: Pattern,
+  done: Int,
+  text: [u8],
+  at: Int,
+  is_after_break: Bool,
+  end: Int,
+) {
   require 0 <= at <= end < text.size, every i in at..end { gap_bytes.has(text[i]) }
   require is_char_at(text, end), not char_in(text, end).is_space()
-  require pattern.rest_end(done, text, at) is not none,
-    is_char_at(pattern.folded, after_spaces(pattern.folded, done))
-  claim pattern.accepts(
-    char_in(pattern.folded, after_spaces(pattern.folded, done)),
-    char_in(text, end),
-  )
-  decreases pattern.folded.size - done
+
+  spec next = after_spaces(pattern.folded, done)
+  claim if pattern.reading_end(done, text, at, is_after_break) is not none
+      and is_char_at(pattern.folded, next) {
+    char_in(text, end) == '>' or pattern.accepts(char_in(pattern.folded, next), char_in(text, end))
+  }
+
+  decreases end - at
 
   letters.folds_well(char_in(text, at))
   if at < end {
-    prove every i in 0..end - at + 1 { after_spaces(text, end - i) == end }
+    gap_leads_to(pattern, done + size_at(pattern.folded, done), text, at + 1, false, end)
     gap_leads_to(
       pattern,
-      done + size_at(pattern.folded, done),
+      done,
       text,
-      if pattern.is_gap_at(done) { end } else { at + 1 },
+      at + 1,
+      is_after_break or letters.is_line_break(char_in(text, at)),
       end,
     )
   }

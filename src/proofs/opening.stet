@@ -70,8 +70,7 @@ spec fn has_rest(so_far: Sketch, pattern: Pattern, done: Int, text: [u8], start:
   is_utf8(text)
     and 0 <= start <= text.size - so_far.bytes.size
     and so_far.is_start_of(text[start..])
-    and pattern.rest_end(done, text, start + so_far.bytes.size) is some(end)
-    and pattern.may_end(text, end)
+    and pattern.rest_end(done, text, start + so_far.bytes.size) is not none
 }
 
 spec fn fit_any(sketches: [Sketch], text: [u8]) -> Bool {
@@ -124,7 +123,7 @@ proof fn gap_goes_on(
   pattern: Pattern,
   done: Int,
 ) {
-  require is_marked(one_byte, so_far, token_start), is_marked(wide, one_byte, sketch.space_like)
+  require is_marked(one_byte, so_far, token_start), is_marked(wide, one_byte, sketch.gap_like)
   require letters.is_char_at(pattern.folded, done), pattern.is_gap_at(done)
   require go_on_from(rest, one_byte, pattern, done + 1)
   claim go_on_from(rest + [wide], so_far, pattern, done)
@@ -147,7 +146,7 @@ proof fn gap_fits(
   text: [u8],
   start: Int,
 ) {
-  require is_marked(one_byte, so_far, token_start), is_marked(wide, one_byte, sketch.space_like)
+  require is_marked(one_byte, so_far, token_start), is_marked(wide, one_byte, sketch.gap_like)
   require letters.is_char_at(pattern.folded, done),
     pattern.is_gap_at(done),
     has_rest(so_far, pattern, done, text, start)
@@ -159,7 +158,10 @@ proof fn gap_fits(
   if sketch.starts_letter(text, at) { sketch.common_char_is_in_word(letters.char_in(text, at)) }
   sketch.mark_has_bits(view, offset)
   sketch.mark_has_bits(view, offset + 1)
-  if 0x20 < sketch.byte_at(text, at + 1) < 0x80 { prove letters.after_spaces(text, at) == at + 1 }
+  if '>' < sketch.byte_at(text, at + 1) < 0x80 {
+    prove letters.after_spaces(text, at) == at + 1
+    prove pattern.rest_end(done, text, at) == pattern.rest_end(done + 1, text, at + 1)
+  }
 }
 
 proof fn char_goes_on(all: [Sketch], forms: [Sketch], so_far: Sketch, pattern: Pattern, done: Int) {

@@ -74,9 +74,65 @@ proof fn usual_start_matches(phrase: Phrase, text: [u8], start: Int, from: Int, 
     if phrase.is_gap(char_in(phrase.folded, from)) {
       usual_char_matches(phrase, text, start, next)
       letters.folds_well(char_in(text, start + from))
-      prove letters.after_spaces(text, start + next) == start + next
+      letters.folds_well(char_in(text, start + next))
+      prove phrase.pattern().rest_end(from, text, start + next) is none
     }
 
     usual_start_matches(phrase, text, start, next, to)
+  }
+}
+
+spec fn Phrase.leads_to(self, reading: Reading, c: Char, next: Reading) -> Bool {
+  moves_on = next.done == reading.done + size_at(@folded, reading.done) and not next.is_after_break
+  stays = next.done == reading.done
+    and next.is_after_break == (reading.is_after_break or letters.is_line_break(c))
+  is_char_at(@folded, reading.done)
+    and if @pattern().is_gap_at(reading.done) {
+      (c.is_space() or (c == '>' and reading.is_after_break)) and (moves_on or stays)
+    } else {
+      @pattern().accepts(char_in(@folded, reading.done), c) and moves_on
+    }
+}
+
+spec fn Phrase.are_next(self, next: [Reading], readings: [Reading], c: Char) -> Bool {
+  (every later in next {
+    any reading in readings { @leads_to(reading, c, later) }
+  })
+    and every reading in readings {
+      every later: Reading {
+        if @leads_to(reading, c, later) { next.has(later) }
+      }
+    }
+}
+
+// No end is made up, and the furthest of each reading isn't lost.
+proof fn readings_go_on(phrase: Phrase, readings: [Reading], next: [Reading], text: [u8], at: Int) {
+  require is_char_at(text, at), phrase.are_next(next, readings, char_in(text, at))
+
+  spec after = at + size_at(text, at)
+  claim every later in next {
+    any reading in readings {
+      phrase.end_of(later, text, after) <= phrase.end_of(reading, text, at)
+    }
+  }
+
+  claim every reading in readings {
+    if reading.done < phrase.folded.size and phrase.end_of(reading, text, at) >= 0 {
+      any later in next {
+        phrase.end_of(later, text, after) == phrase.end_of(reading, text, at)
+      }
+    }
+  } by {
+    c = char_in(text, at)
+    moved = Reading { done: reading.done + size_at(phrase.folded, reading.done) }
+    stayed = Reading {
+      done: reading.done,
+      is_after_break: reading.is_after_break or letters.is_line_break(c),
+    }
+
+    prove phrase.leads_to(reading, c, moved) and next.has(moved)
+    prove if phrase.pattern().is_gap_at(reading.done) {
+      phrase.leads_to(reading, c, stayed) and next.has(stayed)
+    }
   }
 }

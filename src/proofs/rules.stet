@@ -36,7 +36,10 @@ pub proof fn folding_alike_matches(
   require not term.is_protected, is_utf8(found), appears_at(text, found, start)
   require 0 <= at <= found.size, not is_continuation_byte(found, at)
   require 0 <= done <= term.folded.size, term.folded[done..] == folded_from(found, at)
-  claim term.rest_end(done, text, start + at) == start + found.size
+  claim if term.may_end(text, start + found.size) {
+    term.rest_end(done, text, start + at) == start + found.size
+  }
+
   decreases found.size - at
 
   if at < found.size {
@@ -68,6 +71,76 @@ pub proof fn longer_ends_later(longer: Pattern, shorter: Pattern, done: Int, tex
       text,
       at + size_at(text, at),
     )
+  }
+}
+
+// A gap can take all the white space that's there, and that's its only reading if no `>` follows
+// and the pattern goes on with a word.
+pub proof fn gap_takes_spaces(
+  pattern: Pattern,
+  done: Int,
+  text: [u8],
+  at: Int,
+  is_after_break: Bool,
+) {
+  require is_char_at(pattern.folded, done), pattern.is_gap_at(done)
+  require is_char_at(text, at), char_in(text, at).is_space()
+
+  spec end = after_spaces(text, at)
+  spec whole = pattern.reading_end(done, text, at, is_after_break)
+  claim further(whole, pattern.rest_end(done + 1, text, end)) == whole
+  claim if text.get(end) != '>'
+      and is_char_at(pattern.folded, done + 1)
+      and not char_in(pattern.folded, done + 1).is_space() {
+    whole == pattern.rest_end(done + 1, text, end)
+  }
+
+  decreases text.size - at
+
+  after = at + size_at(text, at)
+  letters.folds_well(char_in(text, after))
+  if is_char_at(text, after) and char_in(text, after).is_space() {
+    gap_takes_spaces(
+      pattern,
+      done,
+      text,
+      after,
+      is_after_break or letters.is_line_break(char_in(text, at)),
+    )
+  }
+}
+
+proof fn plain_is_a_reading(pattern: Pattern, done: Int, text: [u8], at: Int, end: Int) {
+  require pattern.plain_end(done, text, at) == end, is_edge(text, end)
+  claim pattern.rest_end(done, text, at) is some(furthest) and furthest >= end
+  decreases pattern.folded.size - done
+
+  if done < pattern.folded.size {
+    next = done + size_at(pattern.folded, done)
+    if pattern.is_gap_at(done) {
+      gap_takes_spaces(pattern, done, text, at, false)
+      plain_is_a_reading(pattern, next, text, after_spaces(text, at), end)
+    } else {
+      plain_is_a_reading(pattern, next, text, at + size_at(text, at), end)
+    }
+  }
+}
+
+proof fn plain_phrase_is_untouched(terms: Glossary, text: [u8], chosen: [Match], span: Span) {
+  require text.size <= 1 << 48, is_choice(terms, text, chosen)
+  require is_edge(text, span.start), is_edge(text, span.end)
+  claim every phrase in terms.protected {
+    if protected_pattern(phrase) is some(pattern)
+        and pattern.plain_end(0, text, span.start) == span.end {
+      every winner in chosen { not span.overlaps(winner.span) }
+    }
+  } by {
+    if protected_pattern(phrase) is some(pattern) {
+      plain_is_a_reading(pattern, 0, text, span.start, span.end)
+      if pattern.rest_end(0, text, span.start) is some(end) {
+        prove is_protected(terms, text, Span { start: span.start, end })
+      }
+    }
   }
 }
 

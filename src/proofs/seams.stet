@@ -33,20 +33,6 @@ proof fn cut_is_edge(cuts: Cuts, text: [u8], at: Int) {
   }
 }
 
-proof fn same_spaces(cuts: Cuts, text: [u8], from: Int, to: Int, at: Int) {
-  require is_piece(cuts, text, from, to), from <= at <= to, at < to or to == text.size
-  claim from + after_spaces(text[from..to], at - from) == after_spaces(text, at)
-    and after_spaces(text, at) <= to
-  decreases to - at
-
-  if at < to {
-    if is_char_at(text, at) and char_in(text, at).is_space() {
-      if to < text.size { cut_follows_word(cuts, text, to, at) }
-      same_spaces(cuts, text, from, to, at + size_at(text, at))
-    }
-  }
-}
-
 proof fn same_rest(
   cuts: Cuts,
   text: [u8],
@@ -55,22 +41,44 @@ proof fn same_rest(
   pattern: Pattern,
   done: Int,
   at: Int,
+  is_after_break: Bool,
 ) {
   require is_piece(cuts, text, from, to), from <= at <= to
 
-  spec in_piece = pattern.rest_end(done, text[from..to], at - from)
-  claim if pattern.rest_end(done, text, at) is some(end) and end <= to {
-    in_piece == end - from
-  } else {
-    in_piece is none
-  }
+  spec in_whole = pattern.reading_end(done, text, at, is_after_break)
+  spec in_piece = pattern.reading_end(done, text[from..to], at - from, is_after_break)
 
-  decreases pattern.folded.size - done
+  require (in_whole else to) <= to
 
+  claim if in_whole is some(end) { in_piece == end - from } else { in_piece is none }
+
+  decreases to - at
+
+  same_edge(cuts, text, from, to, at)
+  cut_is_edge(cuts, text, to)
   if at < to and done < pattern.folded.size {
-    same_spaces(cuts, text, from, to, at)
-    next = if pattern.is_gap_at(done) { after_spaces(text, at) } else { at + size_at(text, at) }
-    same_rest(cuts, text, from, to, pattern, done + size_at(pattern.folded, done), next)
+    letters.char_in_part(text, from, to, at - from)
+    (c, next) = (char_in(text, at), at + size_at(text, at))
+    if is_char_at(text, at) and is_char_at(pattern.folded, done) {
+      later = done + size_at(pattern.folded, done)
+      if not pattern.is_gap_at(done) {
+        if pattern.accepts(char_in(pattern.folded, done), c) {
+          same_rest(cuts, text, from, to, pattern, later, next, false)
+        }
+      } else if c.is_space() or (c == '>' and is_after_break) {
+        same_rest(cuts, text, from, to, pattern, later, next, false)
+        same_rest(
+          cuts,
+          text,
+          from,
+          to,
+          pattern,
+          done,
+          next,
+          is_after_break or letters.is_line_break(c),
+        )
+      }
+    }
   }
 }
 
@@ -100,11 +108,12 @@ proof fn same_end(
   start: Int,
   end: Int,
 ) {
-  require is_piece(cuts, text, from, to), from <= start < end <= to
+  require is_piece(cuts, text, from, to), from <= start < end <= to, cuts.knows(pattern)
   claim (pattern.end_from(text[from..to], start - from) == end - from)
     == (pattern.end_from(text, start) == end)
 
-  same_rest(cuts, text, from, to, pattern, 0, start)
+  if to < text.size { stops_at_cut(cuts, pattern, 0, text, start, false, to) }
+  same_rest(cuts, text, from, to, pattern, 0, start, false)
   same_edge(cuts, text, from, to, start)
 }
 

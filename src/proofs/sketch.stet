@@ -52,8 +52,8 @@ pub proof fn char_fits(longer: Sketch, before: Sketch, c: Char, text: [u8]) {
 pub proof fn mark_has_bits(text: [u8], at: Int) {
   claim (mark_at(text, at) & 0x40) == 0
   claim if is_token(text, at) { (mark_at(text, at) & token_start) == token_start }
-  claim if byte_at(text, at) <= 0x20 or byte_at(text, at) >= 0x80 {
-    (mark_at(text, at) & space_like) == space_like
+  claim if byte_at(text, at) <= '>' or byte_at(text, at) >= 0x80 {
+    (mark_at(text, at) & gap_like) == gap_like
   }
 }
 
