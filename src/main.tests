@@ -108,6 +108,36 @@ test "a protected phrase is safe when it's wrapped in a quotation" with scenario
   )
 }
 
+test "a term isn't found inside a contraction" with scenarios {
+  expect_page(
+    "can\tmay\nwon't\twill not\nyou\twe\nyou can\tone may\nécran\tmoniteur\n",
+    "",
+    "You can't, CAN’T or won't, but they can. The can's lid, l'écran.\n",
+    "We can't, CAN’T or will not, but they may. The may's lid, l'moniteur.\n",
+    "2\tcan\tmay\n1\twon't\twill not\n1\tyou\twe\n0\tyou can\tone may\n1\técran\tmoniteur\n",
+  )
+}
+
+test "a term isn't found inside a number" with scenarios {
+  expect_page(
+    "version 2\tversion 3\n5\tfive\n",
+    "",
+    "Take version 2.5, or version 2. Then version 2.x, 5.1, 1.5 and 5.\n",
+    "Take version 2.5, or version 3. Then version 3.x, 5.1, 1.5 and five.\n",
+    "2\tversion 2\tversion 3\n1\t5\tfive\n",
+  )
+}
+
+test "a protected phrase can end inside either, and have a mark of its own" with scenarios {
+  expect_page(
+    "version\trelease\nfile\tdocument\nyou\twe\n",
+    "version 2\nFile > Save\nyou can\n",
+    "In version 2.5 you can't use File\n> Save on a file of version 3.\n",
+    "In version 2.5 you can't use File\n> Save on a document of release 3.\n",
+    "1\tversion\trelease\n1\tfile\tdocument\n0\tyou\twe\n",
+  )
+}
+
 test "a file that fails isn't counted, and doesn't stop the others" with scenarios {
   with_tool(() => {
     write_file("latin1", concat(["cat caf", [0xe9]]))
