@@ -47,6 +47,19 @@ fn edges_of(text: [Char]) -> List<Bool> {
   })
 }
 
+// Returns whether a term may start or end at each of those places. The text is in small letters.
+fn term_edges_of(text: [Char], is_edge: [Bool]) -> List<Bool> {
+  var is_term_edge = copy is_edge
+  for at in 1..text.size - 1 {
+    if (text[at - 1], text[at], text[at + 1]) is ('n', '\'' | '’', 't')
+        | ('0'..='9', '.', '0'..='9') {
+      is_term_edge[at..at + 2].fill(false)
+    }
+  }
+
+  is_term_edge
+}
+
 pub fn folded_chars(text: Str) -> List<Char> { text.char_list().map(small_of) }
 
 // Returns true if this can stand between two words of a protected phrase.
@@ -143,6 +156,7 @@ pub fn plain_rewrite(original: Str, pairs: [(Text, Text)], phrases: [Text]) -> P
   terms = pairs.map(pair => folded_chars(pair.0))
   is_edge = edges_of(chars)
   is_protected = protected_chars(original, is_edge, phrases)
+  is_term_edge = term_edges_of(text, is_edge)
   var out = "", counts = List.filled(pairs.size, 0), at = 0
   while at < text.size {
     var best: Int? = none, longest = 0
@@ -151,8 +165,8 @@ pub fn plain_rewrite(original: Str, pairs: [(Text, Text)], phrases: [Text]) -> P
       if term.size > longest
           and end <= text.size
           and text[at..end] == term
-          and is_edge[at]
-          and is_edge[end]
+          and is_term_edge[at]
+          and is_term_edge[end]
           and not is_protected[at..end].has(true) {
         (best, longest) = (number, term.size)
       }

@@ -34,15 +34,26 @@ test rewritten {
   "", "", "a"                                       => "a"
 }
 
+fn all_texts(parts: [Text], count: Int) -> List<Text> {
+  if count == 0 { return [""] }
+  all_texts(parts, count - 1).flat_map(start => parts.map(part => start + part))
+}
+
 // A phrase's own marks can be taken for a quotation's, so this tries short runs of them in full.
 test "marks and white space are told apart as the plain search does" {
   set_time_limit(120s)
   phrase = each("a b", "a > b", "a >b", "a> b", "a > > b", "a >", "a > >", "> b")
-  parts: List<Text> = [">", " ", "\n", "\u{301}", "b"]
-  for code in 0..parts.size.pow(5) {
-    text = "a{List.filled_by(5, i => parts[code / parts.size.pow(i) % parts.size]).join("")}"
-    expect rewritten("a\t1\nb\t2\n>\t3", phrase, text)
-      == plain.plain_rewrite(text, [("a", "1"), ("b", "2"), (">", "3")], [phrase]).text
+  for rest in all_texts([">", " ", "\n", "\u{301}", "b"], 5) {
+    expect rewritten("a\t1\nb\t2\n>\t3", phrase, "a{rest}")
+      == plain.plain_rewrite("a{rest}", [("a", "1"), ("b", "2"), (">", "3")], [phrase]).text
+  }
+}
+
+test "a term's ends keep out of contractions and numbers, and of nothing else" {
+  set_time_limit(120s)
+  term = each("n", "t", "'", "’", "n'", "’t", "n't", "0", "9", ".", "0.", ".9", "0.9")
+  for text in all_texts(["n", "N", "t", "T", "'", "’", "‘", "0", "9", ".", "é", ":"], 3) {
+    expect rewritten("{term}\t#", "", text) == plain.plain_rewrite(text, [(term, "#")], []).text
   }
 }
 

@@ -10,7 +10,7 @@ pub data Sample { glossary: Glossary, text: Text, expected: PlainResult }
 // every size in UTF-8, and ß, whose capital has another size.
 const common_parts: List<Text> = [
   "a", "b", "ab", "z", "abcdefgh", "1", "9", "_", "é", "я", "ß", "σ", "𐐨", "語", " ", " ", " ", " ",
-  " ", "-", "@", "`", "—", ">",
+  " ", "-", "@", "`", "—", ">", "n", "'t", "’t", ".",
 ]
 
 // Marks, joiners, unspaced scripts, odd white space, and letters that only seem to be another's
