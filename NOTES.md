@@ -10,9 +10,6 @@ SPEC.md is silent on these. Each says what the program does today.
   apart, but a run that was killed before it wrote one would then leave its folder for good.
 - **Should a new file be as private as its input?** It gets the usual permissions, so a page that
   only its owner could read may become readable by all.
-- **Should an apostrophe, or a dot between digits, end a word?** It does, so `can` to `may` turns
-  "can't" into "may't", and `version 2` matches in "version 2.5". Otherwise "widget's" and "l'écran"
-  would be missed.
 - **Should a term match when it's wrapped over two lines?** It doesn't: a space in an old term
   matches one space. Otherwise a heading's last word could be joined to the line below it. A
   protected phrase does match across a line break, since that only leaves more text alone.
@@ -42,7 +39,11 @@ SPEC.md is silent on these. Each says what the program does today.
 
 ## Other rules
 - Word characters are letters, digits, accents, `_`, soft hyphens and the joiners U+200C and U+200D.
-  A hyphen or an apostrophe ends a word, so "widget's" and "widget-based" match `widget`.
+  A hyphen, a dot or an apostrophe ends a word, so "widget's" and "widget-based" match `widget`.
+- A term never begins or ends on either side of an apostrophe (`'` or `’`) between n and t, in any
+  case, or of a dot between two of the digits 0 to 9. So `can` misses "can't", and `version 2` misses
+  "version 2.5". A term may contain one, as `won't` does, and a shorter term at the same place still
+  applies. None of this limits a protected phrase.
 - Only the text on both sides makes an edge, so `.NET` matches in "ASP.NET".
 - In Chinese, Japanese, Thai, Lao, Khmer and Burmese, which have no spaces, a term may start or end
   at any character, but doesn't part one from its marks.

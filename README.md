@@ -25,9 +25,10 @@ The exit code is 0 if all went well, and 1 if a file failed, in which case the o
 written and counted. It's 2 if the run couldn't start, as with a bad glossary.
 
 ## What gets replaced
-Terms match in any case, but never start or end inside a word. A match that overlaps a protected
-phrase is ignored. Of the rest, the earliest wins, and then the longest. Replacement text is never
-searched, so two terms can swap. With the pair `sign in` and `log on`:
+Terms match in any case, but never start or end inside a word, a contraction such as "can't" or a
+number such as "2.5". A match that overlaps a protected phrase is ignored. Of the rest, the earliest
+wins, and then the longest. Replacement text is never searched, so two terms can swap. With the pair
+`sign in` and `log on`:
 
 | Found | Written |
 |-|-|
@@ -67,7 +68,8 @@ The proofs are about the code that the command runs, vector search included. The
 glossary and UTF-8 text, unless the run panics or never ends, which only the tests rule out.
 
 **Rewriting a text** (`Rewriter.rewrite_into`, against the definitions in src/rules.stet):
-- Only old terms are replaced, and only with a word's edge at both ends.
+- Only old terms are replaced, and only with a word's edge at both ends. Neither end is beside the
+  apostrophe of n't, or a dot between digits.
 - A protected phrase comes through byte for byte, wherever it has a word's edge or an underscore at
   each end.
 - No term is missed. One is left only if it overlaps a protected phrase, or an earlier or longer

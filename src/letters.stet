@@ -155,8 +155,6 @@ pub inline fn is_ascii_alphanumeric(byte: u8) -> Bool {
   (((byte | 0x20) -% 'a') < 26) | ((byte -% '0') < 10)
 }
 
-fn is_ascii_word_byte(byte: u8) -> Bool { is_ascii_alphanumeric(byte) or byte == '_' }
-
 pub inline fn is_word_char(c: Char) -> Bool { traits_of(c).is_in_word }
 
 pub inline fn is_continuation_byte(byte: u8) -> Bool { (byte & 0xc0) == 0x80 }
@@ -219,6 +217,25 @@ pub spec fn is_edge(text: [u8], at: Int) -> Bool {
       and not (traits_of(after).is_mark or (is_word_char(before) and is_word_char(after))))
 }
 
+// A link is the apostrophe between n and t, or a dot between two digits.
+pub spec fn is_link(text: [u8], start: Int, end: Int) -> Bool {
+  if not (0 < start < end < text.size) { return false }
+  (before, link, after) = (text[start - 1], text[start..end], text[end])
+  if link == "." { return before.is_digit() and after.is_digit() }
+  (link == "'" or link == "’") and before is 'n' | 'N' and after is 't' | 'T'
+}
+
+// A word's edge that's on neither side of a link, which has one byte or three.
+pub spec fn is_edge_for_term(text: [u8], at: Int) -> Bool {
+  opaque
+
+  claim if result { is_edge(text, at) }
+
+  is_edge(text, at)
+    and not (is_link(text, at, at + 1) or is_link(text, at, at + 3))
+    and not (is_link(text, at - 1, at) or is_link(text, at - 3, at))
+}
+
 // From here on, `text` has to be UTF-8.
 //
 // Returns the character that starts at byte `at`, and its size in bytes.
@@ -253,8 +270,8 @@ pub fn skip_spaces(text: [u8], from: Size) -> Size {
   at
 }
 
-// Returns true if a match may start or end at `at`, which is between two characters. It may not
-// split a word, or take a character away from its accent.
+// Returns true unless `at`, which is between two characters, splits a word or takes a character
+// away from its accent.
 pub fn is_word_edge(text: [u8], at: Size) -> Bool {
   require at <= text.size
   claim result == is_edge(text, at)
@@ -264,30 +281,58 @@ pub fn is_word_edge(text: [u8], at: Size) -> Bool {
   not (after.is_mark or (after.is_in_word and is_word_char(char_before(text, at))))
 }
 
-// Like `is_word_edge` at both ends of a part of the text, which has more on each side.
-pub inline fn are_word_edges(text: [u8], start: Size, end: Size) -> Bool {
+// Returns true if a term may start or end at `at`. It may not split a contraction or a number
+// either.
+pub fn is_term_edge(text: [u8], at: Size) -> Bool {
+  require at <= text.size
+  claim result == is_edge_for_term(text, at)
+
+  is_word_edge(text, at) and not is_beside_link(text[..at], text[at..])
+}
+
+inline fn is_beside_link(before: [u8], after: [u8]) -> Bool {
+  match (before, after) {
+    ([.., '0'..='9'], ['.', '0'..='9', ..]) | ([.., '0'..='9', '.'], ['0'..='9', ..]) => true
+    ([.., 'n' | 'N'], ['\'', 't' | 'T', ..]) | ([.., 'n' | 'N', '\''], ['t' | 'T', ..]) => true
+
+    // These three bytes are the curly apostrophe.
+    ([.., 'n' | 'N'], [0xe2, 0x80, 0x99, 't' | 'T', ..]) => true
+    ([.., 'n' | 'N', 0xe2, 0x80, 0x99], ['t' | 'T', ..]) => true
+    else => false
+  }
+}
+
+// Like `is_term_edge` at both ends of a part of the text, which has more on each side.
+pub inline fn are_term_edges(text: [u8], start: Size, end: Size) -> Bool {
   require 0 < start < end < text.size
-  claim result == (is_edge(text, start) and is_edge(text, end))
+  claim result == (is_edge_for_term(text, start) and is_edge_for_term(text, end))
 
   around_start = text.load_le16(start - 1)
   around_end = text.load_le16(end - 1)
-  if ((around_start | around_end) & 0x8080) != 0 {
-    return is_word_edge(text, start) and is_word_edge(text, end)
+  if ((around_start | around_end) & 0x8080) != 0
+      or (ties_of(around_start) | ties_of(around_end)) != 0 {
+    return is_term_edge(text, start) and is_term_edge(text, end)
   }
 
   proof ascii_edge(text, start)
-  (is_ascii_join(around_start) | is_ascii_join(around_end)) == 0
+  proof ascii_edge(text, end)
+  true
 }
 
-const ascii_word_bits = list_ascii_word_bits()
+// Two ASCII bytes can only be in one word, contraction or number if they have a bit in common, from
+// these tables for the first and the second. So a dot that ends a sentence takes no branch.
+const word_bytes = "abcdefghijklmnopqrstuvwxyzABCDEFGHIJKLMNOPQRSTUVWXYZ0123456789_"
+const first_ties = list_ties([word_bytes, "0123456789", ".", "nN", "'"])
+const second_ties = list_ties([word_bytes, ".", "0123456789", "'", "tT"])
 
-fn list_ascii_word_bits() -> [u8; 256] {
-  var bits = [u8(0); 256]
-  for byte in 0..256 { bits[byte] = u8(Int(is_ascii_word_byte(u8(byte)))) }
-  bits
+// Each set of bytes gets one bit.
+fn list_ties(sets: [Text]) -> [u8; 256] {
+  var ties = [u8(0); 256]
+  for bit, set in sets {
+    for byte in set.bytes { ties[byte] |= u8(1) << bit }
+  }
+
+  ties
 }
 
-// Returns 1 if both of these bytes are in a word.
-inline fn is_ascii_join(bytes: u16) -> u8 {
-  ascii_word_bits[bytes & 0xff] & ascii_word_bits[bytes >> 8]
-}
+inline fn ties_of(bytes: u16) -> u8 { first_ties[bytes & 0xff] & second_ties[bytes >> 8] }

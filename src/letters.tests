@@ -71,9 +71,11 @@ test "a change of case never moves a word's edge" {
   }
 }
 
-test "the quick test's word bytes are the ASCII word characters" {
+test "the quick tests' word bytes are the ASCII word characters" {
   for byte in 0..256 {
-    expect is_ascii_word_byte(u8(byte)) == (byte < 128 and is_word_char(Char(u8(byte))))
+    is_in_word = byte < 128 and is_word_char(Char(u8(byte)))
+    expect word_bytes.bytes.has(u8(byte)) == is_in_word
+    expect is_ascii_alphanumeric(u8(byte)) == (is_in_word and byte != '_')
   }
 }
 

@@ -176,13 +176,15 @@ pub fn Phrase.forms_of(self, wanted: Char) -> List<Char> {
 fn Phrase.may_start(self, text: [u8], at: Size) -> Bool {
   claim result == @pattern().may_start(text, at)
 
-  letters.is_word_edge(text, at) or (@role is :protected and text[at - 1] == '_')
+  if @role is :term(_) { return letters.is_term_edge(text, at) }
+  letters.is_word_edge(text, at) or text[at - 1] == '_'
 }
 
 fn Phrase.may_end(self, text: [u8], at: Size) -> Bool {
   claim result == @pattern().may_end(text, at)
 
-  letters.is_word_edge(text, at) or (@role is :protected and text[at] == '_')
+  if @role is :term(_) { return letters.is_term_edge(text, at) }
+  letters.is_word_edge(text, at) or text[at] == '_'
 }
 
 // Returns where the phrase ends, if it stands at `start`.

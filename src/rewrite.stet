@@ -199,7 +199,7 @@ simd fn Rewriter.replace_usual(
     end = start + spelling.size
     new_start = written + (start - copied)
     if end > limit or new_start + stride > out.size { break }
-    if not letters.are_word_edges(text, start, end) { break }
+    if not letters.are_term_edges(text, start, end) { break }
 
     spec found = Match { span: Span { start, end }, pair: spelling.pair }
     proof search.first_is_longest(@index, text, hit, found)

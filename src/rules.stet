@@ -23,13 +23,22 @@ pub spec fn Pattern.accepts(self, wanted: Char, found: Char) -> Bool {
     or (@is_protected and letters.is_apostrophe(wanted) and letters.is_apostrophe(found))
 }
 
-// A protected phrase may also begin just after an underscore, and end just before one.
+// A protected phrase may begin at any word's edge or just after an underscore, and end at any
+// word's edge or just before an underscore.
 pub spec fn Pattern.may_start(self, text: [u8], at: Int) -> Bool {
-  is_edge(text, at) or (@is_protected and text.get(at - 1) == '_')
+  if @is_protected {
+    is_edge(text, at) or text.get(at - 1) == '_'
+  } else {
+    letters.is_edge_for_term(text, at)
+  }
 }
 
 pub spec fn Pattern.may_end(self, text: [u8], at: Int) -> Bool {
-  is_edge(text, at) or (@is_protected and text.get(at) == '_')
+  if @is_protected {
+    is_edge(text, at) or text.get(at) == '_'
+  } else {
+    letters.is_edge_for_term(text, at)
+  }
 }
 
 pub spec fn further(one: Int?, other: Int?) -> Int? {

@@ -11,7 +11,7 @@ pub proof fn folds_well(c: Char) {
 pub proof fn ascii_folds(c: Char) {
   require Int(c) < 128
   claim Int(fold(c)) == u8(Int(c)).lower_ascii()
-  claim is_word_char(c) == is_ascii_word_byte(u8(Int(c)))
+  claim is_word_char(c) == (is_ascii_alphanumeric(u8(Int(c))) or c == '_')
 }
 
 // A character is spelled in just one way.
@@ -42,7 +42,7 @@ pub proof fn folded_stays(text: [u8], from: Int, at: Int) {
 
 proof fn ascii_edge(text: [u8], at: Int) {
   require 0 < at < text.size, text[at - 1] < 128, text[at] < 128
-  claim is_edge(text, at) == ((ascii_word_bits[text[at - 1]] & ascii_word_bits[text[at]]) == 0)
+  claim if (first_ties[text[at - 1]] & second_ties[text[at]]) == 0 { is_edge_for_term(text, at) }
 }
 
 pub proof fn next_char(text: [u8], at: Int) {

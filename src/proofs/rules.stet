@@ -111,7 +111,7 @@ pub proof fn gap_takes_spaces(
 }
 
 proof fn plain_is_a_reading(pattern: Pattern, done: Int, text: [u8], at: Int, end: Int) {
-  require pattern.plain_end(done, text, at) == end, is_edge(text, end)
+  require pattern.is_protected, pattern.plain_end(done, text, at) == end, is_edge(text, end)
   claim pattern.rest_end(done, text, at) is some(furthest) and furthest >= end
   decreases pattern.folded.size - done
 

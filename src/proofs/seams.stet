@@ -27,6 +27,7 @@ spec fn is_piece(cuts: Cuts, text: [u8], from: Int, to: Int) -> Bool {
 proof fn cut_is_edge(cuts: Cuts, text: [u8], at: Int) {
   require is_utf8(text), at == 0 or at == text.size or cuts.is_at(text, at)
   claim is_edge(text, at) and not is_continuation_byte(text, at)
+  claim at == 0 or at == text.size or text[at] is ' ' | '\n' | '\r'
 
   if 0 < at < text.size {
     prove text[at] == ' ' or text[at] == '\n' or text[at] == '\r'
@@ -94,8 +95,10 @@ proof fn same_start_before(text: [u8], from: Int, to: Int, at: Int) {
 proof fn same_edge(cuts: Cuts, text: [u8], from: Int, to: Int, at: Int) {
   require is_piece(cuts, text, from, to), from <= at <= to
   claim is_edge(text[from..to], at - from) == is_edge(text, at)
+  claim letters.is_edge_for_term(text[from..to], at - from) == letters.is_edge_for_term(text, at)
 
   cut_is_edge(cuts, text, from)
+  cut_is_edge(cuts, text, to)
   if from < at < to { same_start_before(text, from, to, at) }
 }
 
