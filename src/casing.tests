@@ -8,8 +8,8 @@ test carry {
   "sign in", "log on now", "Sign In"           => "Log On Now"
   "sign in", "log on now", "SIGN IN"           => "LOG ON NOW"
   "sign in", "log on now", "sign In"           => "log on now"
-  "sign in", "log on now", "SIgn in"           => "Log on now"
-  "wifi", "wireless", "WiFi"                   => "Wireless"
+  "sign in", "log on now", "SIgn in"           => "log on now"
+  "wifi", "wireless", "WiFi"                   => "wireless"
   "login", "log on", "Login"                   => "Log on"
   "a", "one", "A"                              => "One"
   "step 2 test", "final check", "Step 2 Test"  => "Final Check"

@@ -138,6 +138,16 @@ test "a protected phrase can end inside either, and have a mark of its own" with
   )
 }
 
+test "a name's capital isn't passed on" with scenarios {
+  expect_page(
+    "wifi\twireless\napi key\taccess token\nsign-up\topt-in\nsign in\tlog on\n",
+    "",
+    "WiFi, Wifi, API key, API Key, API KEY, Sign-Up, SIgn in\n",
+    "wireless, Wireless, access token, Access Token, ACCESS TOKEN, Opt-in, log on\n",
+    "2\twifi\twireless\n3\tapi key\taccess token\n1\tsign-up\topt-in\n1\tsign in\tlog on\n",
+  )
+}
+
 test "a file that fails isn't counted, and doesn't stop the others" with scenarios {
   with_tool(() => {
     write_file("latin1", concat(["cat caf", [0xe9]]))
