@@ -34,6 +34,26 @@ test carry {
   "x", "ǆep", "X"                              => "ǅep"
 }
 
+// Each bit of `capitals` is for one character of the old term.
+test "a first capital is passed on only if it could just be a sentence's" (capitals: u16) {
+  old_term = each("wifi", "api key", "sign-up now", "b2b", "éя ab", "(ab c")
+  var found = ""
+  for at, c in old_term.char_list() {
+    found.push_char(if ((capitals >> at) & 1) == 1 { unicode.upper_char(c) } else { c })
+  }
+
+  word = found.cut(' ').0.char_list()
+  initial = word.first_where(unicode.is_letter) else panic("each term has a letter")
+  could_begin_sentence = unicode.is_upper(initial) and every at in 1..word.size {
+    not (unicode.is_letter(word[at - 1]) and unicode.is_upper(word[at]))
+  }
+
+  new = carry(old_term, "new term", found)
+  if new is not "NEW TERM" | "New Term" {
+    expect new == if could_begin_sentence { "New term" } else { "new term" }
+  }
+}
+
 test "only the case of a new term ever changes" (style: Style, letters: List<u8>) {
   var term = ""
   for letter in letters {

@@ -104,10 +104,10 @@ fn protected_chars(original: Str, is_edge: [Bool], phrases: [Text]) -> List<Bool
   is_protected
 }
 
+fn is_letter(c: Char) -> Bool { c is '語' | 'カ' | 'ก' or is_small(c) or is_capital(c) }
+
 // A word's initial is its first letter or digit.
-fn find_initial(word: [Char]) -> Int? {
-  word.find_where(c => c is '0'..='9' | '語' | 'カ' | 'ก' or is_small(c) or is_capital(c))
-}
+fn find_initial(word: [Char]) -> Int? { word.find_where(c => c is '0'..='9' or is_letter(c)) }
 
 fn has_initial(word: [Char], is_wanted: fn(Char) -> Bool) -> Bool {
   find_initial(word) is some(at) and is_wanted(word[at])
@@ -127,6 +127,12 @@ fn in_case_of(found: [Char], old_term: [Char], new_term: Str) -> Text {
   gains_first = has_initial(found, is_capital) and not has_initial(old_term, is_capital)
   gains_all = count_later_capitals(found) > count_later_capitals(old_term)
     and words_of(found).all(word => not has_initial(word, is_small))
+  first_word = words_of(found)[0]
+  is_name = any at in 1..first_word.size {
+    is_letter(first_word[at - 1]) and is_capital(first_word[at])
+  }
+
+  if is_name and not (is_all_capitals or gains_all) { return new_term }
 
   var out = ""
   new_chars = new_term.char_list()

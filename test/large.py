@@ -45,6 +45,8 @@ def in_case_of(found, new):
         return new.upper()
     if " " in found and all(word[0].isupper() for word in found.split()):
         return new.title()
+    if any(c.isupper() for c in found.split()[0][1:]):
+        return new
     return new.capitalize() if found[0].isupper() else new
 
 
