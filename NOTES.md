@@ -17,8 +17,6 @@ SPEC.md is silent on these. Each says what the program does today.
 - **Is `_` part of a word?** It is, which keeps `widget_id` safe but misses Markdown's `_widget_`.
 - **Is the capital in a pair such as `Widget` to `gadget` meant?** It's taken to be, so "Widget"
   becomes "gadget" even at the start of a sentence. With `widget` to `gadget`, it becomes "Gadget".
-- **Should a name such as "WiFi" pass on its first capital?** It does, so with `wifi` to `wireless`
-  it becomes "Wireless", even in the middle of a sentence.
 - **Should more capitals be carried over?** Only a space begins a word for that, so with `sign-up`
   to `opt-in`, "Sign-Up" becomes "Opt-in". And the glossary's later capitals stay unless the text
   has none at all, so with `Sign In` to `Log On`, "Sign in" becomes "Log On".
@@ -57,9 +55,12 @@ SPEC.md is silent on these. Each says what the program does today.
 - Once the white space between two of a protected phrase's words has had a line break (LF or CR),
   `>` marks may count as more of it. They may also be the phrase's own, as in "File > Save", and
   every reading is protected.
-- Text that's spelled just as the glossary's old term gets the new term just as written. In a mix of
-  cases that fits no row of README.md's table, only the words' first letters count, so "SIgn in" is
-  taken as "Sign in". If those fit no row either, as in "sign In", the new term is as written.
+- Text that's spelled just as the glossary's old term gets the new term just as written.
+- So does text with a capital directly after a letter, before its first space, as in "WiFi" or "API
+  key", even at a sentence's start. All capitals are still carried over, and so is a title with more
+  capitalized later words than the glossary's old term has, as in "API Key" for `api key`.
+- In any other mix of cases that fits no row of README.md's table, only the words' first letters
+  count. If those fit no row either, as in "sign In", the new term is as written.
 - A new word with capitals of its own, such as iPhone or API, keeps them, unless the text found is
   all capitals. One capital letter alone counts as capitalized, and not as all capitals.
 - Markup isn't understood, so terms in code blocks and links are replaced too.

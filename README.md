@@ -37,6 +37,8 @@ wins, and then the longest. Replacement text is never searched, so two terms can
 | Sign In | Log On |
 | SIGN IN | LOG ON |
 
+A name such as "WiFi" or "API key" doesn't pass on its capital, and gets the new term as written.
+
 A protected phrase is found in any case, with `'` or `’`, inside `_…_`, and wrapped over lines, even
 in a `>` quotation. Plurals and forms with `&nbsp;` must still be listed: "Visa Master Card" protects
 neither "Visa Master Cards" nor `Visa&nbsp;Master Card`.

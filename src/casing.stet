@@ -14,6 +14,7 @@ pub fn style_of(found: Str, old_term: Str) -> Style {
   if capitals == 0 { return :lower }
   if capitals > 1 and count_chars(found, unicode.is_lower) == 0 { return :upper }
   if is_title(found) and later_capitals(found) > later_capitals(old_term) { return :title }
+  if has_capital_after_letter(found.cut(' ').0) { return :as_written }
   if is_capitalized(found) and not is_capitalized(old_term) { :sentence } else { :as_written }
 }
 
@@ -56,6 +57,17 @@ fn initial(text: Str) -> (Size, Char)? {
 }
 
 fn is_capitalized(text: Str) -> Bool { initial(text) is some((_, c)) and is_capital(c) }
+
+// Returns true for a name such as WiFi or API, whose first capital doesn't show a sentence's start.
+fn has_capital_after_letter(word: Str) -> Bool {
+  var is_after_letter = false
+  for c in word.chars {
+    if is_after_letter and is_capital(c) { return true }
+    is_after_letter = unicode.is_letter(c)
+  }
+
+  false
+}
 
 // Returns true if no word begins with a small letter.
 fn is_title(text: Str) -> Bool {
