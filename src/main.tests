@@ -1,4 +1,5 @@
 // These tests run the real main on a simulated machine.
+import file_details
 import sim
 import system { Fs }
 import tasks
@@ -677,4 +678,24 @@ test "whatever befalls its new file, an input is only read in pieces" with scena
       }
     },
   )
+}
+
+fn mode_of(path: Path) -> Int? { file_details.metadata(path, false)?.mode }
+
+test "a new file is no more open than its input" with scenarios {
+  (input_mode, new_mode) = each((0o600, 0o600), (0o640, 0o640), (0o444, 0o644), (0o755, 0o644))
+  with_tool(() => {
+    file_details.chmod("a.md", input_mode)
+    expect run_command("a.md -g pairs -o new").exit_code == 0
+    expect mode_of("new/a.md") == new_mode
+  })
+}
+
+test "a file that's already there keeps its permissions" with scenarios {
+  with_tool(() => {
+    write_file("new/part/b.md", "Dog and dog")
+    file_details.chmod("part/b.md", 0o600)
+    expect run_command("part/b.md -g pairs -o new") == CommandResult { stdout: counts(2, 0, 0) }
+    expect mode_of("new/part/b.md") == 0o644
+  })
 }
