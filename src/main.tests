@@ -7,7 +7,7 @@ import ./reference
 import ./samples
 import server/scenarios {
   CommandResult, check_all_or_nothing, check_concurrent, main_host, power_loss, read_file,
-  run_command, set_disk_fault, wait, write_file,
+  remove_file, run_command, set_disk_fault, wait, write_file,
 }
 
 fn with_tool(scene: fn()) { with_main(main, scene) }
@@ -697,5 +697,93 @@ test "a file that's already there keeps its permissions" with scenarios {
     file_details.chmod("part/b.md", 0o600)
     expect run_command("part/b.md -g pairs -o new") == CommandResult { stdout: counts(2, 0, 0) }
     expect mode_of("new/part/b.md") == 0o644
+  })
+}
+
+// The input's group and the new file's are 0 or 1. A person in `groups` owns neither file.
+fn rights_to(path: Path, groups: [Int]) -> Int {
+  found = file_details.metadata(path, false) else panic("the file is there")
+  (if groups.has(found.group) { found.mode >> 3 } else { found.mode }) & 7
+}
+
+test "nobody gets a permission that the input denies them, or loses one for no reason" (
+  bits: u8,
+  umask: u8,
+  is_other_group: Bool,
+  is_empty: Bool,
+) with scenarios {
+  set_time_limit(120s)
+  with_small_pieces(() => {
+    if is_empty { write_file("part/b.md", "") }
+    file_details.chown("part/b.md", none, Int(is_other_group))
+    file_details.chmod("part/b.md", 0o400 | bits)
+    main_host().edit_disk(disk => { disk.default_umask = umask & 0o077 })
+    expect run_command("part/b.md -g pairs -o new").exit_code == 0
+
+    everyone: List<List<Int>> = [[], [0], [1], [0, 1]]
+    for groups in everyone {
+      expect (rights_to("new/part/b.md", groups) & ~rights_to("part/b.md", groups)) == 0
+    }
+
+    usual = 0o666 & ~(Int(umask) & 0o077)
+    if not is_other_group or bits % 8 == bits / 8 % 8 {
+      expect mode_of("new/part/b.md") == usual & (0o700 | Int(bits))
+    }
+
+    expect mode_of("new/part") == 0o777 & ~(Int(umask) & 0o077)
+  })
+}
+
+// Returns true if someone but its owner could open this file, whose path starts with "new".
+fn is_exposed(path: Str) -> Bool {
+  mode = mode_of(system.any_path(path)) else panic("the file is there")
+  (mode & 0o044) != 0
+    and path.bytes.find_all_bytes("/").all(
+      end => ((mode_of(system.any_path(path[..end])) else panic("its folder is there")) & 0o011)
+        != 0
+    )
+}
+
+// A file that's opened while it's still empty can be read later, so none may be open to others.
+test "a private page's new file is never open to others, even if the page is made private mid-run"
+    with scenarios {
+  set_time_limit(120s)
+  change = each("none", "edited", "replaced")
+  with_small_pieces(() => {
+    var operation = 0, was_staged = false
+    loop {
+      operation += 1
+      out = "new{operation}"
+      write_file("b.md", if change == "none" { "a secret cat" } else { "a public cat, for now" })
+      file_details.chmod("b.md", if change == "none" { 0o600 } else { 0o644 })
+      (result, has_stage) = sim.pause_at_file_operation(
+        operation,
+        1m,
+        () => run_command("b.md -g pairs -o {out}"),
+        _ => {
+          paths = main_host().edit_disk(disk => disk.files.keys())
+          unfinished = paths.filter(path => path.starts_with("{out}/."))
+          expect not unfinished.any(is_exposed)
+          if change == "replaced" {
+            remove_file("b.md")
+            write_file("b.md", "")
+          }
+
+          file_details.chmod("b.md", 0o600)
+          if change != "none" { write_file("b.md", "a secret cat") }
+          not unfinished.is_empty()
+        },
+      )
+
+      expect result == CommandResult { stdout: counts(1, 0, 0) }
+      if read_file("{out}/b.md") != "a public dog, for now" {
+        expect read_file("{out}/b.md") == "a secret dog"
+        expect mode_of(system.any_path("{out}/b.md")) == 0o600
+      }
+
+      was_staged = (has_stage else break) or was_staged
+    }
+
+    expect was_staged
   })
 }
