@@ -8,8 +8,12 @@ SPEC.md is silent on these. Each says what the program does today.
 - **Should a folder be removed on its name alone?** One that's named exactly like a killed run's
   hidden folder is, with all that's in it, even an input. A marker file inside could tell them
   apart, but a run that was killed before it wrote one would then leave its folder for good.
-- **Should a new file be as private as its input?** It gets the usual permissions, so a page that
-  only its owner could read may become readable by all.
+- **Should a new file take its input's group?** It gets the usual one. If that differs, or the input
+  has an ACL, the new file's group and others get only what the input denies nobody. So 0644 stays
+  0644, but 0640 gives 0600, since 0640 would let another group read it.
+- **What if the output's disk can't change permissions,** as exFAT can't? A file fails if that would
+  let anyone read it whom its input doesn't. Any other is saved, though its mode may let more people
+  write or run it. Otherwise such a disk could take no files at all.
 - **Should a term match when it's wrapped over two lines?** It doesn't: a space in an old term
   matches one space. Otherwise a heading's last word could be joined to the line below it. A
   protected phrase does match across a line break, since that only leaves more text alone.
@@ -34,6 +38,8 @@ SPEC.md is silent on these. Each says what the program does today.
 5. Everything but the replaced terms comes through byte for byte.
 6. Each pair's count is the number of times that it was replaced in the files that were written.
 7. None of my files is ever overwritten, and no new file is left half written.
+8. A new file gives its group and others no permission that its input denies them, and they can't
+   read it while it's being written.
 
 ## Other rules
 - Word characters are letters, digits, accents, `_`, soft hyphens and the joiners U+200C and U+200D.
@@ -68,13 +74,18 @@ SPEC.md is silent on these. Each says what the program does today.
   there are no comments. A phrase's line may end in a CR alone, but a glossary like that is refused.
 - A glossary with a blank term, or the same old term twice in any case, is refused.
 - A new file has its input's path inside the output folder, less a leading `/` and anything up to
-  the last `..`. If two inputs would get one path, the run is refused. Permissions aren't copied.
+  the last `..`. If two inputs would get one path, the run is refused.
+- A new file has the usual permissions, less any that its input denies the group or others. With
+  umask 022, 0600 and 0640 stay, and 0444 and 0755 give 0644. A file that's already there keeps its
+  own. Only the input's own permissions count, and not its folders'. A shell's pipe usually has 0600.
+  New folders have the usual permissions, and an output folder's default ACL still applies.
 - If a new file's name is taken, that input fails, unless the file there already has exactly the new
   bytes. So a run can be repeated, but a changed glossary needs a fresh folder.
 - An input that isn't UTF-8 fails, and gets no new file.
 - New files get their names together, near the end of a run. Until then they're in a hidden folder
-  inside the output folder, named `.reterm-unfinished-` and 16 small hex digits. A killed run leaves it
-  behind, and the next run that saves a file beside it removes it, unless the disk has no locks.
+  inside the output folder, named `.reterm-unfinished-` and 16 small hex digits. Only its owner can
+  enter it. A killed run leaves it behind, and that user's next run that saves a file beside it
+  removes it, unless the disk has no locks.
 - A large run syncs the output's whole disk, so it may wait for other programs' writes too. If a
   sync fails, so do all the files that may have shared it, even in other folders. If it's the last
   one, they have their names by then, and are whole. The same command, run again, counts them.

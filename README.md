@@ -21,6 +21,8 @@ This prints the counts, and new/intro.md reads `Log On: main is RIGHT, Master Ca
 Each line of the glossary has an old term, a tab and a new term. Each line of a `--protect` file has
 a phrase. Give one glossary, and as many input and `--protect` files as you like. All are UTF-8.
 
+A new file is no more open than its input, so a page with mode 0600 gets a new file with 0600.
+
 The exit code is 0 if all went well, and 1 if a file failed, in which case the others are still
 written and counted. It's 2 if the run couldn't start, as with a bad glossary.
 
@@ -101,6 +103,10 @@ core the right file and its own piece's offset, is only tested, with the cores i
 - A file is only ever created, or opened for writing, inside a stage. So no other is written to.
 - Only what's in a stage is moved, only after that stage has been synced, and never over a name
   that's taken. Once a stage's sync has failed, nothing more is moved from any that were open.
+- A stage is created with mode 0700, and only a file in a stage has its permissions changed.
+- The mode that's worked out for a new file gives its group and others nothing that the input's mode
+  denies them, whichever groups they're in. If the two files have one group and the input has no ACL,
+  nothing else is taken away.
 - Only stages are removed. A folder of yours with exactly such a name would count as one.
 
 These rely on the system. A disk that has neither hard links nor a rename that refuses a taken name
@@ -117,6 +123,8 @@ placed.
 - Saving a file that's read whole, such as a pipe, and comparing a file whose name is taken.
 - That a new file is whole or missing after a kill, a power loss, or a failed write or sync, early
   ones included.
+- Reading an input's permissions and ACL, and giving its new file the mode that was worked out, even
+  if the input changes mid-run.
 - That a file that fails stays in its stage, even on a disk that ignores case.
 - That two runs at once don't write over each other, or remove each other's stages.
 - That the command's text and counts are the very same as the plain version's, and the built

@@ -1,14 +1,16 @@
 // Saves many new files with a few syncs, so that each is whole or missing, and none is overwritten.
 //
 // A file's home is the deepest of its folders that's already there. It's written in a stage in that
-// folder, so it gets the disk and the permissions that it would have if it were written in place.
-// Then the stages are synced, and their files moved out. A new folder moves with all that's in it,
-// unless a file of its stage has failed.
+// folder, so it gets the disk and the permissions that it would have if it were written in place,
+// less any that its input denies. Then the stages are synced, and their files moved out. A new
+// folder moves with all that's in it, unless a file of its stage has failed.
+import file_details
 import io
 import system { FsError }
 import unicode
 import unix { FileControl }
 import ./new_file { NewFile }
+import ./privacy { Access }
 import ./stage { HomePath, Stage }
 
 // Each of a batch's stages holds a file descriptor.
@@ -105,8 +107,8 @@ fn Batch.staged_path(self, home: Size, name: Str) -> Text {
   made.path_of(below)
 }
 
-// Keep the file open for as long as the NewFile is used.
-pub fn Batch.open(self, job: Job) -> (io.File, NewFile) {
+// Keep the file open for as long as the NewFile is used. It's made as private as `input`.
+pub fn Batch.open(self, job: Job, input: io.File) -> (io.File, NewFile) {
   name = @names[job.member.file]
   file = if job.member.is_taken {
     @out.open(name)
@@ -117,12 +119,37 @@ pub fn Batch.open(self, job: Job) -> (io.File, NewFile) {
     @create(job)
   }
 
+  @keep_private(job, input, file)
   target = NewFile {
     id: file.handle.id(),
     use: if job.member.is_taken { :compare } else { :write },
   }
 
   (file, target)
+}
+
+// Takes from the job's staged file, which is open as `output`, any permission that `input` denies.
+// Call this before writing any of that input's text.
+pub fn Batch.keep_private(self, job: Job, input: io.File, output: io.File) {
+  if job.member.is_taken { return }
+  access = Access.of(input)
+  {
+    made = file_details.metadata_of(output)
+    mode = access.narrow(u16(made.mode), made.group)
+    if mode == made.mode { return }
+
+    // A disk such as exFAT has one mode for all its files, and refuses or ignores a change. It can
+    // still take a file that the same people may read.
+    path = @staged_path(job.home, @names[job.member.file])
+    file_details.set_metadata(@out, path, mode: mode) catch e {
+      if e.reason is not :denied | :unsupported { fail e }
+    }
+
+    kept = u16(file_details.metadata_of(output).mode)
+    if (kept & ~mode & privacy.read_bits) != 0 { fail output.error(:denied) }
+  } catch e {
+    fail @error(job, e.reason)
+  }
 }
 
 // Returns true if it made the job's staged file, which is empty. If not, `open` tries again.

@@ -2,6 +2,7 @@
 //
 // Writes a rewritten copy of each file, and prints a count for each pair of terms.
 import cli
+import file_details
 import io
 import system
 import unix { FileControl }
@@ -137,6 +138,9 @@ claim never uses io.Folder.rename_new except [batch.Batch.publish_home]
 claim before io.Folder.rename_new(_, from, _) { stage.is_in_stage(from) }
 claim before io.Folder.remove_tree(_, path) { stage.is_stage(path) }
 
+// Only a file in a stage has its permissions changed, so one that's already there keeps its own.
+claim before file_details.set_metadata(_, path) { stage.is_in_stage(path) }
+
 // There's no other way to change a file, and none at all to replace a name.
 claim never uses files except [
   files.read,
@@ -146,6 +150,7 @@ claim never uses files except [
   io.Folder.open_to_write,
   system.OpenFile.write_at,
   system.OpenFile.resize,
+  file_details.set_metadata,
   io.Folder.rename_new,
   io.Folder.remove_tree,
   io.Folder.lock,

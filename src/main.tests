@@ -7,7 +7,7 @@ import ./reference
 import ./samples
 import server/scenarios {
   CommandResult, check_all_or_nothing, check_concurrent, main_host, power_loss, read_file,
-  remove_file, run_command, set_disk_fault, wait, write_file,
+  run_command, set_disk_fault, wait, write_file,
 }
 
 fn with_tool(scene: fn()) { with_main(main, scene) }
@@ -765,12 +765,13 @@ test "a private page's new file is never open to others, even if the page is mad
           unfinished = paths.filter(path => path.starts_with("{out}/."))
           expect not unfinished.any(is_exposed)
           if change == "replaced" {
-            remove_file("b.md")
-            write_file("b.md", "")
+            io.save_private("next.md", "a secret cat")
+            io.rename("next.md", "b.md")
+          } else if change == "edited" {
+            file_details.chmod("b.md", 0o600)
+            write_file("b.md", "a secret cat")
           }
 
-          file_details.chmod("b.md", 0o600)
-          if change != "none" { write_file("b.md", "a secret cat") }
           not unfinished.is_empty()
         },
       )
@@ -785,5 +786,35 @@ test "a private page's new file is never open to others, even if the page is mad
     }
 
     expect was_staged
+  })
+}
+
+test "a disk whose modes can't be changed takes only the pages that all may read" with scenarios {
+  with_tool(() => {
+    file_details.chmod("a.md", 0o600)
+    main_host().edit_disk(disk => { disk.fixed_mode = 0o777 })
+    expect run_command("a.md part/b.md -g pairs -o new") == CommandResult {
+      exit_code: 1,
+      stdout: counts(2, 0, 0),
+      stderr: "reterm: new/a.md: access is denied\n",
+    }
+
+    expect new_files() == ["new/part/b.md"]
+  })
+}
+
+test "a file whose permissions can't be narrowed isn't saved" with scenarios {
+  with_tool(() => {
+    file_details.chmod("a.md", 0o600)
+    FileControl.chmod_in.answer_next(:failed(each(:denied, :other)))
+    result = run_command("a.md -g pairs -o new")
+    expect (result.exit_code, result.stdout, new_files()) == (1, counts(0, 0, 0), [])
+  })
+}
+
+test "whatever fails, a private page's new file is whole or missing" with scenarios {
+  with_tool(() => {
+    file_details.chmod("part/b.md", 0o600)
+    check_all_or_nothing("part/b.md -g pairs -o new")
   })
 }

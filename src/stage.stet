@@ -2,6 +2,9 @@
 //
 // A run holds a lock on each of its stages. So one that isn't locked was left by a run that was
 // killed, and the next run removes it.
+//
+// Only its owner can enter a stage. So nobody can open a file there before it's been made as
+// private as its input, and read it later.
 import codec
 import io
 
@@ -39,12 +42,12 @@ fn is_stage_name(name: Str) -> Bool {
 
 pub fn Stage.new(out: io.Folder, home: HomePath) -> Stage {
   claim if succeeds {
-    any io.Folder.make_folders(_, made) returned _ { made == result.path }
+    any io.Folder.make_folders(_, made, mode) returned _ { made == result.path and mode == 0o700 }
   }
 
   loop {
     path = "{home}{prefix}{codec.hex(Random.bytes(random_bytes))}"
-    out.make_folders(path, durable: false)
+    out.make_folders(path, mode: 0o700, durable: false)
 
     // Until it's locked, another run may take it for a stale one. Then this tries another name.
     lock = out.subfolder(path).lock(wait: 0s) catch e {

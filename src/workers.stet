@@ -115,7 +115,7 @@ fn Worker.begin(edit self, job: Size) {
   input = io.open(@path_of(job)) catch e { return give_up(job, e) }
   opened = input.stat() catch e { return give_up(job, e) }
   if opened.kind is not :file or opened.size == 0 { return @rewrite_whole(job, input) }
-  (output, target) = @files.open(@jobs[job]) catch e { return give_up(job, e) }
+  (output, target) = @files.open(@jobs[job], input) catch e { return give_up(job, e) }
 
   source = Source { id: input.handle.id(), size: opened.size, piece_size: @setup.sizes.piece }
   assembly = Assembly(source.piece_count(), @counts.size)
@@ -132,7 +132,7 @@ fn Worker.rewrite_whole(edit self, job: Size, input: io.File) {
   Work.end_unopened()
   outcome = {
     @rewrite_bytes(job, input.read_all())
-    (_output, target) = @files.open(@jobs[job])
+    (_output, target) = @files.open(@jobs[job], input)
     @save_whole(job, target)
   } catch e {
     Outcome.failed(e)
@@ -243,7 +243,9 @@ fn Worker.finish(edit self, take transfer: Transfer) -> Outcome {
   // The pieces of a file that has changed may be from different versions, so it's read again.
   // `io.read` would take a longer version that's saved meanwhile for more of this one.
   if transfer.fault is some(:unread) or transfer.input.stat() != transfer.opened {
-    @rewrite_bytes(job, io.open(@path_of(job)).read_all())
+    input = io.open(@path_of(job))
+    @rewrite_bytes(job, input.read_all())
+    @files.keep_private(@jobs[job], input, transfer.output)
     return @save_whole(job, transfer.target)
   }
 
