@@ -3,32 +3,12 @@
 ## Open questions
 SPEC.md is silent on these. Each says what the program does today.
 
-- **Should a protected phrase be found more loosely still?** No warning says that one was never
-  found, and a Japanese phrase isn't found across a line break, since it has no space there.
-- **Should a folder be removed on its name alone?** One that's named exactly like a killed run's
-  hidden folder is, with all that's in it, even an input. A marker file inside could tell them
-  apart, but a run that was killed before it wrote one would then leave its folder for good.
 - **Should a new file take its input's group?** It gets the usual one. If that differs, or the input
   has an ACL, the new file's group and others get only what the input denies nobody. So 0644 stays
   0644, but 0640 gives 0600, since 0640 would let another group read it.
 - **What if the output's disk can't change permissions,** as exFAT can't? A file fails if that would
   let anyone read it whom its input doesn't. Any other is saved, though its mode may let more people
   write or run it. Otherwise such a disk could take no files at all.
-- **Should a term match when it's wrapped over two lines?** It doesn't: a space in an old term
-  matches one space. Otherwise a heading's last word could be joined to the line below it. A
-  protected phrase does match across a line break, since that only leaves more text alone.
-- **Should protected phrases ignore case?** They do, so protecting "Windows" protects "windows" too.
-- **Is `_` part of a word?** It is, which keeps `widget_id` safe but misses Markdown's `_widget_`.
-- **Is the capital in a pair such as `Widget` to `gadget` meant?** It's taken to be, so "Widget"
-  becomes "gadget" even at the start of a sentence. With `widget` to `gadget`, it becomes "Gadget".
-- **Should more capitals be carried over?** Only a space begins a word for that, so with `sign-up`
-  to `opt-in`, "Sign-Up" becomes "Opt-in". And the glossary's later capitals stay unless the text
-  has none at all, so with `Sign In` to `Log On`, "Sign in" becomes "Log On".
-- **Should it know a manual's language?** It doesn't. Turkish "iptal" is capitalized as "IPTAL",
-  Greek "οδός" misses "ΟΔΟΣ", and Korean "위젯" misses "위젯을", whose particle is part of the word.
-- **Is a size and a time enough to tell that an input has changed?** An input is read again only if
-  one of them differs. So one that's overwritten mid-run by a tool that keeps both may come out as a
-  mix of two versions. Reading every input twice would catch that.
 
 ## Rules that must always hold
 1. My protected phrases are never touched, even by a term that only overlaps one.
@@ -44,16 +24,21 @@ SPEC.md is silent on these. Each says what the program does today.
 ## Other rules
 - Word characters are letters, digits, accents, `_`, soft hyphens and the joiners U+200C and U+200D.
   A hyphen, a dot or an apostrophe ends a word, so "widget's" and "widget-based" match `widget`.
+- For terms, `_` is part of a word, which keeps `widget_id` safe but misses Markdown's `_widget_`.
+- A term that's wrapped over two lines is missed: a space in an old term matches one space.
 - A term never begins or ends on either side of an apostrophe (`'` or `’`) between n and t, in any
-  case, or of a dot between two of the digits 0 to 9. So `can` misses "can't", and `version 2` misses
-  "version 2.5". A term may contain one, as `won't` does, and a shorter term at the same place still
-  applies. None of this limits a protected phrase.
+  case, or of a dot between two of the digits 0 to 9. So `can` misses "can't", and `version 2`
+  misses "version 2.5". A term may contain one, as `won't` does, and a shorter term at the same
+  place still applies. None of this limits a protected phrase.
 - Only the text on both sides makes an edge, so `.NET` matches in "ASP.NET".
 - In Chinese, Japanese, Thai, Lao, Khmer and Burmese, which have no spaces, a term may start or end
   at any character, but doesn't part one from its marks.
 - Case is compared a letter at a time, so "ß" matches "ẞ" but not "SS". Turkish "İ" and "ı" match
   only themselves, and so do the Kelvin sign and the long s. Text isn't normalized: "é" doesn't match
   "e" followed by an accent.
+- No language's own rules are known. Turkish "iptal" is capitalized as "IPTAL", Greek "οδός" misses
+  "ΟΔΟΣ", and Korean "위젯" misses "위젯을", whose particle is part of the word.
+- Protected phrases ignore case, so protecting "Windows" protects "windows" too.
 - If the longest term at a position overlaps a protected phrase, a shorter one there still applies.
 - A protected phrase begins at a word's edge or just after an underscore, and ends at a word's edge
   or just before one. A space in it matches any run of white space, and `'` and `’` match each
@@ -61,12 +46,18 @@ SPEC.md is silent on these. Each says what the program does today.
 - Once the white space between two of a protected phrase's words has had a line break (LF or CR),
   `>` marks may count as more of it. They may also be the phrase's own, as in "File > Save", and
   every reading is protected.
+- A protected phrase is only found across a line break where it has a space, so a Japanese one
+  isn't. No warning says that a phrase was never found.
 - Text that's spelled just as the glossary's old term gets the new term just as written.
 - So does text with a capital directly after a letter, before its first space, as in "WiFi" or "API
   key", even at a sentence's start. All capitals are still carried over, and so is a title with more
   capitalized later words than the glossary's old term has, as in "API Key" for `api key`.
 - In any other mix of cases that fits no row of README.md's table, only the words' first letters
   count. If those fit no row either, as in "sign In", the new term is as written.
+- The glossary's own capitals are meant. With `Widget` to `gadget`, "Widget" becomes "gadget" even
+  at a sentence's start. Its later capitals stay unless the text has none at all, so with `Sign In`
+  to `Log On`, "Sign in" becomes "Log On".
+- Only a space begins a word for capitals, so with `sign-up` to `opt-in`, "Sign-Up" gives "Opt-in".
 - A new word with capitals of its own, such as iPhone or API, keeps them, unless the text found is
   all capitals. One capital letter alone counts as capitalized, and not as all capitals.
 - Markup isn't understood, so terms in code blocks and links are replaced too.
@@ -77,15 +68,19 @@ SPEC.md is silent on these. Each says what the program does today.
   the last `..`. If two inputs would get one path, the run is refused.
 - A new file has the usual permissions, less any that its input denies the group or others. With
   umask 022, 0600 and 0640 stay, and 0444 and 0755 give 0644. A file that's already there keeps its
-  own. Only the input's own permissions count, and not its folders'. A shell's pipe usually has 0600.
-  New folders have the usual permissions, and an output folder's default ACL still applies.
+  own. Only the input's own permissions count, and not its folders'. A shell's pipe usually has
+  0600. New folders have the usual permissions, and an output folder's default ACL still applies.
 - If a new file's name is taken, that input fails, unless the file there already has exactly the new
   bytes. So a run can be repeated, but a changed glossary needs a fresh folder.
 - An input that isn't UTF-8 fails, and gets no new file.
+- Its size and time tell whether an input has changed mid-run, and then it's read again. So one
+  that's overwritten by a tool that keeps both may come out as a mix of two versions.
 - New files get their names together, near the end of a run. Until then they're in a hidden folder
   inside the output folder, named `.reterm-unfinished-` and 16 small hex digits. Only its owner can
   enter it. A killed run leaves it behind, and that user's next run that saves a file beside it
   removes it, unless the disk has no locks.
+- Those hidden folders' names are reserved. A folder of yours with exactly such a name is removed
+  like a killed run's, with all that's in it, even an input.
 - A large run syncs the output's whole disk, so it may wait for other programs' writes too. If a
   sync fails, so do all the files that may have shared it, even in other folders. If it's the last
   one, they have their names by then, and are whole. The same command, run again, counts them.

@@ -42,8 +42,8 @@ wins, and then the longest. Replacement text is never searched, so two terms can
 A name such as "WiFi" or "API key" doesn't pass on its capital, and gets the new term as written.
 
 A protected phrase is found in any case, with `'` or `’`, inside `_…_`, and wrapped over lines, even
-in a `>` quotation. Plurals and forms with `&nbsp;` must still be listed: "Visa Master Card" protects
-neither "Visa Master Cards" nor `Visa&nbsp;Master Card`.
+in a `>` quotation. Plurals and forms with `&nbsp;` must still be listed: "Visa Master Card"
+protects neither "Visa Master Cards" nor `Visa&nbsp;Master Card`.
 
 [NOTES.md](NOTES.md) has the finer rules, and the open questions.
 
@@ -64,8 +64,11 @@ syncing the new files, so they vary with the disk.
 
 A piece ends at white space that no phrase could span. A file that has none, a file that changes
 while it's read, or a pipe is held in memory whole. That takes about twice its size, and some 20
-bytes for each possible match. Terms that share their first 16 bytes are all possible matches at
-once, so 2,000 of those can take 50 times the size of a text that's full of them.
+bytes for each possible match. Terms that share their first word (up to 8 bytes of it) and the next
+8 bytes are all possible matches at once. Here `_` ends a word too, so `config_option_…` is such a
+start. A thousand of those are over ten times slower, and 2,000 can take 50 times the size of a text
+that's full of them. A protected phrase that begins with `>` takes time by the square of the number
+of empty quoted lines in a row.
 
 ## What's proved and what's tested
 The proofs are about the code that the command runs, vector search included. They hold for every
@@ -74,8 +77,9 @@ glossary and UTF-8 text, unless the run panics or never ends, which only the tes
 **Rewriting a text** (`Rewriter.rewrite_into`, against the definitions in src/rules.stet):
 - Only old terms are replaced, and only with a word's edge at both ends. Neither end is beside the
   apostrophe of n't, or a dot between digits.
-- A protected phrase comes through byte for byte, wherever it has a word's edge or an underscore at
-  each end.
+- A protected phrase comes through byte for byte, wherever each of its ends has a word's edge, or an
+  underscore just outside it. That's with either apostrophe, and however the `>` marks between its
+  lines are read.
 - No term is missed. One is left only if it overlaps a protected phrase, or an earlier or longer
   match that's replaced. Just one choice of places fits these rules.
 - Each match gets its own pair's new term. All else is the original, so no replacement is replaced
@@ -85,8 +89,9 @@ glossary and UTF-8 text, unless the run panics or never ends, which only the tes
 
 The plain version in src/reference.stet is proved to follow the same rules. The definitions share
 four things with the code, so these are only tested: which characters are cases of one letter, which
-are part of a word or are accents, how capitals are carried over, and how a protected phrase is split
-into words. The tests compare them with a plain search that shares no code with the program.
+are part of a word, accents, apostrophes or line breaks, how capitals are carried over, and how a
+protected phrase is split into words. The tests compare them with a plain search that shares no code
+with the program.
 
 **A file in pieces,** as long as the file doesn't change while it's read:
 - The pieces hold each of its bytes once, and no term or protected phrase spans a cut.
@@ -99,14 +104,15 @@ into words. The tests compare them with a plain search that shares no code with 
 These stop at the board that the cores share. That it hands out every file and piece, and gives each
 core the right file and its own piece's offset, is only tested, with the cores in many orders.
 
-**Your files** (the claims above `main`). A stage is a folder with the hidden name in NOTES.md.
+**Your files** (the claims above `main`, and in src/stage.stet and src/privacy.stet). A stage is a
+folder with the hidden name in NOTES.md.
 - A file is only ever created, or opened for writing, inside a stage. So no other is written to.
 - Only what's in a stage is moved, only after that stage has been synced, and never over a name
   that's taken. Once a stage's sync has failed, nothing more is moved from any that were open.
 - A stage is created with mode 0700, and only a file in a stage has its permissions changed.
 - The mode that's worked out for a new file gives its group and others nothing that the input's mode
-  denies them, whichever groups they're in. If the two files have one group and the input has no ACL,
-  nothing else is taken away.
+  denies them, whichever groups they're in. If the two files have one group and the input has no
+  ACL, nothing else is taken away.
 - Only stages are removed. A folder of yours with exactly such a name would count as one.
 
 These rely on the system. A disk that has neither hard links nor a rename that refuses a taken name
