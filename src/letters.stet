@@ -315,7 +315,6 @@ pub inline fn are_term_edges(text: [u8], start: Size, end: Size) -> Bool {
   }
 
   proof ascii_edge(text, start)
-  proof ascii_edge(text, end)
   true
 }
 

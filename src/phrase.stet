@@ -58,9 +58,6 @@ fn Phrase.new(text: Str, role: Role) -> Phrase {
 
     proof letters.folded_stays(text, 0, at)
     capitals.push_char(usual_capital(c))
-    prove every i in 0..at {
-      if is_char_at(folded, i) { has_capital_at(capitals, folded, i) }
-    }
 
     at += size
   }
@@ -251,7 +248,6 @@ fn Phrase.end_after(self, text: [u8], start: Size, matched: Size) -> Size? {
 
     (wanted, wanted_size) = letters.char_at(@folded, done)
     (c, size) = letters.char_at(text, at)
-    proof letters.folds_well(c)
     if @is_gap(wanted) {
       if not c.is_space() { return none }
       end = letters.skip_spaces(text, at)

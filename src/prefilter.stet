@@ -161,6 +161,7 @@ fn add(edit tables: Tables, phrase: Phrase, group: Group) {
   // The cases of a letter can differ in size, so the next one can be at any of several offsets.
   var offsets: List<Offset> = [0], done: Size = 0
   while done < phrase.folded.size and not offsets.is_empty() {
+    // Each spelling has passed so far, and goes on at one of the offsets.
     invariant is_on_track(tables, phrase.pattern(), group, done, offsets)
 
     (c, size) = letters.char_at(phrase.folded, done)

@@ -57,6 +57,7 @@ fn Reference.find_all(self, text: Str) -> Found {
 
   var found = Found {}
   for start in 0..text.size {
+    // All that's been found is there.
     invariant found.is_sound(@terms, text)
     invariant every earlier in 0..start {
       every next in @phrases { found.has(next, text, earlier) }
@@ -64,8 +65,6 @@ fn Reference.find_all(self, text: Str) -> Found {
 
     if letters.is_continuation_byte(text[start]) { continue }
     for at, next in @phrases {
-      invariant found.is_sound(@terms, text)
-
       invariant every i in 0..at { found.has(@phrases[i], text, start) }
 
       found.add(@terms, next, text, start)

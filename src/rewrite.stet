@@ -86,7 +86,6 @@ pub fn Rewriter.rewrite_into(self, text: [u8], edit space: Workspace, edit count
   spec room = space.bytes.size
   spec var passed = 0
   proof search.terms_are_hit(@index, text, space.hits)
-  prove @is_settled_but(hits, text, [])
   loop {
     // The rules hold but for the hits that are left, and the output is right up to the last match.
     invariant @is_settled_but(hits, text, progress.chosen)

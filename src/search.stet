@@ -237,6 +237,8 @@ simd fn Index.add_hits(self, chunk_start: Size, end: ProofOnly<Int>, count: Size
       hits.protected,
       if at == 0 { chunk_start } else { chunk_start + passed[fitting[at - 1]] + 1 },
     )
+
+    // Each probe that's been passed has all its hits.
     invariant every i in fitting[..at] { @has_probe_hits(hits, chunk_start, i) }
 
     spec before = hits
@@ -248,11 +250,7 @@ simd fn Index.add_hits(self, chunk_start: Size, end: ProofOnly<Int>, count: Size
   }
 
   prove every i in 0..passed.size { @has_probe_hits(hits, chunk_start, i) } by {
-    if hits.probes.lanes[i] == 0 {
-      nothing_fits(self, hits, chunk_start, i)
-    } else {
-      prove fitting.has(u16(i))
-    }
+    if hits.probes.lanes[i] == 0 { nothing_fits(self, hits, chunk_start, i) }
   }
 }
 

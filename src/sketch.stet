@@ -135,6 +135,7 @@ pub fn Sketch.add(edit self, c: Char) {
   spelling = letters.spell(c)
   is_letter = is_common_char(c)
   for i, byte in spelling.bytes {
+    // The character's first `i` marks have been added.
     invariant @bytes == old @bytes + marks_of(c, @ends_in_letter)[..i]
 
     is_start = i == 0 and not (is_letter and @ends_in_letter)

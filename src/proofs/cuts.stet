@@ -111,7 +111,6 @@ pub proof fn stops_at_cut(
       gap_leads_to(pattern, later, text, cut, false, gap_end)
       gap_leads_to(pattern, done, text, cut, has_broken, gap_end)
       prove later >= pattern.folded.size or pattern.rest_end(later, text, cut) is none
-      prove if pattern.is_gap_at(done) { pattern.reading_end(done, text, cut, has_broken) is none }
     }
   }
 }

@@ -153,13 +153,10 @@ proof fn gap_fits(
   claim wide.fits(text[start..]) or has_rest(one_byte, pattern, done + 1, text, start)
 
   (view, offset, at) = (text[start..], so_far.bytes.size, start + so_far.bytes.size)
-  prove letters.is_char_at(text, at) and letters.char_in(text, at).is_space()
-  prove letters.size_at(pattern.folded, done) == 1
   if sketch.starts_letter(text, at) { sketch.common_char_is_in_word(letters.char_in(text, at)) }
   sketch.mark_has_bits(view, offset)
   sketch.mark_has_bits(view, offset + 1)
   if '>' < sketch.byte_at(text, at + 1) < 0x80 {
-    prove letters.after_spaces(text, at) == at + 1
     prove pattern.rest_end(done, text, at) == pattern.rest_end(done + 1, text, at + 1)
   }
 }

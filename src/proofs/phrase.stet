@@ -44,18 +44,7 @@ proof fn usual_char_matches(phrase: Phrase, text: [u8], start: Int, at: Int) {
   (c, size) = (char_in(phrase.folded, at), size_at(phrase.folded, at))
   capital = usual_capital(c)
 
-  if capital == c {
-    letters.bytes_are_char(text, start + at, c)
-  } else {
-    found = if text[start + at] == phrase.small[at]
-        and text[start + at + size - 1] == phrase.small[at + size - 1] {
-      c
-    } else {
-      capital
-    }
-
-    letters.bytes_are_char(text, start + at, found)
-  }
+  if capital == c { letters.bytes_are_char(text, start + at, c) }
 }
 
 proof fn usual_start_matches(phrase: Phrase, text: [u8], start: Int, from: Int, to: Int) {
@@ -75,7 +64,6 @@ proof fn usual_start_matches(phrase: Phrase, text: [u8], start: Int, from: Int, 
       usual_char_matches(phrase, text, start, next)
       letters.folds_well(char_in(text, start + from))
       letters.folds_well(char_in(text, start + next))
-      prove phrase.pattern().rest_end(from, text, start + next) is none
     }
 
     usual_start_matches(phrase, text, start, next, to)

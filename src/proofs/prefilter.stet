@@ -127,34 +127,6 @@ proof fn groups_let_through(filter: Prefilter, pattern: Pattern) {
     has_a_group(filter.tables, pattern, true),
     has_a_group(filter.tables, pattern, false)
   claim filter.lets_through(pattern)
-
-  prove every text: List<u8> {
-    every start in 0..text.size {
-      if pattern.rest_end(0, text, start) is not none { filter.has_start(text, start) }
-    }
-  } by {
-    start_passes(filter, pattern, text, start)
-  }
-}
-
-proof fn start_passes(filter: Prefilter, pattern: Pattern, text: List<u8>, start: Int) {
-  require pattern.begins_with_char(),
-    has_a_group(filter.tables, pattern, true),
-    has_a_group(filter.tables, pattern, false)
-  require text.size <= 1 << 48, pattern.rest_end(0, text, start) is not none
-  claim filter.has_start(text, start)
-
-  is_letter = sketch.starts_letter(text, start)
-  prove every group in 0..group_count {
-    if (group < letter_group_count) == is_letter and is_in_group(filter.tables, pattern, group) {
-      filter.has_start(text, start)
-    }
-  } by {
-    prove passes(filter.tables, group, text, start, prefix_size)
-    prove every count in 0..probes.size + 1 {
-      has_bit(groups_after(filter, text, start, count), group)
-    }
-  }
 }
 
 spec fn has_form(tables: Tables, group: Int, form: Char, offset: Int, next: [Offset]) -> Bool {

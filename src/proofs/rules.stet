@@ -98,7 +98,6 @@ pub proof fn gap_takes_spaces(
   decreases text.size - at
 
   after = at + size_at(text, at)
-  letters.folds_well(char_in(text, after))
   if is_char_at(text, after) and char_in(text, after).is_space() {
     gap_takes_spaces(
       pattern,

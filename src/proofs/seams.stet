@@ -28,10 +28,6 @@ proof fn cut_is_edge(cuts: Cuts, text: [u8], at: Int) {
   require is_utf8(text), at == 0 or at == text.size or cuts.is_at(text, at)
   claim is_edge(text, at) and not is_continuation_byte(text, at)
   claim at == 0 or at == text.size or text[at] is ' ' | '\n' | '\r'
-
-  if 0 < at < text.size {
-    prove text[at] == ' ' or text[at] == '\n' or text[at] == '\r'
-  }
 }
 
 proof fn same_rest(
@@ -56,7 +52,6 @@ proof fn same_rest(
   decreases to - at
 
   same_edge(cuts, text, from, to, at)
-  cut_is_edge(cuts, text, to)
   if at < to and done < pattern.folded.size {
     letters.char_in_part(text, from, to, at - from)
     (c, next) = (char_in(text, at), at + size_at(text, at))
@@ -255,10 +250,6 @@ proof fn output_grows(
   }
 }
 
-proof fn moving_keeps_count(chosen: [Match], by_size: Int, pair: Int) {
-  claim rules.count_of(all_moved(chosen, by_size), pair) == rules.count_of(chosen, pair)
-}
-
 proof fn first_pieces_join(source: Source, cuts: Cuts, text: [u8], choices: [List<Match>]) {
   require is_utf8(text), text.size == source.size
   require every number, chosen in choices {
@@ -284,8 +275,6 @@ proof fn first_pieces_join(source: Source, cuts: Cuts, text: [u8], choices: [Lis
     output_grows(cuts.terms, text, from, to, earlier, last, to - from)
     prove every pair: Size {
       rules.count_of(whole, pair) == rules.count_of(earlier, pair) + rules.count_of(last, pair)
-    } by {
-      moving_keeps_count(last, from, pair)
     }
   }
 }

@@ -37,8 +37,6 @@ pub proof fn char_fits(longer: Sketch, before: Sketch, c: Char, text: [u8]) {
 
   prove every i in 0..size {
     mark_at(text, at + i) == marks_of(c, before.ends_in_letter)[i]
-  } by {
-    cases i == 0
   }
 
   prove every i in at..at + size {
@@ -46,7 +44,6 @@ pub proof fn char_fits(longer: Sketch, before: Sketch, c: Char, text: [u8]) {
   }
 
   prove longer.fits(text)
-  prove ends_letter(text, at + size - 1) == is_common_char(c)
 }
 
 pub proof fn mark_has_bits(text: [u8], at: Int) {
@@ -77,10 +74,7 @@ pub proof fn edge_is_token(text: [u8], base: Int, at: Int) {
   spec view = text[base..]
   claim is_token(view, at - base) and not is_first_of_two(view, at - base - 1)
 
-  prove not is_continuation_byte(text, at)
   prove every i in base..text.size + 2 { byte_at(view, i - base) == byte_at(text, i) }
-  if at > base and text[at - 1] >= 0xc0 { letters.next_char(text, at - 1) }
-  prove not is_first_of_two(view, at - base - 1)
   if starts_letter(view, at - base) and ends_letter(view, at - base - 1) {
     start = if is_first_of_two(view, at - base - 2) { at - 2 } else { at - 1 }
     prove base <= start
@@ -88,7 +82,6 @@ pub proof fn edge_is_token(text: [u8], base: Int, at: Int) {
       and starts_letter(text, start)
       and starts_letter(text, at)
     letters.next_char(text, start)
-    letters.next_char(text, at)
     prove letters.start_before(text, at) == start
     common_char_is_in_word(char_in(text, start))
     common_char_is_in_word(char_in(text, at))
