@@ -1,30 +1,34 @@
 # Notes
 
 ## Open questions
-SPEC.md is silent on these. Each says what the program does today.
+The ticket for `--markdown` can be read two ways on these. Each says what the program does today.
 
-- **Should a new file take its input's group?** It gets the usual one. If that differs, or the input
-  has an ACL, the new file's group and others get only what the input denies nobody. So 0644 stays
-  0644, but 0640 gives 0600, since 0640 would let another group read it.
-- **What if the output's disk can't change permissions,** as exFAT can't? A file fails if that would
-  let anyone read it whom its input doesn't. Any other is saved, though its mode may let more people
-  write or run it. Otherwise such a disk could take no files at all.
+- **May a closing fence have list marks in its margin?** No, only an opening one. So a line such as
+  `- ~~~` inside a block is more code, as it is to CommonMark.
+- **Is `<!-->` a whole comment?** No, the `-->` has to come after the `<!--`. So that one runs on to
+  the next `-->`, or the file's end.
 
 ## Rules that must always hold
 1. My protected phrases are never touched, even by a term that only overlaps one.
 2. Replacement text is never replaced again, so two terms can swap.
 3. Where terms overlap, the earliest wins, and then the longest.
-4. No term is missed or found inside a word: the output is that of a plain search for every term.
+4. No term is missed or found inside a word: the output and counts are those of a plain search of
+   the whole file for every term. With `--markdown` that's every term in prose, and the underscores
+   of emphasis aren't part of a word.
 5. Everything but the replaced terms comes through byte for byte.
 6. Each pair's count is the number of times that it was replaced in the files that were written.
 7. None of my files is ever overwritten, and no new file is left half written.
 8. A new file gives its group and others no permission that its input denies them, and they can't
-   read it while it's being written.
+   read it while it's being written. The exception is a disk that can't change permissions, where
+   they may be able to write or run it, but still not to read it.
+9. With `--markdown`, all markup comes through byte for byte, wherever it falls and however long it
+   is, in a file of any size.
 
 ## Other rules
 - Word characters are letters, digits, accents, `_`, soft hyphens and the joiners U+200C and U+200D.
   A hyphen, a dot or an apostrophe ends a word, so "widget's" and "widget-based" match `widget`.
-- For terms, `_` is part of a word, which keeps `widget_id` safe but misses Markdown's `_widget_`.
+- For terms, `_` is part of a word, which keeps `widget_id` safe, and misses `_widget_` unless
+  `--markdown` is given.
 - A term that's wrapped over two lines is missed: a space in an old term matches one space.
 - A term never begins or ends on either side of an apostrophe (`'` or `’`) between n and t, in any
   case, or of a dot between two of the digits 0 to 9. So `can` misses "can't", and `version 2`
@@ -60,7 +64,7 @@ SPEC.md is silent on these. Each says what the program does today.
 - Only a space begins a word for capitals, so with `sign-up` to `opt-in`, "Sign-Up" gives "Opt-in".
 - A new word with capitals of its own, such as iPhone or API, keeps them, unless the text found is
   all capitals. One capital letter alone counts as capitalized, and not as all capitals.
-- Markup isn't understood, so terms in code blocks and links are replaced too.
+- Without `--markdown`, terms in code blocks and links are replaced too.
 - Terms and phrases are trimmed of white space and byte-order marks, blank lines are skipped, and
   there are no comments. A phrase's line may end in a CR alone, but a glossary like that is refused.
 - A glossary with a blank term, or the same old term twice in any case, is refused.
@@ -70,6 +74,11 @@ SPEC.md is silent on these. Each says what the program does today.
   umask 022, 0600 and 0640 stay, and 0444 and 0755 give 0644. A file that's already there keeps its
   own. Only the input's own permissions count, and not its folders'. A shell's pipe usually has
   0600. New folders have the usual permissions, and an output folder's default ACL still applies.
+- A new file gets the usual group, and not its input's. If those differ, or the input has an ACL,
+  the new file's group and others get only what the input denies nobody. So 0644 stays 0644, but
+  0640 gives 0600.
+- On a disk that can't change permissions, such as exFAT, a file fails if anyone could read it whom
+  its input doesn't allow. Any other is saved.
 - If a new file's name is taken, that input fails, unless the file there already has exactly the new
   bytes. So a run can be repeated, but a changed glossary needs a fresh folder.
 - An input that isn't UTF-8 fails, and gets no new file.
@@ -86,3 +95,34 @@ SPEC.md is silent on these. Each says what the program does today.
   one, they have their names by then, and are whole. The same command, run again, counts them.
 - If a file can't be given its name, and its input has changed or gone by then, no counts are
   printed, since they'd be wrong. The run says so, and exits with 1.
+
+## Rules with `--markdown`
+- A term that overlaps markup is neither replaced nor counted, and a shorter one at the same place
+  still applies. Protected phrases are found as ever, even across markup.
+- Markup is found in the original text, from its start, after any byte-order mark there. What opens
+  first wins, and nothing opens inside it. Lines end in LF or CRLF, so a CR alone ends none.
+- A line's margin is its leading spaces, tabs and `>` marks. A paragraph ends before a line that's
+  only margin, or that could open a code block.
+- A line opens a **code block** if its margin is followed by three or more tildes, or three or more
+  backticks with no later backtick on the line. That margin may also hold list marks: `-`, `*`, `+`,
+  or digits with `.` or `)`, each followed by a space. The block runs from that line's start through
+  the next line that has just a margin with equally many `>`, at least as many of the same fence
+  character, and perhaps spaces or tabs.
+- **Inline code** is a run of backticks, through the next run of exactly that length in its
+  paragraph.
+- A **comment** is `<!--` through the next `-->`.
+- A **tag** is `<` and an ASCII letter or `/`, through the next `>` in its paragraph, even if that's
+  a quotation's mark.
+- A **link target** is `](` through its matching `)` on that line, counting nested parentheses.
+- A **link definition** is `]:`, any spaces or tabs, and what follows up to white space. That's any
+  `]:` in prose, on a line that begins, after its margin, with `[` but not `[^`.
+- An **address** is `http://` or `https://`, in small letters, up to white space, `<` or a backtick.
+- The white space that ends a definition or an address is any of Unicode's, such as a no-break or an
+  ideographic space.
+- An unclosed block or comment runs to the file's end. Any other unclosed opener is prose, and for
+  inline code that's the whole run of backticks.
+- In prose only, a backslash makes a following backslash, backtick, `<` or `]` an ordinary
+  character. A run of backticks may begin right after one that's been made ordinary.
+- A term may also begin just after a run of underscores that has no word character before it, and
+  end just before one that has none after it. That's the whole run, so `_id` misses `__id`. The
+  scripts that have no spaces don't count as word characters here.
