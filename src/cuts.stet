@@ -28,7 +28,7 @@ fn join_of(before: Char, after: Char) -> (Char, Char) {
 }
 
 pub type Cuts { joins: Joins, pub readonly terms: ProofOnly<Glossary> }
-  claim every pair in @terms.pairs { has_joins(@joins, rules.term_pattern(pair).folded) }
+  claim every pair in @terms.pairs { has_joins(@joins, letters.folded_from(pair.old_term, 0)) }
   claim every phrase in @terms.protected {
     if rules.protected_pattern(phrase) is some(pattern) { has_joins(@joins, pattern.folded) }
   }
@@ -38,13 +38,15 @@ pub fn Cuts.new(terms: Glossary) -> Cuts {
 
   var joins: Joins = Set()
   for at, pair in terms.pairs {
-    invariant every i in 0..at { has_joins(joins, rules.term_pattern(terms.pairs[i]).folded) }
+    invariant every i in 0..at {
+      has_joins(joins, letters.folded_from(terms.pairs[i].old_term, 0))
+    }
 
     add_joins(edit joins, letters.fold_text(pair.old_term))
   }
 
   for at, phrase in terms.protected {
-    invariant every pair in terms.pairs { has_joins(joins, rules.term_pattern(pair).folded) }
+    invariant every pair in terms.pairs { has_joins(joins, letters.folded_from(pair.old_term, 0)) }
     invariant every i in 0..at {
       if rules.protected_pattern(terms.protected[i]) is some(pattern) {
         has_joins(joins, pattern.folded)
@@ -162,7 +164,7 @@ pub proof fn nothing_spans(cuts: Cuts, text: [u8], cut: Int, found: Match) {
     if rules.is_term(cuts.terms, text, found) {
       stops_at_cut(
         cuts,
-        rules.term_pattern(cuts.terms.pairs[found.pair]),
+        rules.term_pattern(cuts.terms.pairs[found.pair], cuts.terms.is_markdown),
         0,
         text,
         found.span.start,

@@ -4,7 +4,9 @@ import ./letters
 
 pub type Term = Text where it.size > 0
 pub data Pair { old_term: Term, new_term: Term }
-pub data Glossary { pairs: List<Pair>, protected: List<Term> = [] }
+
+// `is_markdown` says that it's applied to Markdown, where terms are only replaced in prose.
+pub data Glossary { pairs: List<Pair>, protected: List<Term> = [], is_markdown: Bool = false }
 
 pub type Problem = not_two_columns | blank_term | repeated_term(first_line: Int)
 pub data BadLine { line: Int, problem: Problem }

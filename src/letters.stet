@@ -236,6 +236,46 @@ pub spec fn is_edge_for_term(text: [u8], at: Int) -> Bool {
     and not (is_link(text, at - 1, at) or is_link(text, at - 3, at))
 }
 
+// A run of underscores ends here, and has no word character before it.
+pub spec fn follows_emphasis(text: [u8], at: Int) -> Bool {
+  opaque
+
+  claim if result { text.get(at - 1) == '_' }
+
+  start = underscores_start(text, at)
+  start < at
+    and text.get(at) != '_'
+    and (start == 0 or not is_word_char(char_in(text, start_before(text, start))))
+}
+
+// A run of underscores begins here, and has no word character after it.
+pub spec fn precedes_emphasis(text: [u8], at: Int) -> Bool {
+  opaque
+
+  claim if result { text.get(at) == '_' }
+
+  end = underscores_end(text, at)
+  at < end
+    and text.get(at - 1) != '_'
+    and (end == text.size or not is_word_char(char_in(text, end)))
+}
+
+pub spec fn underscores_start(text: [u8], at: Int) -> Int {
+  claim result <= at and (result == at or result >= 0) and text.get(result - 1) != '_'
+  claim every i in result..at { text.get(i) == '_' }
+  decreases at
+
+  if text.get(at - 1) == '_' { underscores_start(text, at - 1) } else { at }
+}
+
+pub spec fn underscores_end(text: [u8], at: Int) -> Int {
+  claim at <= result <= max(at, text.size) and text.get(result) != '_'
+  claim every i in at..result { text.get(i) == '_' }
+  decreases text.size - at
+
+  if text.get(at) == '_' { underscores_end(text, at + 1) } else { at }
+}
+
 // From here on, `text` has to be UTF-8.
 //
 // Returns the character that starts at byte `at`, and its size in bytes.
@@ -300,6 +340,24 @@ inline fn is_beside_link(before: [u8], after: [u8]) -> Bool {
     ([.., 'n' | 'N', 0xe2, 0x80, 0x99], ['t' | 'T', ..]) => true
     else => false
   }
+}
+
+pub fn is_after_emphasis(text: [u8], at: Size) -> Bool {
+  require at <= text.size
+  claim result == follows_emphasis(text, at)
+
+  if text.get(at) == '_' { return false }
+  start = (text[..at].find_last_where(byte => byte != '_') else -1) + 1
+  start < at and (start == 0 or not is_word_char(char_before(text, start)))
+}
+
+pub fn is_before_emphasis(text: [u8], at: Size) -> Bool {
+  require at <= text.size
+  claim result == precedes_emphasis(text, at)
+
+  if text.get(at - 1) == '_' { return false }
+  end = text.skip(at, "_")
+  at < end and (end == text.size or not is_word_char(char_at(text, end).0))
 }
 
 // Like `is_term_edge` at both ends of a part of the text, which has more on each side.

@@ -18,6 +18,7 @@ data Options {
   files: Files,
   glossary: cli.File,       // the pairs: an old term, a tab and a new term on each line
   protect: List<cli.File>,  // phrases that must stay as they are, one on each line
+  markdown: Bool,           // leave Markdown's code, comments, tags and links alone
   out: cli.File,            // the folder for the new files
 }
 
@@ -27,6 +28,7 @@ Options is cli.Cli {
   files as "FILE",
   glossary as "-g --glossary PAIRS",
   protect as "-p --protect PHRASES",
+  markdown as "-m --markdown",
   out as "-o --out FOLDER"
 }
 
@@ -40,7 +42,7 @@ fn read_glossary(options: Options) -> Glossary {
   }
 
   protected = options.protect.flat_map(file => glossary.parse_phrases(io.read_text(file.path())))
-  Glossary { pairs, protected }
+  Glossary { pairs, protected, is_markdown: options.markdown }
 }
 
 fn new_names(files: [cli.File]) -> List<Text> {

@@ -64,7 +64,7 @@ test "a protected phrase is safe in a list with CR line ends, or one that cat ha
 }
 
 // Runs the command on one page, both whole and in small pieces.
-fn expect_page(pairs: Str, keep: Str, page: Str, new_page: Str, table: Str) {
+fn expect_page(pairs: Str, keep: Str, page: Str, new_page: Str, table: Str, options: Str = "") {
   sizes = each(Sizes {}, small)
   with_main(
     () => run_with(sizes),
@@ -72,7 +72,7 @@ fn expect_page(pairs: Str, keep: Str, page: Str, new_page: Str, table: Str) {
       write_file("terms.tsv", pairs)
       write_file("keep.txt", keep)
       write_file("a.md", page)
-      result = run_command("a.md -g terms.tsv -p keep.txt -o new")
+      result = run_command("a.md -g terms.tsv -p keep.txt -o new{options}")
       expect read_file("new/a.md") == new_page
       expect result == CommandResult { stdout: table }
     },
@@ -146,6 +146,17 @@ test "a name's capital isn't passed on" with scenarios {
     "WiFi, Wifi, API key, API Key, API KEY, Sign-Up, SIgn in\n",
     "wireless, Wireless, access token, Access Token, ACCESS TOKEN, Opt-in, log on\n",
     "2\twifi\twireless\n3\tapi key\taccess token\n1\tsign-up\topt-in\n1\tsign in\tlog on\n",
+  )
+}
+
+test "in Markdown, a term is found inside emphasis" with scenarios {
+  expect_page(
+    "widget\tgadget\n",
+    "Acme Widget\n",
+    "_Widget_, __the widget__, widget_id, my__widget, _Acme Widget_\n",
+    "_Gadget_, __the gadget__, widget_id, my__widget, _Acme Widget_\n",
+    "2\twidget\tgadget\n",
+    each(" -m", " --markdown"),
   )
 }
 

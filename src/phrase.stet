@@ -17,6 +17,7 @@ type Window = [u8; window_size]
 pub type Phrase {
   pub readonly folded: Text,
   pub readonly role: Role,
+  is_markdown: Bool,
   small: Window,
   capital: Window,
 }
@@ -30,12 +31,13 @@ pub type Phrase {
 pub spec fn Phrase.pattern(self) -> Pattern {
   claim result.begins_with_char()
 
-  Pattern { folded: @folded.bytes, is_protected: @role is :protected }
+  Pattern { folded: @folded.bytes, is_protected: @role is :protected, is_markdown: @is_markdown }
 }
 
-fn Phrase.new(text: Str, role: Role) -> Phrase {
+fn Phrase.new(text: Str, role: Role, is_markdown: Bool) -> Phrase {
   require text.size > 0
   claim result.folded.bytes == letters.folded_from(text, 0) and result.role == role
+  claim result.is_markdown == is_markdown
 
   folded = letters.fold_text(text)
   var capitals = "", at: Size = 0
@@ -64,7 +66,7 @@ fn Phrase.new(text: Str, role: Role) -> Phrase {
 
   capital = window_of(capitals)
 
-  Phrase { small: window_of(folded), capital, folded, role }
+  Phrase { small: window_of(folded), capital, folded, role, is_markdown }
 }
 
 // Returns a folded letter's capital, if both have one byte or both have two, and else the letter.
@@ -87,17 +89,19 @@ fn window_of(bytes: [u8]) -> Window {
   window
 }
 
-pub fn Phrase.of_term(term: Str, pair: Size) -> Phrase { Phrase(term, :term(pair)) }
+pub fn Phrase.of_term(term: Str, pair: Size, is_markdown: Bool = false) -> Phrase {
+  Phrase(term, :term(pair), is_markdown)
+}
 
 // Returns none if the text is only white space.
 pub fn Phrase.of_protected(text: Str) -> Phrase? {
-  Phrase(try glossary.single_spaced(text), :protected)
+  Phrase(try glossary.single_spaced(text), :protected, false)
 }
 
 pub spec fn Phrase.is_from(self, terms: Glossary) -> Bool {
   match @role {
-    :term(number) =>
-      terms.pairs.get(number) is some(pair) and rules.term_pattern(pair) == @pattern()
+    :term(number) => terms.pairs.get(number) is some(pair)
+      and rules.term_pattern(pair, terms.is_markdown) == @pattern()
     :protected => any text in terms.protected { rules.protected_pattern(text) == @pattern() }
   }
 }
@@ -127,7 +131,7 @@ pub fn list_all(terms: Glossary) -> List<Phrase> {
     invariant phrases.size == number
     invariant every i, phrase in phrases { phrase.role == :term(i) and phrase.is_from(terms) }
 
-    phrases.push(Phrase.of_term(pair.old_term, number))
+    phrases.push(Phrase.of_term(pair.old_term, number, terms.is_markdown))
   }
 
   for at, text in terms.protected {
@@ -173,14 +177,20 @@ pub fn Phrase.forms_of(self, wanted: Char) -> List<Char> {
 fn Phrase.may_start(self, text: [u8], at: Size) -> Bool {
   claim result == @pattern().may_start(text, at)
 
-  if @role is :term(_) { return letters.is_term_edge(text, at) }
+  if @role is :term(_) {
+    return letters.is_term_edge(text, at) or (@is_markdown and letters.is_after_emphasis(text, at))
+  }
+
   letters.is_word_edge(text, at) or text[at - 1] == '_'
 }
 
 fn Phrase.may_end(self, text: [u8], at: Size) -> Bool {
   claim result == @pattern().may_end(text, at)
 
-  if @role is :term(_) { return letters.is_term_edge(text, at) }
+  if @role is :term(_) {
+    return letters.is_term_edge(text, at) or (@is_markdown and letters.is_before_emphasis(text, at))
+  }
+
   letters.is_word_edge(text, at) or text[at] == '_'
 }
 

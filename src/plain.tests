@@ -60,6 +60,22 @@ fn term_edges_of(text: [Char], is_edge: [Bool]) -> List<Bool> {
   is_term_edge
 }
 
+// Returns whether a term may start at each place, and whether it may end there, in Markdown.
+fn with_emphasis(text: [Char], is_term_edge: [Bool]) -> (List<Bool>, List<Bool>) {
+  var may_start = copy is_term_edge, may_end = copy is_term_edge, start = 0
+  for run in text.chunks_by(c => c == '_') {
+    end = start + run.size
+    if run[0] == '_' {
+      if start == 0 or not is_in_word(text[start - 1]) { may_start[end] = true }
+      if end == text.size or not is_in_word(text[end]) { may_end[start] = true }
+    }
+
+    start = end
+  }
+
+  (may_start, may_end)
+}
+
 pub fn folded_chars(text: Str) -> List<Char> { text.char_list().map(small_of) }
 
 // Returns true if this can stand between two words of a protected phrase.
@@ -156,13 +172,24 @@ fn in_case_of(found: [Char], old_term: [Char], new_term: Str) -> Text {
   out
 }
 
-pub fn plain_rewrite(original: Str, pairs: [(Text, Text)], phrases: [Text]) -> PlainResult {
+pub fn plain_rewrite(
+  original: Str,
+  pairs: [(Text, Text)],
+  phrases: [Text],
+  is_markdown: Bool = false,
+) -> PlainResult {
   chars = original.char_list()
   text = folded_chars(original)
   terms = pairs.map(pair => folded_chars(pair.0))
   is_edge = edges_of(chars)
   is_protected = protected_chars(original, is_edge, phrases)
   is_term_edge = term_edges_of(text, is_edge)
+  (may_start, may_end) = if is_markdown {
+    with_emphasis(text, is_term_edge)
+  } else {
+    (is_term_edge, is_term_edge)
+  }
+
   var out = "", counts = List.filled(pairs.size, 0), at = 0
   while at < text.size {
     var best: Int? = none, longest = 0
@@ -171,8 +198,8 @@ pub fn plain_rewrite(original: Str, pairs: [(Text, Text)], phrases: [Text]) -> P
       if term.size > longest
           and end <= text.size
           and text[at..end] == term
-          and is_term_edge[at]
-          and is_term_edge[end]
+          and may_start[at]
+          and may_end[end]
           and not is_protected[at..end].has(true) {
         (best, longest) = (number, term.size)
       }

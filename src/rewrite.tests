@@ -4,10 +4,11 @@ import ./letters
 import ./plain
 import ./samples
 
-fn rewritten(pairs: Str, protected: Str, text: Str) -> Text {
+fn rewritten(pairs: Str, protected: Str, text: Str, is_markdown: Bool = false) -> Text {
   terms = Glossary {
     pairs: glossary.parse_pairs(pairs),
     protected: glossary.parse_phrases(protected),
+    is_markdown,
   }
 
   // The ends of a text take the slow way, so it's also tried with room around it. An accent at its
@@ -54,6 +55,25 @@ test "a term's ends keep out of contractions and numbers, and of nothing else" {
   term = each("n", "t", "'", "’", "n'", "’t", "n't", "0", "9", ".", "0.", ".9", "0.9")
   for text in all_texts(["n", "N", "t", "T", "'", "’", "‘", "0", "9", ".", "é", ":"], 3) {
     expect rewritten("{term}\t#", "", text) == plain.plain_rewrite(text, [(term, "#")], []).text
+  }
+}
+
+fn emphasized(term: Str, text: Str) -> Text { rewritten("{term}\t#", "", text, is_markdown: true) }
+
+test emphasized {
+  "widget", "_widget_ __the widget__ (_widget)" => "_#_ __the #__ (_#)"
+  "widget", "widget_id my__widget _widget_s"    => "widget_id my__widget _widget_s"
+  "widget", "я_widget widget_я 語_widget_語"    => "я_widget widget_я 語_#_語"
+  "_id", "_id __id _id_"                        => "# __id #_"
+  "can", "_can't_ _can_"                        => "_can't_ _#_"
+}
+
+test "underscores are told apart as the plain search does" {
+  set_time_limit(120s)
+  term = each("a", "_a", "a_", "_", "a_a", "-", "\u{301}")
+  for text in all_texts(["a", "_", "-", "я", "\u{301}"], 5) {
+    expect emphasized(term, text)
+      == plain.plain_rewrite(text, [(term, "#")], [], is_markdown: true).text
   }
 }
 

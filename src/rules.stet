@@ -9,7 +9,7 @@ import ./letters { after_spaces, folded_from, char_in, fold, is_char_at, is_edge
 
 // A phrase whose letters are folded. In a protected one, each space is a gap, which stands for any
 // run of white space. After a line break, a gap may also take in a quotation's `>` marks.
-pub spec data Pattern { folded: [u8], is_protected: Bool }
+pub spec data Pattern { folded: [u8], is_protected: Bool, is_markdown: Bool = false }
 
 pub spec fn Pattern.is_gap_at(self, at: Int) -> Bool {
   @is_protected and char_in(@folded, at) == ' '
@@ -24,12 +24,12 @@ pub spec fn Pattern.accepts(self, wanted: Char, found: Char) -> Bool {
 }
 
 // A protected phrase may begin at any word's edge or just after an underscore, and end at any
-// word's edge or just before an underscore.
+// word's edge or just before an underscore. In Markdown, a term may be inside emphasis.
 pub spec fn Pattern.may_start(self, text: [u8], at: Int) -> Bool {
   if @is_protected {
     is_edge(text, at) or text.get(at - 1) == '_'
   } else {
-    letters.is_edge_for_term(text, at)
+    letters.is_edge_for_term(text, at) or (@is_markdown and letters.follows_emphasis(text, at))
   }
 }
 
@@ -37,7 +37,7 @@ pub spec fn Pattern.may_end(self, text: [u8], at: Int) -> Bool {
   if @is_protected {
     is_edge(text, at) or text.get(at) == '_'
   } else {
-    letters.is_edge_for_term(text, at)
+    letters.is_edge_for_term(text, at) or (@is_markdown and letters.precedes_emphasis(text, at))
   }
 }
 
@@ -84,8 +84,8 @@ pub spec fn Pattern.end_from(self, text: [u8], start: Int) -> Int? {
   if start < end and @may_start(text, start) { end } else { none }
 }
 
-pub spec fn term_pattern(pair: Pair) -> Pattern {
-  Pattern { folded: folded_from(pair.old_term, 0), is_protected: false }
+pub spec fn term_pattern(pair: Pair, is_markdown: Bool) -> Pattern {
+  Pattern { folded: folded_from(pair.old_term, 0), is_protected: false, is_markdown }
 }
 
 pub spec fn protected_pattern(phrase: Str) -> Pattern? {
@@ -97,7 +97,7 @@ pub spec fn protected_pattern(phrase: Str) -> Pattern? {
 // The span holds the old term of the match's pair.
 pub spec fn is_term(terms: Glossary, text: [u8], found: Match) -> Bool {
   terms.pairs.get(found.pair) is some(pair)
-    and term_pattern(pair).end_from(text, found.span.start) == found.span.end
+    and term_pattern(pair, terms.is_markdown).end_from(text, found.span.start) == found.span.end
 }
 
 // The span holds a protected phrase.

@@ -104,7 +104,7 @@ fn any_phrases(edit rng: random.Rng, count: Int) -> List<Text> {
   phrases
 }
 
-pub fn any_sample(seed: u64, term_count: Int, text_size: Int) -> Sample {
+pub fn any_sample(seed: u64, term_count: Int, text_size: Int, is_markdown: Bool = false) -> Sample {
   var rng = random.new(seed)
   terms = any_phrases(edit rng, term_count)
   protected = any_phrases(edit rng, rng.below(4) + term_count / 16)
@@ -128,8 +128,9 @@ pub fn any_sample(seed: u64, term_count: Int, text_size: Int) -> Sample {
     glossary: Glossary {
       pairs: pairs.map(((old_term, new_term)) => Pair { old_term, new_term }),
       protected: protected.map(phrase => glossary.Term(phrase)),
+      is_markdown,
     },
-    expected: plain.plain_rewrite(text, pairs, protected),
+    expected: plain.plain_rewrite(text, pairs, protected, is_markdown),
     text,
   }
 }

@@ -158,14 +158,9 @@ pub inline fn Spellings.find_at(
     if masks.first_set_bit(differences) >= size {
       prove text[start..start + size] == @pool[at - size..at]
 
-      proof rules.folding_alike_matches(
-        rules.term_pattern(pair),
-        0,
-        text[start..start + size],
-        0,
-        text,
-        start,
-      )
+      spec found = text[start..start + size]
+      proof rules.folding_alike_matches(rules.term_pattern(pair, false), 0, found, 0, text, start)
+      proof rules.folding_alike_matches(rules.term_pattern(pair, true), 0, found, 0, text, start)
       return Spelling { size, new_size, replacement: at, pair: @pool.load_le32(tag) }
     }
 
@@ -179,8 +174,10 @@ pub spec fn Spellings.is_at(self, spelling: Spelling, text: [u8], start: Int) ->
   0 < spelling.size <= max_size
     and spelling.new_size <= max_size
     and @pairs.get(spelling.pair) is some(pair)
-    and (rules.term_pattern(pair).rest_end(0, text, start) == end
-      or not rules.term_pattern(pair).may_end(text, end))
+    and (every is_markdown: Bool {
+      pattern = rules.term_pattern(pair, is_markdown)
+      pattern.rest_end(0, text, start) == end or not pattern.may_end(text, end)
+    })
     and rules.between(@pool, spelling.replacement, spelling.replacement + spelling.new_size)
       == rules.wording(pair, rules.between(text, start, end))
     and spelling.replacement + spelling.new_size <= @pool.size

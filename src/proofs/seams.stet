@@ -126,7 +126,7 @@ proof fn same_phrases(cuts: Cuts, text: [u8], from: Int, to: Int, found: Match) 
 
   (start, end) = (from + found.span.start, from + found.span.end)
   if cuts.terms.pairs.get(found.pair) is some(pair) {
-    same_end(cuts, text, from, to, rules.term_pattern(pair), start, end)
+    same_end(cuts, text, from, to, rules.term_pattern(pair, cuts.terms.is_markdown), start, end)
   }
 
   prove every phrase in cuts.terms.protected {
