@@ -59,6 +59,38 @@ const new_terms: List<Text> = [
 
 fn pick(edit rng: random.Rng, choices: [Text]) -> Text { choices[rng.below(choices.size)] }
 
+const line_starts: List<Text> = [
+  "\n", "\n", "\n\n", "\r\n", "\r\n\r\n", "\n> ", "\n\t", "\n- ", "\n1. ",
+]
+
+const markup_parts: List<Text> = [
+  "<!--",
+  "-->",
+  "-->",
+  "-",
+  "~",
+  "`",
+  ">",
+  " ",
+  "\t",
+  "\r",
+  "2) ",
+  "* ",
+  "+ ",
+  "a",
+  "я",
+  "\u{feff}",
+]
+
+// Returns a few characters that may open or close markup.
+pub fn any_markup(edit rng: random.Rng) -> Text {
+  match rng.below(12) {
+    0 => pick(edit rng, line_starts) + pick(edit rng, ["```", "~~~"]) + pick(edit rng, ["", "\n"])
+    1 | 2 => pick(edit rng, line_starts)
+    else => pick(edit rng, markup_parts)
+  }
+}
+
 fn any_part(edit rng: random.Rng) -> Text {
   if rng.below(6) == 0 { pick(edit rng, rare_parts) } else { pick(edit rng, common_parts) }
 }

@@ -1,0 +1,82 @@
+// A Markdown text's lines, and what each says by how it begins.
+import ./markdown { Fence }
+
+const margin_bytes = ascii_set(" \t>")
+const digits = ascii_set("0123456789")
+pub const blanks = ascii_set(" \t")
+
+// The line ends at `end`, and its LF is at `feed`. The last line may have none.
+pub data Line { start: Size, end: Size, feed: Size }
+
+pub spec fn Line.is_at(self, text: [u8], at: Int) -> Bool {
+  @start == markdown.line_start(text, at)
+    and @end == markdown.line_end(text, at)
+    and @feed == markdown.next_of(text, at, '\n')
+    and @start <= @end <= @feed <= text.size
+}
+
+pub fn text_start(text: [u8]) -> Size {
+  claim result == markdown.text_start(text)
+
+  if text.starts_with("\u{feff}") { 3 } else { 0 }
+}
+
+pub fn Line.at(text: [u8], at: Size) -> Line {
+  proved require markdown.text_start(text) <= at <= text.size
+  claim result.is_at(text, at)
+
+  start = if text[..at].find_last('\n') is some(before) { before + 1 } else { text_start(text) }
+  feed = at + text[at..].find_or_end('\n')
+  is_crlf = feed < text.size and text.get(feed - 1) == '\r'
+  Line { start, end: feed - Int(is_crlf), feed }
+}
+
+pub inline fn Line.of(self, text: [u8]) -> [u8] { text[@start..@end] }
+
+// Returns the fence of a line that could open a code block.
+pub fn fence_of(line: [u8]) -> Fence? {
+  claim result == markdown.fence_of(line)
+
+  start = list_margin_end(line)
+  mark = try line.get(start)
+  if mark is not '~' | '`' { return none }
+  end = run_end(line, start, mark)
+  if end - start < 3 or (mark == '`' and line[end..].has('`')) { return none }
+  Fence { mark, size: end - start, depth: depth_of(line[..start]) }
+}
+
+pub fn closes(line: [u8], fence: Fence) -> Bool {
+  claim result == markdown.closes(line, fence)
+
+  start = line.skip(0, margin_bytes)
+  end = run_end(line, start, fence.mark)
+  end - start >= fence.size
+    and depth_of(line[..start]) == fence.depth
+    and line.skip(end, blanks) == line.size
+}
+
+fn depth_of(margin: [u8]) -> Size { margin.count(byte => byte == '>') }
+
+fn list_margin_end(line: [u8]) -> Size {
+  claim result == markdown.list_margin_end(line, 0)
+
+  var at: Size = 0
+  loop {
+    invariant markdown.list_margin_end(line, at) == markdown.list_margin_end(line, 0)
+
+    start = line.skip(at, margin_bytes)
+    last = line.skip(start, digits)
+    [mark, ' ', ..] = line[last..] else return start
+    is_list_mark = if last > start { mark is '.' | ')' } else { mark is '-' | '*' | '+' }
+    if not is_list_mark { return start }
+    at = last + 2
+  }
+}
+
+pub fn run_end(text: [u8], start: Size, byte: u8) -> Size {
+  claim result == markdown.run_end(text, start, [byte])
+
+  var at = start
+  while text.get(at) == byte { at += 1 }
+  at
+}

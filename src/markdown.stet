@@ -1,0 +1,143 @@
+// Which bytes of a Markdown text are markup. These definitions never run. The claims about finding
+// markup, and about leaving it alone, are in their terms.
+import ./rules { between }
+
+// A code block's first line has `size` of the byte `mark`, after `depth` of a quotation's marks.
+pub data Fence { mark: u8, size: Size, depth: Size } where size >= 3
+
+// Only a comment or a code block can stay open past the end of a paragraph.
+pub type Open = nothing | comment | block(Fence)
+
+// A text is read from its start, a stretch at a time. `open` is what's open after this one.
+pub spec data Stretch { end: Int, is_markup: Bool, open: Open }
+
+// `open` is what's open where the text begins, which for a whole file is nothing.
+pub spec fn is_markup(text: [u8], open: Open, at: Int) -> Bool {
+  0 <= at < text.size and stretch_over(text, open, at).is_markup
+}
+
+pub spec fn left_open(text: [u8], open: Open) -> Open {
+  stretch_over(text, open, text.size - 1).open
+}
+
+// The stretch that has the byte at `at`. So what opens first wins, and nothing opens inside it.
+pub spec fn stretch_over(text: [u8], open: Open, at: Int) -> Stretch {
+  decreases at + 1
+
+  if at < text_start(text) {
+    return Stretch { end: text_start(text), is_markup: false, open }
+  }
+
+  before = stretch_over(text, open, at - 1)
+  if at < before.end { before } else { stretch_from(text, before.open, at) }
+}
+
+pub spec fn stretch_from(text: [u8], open: Open, at: Int) -> Stretch {
+  opaque
+
+  (line, is_line_start) = (line_at(text, at), at == line_start(text, at))
+  match open {
+    :block(fence) => if is_line_start and closes(line, fence) {
+      return Stretch { end: line_end(text, at), is_markup: true, open: :nothing }
+    }
+    :comment => if appears_at(text, "-->", at) {
+      return Stretch { end: at + 3, is_markup: true, open: :nothing }
+    }
+    :nothing => {
+      if is_line_start and fence_of(line) is some(fence) {
+        return Stretch { end: line_end(text, at), is_markup: true, open: :block(fence) }
+      }
+
+      if appears_at(text, "<!--", at) {
+        return Stretch { end: at + 4, is_markup: true, open: :comment }
+      }
+    }
+  }
+
+  Stretch { end: at + 1, is_markup: open is not :nothing, open }
+}
+
+// The fence of a line that could open a code block.
+pub spec fn fence_of(line: [u8]) -> Fence? {
+  opaque
+
+  start = list_margin_end(line, 0)
+  mark = try line.get(start)
+  end = run_end(line, start, [mark])
+  (size, depth) = (try Size.of(end - start), try Size.of(depth_of(line[..start])))
+  is_fence = mark == '~' or (mark == '`' and next_of(line, end, '`') == line.size)
+  if is_fence and size >= 3 { Fence { mark, size, depth } } else { none }
+}
+
+pub spec fn closes(line: [u8], fence: Fence) -> Bool {
+  opaque
+
+  start = margin_end(line)
+  end = run_end(line, start, [fence.mark])
+  depth_of(line[..start]) == fence.depth
+    and end - start >= fence.size
+    and run_end(line, end, " \t") == line.size
+}
+
+pub spec fn depth_of(margin: [u8]) -> Int { margin.count(byte => byte == '>') }
+
+pub spec fn margin_end(line: [u8]) -> Int { run_end(line, 0, " \t>") }
+
+// The end of a margin that may also hold list marks.
+pub spec fn list_margin_end(line: [u8], at: Int) -> Int {
+  claim at <= result <= max(at, line.size)
+  decreases line.size - at
+
+  start = run_end(line, at, " \t>")
+  last = run_end(line, start, "0123456789")
+  is_list_mark = has_any_at(line, last, if last > start { ".)" } else { "-*+" })
+  if is_list_mark and line.get(last + 1) == ' ' { list_margin_end(line, last + 2) } else { start }
+}
+
+// The line that has the byte at `at`, without its LF or CRLF.
+pub spec fn line_at(text: [u8], at: Int) -> [u8] {
+  between(text, line_start(text, at), line_end(text, at))
+}
+
+pub spec fn text_start(text: [u8]) -> Int {
+  if appears_at(text, "\u{feff}", 0) { 3 } else { 0 }
+}
+
+pub spec fn line_start(text: [u8], at: Int) -> Int {
+  claim text_start(text) <= result <= max(at, text_start(text))
+  claim result == text_start(text) or text.get(result - 1) == '\n'
+  claim every i in result..at { text.get(i) != '\n' }
+  decreases at
+
+  if at <= text_start(text) { return text_start(text) }
+  if text.get(at - 1) == '\n' { at } else { line_start(text, at - 1) }
+}
+
+pub spec fn line_end(text: [u8], at: Int) -> Int {
+  feed = next_of(text, at, '\n')
+  if appears_at(text, "\r\n", feed - 1) { feed - 1 } else { feed }
+}
+
+pub spec fn has_any_at(text: [u8], at: Int, bytes: [u8]) -> Bool {
+  text.get(at) is some(byte) and bytes.has(byte)
+}
+
+// The first position from `at` on that has none of these bytes.
+pub spec fn run_end(text: [u8], at: Int, bytes: [u8]) -> Int {
+  claim at <= result <= max(at, text.size) and not has_any_at(text, result, bytes)
+  claim every i in at..result { has_any_at(text, i, bytes) }
+  decreases text.size - at
+
+  if has_any_at(text, at, bytes) { run_end(text, at + 1, bytes) } else { at }
+}
+
+// The first position from `at` on that has this byte, or else the end.
+pub spec fn next_of(text: [u8], at: Int, byte: u8) -> Int {
+  claim min(at, text.size) <= result <= text.size
+  claim result == text.size or text.get(result) == byte
+  claim every i in at..result { text.get(i) != byte }
+  decreases text.size - at
+
+  if at >= text.size { return text.size }
+  if text.get(at) == byte { at } else { next_of(text, at + 1, byte) }
+}

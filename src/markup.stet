@@ -1,0 +1,67 @@
+// Finds the markup in a Markdown text, in one pass.
+import ./lines { Line }
+import ./markdown { Open, Stretch }
+import ./overlaps { Span }
+
+// In the middle of a line, only these bytes can open or close anything.
+const prose_stops = ascii_set("<")
+const comment_stops = ascii_set("-")
+
+// The bytes up to `end` are all markup or all prose, and `open` is what's open after them.
+data Step { end: Size, is_markup: Bool, open: Open }
+
+// Lists the text's markup in order, and returns what's left open. `first` is what's open where the
+// text begins.
+pub fn find(text: [u8], first: Open, edit spans: List<Span>) -> Open {
+  claim result == markdown.left_open(text, first)
+  claim every span in spans { span.end <= text.size }
+  claim every at in 0..text.size {
+    markdown.is_markup(text, first, at) == any span in spans { span.start <= at < span.end }
+  }
+
+  spans.clear()
+  var at = lines.text_start(text), open = first, line = Line.at(text, at)
+  while at < text.size {
+    if at > line.feed { line = Line.at(text, at) }
+    step = step_from(text, line, open, at) else pass_over(text, line, open, at)
+    if step.is_markup { spans.push(Span { start: at, end: step.end }) }
+    (at, open) = (step.end, step.open)
+  }
+
+  open
+}
+
+// Returns none unless something opens or closes at `at`.
+fn step_from(text: [u8], line: Line, open: Open, at: Size) -> Step? {
+  match open {
+    :block(fence) => if at == line.start and lines.closes(line.of(text), fence) {
+      return Step { end: line.end, is_markup: true, open: :nothing }
+    }
+    :comment => if text[at..].starts_with("-->") {
+      return Step { end: at + 3, is_markup: true, open: :nothing }
+    }
+    :nothing => {
+      if at == line.start and lines.fence_of(line.of(text)) is some(fence) {
+        return Step { end: line.end, is_markup: true, open: :block(fence) }
+      }
+
+      if text[at..].starts_with("<!--") {
+        return Step { end: at + 4, is_markup: true, open: :comment }
+      }
+    }
+  }
+
+  none
+}
+
+// Passes the byte at `at`, and as much more of its line as can't open or close anything.
+fn pass_over(text: [u8], line: Line, open: Open, at: Size) -> Step {
+  rest = text[at + 1..min(line.feed + 1, text.size)]
+  stop = match open {
+    :nothing => rest.find_in(prose_stops)
+    :comment => rest.find_in(comment_stops)
+    :block(_) => none
+  }
+
+  Step { end: at + 1 + (stop else rest.size), is_markup: open is not :nothing, open }
+}

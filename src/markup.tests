@@ -1,0 +1,63 @@
+import random
+import unicode
+import ./plain_markup
+import ./samples
+
+// Returns whether each character is markup.
+fn markup_chars(text: Str) -> List<Bool> {
+  var spans = List<Span>(), is_markup = List.filled(text.size, false)
+  _ = find(text, :nothing, edit spans)
+  for span in spans { is_markup[span.start..span.end].fill(true) }
+  unicode.char_indices(text).map(((at, _)) => is_markup[at])
+}
+
+// The page has «» around its markup. The model has to agree too.
+fn expect_markup(page: Str) {
+  var text = "", expected = List<Bool>(), is_markup = false
+  for c in page.chars {
+    if c is '«' | '»' {
+      is_markup = c == '«'
+    } else {
+      text.push_char(c)
+      expected.push(is_markup)
+    }
+  }
+
+  expect markup_chars(text) == expected
+  expect plain_markup.markup_chars(text.char_list()) == expected
+}
+
+test "a code block runs from its fence through one that's as long, and as deep" {
+  expect_markup(
+    each(
+      "a\n«```js\nb\n```»\nc",
+      "\u{feff}«~~~ `a`\r\nb\r\n~~~~ \t»\r\nc",
+      "«````\n```\n~~~~\n```` a\n  ````»\nb",
+      "«> > ~~~\n> ~~~\n~~~\n>>> ~~~\n>\t> ~~~»\na",
+      "«- > 12. * + 3) ~~~\n> - ~~~\n> ~~~»\na",
+      "«~~~\n~~~\ra\n\n<!--\n~~~»\na -->",
+      "a\n«~~~\nb\n\nc»",
+    )
+  )
+}
+
+test "other lines open no code block" {
+  expect_markup(each("~~\na", "a ~~~\nb", "-~~~\na", "1.\t~~~\na", ". ~~~\na", "1- ~~~\na"))
+  expect_markup(each("``` a`\nb", "a\r~~~\nb", "a\n\u{feff}~~~\nb"))
+}
+
+test "a comment runs to its end, or the file's" {
+  expect_markup(
+    each(
+      "a «<!-- b\n\n~~~\n--->» c «<!---->» d",
+      "«<!--> a -->» b «<!---> c -->» d",
+      "a <!- b --> «<!-- c\n\nd»",
+    )
+  )
+}
+
+test "a page of marks has the plain search's markup" (seed: u64, size: u8) {
+  var rng = random.new(seed), text = ""
+  while text.size < size { text.add(samples.any_markup(edit rng)) }
+  expect markup_chars(text) == plain_markup.markup_chars(text.char_list())
+}
