@@ -33,6 +33,28 @@ pub fn Line.at(text: [u8], at: Size) -> Line {
 
 pub inline fn Line.of(self, text: [u8]) -> [u8] { text[@start..@end] }
 
+// Returns the LF that ends the paragraph, or else the text's end.
+pub fn paragraph_end(text: [u8], at: Size) -> Size {
+  claim result == markdown.paragraph_end(text, at)
+
+  var feed = at + text[at..].find_or_end('\n')
+  while feed < text.size {
+    invariant every i in at..feed { not markdown.ends_paragraph(text, i) }
+
+    next = Line.at(text, feed + 1)
+    if interrupts(next.of(text)) { break }
+    feed = next.feed
+  }
+
+  feed
+}
+
+fn interrupts(line: [u8]) -> Bool {
+  claim result == markdown.interrupts(line)
+
+  line.skip(0, margin_bytes) == line.size or fence_of(line) is not none
+}
+
 // Returns the fence of a line that could open a code block.
 pub fn fence_of(line: [u8]) -> Fence? {
   claim result == markdown.fence_of(line)

@@ -51,10 +51,69 @@ pub spec fn stretch_from(text: [u8], open: Open, at: Int) -> Stretch {
       if appears_at(text, "<!--", at) {
         return Stretch { end: at + 4, is_markup: true, open: :comment }
       }
+
+      if inline_end(text, at) is some(end) { return Stretch { end, is_markup: true, open } }
+      return Stretch { end: prose_end(text, at), is_markup: false, open }
     }
   }
 
-  Stretch { end: at + 1, is_markup: open is not :nothing, open }
+  Stretch { end: at + 1, is_markup: true, open }
+}
+
+// Where the markup ends that opens here and can't outlast its paragraph, if it's closed.
+pub spec fn inline_end(text: [u8], at: Int) -> Int? {
+  opaque
+
+  if text.get(at) == '`' {
+    from = run_end(text, at, "`")
+    return code_end(text, from, paragraph_end(text, from), from - at)
+  }
+
+  if text.get(at) == '<' and text.get(at + 1) is some('a'..='z' | 'A'..='Z' | '/') {
+    close = next_of(text, at, '>')
+    if close < paragraph_end(text, at) { return close + 1 }
+  }
+
+  none
+}
+
+// A run of backticks that isn't closed is prose, and so is what a backslash makes ordinary.
+pub spec fn prose_end(text: [u8], at: Int) -> Int {
+  if text.get(at) == '`' { return run_end(text, at, "`") }
+  if text.get(at) == '\\' and has_any_at(text, at + 1, "\\`<]") { at + 2 } else { at + 1 }
+}
+
+// The end of the first run of just `size` backticks that starts from `at` up to `end`.
+pub spec fn code_end(text: [u8], at: Int, end: Int, size: Int) -> Int? {
+  decreases end - at
+
+  if at >= end { return none }
+  if is_code_run(text, at, size) { at + size } else { code_end(text, at + 1, end, size) }
+}
+
+pub spec fn is_code_run(text: [u8], at: Int, size: Int) -> Bool {
+  size > 0 and text.get(at - 1) != '`' and run_end(text, at, "`") == at + size
+}
+
+// The LF that ends the paragraph, or else the text's end.
+pub spec fn paragraph_end(text: [u8], at: Int) -> Int {
+  claim min(at, text.size) <= result <= text.size
+  claim result == text.size or ends_paragraph(text, result)
+  claim every i in at..result { not ends_paragraph(text, i) }
+  decreases text.size - at
+
+  if at >= text.size { return text.size }
+  if ends_paragraph(text, at) { at } else { paragraph_end(text, at + 1) }
+}
+
+pub spec fn ends_paragraph(text: [u8], at: Int) -> Bool {
+  text.get(at) == '\n' and interrupts(line_at(text, at + 1))
+}
+
+pub spec fn interrupts(line: [u8]) -> Bool {
+  opaque
+
+  margin_end(line) == line.size or fence_of(line) is not none
 }
 
 // The fence of a line that could open a code block.

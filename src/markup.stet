@@ -1,10 +1,11 @@
 // Finds the markup in a Markdown text, in one pass.
+import ./closers
 import ./lines { Line }
 import ./markdown { Open, Stretch }
 import ./overlaps { Span }
 
 // In the middle of a line, only these bytes can open or close anything.
-const prose_stops = ascii_set("<")
+const prose_stops = ascii_set("\\`<")
 const comment_stops = ascii_set("-")
 
 // The bytes up to `end` are all markup or all prose, and `open` is what's open after them.
@@ -31,15 +32,13 @@ pub fn find(text: [u8], first: Open, edit spans: List<Span>) -> Open {
   open
 }
 
-// Returns none unless something opens or closes at `at`.
+// Returns none unless something opens, closes or is escaped at `at`.
 fn step_from(text: [u8], line: Line, open: Open, at: Size) -> Step? {
   match open {
     :block(fence) => if at == line.start and lines.closes(line.of(text), fence) {
-      return Step { end: line.end, is_markup: true, open: :nothing }
+      return markup_to(line.end)
     }
-    :comment => if text[at..].starts_with("-->") {
-      return Step { end: at + 3, is_markup: true, open: :nothing }
-    }
+    :comment => if text[at..].starts_with("-->") { return markup_to(at + 3) }
     :nothing => {
       if at == line.start and lines.fence_of(line.of(text)) is some(fence) {
         return Step { end: line.end, is_markup: true, open: :block(fence) }
@@ -48,11 +47,29 @@ fn step_from(text: [u8], line: Line, open: Open, at: Size) -> Step? {
       if text[at..].starts_with("<!--") {
         return Step { end: at + 4, is_markup: true, open: :comment }
       }
+
+      return inline_step(text, at)
     }
   }
 
   none
 }
+
+fn inline_step(text: [u8], at: Size) -> Step? {
+  match text[at..] {
+    ['\\', '\\' | '`' | '<' | ']', ..] => prose_to(at + 2)
+    ['`', ..] => {
+      from = lines.run_end(text, at, '`')
+      end = closers.code_end(text, from, from - at) else return prose_to(from)
+      markup_to(end)
+    }
+    ['<', 'a'..='z' | 'A'..='Z' | '/', ..] => markup_to(try closers.tag_end(text, at))
+    else => none
+  }
+}
+
+fn prose_to(end: Size) -> Step { Step { end, is_markup: false, open: :nothing } }
+fn markup_to(end: Size) -> Step { Step { end, is_markup: true, open: :nothing } }
 
 // Passes the byte at `at`, and as much more of its line as can't open or close anything.
 fn pass_over(text: [u8], line: Line, open: Open, at: Size) -> Step {

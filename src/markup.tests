@@ -56,6 +56,34 @@ test "a comment runs to its end, or the file's" {
   )
 }
 
+test "inline code ends at a run that's just as long, in its paragraph" {
+  expect_markup(
+    each(
+      "a «`b`» c «``d ` e ``` f``» g",
+      "«`a\n> b\r\nc`» d\n«```e```» f",
+      "`` a «`b`» c",
+      "`a\n\nb`\r\n \t>\r\nc`\n«- ~~~\n`»",
+      "«`<!--`» a «<!-- ` -->» b `",
+    )
+  )
+}
+
+test "a tag ends at the next > in its paragraph" {
+  expect_markup(
+    each(
+      "«<a href=`x`\n id=y>» b «</A>» 1 < 2 > 0 <3> <é>",
+      "<a\n\nb> <c\n>\n«<d\n>» e>",
+      "<a «`b`»",
+    )
+  )
+}
+
+test "a backslash only counts in prose" {
+  expect_markup(
+    each("\\`a\\` \\<b> \\<!-- c", "\\\\«`a\\`» b \\\\\\`c`", "\\`«`a`» «<b \\>» «<!-- \\-->» c")
+  )
+}
+
 test "a page of marks has the plain search's markup" (seed: u64, size: u8) {
   var rng = random.new(seed), text = ""
   while text.size < size { text.add(samples.any_markup(edit rng)) }

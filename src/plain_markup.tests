@@ -54,6 +54,11 @@ fn Row.closes(self, fence: Str, depth: Int) -> Bool {
     and @chars.count(c => c == '>') == depth
 }
 
+fn paragraph_end(rows: [Row]) -> Int {
+  next = rows[1..].find_where(row => after(row.chars, " \t>").is_empty() or row.fence() is not none)
+  rows[next else rows.size - 1].end()
+}
+
 // Returns where the markup ends that opens at `at`, in the first of these rows.
 fn markup_end(text: [Char], rows: [Row], at: Int) -> Int? {
   if at == rows[0].start and rows[0].fence() is some((fence, depth)) {
@@ -69,7 +74,15 @@ fn markup_end(text: [Char], rows: [Row], at: Int) -> Int? {
     return text.size
   }
 
-  none
+  match text[at..] {
+    ['`', ..] => {
+      runs = text[at..paragraph_end(rows)].chunks_by(c => c == '`')
+      closing = try runs[1..].find_where(run => run == runs[0])
+      at + runs[..closing + 2].sum(run => run.size)
+    }
+    ['<', 'a'..='z' | 'A'..='Z' | '/', ..] => at + 1 + try text[at..paragraph_end(rows)].find('>')
+    else => none
+  }
 }
 
 // Returns whether each character is markup.
@@ -81,8 +94,10 @@ pub fn markup_chars(text: [Char]) -> List<Bool> {
     if markup_end(text, rows[row..], at) is some(end) {
       is_markup[at..end].fill(true)
       at = end
+    } else if ["\\\\", "\\`", "\\<", "\\]"].any(escape => begins(text[at..], escape)) {
+      at += 2
     } else {
-      at += 1
+      at += max(count_leading(text[at..], "`"), 1)
     }
   }
 

@@ -63,30 +63,20 @@ const line_starts: List<Text> = [
   "\n", "\n", "\n\n", "\r\n", "\r\n\r\n", "\n> ", "\n\t", "\n- ", "\n1. ",
 ]
 
+// Some come twice, to be drawn more often.
 const markup_parts: List<Text> = [
-  "<!--",
-  "-->",
-  "-->",
-  "-",
-  "~",
-  "`",
-  ">",
-  " ",
-  "\t",
-  "\r",
-  "2) ",
-  "* ",
-  "+ ",
-  "a",
-  "я",
-  "\u{feff}",
+  "<!--", "-->", "-->", "-", "~", "`", "`", "`", "``", "<", "<a", "<Z", "</", ">", "\\", "\\", " ",
+  "2) ", "* ", "+ ", "a", "я",
 ]
+
+const odd_spaces: List<Text> = ["\t", "\r", "\u{b}", "\u{a0}", "\u{3000}", "\u{feff}"]
 
 // Returns a few characters that may open or close markup.
 pub fn any_markup(edit rng: random.Rng) -> Text {
-  match rng.below(12) {
+  match rng.below(16) {
     0 => pick(edit rng, line_starts) + pick(edit rng, ["```", "~~~"]) + pick(edit rng, ["", "\n"])
     1 | 2 => pick(edit rng, line_starts)
+    3 => pick(edit rng, odd_spaces)
     else => pick(edit rng, markup_parts)
   }
 }
