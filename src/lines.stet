@@ -5,13 +5,15 @@ const margin_bytes = ascii_set(" \t>")
 const digits = ascii_set("0123456789")
 pub const blanks = ascii_set(" \t")
 
-// The line ends at `end`, and its LF is at `feed`. The last line may have none.
-pub data Line { start: Size, end: Size, feed: Size }
+// The line ends at `end`, and its LF is at `feed`. The last line may have none. `may_define`
+// says that it begins as a link definition's does.
+pub data Line { start: Size, end: Size, feed: Size, may_define: Bool }
 
 pub spec fn Line.is_at(self, text: [u8], at: Int) -> Bool {
   @start == markdown.line_start(text, at)
     and @end == markdown.line_end(text, at)
     and @feed == markdown.next_of(text, at, '\n')
+    and @may_define == markdown.may_define(markdown.line_at(text, at))
     and @start <= @end <= @feed <= text.size
 }
 
@@ -27,8 +29,15 @@ pub fn Line.at(text: [u8], at: Size) -> Line {
 
   start = if text[..at].find_last('\n') is some(before) { before + 1 } else { text_start(text) }
   feed = at + text[at..].find_or_end('\n')
-  is_crlf = feed < text.size and text.get(feed - 1) == '\r'
-  Line { start, end: feed - Int(is_crlf), feed }
+  end = if feed < text.size and text.get(feed - 1) == '\r' { feed - 1 } else { feed }
+  Line { start, end, feed, may_define: may_define(text[start..end]) }
+}
+
+fn may_define(line: [u8]) -> Bool {
+  claim result == markdown.may_define(line)
+
+  rest = line[line.skip(0, margin_bytes)..]
+  rest.starts_with("[") and not rest.starts_with("[^")
 }
 
 pub inline fn Line.of(self, text: [u8]) -> [u8] { text[@start..@end] }

@@ -1,5 +1,6 @@
 // Which bytes of a Markdown text are markup. These definitions never run. The claims about finding
 // markup, and about leaving it alone, are in their terms.
+import ./letters { char_in, is_char_at }
 import ./rules { between }
 
 // A code block's first line has `size` of the byte `mark`, after `depth` of a quotation's marks.
@@ -74,7 +75,45 @@ pub spec fn inline_end(text: [u8], at: Int) -> Int? {
     if close < paragraph_end(text, at) { return close + 1 }
   }
 
+  if appears_at(text, "](", at) { return target_end(text, at + 2, 1) }
+  if appears_at(text, "]:", at) and may_define(line_at(text, at)) {
+    return word_end(text, run_end(text, at + 2, " \t"), "")
+  }
+
+  if appears_at(text, "http://", at) or appears_at(text, "https://", at) {
+    return word_end(text, at, "<`")
+  }
+
   none
+}
+
+// Where the line has closed the `depth` parentheses that are open at `at`.
+pub spec fn target_end(text: [u8], at: Int, depth: Int) -> Int? {
+  decreases text.size - at
+
+  if depth == 0 { return at }
+  match try text.get(at) {
+    '\n' => none
+    '(' => target_end(text, at + 1, depth + 1)
+    ')' => target_end(text, at + 1, depth - 1)
+    else => target_end(text, at + 1, depth)
+  }
+}
+
+pub spec fn may_define(line: [u8]) -> Bool {
+  opaque
+
+  line.get(margin_end(line)) == '[' and line.get(margin_end(line) + 1) != '^'
+}
+
+// The first position from `at` on that has white space or one of these bytes, or else the end.
+pub spec fn word_end(text: [u8], at: Int, stops: [u8]) -> Int {
+  claim at <= result <= max(at, text.size)
+  decreases text.size - at
+
+  is_space = is_char_at(text, at) and char_in(text, at).is_space()
+  if at >= text.size or is_space or has_any_at(text, at, stops) { return at }
+  word_end(text, at + 1, stops)
 }
 
 // A run of backticks that isn't closed is prose, and so is what a backslash makes ordinary.

@@ -5,7 +5,7 @@ import ./markdown { Open, Stretch }
 import ./overlaps { Span }
 
 // In the middle of a line, only these bytes can open or close anything.
-const prose_stops = ascii_set("\\`<")
+const prose_stops = ascii_set("\\`<]h")
 const comment_stops = ascii_set("-")
 
 // The bytes up to `end` are all markup or all prose, and `open` is what's open after them.
@@ -48,14 +48,14 @@ fn step_from(text: [u8], line: Line, open: Open, at: Size) -> Step? {
         return Step { end: at + 4, is_markup: true, open: :comment }
       }
 
-      return inline_step(text, at)
+      return inline_step(text, line, at)
     }
   }
 
   none
 }
 
-fn inline_step(text: [u8], at: Size) -> Step? {
+fn inline_step(text: [u8], line: Line, at: Size) -> Step? {
   match text[at..] {
     ['\\', '\\' | '`' | '<' | ']', ..] => prose_to(at + 2)
     ['`', ..] => {
@@ -64,6 +64,11 @@ fn inline_step(text: [u8], at: Size) -> Step? {
       markup_to(end)
     }
     ['<', 'a'..='z' | 'A'..='Z' | '/', ..] => markup_to(try closers.tag_end(text, at))
+    [']', '(', ..] => markup_to(try closers.target_end(text, at + 1))
+    [']', ':', ..] if line.may_define =>
+      markup_to(closers.word_end(text, text.skip(at + 2, lines.blanks), ""))
+    ['h', 't', 't', 'p', ':', '/', '/', ..] | ['h', 't', 't', 'p', 's', ':', '/', '/', ..] =>
+      markup_to(closers.word_end(text, at, "<`"))
     else => none
   }
 }

@@ -78,6 +78,36 @@ test "a tag ends at the next > in its paragraph" {
   )
 }
 
+test "a link's target ends at its own parenthesis, on its line" {
+  expect_markup(
+    each(
+      "[a«](b (c) d)» e) ![f«]()»",
+      "[a](b\n) [c](d( [e«](f)»",
+      "[a\\](b) [c«](d\\)» e) [f][g] [h] (i)",
+    )
+  )
+}
+
+test "a link's definition is on a line that begins with its label" {
+  expect_markup(
+    each(
+      "> [a«]: \t<b`>» \"c\"\r\n[d«]:»\r\ne",
+      "[^1]: a\nb [c]: d\n- [e]: f\n[g\\]: h",
+      "\u{feff}[a«](b)» [c«]:d»\u{3000}e",
+    )
+  )
+}
+
+test "an address runs up to white space, a < or a backtick" {
+  expect_markup(
+    each(
+      "(«http://a/(b).» c «https://я»\u{a0}d",
+      "«http://a<b>» c «http://d»` <«https://e»",
+      "http:/a HTTP://b ftp://c x«http://»",
+    )
+  )
+}
+
 test "a backslash only counts in prose" {
   expect_markup(
     each("\\`a\\` \\<b> \\<!-- c", "\\\\«`a\\`» b \\\\\\`c`", "\\`«`a`» «<b \\>» «<!-- \\-->» c")

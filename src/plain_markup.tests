@@ -74,6 +74,23 @@ fn markup_end(text: [Char], rows: [Row], at: Int) -> Int? {
     return text.size
   }
 
+  line = rows[0].chars[min(at, rows[0].end()) - rows[0].start..]
+  if begins(line, "http://") or begins(line, "https://") {
+    return at + (line.find_where(c => c.is_space() or c is '<' | '`') else line.size)
+  }
+
+  opening = after(rows[0].chars, " \t>")
+  if begins(line, "]:") and begins(opening, "[") and not begins(opening, "[^") {
+    rest = after(line[2..], " \t")
+    return at + line.size - rest.size + (rest.find_where(c => c.is_space()) else rest.size)
+  }
+
+  if begins(line, "](") {
+    for size in 3..=line.size {
+      if line[..size].count(c => c == '(') == line[..size].count(c => c == ')') { return at + size }
+    }
+  }
+
   match text[at..] {
     ['`', ..] => {
       runs = text[at..paragraph_end(rows)].chunks_by(c => c == '`')

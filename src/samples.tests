@@ -60,13 +60,14 @@ const new_terms: List<Text> = [
 fn pick(edit rng: random.Rng, choices: [Text]) -> Text { choices[rng.below(choices.size)] }
 
 const line_starts: List<Text> = [
-  "\n", "\n", "\n\n", "\r\n", "\r\n\r\n", "\n> ", "\n\t", "\n- ", "\n1. ",
+  "\n", "\n", "\n\n", "\r\n", "\r\n\r\n", "\n> ", "\n[", "\n\t", "\n- ", "\n1. ",
 ]
 
 // Some come twice, to be drawn more often.
 const markup_parts: List<Text> = [
   "<!--", "-->", "-->", "-", "~", "`", "`", "`", "``", "<", "<a", "<Z", "</", ">", "\\", "\\", " ",
-  "2) ", "* ", "+ ", "a", "я",
+  "2) ", "* ", "+ ", "a", "я", "[", "[^", "]", "](", "](", "]:", "(", ")", ")", "http://",
+  "https://",
 ]
 
 const odd_spaces: List<Text> = ["\t", "\r", "\u{b}", "\u{a0}", "\u{3000}", "\u{feff}"]
