@@ -4,10 +4,13 @@
 // the phrase has white space between those same two characters, or a quotation's `>` stands for
 // one of them. Only the bytes near a position decide, so two cores that read different parts of a
 // file agree on it.
+//
+// Markdown is only cut before an empty line, where nothing looks ahead for what closes it.
 part proofs/cuts
 
 import ./glossary { Glossary }
 import ./letters { after_spaces, char_in, is_char_at, size_at }
+import ./markdown
 import ./overlaps { Match }
 import ./rules { Pattern }
 
@@ -27,7 +30,8 @@ fn join_of(before: Char, after: Char) -> (Char, Char) {
   (letters.straighten(before), letters.straighten(after))
 }
 
-pub type Cuts { joins: Joins, pub readonly terms: ProofOnly<Glossary> }
+pub type Cuts { joins: Joins, is_markdown: Bool, pub readonly terms: ProofOnly<Glossary> }
+  claim @is_markdown == @terms.is_markdown
   claim every pair in @terms.pairs { has_joins(@joins, letters.folded_from(pair.old_term, 0)) }
   claim every phrase in @terms.protected {
     if rules.protected_pattern(phrase) is some(pattern) { has_joins(@joins, pattern.folded) }
@@ -56,7 +60,7 @@ pub fn Cuts.new(terms: Glossary) -> Cuts {
     add_joins(edit joins, letters.fold_text(glossary.single_spaced(phrase) else continue))
   }
 
-  Cuts { joins, terms: proof_only(terms) }
+  Cuts { joins, is_markdown: terms.is_markdown, terms: proof_only(terms) }
 }
 
 // The phrase can't end in white space.
@@ -84,6 +88,7 @@ pub spec fn Cuts.is_at(self, bytes: [u8], at: Int) -> Bool {
   opaque
 
   if not (0 < at < bytes.size - reach and gap_bytes.has(bytes[at])) { return false }
+  if @is_markdown and not markdown.is_before_empty_line(bytes, at) { return false }
   (start, end) =
     (start_of_last(bytes, at, max(at - reach_back, 0)), end_of_gap(bytes, at, at + max_gap))
   (before, after) = (char_in(bytes, start), char_in(bytes, end))
@@ -132,6 +137,7 @@ fn Cuts.is_cut(self, bytes: [u8], at: Size) -> Bool {
   proved require 0 < at < bytes.size - reach and gap_bytes.has(bytes[at])
   claim result == @is_at(bytes, at)
 
+  if @is_markdown and not is_before_empty_line(bytes[at..]) { return false }
   var start = at - 1, end = at
   first = max(at - reach_back, 0)
   while start > first and letters.is_continuation_byte(bytes[start]) {
@@ -152,6 +158,14 @@ fn Cuts.is_cut(self, bytes: [u8], at: Size) -> Bool {
   not (before.is_space()
     or after.is_space()
     or @joins.has(join_of(letters.fold(before), letters.fold(after))))
+}
+
+inline fn is_before_empty_line(rest: [u8]) -> Bool {
+  match rest {
+    ['\n', '\n', ..] | ['\n', '\r', '\n', ..] => true
+    ['\r', '\n', '\n', ..] | ['\r', '\n', '\r', '\n', ..] => true
+    else => false
+  }
 }
 
 // No term and no protected phrase reaches across a cut.

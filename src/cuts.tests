@@ -7,8 +7,8 @@ fn glossary_of(pairs: Str, protected: Str) -> Glossary {
 }
 
 // Puts a bar at each cut.
-fn with_cuts(pairs: Str, protected: Str, text: Str) -> Text {
-  cuts = Cuts(glossary_of(pairs, protected))
+fn with_cuts(pairs: Str, protected: Str, text: Str, is_markdown: Bool = false) -> Text {
+  cuts = Cuts(Glossary { ..glossary_of(pairs, protected), is_markdown })
   padded = text + ".".repeat(reach)
   var marked = List<u8>()
   for at, byte in text.bytes {
@@ -26,6 +26,11 @@ test with_cuts {
   "", "kids' ’n", "kids’ 'n it"        => "kids’ 'n| it"
   "", "a b", "a\n> > b\n> c"           => "a\n> > b|\n>| c"
   "", "", "a \u{a0}b\t c          d"   => "a \u{a0}b\t c          d"
+}
+
+test "Markdown is only cut before an empty line, and not inside a phrase" {
+  marked = each("a b\nc|\n\nd|\r\n\r\ne|\n\r\nf|\r\n\ng", "a\r\rb\n\rc\r\r\n\nd", "x\n\ny|\n\nz")
+  expect with_cuts("", "x y", marked.replace("|", ""), is_markdown: true) == marked
 }
 
 const parts: List<Text> = ["a", "b", "Я", "語", "\u{301}", "+", " ", " ", " ", "\n", "\t", "\u{a0}"]

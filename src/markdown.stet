@@ -216,6 +216,12 @@ pub spec fn line_end(text: [u8], at: Int) -> Int {
   if appears_at(text, "\r\n", feed - 1) { feed - 1 } else { feed }
 }
 
+// A line ends here, and the next one is empty.
+pub spec fn is_before_empty_line(text: [u8], at: Int) -> Bool {
+  next = at + if text.get(at) == '\r' { 2 } else { 1 }
+  text.get(next - 1) == '\n' and (text.get(next) == '\n' or appears_at(text, "\r\n", next))
+}
+
 pub spec fn has_any_at(text: [u8], at: Int, bytes: [u8]) -> Bool {
   text.get(at) is some(byte) and bytes.has(byte)
 }
