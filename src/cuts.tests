@@ -61,7 +61,7 @@ fn rewrite_in_pieces(terms: Glossary, text: Str) -> Rewritten {
   var space = rewrite.Workspace()
   while start < text.size {
     end = cuts.find(text, start + 1, text.size) else text.size
-    rewriter.rewrite_into(text[start..end], edit space, edit counts)
+    rewriter.rewrite_into(text[start..end], :nothing, edit space, edit counts)
     bytes.extend(space.output())
     start = end
   }

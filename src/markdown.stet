@@ -1,6 +1,7 @@
 // Which bytes of a Markdown text are markup. These definitions never run. The claims about finding
 // markup, and about leaving it alone, are in their terms.
 import ./letters { char_in, is_char_at }
+import ./overlaps { Span }
 import ./rules { between }
 
 // A code block's first line has `size` of the byte `mark`, after `depth` of a quotation's marks.
@@ -15,6 +16,10 @@ pub spec data Stretch { end: Int, is_markup: Bool, open: Open }
 // `open` is what's open where the text begins, which for a whole file is nothing.
 pub spec fn is_markup(text: [u8], open: Open, at: Int) -> Bool {
   0 <= at < text.size and stretch_over(text, open, at).is_markup
+}
+
+pub spec fn has_markup(text: [u8], open: Open, span: Span) -> Bool {
+  any at in span.start..span.end { is_markup(text, open, at) }
 }
 
 pub spec fn left_open(text: [u8], open: Open) -> Open {

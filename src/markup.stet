@@ -11,16 +11,15 @@ const comment_stops = ascii_set("-")
 // The bytes up to `end` are all markup or all prose, and `open` is what's open after them.
 data Step { end: Size, is_markup: Bool, open: Open }
 
-// Lists the text's markup in order, and returns what's left open. `first` is what's open where the
-// text begins.
+// Adds the text's markup to the spans, which end up in order of their starts, and returns what's
+// left open. `first` is what's open where the text begins.
 pub fn find(text: [u8], first: Open, edit spans: List<Span>) -> Open {
-  claim result == markdown.left_open(text, first)
-  claim every span in spans { span.end <= text.size }
-  claim every at in 0..text.size {
-    markdown.is_markup(text, first, at) == any span in spans { span.start <= at < span.end }
+  claim result == markdown.left_open(text, first) and overlaps.are_in_order(spans)
+  claim every span: Span {
+    overlaps.touches(span, spans)
+      == (overlaps.touches(span, old spans) or markdown.has_markup(text, first, span))
   }
 
-  spans.clear()
   var at = lines.text_start(text), open = first, line = Line.at(text, at)
   while at < text.size {
     if at > line.feed { line = Line.at(text, at) }
@@ -29,6 +28,7 @@ pub fn find(text: [u8], first: Open, edit spans: List<Span>) -> Open {
     (at, open) = (step.end, step.open)
   }
 
+  spans.sort_by_int(span => span.start)
   open
 }
 

@@ -17,6 +17,12 @@ pub spec fn touches(span: Span, protected: [Span]) -> Bool {
   any phrase in protected { phrase.overlaps(span) }
 }
 
+pub spec fn are_in_order(spans: [Span]) -> Bool {
+  every j in 0..spans.size {
+    every i in 0..j { spans[i].start <= spans[j].start }
+  }
+}
+
 // The span was chosen, or it overlaps one that was chosen and doesn't rank below it.
 pub spec fn is_decided(span: Span, chosen: [Match]) -> Bool {
   any winner in chosen {

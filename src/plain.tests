@@ -1,6 +1,7 @@
 // A plain search that tries every term at every position, as a model of the rewriter. It's written
 // from the rules in README.md and NOTES.md, and calls neither the program's code nor Unicode's
 // tables. So it knows only ASCII and the characters that are listed here.
+import ./plain_markup
 
 pub data PlainResult { text: Text, counts: List<Int> }
 
@@ -183,6 +184,12 @@ pub fn plain_rewrite(
   terms = pairs.map(pair => folded_chars(pair.0))
   is_edge = edges_of(chars)
   is_protected = protected_chars(original, is_edge, phrases)
+  is_markup = if is_markdown {
+    plain_markup.markup_chars(chars)
+  } else {
+    List.filled(chars.size, false)
+  }
+
   is_term_edge = term_edges_of(text, is_edge)
   (may_start, may_end) = if is_markdown {
     with_emphasis(text, is_term_edge)
@@ -200,7 +207,8 @@ pub fn plain_rewrite(
           and text[at..end] == term
           and may_start[at]
           and may_end[end]
-          and not is_protected[at..end].has(true) {
+          and not is_protected[at..end].has(true)
+          and not is_markup[at..end].has(true) {
         (best, longest) = (number, term.size)
       }
     }

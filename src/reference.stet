@@ -3,6 +3,8 @@
 import ./casing
 import ./glossary { Glossary }
 import ./letters
+import ./markdown
+import ./markup
 import ./overlaps { Match, Span }
 import ./phrase { Phrase }
 import ./rules
@@ -105,12 +107,27 @@ fn Reference.rewrite(self, text: Str) -> Rewritten {
 }
 
 fn Reference.choose(self, text: Str) -> List<Match> {
-  // Everything that was found is settled, against every protected phrase that was found.
-  claim result == overlaps.settle(@find_all(text).matches, @find_all(text).protected)
-  claim rules.is_choice(@terms, text, result)
+  // Everything that was found is settled, against every protected phrase that was found, and any
+  // markup.
+  claim result
+    == overlaps.settle(@find_all(text).matches, @with_markup(text, @find_all(text).protected))
+  claim rules.is_choice(@terms, text, :nothing, result)
 
   found = @find_all(text)
-  overlaps.settle(found.matches, found.protected)
+  overlaps.settle(found.matches, @with_markup(text, found.protected))
+}
+
+fn Reference.with_markup(self, text: Str, protected: [Span]) -> List<Span> {
+  claim @terms.is_markdown or result == protected
+  claim every span: Span {
+    overlaps.touches(span, result)
+      == (overlaps.touches(span, protected)
+        or (@terms.is_markdown and markdown.has_markup(text, :nothing, span)))
+  }
+
+  var spans = copy protected
+  if @terms.is_markdown { _ = markup.find(text, :nothing, edit spans) }
+  spans
 }
 
 fn Reference.edits_for(self, text: Str, chosen: [Match]) -> List<Edit> {

@@ -1,12 +1,15 @@
 // Applies a whole glossary to one text.
 //
 // The search lists the places where a phrase may stand. The protected phrases among those are
-// found first. Then one pass checks each term, settles its overlaps, and writes the new text.
+// found first, with any markup. Then one pass checks each term, settles its overlaps, and writes
+// the new text.
 part proofs/rewrite
 
 import cpu/simd512
 import ./glossary { Glossary }
 import ./letters
+import ./markdown { Open }
+import ./markup
 import ./overlaps { Match, Span }
 import ./reference { Rewritten }
 import ./rules
@@ -20,18 +23,24 @@ const stride = 192
 // A hit's spellings are fetched this many hits early.
 const lookahead = 4
 
-pub type Rewriter { index: Index, spellings: Spellings, pub readonly pair_count: Size }
+pub type Rewriter {
+  index: Index,
+  spellings: Spellings,
+  pub readonly pair_count: Size,
+  pub readonly is_markdown: Bool,
+}
   claim @spellings.pairs == @index.terms.pairs and @spellings.tags == @index.tags
-  claim @pair_count == @index.terms.pairs.size
+  claim @pair_count == @index.terms.pairs.size and @is_markdown == @index.terms.is_markdown
 
 pub spec fn Rewriter.terms(self) -> Glossary { @index.terms }
 
 // The memory for rewriting one text after another.
 pub type Workspace {
   hits: Hits = Hits(),
-  protected: List<Span> = [],
-  bytes: List<u8> = [],  // The new text is at the start, and the rest is room.
+  protected: List<Span> = [],  // phrases and markup
+  bytes: List<u8> = [],        // The new text is at the start, and the rest is room.
   size: Size = 0,
+  pub readonly left_open: Open = :nothing,                       // at the end of the last text
   pub readonly chosen: ProofOnly<List<Match>> = proof_only([]),  // the matches that were replaced
 }
   claim @size <= @bytes.size
@@ -52,25 +61,39 @@ pub fn Rewriter.new(glossary: Glossary) -> Rewriter {
   claim identical(result.terms(), glossary)
 
   spellings = Spellings(glossary.pairs)
-  Rewriter { index: Index(glossary, spellings.tags), spellings, pair_count: glossary.pairs.size }
+  Rewriter {
+    index: Index(glossary, spellings.tags),
+    spellings,
+    pair_count: glossary.pairs.size,
+    is_markdown: glossary.is_markdown,
+  }
 }
 
 pub fn rewrite(glossary: Glossary, text: Str) -> Rewritten {
   tested claim same as reference.rewrite
 
   var space = Workspace(), counts = List.filled(glossary.pairs.size, 0)
-  Rewriter(glossary).rewrite_into(text, edit space, edit counts)
+  Rewriter(glossary).rewrite_into(text, :nothing, edit space, edit counts)
   Rewritten { bytes: space.output(), counts }
 }
 
 // Adds the number of replacements for each pair to `counts`. Every match is chosen in the original
-// text, so no replacement is ever searched. The text has to be UTF-8.
-pub fn Rewriter.rewrite_into(self, text: [u8], edit space: Workspace, edit counts: [Int]) {
+// text, so no replacement is ever searched. The text has to be UTF-8, and `open` is the markup
+// that's open where it begins.
+pub fn Rewriter.rewrite_into(
+  self,
+  text: [u8],
+  open: Open,
+  edit space: Workspace,
+  edit counts: [Int],
+) {
   proved require is_utf8(text)
 
-  // Of all the terms in the text that touch no protected phrase, the earliest and then the longest
-  // are replaced. Nothing else changes, and nothing that `space` held before matters.
-  claim rules.is_choice(@terms(), text, space.chosen)
+  // Of all the terms in the text that touch no protected phrase and no markup, the earliest and
+  // then the longest are replaced. Nothing else changes, and nothing that `space` held before
+  // matters.
+  claim rules.is_choice(@terms(), text, open, space.chosen)
+  claim space.left_open == rules.left_open(@terms(), text, open)
   claim space.output() == rules.replaced(@terms(), text, space.chosen)
   claim every pair, count in counts {
     count == (old counts)[pair] + rules.count_of(space.chosen, pair)
@@ -78,6 +101,7 @@ pub fn Rewriter.rewrite_into(self, text: [u8], edit space: Workspace, edit count
 
   @index.find_hits(text, edit space.hits)
   @index.find_protected(text, space.hits, edit space.protected)
+  space.left_open = if @is_markdown { markup.find(text, open, edit space.protected) } else { open }
   space.bytes.grow_to(text.size + text.size / 16 + stride + max_size, 0)
 
   var progress = Progress {}, hits = space.hits.terms[..], protected = space.protected[..]
@@ -88,7 +112,7 @@ pub fn Rewriter.rewrite_into(self, text: [u8], edit space: Workspace, edit count
   proof search.terms_are_hit(@index, text, space.hits)
   loop {
     // The rules hold but for the hits that are left, and the output is right up to the last match.
-    invariant @is_settled_but(hits, text, progress.chosen)
+    invariant @is_settled_but(hits, text, open, progress.chosen)
       and @is_written(text, progress, space.bytes)
     invariant are_counted(counts, progress.chosen, old counts, []) and space.bytes.size >= room
     invariant 0 <= passed <= all.size
@@ -96,17 +120,35 @@ pub fn Rewriter.rewrite_into(self, text: [u8], edit space: Workspace, edit count
       and limit == limit_at(all, passed, text)
     invariant hits.is_empty() or every i in 0..passed { all[i].end <= hits[0].start }
 
-    hits = hits[@replace_usual(text, hits, limit, edit progress, edit space.bytes, edit counts)..]
+    hits = hits[
+      @replace_usual(
+        text,
+        proof_only(open),
+        hits,
+        limit,
+        edit progress,
+        edit space.bytes,
+        edit counts,
+      )..
+    ]
     hit = hits.first() else break
 
-    // A match that starts here or later, and ends by `limit`, touches no protected phrase.
+    // A match that starts here or later, and ends by `limit`, touches nothing that's off limits.
     if protected.first() is some(next) and next.end <= hit.start {
       protected = protected[1..]
       limit = protected.first()?.start else text.size
       spec passed += 1
     } else {
-      proof limit_is_clear(self, text, all, passed, hit.start)
-      @replace_any(text, hits, limit, edit progress, edit space.bytes, edit counts)
+      proof limit_is_clear(self, text, open, all, passed, hit.start)
+      @replace_any(
+        text,
+        proof_only(open),
+        hits,
+        limit,
+        edit progress,
+        edit space.bytes,
+        edit counts,
+      )
       hits = hits[1..]
     }
   }
@@ -131,6 +173,7 @@ fn append(part: [u8], edit written: Size, edit out: List<u8>) {
 fn Rewriter.replace_any(
   self,
   text: [u8],
+  open: ProofOnly<Open>,
   hits: [Hit],
   limit: Size,
   edit progress: Progress,
@@ -138,9 +181,11 @@ fn Rewriter.replace_any(
   edit counts: [Int],
 ) {
   require hits.size > 0
-  proved require @is_settled_but(hits, text, progress.chosen) and @is_written(text, progress, out)
-  proved require @is_clear(text, hits[0].start, limit) and @is_blocked(text, hits[0].start, limit)
-  claim @is_settled_but(hits[1..], text, progress.chosen) and @is_written(text, progress, out)
+  proved require @is_settled_but(hits, text, open, progress.chosen)
+    and @is_written(text, progress, out)
+  proved require @is_clear(text, open, hits[0].start, limit)
+    and @is_blocked(text, open, hits[0].start, limit)
+  claim @is_settled_but(hits[1..], text, open, progress.chosen) and @is_written(text, progress, out)
   claim are_counted(counts, progress.chosen, old counts, (old progress).chosen)
     and out.size >= old out.size
 
@@ -149,7 +194,7 @@ fn Rewriter.replace_any(
 
   found = @index.longest_term(text, hit, limit) else return
 
-  proof hit_is_taken(self, hits, text, progress.chosen, found, limit)
+  proof hit_is_taken(self, hits, text, open, progress.chosen, found, limit)
   spelling = text[hit.start..found.span.end].utf8() else panic("a match is whole characters")
   append(text[progress.copied..hit.start], edit progress.written, edit out)
   append(@spellings.replacement_for(found.pair, spelling), edit progress.written, edit out)
@@ -163,15 +208,17 @@ fn Rewriter.replace_any(
 simd fn Rewriter.replace_usual(
   self,
   text: [u8],
+  open: ProofOnly<Open>,
   hits: [Hit],
   limit: Size,
   edit progress: Progress,
   edit out: [u8],
   edit counts: [Int],
 ) -> Size {
-  proved require @is_settled_but(hits, text, progress.chosen) and @is_written(text, progress, out)
-  proved require hits.is_empty() or @is_clear(text, hits[0].start, limit)
-  claim result <= hits.size and @is_settled_but(hits[result..], text, progress.chosen)
+  proved require @is_settled_but(hits, text, open, progress.chosen)
+    and @is_written(text, progress, out)
+  proved require hits.is_empty() or @is_clear(text, open, hits[0].start, limit)
+  claim result <= hits.size and @is_settled_but(hits[result..], text, open, progress.chosen)
   claim @is_written(text, progress, out)
   claim are_counted(counts, progress.chosen, old counts, (old progress).chosen)
 
@@ -180,7 +227,7 @@ simd fn Rewriter.replace_usual(
   prove @index.are_ranked(hits, text)
   while done < hits.size {
     // Each hit is passed over, or its match is chosen, just as in `replace_any`.
-    invariant done <= hits.size and @is_settled_but(hits[done..], text, chosen)
+    invariant done <= hits.size and @is_settled_but(hits[done..], text, open, chosen)
     invariant @is_written(text, Progress { copied, written, chosen }, out)
     invariant are_counted(counts, chosen, old counts, progress.chosen)
 
@@ -202,7 +249,7 @@ simd fn Rewriter.replace_usual(
 
     spec found = Match { span: Span { start, end }, pair: spelling.pair }
     proof search.first_is_longest(@index, text, hit, found)
-    proof hit_is_taken(self, hits[done..], text, chosen, found, limit)
+    proof hit_is_taken(self, hits[done..], text, open, chosen, found, limit)
 
     copy_with_excess(text, copied, start, edit out, written)
     replacement = @spellings.padded_replacement(spelling)

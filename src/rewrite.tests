@@ -68,6 +68,18 @@ test emphasized {
   "can", "_can't_ _can_"                        => "_can't_ _#_"
 }
 
+fn in_markdown(pairs: Str, protected: Str, text: Str) -> Text {
+  rewritten(pairs, protected, text, is_markdown: true)
+}
+
+test in_markdown {
+  "a\t1", "", "a`a`a<a>a[a](a)a"          => "1`a`1<a>1[1](a)1"
+  "a\t1\na `b`\t2", "", "a `b`"           => "1 `b`"
+  "a\t1\na `b\t2", "", "a `b"             => "2"
+  "a\t1", "`b` a\na <b", "`b` a, a <b> a" => "`b` a, a <b> 1"
+  "a\t`\nb\t2", "", "a b a"               => "` 2 `"
+}
+
 test "underscores are told apart as the plain search does" {
   set_time_limit(120s)
   term = each("a", "_a", "a_", "_", "a_a", "-", "\u{301}")
@@ -95,6 +107,14 @@ fn expect_plain_result(seed: u64, term_count: Int, text_size: Int) {
 
 test "a few terms give the plain search's output" (seed: u64, term_count: u8, text_size: u8) {
   expect_plain_result(seed, 1 + term_count % 12, text_size)
+}
+
+test "Markdown gives the plain search's output, and the reference's" (seed: u64, terms: u8) {
+  sample = samples.any_sample(seed, 1 + terms % 12, 700, is_markdown: true)
+  actual = rewrite(sample.glossary, sample.text)
+  expect (actual.bytes.utf8_lossy(), actual.counts)
+    == (sample.expected.text, sample.expected.counts)
+  expect actual == reference.rewrite(sample.glossary, sample.text)
 }
 
 test "hundreds of terms give the plain search's output" (seed: u64) {
@@ -156,7 +176,7 @@ test "a workspace keeps nothing from one text to the next" (seed: u64, sizes: [u
   var space = Workspace(), counts = List.filled(rewriter.pair_count, 0), total = copy counts
   for size in sizes {
     text = sample.text.last_bytes(size % 5000)
-    rewriter.rewrite_into(text, edit space, edit counts)
+    rewriter.rewrite_into(text, :nothing, edit space, edit counts)
     alone = rewrite(sample.glossary, text)
     for pair, count in alone.counts { total[pair] += count }
     expect space.output() == alone.bytes and counts == total

@@ -4,6 +4,7 @@ part proofs/rules
 
 import ./casing
 import ./glossary { Glossary, Pair }
+import ./markdown { Open }
 import ./overlaps { Match, Span }
 import ./letters { after_spaces, folded_from, char_in, fold, is_char_at, is_edge, size_at }
 
@@ -111,18 +112,28 @@ pub spec fn touches_protected(terms: Glossary, text: [u8], span: Span) -> Bool {
   any other: Span { is_protected(terms, text, other) and other.overlaps(span) }
 }
 
-pub spec fn may_replace(terms: Glossary, text: [u8], found: Match) -> Bool {
-  is_term(terms, text, found) and not touches_protected(terms, text, found.span)
+// From here on, `open` is the markup that's open where the text begins. A whole file has none.
+pub spec fn is_off_limits(terms: Glossary, text: [u8], open: Open, span: Span) -> Bool {
+  touches_protected(terms, text, span)
+    or (terms.is_markdown and markdown.has_markup(text, open, span))
+}
+
+pub spec fn left_open(terms: Glossary, text: [u8], open: Open) -> Open {
+  if terms.is_markdown { markdown.left_open(text, open) } else { open }
+}
+
+pub spec fn may_replace(terms: Glossary, text: [u8], open: Open, found: Match) -> Bool {
+  is_term(terms, text, found) and not is_off_limits(terms, text, open, found.span)
 }
 
 // `chosen` has the matches to replace.
-pub spec fn is_choice(terms: Glossary, text: [u8], chosen: [Match]) -> Bool {
-  // Only terms are replaced, no byte of a protected phrase is, and no byte is replaced twice.
-  (every winner in chosen { may_replace(terms, text, winner) })
+pub spec fn is_choice(terms: Glossary, text: [u8], open: Open, chosen: [Match]) -> Bool {
+  // Only terms are replaced, no byte of a protected phrase or of markup is, and none twice.
+  (every winner in chosen { may_replace(terms, text, open, winner) })
     and (every i in 1..chosen.size { chosen[i - 1].span.end <= chosen[i].span.start })
     // Any other term is left only for an earlier or a longer one that overlaps it.
     and every other: Match {
-      if may_replace(terms, text, other) { overlaps.is_decided(other.span, chosen) }
+      if may_replace(terms, text, open, other) { overlaps.is_decided(other.span, chosen) }
     }
 }
 
@@ -173,24 +184,41 @@ pub spec fn are_all_protected(terms: Glossary, text: [u8], spans: [Span]) -> Boo
     and (every span: Span {
       if is_protected(terms, text, span) { spans.has(span) }
     })
-    and every j in 0..spans.size {
-      every i in 0..j { spans[i].start <= spans[j].start }
-    }
+    and overlaps.are_in_order(spans)
 }
 
-// These three say what must never happen to a manual, apart from how the rules above prevent it.
+// These spans have just the bytes that are off limits, in order of their starts.
+pub spec fn are_off_limits(terms: Glossary, text: [u8], open: Open, spans: [Span]) -> Bool {
+  overlaps.are_in_order(spans) and every span: Span {
+    overlaps.touches(span, spans) == is_off_limits(terms, text, open, span)
+  }
+}
+
+// These four say what must never happen to a manual, apart from how the rules above prevent it.
 //
 // A protected phrase comes through whole, byte for byte.
-pub proof fn protected_survives(terms: Glossary, text: [u8], chosen: [Match], span: Span) {
-  require is_choice(terms, text, chosen), is_protected(terms, text, span)
+pub proof fn protected_survives(
+  terms: Glossary,
+  text: [u8],
+  open: Open,
+  chosen: [Match],
+  span: Span,
+) {
+  require is_choice(terms, text, open, chosen), is_protected(terms, text, span)
   claim has_part(replaced(terms, text, chosen), text[span.start..span.end])
 
   untouched_survives(terms, text, chosen, span, text.size)
 }
 
 // So does one that's spelled in the plainest way, even if its own `>` could be a quotation's.
-pub proof fn plain_phrase_survives(terms: Glossary, text: [u8], chosen: [Match], span: Span) {
-  require text.size <= 1 << 48, is_choice(terms, text, chosen)
+pub proof fn plain_phrase_survives(
+  terms: Glossary,
+  text: [u8],
+  open: Open,
+  chosen: [Match],
+  span: Span,
+) {
+  require text.size <= 1 << 48, is_choice(terms, text, open, chosen)
   require is_edge(text, span.start), is_edge(text, span.end)
   require any phrase in terms.protected {
     protected_pattern(phrase) is some(pattern)
@@ -199,7 +227,7 @@ pub proof fn plain_phrase_survives(terms: Glossary, text: [u8], chosen: [Match],
 
   claim has_part(replaced(terms, text, chosen), text[span.start..span.end])
 
-  plain_phrase_is_untouched(terms, text, chosen, span)
+  plain_phrase_is_untouched(terms, text, open, chosen, span)
   untouched_survives(terms, text, chosen, span, text.size)
 }
 
@@ -219,9 +247,18 @@ spec fn Pattern.plain_end(self, done: Int, text: [u8], at: Int) -> Int? {
   }
 }
 
+// Any run of markup comes through whole too, however long it is.
+pub proof fn markup_survives(terms: Glossary, text: [u8], open: Open, chosen: [Match], span: Span) {
+  require terms.is_markdown, is_choice(terms, text, open, chosen), span.end <= text.size
+  require every at in span.start..span.end { markdown.is_markup(text, open, at) }
+  claim has_part(replaced(terms, text, chosen), text[span.start..span.end])
+
+  untouched_survives(terms, text, chosen, span, text.size)
+}
+
 // No character is torn.
-pub proof fn output_is_utf8(terms: Glossary, text: [u8], chosen: [Match]) {
-  require is_utf8(text), is_choice(terms, text, chosen)
+pub proof fn output_is_utf8(terms: Glossary, text: [u8], open: Open, chosen: [Match]) {
+  require is_utf8(text), is_choice(terms, text, open, chosen)
   claim is_utf8(replaced(terms, text, chosen))
 
   prove every winner in chosen { is_whole(text, winner.span) }

@@ -139,6 +139,7 @@ pub fn any_sample(seed: u64, term_count: Int, text_size: Int, is_markdown: Bool 
     spelled = if rng.below(3) == 0 { with_any_apostrophes(edit rng, spaced) } else { spaced }
     text.add(in_any_case(edit rng, spelled))
     if rng.below(2) == 0 { text.add(" ") }
+    while is_markdown and rng.below(2) == 0 { text.add(any_markup(edit rng)) }
   }
 
   var pairs = List<(Text, Text)>()

@@ -31,11 +31,11 @@ pub proof fn pieces_rewrite_the_whole(
 ) {
   require is_utf8(text), text.size == source.size, choices.size == source.piece_count()
   require every number, chosen in choices {
-    rules.is_choice(cuts.terms, source.piece(cuts, text, number), chosen)
+    rules.is_choice(cuts.terms, source.piece(cuts, text, number), :nothing, chosen)
   }
 
   spec whole = joined_choice(source, cuts, text, choices)
-  claim rules.is_choice(cuts.terms, text, whole)
+  claim rules.is_choice(cuts.terms, text, :nothing, whole)
   claim joined_output(source, cuts, text, choices) == rules.replaced(cuts.terms, text, whole)
   claim every pair: Size {
     rules.count_of(whole, pair) == choices.sum(chosen => rules.count_of(chosen, pair))

@@ -148,7 +148,7 @@ spec fn is_rewrite(
   bytes: [u8],
   counts: [Int],
 ) -> Bool {
-  rules.is_choice(terms, text, chosen)
+  rules.is_choice(terms, text, :nothing, chosen)
     and bytes == rules.replaced(terms, text, chosen)
     and every pair, count in counts { count == rules.count_of(chosen, pair) }
 }
@@ -164,7 +164,7 @@ fn Worker.rewrite_bytes(edit self, job: Size, bytes: [u8]) {
 
   text = bytes.utf8() else fail io.error(@path_of(job), :not_utf8)
   @counts.fill(0)
-  @setup.rewriter.rewrite_into(text, edit @space, edit @counts)
+  @setup.rewriter.rewrite_into(text, :nothing, edit @space, edit @counts)
 }
 
 fn Worker.save_whole(self, job: Size, target: NewFile) -> Outcome {
@@ -233,7 +233,7 @@ fn Worker.read_and_rewrite(edit self, piece: Piece) -> Fault? {
 
   text = @buffer[start..end]
   if not utf8.is_valid(text) { return :not_utf8 }
-  @setup.rewriter.rewrite_into(text, edit @space, edit @counts)
+  @setup.rewriter.rewrite_into(text, :nothing, edit @space, edit @counts)
   none
 }
 
@@ -267,7 +267,7 @@ pub fn count_again(setup: Setup, path: Path) -> List<Int>? {
   for number in 0..source.piece_count() {
     (start, end) = source.read_piece(number, setup.cuts, edit buffer) catch _ { return none }
     if not utf8.is_valid(buffer[start..end]) { return none }
-    setup.rewriter.rewrite_into(buffer[start..end], edit space, edit counts)
+    setup.rewriter.rewrite_into(buffer[start..end], :nothing, edit space, edit counts)
   }
 
   counts

@@ -2,14 +2,20 @@ part of rewrite
 
 // The rules hold so far. Each term that they don't decide yet is at one of these hits, past the
 // last match that was chosen.
-spec fn Rewriter.is_settled_but(self, hits: [Hit], text: [u8], chosen: [Match]) -> Bool {
+spec fn Rewriter.is_settled_but(
+  self,
+  hits: [Hit],
+  text: [u8],
+  open: Open,
+  chosen: [Match],
+) -> Bool {
   opaque
 
   @index.are_ranked(hits, text)
-    and (every winner in chosen { rules.may_replace(@terms(), text, winner) })
+    and (every winner in chosen { rules.may_replace(@terms(), text, open, winner) })
     and (every i in 1..chosen.size { chosen[i - 1].span.end <= chosen[i].span.start })
     and every other: Match {
-      if rules.may_replace(@terms(), text, other) {
+      if rules.may_replace(@terms(), text, open, other) {
         overlaps.is_decided(other.span, chosen)
           or (other.span.start >= rules.end_of(chosen)
             and any hit in hits { @index.has_match(hit, text, other) })
@@ -38,17 +44,19 @@ spec fn limit_at(protected: [Span], passed: Int, text: [u8]) -> Int {
   if protected.get(passed) is some(next) { next.start } else { text.size }
 }
 
-// No protected phrase has a byte from `start` up to `limit`.
-spec fn Rewriter.is_clear(self, text: [u8], start: Int, limit: Int) -> Bool {
+// No byte from `start` up to `limit` is off limits.
+spec fn Rewriter.is_clear(self, text: [u8], open: Open, start: Int, limit: Int) -> Bool {
   every span: Span {
-    if rules.is_protected(@terms(), text, span) { span.end <= start or limit <= span.start }
+    if start <= span.start and span.end <= limit {
+      not rules.is_off_limits(@terms(), text, open, span)
+    }
   }
 }
 
 // No term that starts here and goes past `limit` may be replaced.
-spec fn Rewriter.is_blocked(self, text: [u8], start: Int, limit: Int) -> Bool {
+spec fn Rewriter.is_blocked(self, text: [u8], open: Open, start: Int, limit: Int) -> Bool {
   every other: Match {
-    if other.span.start == start and rules.may_replace(@terms(), text, other) {
+    if other.span.start == start and rules.may_replace(@terms(), text, open, other) {
       other.span.end <= limit
     }
   }
@@ -57,17 +65,19 @@ spec fn Rewriter.is_blocked(self, text: [u8], start: Int, limit: Int) -> Bool {
 proof fn limit_is_clear(
   rewriter: Rewriter,
   text: [u8],
+  open: Open,
   protected: [Span],
   passed: Int,
   start: Int,
 ) {
-  require rules.are_all_protected(rewriter.terms(), text, protected), 0 <= passed <= protected.size
+  require rules.are_off_limits(rewriter.terms(), text, open, protected),
+    0 <= passed <= protected.size
   require every i in 0..passed { protected[i].end <= start }
 
   spec limit = limit_at(protected, passed, text)
-  claim rewriter.is_clear(text, start, limit)
+  claim rewriter.is_clear(text, open, start, limit)
   claim if passed == protected.size or protected[passed].end > start {
-    rewriter.is_blocked(text, start, limit)
+    rewriter.is_blocked(text, open, start, limit)
   }
 }
 
@@ -75,22 +85,23 @@ proof fn hit_is_taken(
   rewriter: Rewriter,
   hits: [Hit],
   text: [u8],
+  open: Open,
   chosen: [Match],
   found: Match,
   limit: Int,
 ) {
-  require hits.size > 0, rewriter.is_settled_but(hits, text, chosen)
+  require hits.size > 0, rewriter.is_settled_but(hits, text, open, chosen)
   require rewriter.index.has_match(hits[0], text, found), rules.end_of(chosen) <= found.span.start
-  require rewriter.is_clear(text, found.span.start, limit), found.span.end <= limit
+  require rewriter.is_clear(text, open, found.span.start, limit), found.span.end <= limit
   require every other: Match {
     if rewriter.index.has_match(hits[0], text, other)
-        and rules.may_replace(rewriter.terms(), text, other) {
+        and rules.may_replace(rewriter.terms(), text, open, other) {
       found.span.end >= other.span.end
     }
   }
 
-  claim rewriter.is_settled_but(hits[1..], text, chosen + [found])
+  claim rewriter.is_settled_but(hits[1..], text, open, chosen + [found])
 
   prove rewriter.index.are_ranked(hits, text) and rewriter.index.are_ranked(hits[1..], text)
-  prove rules.may_replace(rewriter.terms(), text, found)
+  prove rules.may_replace(rewriter.terms(), text, open, found)
 }

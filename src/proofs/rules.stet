@@ -1,23 +1,36 @@
 part of rules
 
 // The rules leave no freedom: two choices that follow them replace the same spans.
-pub proof fn choice_is_unique(terms: Glossary, text: [u8], one: [Match], other: [Match]) {
-  require is_choice(terms, text, one), is_choice(terms, text, other)
+pub proof fn choice_is_unique(
+  terms: Glossary,
+  text: [u8],
+  open: Open,
+  one: [Match],
+  other: [Match],
+) {
+  require is_choice(terms, text, open, one), is_choice(terms, text, open, other)
   claim one.size == other.size and every i in 0..one.size { one[i].span == other[i].span }
 
   prove every i in 0..min(one.size, other.size) + 1 { agree_before(one, other, i) }
 
   size = min(one.size, other.size)
-  if size < one.size { comes_no_later(terms, text, one, other, size) }
-  if size < other.size { comes_no_later(terms, text, other, one, size) }
+  if size < one.size { comes_no_later(terms, text, open, one, other, size) }
+  if size < other.size { comes_no_later(terms, text, open, other, one, size) }
 }
 
 spec fn agree_before(one: [Match], other: [Match], end: Int) -> Bool {
   end <= min(one.size, other.size) and every i in 0..end { one[i].span == other[i].span }
 }
 
-proof fn comes_no_later(terms: Glossary, text: [u8], one: [Match], other: [Match], at: Int) {
-  require is_choice(terms, text, one), is_choice(terms, text, other), 0 <= at < one.size
+proof fn comes_no_later(
+  terms: Glossary,
+  text: [u8],
+  open: Open,
+  one: [Match],
+  other: [Match],
+  at: Int,
+) {
+  require is_choice(terms, text, open, one), is_choice(terms, text, open, other), 0 <= at < one.size
   require agree_before(one, other, at) or agree_before(other, one, at)
   claim at < other.size and other[at].span.ranks_with_or_above(one[at].span)
 
@@ -125,8 +138,14 @@ proof fn plain_is_a_reading(pattern: Pattern, done: Int, text: [u8], at: Int, en
   }
 }
 
-proof fn plain_phrase_is_untouched(terms: Glossary, text: [u8], chosen: [Match], span: Span) {
-  require text.size <= 1 << 48, is_choice(terms, text, chosen)
+proof fn plain_phrase_is_untouched(
+  terms: Glossary,
+  text: [u8],
+  open: Open,
+  chosen: [Match],
+  span: Span,
+) {
+  require text.size <= 1 << 48, is_choice(terms, text, open, chosen)
   require is_edge(text, span.start), is_edge(text, span.end)
   claim every phrase in terms.protected {
     if protected_pattern(phrase) is some(pattern)

@@ -153,8 +153,8 @@ proof fn stays_inside(cuts: Cuts, text: [u8], from: Int, to: Int, found: Match) 
 
 proof fn same_permission(cuts: Cuts, text: [u8], from: Int, to: Int, found: Match) {
   require is_piece(cuts, text, from, to), found.span.end <= to - from
-  claim rules.may_replace(cuts.terms, text[from..to], found)
-    == rules.may_replace(cuts.terms, text, moved(found, from))
+  claim rules.may_replace(cuts.terms, text[from..to], :nothing, found)
+    == rules.may_replace(cuts.terms, text, :nothing, moved(found, from))
 
   (piece, outer) = (text[from..to], moved(found, from))
   same_phrases(cuts, text, from, to, found)
@@ -181,10 +181,10 @@ proof fn same_permission(cuts: Cuts, text: [u8], from: Int, to: Int, found: Matc
 // Like `rules.is_choice`, for the text up to `end`.
 spec fn is_choice_before(terms: Glossary, text: [u8], chosen: [Match], end: Int) -> Bool {
   rules.end_of(chosen) <= end
-    and (every winner in chosen { rules.may_replace(terms, text, winner) })
+    and (every winner in chosen { rules.may_replace(terms, text, :nothing, winner) })
     and (every i in 1..chosen.size { chosen[i - 1].span.end <= chosen[i].span.start })
     and every other: Match {
-      if rules.may_replace(terms, text, other) and other.span.start < end {
+      if rules.may_replace(terms, text, :nothing, other) and other.span.start < end {
         overlaps.is_decided(other.span, chosen)
       }
     }
@@ -199,18 +199,18 @@ proof fn choice_grows(
   chosen: [Match],
 ) {
   require is_piece(cuts, text, from, to), is_choice_before(cuts.terms, text, earlier, from)
-  require rules.is_choice(cuts.terms, text[from..to], chosen)
+  require rules.is_choice(cuts.terms, text[from..to], :nothing, chosen)
   claim every found in chosen { found.span.end <= to - from }
   claim is_choice_before(cuts.terms, text, earlier + all_moved(chosen, from), to)
 
   later = all_moved(chosen, from)
   prove every found in chosen { found.span.end <= to - from }
-  prove every i, found in chosen { rules.may_replace(cuts.terms, text, later[i]) } by {
+  prove every i, found in chosen { rules.may_replace(cuts.terms, text, :nothing, later[i]) } by {
     same_permission(cuts, text, from, to, found)
   }
 
   prove every other: Match {
-    if rules.may_replace(cuts.terms, text, other) and other.span.start < to {
+    if rules.may_replace(cuts.terms, text, :nothing, other) and other.span.start < to {
       overlaps.is_decided(other.span, earlier + later)
     }
   } by {
@@ -253,7 +253,7 @@ proof fn output_grows(
 proof fn first_pieces_join(source: Source, cuts: Cuts, text: [u8], choices: [List<Match>]) {
   require is_utf8(text), text.size == source.size
   require every number, chosen in choices {
-    rules.is_choice(cuts.terms, source.piece(cuts, text, number), chosen)
+    rules.is_choice(cuts.terms, source.piece(cuts, text, number), :nothing, chosen)
   }
 
   spec whole = joined_choice(source, cuts, text, choices)
