@@ -1,11 +1,13 @@
 // Shares out a batch's work among the cores: files to open, and pieces of the files that are open.
 //
 // A piece's place in its new file depends on the sizes of the pieces before it. So a core waits for
-// those to be rewritten, though not for them to be written.
+// those to be rewritten, though not for them to be written. In Markdown, it also needs the markup
+// that they left open.
 import io
 import system { FsError }
 import tasks
 import ./assembly { Assembly }
+import ./markdown { Open }
 import ./new_file { NewFile }
 import ./pieces { Source }
 import ./tally { Tally }
@@ -48,6 +50,7 @@ pub type Board {
 pub locked port Work = Board {
   next_task,
   add,
+  open_before,
   place,
   finish_piece,
   end_job,
@@ -126,10 +129,16 @@ fn Board.position_of(self, job: Size) -> Size {
   @transfers.find_where(transfer => transfer.job == job) else panic("a piece's file is open")
 }
 
+// Returns the markup that's open where the piece begins, or none until the one before it has been
+// placed.
+pub fn Board.open_before(self, piece: Piece) -> Open? {
+  @transfers[@position_of(piece.job)].assembly.open_before(piece.number)
+}
+
 // Returns the piece's offset in the new file, or none until the one before it has been placed.
-pub fn Board.place(edit self, piece: Piece, size: Size, counts: [Int]) -> Size? {
+pub fn Board.place(edit self, piece: Piece, size: Size, counts: [Int], left_open: Open) -> Size? {
   edit file = @transfers[@position_of(piece.job)].assembly
-  offset = try file.place(piece.number, size, counts)
+  offset = try file.place(piece.number, size, counts, left_open)
   if file.started > file.placed { piece_placed.wake_all() }
   offset
 }

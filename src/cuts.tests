@@ -48,6 +48,13 @@ test "pieces give the plain search's output, whatever the glossary" (seed: u64, 
   expect actual.counts == sample.expected.counts
 }
 
+test "pieces of Markdown give the plain search's output" (seed: u64, term_count: u8) {
+  sample = samples.any_sample(seed, 1 + term_count % 12, 700, is_markdown: true)
+  actual = rewrite_in_pieces(sample.glossary, sample.text)
+  expect (actual.bytes.utf8_lossy(), actual.counts)
+    == (sample.expected.text, sample.expected.counts)
+}
+
 test "a protected phrase comes through in all its forms, whole or in pieces" (seed: u64) {
   (terms, page) = samples.any_protected_page(seed)
   expect rewrite.rewrite(terms, page).bytes.utf8() == page
@@ -61,7 +68,7 @@ fn rewrite_in_pieces(terms: Glossary, text: Str) -> Rewritten {
   var space = rewrite.Workspace()
   while start < text.size {
     end = cuts.find(text, start + 1, text.size) else text.size
-    rewriter.rewrite_into(text[start..end], :nothing, edit space, edit counts)
+    rewriter.rewrite_into(text[start..end], space.left_open, edit space, edit counts)
     bytes.extend(space.output())
     start = end
   }

@@ -457,7 +457,16 @@ test "files in pieces give the reference's output, in any order of the cores" (p
 test "a file in pieces gives the plain search's output, whatever the glossary" (seed: u64)
     with scenarios {
   set_time_limit(120s)
-  sample = samples.any_sample(seed, 6, 700)
+  expect_plain_result(samples.any_sample(seed, 6, 700))
+}
+
+test "Markdown in pieces gives the plain search's output, in any order of the cores" (seed: u64)
+    with scenarios {
+  set_time_limit(120s)
+  expect_plain_result(samples.any_sample(seed, 6, 400, is_markdown: true))
+}
+
+fn expect_plain_result(sample: samples.Sample) {
   with_small_pieces(() => {
     var rows = "", table = ""
     for number, pair in sample.glossary.pairs {
@@ -468,7 +477,14 @@ test "a file in pieces gives the plain search's output, whatever the glossary" (
     write_file("pairs", rows)
     write_file("keep", sample.glossary.protected.map(phrase => "{phrase}\n").join(""))
     write_file("a.md", sample.text)
-    expect run_command("a.md -g pairs -p keep -o new") == CommandResult { stdout: table }
+    if sample.glossary.is_markdown {
+      simulate(only: [], () => {
+        expect run_command("a.md -m -g pairs -p keep -o new") == CommandResult { stdout: table }
+      })
+    } else {
+      expect run_command("a.md -g pairs -p keep -o new") == CommandResult { stdout: table }
+    }
+
     expect read_file("new/a.md") == sample.expected.text
   })
 }
@@ -827,5 +843,44 @@ test "whatever fails, a private page's new file is whole or missing" with scenar
   with_tool(() => {
     file_details.chmod("part/b.md", 0o600)
     check_all_or_nothing("part/b.md -g pairs -o new")
+  })
+}
+
+// The comment is open across most of this page's cuts.
+const commented_page = "cat <!--\n\ncat\n\ncat\n\ncat\n\ncat\n\n--> cat\n\n`cat` and the last cat"
+
+test "a bad byte in any piece of Markdown fails that file, and holds up no core" with scenarios {
+  with_small_pieces(() => {
+    var bytes = copy commented_page.bytes
+    bytes[each(0, 11, 16, 21, 36, bytes.size - 1)] = 0xc3
+    write_file("bad", bytes)
+    write_file("good", commented_page)
+    simulate(only: [], () => {
+      expect run_command("bad good -m -g pairs -o new") == CommandResult {
+        exit_code: 1,
+        stdout: counts(3, 0, 0),
+        stderr: "reterm: bad: it isn't UTF-8 text\n",
+      }
+    })
+  })
+}
+
+test "Markdown that fails after it's counted has just its prose taken off" with scenarios {
+  with_small_pieces(() => {
+    write_file("a.md", commented_page)
+    FileControl.rename_new_in.answer_next(:failed(:full))
+    expect run_command("a.md part/b.md -m -g pairs -o new") == CommandResult {
+      exit_code: 1,
+      stdout: counts(2, 0, 0),
+      stderr: "reterm: new/a.md: the disk is full\n",
+    }
+  })
+}
+
+test "whatever fails, Markdown in pieces is whole or missing" with scenarios {
+  set_time_limit(120s)
+  with_small_pieces(() => {
+    write_file("a.md", commented_page)
+    check_all_or_nothing("a.md -m -g pairs -o new")
   })
 }

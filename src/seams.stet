@@ -4,9 +4,17 @@ part proofs/seams
 import ./cuts { Cuts, nothing_spans, stops_at_cut }
 import ./glossary { Glossary }
 import ./letters { char_in, is_char_at, is_edge, size_at }
+import ./markdown { Open }
 import ./overlaps { Match, Span }
 import ./pieces { Source }
 import ./rules { Pattern, between }
+
+// Each piece begins with the markup that the one before it left open.
+spec fn open_before(source: Source, cuts: Cuts, text: [u8], number: Int) -> Open {
+  if number <= 0 { return :nothing }
+  earlier = open_before(source, cuts, text, number - 1)
+  rules.left_open(cuts.terms, source.piece(cuts, text, number - 1), earlier)
+}
 
 // `choices` has the matches that were replaced in each of the first pieces. This lists them all,
 // with their positions in the file.
@@ -31,7 +39,8 @@ pub proof fn pieces_rewrite_the_whole(
 ) {
   require is_utf8(text), text.size == source.size, choices.size == source.piece_count()
   require every number, chosen in choices {
-    rules.is_choice(cuts.terms, source.piece(cuts, text, number), :nothing, chosen)
+    open = open_before(source, cuts, text, number)
+    rules.is_choice(cuts.terms, source.piece(cuts, text, number), open, chosen)
   }
 
   spec whole = joined_choice(source, cuts, text, choices)

@@ -8,6 +8,7 @@ import ./batch { Batch, Job }
 import ./board { Board, Fault, Piece, Transfer, Work }
 import ./cuts { Cuts }
 import ./glossary { Glossary }
+import ./markdown { Open }
 import ./new_file { NewFile }
 import ./overlaps { Match }
 import ./pieces { PieceSize, Source }
@@ -144,22 +145,24 @@ fn Worker.rewrite_whole(edit self, job: Size, input: io.File) {
 spec fn is_rewrite(
   terms: Glossary,
   text: [u8],
+  open: Open,
   chosen: [Match],
   bytes: [u8],
   counts: [Int],
 ) -> Bool {
-  rules.is_choice(terms, text, :nothing, chosen)
+  rules.is_choice(terms, text, open, chosen)
     and bytes == rules.replaced(terms, text, chosen)
     and every pair, count in counts { count == rules.count_of(chosen, pair) }
 }
 
 // The workspace has the text's rewrite, and the counts are those of this text alone.
-spec fn Worker.has_rewritten(self, text: [u8]) -> Bool {
-  is_rewrite(@setup.rewriter.terms(), text, @space.chosen, @space.output(), @counts)
+spec fn Worker.has_rewritten(self, text: [u8], open: Open) -> Bool {
+  is_rewrite(@setup.rewriter.terms(), text, open, @space.chosen, @space.output(), @counts)
+    and @space.left_open == rules.left_open(@setup.rewriter.terms(), text, open)
 }
 
 fn Worker.rewrite_bytes(edit self, job: Size, bytes: [u8]) {
-  claim if succeeds { @has_rewritten(bytes) }
+  claim if succeeds { @has_rewritten(bytes, :nothing) }
   claim fails == not is_utf8(bytes)
 
   text = bytes.utf8() else fail io.error(@path_of(job), :not_utf8)
@@ -174,21 +177,30 @@ fn Worker.save_whole(self, job: Size, target: NewFile) -> Outcome {
 
 fn Worker.rewrite_piece(edit self, piece: Piece) {
   // What's written for a piece that was read is its rewrite, and what's added is its counts.
+  // It begins with the markup that the board says is open, and passes on what it leaves open.
   claim write_piece.calls.size == 1
-  claim before write_piece(written, bytes, counts, chosen) {
+  claim before write_piece(written, bytes, counts, left_open, chosen) {
     written.number == piece.number and every contents: List<u8> {
       if contents.size == piece.source.size
           and pieces.reads_agree_with(contents)
           and Worker.read_and_rewrite returned none {
         text = piece.source.piece((old self).setup.cuts, contents, piece.number)
-        is_rewrite((old self).setup.rewriter.terms(), text, chosen, bytes, counts)
+        terms = (old self).setup.rewriter.terms()
+        any open_before(asked, is_markdown) returned open {
+          asked.number == piece.number
+            and is_markdown == terms.is_markdown
+            and is_rewrite(terms, text, open, chosen, bytes, counts)
+            and left_open == rules.left_open(terms, text, open)
+        }
       }
     }
   }
 
   var fault = @read_and_rewrite(piece)
   bytes = if fault is none { @space.output() } else { [] }
-  write_piece(piece, bytes, @counts, @space.chosen) catch reason { fault = :unwritten(reason) }
+  write_piece(piece, bytes, @counts, @space.left_open, @space.chosen) catch reason {
+    fault = :unwritten(reason)
+  }
 
   transfer = Work.finish_piece(piece.job, bytes.size, fault) else return
   outcome = @finish(transfer) catch e { Outcome.failed(e) }
@@ -196,22 +208,39 @@ fn Worker.rewrite_piece(edit self, piece: Piece) {
 }
 
 // `_chosen` lets the caller's claim name the matches that were replaced.
-fn write_piece(piece: Piece, bytes: [u8], counts: [Int], _chosen: ProofOnly<List<Match>>) {
+fn write_piece(
+  piece: Piece,
+  bytes: [u8],
+  counts: [Int],
+  left_open: Open,
+  _chosen: ProofOnly<List<Match>>,
+) {
   // A piece is placed once, and written once, at the place that it was given.
   claim wait_for_place.calls.size == 1 and NewFile.put.calls.size == 1
   claim before NewFile.put(_, at, written) {
-    written == bytes and any wait_for_place(placed, size, added) returned offset {
-      placed.number == piece.number and size == bytes.size and added == counts and offset == at
+    written == bytes and any wait_for_place(placed, size, added, passed) returned offset {
+      placed.number == piece.number
+        and size == bytes.size
+        and added == counts
+        and passed == left_open
+        and offset == at
     }
   }
 
-  piece.target.put(wait_for_place(piece, bytes.size, counts), bytes)
+  piece.target.put(wait_for_place(piece, bytes.size, counts, left_open), bytes)
 }
 
-fn wait_for_place(piece: Piece, size: Size, counts: [Int]) -> Size {
-  :ok(at) = board.piece_placed.wait_for_item(() => Work.place(piece, size, counts))
+fn wait_for_place(piece: Piece, size: Size, counts: [Int], left_open: Open) -> Size {
+  :ok(at) = board.piece_placed.wait_for_item(() => Work.place(piece, size, counts, left_open))
     else panic("nothing cancels a core")
   at
+}
+
+fn open_before(piece: Piece, is_markdown: Bool) -> Open {
+  if not is_markdown { return :nothing }
+  :ok(open) = board.piece_placed.wait_for_item(() => Work.open_before(piece))
+    else panic("nothing cancels a core")
+  open
 }
 
 fn Worker.read_and_rewrite(edit self, piece: Piece) -> Fault? {
@@ -219,7 +248,11 @@ fn Worker.read_and_rewrite(edit self, piece: Piece) -> Fault? {
     if contents.size == piece.source.size and pieces.reads_agree_with(contents) {
       text = piece.source.piece(@setup.cuts, contents, piece.number)
       match result {
-        none => is_utf8(text) and @has_rewritten(text)
+        none => is_utf8(text) and any open_before(asked, is_markdown) returned open {
+          asked.number == piece.number
+            and is_markdown == @setup.rewriter.is_markdown
+            and @has_rewritten(text, open)
+        }
         some(:not_utf8) => not is_utf8(text)
         some(fault) => fault is :unread
       }
@@ -233,7 +266,8 @@ fn Worker.read_and_rewrite(edit self, piece: Piece) -> Fault? {
 
   text = @buffer[start..end]
   if not utf8.is_valid(text) { return :not_utf8 }
-  @setup.rewriter.rewrite_into(text, :nothing, edit @space, edit @counts)
+  open = open_before(piece, @setup.rewriter.is_markdown)
+  @setup.rewriter.rewrite_into(text, open, edit @space, edit @counts)
   none
 }
 
@@ -267,7 +301,7 @@ pub fn count_again(setup: Setup, path: Path) -> List<Int>? {
   for number in 0..source.piece_count() {
     (start, end) = source.read_piece(number, setup.cuts, edit buffer) catch _ { return none }
     if not utf8.is_valid(buffer[start..end]) { return none }
-    setup.rewriter.rewrite_into(buffer[start..end], :nothing, edit space, edit counts)
+    setup.rewriter.rewrite_into(buffer[start..end], space.left_open, edit space, edit counts)
   }
 
   counts

@@ -253,7 +253,8 @@ proof fn output_grows(
 proof fn first_pieces_join(source: Source, cuts: Cuts, text: [u8], choices: [List<Match>]) {
   require is_utf8(text), text.size == source.size
   require every number, chosen in choices {
-    rules.is_choice(cuts.terms, source.piece(cuts, text, number), :nothing, chosen)
+    open = open_before(source, cuts, text, number)
+    rules.is_choice(cuts.terms, source.piece(cuts, text, number), open, chosen)
   }
 
   spec whole = joined_choice(source, cuts, text, choices)
