@@ -1,5 +1,5 @@
 // Finds the markup in a Markdown text, in one pass.
-import ./closers
+import ./closers { Closers }
 import ./lines { Line }
 import ./markdown { Open, Stretch }
 import ./overlaps { Span }
@@ -21,9 +21,10 @@ pub fn find(text: [u8], first: Open, edit spans: List<Span>) -> Open {
   }
 
   var at = lines.text_start(text), open = first, line = Line.at(text, at)
+  var ahead = Closers(text)
   while at < text.size {
     if at > line.feed { line = Line.at(text, at) }
-    step = step_from(text, line, open, at) else pass_over(text, line, open, at)
+    step = step_from(text, line, open, at, edit ahead) else pass_over(text, line, open, at)
     if step.is_markup { spans.push(Span { start: at, end: step.end }) }
     (at, open) = (step.end, step.open)
   }
@@ -33,7 +34,7 @@ pub fn find(text: [u8], first: Open, edit spans: List<Span>) -> Open {
 }
 
 // Returns none unless something opens, closes or is escaped at `at`.
-fn step_from(text: [u8], line: Line, open: Open, at: Size) -> Step? {
+fn step_from(text: [u8], line: Line, open: Open, at: Size, edit ahead: Closers) -> Step? {
   match open {
     :block(fence) => if at == line.start and lines.closes(line.of(text), fence) {
       return markup_to(line.end)
@@ -48,23 +49,23 @@ fn step_from(text: [u8], line: Line, open: Open, at: Size) -> Step? {
         return Step { end: at + 4, is_markup: true, open: :comment }
       }
 
-      return inline_step(text, line, at)
+      return inline_step(text, line, at, edit ahead)
     }
   }
 
   none
 }
 
-fn inline_step(text: [u8], line: Line, at: Size) -> Step? {
+fn inline_step(text: [u8], line: Line, at: Size, edit ahead: Closers) -> Step? {
   match text[at..] {
     ['\\', '\\' | '`' | '<' | ']', ..] => prose_to(at + 2)
     ['`', ..] => {
       from = lines.run_end(text, at, '`')
-      end = closers.code_end(text, from, from - at) else return prose_to(from)
+      end = ahead.code_end(from, from - at) else return prose_to(from)
       markup_to(end)
     }
-    ['<', 'a'..='z' | 'A'..='Z' | '/', ..] => markup_to(try closers.tag_end(text, at))
-    [']', '(', ..] => markup_to(try closers.target_end(text, at + 1))
+    ['<', 'a'..='z' | 'A'..='Z' | '/', ..] => markup_to(try ahead.tag_end(at))
+    [']', '(', ..] => markup_to(try ahead.target_end(at + 1))
     [']', ':', ..] if line.may_define =>
       markup_to(closers.word_end(text, text.skip(at + 2, lines.blanks), ""))
     ['h', 't', 't', 'p', ':', '/', '/', ..] | ['h', 't', 't', 'p', 's', ':', '/', '/', ..] =>

@@ -114,6 +114,14 @@ test "a backslash only counts in prose" {
   )
 }
 
+// What's learned from one opener that isn't closed is used for the next.
+test "a line of openers has the plain search's markup" (picks: List<u8>) {
+  parts: List<Text> =
+    each(["`", "``", "\\", " ", "\n"], ["](", "(", ")", "a", "\n"], ["<a", ">", "\n"])
+  text = picks.first_items(60).map(pick => parts[pick % parts.size]).join("")
+  expect markup_chars(text) == plain_markup.markup_chars(text.char_list())
+}
+
 test "a page of marks has the plain search's markup" (seed: u64, size: u8) {
   var rng = random.new(seed), text = ""
   while text.size < size { text.add(samples.any_markup(edit rng)) }
