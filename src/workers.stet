@@ -266,8 +266,15 @@ fn Worker.read_and_rewrite(edit self, piece: Piece) -> Fault? {
 
   text = @buffer[start..end]
   if not utf8.is_valid(text) { return :not_utf8 }
+
+  // Most pieces begin with nothing open. If the cores waited to know that, they'd only take turns.
+  @setup.rewriter.rewrite_into(text, :nothing, edit @space, edit @counts)
   open = open_before(piece, @setup.rewriter.is_markdown)
-  @setup.rewriter.rewrite_into(text, open, edit @space, edit @counts)
+  if open is not :nothing {
+    @counts.fill(0)
+    @setup.rewriter.rewrite_into(text, open, edit @space, edit @counts)
+  }
+
   none
 }
 
