@@ -62,6 +62,9 @@ pub fn Closers.code_end(edit self, from: Size, size: Size) -> Size? {
   if is_listed and (@last_runs.get(size) else -1) < from { return none }
   var at = from
   while next_run(@text, at, end) is some((start, after)) {
+    invariant @text.get(at) != '`'
+    invariant markdown.code_end(@text, at, end, size) == markdown.code_end(@text, from, end, size)
+
     if after - start == size { return after }
     at = after
   }
@@ -77,6 +80,8 @@ fn list_last_runs(text: [u8], from: Size, end: Size) -> Map<Size, Size> {
 
   var last_runs = Map<Size, Size>(), at = from
   while next_run(text, at, end) is some((start, after)) {
+    invariant text.get(at) != '`' and are_listed(last_runs, text, from, at)
+
     last_runs[after - start] = start
     at = after
   }
@@ -116,6 +121,13 @@ pub fn Closers.target_end(edit self, start: Size) -> Size? {
   if @unmatched.last() == start { return none }
   var inner = List<Size>()
   for at in start + 1..@text.size {
+    // Each parenthesis that's still open is closed once those after it are.
+    invariant markdown.target_end(@text, start + 1, 1)
+      == markdown.target_end(@text, at, inner.size + 1)
+    invariant every i, opening in inner {
+      markdown.target_end(@text, opening + 1, 1) == markdown.target_end(@text, at, inner.size - i)
+    }
+
     match @text[at] {
       '\n' => break
       '(' => inner.push(at)

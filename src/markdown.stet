@@ -1,5 +1,7 @@
 // Which bytes of a Markdown text are markup. These definitions never run. The claims about finding
 // markup, and about leaving it alone, are in their terms.
+part proofs/markdown
+
 import ./letters { char_in, is_char_at }
 import ./overlaps { Span }
 import ./rules { between }
@@ -94,6 +96,7 @@ pub spec fn inline_end(text: [u8], at: Int) -> Int? {
 
 // Where the line has closed the `depth` parentheses that are open at `at`.
 pub spec fn target_end(text: [u8], at: Int, depth: Int) -> Int? {
+  claim if result is some(end) { at <= end <= max(at, text.size) }
   decreases text.size - at
 
   if depth == 0 { return at }
@@ -129,6 +132,10 @@ pub spec fn prose_end(text: [u8], at: Int) -> Int {
 
 // The end of the first run of just `size` backticks that starts from `at` up to `end`.
 pub spec fn code_end(text: [u8], at: Int, end: Int, size: Int) -> Int? {
+  claim if result is some(after) {
+    at <= after - size < end and is_code_run(text, after - size, size)
+  }
+
   decreases end - at
 
   if at >= end { return none }
@@ -249,4 +256,37 @@ pub spec fn next_of(text: [u8], at: Int, byte: u8) -> Int {
 
   if at >= text.size { return text.size }
   if text.get(at) == byte { at } else { next_of(text, at + 1, byte) }
+}
+
+// A text may be parted at its ends, and where an empty line follows one that isn't.
+pub spec fn is_seam(text: [u8], at: Int) -> Bool {
+  at == 0
+    or at == text.size
+    or (is_before_empty_line(text, at) and not has_any_at(text, at - 1, "\r\n"))
+}
+
+// What's open at this position of a whole file.
+pub spec fn open_at(text: [u8], at: Int) -> Open { stretch_over(text, :nothing, at - 1).open }
+
+// A piece that's read alone has the whole file's markup, and leaves the same open.
+pub proof fn piece_reads_alike(text: [u8], from: Int, to: Int) {
+  require 0 <= from <= to <= text.size, is_seam(text, from), is_seam(text, to)
+
+  spec piece = text[from..to]
+  spec open = open_at(text, from)
+  claim every at in from..to {
+    is_markup(piece, open, at - from) == is_markup(text, :nothing, at)
+  }
+
+  claim left_open(piece, open) == open_at(text, to)
+
+  if from < to {
+    if from > 0 { same_stretch_over(text, 0, from, from - 1) }
+    same_stretch_over(text, from, to, to - 1)
+    prove every at in from..to {
+      is_markup(piece, open, at - from) == is_markup(text, :nothing, at)
+    } by {
+      same_stretch_over(text, from, to, at)
+    }
+  }
 }

@@ -1,4 +1,6 @@
 // Finds the markup in a Markdown text, in one pass.
+part proofs/markup
+
 import ./closers { Closers }
 import ./lines { Line }
 import ./markdown { Open, Stretch }
@@ -23,10 +25,21 @@ pub fn find(text: [u8], first: Open, edit spans: List<Span>) -> Open {
   var at = lines.text_start(text), open = first, line = Line.at(text, at)
   var ahead = Closers(text)
   while at < text.size {
+    invariant at <= text.size and ahead.text == text and line.is_at(text, min(at, line.feed))
+    invariant is_read_to(text, first, at, open) and are_found(spans, old spans, text, first, at)
+
     if at > line.feed { line = Line.at(text, at) }
     step = step_from(text, line, open, at, edit ahead) else pass_over(text, line, open, at)
+    proof step_is_read(text, first, at, open, step)
     if step.is_markup { spans.push(Span { start: at, end: step.end }) }
     (at, open) = (step.end, step.open)
+  }
+
+  prove every span: Span {
+    overlaps.touches(span, spans)
+      == (overlaps.touches(span, old spans) or markdown.has_markup(text, first, span))
+  } by {
+    all_is_found(spans, old spans, text, first, span)
   }
 
   spans.sort_by_int(span => span.start)
@@ -35,6 +48,10 @@ pub fn find(text: [u8], first: Open, edit spans: List<Span>) -> Open {
 
 // Returns none unless something opens, closes or is escaped at `at`.
 fn step_from(text: [u8], line: Line, open: Open, at: Size, edit ahead: Closers) -> Step? {
+  proved require at < text.size and line.is_at(text, at) and ahead.text == text
+  claim ahead.text == text
+  claim if result is some(step) { step.follows(text, open, at) } else { is_quiet(text, open, at) }
+
   match open {
     :block(fence) => if at == line.start and lines.closes(line.of(text), fence) {
       return markup_to(line.end)
@@ -57,6 +74,16 @@ fn step_from(text: [u8], line: Line, open: Open, at: Size, edit ahead: Closers) 
 }
 
 fn inline_step(text: [u8], line: Line, at: Size, edit ahead: Closers) -> Step? {
+  proved require at < text.size and line.is_at(text, at) and ahead.text == text
+  claim ahead.text == text
+  claim if markdown.inline_end(text, at) is some(end) {
+    result is some(step) and step.is_markup and step.end == end
+  } else {
+    (result?.end else at + 1) == markdown.prose_end(text, at) and result?.is_markup != true
+  }
+
+  claim if result is some(step) { at < step.end <= text.size and step.open is :nothing }
+
   match text[at..] {
     ['\\', '\\' | '`' | '<' | ']', ..] => prose_to(at + 2)
     ['`', ..] => {
@@ -79,6 +106,10 @@ fn markup_to(end: Size) -> Step { Step { end, is_markup: true, open: :nothing } 
 
 // Passes the byte at `at`, and as much more of its line as can't open or close anything.
 fn pass_over(text: [u8], line: Line, open: Open, at: Size) -> Step {
+  proved require markdown.text_start(text) <= at < text.size and line.is_at(text, at)
+  proved require is_quiet(text, open, at)
+  claim result.follows(text, open, at)
+
   rest = text[at + 1..min(line.feed + 1, text.size)]
   stop = match open {
     :nothing => rest.find_in(prose_stops)

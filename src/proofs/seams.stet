@@ -30,6 +30,28 @@ proof fn cut_is_edge(cuts: Cuts, text: [u8], at: Int) {
   claim at == 0 or at == text.size or text[at] is ' ' | '\n' | '\r'
 }
 
+// The markup that's open at this position of the file.
+spec fn open_at(cuts: Cuts, text: [u8], at: Int) -> Open {
+  if cuts.terms.is_markdown { markdown.open_at(text, at) } else { :nothing }
+}
+
+proof fn same_markup(cuts: Cuts, text: [u8], from: Int, to: Int) {
+  require is_piece(cuts, text, from, to)
+
+  spec piece = text[from..to]
+  spec open = open_at(cuts, text, from)
+  claim rules.left_open(cuts.terms, piece, open) == open_at(cuts, text, to)
+  claim not cuts.terms.is_markdown or every at in from..to {
+    markdown.is_markup(piece, open, at - from) == markdown.is_markup(text, :nothing, at)
+  }
+
+  if cuts.terms.is_markdown {
+    if cuts.is_at(text, from) { cut_is_seam(cuts, text, from) }
+    if cuts.is_at(text, to) { cut_is_seam(cuts, text, to) }
+    markdown.piece_reads_alike(text, from, to)
+  }
+}
+
 proof fn same_rest(
   cuts: Cuts,
   text: [u8],
@@ -52,6 +74,7 @@ proof fn same_rest(
   decreases to - at
 
   same_edge(cuts, text, from, to, at)
+  if from < at < to { same_emphasis(cuts, text, from, to, at) }
   if at < to and done < pattern.folded.size {
     letters.char_in_part(text, from, to, at - from)
     (c, next) = (char_in(text, at), at + size_at(text, at))
@@ -97,6 +120,49 @@ proof fn same_edge(cuts: Cuts, text: [u8], from: Int, to: Int, at: Int) {
   if from < at < to { same_start_before(text, from, to, at) }
 }
 
+proof fn same_underscores_start(text: [u8], from: Int, to: Int, at: Int) {
+  require 0 <= from <= at <= to <= text.size, from == 0 or (from < at and text[from] != '_')
+  claim from + letters.underscores_start(text[from..to], at - from)
+    == letters.underscores_start(text, at)
+  decreases at - from
+
+  if text.get(at - 1) == '_' { same_underscores_start(text, from, to, at - 1) }
+}
+
+proof fn same_underscores_end(text: [u8], from: Int, to: Int, at: Int) {
+  require 0 <= from <= at <= to <= text.size, text.get(to) != '_'
+  claim from + letters.underscores_end(text[from..to], at - from)
+    == letters.underscores_end(text, at)
+  decreases to - at
+
+  if at < to { same_underscores_end(text, from, to, at + 1) }
+}
+
+// At a piece's ends there's a term's edge anyway.
+proof fn same_emphasis(cuts: Cuts, text: [u8], from: Int, to: Int, at: Int) {
+  require is_piece(cuts, text, from, to), from < at < to
+
+  spec piece = text[from..to]
+  claim letters.follows_emphasis(piece, at - from) == letters.follows_emphasis(text, at)
+  claim letters.precedes_emphasis(piece, at - from) == letters.precedes_emphasis(text, at)
+
+  cut_is_edge(cuts, text, from)
+  cut_is_edge(cuts, text, to)
+  same_underscores_start(text, from, to, at)
+  same_underscores_end(text, from, to, at)
+  (start, end) = (letters.underscores_start(text, at), letters.underscores_end(text, at))
+  if from < start {
+    same_start_before(text, from, to, start)
+    letters.char_in_part(text, from, to, letters.start_before(text, start) - from)
+  }
+
+  if end < to {
+    letters.char_in_part(text, from, to, end - from)
+  } else if to < text.size {
+    letters.ascii_folds(char_in(text, to))
+  }
+}
+
 proof fn same_end(
   cuts: Cuts,
   text: [u8],
@@ -113,6 +179,7 @@ proof fn same_end(
   if to < text.size { stops_at_cut(cuts, pattern, 0, text, start, false, to) }
   same_rest(cuts, text, from, to, pattern, 0, start, false)
   same_edge(cuts, text, from, to, start)
+  if from < start { same_emphasis(cuts, text, from, to, start) }
 }
 
 // Inside a piece, the same terms and protected phrases stand as in the whole.
@@ -153,11 +220,22 @@ proof fn stays_inside(cuts: Cuts, text: [u8], from: Int, to: Int, found: Match) 
 
 proof fn same_permission(cuts: Cuts, text: [u8], from: Int, to: Int, found: Match) {
   require is_piece(cuts, text, from, to), found.span.end <= to - from
-  claim rules.may_replace(cuts.terms, text[from..to], :nothing, found)
+  claim rules.may_replace(cuts.terms, text[from..to], open_at(cuts, text, from), found)
     == rules.may_replace(cuts.terms, text, :nothing, moved(found, from))
 
   (piece, outer) = (text[from..to], moved(found, from))
   same_phrases(cuts, text, from, to, found)
+  same_markup(cuts, text, from, to)
+  if cuts.terms.is_markdown {
+    open = open_at(cuts, text, from)
+    prove every at in found.span.start..found.span.end {
+      markdown.is_markup(piece, open, at) == markdown.is_markup(text, :nothing, from + at)
+    }
+
+    prove markdown.has_markup(piece, open, found.span)
+      == markdown.has_markup(text, :nothing, outer.span)
+  }
+
   prove every span: Span {
     if rules.is_protected(cuts.terms, piece, span) and span.overlaps(found.span) {
       rules.touches_protected(cuts.terms, text, outer.span)
@@ -199,7 +277,7 @@ proof fn choice_grows(
   chosen: [Match],
 ) {
   require is_piece(cuts, text, from, to), is_choice_before(cuts.terms, text, earlier, from)
-  require rules.is_choice(cuts.terms, text[from..to], :nothing, chosen)
+  require rules.is_choice(cuts.terms, text[from..to], open_at(cuts, text, from), chosen)
   claim every found in chosen { found.span.end <= to - from }
   claim is_choice_before(cuts.terms, text, earlier + all_moved(chosen, from), to)
 
@@ -260,6 +338,7 @@ proof fn first_pieces_join(source: Source, cuts: Cuts, text: [u8], choices: [Lis
   spec whole = joined_choice(source, cuts, text, choices)
   spec to = source.piece_start(cuts, text, choices.size)
   claim is_choice_before(cuts.terms, text, whole, to)
+  claim open_before(source, cuts, text, choices.size) == open_at(cuts, text, to)
   claim joined_output(source, cuts, text, choices) == replaced_before(cuts.terms, text, whole, to)
   claim every pair: Size {
     rules.count_of(whole, pair) == choices.sum(chosen => rules.count_of(chosen, pair))
@@ -272,6 +351,7 @@ proof fn first_pieces_join(source: Source, cuts: Cuts, text: [u8], choices: [Lis
     (from, earlier) =
       (source.piece_start(cuts, text, rest.size), joined_choice(source, cuts, text, rest))
     first_pieces_join(source, cuts, text, rest)
+    same_markup(cuts, text, from, to)
     choice_grows(cuts, text, from, to, earlier, last)
     output_grows(cuts.terms, text, from, to, earlier, last, to - from)
     prove every pair: Size {
