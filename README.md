@@ -45,6 +45,20 @@ A protected phrase is found in any case, with `'` or `’`, inside `_…_`, and 
 in a `>` quotation. Plurals and forms with `&nbsp;` must still be listed: "Visa Master Card"
 protects neither "Visa Master Cards" nor `Visa&nbsp;Master Card`.
 
+## Markdown
+With `--markdown` (`-m`), every input is read as Markdown, and terms are only replaced and counted
+in its prose. Fenced code blocks, inline code, comments, tags, link targets, link definitions and
+`http://` or `https://` addresses stay as they are. With the pair `master` and `main`:
+
+    Master: run `git push master`, see [master](master.md) and _master_.
+    Main: run `git push master`, see [main](master.md) and _main_.
+
+A term is also found inside `_…_` and `__…__`, though still not in `master_id`. Link text and labels
+are prose, so `[event loop][]` and its definition change together. These are the limits:
+- Indented code, front matter and text between tags are prose, even in `<code>` or `<script>`.
+- A link's `#anchor` doesn't follow a renamed heading.
+- An unclosed code block or comment runs to the file's end, with no warning.
+
 [NOTES.md](NOTES.md) has the finer rules, and the open questions.
 
 ## Speed
@@ -70,18 +84,25 @@ start. A thousand of those are over ten times slower, and 2,000 can take 50 time
 that's full of them. A protected phrase that begins with `>` takes time by the square of the number
 of empty quoted lines in a row.
 
+With `--markdown`, 350 MB of those manuals in one file take 0.45 s and 13 MB, against 0.25 s
+without. A piece then also has to end before an empty line, after one that doesn't end in white
+space. So a stretch that has no such place, as in one huge table, is held in memory whole.
+
 ## What's proved and what's tested
 The proofs are about the code that the command runs, vector search included. They hold for every
-glossary and UTF-8 text, unless the run panics or never ends, which only the tests rule out.
+glossary and UTF-8 text, with `--markdown` and without, unless the run panics or never ends, which
+only the tests rule out.
 
 **Rewriting a text** (`Rewriter.rewrite_into`, against the definitions in src/rules.stet):
-- Only old terms are replaced, and only with a word's edge at both ends. Neither end is beside the
-  apostrophe of n't, or a dot between digits.
+- Only old terms are replaced, and only with a word's edge at both ends, or with `--markdown` the
+  underscores of emphasis. Neither end is beside the apostrophe of n't, or a dot between digits.
 - A protected phrase comes through byte for byte, wherever each of its ends has a word's edge, or an
   underscore just outside it. That's with either apostrophe, and however the `>` marks between its
   lines are read.
-- No term is missed. One is left only if it overlaps a protected phrase, or an earlier or longer
-  match that's replaced. Just one choice of places fits these rules.
+- With `--markdown`, all markup comes through byte for byte. What's taken for markup is exactly what
+  src/markdown.stet defines. That those definitions say what NOTES.md does is only tested.
+- No term is missed. One is left only if it overlaps a protected phrase, markup (with `--markdown`),
+  or an earlier or longer match that's replaced. Just one choice of places fits these rules.
 - Each match gets its own pair's new term. All else is the original, so no replacement is replaced
   again, and the new text is UTF-8.
 - A pair's count is the number of its matches that were replaced.
@@ -97,12 +118,16 @@ with the program.
 - The pieces hold each of its bytes once, and no term or protected phrase spans a cut.
 - The pieces' rewrites, end to end, are a rewrite of the whole file by the rules above, and their
   counts add up to its counts (src/seams.stet).
+- That holds with `--markdown` too, however many pieces a comment or a code block spans, if each
+  piece begins with the markup that the one before it left open.
 - A piece is refused as not UTF-8 just if it isn't, and a file is UTF-8 just if all its pieces are.
 - A core that has read a piece passes its rewrite on to be written once, at the offset that it's
   given. Offsets are given end to end in order, and each piece's counts are added to its file's once.
+  It begins with the open markup that it's given, and passes on what it leaves open.
 
 These stop at the board that the cores share. That it hands out every file and piece, and gives each
-core the right file and its own piece's offset, is only tested, with the cores in many orders.
+core the right file and its own piece's offset and open markup, is only tested, with the cores in
+many orders.
 
 **Your files** (the claims above `main`, and in src/stage.stet and src/privacy.stet). A stage is a
 folder with the hidden name in NOTES.md.
@@ -124,7 +149,8 @@ protected phrase has single spaces between its words, and that no more pieces ar
 placed.
 
 **Only tested:**
-- Reading the glossary, naming the new files, and noticing that an input has changed.
+- Reading the options and the glossary, naming the new files, and noticing that an input has
+  changed.
 - Adding up the files' counts, taking off those of a file that fails late, and printing them.
 - Saving a file that's read whole, such as a pipe, and comparing a file whose name is taken.
 - That a new file is whole or missing after a kill, a power loss, or a failed write or sync, early
@@ -135,3 +161,5 @@ placed.
 - That two runs at once don't write over each other, or remove each other's stages.
 - That the command's text and counts are the very same as the plain version's, and the built
   program's as those of a separate search on 100 MB.
+- That `--markdown` takes seconds and little memory on 350 MB, and that a paragraph of openers that
+  are never closed doesn't slow it down.
