@@ -48,6 +48,7 @@ pub fn paragraph_end(text: [u8], at: Size) -> Size {
 
   var feed = at + text[at..].find_or_end('\n')
   while feed < text.size {
+    // No line so far has ended the paragraph.
     invariant every i in at..feed { not markdown.ends_paragraph(text, i) }
 
     next = Line.at(text, feed + 1)

@@ -26,6 +26,8 @@ pub fn find(text: [u8], first: Open, edit spans: List<Span>) -> Open {
   var ahead = Closers(text)
   while at < text.size {
     invariant at <= text.size and ahead.text == text and line.is_at(text, min(at, line.feed))
+
+    // The text has been read as the definitions read it, and the spans have its markup so far.
     invariant is_read_to(text, first, at, open) and are_found(spans, old spans, text, first, at)
 
     if at > line.feed { line = Line.at(text, at) }

@@ -1,7 +1,7 @@
 // Proves that rewriting a file's pieces one by one gives a rewrite of the whole. Nothing here runs.
 part proofs/seams
 
-import ./cuts { Cuts, cut_is_seam, nothing_spans, stops_at_cut }
+import ./cuts { Cuts, nothing_spans, stops_at_cut }
 import ./glossary { Glossary }
 import ./letters { char_in, is_char_at, is_edge, size_at }
 import ./markdown { Open }

@@ -75,11 +75,6 @@ proof fn cut_follows_word(cuts: Cuts, text: [u8], cut: Int, at: Int) {
   }
 }
 
-pub proof fn cut_is_seam(cuts: Cuts, text: [u8], cut: Int) {
-  require cuts.terms.is_markdown, cuts.is_at(text, cut)
-  claim markdown.is_seam(text, cut)
-}
-
 // The cuts were made with this pattern in mind.
 pub spec fn Cuts.knows(self, pattern: Pattern) -> Bool { has_joins(@joins, pattern.folded) }
 

@@ -14,20 +14,6 @@ spec fn moved(end: Int?, by_size: Int) -> Int? {
   if end is some(at) { at + by_size } else { none }
 }
 
-proof fn same_text_start(text: [u8], from: Int, to: Int) {
-  require is_in_piece(text, from, to, from)
-  claim text_start(text[from..to]) == if from == 0 { text_start(text) } else { 0 }
-  claim text_start(text) <= to and (from == 0 or text_start(text) <= from)
-}
-
-proof fn same_next(text: [u8], from: Int, to: Int, at: Int, byte: u8) {
-  require 0 <= from <= at <= to <= text.size
-  claim from + next_of(text[from..to], at - from, byte) == min(next_of(text, at, byte), to)
-  decreases to - at
-
-  if at < to { same_next(text, from, to, at + 1, byte) }
-}
-
 proof fn same_run(text: [u8], from: Int, to: Int, at: Int, bytes: [u8]) {
   require 0 <= from <= at <= to <= text.size, not has_any_at(text, to, bytes)
   claim from + run_end(text[from..to], at - from, bytes) == run_end(text, at, bytes) <= to
@@ -36,41 +22,11 @@ proof fn same_run(text: [u8], from: Int, to: Int, at: Int, bytes: [u8]) {
   if at < to { same_run(text, from, to, at + 1, bytes) }
 }
 
-proof fn same_line_start(text: [u8], from: Int, to: Int, at: Int) {
-  require is_in_piece(text, from, to, at), not is_first_break(text, from, at)
-  claim from + line_start(text[from..to], at - from) == line_start(text, at)
-  decreases at - from
-
-  same_text_start(text, from, to)
-  if at > from and text[at - 1] != '\n' { same_line_start(text, from, to, at - 1) }
-}
-
 proof fn same_line(text: [u8], from: Int, to: Int, at: Int) {
   require is_in_piece(text, from, to, at), not is_first_break(text, from, at)
   claim from + line_start(text[from..to], at - from) == line_start(text, at)
   claim from + line_end(text[from..to], at - from) == line_end(text, at) <= to
   claim line_at(text[from..to], at - from) == line_at(text, at)
-
-  same_line_start(text, from, to, at)
-  same_next(text, from, to, at, '\n')
-  prove from + line_end(text[from..to], at - from) == line_end(text, at) <= to
-}
-
-proof fn empty_line_does_nothing(line: [u8]) {
-  require line.size == 0
-  claim interrupts(line)
-    and fence_of(line) is none
-    and every fence: Fence { not closes(line, fence) }
-}
-
-proof fn seam_ends_paragraph(text: [u8], at: Int) {
-  require is_seam(text, at), 0 < at < text.size
-
-  spec feed = at + if text[at] == '\r' { 1 } else { 0 }
-  claim ends_paragraph(text, feed)
-
-  prove line_start(text, feed + 1) == feed + 1 and line_end(text, feed + 1) == feed + 1
-  empty_line_does_nothing(line_at(text, feed + 1))
 }
 
 proof fn same_paragraph(text: [u8], from: Int, to: Int, at: Int) {
@@ -85,9 +41,6 @@ proof fn same_paragraph(text: [u8], from: Int, to: Int, at: Int) {
   if at < to {
     same_paragraph(text, from, to, at + 1)
     if text[at] == '\n' { same_line(text, from, to, at + 1) }
-    prove ends_paragraph(text[from..to], at - from) == ends_paragraph(text, at)
-  } else if to < text.size {
-    seam_ends_paragraph(text, to)
   }
 }
 
@@ -100,7 +53,6 @@ proof fn same_code_end(text: [u8], from: Int, to: Int, at: Int, end: Int, size: 
 
   decreases to - at
 
-  same_run(text, from, to, at, "`")
   if at < to { same_code_end(text, from, to, at + 1, end, size) }
 }
 
@@ -116,8 +68,6 @@ proof fn same_target_end(text: [u8], from: Int, to: Int, at: Int, depth: Int) {
     same_target_end(text, from, to, at + 1, depth + 1)
     same_target_end(text, from, to, at + 1, depth - 1)
     same_target_end(text, from, to, at + 1, depth)
-  } else if depth != 0 and text.get(to) == '\r' {
-    prove target_end(text, to + 1, depth) is none
   }
 }
 
@@ -126,17 +76,12 @@ proof fn same_word_end(text: [u8], from: Int, to: Int, at: Int, stops: [u8]) {
   claim from + word_end(text[from..to], at - from, stops) == word_end(text, at, stops) <= to
   decreases to - at
 
-  if at < to {
-    letters.char_in_part(text, from, to, at - from)
-    same_word_end(text, from, to, at + 1, stops)
-  }
+  if at < to { same_word_end(text, from, to, at + 1, stops) }
 }
 
 proof fn same_opener(text: [u8], from: Int, to: Int, at: Int, opener: [u8]) {
   require is_in_piece(text, from, to, at), not opener.has('\r'), not opener.has('\n')
   claim appears_at(text[from..to], opener, at - from) == appears_at(text, opener, at)
-
-  if appears_at(text, opener, at) and at + opener.size > to { prove text[to] == opener[to - at] }
 }
 
 proof fn same_inline_end(text: [u8], from: Int, to: Int, at: Int) {
@@ -151,21 +96,14 @@ proof fn same_inline_end(text: [u8], from: Int, to: Int, at: Int) {
     same_paragraph(text, from, to, after)
     same_code_end(text, from, to, after, paragraph_end(text, after), after - at)
   } else if text[at] == '<' {
-    same_next(text, from, to, at, '>')
     same_paragraph(text, from, to, at)
   } else if text[at] == ']' {
-    same_opener(text, from, to, at, "](")
-    same_opener(text, from, to, at, "]:")
     same_line(text, from, to, at)
     if at + 2 <= to {
       same_target_end(text, from, to, at + 2, 1)
       same_run(text, from, to, at + 2, " \t")
       same_word_end(text, from, to, run_end(text, at + 2, " \t"), "")
     }
-  } else {
-    same_opener(text, from, to, at, "http://")
-    same_opener(text, from, to, at, "https://")
-    same_word_end(text, from, to, at, "<`")
   }
 }
 
@@ -175,8 +113,6 @@ proof fn line_break_is_quiet(text: [u8], open: Open, at: Int) {
   require text.get(at) == '\n' or appears_at(text, "\r\n", at)
   claim stretch_from(text, open, at)
     == Stretch { end: at + 1, is_markup: open is not :nothing, open }
-
-  if at == line_start(text, at) { empty_line_does_nothing(line_at(text, at)) }
 }
 
 proof fn same_stretch_from(text: [u8], from: Int, to: Int, open: Open, at: Int) {
@@ -187,23 +123,16 @@ proof fn same_stretch_from(text: [u8], from: Int, to: Int, open: Open, at: Int) 
 
   if is_first_break(text, from, at) {
     line_break_is_quiet(text, open, at)
-    line_break_is_quiet(text[from..to], open, at - from)
   } else {
     same_line(text, from, to, at)
     same_opener(text, from, to, at, "-->")
-    same_opener(text, from, to, at, "<!--")
     same_inline_end(text, from, to, at)
     same_run(text, from, to, at, "`")
-    prove from + prose_end(text[from..to], at - from) == prose_end(text, at) <= to
   }
 }
 
 proof fn stretch_has_byte(text: [u8], open: Open, at: Int) {
   claim stretch_from(text, open, at).end > at
-
-  if at == line_start(text, at) and line_end(text, at) <= at {
-    empty_line_does_nothing(line_at(text, at))
-  }
 }
 
 proof fn same_stretch_over(text: [u8], from: Int, to: Int, at: Int) {
@@ -217,7 +146,6 @@ proof fn same_stretch_over(text: [u8], from: Int, to: Int, at: Int) {
 
   decreases at - from + 1
 
-  same_text_start(text, from, to)
   if at >= from {
     open = stretch_over(text, :nothing, at - 1).open
     same_stretch_over(text, from, to, at - 1)

@@ -60,23 +60,8 @@ proof fn step_is_read(text: [u8], first: Open, at: Int, open: Open, step: Step) 
   byte_is_read(text, first, at, open, step, step.end - 1)
 }
 
-proof fn touches_has_byte(span: Span, spans: [Span]) {
-  claim overlaps.touches(span, spans) == any at in span.start..span.end { has_byte(spans, at) }
-
-  prove every other in spans {
-    if other.overlaps(span) {
-      any at in span.start..span.end { has_byte(spans, at) }
-    }
-  } by {
-    prove has_byte(spans, max(span.start, other.start))
-  }
-}
-
 proof fn all_is_found(spans: [Span], earlier: [Span], text: [u8], first: Open, span: Span) {
   require are_found(spans, earlier, text, first, text.size)
   claim overlaps.touches(span, spans)
     == (overlaps.touches(span, earlier) or markdown.has_markup(text, first, span))
-
-  touches_has_byte(span, spans)
-  touches_has_byte(span, earlier)
 }

@@ -45,11 +45,7 @@ proof fn same_markup(cuts: Cuts, text: [u8], from: Int, to: Int) {
     markdown.is_markup(piece, open, at - from) == markdown.is_markup(text, :nothing, at)
   }
 
-  if cuts.terms.is_markdown {
-    if cuts.is_at(text, from) { cut_is_seam(cuts, text, from) }
-    if cuts.is_at(text, to) { cut_is_seam(cuts, text, to) }
-    markdown.piece_reads_alike(text, from, to)
-  }
+  if cuts.terms.is_markdown { markdown.piece_reads_alike(text, from, to) }
 }
 
 proof fn same_rest(
@@ -76,7 +72,6 @@ proof fn same_rest(
   same_edge(cuts, text, from, to, at)
   if from < at < to { same_emphasis(cuts, text, from, to, at) }
   if at < to and done < pattern.folded.size {
-    letters.char_in_part(text, from, to, at - from)
     (c, next) = (char_in(text, at), at + size_at(text, at))
     if is_char_at(text, at) and is_char_at(pattern.folded, done) {
       later = done + size_at(pattern.folded, done)
@@ -120,15 +115,6 @@ proof fn same_edge(cuts: Cuts, text: [u8], from: Int, to: Int, at: Int) {
   if from < at < to { same_start_before(text, from, to, at) }
 }
 
-proof fn same_underscores_start(text: [u8], from: Int, to: Int, at: Int) {
-  require 0 <= from <= at <= to <= text.size, from == 0 or (from < at and text[from] != '_')
-  claim from + letters.underscores_start(text[from..to], at - from)
-    == letters.underscores_start(text, at)
-  decreases at - from
-
-  if text.get(at - 1) == '_' { same_underscores_start(text, from, to, at - 1) }
-}
-
 proof fn same_underscores_end(text: [u8], from: Int, to: Int, at: Int) {
   require 0 <= from <= at <= to <= text.size, text.get(to) != '_'
   claim from + letters.underscores_end(text[from..to], at - from)
@@ -146,9 +132,7 @@ proof fn same_emphasis(cuts: Cuts, text: [u8], from: Int, to: Int, at: Int) {
   claim letters.follows_emphasis(piece, at - from) == letters.follows_emphasis(text, at)
   claim letters.precedes_emphasis(piece, at - from) == letters.precedes_emphasis(text, at)
 
-  cut_is_edge(cuts, text, from)
   cut_is_edge(cuts, text, to)
-  same_underscores_start(text, from, to, at)
   same_underscores_end(text, from, to, at)
   (start, end) = (letters.underscores_start(text, at), letters.underscores_end(text, at))
   if from < start {
@@ -156,11 +140,7 @@ proof fn same_emphasis(cuts: Cuts, text: [u8], from: Int, to: Int, at: Int) {
     letters.char_in_part(text, from, to, letters.start_before(text, start) - from)
   }
 
-  if end < to {
-    letters.char_in_part(text, from, to, end - from)
-  } else if to < text.size {
-    letters.ascii_folds(char_in(text, to))
-  }
+  if end < to { letters.char_in_part(text, from, to, end - from) }
 }
 
 proof fn same_end(
@@ -226,15 +206,6 @@ proof fn same_permission(cuts: Cuts, text: [u8], from: Int, to: Int, found: Matc
   (piece, outer) = (text[from..to], moved(found, from))
   same_phrases(cuts, text, from, to, found)
   same_markup(cuts, text, from, to)
-  if cuts.terms.is_markdown {
-    open = open_at(cuts, text, from)
-    prove every at in found.span.start..found.span.end {
-      markdown.is_markup(piece, open, at) == markdown.is_markup(text, :nothing, from + at)
-    }
-
-    prove markdown.has_markup(piece, open, found.span)
-      == markdown.has_markup(text, :nothing, outer.span)
-  }
 
   prove every span: Span {
     if rules.is_protected(cuts.terms, piece, span) and span.overlaps(found.span) {
