@@ -1,12 +1,13 @@
 # Notes
 
 ## Open questions
-The ticket for `--markdown` can be read two ways on these. Each says what the program does today.
+The ticket for articles doesn't settle these. Each says what the program does today.
 
-- **May a closing fence have list marks in its margin?** No, only an opening one. So a line such as
-  `- ~~~` inside a block is more code, as it is to CommonMark.
-- **Is `<!-->` a whole comment?** No, the `-->` has to come after the `<!--`. So that one runs on to
-  the next `-->`, or the file's end.
+- **Does an article change if it's protected, in markup, or part of a term that's replaced?** No,
+  since rules 1, 9 and 2 come first. With "Vitamin A" protected, "Vitamin A socket" gives "Vitamin A
+  endpoint". The term after it is still replaced and counted.
+- **May the run of spaces after an article be empty?** No, so `a[socket]` and `a*socket` keep their
+  "a".
 
 ## Rules that must always hold
 1. My protected phrases are never touched, even by a term that only overlaps one.
@@ -15,7 +16,8 @@ The ticket for `--markdown` can be read two ways on these. Each says what the pr
 4. No term is missed or found inside a word: the output and counts are those of a plain search of
    the whole file for every term. With `--markdown` that's every term in prose, and the underscores
    of emphasis aren't part of a word.
-5. Everything but the replaced terms comes through byte for byte.
+5. Everything but the replaced terms, and the n of an article just before one whose pair has a third
+   column, comes through byte for byte.
 6. Each pair's count is the number of times that it was replaced in the files that were written.
 7. None of my files is ever overwritten, and no new file is left half written.
 8. A new file gives its group and others no permission that its input denies them, and they can't
@@ -23,6 +25,8 @@ The ticket for `--markdown` can be read two ways on these. Each says what the pr
    they may be able to write or run it, but still not to read it.
 9. With `--markdown`, all markup comes through byte for byte, wherever it falls and however long it
    is, in a file of any size.
+10. A third column never changes which terms are replaced, or their counts.
+11. A glossary without a third column changes no article, and pays nothing in speed for them.
 
 ## Other rules
 - Word characters are letters, digits, accents, `_`, soft hyphens and the joiners U+200C and U+200D.
@@ -96,6 +100,22 @@ The ticket for `--markdown` can be read two ways on these. Each says what the pr
 - If a file can't be given its name, and its input has changed or gone by then, no counts are
   printed, since they'd be wrong. The run says so, and exits with 1.
 
+## Rules for articles
+- A glossary's third column is `a` or `an`, in any case, trimmed like a term. An empty one is the
+  same as none. Anything else there is refused, and so is a fourth column, even an empty one.
+- Where such a pair is replaced, an article just before the term becomes that one, with `--markdown`
+  or without. Articles aren't counted.
+- An article is "a" or "an", in any case, in the original text. It follows the file's start, a
+  byte-order mark (anywhere in the file), any of Unicode's white space, or one of `(`, `[`, `"`,
+  `“`, `*` and `>`.
+- Between it and the term is a run of spaces, tabs and at most one line break (LF or CRLF), then any
+  number of `*`, `_` and `[`. That gap stays as it is.
+- Its first letter stays, and an n is added or dropped. An added n is a capital only after "A", and
+  only if all capitals were carried over to the term. So with `CPU` to `engine`, "A CPU" gives "An
+  engine". An n that's already there keeps its case.
+- An article belongs to the first term that's replaced after it. So if `*` is an old term too, the
+  "a" of `a *socket` goes by that pair.
+
 ## Rules with `--markdown`
 - A term that overlaps markup is neither replaced nor counted, and a shorter one at the same place
   still applies. Protected phrases are found as ever, even across markup.
@@ -107,10 +127,12 @@ The ticket for `--markdown` can be read two ways on these. Each says what the pr
   backticks with no later backtick on the line. That margin may also hold list marks: `-`, `*`, `+`,
   or digits with `.` or `)`, each followed by a space. The block runs from that line's start through
   the next line that has just a margin with equally many `>`, at least as many of the same fence
-  character, and perhaps spaces or tabs.
+  character, and perhaps spaces or tabs. That margin can't hold list marks, so a line such as
+  `- ~~~` inside a block is more code.
 - **Inline code** is a run of backticks, through the next run of exactly that length in its
   paragraph.
-- A **comment** is `<!--` through the next `-->`.
+- A **comment** is `<!--` through the next `-->` after it. So `<!-->` isn't a whole one, and runs
+  on to the next `-->`, or the file's end.
 - A **tag** is `<` and an ASCII letter or `/`, through the next `>` in its paragraph, even if that's
   a quotation's mark.
 - A **link target** is `](` through its matching `)` on that line, counting nested parentheses.
