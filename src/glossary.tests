@@ -8,8 +8,21 @@ test "pairs are trimmed, and blank lines are skipped" {
 }
 
 test "a line must have two terms" {
-  expect parse_pairs(each("a b", "a\tb\tc")) fails BadLine { line: 1, problem: :not_two_columns }
+  expect parse_pairs("a b") fails BadLine { line: 1, problem: :not_two_columns }
   expect parse_pairs(each("\na\t", "\n \tb")) fails BadLine { line: 2, problem: :blank_term }
+}
+
+test "a third column is an article in any case, or is empty" {
+  rows = "1\tx\ta\n2\tx\t A \r\n3\tx\r\tan\n4\tx\t\u{feff}aN\u{a0}\n5\tx\t\n6\tx\t \r\n7\tx"
+  expect parse_pairs(rows).map(pair => pair.article) == [:a, :a, :an, :an, none, none, none]
+  expect parse_pairs(rows).all(pair => pair.new_term == "x")
+}
+
+test "any other third column is refused, and so is a fourth" {
+  third = each("c", "the", "ann", "a n", "n", "а")
+  expect parse_pairs("\na\tb\t{third}") fails BadLine { line: 2, problem: :not_an_article }
+  rest = each("a\tan", "an\t", "\t", "\ta", "a\t\t")
+  expect parse_pairs("a\tb\t{rest}") fails BadLine { line: 1, problem: :fourth_column }
 }
 
 test "an old term may be listed only once, in any case" {
@@ -46,3 +59,4 @@ test "every phrase and pair is read, whatever wrote its line" (picks: List<(Bool
 }
 
 expect parse_pairs("a\tb\rc\td\r") fails BadLine { line: 1, problem: :not_two_columns }
+expect parse_pairs("a\tb\rone\ta\r") fails BadLine { line: 1, problem: :not_two_columns }

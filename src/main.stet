@@ -16,7 +16,7 @@ import ./workers { Setup, Sizes }
 // Replaces a whole glossary of terms in one pass, and prints a count for each pair.
 data Options {
   files: Files,
-  glossary: cli.File,       // the pairs: an old term, a tab and a new term on each line
+  glossary: cli.File,       // on each line: an old term, a tab, a new term, maybe a tab and a or an
   protect: List<cli.File>,  // phrases that must stay as they are, one on each line
   markdown: Bool,           // leave Markdown's code, comments, tags and links alone
   out: cli.File,            // the folder for the new files

@@ -275,6 +275,15 @@ test "a run that can't start writes nothing" with scenarios {
   })
 }
 
+test "a third column that isn't an article is refused, and so is a fourth" with scenarios {
+  with_tool(() => {
+    write_file("the", "socket\tendpoint\tan\nerror\tfault\tthe\n")
+    write_file("four", "socket\tendpoint\tan\n\nerror\tfault\ta\tan\n")
+    expect_refusal("a.md -g the -o new", "the: line 2: the third column can only be a or an")
+    expect_refusal("a.md -g four -o new", "four: line 3: there are more than three columns")
+  })
+}
+
 test "a second glossary or output folder is refused, and doesn't hide the first" with scenarios {
   with_tool(() => {
     expect_refusal("a.md -g pairs -g other-pairs -o new", "--glossary was given twice (see --help)")
