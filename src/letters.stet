@@ -287,7 +287,7 @@ pub inline fn char_at(text: [u8], at: Size) -> (Char, Size) {
   text.decode_char(at) else panic("a position is inside a character")
 }
 
-inline fn char_before(text: [u8], at: Size) -> Char {
+pub inline fn char_before(text: [u8], at: Size) -> Char {
   require 0 < at <= text.size
   claim result == char_in(text, start_before(text, at))
 
