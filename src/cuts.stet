@@ -5,6 +5,8 @@
 // one of them. Only the bytes near a position decide, so two cores that read different parts of a
 // file agree on it.
 //
+// If the glossary has articles, there's no cut after "a" or "an", whose term may be next.
+//
 // Markdown is only cut before an empty line, where nothing looks ahead for what closes it.
 part proofs/cuts
 
@@ -30,8 +32,13 @@ fn join_of(before: Char, after: Char) -> (Char, Char) {
   (letters.straighten(before), letters.straighten(after))
 }
 
-pub type Cuts { joins: Joins, is_markdown: Bool, pub readonly terms: ProofOnly<Glossary> }
-  claim @is_markdown == @terms.is_markdown
+pub type Cuts {
+  joins: Joins,
+  is_markdown: Bool,
+  has_articles: Bool,
+  pub readonly terms: ProofOnly<Glossary>,
+}
+  claim @is_markdown == @terms.is_markdown and @has_articles == @terms.has_articles()
   claim every pair in @terms.pairs { has_joins(@joins, letters.folded_from(pair.old_term, 0)) }
   claim every phrase in @terms.protected {
     if rules.protected_pattern(phrase) is some(pattern) { has_joins(@joins, pattern.folded) }
@@ -60,7 +67,12 @@ pub fn Cuts.new(terms: Glossary) -> Cuts {
     add_joins(edit joins, letters.fold_text(glossary.single_spaced(phrase) else continue))
   }
 
-  Cuts { joins, is_markdown: terms.is_markdown, terms: proof_only(terms) }
+  Cuts {
+    joins,
+    is_markdown: terms.is_markdown,
+    has_articles: terms.has_articles(),
+    terms: proof_only(terms),
+  }
 }
 
 // The phrase can't end in white space.
@@ -89,6 +101,7 @@ pub spec fn Cuts.is_at(self, bytes: [u8], at: Int) -> Bool {
 
   if not (0 < at < bytes.size - reach and gap_bytes.has(bytes[at])) { return false }
   if @is_markdown and not markdown.is_before_empty_line(bytes, at) { return false }
+  if @has_articles and may_end_article(bytes, at) { return false }
   (start, end) =
     (start_of_last(bytes, at, max(at - reach_back, 0)), end_of_gap(bytes, at, at + max_gap))
   (before, after) = (char_in(bytes, start), char_in(bytes, end))
@@ -138,6 +151,7 @@ fn Cuts.is_cut(self, bytes: [u8], at: Size) -> Bool {
   claim result == @is_at(bytes, at)
 
   if @is_markdown and not is_before_empty_line(bytes[at..]) { return false }
+  if @has_articles and is_after_article(bytes[..at]) { return false }
   var start = at - 1, end = at
   first = max(at - reach_back, 0)
   while start > first and letters.is_continuation_byte(bytes[start]) {
@@ -164,6 +178,16 @@ inline fn is_before_empty_line(rest: [u8]) -> Bool {
   match rest {
     ['\n', '\n', ..] | ['\n', '\r', '\n', ..] => true
     ['\r', '\n', '\n', ..] | ['\r', '\n', '\r', '\n', ..] => true
+    else => false
+  }
+}
+
+// Any "a" or "an" counts, unless it ends a longer word.
+inline fn is_after_article(before: [u8]) -> Bool {
+  match before {
+    [.., 'a'..='z' | 'A'..='Z', 'a' | 'A'] | [.., 'a'..='z' | 'A'..='Z', 'a' | 'A', 'n' | 'N'] =>
+      false
+    [.., 'a' | 'A'] | [.., 'a' | 'A', 'n' | 'N'] => true
     else => false
   }
 }

@@ -28,6 +28,12 @@ test with_cuts {
   "", "", "a \u{a0}b\t c          d"   => "a \u{a0}b\t c          d"
 }
 
+test "there's no cut after an article, if the glossary has any" {
+  marked = each("a b| An\nb| (A\r\n  b| “aN *b", "data| plan| n| action| a\tb| an \tb")
+  expect with_cuts("b\tc\tan", "", marked.replace("|", "")) == marked
+  expect with_cuts("b\tc\t", "", "a b an b") == "a| b| an| b"
+}
+
 test "Markdown is only cut before an empty line, and not inside a phrase" {
   marked = each("a b\nc|\n\nd|\r\n\r\ne|\n\r\nf|\r\n\ng", "a\r\rb\n\rc\r\r\n\nd", "x\n\ny|\n\nz")
   expect with_cuts("", "x y", marked.replace("|", ""), is_markdown: true) == marked

@@ -11,6 +11,8 @@ pub data Pair { old_term: Term, new_term: Term, article: Article? = none }
 // `is_markdown` says that it's applied to Markdown, where terms are only replaced in prose.
 pub data Glossary { pairs: List<Pair>, protected: List<Term> = [], is_markdown: Bool = false }
 
+pub fn Glossary.has_articles(self) -> Bool { @pairs.any(pair => pair.article is not none) }
+
 pub type Problem =
   | not_two_columns
   | fourth_column

@@ -23,6 +23,12 @@ spec fn end_of_gap(bytes: [u8], at: Int, last: Int) -> Int {
   }
 }
 
+spec fn may_end_article(bytes: [u8], at: Int) -> Bool {
+  start = if markdown.has_any_at(bytes, at - 1, "nN") { at - 2 } else { at - 1 }
+  markdown.has_any_at(bytes, start, "aA")
+    and bytes.get(start - 1) is not some('a'..='z' | 'A'..='Z')
+}
+
 // If white space follows the character here, it's joined with the one after that, and with a `>`.
 // White space itself may end in a `>`, which is joined in the same way.
 spec fn has_join_at(joins: Joins, folded: [u8], at: Int) -> Bool {
