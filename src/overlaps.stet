@@ -23,6 +23,20 @@ pub spec fn are_in_order(spans: [Span]) -> Bool {
   }
 }
 
+// Like `touches`, for just the protected spans that start at `from` or later. They're the last
+// ones.
+pub fn touches_since(span: Span, protected: [Span], from: Size) -> Bool {
+  proved require are_in_order(protected)
+  claim result == any phrase in protected { phrase.start >= from and phrase.overlaps(span) }
+
+  for phrase in reverse protected {
+    if phrase.start < from { break }
+    if phrase.overlaps(span) { return true }
+  }
+
+  false
+}
+
 // The span was chosen, or it overlaps one that was chosen and doesn't rank below it.
 pub spec fn is_decided(span: Span, chosen: [Match]) -> Bool {
   any winner in chosen {

@@ -136,11 +136,15 @@ fn count_later_capitals(text: [Char]) -> Int {
   words_of(text)[1..].count(word => has_initial(word, is_capital))
 }
 
+fn is_in_capitals(found: [Char], old_term: [Char]) -> Bool {
+  found != old_term and found.count(is_capital) >= 2 and not found.any(is_small)
+}
+
 // Returns the new term in the case of the text that was found.
 fn in_case_of(found: [Char], old_term: [Char], new_term: Str) -> Text {
   if found == old_term { return new_term }
   is_all_small = not found.any(is_capital)
-  is_all_capitals = found.count(is_capital) >= 2 and not found.any(is_small)
+  is_all_capitals = is_in_capitals(found, old_term)
   gains_first = has_initial(found, is_capital) and not has_initial(old_term, is_capital)
   gains_all = count_later_capitals(found) > count_later_capitals(old_term)
     and words_of(found).all(word => not has_initial(word, is_small))
@@ -173,11 +177,51 @@ fn in_case_of(found: [Char], old_term: [Char], new_term: Str) -> Text {
   out
 }
 
+// Returns true if this can stand between an article and its term.
+fn is_article_gap(gap: Str) -> Bool {
+  spaces = gap.bytes[..gap.bytes.find_where(byte => "*_[".has(byte)) else gap.size]
+  breaks = spaces.replace("\r\n", "\n").filter(byte => byte is not ' ' | '\t')
+  not spaces.is_empty()
+    and breaks is [] | ['\n']
+    and gap.bytes[spaces.size..].all(byte => "*_[".has(byte))
+}
+
+fn text_of(chars: [Char]) -> Text { chars.map(c => "{c}").join("") }
+
+// Returns the text from `from` up to a term, with the wanted article if it ends in one and a gap.
+fn with_article(
+  text: [Char],
+  is_kept: [Bool],
+  from: Int,
+  to: Int,
+  wanted: Str,
+  is_all_capitals: Bool,
+) -> Text {
+  for start in from..to {
+    if start > 0 and not (text[start - 1].is_space() or is_in("\u{feff}([\"“*>", text[start - 1])) {
+      continue
+    }
+
+    for end in start + 1..min(start + 3, to) {
+      found = text_of(text[start..end])
+      if found.lower_ascii() is not "a" | "an" or is_kept[start..end].has(true) { continue }
+      gap = text_of(text[end..to])
+      if not is_article_gap(gap) { continue }
+      added = if found == "A" and is_all_capitals { "N" } else { "n" }
+      return text_of(text[from..start]) + (found + added)[..wanted.size] + gap
+    }
+  }
+
+  text_of(text[from..to])
+}
+
+// `articles` has the third column of the pairs that have one, by their numbers.
 pub fn plain_rewrite(
   original: Str,
   pairs: [(Text, Text)],
   phrases: [Text],
   is_markdown: Bool = false,
+  articles: Map<Int, Text> = Map(),
 ) -> PlainResult {
   chars = original.char_list()
   text = folded_chars(original)
@@ -197,7 +241,8 @@ pub fn plain_rewrite(
     (is_term_edge, is_term_edge)
   }
 
-  var out = "", counts = List.filled(pairs.size, 0), at = 0
+  is_kept = List.filled_by(chars.size, i => is_protected[i] or is_markup[i])
+  var out = "", counts = List.filled(pairs.size, 0), at = 0, copied = 0
   while at < text.size {
     var best: Int? = none, longest = 0
     for number, term in terms {
@@ -207,22 +252,29 @@ pub fn plain_rewrite(
           and text[at..end] == term
           and may_start[at]
           and may_end[end]
-          and not is_protected[at..end].has(true)
-          and not is_markup[at..end].has(true) {
+          and not is_kept[at..end].has(true) {
         (best, longest) = (number, term.size)
       }
     }
 
     if best is some(number) {
       (old_term, new_term) = pairs[number]
-      out.add(in_case_of(chars[at..at + longest], old_term.char_list(), new_term))
+      found = chars[at..at + longest]
+      if articles.get(number) is some(wanted) {
+        is_all_capitals = is_in_capitals(found, old_term.char_list())
+        out.add(with_article(chars, is_kept, copied, at, wanted, is_all_capitals))
+      } else {
+        out.add(text_of(chars[copied..at]))
+      }
+
+      out.add(in_case_of(found, old_term.char_list(), new_term))
       counts[number] += 1
       at += longest
+      copied = at
     } else {
-      out.push_char(chars[at])
       at += 1
     }
   }
 
-  PlainResult { text: out, counts }
+  PlainResult { text: out + text_of(chars[copied..]), counts }
 }

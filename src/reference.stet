@@ -1,5 +1,6 @@
 // The plain way to apply a glossary: try every phrase at every position, settle the overlaps, and
 // splice the replacements in. The command doesn't run this. Tests compare the rewriter with it.
+import ./articles
 import ./casing
 import ./glossary { Glossary }
 import ./letters
@@ -96,7 +97,7 @@ fn Found.add(edit self, terms: Glossary, next: Phrase, text: Str, start: Size) {
 // Every match is chosen in the original text, so no replacement is ever searched.
 fn Reference.rewrite(self, text: Str) -> Rewritten {
   claim result.bytes == splice.edited(text, @edits_for(text, @choose(text)))
-  claim result.bytes == rules.replaced(@terms, text, @choose(text))
+  claim result.bytes == rules.replaced(@terms, text, :nothing, @choose(text))
   claim result.counts.size == @terms.pairs.size
   claim every pair, count in result.counts { count == rules.count_of(@choose(text), pair) }
 
@@ -133,11 +134,41 @@ fn Reference.with_markup(self, text: Str, protected: [Span]) -> List<Span> {
 fn Reference.edits_for(self, text: Str, chosen: [Match]) -> List<Edit> {
   claim result.size == chosen.size
   claim every i, next in chosen {
-    result[i].span == next.span
-      and result[i].replacement.bytes == rules.replacement(@terms, text, next)
+    splice.is_edit_for(@terms, text, rules.end_of(chosen[..i]), next, result[i])
   }
 
-  chosen.map(next => Edit { span: next.span, replacement: @replacement_for(text, next) })
+  off_limits = @with_markup(text, @find_all(text).protected)
+  var edits = List<Edit>(), from: Size = 0
+  for next in chosen {
+    edits.push(@edit_for(text, off_limits, from, next))
+    from = next.span.end
+  }
+
+  edits
+}
+
+// The edit begins at the match's article, if that's put right. The last match ended at `from`.
+fn Reference.edit_for(self, text: Str, off_limits: [Span], from: Size, chosen: Match) -> Edit {
+  proved require every span: Span {
+    overlaps.touches(span, off_limits) == rules.is_off_limits(@terms, text, :nothing, span)
+  }
+
+  claim splice.is_edit_for(@terms, text, from, chosen, result)
+
+  (pair, span) = (@terms.pairs[chosen.pair], chosen.span)
+  new_term = @replacement_for(text, chosen)
+  if pair.article is some(wanted)
+      and articles.find(text, from, span.start) is some(article)
+      and not off_limits.any(other => other.overlaps(article)) {
+    is_upper = casing.style_of(text[span.start..span.end], pair.old_term) is :upper
+    new_article = articles.respell(text[article.start..article.end], wanted, is_upper)
+    return Edit {
+      span: Span { start: article.start, end: span.end },
+      replacement: concat([new_article, text[article.end..span.start], new_term]),
+    }
+  }
+
+  Edit { span, replacement: new_term.into_bytes() }
 }
 
 fn Reference.replacement_for(self, text: Str, chosen: Match) -> Text {

@@ -2,10 +2,12 @@
 //
 // The search lists the places where a phrase may stand. The protected phrases among those are
 // found first, with any markup. Then one pass checks each term, settles its overlaps, and writes
-// the new text.
+// the new text, with any article before the term put right.
 part proofs/rewrite
 
 import cpu/simd512
+import ./articles
+import ./casing
 import ./glossary { Glossary }
 import ./letters
 import ./markdown { Open }
@@ -28,9 +30,11 @@ pub type Rewriter {
   spellings: Spellings,
   pub readonly pair_count: Size,
   pub readonly is_markdown: Bool,
+  has_articles: Bool,
 }
   claim @spellings.pairs == @index.terms.pairs and @spellings.tags == @index.tags
   claim @pair_count == @index.terms.pairs.size and @is_markdown == @index.terms.is_markdown
+  claim @has_articles == @index.terms.has_articles()
 
 pub spec fn Rewriter.terms(self) -> Glossary { @index.terms }
 
@@ -66,6 +70,7 @@ pub fn Rewriter.new(glossary: Glossary) -> Rewriter {
     spellings,
     pair_count: glossary.pairs.size,
     is_markdown: glossary.is_markdown,
+    has_articles: glossary.has_articles(),
   }
 }
 
@@ -90,11 +95,11 @@ pub fn Rewriter.rewrite_into(
   proved require is_utf8(text)
 
   // Of all the terms in the text that touch no protected phrase and no markup, the earliest and
-  // then the longest are replaced. Nothing else changes, and nothing that `space` held before
-  // matters.
+  // then the longest are replaced. Nothing else changes but their articles, and nothing that
+  // `space` held before matters.
   claim rules.is_choice(@terms(), text, open, space.chosen)
   claim space.left_open == rules.left_open(@terms(), text, open)
-  claim space.output() == rules.replaced(@terms(), text, space.chosen)
+  claim space.output() == rules.replaced(@terms(), text, open, space.chosen)
   claim every pair, count in counts {
     count == (old counts)[pair] + rules.count_of(space.chosen, pair)
   }
@@ -113,7 +118,7 @@ pub fn Rewriter.rewrite_into(
   loop {
     // The rules hold but for the hits that are left, and the output is right up to the last match.
     invariant @is_settled_but(hits, text, open, progress.chosen)
-      and @is_written(text, progress, space.bytes)
+      and @is_written(text, open, progress, space.bytes)
     invariant are_counted(counts, progress.chosen, old counts, []) and space.bytes.size >= room
     invariant 0 <= passed <= all.size
       and protected == all[passed..]
@@ -144,6 +149,7 @@ pub fn Rewriter.rewrite_into(
         text,
         proof_only(open),
         hits,
+        space.protected[..space.protected.size - protected.size],
         limit,
         edit progress,
         edit space.bytes,
@@ -169,12 +175,13 @@ fn append(part: [u8], edit written: Size, edit out: List<u8>) {
 }
 
 // Replaces the first hit's longest term that matches and ends by `limit`, unless it's inside the
-// last match.
+// last match. `passed` has the spans before the hit that are off limits.
 fn Rewriter.replace_any(
   self,
   text: [u8],
   open: ProofOnly<Open>,
   hits: [Hit],
+  passed: [Span],
   limit: Size,
   edit progress: Progress,
   edit out: List<u8>,
@@ -182,10 +189,11 @@ fn Rewriter.replace_any(
 ) {
   require hits.size > 0
   proved require @is_settled_but(hits, text, open, progress.chosen)
-    and @is_written(text, progress, out)
+    and @is_written(text, open, progress, out)
   proved require @is_clear(text, open, hits[0].start, limit)
     and @is_blocked(text, open, hits[0].start, limit)
-  claim @is_settled_but(hits[1..], text, open, progress.chosen) and @is_written(text, progress, out)
+  claim @is_settled_but(hits[1..], text, open, progress.chosen)
+    and @is_written(text, open, progress, out)
   claim are_counted(counts, progress.chosen, old counts, (old progress).chosen)
     and out.size >= old out.size
 
@@ -196,15 +204,27 @@ fn Rewriter.replace_any(
 
   proof hit_is_taken(self, hits, text, open, progress.chosen, found, limit)
   spelling = text[hit.start..found.span.end].utf8() else panic("a match is whole characters")
-  append(text[progress.copied..hit.start], edit progress.written, edit out)
+  var from = progress.copied
+  pair = @spellings.pair_at(found.pair)
+  if pair.article is some(wanted)
+      and articles.find(text, from, hit.start) is some(article)
+      and not overlaps.touches_since(article, passed, from) {
+    is_upper = casing.style_of(spelling, pair.old_term) is :upper
+    new_article = articles.respell(text[article.start..article.end], wanted, is_upper)
+    append(text[from..article.start], edit progress.written, edit out)
+    append(new_article, edit progress.written, edit out)
+    from = article.end
+  }
+
+  append(text[from..hit.start], edit progress.written, edit out)
   append(@spellings.replacement_for(found.pair, spelling), edit progress.written, edit out)
   (progress.copied, progress.chosen) = (found.span.end, proof_only(progress.chosen + [found]))
   counts[found.pair] += 1
 }
 
 // Does what `replace_any` would for each hit, and returns how many it has dealt with. It stops at
-// the first whose longest term isn't there in a usual spelling, or that's too near `limit` or the
-// end of the text or of `out`.
+// the first whose longest term isn't there in a usual spelling, that has an article to look at, or
+// that's too near `limit` or the end of the text or of `out`.
 simd fn Rewriter.replace_usual(
   self,
   text: [u8],
@@ -216,10 +236,10 @@ simd fn Rewriter.replace_usual(
   edit counts: [Int],
 ) -> Size {
   proved require @is_settled_but(hits, text, open, progress.chosen)
-    and @is_written(text, progress, out)
+    and @is_written(text, open, progress, out)
   proved require hits.is_empty() or @is_clear(text, open, hits[0].start, limit)
   claim result <= hits.size and @is_settled_but(hits[result..], text, open, progress.chosen)
-  claim @is_written(text, progress, out)
+  claim @is_written(text, open, progress, out)
   claim are_counted(counts, progress.chosen, old counts, (old progress).chosen)
 
   simd512.enable()
@@ -228,7 +248,7 @@ simd fn Rewriter.replace_usual(
   while done < hits.size {
     // Each hit is passed over, or its match is chosen, just as in `replace_any`.
     invariant done <= hits.size and @is_settled_but(hits[done..], text, open, chosen)
-    invariant @is_written(text, Progress { copied, written, chosen }, out)
+    invariant @is_written(text, open, Progress { copied, written, chosen }, out)
     invariant are_counted(counts, chosen, old counts, progress.chosen)
 
     if hits.get(done + lookahead) is some(later) { @spellings.prefetch(later.tag) }
@@ -246,6 +266,7 @@ simd fn Rewriter.replace_usual(
     new_start = written + (start - copied)
     if end > limit or new_start + stride > out.size { break }
     if not letters.are_term_edges(text, start, end) { break }
+    if @has_articles and articles.find(text, copied, start) is not none { break }
 
     spec found = Match { span: Span { start, end }, pair: spelling.pair }
     proof search.first_is_longest(@index, text, hit, found)

@@ -80,6 +80,42 @@ test in_markdown {
   "a\t`\nb\t2", "", "a b a"               => "` 2 `"
 }
 
+fn with_articles(more_pairs: Str, protected: Str, text: Str) -> Text {
+  pairs = "socket\tendpoint\tan\nerror\tfault\ta\n{more_pairs}"
+  expect in_markdown(pairs, protected, text) == rewritten(pairs, protected, text)
+  rewritten(pairs, protected, text)
+}
+
+// An article stays if it's protected, and is only ever replaced once.
+test with_articles {
+  "", "", "a socket, an error, A SOCKET"        => "an endpoint, a fault, AN ENDPOINT"
+  "", "Vitamin A", "Vitamin A socket, A socket" => "Vitamin A endpoint, An endpoint"
+  "", "x y an\ny", "x y an error"               => "x y an fault"
+  "", "x\n**", "x a **socket"                   => "x an **endpoint"
+  "", "socket pair", "a socket pair"            => "a socket pair"
+  "a\tone", "", "a socket"                      => "one endpoint"
+  "get an\tfetch an", "", "get an error"        => "fetch an fault"
+  "the\ta", "", "the socket"                    => "a endpoint"
+  "(\t<", "", "(a socket"                       => "<an endpoint"
+  "*\tstar \ta", "", "an *socket"               => "a starendpoint"
+}
+
+test "an article in markup stays, even if its term is in prose" {
+  start = each("[x]: a", "[x]:\tA", "https://x.org/(a", "http://x.org/*a")
+  expect in_markdown("socket\tendpoint\tan", "", "{start}\nsocket") == "{start}\nendpoint"
+}
+
+test "articles and gaps are told apart as the plain search does" {
+  set_time_limit(120s)
+  (before, wanted) = (each("a", "xa", "(An"), each("a", "an"))
+  articles = Map.of_pairs([(0, Text(wanted))])
+  for gap in all_texts([" ", "\n", "\r", "*", "n", "A"], 4) {
+    text = "{before}{gap}BC"
+    expect rewritten("bc\t#\t{wanted}", "", text)
+      == plain.plain_rewrite(text, [("bc", "#")], [], articles: articles).text
+  }
+}
+
 test "underscores are told apart as the plain search does" {
   set_time_limit(120s)
   term = each("a", "_a", "a_", "_", "a_a", "-", "\u{301}")

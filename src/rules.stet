@@ -2,6 +2,7 @@
 // rewriter, and about the reference, are in their terms.
 part proofs/rules
 
+import ./articles
 import ./casing
 import ./glossary { Glossary, Pair }
 import ./markdown { Open }
@@ -160,18 +161,51 @@ pub spec fn end_of(chosen: [Match]) -> Int {
   if chosen.last() is some(last) { last.span.end } else { 0 }
 }
 
-// Each replacement, after the original bytes that lead up to it.
-pub spec fn through_last(terms: Glossary, text: [u8], chosen: [Match]) -> [u8] {
+// All capitals are carried over from the text that was found.
+pub spec fn is_upper(pair: Pair, found: [u8]) -> Bool {
+  opaque
+
+  found.size <= 1 << 48
+    and found.utf8() is some(spelling)
+    and casing.style_of(spelling, pair.old_term) is :upper
+}
+
+// The article before a match, unless it's off limits, or starts before the last match's end,
+// `from`.
+pub spec fn article_for(terms: Glossary, text: [u8], open: Open, from: Int, found: Match) -> Span? {
+  span = try articles.before(text, found.span.start)
+  if from <= span.start and not is_off_limits(terms, text, open, span) { span } else { none }
+}
+
+// The original from `from` up to a match, but for its article, if the match's pair gives one.
+pub spec fn lead_up(terms: Glossary, text: [u8], open: Open, from: Int, found: Match) -> [u8] {
+  opaque
+
+  (start, end) = (found.span.start, found.span.end)
+  if terms.pairs.get(found.pair) is some(pair)
+      and pair.article is some(wanted)
+      and article_for(terms, text, open, from, found) is some(span) {
+    is_term_upper = is_upper(pair, between(text, start, end))
+    return between(text, from, span.start)
+      + articles.respelled(between(text, span.start, span.end), wanted, is_term_upper)
+      + between(text, span.end, start)
+  }
+
+  between(text, from, start)
+}
+
+// Each replacement, after the bytes that lead up to it.
+pub spec fn through_last(terms: Glossary, text: [u8], open: Open, chosen: [Match]) -> [u8] {
   last = chosen.last() else return []
   earlier = chosen[..chosen.size - 1]
-  through_last(terms, text, earlier)
-    + between(text, end_of(earlier), last.span.start)
+  through_last(terms, text, open, earlier)
+    + lead_up(terms, text, open, end_of(earlier), last)
     + replacement(terms, text, last)
 }
 
-// The original, byte for byte, but for the replacements.
-pub spec fn replaced(terms: Glossary, text: [u8], chosen: [Match]) -> [u8] {
-  through_last(terms, text, chosen) + between(text, end_of(chosen), text.size)
+// The original, byte for byte, but for the replacements and their articles.
+pub spec fn replaced(terms: Glossary, text: [u8], open: Open, chosen: [Match]) -> [u8] {
+  through_last(terms, text, open, chosen) + between(text, end_of(chosen), text.size)
 }
 
 pub spec fn count_of(chosen: [Match], pair: Int) -> Int {
@@ -205,9 +239,9 @@ pub proof fn protected_survives(
   span: Span,
 ) {
   require is_choice(terms, text, open, chosen), is_protected(terms, text, span)
-  claim has_part(replaced(terms, text, chosen), text[span.start..span.end])
+  claim has_part(replaced(terms, text, open, chosen), text[span.start..span.end])
 
-  untouched_survives(terms, text, chosen, span, text.size)
+  untouched_survives(terms, text, open, chosen, span, text.size)
 }
 
 // So does one that's spelled in the plainest way, even if its own `>` could be a quotation's.
@@ -225,10 +259,10 @@ pub proof fn plain_phrase_survives(
       and pattern.plain_end(0, text, span.start) == span.end
   }
 
-  claim has_part(replaced(terms, text, chosen), text[span.start..span.end])
+  claim has_part(replaced(terms, text, open, chosen), text[span.start..span.end])
 
   plain_phrase_is_untouched(terms, text, open, chosen, span)
-  untouched_survives(terms, text, chosen, span, text.size)
+  untouched_survives(terms, text, open, chosen, span, text.size)
 }
 
 // Returns where the pattern ends, if it's there with its own punctuation, and only white space in
@@ -251,19 +285,19 @@ spec fn Pattern.plain_end(self, done: Int, text: [u8], at: Int) -> Int? {
 pub proof fn markup_survives(terms: Glossary, text: [u8], open: Open, chosen: [Match], span: Span) {
   require terms.is_markdown, is_choice(terms, text, open, chosen), span.end <= text.size
   require every at in span.start..span.end { markdown.is_markup(text, open, at) }
-  claim has_part(replaced(terms, text, chosen), text[span.start..span.end])
+  claim has_part(replaced(terms, text, open, chosen), text[span.start..span.end])
 
-  untouched_survives(terms, text, chosen, span, text.size)
+  untouched_survives(terms, text, open, chosen, span, text.size)
 }
 
 // No character is torn.
 pub proof fn output_is_utf8(terms: Glossary, text: [u8], open: Open, chosen: [Match]) {
   require is_utf8(text), is_choice(terms, text, open, chosen)
-  claim is_utf8(replaced(terms, text, chosen))
+  claim is_utf8(replaced(terms, text, open, chosen))
 
   prove every winner in chosen { is_whole(text, winner.span) }
 
-  whole_stays_utf8(terms, text, chosen, text.size)
+  whole_stays_utf8(terms, text, open, chosen, text.size)
 }
 
 spec fn has_part(bytes: [u8], part: [u8]) -> Bool {

@@ -27,8 +27,9 @@ spec fn joined_choice(source: Source, cuts: Cuts, text: [u8], choices: [List<Mat
 // The new pieces, end to end.
 spec fn joined_output(source: Source, cuts: Cuts, text: [u8], choices: [List<Match>]) -> [u8] {
   last = choices.last() else return []
+  open = open_before(source, cuts, text, choices.size - 1)
   joined_output(source, cuts, text, choices[..choices.size - 1])
-    + rules.replaced(cuts.terms, source.piece(cuts, text, choices.size - 1), last)
+    + rules.replaced(cuts.terms, source.piece(cuts, text, choices.size - 1), open, last)
 }
 
 pub proof fn pieces_rewrite_the_whole(
@@ -45,7 +46,8 @@ pub proof fn pieces_rewrite_the_whole(
 
   spec whole = joined_choice(source, cuts, text, choices)
   claim rules.is_choice(cuts.terms, text, :nothing, whole)
-  claim joined_output(source, cuts, text, choices) == rules.replaced(cuts.terms, text, whole)
+  claim joined_output(source, cuts, text, choices)
+    == rules.replaced(cuts.terms, text, :nothing, whole)
   claim every pair: Size {
     rules.count_of(whole, pair) == choices.sum(chosen => rules.count_of(chosen, pair))
   }

@@ -129,6 +129,12 @@ pub fn Spellings.replacement_for(self, pair: Size, found: Str) -> Str {
   @replacements[pair].for_spelling(found)
 }
 
+pub fn Spellings.pair_at(self, number: Size) -> read Pair {
+  claim @pairs.get(number) == result
+
+  @replacements[number].pair
+}
+
 pub inline fn Spellings.prefetch(self, tag: u32) {
   @pool.prefetch(tag)
   @pool.prefetch(Int(tag) + max_size)

@@ -3,7 +3,7 @@ import ./glossary { Glossary }
 import ./overlaps { Match, Span }
 import ./rules { between }
 
-pub data Edit { span: Span, replacement: Text }
+pub data Edit { span: Span, replacement: List<u8> }
 
 spec fn end_of(edits: [Edit]) -> Int {
   if edits.last() is some(last) { last.span.end } else { 0 }
@@ -13,9 +13,7 @@ spec fn end_of(edits: [Edit]) -> Int {
 spec fn through_last(text: [u8], edits: [Edit]) -> [u8] {
   last = edits.last() else return []
   earlier = edits[..edits.size - 1]
-  through_last(text, earlier)
-    + between(text, end_of(earlier), last.span.start)
-    + last.replacement.bytes
+  through_last(text, earlier) + between(text, end_of(earlier), last.span.start) + last.replacement
 }
 
 pub spec fn edited(text: [u8], edits: [Edit]) -> [u8] {
@@ -43,15 +41,21 @@ pub fn apply(text: [u8], edits: [Edit]) -> List<u8> {
   bytes
 }
 
+// The edit makes the match's replacement, and puts right any article since `from`.
+pub spec fn is_edit_for(terms: Glossary, text: [u8], from: Int, found: Match, made: Edit) -> Bool {
+  made.span.end == found.span.end
+    and between(text, from, made.span.start) + made.replacement
+      == rules.lead_up(terms, text, :nothing, from, found) + rules.replacement(terms, text, found)
+}
+
 pub proof fn follows_rules(terms: Glossary, text: [u8], chosen: [Match], edits: [Edit]) {
   require edits.size == chosen.size
   require every i, next in chosen {
-    edits[i].span == next.span
-      and edits[i].replacement.bytes == rules.replacement(terms, text, next)
+    is_edit_for(terms, text, rules.end_of(chosen[..i]), next, edits[i])
   }
 
-  claim through_last(text, edits) == rules.through_last(terms, text, chosen)
-  claim edited(text, edits) == rules.replaced(terms, text, chosen)
+  claim through_last(text, edits) == rules.through_last(terms, text, :nothing, chosen)
+  claim edited(text, edits) == rules.replaced(terms, text, :nothing, chosen)
 
   if chosen.size > 0 {
     follows_rules(terms, text, chosen[..chosen.size - 1], edits[..edits.size - 1])

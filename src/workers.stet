@@ -151,7 +151,7 @@ spec fn is_rewrite(
   counts: [Int],
 ) -> Bool {
   rules.is_choice(terms, text, open, chosen)
-    and bytes == rules.replaced(terms, text, chosen)
+    and bytes == rules.replaced(terms, text, open, chosen)
     and every pair, count in counts { count == rules.count_of(chosen, pair) }
 }
 

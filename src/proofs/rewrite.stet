@@ -23,10 +23,10 @@ spec fn Rewriter.is_settled_but(
     }
 }
 
-spec fn Rewriter.is_written(self, text: [u8], progress: Progress, out: [u8]) -> Bool {
+spec fn Rewriter.is_written(self, text: [u8], open: Open, progress: Progress, out: [u8]) -> Bool {
   progress.copied == rules.end_of(progress.chosen)
     and progress.written <= out.size
-    and out[..progress.written] == rules.through_last(@terms(), text, progress.chosen)
+    and out[..progress.written] == rules.through_last(@terms(), text, open, progress.chosen)
 }
 
 spec fn are_counted(

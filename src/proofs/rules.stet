@@ -162,12 +162,19 @@ proof fn plain_phrase_is_untouched(
   }
 }
 
-proof fn untouched_survives(terms: Glossary, text: [u8], chosen: [Match], span: Span, end: Int) {
+proof fn untouched_survives(
+  terms: Glossary,
+  text: [u8],
+  open: Open,
+  chosen: [Match],
+  span: Span,
+  end: Int,
+) {
   require span.end <= end <= text.size, end_of(chosen) <= end
   require every winner in chosen { not span.overlaps(winner.span) }
   require every i in 1..chosen.size { chosen[i - 1].span.end <= chosen[i].span.start }
 
-  spec done = through_last(terms, text, chosen)
+  spec done = through_last(terms, text, open, chosen)
   spec part = text[span.start..span.end]
   claim has_part(done + between(text, end_of(chosen), end), part)
 
@@ -178,7 +185,7 @@ proof fn untouched_survives(terms: Glossary, text: [u8], chosen: [Match], span: 
     prove appears_at(done + rest, part, done.size + span.start - end_of(chosen))
   } else {
     (earlier, last) = (chosen[..chosen.size - 1], chosen[chosen.size - 1])
-    untouched_survives(terms, text, earlier, span, last.span.start)
+    untouched_survives(terms, text, open, earlier, span, last.span.start)
   }
 }
 
@@ -188,18 +195,18 @@ spec fn is_whole(text: [u8], span: Span) -> Bool {
     and not is_continuation_byte(text, span.end)
 }
 
-proof fn whole_stays_utf8(terms: Glossary, text: [u8], chosen: [Match], end: Int) {
+proof fn whole_stays_utf8(terms: Glossary, text: [u8], open: Open, chosen: [Match], end: Int) {
   require is_utf8(text), end_of(chosen) <= end <= text.size, not is_continuation_byte(text, end)
   require every winner in chosen { is_whole(text, winner.span) }
   require every i in 1..chosen.size { chosen[i - 1].span.end <= chosen[i].span.start }
-  claim is_utf8(through_last(terms, text, chosen) + between(text, end_of(chosen), end))
+  claim is_utf8(through_last(terms, text, open, chosen) + between(text, end_of(chosen), end))
   decreases chosen.size
 
   if chosen.last() is some(last) {
     earlier = chosen[..chosen.size - 1]
-    whole_stays_utf8(terms, text, earlier, last.span.start)
+    whole_stays_utf8(terms, text, open, earlier, last.span.start)
     utf8_join(
-      through_last(terms, text, earlier) + between(text, end_of(earlier), last.span.start),
+      through_last(terms, text, open, earlier) + between(text, end_of(earlier), last.span.start),
       replacement(terms, text, last),
     )
   } else if text.size > 0 {}

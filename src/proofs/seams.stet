@@ -272,12 +272,18 @@ proof fn choice_grows(
 }
 
 // The new text, as far as `end` of the old one.
-spec fn replaced_before(terms: Glossary, text: [u8], chosen: [Match], end: Int) -> [u8] {
-  rules.through_last(terms, text, chosen) + between(text, rules.end_of(chosen), end)
+spec fn replaced_before(
+  terms: Glossary,
+  text: [u8],
+  open: Open,
+  chosen: [Match],
+  end: Int,
+) -> [u8] {
+  rules.through_last(terms, text, open, chosen) + between(text, rules.end_of(chosen), end)
 }
 
 proof fn output_grows(
-  terms: Glossary,
+  cuts: Cuts,
   text: [u8],
   from: Int,
   to: Int,
@@ -288,14 +294,14 @@ proof fn output_grows(
   require rules.end_of(earlier) <= from <= to <= text.size <= 1 << 56,
     rules.end_of(chosen) <= end <= to - from
   require every i in 1..chosen.size { chosen[i - 1].span.end <= chosen[i].span.start }
-  claim replaced_before(terms, text, earlier + all_moved(chosen, from), from + end)
-    == replaced_before(terms, text, earlier, from)
-      + replaced_before(terms, text[from..to], chosen, end)
+  claim replaced_before(cuts.terms, text, :nothing, earlier + all_moved(chosen, from), from + end)
+    == replaced_before(cuts.terms, text, :nothing, earlier, from)
+      + replaced_before(cuts.terms, text[from..to], open_at(cuts, text, from), chosen, end)
   decreases chosen.size
 
   if chosen.last() is some(last) {
     (rest, outer) = (chosen[..chosen.size - 1], moved(last, from))
-    output_grows(terms, text, from, to, earlier, rest, last.span.start)
+    output_grows(cuts, text, from, to, earlier, rest, last.span.start)
   }
 }
 
@@ -310,7 +316,8 @@ proof fn first_pieces_join(source: Source, cuts: Cuts, text: [u8], choices: [Lis
   spec to = source.piece_start(cuts, text, choices.size)
   claim is_choice_before(cuts.terms, text, whole, to)
   claim open_before(source, cuts, text, choices.size) == open_at(cuts, text, to)
-  claim joined_output(source, cuts, text, choices) == replaced_before(cuts.terms, text, whole, to)
+  claim joined_output(source, cuts, text, choices)
+    == replaced_before(cuts.terms, text, :nothing, whole, to)
   claim every pair: Size {
     rules.count_of(whole, pair) == choices.sum(chosen => rules.count_of(chosen, pair))
   }
@@ -324,7 +331,7 @@ proof fn first_pieces_join(source: Source, cuts: Cuts, text: [u8], choices: [Lis
     first_pieces_join(source, cuts, text, rest)
     same_markup(cuts, text, from, to)
     choice_grows(cuts, text, from, to, earlier, last)
-    output_grows(cuts.terms, text, from, to, earlier, last, to - from)
+    output_grows(cuts, text, from, to, earlier, last, to - from)
     prove every pair: Size {
       rules.count_of(whole, pair) == rules.count_of(earlier, pair) + rules.count_of(last, pair)
     }
