@@ -61,6 +61,17 @@ test "pieces of Markdown give the plain search's output" (seed: u64, term_count:
     == (sample.expected.text, sample.expected.counts)
 }
 
+test "pieces with articles give the plain search's output" (
+  seed: u64,
+  terms: u8,
+  is_markdown: Bool,
+) {
+  sample = samples.any_sample(seed, 1 + terms % 12, 500, is_markdown, has_articles: true)
+  actual = rewrite_in_pieces(sample.glossary, sample.text)
+  expect (actual.bytes.utf8_lossy(), actual.counts)
+    == (sample.expected.text, sample.expected.counts)
+}
+
 test "a protected phrase comes through in all its forms, whole or in pieces" (seed: u64) {
   (terms, page) = samples.any_protected_page(seed)
   expect rewrite.rewrite(terms, page).bytes.utf8() == page

@@ -153,6 +153,28 @@ test "Markdown gives the plain search's output, and the reference's" (seed: u64,
   expect actual == reference.rewrite(sample.glossary, sample.text)
 }
 
+test "articles give the plain search's output, and the reference's" (
+  seed: u64,
+  terms: u8,
+  is_markdown: Bool,
+) {
+  sample = samples.any_sample(seed, 1 + terms % 12, 700, is_markdown, has_articles: true)
+  actual = rewrite(sample.glossary, sample.text)
+  expect (actual.bytes.utf8_lossy(), actual.counts)
+    == (sample.expected.text, sample.expected.counts)
+  expect actual == reference.rewrite(sample.glossary, sample.text)
+}
+
+test "a third column changes no count, and no byte but an n" (seed: u64, is_markdown: Bool) {
+  sample = samples.any_sample(seed, 6, 700, is_markdown, has_articles: true)
+  pairs = sample.glossary.pairs.map(pair => glossary.Pair { ..pair, article: none })
+  with_column = rewrite(sample.glossary, sample.text)
+  without = rewrite(Glossary { ..sample.glossary, pairs }, sample.text)
+  expect with_column.counts == without.counts
+  expect with_column.bytes.filter(byte => byte is not 'n' | 'N')
+    == without.bytes.filter(byte => byte is not 'n' | 'N')
+}
+
 test "hundreds of terms give the plain search's output" (seed: u64) {
   set_time_limit(120s)
   expect_plain_result(seed, 300, 400)

@@ -127,34 +127,81 @@ fn any_phrases(edit rng: random.Rng, count: Int) -> List<Text> {
   phrases
 }
 
-pub fn any_sample(seed: u64, term_count: Int, text_size: Int, is_markdown: Bool = false) -> Sample {
+// A few of each are nearly right.
+const article_leads: List<Text> = [
+  " ",
+  " ",
+  " ",
+  "\n",
+  "\u{a0}",
+  "\u{feff}",
+  "(",
+  "[",
+  "\"",
+  "“",
+  "*",
+  ">",
+  "_",
+  "",
+]
+
+const article_spaces: List<Text> = [
+  " ", " ", " ", "\n", "\r\n", "\t \n ", "          ", "\n\n", "\r", "",
+]
+
+const article_marks: List<Text> = ["", "", "", "", "**", "_", "[", "*_[", "* "]
+
+fn any_article(edit rng: random.Rng) -> Text {
+  pick(edit rng, article_leads)
+    + pick(edit rng, ["a", "a", "A", "A", "an", "An", "AN", "aN"])
+    + pick(edit rng, article_spaces)
+    + pick(edit rng, article_marks)
+}
+
+pub fn any_sample(
+  seed: u64,
+  term_count: Int,
+  text_size: Int,
+  is_markdown: Bool = false,
+  has_articles: Bool = false,
+) -> Sample {
   var rng = random.new(seed)
   terms = any_phrases(edit rng, term_count)
-  protected = any_phrases(edit rng, rng.below(4) + term_count / 16)
+  var protected = any_phrases(edit rng, rng.below(4) + term_count / 16)
+  if has_articles {
+    protected.push(pick(edit rng, ["an", "(a", "a *", "*", "[", "z a"]))
+  }
+
   phrases = terms + protected + common_parts
   var text = ""
   while text.size < text_size {
     next = if rng.below(8) == 0 { pick(edit rng, rare_parts) } else { pick(edit rng, phrases) }
     spaced = if rng.below(6) == 0 { next.replace(" ", pick(edit rng, gaps)) } else { next }
     spelled = if rng.below(3) == 0 { with_any_apostrophes(edit rng, spaced) } else { spaced }
+    if has_articles and rng.below(2) == 0 { text.add(any_article(edit rng)) }
     text.add(in_any_case(edit rng, spelled))
     if rng.below(2) == 0 { text.add(" ") }
     while is_markdown and rng.below(2) == 0 { text.add(any_markup(edit rng)) }
   }
 
-  var pairs = List<(Text, Text)>()
+  var pairs = List<(Text, Text)>(), articles = Map<Int, Text>()
   for number, term in terms {
     ending = if rng.below(16) == 0 { "x".repeat(70) } else { pick(edit rng, ["", "{number}"]) }
     pairs.push((in_any_case(edit rng, term), pick(edit rng, new_terms) + ending))
+    if has_articles and rng.below(4) > 0 { articles[number] = pick(edit rng, ["a", "an"]) }
   }
 
   Sample {
     glossary: Glossary {
-      pairs: pairs.map(((old_term, new_term)) => Pair { old_term, new_term }),
+      pairs: List.filled_by(pairs.size, number => Pair {
+        old_term: pairs[number].0,
+        new_term: pairs[number].1,
+        article: glossary.Article.from_name(articles.get(number) else ""),
+      }),
       protected: protected.map(phrase => glossary.Term(phrase)),
       is_markdown,
     },
-    expected: plain.plain_rewrite(text, pairs, protected, is_markdown),
+    expected: plain.plain_rewrite(text, pairs, protected, is_markdown, articles),
     text,
   }
 }
