@@ -61,12 +61,17 @@ pub fn find(text: [u8], from: Size, at: Size) -> Span? {
   claim result == if before(text, at) is some(span) and span.start >= from { span } else { none }
 
   spaces_end = skip_back(text, from, at, marks)
+  spec whole_end = run_start(text, at, "*_[")
+  prove spaces_end == max(from, whole_end)
   var end = skip_back(text, from, spaces_end, blanks)
+  spec line_start = run_start(text, whole_end, " \t")
+  prove end == max(from, line_start)
   if end > from and text[end - 1] == '\n' {
     end -= if text[from..end].ends_with("\r\n") { 2 } else { 1 }
     end = skip_back(text, from, end, blanks)
   }
 
+  prove end == max(from, run_start(text, break_start(text, line_start), " \t"))
   start = match text[from..end] {
     [.., 'a' | 'A'] => end - 1
     [.., 'a' | 'A', 'n' | 'N'] => end - 2
@@ -78,6 +83,10 @@ pub fn find(text: [u8], from: Size, at: Size) -> Span? {
 }
 
 inline fn skip_back(text: [u8], from: Size, at: Size, bytes: AsciiSet) -> Size {
+  require from <= at <= text.size
+  claim from <= result <= at and (result == from or not bytes.has(text[result - 1]))
+  claim every i in result..at { bytes.has(text[i]) }
+
   var start = at
   while start > from and bytes.has(text[start - 1]) { start -= 1 }
   start
@@ -96,5 +105,38 @@ pub fn respell(found: [u8], wanted: Article, is_upper: Bool) -> [u8] {
     (:an, ['a']) => "an"
     (:an, ['A']) => if is_upper { "AN" } else { "An" }
     else => found
+  }
+}
+
+// A part of a text has the whole's articles, if it begins with white space after a word that's
+// none.
+pub proof fn same_in_part(text: [u8], from: Int, to: Int, at: Size) {
+  require 0 <= from <= from + at <= to <= text.size <= 1 << 56
+  require not is_continuation_byte(text, from), not is_continuation_byte(text, to)
+  require from == 0
+    or (at > 0 and has_any_at(text, from, " \r\n") and not has_any_at(text, from - 1, " \t\r\n"))
+  require not is_article(text, from - 1, from), not is_article(text, from - 2, from)
+
+  spec part = text[from..to]
+  claim if before(part, at) is some(inner) {
+    before(text, from + at) is some(outer)
+      and outer.start == from + inner.start
+      and outer.end == from + inner.end
+  } else {
+    before(text, from + at) is none
+  }
+
+  spaces_end = run_start(part, at, "*_[")
+  prove from + spaces_end == run_start(text, from + at, "*_[")
+  line_start = run_start(part, spaces_end, " \t")
+  prove from + line_start == run_start(text, from + spaces_end, " \t")
+  line_end = break_start(part, line_start)
+  prove from + line_end == break_start(text, from + line_start)
+  end = run_start(part, line_end, " \t")
+  prove from + end == run_start(text, from + line_end, " \t")
+  start = if has_any_at(part, end - 1, "nN") { end - 2 } else { end - 1 }
+  if start > 0 {
+    letters.same_start_before(text, from, to, from + start)
+    letters.char_in_part(text, from, to, start_before(part, start))
   }
 }

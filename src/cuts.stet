@@ -10,6 +10,7 @@
 // Markdown is only cut before an empty line, where nothing looks ahead for what closes it.
 part proofs/cuts
 
+import ./articles
 import ./glossary { Glossary }
 import ./letters { after_spaces, char_in, is_char_at, size_at }
 import ./markdown
@@ -40,11 +41,13 @@ pub type Cuts {
 }
   claim @is_markdown == @terms.is_markdown and @has_articles == @terms.has_articles()
   claim every pair in @terms.pairs { has_joins(@joins, letters.folded_from(pair.old_term, 0)) }
+  claim every pair in @terms.pairs { not gap_bytes.has(pair.old_term[0]) }
   claim every phrase in @terms.protected {
     if rules.protected_pattern(phrase) is some(pattern) { has_joins(@joins, pattern.folded) }
   }
 
 pub fn Cuts.new(terms: Glossary) -> Cuts {
+  require terms.pairs.all(pair => not gap_bytes.has(pair.old_term[0]))
   claim identical(result.terms, terms)
 
   var joins: Joins = Set()
@@ -222,6 +225,21 @@ pub proof fn nothing_spans(cuts: Cuts, text: [u8], cut: Int, found: Match) {
       }
     }
   }
+}
+
+// No cut parts a term from its article.
+pub proof fn keeps_article(cuts: Cuts, text: [u8], cut: Int, found: Match) {
+  require is_utf8(text), cuts.is_at(text, cut), cuts.terms.has_articles()
+  require rules.is_term(cuts.terms, text, found)
+  claim found.span.start != cut and not markdown.has_any_at(text, cut - 1, " \t\r\n")
+  claim not articles.is_article(text, cut - 1, cut) and not articles.is_article(text, cut - 2, cut)
+
+  term = cuts.terms.pairs[found.pair].old_term
+  letters.folds_well(char_in(term, 0))
+  letters.folds_well(char_in(text, cut))
+  letters.bytes_are_char(letters.folded_from(term, 0), 0, letters.fold(char_in(term, 0)))
+  prove found.span.start != cut
+  prove may_end_article(text, cut) == false
 }
 
 // A part of a file has the same cuts as the whole, wherever it has the bytes that decide.

@@ -145,6 +145,7 @@ pub fn Rewriter.rewrite_into(
       spec passed += 1
     } else {
       proof limit_is_clear(self, text, open, all, passed, hit.start)
+      prove @are_passed(all[..passed], text, open, min(hit.start, limit))
       @replace_any(
         text,
         proof_only(open),
@@ -192,6 +193,7 @@ fn Rewriter.replace_any(
     and @is_written(text, open, progress, out)
   proved require @is_clear(text, open, hits[0].start, limit)
     and @is_blocked(text, open, hits[0].start, limit)
+  proved require @are_passed(passed, text, open, min(hits[0].start, limit))
   claim @is_settled_but(hits[1..], text, open, progress.chosen)
     and @is_written(text, open, progress, out)
   claim are_counted(counts, progress.chosen, old counts, (old progress).chosen)
@@ -204,6 +206,8 @@ fn Rewriter.replace_any(
 
   proof hit_is_taken(self, hits, text, open, progress.chosen, found, limit)
   spelling = text[hit.start..found.span.end].utf8() else panic("a match is whole characters")
+  proof article_is_checked(self, hits, text, open, progress.chosen, passed, found)
+  spec done = out[..progress.written]
   var from = progress.copied
   pair = @spellings.pair_at(found.pair)
   if pair.article is some(wanted)
@@ -217,6 +221,8 @@ fn Rewriter.replace_any(
   }
 
   append(text[from..hit.start], edit progress.written, edit out)
+  prove out[..progress.written]
+    == done + rules.lead_up(@terms(), text, open, progress.copied, found)
   append(@spellings.replacement_for(found.pair, spelling), edit progress.written, edit out)
   (progress.copied, progress.chosen) = (found.span.end, proof_only(progress.chosen + [found]))
   counts[found.pair] += 1
@@ -271,6 +277,7 @@ simd fn Rewriter.replace_usual(
     spec found = Match { span: Span { start, end }, pair: spelling.pair }
     proof search.first_is_longest(@index, text, hit, found)
     proof hit_is_taken(self, hits[done..], text, open, chosen, found, limit)
+    prove rules.lead_up(@terms(), text, open, copied, found) == text[copied..start]
 
     copy_with_excess(text, copied, start, edit out, written)
     replacement = @spellings.padded_replacement(spelling)

@@ -228,7 +228,7 @@ pub spec fn are_off_limits(terms: Glossary, text: [u8], open: Open, spans: [Span
   }
 }
 
-// These four say what must never happen to a manual, apart from how the rules above prevent it.
+// These six say what must never happen to a manual, apart from how the rules above prevent it.
 //
 // A protected phrase comes through whole, byte for byte.
 pub proof fn protected_survives(
@@ -298,6 +298,52 @@ pub proof fn output_is_utf8(terms: Glossary, text: [u8], open: Open, chosen: [Ma
   prove every winner in chosen { is_whole(text, winner.span) }
 
   whole_stays_utf8(terms, text, open, chosen, text.size)
+}
+
+// A third column changes nothing about which terms are replaced, and so none of their counts.
+pub proof fn articles_change_no_choice(
+  terms: Glossary,
+  other: Glossary,
+  text: [u8],
+  open: Open,
+  chosen: [Match],
+) {
+  require other.protected == terms.protected, other.is_markdown == terms.is_markdown
+  require other.pairs.size == terms.pairs.size
+  require every number, pair in terms.pairs { other.pairs[number].old_term == pair.old_term }
+  claim is_choice(other, text, open, chosen) == is_choice(terms, text, open, chosen)
+
+  prove every found: Match {
+    may_replace(other, text, open, found) == may_replace(terms, text, open, found)
+  }
+}
+
+// The text between two matches can only gain or lose one n, after an a. It stays as it is unless
+// the second one's pair has a third column.
+pub proof fn only_an_n_changes(terms: Glossary, text: [u8], open: Open, from: Size, found: Match) {
+  require found.span.end <= text.size
+
+  spec original = between(text, from, found.span.start)
+  spec written = lead_up(terms, text, open, from, found)
+  claim written == original or match terms.pairs.get(found.pair)?.article {
+    some(:an) => any at in 1..written.size { has_added_n(written, original, at) }
+    some(:a) => any at in 1..original.size { has_added_n(original, written, at) }
+    none => false
+  }
+
+  if article_for(terms, text, open, from, found) is some(span) {
+    at = span.start + 1 - from
+    prove written == original
+      or (written.size > original.size and has_added_n(written, original, at))
+      or (written.size < original.size and has_added_n(original, written, at))
+  }
+}
+
+spec fn has_added_n(longer: [u8], shorter: [u8], at: Int) -> Bool {
+  0 < at < longer.size
+    and longer[at - 1] is 'a' | 'A'
+    and longer[at] is 'n' | 'N'
+    and shorter == longer[..at] + longer[at + 1..]
 }
 
 spec fn has_part(bytes: [u8], part: [u8]) -> Bool {

@@ -1,7 +1,8 @@
 // Proves that rewriting a file's pieces one by one gives a rewrite of the whole. Nothing here runs.
 part proofs/seams
 
-import ./cuts { Cuts, nothing_spans, stops_at_cut }
+import ./articles
+import ./cuts { Cuts, keeps_article, nothing_spans, stops_at_cut }
 import ./glossary { Glossary }
 import ./letters { char_in, is_char_at, is_edge, size_at }
 import ./markdown { Open }

@@ -62,6 +62,43 @@ spec fn Rewriter.is_blocked(self, text: [u8], open: Open, start: Int, limit: Int
   }
 }
 
+// These spans have just the bytes before `end` that are off limits.
+spec fn Rewriter.are_passed(self, passed: [Span], text: [u8], open: Open, end: Int) -> Bool {
+  opaque
+
+  claim if result { overlaps.are_in_order(passed) }
+
+  overlaps.are_in_order(passed) and every span: Span {
+    if span.end <= end {
+      overlaps.touches(span, passed) == rules.is_off_limits(@terms(), text, open, span)
+    }
+  }
+}
+
+// What's off limits can't reach across the last match, so only the spans since that need a look.
+proof fn article_is_checked(
+  rewriter: Rewriter,
+  hits: [Hit],
+  text: [u8],
+  open: Open,
+  chosen: [Match],
+  passed: [Span],
+  found: Match,
+) {
+  require rewriter.is_settled_but(hits, text, open, chosen)
+  require rewriter.are_passed(passed, text, open, found.span.start)
+
+  spec from = rules.end_of(chosen)
+  claim if articles.before(text, found.span.start) is some(span) and from <= span.start {
+    rules.is_off_limits(rewriter.terms(), text, open, span)
+      == any other in passed { other.start >= from and other.overlaps(span) }
+  }
+
+  if chosen.last() is some(last) and from <= found.span.start {
+    prove not overlaps.touches(last.span, passed)
+  }
+}
+
 proof fn limit_is_clear(
   rewriter: Rewriter,
   text: [u8],

@@ -138,6 +138,12 @@ proof fn plain_is_a_reading(pattern: Pattern, done: Int, text: [u8], at: Int, en
   }
 }
 
+spec fn is_all_off_limits(terms: Glossary, text: [u8], open: Open, span: Span) -> Bool {
+  every other: Span {
+    if other.overlaps(span) { is_off_limits(terms, text, open, other) }
+  }
+}
+
 proof fn plain_phrase_is_untouched(
   terms: Glossary,
   text: [u8],
@@ -150,7 +156,7 @@ proof fn plain_phrase_is_untouched(
   claim every phrase in terms.protected {
     if protected_pattern(phrase) is some(pattern)
         and pattern.plain_end(0, text, span.start) == span.end {
-      every winner in chosen { not span.overlaps(winner.span) }
+      is_all_off_limits(terms, text, open, span)
     }
   } by {
     if protected_pattern(phrase) is some(pattern) {
@@ -171,6 +177,7 @@ proof fn untouched_survives(
   end: Int,
 ) {
   require span.end <= end <= text.size, end_of(chosen) <= end
+  require is_all_off_limits(terms, text, open, span)
   require every winner in chosen { not span.overlaps(winner.span) }
   require every i in 1..chosen.size { chosen[i - 1].span.end <= chosen[i].span.start }
 
@@ -185,7 +192,49 @@ proof fn untouched_survives(
     prove appears_at(done + rest, part, done.size + span.start - end_of(chosen))
   } else {
     (earlier, last) = (chosen[..chosen.size - 1], chosen[chosen.size - 1])
-    untouched_survives(terms, text, open, earlier, span, last.span.start)
+    (first, lead) =
+      (through_last(terms, text, open, earlier), lead_up(terms, text, open, end_of(earlier), last))
+    after = replacement(terms, text, last) + rest
+    if end_of(earlier) <= span.start {
+      lead_up_keeps(terms, text, open, end_of(earlier), last, span)
+      part_stays(first, lead, after, part)
+      prove done + rest == first + lead + after
+    } else {
+      untouched_survives(terms, text, open, earlier, span, end_of(earlier))
+      part_stays([], first, lead + after, part)
+      prove done + rest == [] + first + (lead + after)
+    }
+  }
+}
+
+proof fn part_stays(before: [u8], bytes: [u8], after: [u8], part: [u8]) {
+  require has_part(bytes, part)
+  claim has_part(before + bytes + after, part)
+
+  prove every at in 0..bytes.size + 1 {
+    if appears_at(bytes, part, at) { appears_at(before + bytes + after, part, before.size + at) }
+  }
+}
+
+proof fn lead_up_keeps(
+  terms: Glossary,
+  text: [u8],
+  open: Open,
+  from: Int,
+  found: Match,
+  span: Span,
+) {
+  require 0 <= from <= span.start, span.end <= found.span.start <= text.size
+  require is_all_off_limits(terms, text, open, span)
+
+  spec lead = lead_up(terms, text, open, from, found)
+  spec part = text[span.start..span.end]
+  claim has_part(lead, part)
+
+  if article_for(terms, text, open, from, found) is some(article) and article.end <= span.start {
+    prove appears_at(lead, part, lead.size - (found.span.start - span.start))
+  } else {
+    prove appears_at(lead, part, span.start - from)
   }
 }
 
@@ -204,10 +253,28 @@ proof fn whole_stays_utf8(terms: Glossary, text: [u8], open: Open, chosen: [Matc
 
   if chosen.last() is some(last) {
     earlier = chosen[..chosen.size - 1]
-    whole_stays_utf8(terms, text, open, earlier, last.span.start)
-    utf8_join(
-      through_last(terms, text, open, earlier) + between(text, end_of(earlier), last.span.start),
-      replacement(terms, text, last),
-    )
+    (first, lead) =
+      (through_last(terms, text, open, earlier), lead_up(terms, text, open, end_of(earlier), last))
+    whole_stays_utf8(terms, text, open, earlier, end_of(earlier))
+    lead_up_is_utf8(terms, text, open, end_of(earlier), last)
+    utf8_join(first, lead)
+    utf8_join(first + lead, replacement(terms, text, last))
   } else if text.size > 0 {}
+}
+
+proof fn lead_up_is_utf8(terms: Glossary, text: [u8], open: Open, from: Int, found: Match) {
+  require is_utf8(text), 0 <= from <= found.span.start, is_whole(text, found.span)
+  require not is_continuation_byte(text, from)
+  claim is_utf8(lead_up(terms, text, open, from, found))
+
+  if terms.pairs.get(found.pair) is some(pair)
+      and pair.article is some(wanted)
+      and article_for(terms, text, open, from, found) is some(span) {
+    is_term_upper = is_upper(pair, between(text, found.span.start, found.span.end))
+    article = articles.respelled(text[span.start..span.end], wanted, is_term_upper)
+    letters.next_char(text, span.end - 1)
+    prove is_utf8(article)
+    utf8_join(text[from..span.start], article)
+    utf8_join(text[from..span.start] + article, text[span.end..found.span.start])
+  }
 }

@@ -96,15 +96,6 @@ proof fn same_rest(
   }
 }
 
-proof fn same_start_before(text: [u8], from: Int, to: Int, at: Int) {
-  require 0 <= from < at <= to <= text.size, not is_continuation_byte(text, from)
-  claim from + letters.start_before(text[from..to], at - from) == letters.start_before(text, at)
-  claim from <= letters.start_before(text, at) < at
-  decreases at
-
-  if at - 1 > from { same_start_before(text, from, to, at - 1) }
-}
-
 proof fn same_edge(cuts: Cuts, text: [u8], from: Int, to: Int, at: Int) {
   require is_piece(cuts, text, from, to), from <= at <= to
   claim is_edge(text[from..to], at - from) == is_edge(text, at)
@@ -112,7 +103,7 @@ proof fn same_edge(cuts: Cuts, text: [u8], from: Int, to: Int, at: Int) {
 
   cut_is_edge(cuts, text, from)
   cut_is_edge(cuts, text, to)
-  if from < at < to { same_start_before(text, from, to, at) }
+  if from < at < to { letters.same_start_before(text, from, to, at) }
 }
 
 proof fn same_underscores_end(text: [u8], from: Int, to: Int, at: Int) {
@@ -136,7 +127,7 @@ proof fn same_emphasis(cuts: Cuts, text: [u8], from: Int, to: Int, at: Int) {
   same_underscores_end(text, from, to, at)
   (start, end) = (letters.underscores_start(text, at), letters.underscores_end(text, at))
   if from < start {
-    same_start_before(text, from, to, start)
+    letters.same_start_before(text, from, to, start)
     letters.char_in_part(text, from, to, letters.start_before(text, start) - from)
   }
 
@@ -198,13 +189,12 @@ proof fn stays_inside(cuts: Cuts, text: [u8], from: Int, to: Int, found: Match) 
   if cuts.is_at(text, to) { nothing_spans(cuts, text, to, found) }
 }
 
-proof fn same_permission(cuts: Cuts, text: [u8], from: Int, to: Int, found: Match) {
+proof fn same_limits(cuts: Cuts, text: [u8], from: Int, to: Int, found: Match) {
   require is_piece(cuts, text, from, to), found.span.end <= to - from
-  claim rules.may_replace(cuts.terms, text[from..to], open_at(cuts, text, from), found)
-    == rules.may_replace(cuts.terms, text, :nothing, moved(found, from))
+  claim rules.is_off_limits(cuts.terms, text[from..to], open_at(cuts, text, from), found.span)
+    == rules.is_off_limits(cuts.terms, text, :nothing, moved(found, from).span)
 
   (piece, outer) = (text[from..to], moved(found, from))
-  same_phrases(cuts, text, from, to, found)
   same_markup(cuts, text, from, to)
 
   prove every span: Span {
@@ -225,6 +215,15 @@ proof fn same_permission(cuts: Cuts, text: [u8], from: Int, to: Int, found: Matc
     inner = moved(Match { span, pair: 0 }, -from)
     same_phrases(cuts, text, from, to, inner)
   }
+}
+
+proof fn same_permission(cuts: Cuts, text: [u8], from: Int, to: Int, found: Match) {
+  require is_piece(cuts, text, from, to), found.span.end <= to - from
+  claim rules.may_replace(cuts.terms, text[from..to], open_at(cuts, text, from), found)
+    == rules.may_replace(cuts.terms, text, :nothing, moved(found, from))
+
+  same_phrases(cuts, text, from, to, found)
+  same_limits(cuts, text, from, to, found)
 }
 
 // Like `rules.is_choice`, for the text up to `end`.
@@ -282,6 +281,33 @@ spec fn replaced_before(
   rules.through_last(terms, text, open, chosen) + between(text, rules.end_of(chosen), end)
 }
 
+// In the whole, the last match ended at `copied`. That's before the piece, if this is its first.
+proof fn same_lead_up(cuts: Cuts, text: [u8], from: Int, to: Int, copied: Int, found: Match) {
+  require is_piece(cuts, text, from, to), found.span.end <= to - from
+  require rules.is_term(cuts.terms, text[from..to], found), 0 <= copied <= from + found.span.start
+
+  spec start = max(copied, from)
+  claim rules.lead_up(cuts.terms, text, :nothing, copied, moved(found, from))
+    == between(text, copied, start)
+      + rules.lead_up(cuts.terms, text[from..to], open_at(cuts, text, from), start - from, found)
+
+  (piece, outer) = (text[from..to], moved(found, from))
+  if cuts.terms.pairs[found.pair].article is not none {
+    same_phrases(cuts, text, from, to, found)
+    cut_is_edge(cuts, text, from)
+    cut_is_edge(cuts, text, to)
+    if from > 0 { keeps_article(cuts, text, from, outer) }
+    articles.same_in_part(text, from, to, found.span.start)
+    if articles.before(piece, found.span.start) is some(span) {
+      same_limits(cuts, text, from, to, Match { span, pair: 0 })
+      prove between(piece, found.span.start, found.span.end)
+        == between(text, outer.span.start, outer.span.end)
+      prove between(piece, span.start, span.end)
+        == between(text, from + span.start, from + span.end)
+    }
+  }
+}
+
 proof fn output_grows(
   cuts: Cuts,
   text: [u8],
@@ -291,8 +317,9 @@ proof fn output_grows(
   chosen: [Match],
   end: Int,
 ) {
-  require rules.end_of(earlier) <= from <= to <= text.size <= 1 << 56,
-    rules.end_of(chosen) <= end <= to - from
+  require is_piece(cuts, text, from, to), rules.end_of(earlier) <= from
+  require rules.end_of(chosen) <= end <= to - from
+  require every found in chosen { rules.is_term(cuts.terms, text[from..to], found) }
   require every i in 1..chosen.size { chosen[i - 1].span.end <= chosen[i].span.start }
   claim replaced_before(cuts.terms, text, :nothing, earlier + all_moved(chosen, from), from + end)
     == replaced_before(cuts.terms, text, :nothing, earlier, from)
@@ -301,7 +328,8 @@ proof fn output_grows(
 
   if chosen.last() is some(last) {
     (rest, outer) = (chosen[..chosen.size - 1], moved(last, from))
-    output_grows(cuts, text, from, to, earlier, rest, last.span.start)
+    output_grows(cuts, text, from, to, earlier, rest, rules.end_of(rest))
+    same_lead_up(cuts, text, from, to, rules.end_of(earlier + all_moved(rest, from)), last)
   }
 }
 
