@@ -18,8 +18,9 @@ This prints the counts, and new/intro.md reads `Log On: main is RIGHT, Master Ca
     1	left	right
     1	right	left
 
-Each line of the glossary has an old term, a tab and a new term. Each line of a `--protect` file has
-a phrase. Give one glossary, and as many input and `--protect` files as you like. All are UTF-8.
+Each line of the glossary has an old term, a tab and a new term, and perhaps a tab and `a` or `an`.
+Each line of a `--protect` file has a phrase. Give one glossary, and as many input and `--protect`
+files as you like. All are UTF-8.
 
 A new file is no more open than its input, so a page with mode 0600 gets a new file with 0600.
 
@@ -44,6 +45,24 @@ A name such as "WiFi" or "API key" doesn't pass on its capital, and gets the new
 A protected phrase is found in any case, with `'` or `’`, inside `_…_`, and wrapped over lines, even
 in a `>` quotation. Plurals and forms with `&nbsp;` must still be listed: "Visa Master Card"
 protects neither "Visa Master Cards" nor `Visa&nbsp;Master Card`.
+
+## "A" or "an"
+A third column says which article goes before the new term. Where that pair is replaced, an "a" or
+"an" just before the term becomes that one. With `socket`, `endpoint` and `an`:
+
+    A socket, a **socket**, a [socket](socket.md), A SOCKET.
+    An endpoint, an **endpoint**, an [endpoint](socket.md), AN ENDPOINT.
+
+That's with `--markdown`, and without it only the link's target would differ. Spaces, tabs and one
+line break may stand between the article and the term, and then any `*`, `_` and `[`. Articles
+aren't counted. These are the limits:
+- "a new socket" is left to you: only an article just before the term changes.
+- A variable named a is taken for an article, so "give a socket 5" becomes "give an endpoint 5". So
+  is the letter in "Plan A socket", unless you protect "Plan A".
+- An article stays if it's in a protected phrase or in markup. If it's part of an old term that's
+  replaced, that pair's new term stands as it is.
+- An article is missed just after `_` or `'`, as in `_a socket_`, or if a quotation's `>` comes
+  between it and the term.
 
 ## Markdown
 With `--markdown` (`-m`), every input is read as Markdown, and terms are only replaced and counted
@@ -76,13 +95,15 @@ syncing the new files, so they vary with the disk.
 | 5 files of 300 to 500 MB | 1.4 s | 1.6 s | 9 MB |
 | 30,000 pages | 2.0 s | 2.1 s | 37 MB |
 
-A piece ends at white space that no phrase could span. A file that has none, a file that changes
-while it's read, or a pipe is held in memory whole. That takes about twice its size, and some 20
-bytes for each possible match. Terms that share their first word (up to 8 bytes of it) and the next
-8 bytes are all possible matches at once. Here `_` ends a word too, so `config_option_…` is such a
-start. A thousand of those are over ten times slower, and 2,000 can take 50 times the size of a text
-that's full of them. A protected phrase that begins with `>` takes time by the square of the number
-of empty quoted lines in a row.
+With a third column on every pair, those manuals take about a tenth longer.
+
+A piece ends at white space that no phrase could span, and with a third column, not after "a" or
+"an". A file that has none, a file that changes while it's read, or a pipe is held in memory whole.
+That takes about twice its size, and some 20 bytes for each possible match. Terms that share their
+first word (up to 8 bytes of it) and the next 8 bytes are all possible matches at once. Here `_`
+ends a word too, so `config_option_…` is such a start. A thousand of those are over ten times
+slower, and 2,000 can take 50 times the size of a text that's full of them. A protected phrase that
+begins with `>` takes time by the square of the number of empty quoted lines in a row.
 
 With `--markdown`, 350 MB of those manuals in one file take 0.45 s and 13 MB, against 0.25 s
 without. A piece then also has to end before an empty line, after one that doesn't end in white
@@ -103,8 +124,13 @@ only the tests rule out.
   src/markdown.stet defines. That those definitions say what NOTES.md does is only tested.
 - No term is missed. One is left only if it overlaps a protected phrase, markup (with `--markdown`),
   or an earlier or longer match that's replaced. Just one choice of places fits these rules.
-- Each match gets its own pair's new term. All else is the original, so no replacement is replaced
-  again, and the new text is UTF-8.
+- Each match gets its own pair's new term. If the pair has a third column, the article before the
+  match becomes that one, unless it's protected, in markup or not after the last match. What's taken
+  for an article, and how it's respelled, is exactly what src/articles.stet defines. That those
+  definitions say what NOTES.md does is only tested.
+- All else is the original, so no replacement is replaced again, and the new text is UTF-8. The text
+  between two matches can only gain or lose one n, after an a, and only by a third column.
+- A third column never changes which terms are replaced.
 - A pair's count is the number of its matches that were replaced.
 - None of that depends on what a core rewrote before.
 
@@ -144,9 +170,9 @@ These rely on the system. A disk that has neither hard links nor a rename that r
 could lose a file that arrives just as its name is given. And a large run may not hear of a lost
 write that was first reported to another program's sync.
 
-**Checked as it runs,** with a panic if not: that an old term doesn't end in white space, that a
-protected phrase has single spaces between its words, and that no more pieces are finished than were
-placed.
+**Checked as it runs,** with a panic if not: that an old term doesn't end in white space or begin
+with a space or a line break, that a protected phrase has single spaces between its words, and that
+no more pieces are finished than were placed.
 
 **Only tested:**
 - Reading the options and the glossary, naming the new files, and noticing that an input has
@@ -163,3 +189,5 @@ placed.
   program's as those of a separate search on 100 MB.
 - That `--markdown` takes seconds and little memory on 350 MB, and that a paragraph of openers that
   are never closed doesn't slow it down.
+- That a third column takes seconds and little memory on 200 MB, and that a long gap or run of marks
+  doesn't slow it down.
