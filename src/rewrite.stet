@@ -145,7 +145,6 @@ pub fn Rewriter.rewrite_into(
       spec passed += 1
     } else {
       proof limit_is_clear(self, text, open, all, passed, hit.start)
-      prove @are_passed(all[..passed], text, open, min(hit.start, limit))
       @replace_any(
         text,
         proof_only(open),

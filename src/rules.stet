@@ -312,10 +312,6 @@ pub proof fn articles_change_no_choice(
   require other.pairs.size == terms.pairs.size
   require every number, pair in terms.pairs { other.pairs[number].old_term == pair.old_term }
   claim is_choice(other, text, open, chosen) == is_choice(terms, text, open, chosen)
-
-  prove every found: Match {
-    may_replace(other, text, open, found) == may_replace(terms, text, open, found)
-  }
 }
 
 // The text between two matches can only gain or lose one n, after an a. It stays as it is unless
@@ -329,13 +325,6 @@ pub proof fn only_an_n_changes(terms: Glossary, text: [u8], open: Open, from: Si
     some(:an) => any at in 1..written.size { has_added_n(written, original, at) }
     some(:a) => any at in 1..original.size { has_added_n(original, written, at) }
     none => false
-  }
-
-  if article_for(terms, text, open, from, found) is some(span) {
-    at = span.start + 1 - from
-    prove written == original
-      or (written.size > original.size and has_added_n(written, original, at))
-      or (written.size < original.size and has_added_n(original, written, at))
   }
 }
 

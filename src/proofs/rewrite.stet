@@ -93,10 +93,6 @@ proof fn article_is_checked(
     rules.is_off_limits(rewriter.terms(), text, open, span)
       == any other in passed { other.start >= from and other.overlaps(span) }
   }
-
-  if chosen.last() is some(last) and from <= found.span.start {
-    prove not overlaps.touches(last.span, passed)
-  }
 }
 
 proof fn limit_is_clear(
@@ -140,5 +136,4 @@ proof fn hit_is_taken(
   claim rewriter.is_settled_but(hits[1..], text, open, chosen + [found])
 
   prove rewriter.index.are_ranked(hits, text) and rewriter.index.are_ranked(hits[1..], text)
-  prove rules.may_replace(rewriter.terms(), text, open, found)
 }

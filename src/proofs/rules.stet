@@ -198,11 +198,8 @@ proof fn untouched_survives(
     if end_of(earlier) <= span.start {
       lead_up_keeps(terms, text, open, end_of(earlier), last, span)
       part_stays(first, lead, after, part)
-      prove done + rest == first + lead + after
     } else {
       untouched_survives(terms, text, open, earlier, span, end_of(earlier))
-      part_stays([], first, lead + after, part)
-      prove done + rest == [] + first + (lead + after)
     }
   }
 }
@@ -210,10 +207,6 @@ proof fn untouched_survives(
 proof fn part_stays(before: [u8], bytes: [u8], after: [u8], part: [u8]) {
   require has_part(bytes, part)
   claim has_part(before + bytes + after, part)
-
-  prove every at in 0..bytes.size + 1 {
-    if appears_at(bytes, part, at) { appears_at(before + bytes + after, part, before.size + at) }
-  }
 }
 
 proof fn lead_up_keeps(
@@ -257,7 +250,6 @@ proof fn whole_stays_utf8(terms: Glossary, text: [u8], open: Open, chosen: [Matc
       (through_last(terms, text, open, earlier), lead_up(terms, text, open, end_of(earlier), last))
     whole_stays_utf8(terms, text, open, earlier, end_of(earlier))
     lead_up_is_utf8(terms, text, open, end_of(earlier), last)
-    utf8_join(first, lead)
     utf8_join(first + lead, replacement(terms, text, last))
   } else if text.size > 0 {}
 }
@@ -272,9 +264,6 @@ proof fn lead_up_is_utf8(terms: Glossary, text: [u8], open: Open, from: Int, fou
       and article_for(terms, text, open, from, found) is some(span) {
     is_term_upper = is_upper(pair, between(text, found.span.start, found.span.end))
     article = articles.respelled(text[span.start..span.end], wanted, is_term_upper)
-    letters.next_char(text, span.end - 1)
-    prove is_utf8(article)
     utf8_join(text[from..span.start], article)
-    utf8_join(text[from..span.start] + article, text[span.end..found.span.start])
   }
 }
