@@ -1,5 +1,5 @@
 #!/usr/bin/env python3
-# Runs the built program on large files that are full of articles. Each is written with its new form.
+# Runs the built program on large files that are full of articles, and whose new forms are known.
 import os
 import subprocess
 import time
