@@ -114,31 +114,34 @@ The proofs are about the code that the command runs, vector search included. The
 glossary and UTF-8 text, with `--markdown` and without, unless the run panics or never ends, which
 only the tests rule out.
 
-**Rewriting a text** (`Rewriter.rewrite_into`, against the definitions in src/rules.stet):
+**Rewriting a text** (`Rewriter.rewrite_into`, and the plain version in src/reference.stet):
 - Only old terms are replaced, and only with a word's edge at both ends, or with `--markdown` the
   underscores of emphasis. Neither end is beside the apostrophe of n't, or a dot between digits.
 - A protected phrase comes through byte for byte, wherever each of its ends has a word's edge, or an
   underscore just outside it. That's with either apostrophe, and however the `>` marks between its
-  lines are read.
-- With `--markdown`, all markup comes through byte for byte. What's taken for markup is exactly what
-  src/markdown.stet defines. That those definitions say what NOTES.md does is only tested.
-- No term is missed. One is left only if it overlaps a protected phrase, markup (with `--markdown`),
-  or an earlier or longer match that's replaced. Just one choice of places fits these rules.
+  lines are read. There's no edge just before an accent or a variation selector, so "Acme®" isn't
+  protected where the invisible U+FE0F follows the ® (a bug, in [REVIEWS.md](REVIEWS.md)).
+- With `--markdown`, the markup that NOTES.md lists comes through byte for byte. That isn't all that
+  a renderer would take for markup.
+- No term is missed that has such edges and, case aside, the glossary's exact spelling. One that's
+  wrapped over two lines doesn't have that spelling. A match is left only if it overlaps a protected
+  phrase, markup, or an earlier or longer match that's replaced. Just one choice of places fits
+  these rules.
 - Each match gets its own pair's new term. If the pair has a third column, the article before the
-  match becomes that one, unless it's protected, in markup or not after the last match. What's taken
-  for an article, and how it's respelled, is exactly what src/articles.stet defines. That those
-  definitions say what NOTES.md does is only tested.
+  match becomes that one, unless it's protected, in markup, or in or before the previous match.
 - All else is the original, so no replacement is replaced again, and the new text is UTF-8. The text
   between two matches can only gain or lose one n, after an a, and only by a third column.
 - A third column never changes which terms are replaced.
 - A pair's count is the number of its matches that were replaced.
 - None of that depends on what a core rewrote before.
 
-The plain version in src/reference.stet is proved to follow the same rules. The definitions share
-four things with the code, so these are only tested: which characters are cases of one letter, which
-are part of a word, accents, apostrophes or line breaks, how capitals are carried over, and how a
-protected phrase is split into words. The tests compare them with a plain search that shares no code
-with the program.
+The proofs take a match, markup and an article to be what src/rules.stet, src/markdown.stet and
+src/articles.stet define. That those say what NOTES.md does is only tested, against a plain search
+that shares no code with the program. So are four things that the proofs take from the code:
+- Which characters are cases of one letter.
+- Which are part of a word, accents, apostrophes or line breaks.
+- How capitals are carried over, and that this changes nothing in a new term but its case.
+- How a protected phrase is split into words.
 
 **A file in pieces,** as long as the file doesn't change while it's read:
 - The pieces hold each of its bytes once, and no term or protected phrase spans a cut.
@@ -147,13 +150,12 @@ with the program.
 - That holds with `--markdown` too, however many pieces a comment or a code block spans, if each
   piece begins with the markup that the one before it left open.
 - A piece is refused as not UTF-8 just if it isn't, and a file is UTF-8 just if all its pieces are.
-- A core that has read a piece passes its rewrite on to be written once, at the offset that it's
-  given. Offsets are given end to end in order, and each piece's counts are added to its file's once.
-  It begins with the open markup that it's given, and passes on what it leaves open.
+- Each piece's rewrite is passed on to be written once. A file's pieces are given their places end
+  to end in order, and each one's counts are added to the file's once.
 
-These stop at the board that the cores share. That it hands out every file and piece, and gives each
-core the right file and its own piece's offset and open markup, is only tested, with the cores in
-many orders.
+What joins these steps is only tested, with the cores in many orders: that every file and piece is
+handed to a core, that the core gets the right file, place and open markup, that the bytes are
+written there, and that a file fails if one of its pieces does.
 
 **Your files** (the claims above `main`, and in src/stage.stet and src/privacy.stet). A stage is a
 folder with the hidden name in NOTES.md.
