@@ -87,3 +87,72 @@ written just so, and `"master, slave"` is looked for with its quotes.
 
 The two slow cases in README.md are as it says. A protected phrase that begins with `>` took 21 s on
 32,000 empty quoted lines, and 1,000 terms that begin `config_option_` took 2.3 s on 10 MB.
+
+## 2027-01-07, a second look, at 0a2f4c0
+This looked where the review above didn't. It found one slow case, and no lost data, wrong count or
+panic. The bug above is still there.
+
+### Bug: minutes on a disk with slow syncs, if the output's folders are already there
+Take a manual with a folder for each page, whose pictures were copied to the output first. Here
+strace adds 10 ms to each sync, to stand in for a hard disk. No real one was tried.
+
+    printf 'master\tmain\n' > terms.tsv
+    seq 5000 | sed 's|.*|doc/& ready/doc/&|' | xargs mkdir -p
+    for n in $(seq 5000); do echo master > doc/$n/index.md; done
+    slow='strace --seccomp-bpf -f -o /dev/null -e fsync,syncfs -e inject=all:delay_exit=10ms'
+    time $slow reterm doc/*/index.md -g terms.tsv -o fresh
+    time $slow reterm doc/*/index.md -g terms.tsv -o ready
+
+- **Right:** both take seconds, as they write the same files. README.md says that new files are
+  "synced together", and its slow cases don't include this.
+- **Seen:** under 1 s into `fresh`, and 110 s into `ready`. For 1,000 pages, that's 3 syncs against
+  2,017. With no delay, on a fast disk, 20,000 pages took 1.1 s against 5.1 s. The counts are right.
+
+### What was tried, and held
+- 1,200 runs in which system calls were made to fail, with five kinds of error: opening, reading,
+  writing, syncing, renaming, locking and changing modes. No file was half written or too open, and
+  the counts were always those of the files that hadn't failed.
+- A build without AVX-512 against the usual one, and a pipe against a file, on 400 drawn glossaries.
+  They agreed on 4.5 million replacements.
+- Inputs with ACLs or another group, a setgid output folder, and four umasks. Only modes and ACLs
+  were read: nothing was opened as another user.
+- A pipe of 4.8 GB, 5 GB with no white space, 100,000 files, and 1 to 256 cores.
+- A pipe that's silent for 130 s, 40 pipes filled in turn, a sync of 70 s, Ctrl-C, and a run that's
+  stopped and resumed. Also closed or full standard streams, and names that aren't UTF-8.
+- Still not tried: other users' access, a real power loss, and a network or exFAT disk.
+
+### For the owner to decide
+Each was seen, and gives exit 0 and no warning.
+
+**Should small letters in the text take a name's capitals away?** With `Widget` to `Acme Cloud`,
+"widget" gives "acme cloud". So "S3" and "Node.js" become "s3" and "node.js". No term can be limited
+to one case, so with `US` to `United States`, "Tell us" gives "Tell united states".
+
+**Should a title with a small word stay a title?** With `terms of use` to `terms of service`, "Terms
+of Use" gives "Terms of service". NOTES.md reads as if it would give "terms of service", so one of
+them should change. And "STRAßE" isn't taken for all capitals: with `straße` to `weg`, it's "weg".
+
+**Should more contractions and numbers be kept whole?** README.md says that a term never starts or
+ends inside one, but as NOTES.md says, that's only n't and a dot. With `he` to `they`, "he's" gives
+"they's", and with `500` to `600`, "1,500" gives "1,600". A term that starts or ends in punctuation
+can join a word: with `.NET` to `dotnet`, "example.net" gives "exampledotnet".
+
+**Should invisible characters undo a protection?** This is close to the first review's bug. With
+"Widget Pro" protected and `widget` to `gadget`, "Widget Pro" + U+200D or U+200C gives "Gadget Pro",
+though no letter follows. A line of the `--protect` file that ends in a pasted U+200B, or has a note
+after a tab, doesn't protect its phrase.
+
+**More for `--markdown`,** with `master` to `main`:
+- A fence after a list mark and a tab, as in `1.<tab>`, opens no block, and its closing fence opens
+  one. So its code is replaced, the prose after it is missed, and the next block's code is replaced.
+- A lone backtick in a heading, a table's cell or `<code>` exposes the inline code after it.
+- The address changes in `[a](foo\)master.md)`, `![[master.png]]`, `HTTPS://x.com/master` and
+  `{% include master.md %}`, and where a line breaks after `](`. So does `$$x_{master}$$`.
+
+**Should an output folder's default ACL open a private page?** If it names a user, a page with 0640
+gets a new file which that user may read. NOTES.md allows this, but README.md says that a new file
+is no more open than its input. A page with 0600 stays private.
+
+**Do very large glossaries matter?** Terms that share only a first word are slow too, which
+README.md doesn't say. 100,000 like `PN-123456` took 13 s on 82 MB, and 0.3 s without the hyphen.
+Its own slow case takes in any list of one site's addresses: 20,000 took 18 s and 430 MB on 46 MB.
