@@ -109,6 +109,38 @@ test "a protected phrase is safe when it's wrapped in a quotation" with scenario
   )
 }
 
+test "a protected phrase is safe before a variation selector" with scenarios {
+  safe = "Acme Widget®\u{fe0f}, Acme Widget®, Zed™\u{fe0f} Widget, マスター辻\u{e0100}"
+  expect_page(
+    "widget\tgadget\nマスター\tメイン\n",
+    "Acme Widget®\nZed™ Widget\nマスター辻\n",
+    "{safe}, one widget.\n",
+    "{safe}, one gadget.\n",
+    "1\twidget\tgadget\n0\tマスター\tメイン\n",
+  )
+}
+
+test "an invisible character only counts inside a protected phrase's word" with scenarios {
+  safe = "Widget Pro\u{200d} and \u{200c}My Widget and Widget \u{200b}Pro"
+  expect_page(
+    "widget\tgadget\n",
+    "Widget Pro\nMy Widget\n",
+    "{safe}, but Widget Pro\u{ad}cess.\n",
+    "{safe}, but Gadget Pro\u{ad}cess.\n",
+    "1\twidget\tgadget\n",
+  )
+}
+
+test "a phrase is protected though its line has invisible characters" with scenarios {
+  expect_page(
+    "widget\tgadget\n",
+    "Widget Pro\u{200b}\n\u{200b}\nAcme®\u{fe0f} Widget\n",
+    "Widget Pro, Acme® Widget, Widget Pros.\n",
+    "Widget Pro, Acme® Widget, Gadget Pros.\n",
+    "1\twidget\tgadget\n",
+  )
+}
+
 test "a term isn't found inside a contraction" with scenarios {
   expect_page(
     "can\tmay\nwon't\twill not\nyou\twe\nyou can\tone may\nécran\tmoniteur\n",
