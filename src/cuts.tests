@@ -73,7 +73,15 @@ test "pieces with articles give the plain search's output" (
 }
 
 test "a protected phrase comes through in all its forms, whole or in pieces" (seed: u64) {
-  (terms, page) = samples.any_protected_page(seed)
+  (terms, page) = samples.any_protected_page(seed, has_invisibles: false)
+  expect rewrite.rewrite(terms, page).bytes.utf8() == page
+  expect rewrite_in_pieces(terms, page).bytes.utf8() == page
+}
+
+test "no invisible character beside a phrase's words exposes it, in the page or the list" (
+  seed: u64,
+) {
+  (terms, page) = samples.any_protected_page(seed, has_invisibles: true)
   expect rewrite.rewrite(terms, page).bytes.utf8() == page
   expect rewrite_in_pieces(terms, page).bytes.utf8() == page
 }

@@ -214,25 +214,50 @@ const phrase_words: List<Text> = [
 const before_phrase: List<Text> = ["", "(", "**", "_", "__", "x_", "я_"]
 const after_phrase: List<Text> = ["", ")", "**", "_", "__", "_x", "_я"]
 
+// Half the time this is empty.
+fn any_invisibles(edit rng: random.Rng) -> Text {
+  var out = ""
+  while rng.below(2) == 0 {
+    (first, last) = [(0xad, 0xad), (0x200b, 0x200d), (0xfe00, 0xfe0f), (0xe0100, 0xe01ef)][
+      rng.below(4)
+    ]
+    out.push_char(Char.of(u32(first + rng.below(last - first + 1))) else panic("it's a character"))
+  }
+
+  out
+}
+
+// Puts invisible characters before, between and after the parts, if `are_wanted`.
+fn joined_invisibly(edit rng: random.Rng, parts: [Text], are_wanted: Bool) -> Text {
+  if not are_wanted { return parts.join("") }
+  var out = any_invisibles(edit rng)
+  for part in parts { out.add(part + any_invisibles(edit rng)) }
+  out
+}
+
 // Returns a page that has one protected phrase in many forms, and a glossary that has a pair for
 // each of its words. So no byte of the page may change.
-pub fn any_protected_page(seed: u64) -> (Glossary, Text) {
+pub fn any_protected_page(seed: u64, has_invisibles: Bool) -> (Glossary, Text) {
   var rng = random.new(seed), words = List<Text>(), page = ""
   for _ in 0..=rng.below(5) { words.push(pick(edit rng, phrase_words)) }
   for _ in 0..12 {
-    page.add(pick(edit rng, before_phrase))
+    var parts = List<Text>()
     for number, word in words {
       if number > 0 {
-        page.add(if rng.below(2) == 0 { " " } else { pick(edit rng, gaps) })
+        gap = if rng.below(2) == 0 { " " } else { pick(edit rng, gaps) }
+        for c in gap.chars { parts.push("{c}") }
       }
 
       spelled = with_any_apostrophes(edit rng, word)
-      page.add(in_any_case(edit rng, spelled))
+      parts.push(in_any_case(edit rng, spelled))
     }
 
+    page.add(pick(edit rng, before_phrase))
+    page.add(joined_invisibly(edit rng, parts, has_invisibles))
     page.add("{pick(edit rng, after_phrase)}, and\n")
   }
 
   pairs = Set.of(words).map(word => Pair { old_term: word, new_term: "changed" })
-  (Glossary { pairs, protected: [words.join(" ")] }, page)
+  line = joined_invisibly(edit rng, words.flat_map(word => [word, " "]), has_invisibles)
+  (Glossary { pairs, protected: glossary.parse_phrases(line) }, page)
 }
