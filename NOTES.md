@@ -10,7 +10,8 @@ The ticket for articles doesn't settle these. Each says what the program does to
   "a".
 
 ## Rules that must always hold
-1. My protected phrases are never touched, even by a term that only overlaps one.
+1. My protected phrases are never touched, even by a term that only overlaps one. No invisible
+   character beside a phrase's words exposes it.
 2. Replacement text is never replaced again, so two terms can swap.
 3. Where terms overlap, the earliest wins, and then the longest.
 4. No term is missed or found inside a word: the output and counts are those of a plain search of
@@ -54,6 +55,13 @@ The ticket for articles doesn't settle these. Each says what the program does to
 - Once the white space between two of a protected phrase's words has had a line break (LF or CR),
   `>` marks may count as more of it. They may also be the phrase's own, as in "File > Save", and
   every reading is protected.
+- The invisible characters are U+00AD, U+200B to U+200D, U+FE00 to U+FE0F, and U+E0100 to U+E01EF.
+  They're trimmed from both ends of each word of a listed phrase, and a line that's then blank is
+  skipped. A line that begins or ends with some is protected with those too. Terms keep theirs.
+- In the text, any invisible characters beside a gap's white space or `>` marks are part of the gap.
+  Each end of a protected phrase needs its edge either as the text stands, or with all the invisible
+  characters there left out. Inside a word they count, so "Widget Pro" isn't found in "Widget
+  Process" with a soft hyphen after "Pro".
 - A protected phrase is only found across a line break where it has a space, so a Japanese one
   isn't. No warning says that a phrase was never found.
 - Text that's spelled just as the glossary's old term gets the new term just as written.

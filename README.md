@@ -43,8 +43,9 @@ wins, and then the longest. Replacement text is never searched, so two terms can
 A name such as "WiFi" or "API key" doesn't pass on its capital, and gets the new term as written.
 
 A protected phrase is found in any case, with `'` or `’`, inside `_…_`, and wrapped over lines, even
-in a `>` quotation. Plurals and forms with `&nbsp;` must still be listed: "Visa Master Card"
-protects neither "Visa Master Cards" nor `Visa&nbsp;Master Card`.
+in a `>` quotation. An invisible character beside its words, such as the U+FE0F that an emoji picker
+puts after ®, doesn't expose it. Plurals and forms with `&nbsp;` must still be listed: "Visa Master
+Card" protects neither "Visa Master Cards" nor `Visa&nbsp;Master Card`.
 
 ## "A" or "an"
 A third column says which article goes before the new term. Where that pair is replaced, an "a" or
@@ -97,8 +98,8 @@ syncing the new files, so they vary with the disk.
 
 With a third column on every pair, those manuals take about a tenth longer.
 
-A piece ends at white space that no phrase could span, and with a third column, not after "a" or
-"an". A file that has none, a file that changes while it's read, or a pipe is held in memory whole.
+A piece ends at white space that no phrase could span, with no invisible character beside it, and
+with a third column, not after "a" or "an". A file that has none, a file that changes while it's read, or a pipe is held in memory whole.
 That takes about twice its size, and some 20 bytes for each possible match. Terms that share their
 first word (up to 8 bytes of it) and the next 8 bytes are all possible matches at once. Here `_`
 ends a word too, so `config_option_…` is such a start. A thousand of those are over ten times
@@ -119,8 +120,8 @@ only the tests rule out.
   underscores of emphasis. Neither end is beside the apostrophe of n't, or a dot between digits.
 - A protected phrase comes through byte for byte, wherever each of its ends has a word's edge, or an
   underscore just outside it. That's with either apostrophe, and however the `>` marks between its
-  lines are read. There's no edge just before an accent or a variation selector, so "Acme®" isn't
-  protected where the invisible U+FE0F follows the ® (a bug, in [REVIEWS.md](REVIEWS.md)).
+  lines are read. It's also so with any invisible characters beside the white space between its
+  words, and where an end would have its edge if those outside it weren't there.
 - With `--markdown`, the markup that NOTES.md lists comes through byte for byte. That isn't all that
   a renderer would take for markup.
 - No term is missed that has such edges and, case aside, the glossary's exact spelling. One that's
@@ -139,9 +140,9 @@ The proofs take a match, markup and an article to be what src/rules.stet, src/ma
 src/articles.stet define. That those say what NOTES.md does is only tested, against a plain search
 that shares no code with the program. So are four things that the proofs take from the code:
 - Which characters are cases of one letter.
-- Which are part of a word, accents, apostrophes or line breaks.
+- Which are part of a word, accents, apostrophes, line breaks or invisible.
 - How capitals are carried over, and that this changes nothing in a new term but its case.
-- How a protected phrase is split into words.
+- How a protected phrase is split into words, and trimmed of invisible characters.
 
 **A file in pieces,** as long as the file doesn't change while it's read:
 - The pieces hold each of its bytes once, and no term or protected phrase spans a cut.

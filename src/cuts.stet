@@ -2,8 +2,8 @@
 //
 // A cut is at the start of the white space between two words. No phrase can reach across it, unless
 // the phrase has white space between those same two characters, or a quotation's `>` stands for
-// one of them. Only the bytes near a position decide, so two cores that read different parts of a
-// file agree on it.
+// one of them. There's none beside an invisible character, which hides the word's own. Only the
+// bytes near a position decide, so two cores that read different parts of a file agree on it.
 //
 // If the glossary has articles, there's no cut after "a" or "an", whose term may be next.
 //
@@ -15,7 +15,7 @@ import ./glossary { Glossary }
 import ./letters { after_spaces, char_in, is_char_at, size_at }
 import ./markdown
 import ./overlaps { Match }
-import ./rules { Pattern }
+import ./rules { Gap, Pattern }
 
 const max_char_size = 4
 const max_gap = 8
@@ -110,8 +110,8 @@ pub spec fn Cuts.is_at(self, bytes: [u8], at: Int) -> Bool {
   (before, after) = (char_in(bytes, start), char_in(bytes, end))
   is_char_at(bytes, start)
     and is_char_at(bytes, end)
-    and not (before.is_space()
-      or after.is_space()
+    and not (letters.is_blank(before)
+      or letters.is_blank(after)
       or @joins.has(join_of(letters.fold(before), letters.fold(after))))
 }
 
@@ -172,8 +172,8 @@ fn Cuts.is_cut(self, bytes: [u8], at: Size) -> Bool {
   (before, _) = bytes.decode_char(start) else return false
   (after, _) = bytes.decode_char(end) else return false
   prove before == char_in(bytes, start) and after == char_in(bytes, end)
-  not (before.is_space()
-    or after.is_space()
+  not (letters.is_blank(before)
+    or letters.is_blank(after)
     or @joins.has(join_of(letters.fold(before), letters.fold(after))))
 }
 
@@ -209,7 +209,7 @@ pub proof fn nothing_spans(cuts: Cuts, text: [u8], cut: Int, found: Match) {
         0,
         text,
         found.span.start,
-        false,
+        :empty,
         cut,
       )
     } else {
@@ -220,7 +220,7 @@ pub proof fn nothing_spans(cuts: Cuts, text: [u8], cut: Int, found: Match) {
         }
       } by {
         if rules.protected_pattern(phrase) is some(pattern) {
-          stops_at_cut(cuts, pattern, 0, text, found.span.start, false, cut)
+          stops_at_cut(cuts, pattern, 0, text, found.span.start, :empty, cut)
         }
       }
     }

@@ -25,6 +25,7 @@ test with_cuts {
   "", "мой кот", "Мой\n  Кот и"        => "Мой\n  Кот| и"
   "", "kids' ’n", "kids’ 'n it"        => "kids’ 'n| it"
   "", "a b", "a\n> > b\n> c"           => "a\n> > b|\n>| c"
+  "", "", "a\u{ad} b \u{200b}c d"      => "a\u{ad} b \u{200b}c| d"
   "", "", "a \u{a0}b\t c          d"   => "a \u{a0}b\t c          d"
 }
 

@@ -73,7 +73,30 @@ const line_ends = ascii_set("\n\r")
 
 // Reads a phrase from each line that isn't blank. Any text is a phrase, so nothing would notice if
 // lines that end in a CR alone were run together.
-pub fn parse_phrases(text: Str) -> List<Term> { text.split_in(line_ends).filter_map(parse_term) }
+pub fn parse_phrases(text: Str) -> List<Term> {
+  var phrases = List<Term>()
+  for line in text.split_in(line_ends) {
+    visible = unicode.trim_where(line, c => letters.is_blank(c) or c == '\u{feff}')
+    phrases.push(Term.of(copy visible) else continue)
 
-// Returns a protected phrase with one space between its words, or none if it has no words.
-pub fn single_spaced(phrase: Str) -> Term? { Term.of(unicode.words(phrase).join(" ")) }
+    // An invisible end can make an edge that the phrase lacks without it, as in "a", U+FE0F, "b".
+    if trim(line) != visible { phrases.push(Term(copy trim(line))) }
+  }
+
+  phrases
+}
+
+// Returns a protected phrase with one space in place of each run of white space and the invisible
+// characters beside it, or none if it has no words.
+pub fn single_spaced(phrase: Str) -> Term? {
+  var spaced = ""
+  for run in phrase.char_list().chunks_by(letters.is_blank) {
+    if run.any(c => c.is_space()) {
+      spaced.push(' ')
+    } else {
+      for c in run { spaced.push_char(c) }
+    }
+  }
+
+  Term.of(copy spaced.trim_chars(" "))
+}

@@ -36,6 +36,10 @@ test "each line is a protected phrase" {
   expect parse_phrases("\u{feff}Master Card\r\n\n  git master \n") == ["Master Card", "git master"]
 }
 
+test "a line of invisible characters is blank" {
+  expect parse_phrases("\u{200b}\n \u{ad} \u{fe00}\n\u{e01ef}\u{feff}\u{200d}") == []
+}
+
 // Each pick says whether its row begins a file that has a byte-order mark, and how its line ends.
 fn list_of(rows: [Text], picks: [(Bool, u8)], endings: [Text]) -> Text {
   var text = ""

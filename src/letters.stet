@@ -79,6 +79,13 @@ pub fn is_line_break(c: Char) -> Bool { c is '\n' | '\r' }
 
 pub fn is_apostrophe(c: Char) -> Bool { c is '\'' | '’' }
 
+// A writer can't see these: a soft hyphen, a zero-width space, a joiner or a variation selector.
+pub fn is_invisible(c: Char) -> Bool {
+  c is '\u{ad}' | '\u{200b}'..='\u{200d}' | '\u{fe00}'..='\u{fe0f}' | '\u{e0100}'..='\u{e01ef}'
+}
+
+pub fn is_blank(c: Char) -> Bool { c.is_space() or is_invisible(c) }
+
 // Returns one character for both apostrophes.
 pub fn straighten(c: Char) -> Char {
   if is_apostrophe(c) { '\'' } else { c }
@@ -120,7 +127,7 @@ spec fn is_listed(others: Map<Char, List<Char>>, c: Char) -> Bool {
 }
 
 fn is_plain_case(c: Char) -> Bool {
-  fold(fold(c)) == fold(c) and not c.is_space() and not fold(c).is_space()
+  fold(fold(c)) == fold(c) and not is_blank(c) and not is_blank(fold(c))
 }
 
 // The build runs this on every character, so the proofs needn't follow Unicode's tables.
@@ -133,7 +140,7 @@ fn list_cases() -> Cases {
 
     c = Char.of(u32(code)) else continue
     if fold(c) == c { continue }
-    if not is_plain_case(c) { panic("a case folds just once, and isn't white space") }
+    if not is_plain_case(c) { panic("a case folds just once, and isn't blank") }
     others.get_or_insert(fold(c), []).push(c)
   }
 
@@ -191,6 +198,8 @@ pub spec fn folded_from(text: [u8], at: Int) -> [u8] {
 }
 
 pub spec fn start_before(text: [u8], at: Int) -> Int {
+  claim result < at
+
   if 0 < at <= text.size and is_continuation_byte(text[at - 1]) {
     start_before(text, at - 1)
   } else {
@@ -206,15 +215,63 @@ pub spec fn after_spaces(text: [u8], at: Int) -> Int {
   after_spaces(text, at + size_at(text, at))
 }
 
+pub spec fn is_invisible_at(text: [u8], at: Int) -> Bool {
+  is_char_at(text, at) and is_invisible(char_in(text, at))
+}
+
+pub spec fn invisibles_start(text: [u8], at: Int) -> Int {
+  claim min(at, 0) <= result <= at and (result == at or is_char_at(text, result))
+  decreases at
+
+  start = start_before(text, at)
+  if is_invisible_at(text, start) { invisibles_start(text, start) } else { at }
+}
+
+pub spec fn invisibles_end(text: [u8], at: Int) -> Int {
+  claim at <= result <= max(at, text.size)
+  decreases text.size - at
+
+  if is_invisible_at(text, at) { invisibles_end(text, at + size_at(text, at)) } else { at }
+}
+
 // No word goes on across this position, and no accent follows it.
 pub spec fn is_edge(text: [u8], at: Int) -> Bool {
   opaque
 
-  (before, after) = (char_in(text, start_before(text, at)), char_in(text, at))
-  at == 0
-    or at == text.size
-    or (is_char_at(text, at)
+  is_edge_across(text, at, at)
+}
+
+// There would be an edge here, if the bytes from `start` up to `end` weren't there.
+pub spec fn is_edge_across(text: [u8], start: Int, end: Int) -> Bool {
+  (before, after) = (char_in(text, start_before(text, start)), char_in(text, end))
+  start == 0
+    or end == text.size
+    or (is_char_at(text, end)
       and not (traits_of(after).is_mark or (is_word_char(before) and is_word_char(after))))
+}
+
+// A protected phrase may begin at any word's edge or just after an underscore, and end at any
+// word's edge or just before an underscore. Invisible characters there don't stand in its way.
+pub spec fn may_start_phrase(text: [u8], at: Int) -> Bool {
+  opaque
+
+  claim if result {
+    is_edge(text, at) or text.get(at - 1) == '_' or is_invisible_at(text, start_before(text, at))
+  }
+
+  start = invisibles_start(text, at)
+  is_edge(text, at) or is_edge_across(text, start, at) or text.get(start - 1) == '_'
+}
+
+pub spec fn may_end_phrase(text: [u8], at: Int) -> Bool {
+  opaque
+
+  claim if result {
+    is_edge(text, at) or text.get(at) == '_' or is_invisible_at(text, at)
+  }
+
+  end = invisibles_end(text, at)
+  is_edge(text, at) or is_edge_across(text, at, end) or text.get(end) == '_'
 }
 
 // A link is the apostrophe between n and t, or a dot between two digits.
@@ -291,10 +348,16 @@ pub inline fn char_before(text: [u8], at: Size) -> Char {
   require 0 < at <= text.size
   claim result == char_in(text, start_before(text, at))
 
+  char_at(text, step_back(text, at)).0
+}
+
+inline fn step_back(text: [u8], at: Size) -> Size {
+  require 0 < at <= text.size
+  claim result == start_before(text, at)
+
   var start = at - 1
   while is_continuation_byte(text[start]) { start -= 1 }
-
-  char_at(text, start).0
+  start
 }
 
 pub fn skip_spaces(text: [u8], from: Size) -> Size {
@@ -316,9 +379,52 @@ pub fn is_word_edge(text: [u8], at: Size) -> Bool {
   require at <= text.size
   claim result == is_edge(text, at)
 
-  if at == 0 or at == text.size { return true }
-  after = traits_of(char_at(text, at).0)
-  not (after.is_mark or (after.is_in_word and is_word_char(char_before(text, at))))
+  is_word_edge_across(text, at, at)
+}
+
+inline fn is_word_edge_across(text: [u8], start: Size, end: Size) -> Bool {
+  require start <= end <= text.size
+  claim result == is_edge_across(text, start, end)
+
+  if start == 0 or end == text.size { return true }
+  after = traits_of(char_at(text, end).0)
+  not (after.is_mark or (after.is_in_word and is_word_char(char_before(text, start))))
+}
+
+pub fn is_phrase_start(text: [u8], at: Size) -> Bool {
+  require at <= text.size
+  claim result == may_start_phrase(text, at)
+
+  if is_word_edge(text, at) { return true }
+  var start = at
+  while start > 0 and is_invisible(char_before(text, start)) {
+    invariant invisibles_start(text, start) == invisibles_start(text, at)
+
+    start = step_back(text, start)
+  }
+
+  is_word_edge_across(text, start, at) or text[start - 1] == '_'
+}
+
+pub fn is_phrase_end(text: [u8], at: Size) -> Bool {
+  require at <= text.size
+  claim result == may_end_phrase(text, at)
+
+  if is_word_edge(text, at) { return true }
+  var end = at
+  while has_invisible(text, end) {
+    invariant invisibles_end(text, end) == invisibles_end(text, at)
+
+    end += char_at(text, end).1
+  }
+
+  is_word_edge_across(text, at, end) or text[end] == '_'
+}
+
+pub inline fn has_invisible(text: [u8], at: Size) -> Bool {
+  claim result == is_invisible_at(text, at)
+
+  at < text.size and is_invisible(char_at(text, at).0)
 }
 
 // Returns true if a term may start or end at `at`. It may not split a contraction or a number

@@ -6,7 +6,7 @@ import unicode
 import cpu/simd512
 import ./glossary { Glossary }
 import ./letters { bytes_of, char_in, is_char_at, size_at }
-import ./rules { Pattern }
+import ./rules { Gap, Pattern }
 
 pub type Role = term(pair: Size) | protected
 
@@ -54,7 +54,7 @@ fn Phrase.new(text: Str, role: Role, is_markdown: Bool) -> Phrase {
     (c, size) = letters.char_at(folded, at)
     if c == ' '
         and role is :protected
-        and (at == 0 or letters.char_at(folded, at + 1).0.is_space()) {
+        and (at == 0 or letters.is_blank(letters.char_at(folded, at + 1).0)) {
       panic("a gap is between two words")
     }
 
@@ -93,7 +93,7 @@ pub fn Phrase.of_term(term: Str, pair: Size, is_markdown: Bool = false) -> Phras
   Phrase(term, :term(pair), is_markdown)
 }
 
-// Returns none if the text is only white space.
+// Returns none if the text has no words.
 pub fn Phrase.of_protected(text: Str) -> Phrase? {
   Phrase(try glossary.single_spaced(text), :protected, false)
 }
@@ -181,7 +181,7 @@ fn Phrase.may_start(self, text: [u8], at: Size) -> Bool {
     return letters.is_term_edge(text, at) or (@is_markdown and letters.is_after_emphasis(text, at))
   }
 
-  letters.is_word_edge(text, at) or text[at - 1] == '_'
+  letters.is_phrase_start(text, at)
 }
 
 fn Phrase.may_end(self, text: [u8], at: Size) -> Bool {
@@ -191,7 +191,7 @@ fn Phrase.may_end(self, text: [u8], at: Size) -> Bool {
     return letters.is_term_edge(text, at) or (@is_markdown and letters.is_before_emphasis(text, at))
   }
 
-  letters.is_word_edge(text, at) or text[at] == '_'
+  letters.is_phrase_end(text, at)
 }
 
 // Returns where the phrase ends, if it stands at `start`.
@@ -259,13 +259,13 @@ fn Phrase.end_after(self, text: [u8], start: Size, matched: Size) -> Size? {
     (wanted, wanted_size) = letters.char_at(@folded, done)
     (c, size) = letters.char_at(text, at)
     if @is_gap(wanted) {
-      if not c.is_space() { return none }
+      if not letters.is_blank(c) { return none }
       end = letters.skip_spaces(text, at)
-      if text.get(end) == '>' {
+      if text.get(end) == '>' or letters.has_invisible(text, end) {
         return if @may_start(text, start) { @furthest_end(done, text, at) } else { none }
       }
 
-      proof rules.gap_takes_spaces(@pattern(), done, text, at, false)
+      proof rules.gap_takes_spaces(@pattern(), done, text, at, :empty)
       at = end
     } else {
       if not @accepts(wanted, c) { return none }

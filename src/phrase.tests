@@ -18,23 +18,27 @@ fn protected_end(phrase: Str, text: Str) -> Size? {
 }
 
 test protected_end {
-  "Master Card", "master card"       => 11
-  "Master Card", "Master \r\n  Card" => 15
-  "Master Card", "Master\u{a0}Card"  => 12
-  "Master \t Card", "Master Card"    => 11
-  "Master Card", "MasterCard"        => none
-  "Master Card", "Master "           => none
-  "Master Card", "Master Cards"      => none
-  "Master Card", "Master Card_s"     => 11
-  "Master Card", "Master\n> >Card"   => 14
-  "Master Card", "Master > Card"     => none
-  "Master Card", "Master>\nCard"     => none
-  "File > Save", "File\n> Save"      => 11
-  "File > Save", "File\n> > Save"    => 13
-  "File > Save", "File >\n> Save"    => 13
-  "File > Save", "File\n>Save"       => none
-  "File >", "File\n> > Save"         => 8
-  "Master_", "Master_Card"           => none
+  "Master Card", "master card"             => 11
+  "Master Card", "Master \r\n  Card"       => 15
+  "Master Card", "Master\u{a0}Card"        => 12
+  "Master \t Card", "Master Card"          => 11
+  "Master Card", "MasterCard"              => none
+  "Master Card", "Master "                 => none
+  "Master Card", "Master Cards"            => none
+  "Master Card", "Master Card_s"           => 11
+  "Master Card", "Master\n> >Card"         => 14
+  "Master Card", "Master > Card"           => none
+  "Master Card", "Master>\nCard"           => none
+  "File > Save", "File\n> Save"            => 11
+  "File > Save", "File\n> > Save"          => 13
+  "File > Save", "File >\n> Save"          => 13
+  "File > Save", "File\n>Save"             => none
+  "File >", "File\n> > Save"               => 8
+  "Master_", "Master_Card"                 => none
+  "Master Card", "Master\u{200b}Card"      => none
+  "Master Card", "Master Ca\u{ad}rd"       => none
+  "Master Card", "Master\u{2060} Card"     => none
+  "Master Card", "Master\u{ad} Card\u{ad}" => 13
 }
 
 test "a phrase of many marks doesn't take exponential time" {
@@ -72,6 +76,8 @@ const lookalikes: List<Text> = [
   "'",
   "’",
   "‘",
+  " \u{ad}",
+  " \u{ad}\u{ad}",
 ]
 
 test "the quick comparison agrees with the plain one, even across the end of its window" {

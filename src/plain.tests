@@ -19,6 +19,8 @@ const joiners = "\u{ad}\u{200c}\u{200d}"
 // a Thai vowel sign, and a kana's voicing mark.
 const other_marks = "\u{fe0f}\u{e31}\u{3099}"
 
+const invisibles = "\u{ad}\u{200b}\u{200c}\u{200d}\u{fe0f}"
+
 fn is_in(chars: Str, c: Char) -> Bool { chars.char_list().has(c) }
 
 fn forms_of(c: Char) -> List<Char> {
@@ -82,7 +84,9 @@ pub fn folded_chars(text: Str) -> List<Char> { text.char_list().map(small_of) }
 // Returns true if this can stand between two words of a protected phrase.
 fn is_gap(chars: [Char]) -> Bool {
   first_break = chars.find_where(c => c is '\n' | '\r') else chars.size
-  every at, c in chars { c.is_space() or (c == '>' and at > first_break) }
+  chars.any(c => c.is_space()) and every at, c in chars {
+    c.is_space() or is_in(invisibles, c) or (c == '>' and at > first_break)
+  }
 }
 
 // Returns each place where the words can end, if they stand at `start` with gaps between them.
@@ -91,8 +95,8 @@ fn ends_of_words(text: [Char], start: Int, words: [List<Char>]) -> List<Int> {
   if end > text.size or text[start..end] != words[0] { return [] }
   if words.size == 1 { return [end] }
   var ends = List<Int>(), next = end + 1
-  while next < text.size and is_gap(text[end..next]) {
-    ends.append(ends_of_words(text, next, words[1..]))
+  while next < text.size and is_gap(text[end..next] + [' ']) {
+    if is_gap(text[end..next]) { ends.append(ends_of_words(text, next, words[1..])) }
     next += 1
   }
 
@@ -101,19 +105,45 @@ fn ends_of_words(text: [Char], start: Int, words: [List<Char>]) -> List<Int> {
 
 fn loose_chars(text: Str) -> List<Char> { folded_chars(text.replace("’", "'")) }
 
+fn is_visible(c: Char) -> Bool { not is_in(invisibles, c) }
+
+// Returns the phrase's words, trimmed of invisible characters, except perhaps at the line's ends.
+fn phrase_words(phrase: Str, keeps_ends: Bool) -> List<List<Char>> {
+  line = loose_chars(phrase)
+  parts = line.split_where(c => c.is_space())
+  var words = List<List<Char>>()
+  for number, part in parts {
+    first = part.find_where(is_visible) else continue
+    last = part.find_last_where(is_visible) else continue
+    start = if keeps_ends and number == 0 { 0 } else { first }
+    end = if keeps_ends and number == parts.size - 1 { part.size } else { last + 1 }
+    words.push(copy part[start..end])
+  }
+
+  words
+}
+
 fn protected_chars(original: Str, is_edge: [Bool], phrases: [Text]) -> List<Bool> {
   text = loose_chars(original)
-  var is_protected = List.filled(text.size, false)
-  for phrase in phrases {
-    var words = List<List<Char>>()
-    for word in loose_chars(phrase).split_where(c => c.is_space()) {
-      if not word.is_empty() { words.push(copy word) }
-    }
+  may_start = List.filled_by(text.size, at => {
+    before = text[..at].find_last_where(is_visible) else return true
+    is_edge[at] or text[before] == '_' or edges_of([text[before], text[at]])[1]
+  })
 
+  may_end = List.filled_by(text.size + 1, at => {
+    after = text[at..].first_where(is_visible) else return true
+    is_edge[at] or after == '_' or edges_of([text[at - 1], after])[1]
+  })
+
+  var is_protected = List.filled(text.size, false)
+  for words in phrases.flat_map(phrase => [
+    phrase_words(phrase, false),
+    phrase_words(phrase, true),
+  ]) {
     for start in 0..text.size {
-      if not (is_edge[start] or text[start - 1] == '_') { continue }
+      if words.is_empty() or not may_start[start] { continue }
       for end in ends_of_words(text, start, words) {
-        if is_edge[end] or text[end] == '_' { is_protected[start..end].fill(true) }
+        if may_end[end] { is_protected[start..end].fill(true) }
       }
     }
   }

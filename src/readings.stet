@@ -1,14 +1,14 @@
-// Finds a protected phrase's end where a gap meets a `>`. That may be a quotation's mark or the
-// phrase's own, as in "File > Save". All the readings are followed at once, since trying one after
-// another could take exponential time.
+// Finds a protected phrase's end where a gap meets more than white space. A `>` may be a
+// quotation's mark or the phrase's own, as in "File > Save". All the readings are followed at once,
+// since trying one after another could take exponential time.
 part of phrase
 
 // The phrase's first `done` bytes have been matched.
-data Reading { done: Size, is_after_break: Bool = false }
+data Reading { done: Size, gap: Gap = :empty }
 
 // Where this reading of the text before `at` leads, or -1.
 spec fn Phrase.end_of(self, reading: Reading, text: [u8], at: Int) -> Int {
-  @pattern().reading_end(reading.done, text, at, reading.is_after_break) else -1
+  @pattern().reading_end(reading.done, text, at, reading.gap) else -1
 }
 
 fn Phrase.furthest_end(self, done: Size, text: [u8], from: Size) -> Size? {
@@ -45,10 +45,9 @@ fn Phrase.read_on(self, readings: [Reading], c: Char) -> List<Reading> {
     (wanted, size) = letters.char_at(@folded, reading.done)
     if not @is_gap(wanted) {
       if @accepts(wanted, c) { next.push_unique(Reading { done: reading.done + size }) }
-    } else if c.is_space() or (c == '>' and reading.is_after_break) {
-      next.push_unique(Reading { done: reading.done + size })
-      is_after_break = reading.is_after_break or letters.is_line_break(c)
-      next.push_unique(Reading { done: reading.done, is_after_break })
+    } else if reading.gap.after(c) is some(gap) {
+      if gap is not :empty { next.push_unique(Reading { done: reading.done + size }) }
+      next.push_unique(Reading { done: reading.done, gap })
     }
   }
 

@@ -50,6 +50,27 @@ test "marks and white space are told apart as the plain search does" {
   }
 }
 
+test "invisible characters are told apart as the plain search does" {
+  set_time_limit(120s)
+  phrase = each("a b", "a", "b", "a\u{fe0f}", "\u{200b}b", "a\u{ad} \u{ad}b")
+  for rest in all_texts([" ", "\u{ad}", "\u{200b}", "\u{fe0f}", "_", "b"], 4) {
+    pairs: List<(Text, Text)> = [("a", "1"), ("b", "2"), ("\u{200b}", "3")]
+    expect rewritten("a\t1\nb\t2\n\u{200b}\t3", phrase, "a{rest}")
+      == plain.plain_rewrite("a{rest}", pairs, [phrase]).text
+  }
+}
+
+// Without their invisible characters, none of these phrases would have an edge at both ends.
+test "a phrase is protected wherever it stands with the edges that those characters give it" {
+  (phrase, text) = each(
+    ("Widget Pro", "Widget Pro\u{200b}cess"),
+    ("My Widget", "Ar\u{200b}my Widget"),
+    ("Widget Pro\u{fe0f}", "Widget Pro\u{fe0f}s"),
+    ("Widget Pro\u{ad}\u{200b}", "Widget Pro\u{ad}\u{200b}s"),
+  )
+  expect rewritten("widget\tgadget", phrase, text) == text
+}
+
 test "a term's ends keep out of contractions and numbers, and of nothing else" {
   set_time_limit(120s)
   term = each("n", "t", "'", "’", "n'", "’t", "n't", "0", "9", ".", "0.", ".9", "0.9")

@@ -10,8 +10,22 @@ import ./overlaps { Match, Span }
 import ./letters { after_spaces, folded_from, char_in, fold, is_char_at, is_edge, size_at }
 
 // A phrase whose letters are folded. In a protected one, each space is a gap, which stands for any
-// run of white space. After a line break, a gap may also take in a quotation's `>` marks.
+// run of white space, and for what else `Gap.after` takes.
 pub spec data Pattern { folded: [u8], is_protected: Bool, is_markdown: Bool = false }
+
+// Whether a gap has had white space so far, and whether that has had a line break.
+pub type Gap = empty | spaced | broken
+
+// A gap takes in invisible characters, and after a line break, a quotation's `>` marks. Returns
+// none if it can't take this character.
+pub fn Gap.after(self, c: Char) -> Gap? {
+  if letters.is_line_break(c) { return :broken }
+  if c.is_space() {
+    return if self is :empty { :spaced } else { self }
+  }
+
+  if letters.is_invisible(c) or (c == '>' and self is :broken) { self } else { none }
+}
 
 pub spec fn Pattern.is_gap_at(self, at: Int) -> Bool {
   @is_protected and char_in(@folded, at) == ' '
@@ -25,11 +39,10 @@ pub spec fn Pattern.accepts(self, wanted: Char, found: Char) -> Bool {
     or (@is_protected and letters.is_apostrophe(wanted) and letters.is_apostrophe(found))
 }
 
-// A protected phrase may begin at any word's edge or just after an underscore, and end at any
-// word's edge or just before an underscore. In Markdown, a term may be inside emphasis.
+// In Markdown, a term may be inside emphasis.
 pub spec fn Pattern.may_start(self, text: [u8], at: Int) -> Bool {
   if @is_protected {
-    is_edge(text, at) or text.get(at - 1) == '_'
+    letters.may_start_phrase(text, at)
   } else {
     letters.is_edge_for_term(text, at) or (@is_markdown and letters.follows_emphasis(text, at))
   }
@@ -37,7 +50,7 @@ pub spec fn Pattern.may_start(self, text: [u8], at: Int) -> Bool {
 
 pub spec fn Pattern.may_end(self, text: [u8], at: Int) -> Bool {
   if @is_protected {
-    is_edge(text, at) or text.get(at) == '_'
+    letters.may_end_phrase(text, at)
   } else {
     letters.is_edge_for_term(text, at) or (@is_markdown and letters.precedes_emphasis(text, at))
   }
@@ -49,18 +62,12 @@ pub spec fn further(one: Int?, other: Int?) -> Int? {
 
 // Returns where the pattern's bytes from `done` on end, if they're spelled at `at` and may end so.
 pub spec fn Pattern.rest_end(self, done: Int, text: [u8], at: Int) -> Int? {
-  @reading_end(done, text, at, false)
+  @reading_end(done, text, at, :empty)
 }
 
 // A `>` may be part of a gap or of the phrase, so this is the furthest end that any reading has.
-// `is_after_break` says that the gap at `done` has begun, and has had a line break.
-pub spec fn Pattern.reading_end(
-  self,
-  done: Int,
-  text: [u8],
-  at: Int,
-  is_after_break: Bool,
-) -> Int? {
+// If there's a gap at `done`, `gap` is what it has had so far.
+pub spec fn Pattern.reading_end(self, done: Int, text: [u8], at: Int, gap: Gap) -> Int? {
   claim if result is some(end) and done < @folded.size { 0 <= at < end <= text.size }
   claim if result is some(end) { at <= end and @may_end(text, end) }
   decreases text.size - at
@@ -71,13 +78,13 @@ pub spec fn Pattern.reading_end(
 
   if not (is_char_at(@folded, done) and is_char_at(text, at)) { return none }
   (found, after) = (char_in(text, at), at + size_at(text, at))
-  rest = @reading_end(done + size_at(@folded, done), text, after, false)
+  rest = @reading_end(done + size_at(@folded, done), text, after, :empty)
   if not @is_gap_at(done) {
     return if @accepts(char_in(@folded, done), found) { rest } else { none }
   }
 
-  if not (found.is_space() or (found == '>' and is_after_break)) { return none }
-  further(rest, @reading_end(done, text, after, is_after_break or letters.is_line_break(found)))
+  longer = try gap.after(found)
+  further(if longer is :empty { none } else { rest }, @reading_end(done, text, after, longer))
 }
 
 // Returns where the pattern ends, if it's spelled at `start`, and may start and end there.
@@ -244,7 +251,8 @@ pub proof fn protected_survives(
   untouched_survives(terms, text, open, chosen, span, text.size)
 }
 
-// So does one that's spelled in the plainest way, even if its own `>` could be a quotation's.
+// So does one that's spelled in the plainest way, even if its own `>` could be a quotation's, and
+// whatever invisible characters stand beside its words.
 pub proof fn plain_phrase_survives(
   terms: Glossary,
   text: [u8],
@@ -253,7 +261,7 @@ pub proof fn plain_phrase_survives(
   span: Span,
 ) {
   require text.size <= 1 << 48, is_choice(terms, text, open, chosen)
-  require is_edge(text, span.start), is_edge(text, span.end)
+  require has_edges(text, span)
   require any phrase in terms.protected {
     protected_pattern(phrase) is some(pattern)
       and pattern.plain_end(0, text, span.start) == span.end
@@ -265,20 +273,49 @@ pub proof fn plain_phrase_survives(
   untouched_survives(terms, text, open, chosen, span, text.size)
 }
 
-// Returns where the pattern ends, if it's there with its own punctuation, and only white space in
-// its gaps.
+// Each end is at a word's edge, or would be if the invisible characters outside it weren't there.
+spec fn has_edges(text: [u8], span: Span) -> Bool {
+  (start, end) =
+    (letters.invisibles_start(text, span.start), letters.invisibles_end(text, span.end))
+  (is_edge(text, span.start) or has_edge_without(text, start, span.start))
+    and (is_edge(text, span.end) or has_edge_without(text, span.end, end))
+}
+
+spec fn has_edge_without(text: [u8], start: Int, end: Int) -> Bool {
+  is_utf8(text) and is_edge(between(text, 0, start) + between(text, end, text.size), start)
+}
+
+// Returns where the pattern ends, if it's there with its own punctuation, and only white space and
+// invisible characters in its gaps.
 spec fn Pattern.plain_end(self, done: Int, text: [u8], at: Int) -> Int? {
   claim if result is some(end) and done < @folded.size { 0 <= at < end <= text.size }
+  claim if result is some(end) and is_utf8(text) and not is_continuation_byte(text, at) {
+    not is_continuation_byte(text, end)
+  }
+
   decreases @folded.size - done
 
   if done >= @folded.size { return at }
   if not (is_char_at(@folded, done) and is_char_at(text, at)) { return none }
   (wanted, found, next) = (char_in(@folded, done), char_in(text, at), done + size_at(@folded, done))
   if @is_gap_at(done) {
-    if found.is_space() { @plain_end(next, text, after_spaces(text, at)) } else { none }
+    has_space = char_in(text, letters.invisibles_end(text, at)).is_space()
+    if has_space { @plain_end(next, text, after_blanks(text, at)) } else { none }
   } else {
     if fold(found) == wanted { @plain_end(next, text, at + size_at(text, at)) } else { none }
   }
+}
+
+spec fn after_blanks(text: [u8], at: Int) -> Int {
+  claim at <= result <= max(at, text.size)
+  claim if is_utf8(text) and not is_continuation_byte(text, at) {
+    not is_continuation_byte(text, result)
+  }
+
+  decreases text.size - at
+
+  if not (is_char_at(text, at) and letters.is_blank(char_in(text, at))) { return at }
+  after_blanks(text, at + size_at(text, at))
 }
 
 // Any run of markup comes through whole too, however long it is.

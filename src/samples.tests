@@ -1,6 +1,7 @@
 // Generates a glossary and a text that's full of its phrases, with what the plain search makes of
 // it.
 import random
+import unicode
 import ./glossary { Glossary, Pair }
 import ./plain { PlainResult }
 
@@ -21,6 +22,7 @@ const rare_parts: List<Text> = [
   "\u{fe0f}",
   "\u{e31}",
   "\u{ad}",
+  "\u{200b}",
   "\u{200c}",
   "\u{200d}",
   "カ",
@@ -120,8 +122,8 @@ fn any_phrases(edit rng: random.Rng, count: Int) -> List<Text> {
   for _ in 0..count {
     var phrase = if phrases.size > 0 and rng.below(3) == 0 { pick(edit rng, phrases) } else { "" }
     for _ in 0..=rng.below(4) { phrase.add(any_part(edit rng)) }
-    trimmed = glossary.parse_phrases(phrase).pop() else continue
-    if seen.add(plain.folded_chars(trimmed)) { phrases.push(trimmed) }
+    trimmed = unicode.trim(phrase)
+    if not trimmed.is_empty() and seen.add(plain.folded_chars(trimmed)) { phrases.push(trimmed) }
   }
 
   phrases
@@ -198,7 +200,7 @@ pub fn any_sample(
         new_term: pairs[number].1,
         article: glossary.Article.from_name(articles.get(number) else ""),
       }),
-      protected: protected.map(phrase => glossary.Term(phrase)),
+      protected: glossary.parse_phrases(protected.join("\n")),
       is_markdown,
     },
     expected: plain.plain_rewrite(text, pairs, protected, is_markdown, articles),
@@ -218,9 +220,8 @@ const after_phrase: List<Text> = ["", ")", "**", "_", "__", "_x", "_я"]
 fn any_invisibles(edit rng: random.Rng) -> Text {
   var out = ""
   while rng.below(2) == 0 {
-    (first, last) = [(0xad, 0xad), (0x200b, 0x200d), (0xfe00, 0xfe0f), (0xe0100, 0xe01ef)][
-      rng.below(4)
-    ]
+    (first, last) =
+      [(0xad, 0xad), (0x200b, 0x200d), (0xfe00, 0xfe0f), (0xe0100, 0xe01ef)][rng.below(4)]
     out.push_char(Char.of(u32(first + rng.below(last - first + 1))) else panic("it's a character"))
   }
 

@@ -8,7 +8,7 @@ import ./letters { char_in, is_char_at, is_edge, size_at }
 import ./markdown { Open }
 import ./overlaps { Match, Span }
 import ./pieces { Source }
-import ./rules { Pattern, between }
+import ./rules { Gap, Pattern, between }
 
 // Each piece begins with the markup that the one before it left open.
 spec fn open_before(source: Source, cuts: Cuts, text: [u8], number: Int) -> Open {

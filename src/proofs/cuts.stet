@@ -90,32 +90,31 @@ pub proof fn stops_at_cut(
   done: Int,
   text: [u8],
   at: Int,
-  is_after_break: Bool,
+  gap: Gap,
   cut: Int,
 ) {
   require is_utf8(text), cuts.is_at(text, cut), cuts.knows(pattern), at < cut
-  claim if pattern.reading_end(done, text, at, is_after_break) is some(end) { end <= cut }
+  claim if pattern.reading_end(done, text, at, gap) is some(end) { end <= cut }
   decreases cut - at
 
-  if done < pattern.folded.size
-      and pattern.reading_end(done, text, at, is_after_break) is not none {
+  if done < pattern.folded.size and pattern.reading_end(done, text, at, gap) is not none {
     (later, next) = (done + size_at(pattern.folded, done), at + size_at(text, at))
-    has_broken = is_after_break or letters.is_line_break(char_in(text, at))
+    longer = gap.after(char_in(text, at)) else gap
     cut_follows_word(cuts, text, cut, at)
     if next < cut {
-      stops_at_cut(cuts, pattern, later, text, next, false, cut)
-      stops_at_cut(cuts, pattern, done, text, next, has_broken, cut)
+      stops_at_cut(cuts, pattern, later, text, next, :empty, cut)
+      stops_at_cut(cuts, pattern, done, text, next, longer, cut)
     } else {
       gap_end = end_of_gap(text, cut, cut + max_gap)
       prove is_char_at(text, gap_end)
-        and not char_in(text, gap_end).is_space()
-        and not char_in(text, at).is_space()
+        and not letters.is_blank(char_in(text, gap_end))
+        and not letters.is_blank(char_in(text, at))
       letters.folds_well(char_in(text, at))
       letters.folds_well(char_in(text, cut))
       letters.ascii_folds('>')
       prove has_join_at(cuts.joins, pattern.folded, done)
-      gap_leads_to(pattern, later, text, cut, false, gap_end)
-      gap_leads_to(pattern, done, text, cut, has_broken, gap_end)
+      gap_leads_to(pattern, later, text, cut, :empty, gap_end)
+      gap_leads_to(pattern, done, text, cut, longer, gap_end)
       prove later >= pattern.folded.size or pattern.rest_end(later, text, cut) is none
     }
   }
@@ -123,19 +122,12 @@ pub proof fn stops_at_cut(
 
 // If the pattern goes on past the text's white space, a `>` follows that, or the pattern's next
 // character.
-proof fn gap_leads_to(
-  pattern: Pattern,
-  done: Int,
-  text: [u8],
-  at: Int,
-  is_after_break: Bool,
-  end: Int,
-) {
+proof fn gap_leads_to(pattern: Pattern, done: Int, text: [u8], at: Int, gap: Gap, end: Int) {
   require 0 <= at <= end < text.size, every i in at..end { gap_bytes.has(text[i]) }
-  require is_char_at(text, end), not char_in(text, end).is_space()
+  require is_char_at(text, end), not letters.is_blank(char_in(text, end))
 
   spec next = after_spaces(pattern.folded, done)
-  claim if pattern.reading_end(done, text, at, is_after_break) is not none
+  claim if pattern.reading_end(done, text, at, gap) is not none
       and is_char_at(pattern.folded, next) {
     char_in(text, end) == '>' or pattern.accepts(char_in(pattern.folded, next), char_in(text, end))
   }
@@ -144,14 +136,7 @@ proof fn gap_leads_to(
 
   letters.folds_well(char_in(text, at))
   if at < end {
-    gap_leads_to(pattern, done + size_at(pattern.folded, done), text, at + 1, false, end)
-    gap_leads_to(
-      pattern,
-      done,
-      text,
-      at + 1,
-      is_after_break or letters.is_line_break(char_in(text, at)),
-      end,
-    )
+    gap_leads_to(pattern, done + size_at(pattern.folded, done), text, at + 1, :empty, end)
+    gap_leads_to(pattern, done, text, at + 1, gap.after(char_in(text, at)) else gap, end)
   }
 }

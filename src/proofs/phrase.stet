@@ -4,13 +4,13 @@ spec fn is_window_of(window: [u8], bytes: [u8]) -> Bool {
   every i in 0..min(bytes.size, window.size) { window[i] == bytes[i] }
 }
 
-// The character here is folded, and if it's a gap, it's between two that aren't white space.
+// The character here is folded, and if it's a gap, it's between two that aren't blank.
 spec fn is_usual_at(folded: [u8], role: Role, at: Int) -> Bool {
   c = char_in(folded, at)
   letters.fold(c) == c
     and (c != ' '
       or role is not :protected
-      or (at > 0 and is_char_at(folded, at + 1) and not char_in(folded, at + 1).is_space()))
+      or (at > 0 and is_char_at(folded, at + 1) and not letters.is_blank(char_in(folded, at + 1))))
 }
 
 spec fn has_capital_at(capitals: [u8], folded: [u8], at: Int) -> Bool {
@@ -71,12 +71,11 @@ proof fn usual_start_matches(phrase: Phrase, text: [u8], start: Int, from: Int, 
 }
 
 spec fn Phrase.leads_to(self, reading: Reading, c: Char, next: Reading) -> Bool {
-  moves_on = next.done == reading.done + size_at(@folded, reading.done) and not next.is_after_break
-  stays = next.done == reading.done
-    and next.is_after_break == (reading.is_after_break or letters.is_line_break(c))
+  moves_on = next.done == reading.done + size_at(@folded, reading.done) and next.gap is :empty
   is_char_at(@folded, reading.done)
     and if @pattern().is_gap_at(reading.done) {
-      (c.is_space() or (c == '>' and reading.is_after_break)) and (moves_on or stays)
+      reading.gap.after(c) is some(gap)
+        and ((moves_on and gap is not :empty) or (next.done == reading.done and next.gap == gap))
     } else {
       @pattern().accepts(char_in(@folded, reading.done), c) and moves_on
     }
@@ -113,12 +112,11 @@ proof fn readings_go_on(phrase: Phrase, readings: [Reading], next: [Reading], te
   } by {
     c = char_in(text, at)
     moved = Reading { done: reading.done + size_at(phrase.folded, reading.done) }
-    stayed = Reading {
-      done: reading.done,
-      is_after_break: reading.is_after_break or letters.is_line_break(c),
+    stayed = Reading { done: reading.done, gap: reading.gap.after(c) else :empty }
+    prove if not phrase.pattern().is_gap_at(reading.done) or stayed.gap is not :empty {
+      phrase.leads_to(reading, c, moved) and next.has(moved)
     }
 
-    prove phrase.leads_to(reading, c, moved) and next.has(moved)
     prove if phrase.pattern().is_gap_at(reading.done) {
       phrase.leads_to(reading, c, stayed) and next.has(stayed)
     }

@@ -87,22 +87,17 @@ pub proof fn longer_ends_later(longer: Pattern, shorter: Pattern, done: Int, tex
   }
 }
 
-// A gap can take all the white space that's there, and that's its only reading if no `>` follows
-// and the pattern goes on with a word.
-pub proof fn gap_takes_spaces(
-  pattern: Pattern,
-  done: Int,
-  text: [u8],
-  at: Int,
-  is_after_break: Bool,
-) {
+// A gap can take all the white space that's there, and that's its only reading if nothing that it
+// could take follows, and the pattern goes on with a word.
+pub proof fn gap_takes_spaces(pattern: Pattern, done: Int, text: [u8], at: Int, gap: Gap) {
   require is_char_at(pattern.folded, done), pattern.is_gap_at(done)
   require is_char_at(text, at), char_in(text, at).is_space()
 
   spec end = after_spaces(text, at)
-  spec whole = pattern.reading_end(done, text, at, is_after_break)
+  spec whole = pattern.reading_end(done, text, at, gap)
   claim further(whole, pattern.rest_end(done + 1, text, end)) == whole
   claim if text.get(end) != '>'
+      and not letters.is_invisible_at(text, end)
       and is_char_at(pattern.folded, done + 1)
       and not char_in(pattern.folded, done + 1).is_space() {
     whole == pattern.rest_end(done + 1, text, end)
@@ -112,26 +107,53 @@ pub proof fn gap_takes_spaces(
 
   after = at + size_at(text, at)
   if is_char_at(text, after) and char_in(text, after).is_space() {
-    gap_takes_spaces(
-      pattern,
-      done,
-      text,
-      after,
-      is_after_break or letters.is_line_break(char_in(text, at)),
-    )
+    gap_takes_spaces(pattern, done, text, after, gap.after(char_in(text, at)) else gap)
+  }
+}
+
+proof fn gap_takes_blanks(pattern: Pattern, done: Int, text: [u8], at: Int, gap: Gap) {
+  require is_char_at(pattern.folded, done), pattern.is_gap_at(done)
+  require is_char_at(text, at), letters.is_blank(char_in(text, at))
+  require gap is not :empty or char_in(text, letters.invisibles_end(text, at)).is_space()
+
+  spec whole = pattern.reading_end(done, text, at, gap)
+  claim further(whole, pattern.rest_end(done + 1, text, after_blanks(text, at))) == whole
+
+  decreases text.size - at
+
+  after = at + size_at(text, at)
+  if is_char_at(text, after) and letters.is_blank(char_in(text, after)) {
+    gap_takes_blanks(pattern, done, text, after, gap.after(char_in(text, at)) else gap)
+  }
+}
+
+proof fn edge_is_across(text: [u8], start: Int, end: Int) {
+  require 0 <= start <= end <= text.size, is_utf8(text), not is_continuation_byte(text, start)
+  claim if has_edge_without(text, start, end) { letters.is_edge_across(text, start, end) }
+
+  joined = text[..start] + text[end..]
+  if 0 < start and end < text.size and is_char_at(joined, start) {
+    prove joined[..start] == text[..start] and joined[start..] == text[end..]
+    letters.char_in_part(joined, start, joined.size, 0)
+    letters.char_in_part(text, end, text.size, 0)
+    letters.same_start_before(joined, 0, start, start)
+    letters.same_start_before(text, 0, start, start)
+    before = letters.start_before(text, start)
+    letters.char_in_part(joined, 0, start, before)
+    letters.char_in_part(text, 0, start, before)
   }
 }
 
 proof fn plain_is_a_reading(pattern: Pattern, done: Int, text: [u8], at: Int, end: Int) {
-  require pattern.is_protected, pattern.plain_end(done, text, at) == end, is_edge(text, end)
+  require pattern.is_protected, pattern.plain_end(done, text, at) == end, pattern.may_end(text, end)
   claim pattern.rest_end(done, text, at) is some(furthest) and furthest >= end
   decreases pattern.folded.size - done
 
   if done < pattern.folded.size {
     next = done + size_at(pattern.folded, done)
     if pattern.is_gap_at(done) {
-      gap_takes_spaces(pattern, done, text, at, false)
-      plain_is_a_reading(pattern, next, text, after_spaces(text, at), end)
+      gap_takes_blanks(pattern, done, text, at, :empty)
+      plain_is_a_reading(pattern, next, text, after_blanks(text, at), end)
     } else {
       plain_is_a_reading(pattern, next, text, at + size_at(text, at), end)
     }
@@ -152,14 +174,21 @@ proof fn plain_phrase_is_untouched(
   span: Span,
 ) {
   require text.size <= 1 << 48, is_choice(terms, text, open, chosen)
-  require is_edge(text, span.start), is_edge(text, span.end)
+  require has_edges(text, span)
   claim every phrase in terms.protected {
     if protected_pattern(phrase) is some(pattern)
         and pattern.plain_end(0, text, span.start) == span.end {
       is_all_off_limits(terms, text, open, span)
     }
   } by {
-    if protected_pattern(phrase) is some(pattern) {
+    if protected_pattern(phrase) is some(pattern)
+        and pattern.plain_end(0, text, span.start) == span.end {
+      prove is_char_at(text, span.start) and span.end <= text.size
+      if is_utf8(text) {
+        edge_is_across(text, letters.invisibles_start(text, span.start), span.start)
+        edge_is_across(text, span.end, letters.invisibles_end(text, span.end))
+      }
+
       plain_is_a_reading(pattern, 0, text, span.start, span.end)
       if pattern.rest_end(0, text, span.start) is some(end) {
         prove is_protected(terms, text, Span { start: span.start, end })

@@ -56,12 +56,12 @@ proof fn same_rest(
   pattern: Pattern,
   done: Int,
   at: Int,
-  is_after_break: Bool,
+  gap: Gap,
 ) {
   require is_piece(cuts, text, from, to), from <= at <= to
 
-  spec in_whole = pattern.reading_end(done, text, at, is_after_break)
-  spec in_piece = pattern.reading_end(done, text[from..to], at - from, is_after_break)
+  spec in_whole = pattern.reading_end(done, text, at, gap)
+  spec in_piece = pattern.reading_end(done, text[from..to], at - from, gap)
 
   require (in_whole else to) <= to
 
@@ -70,6 +70,7 @@ proof fn same_rest(
   decreases to - at
 
   same_edge(cuts, text, from, to, at)
+  same_phrase_edges(cuts, text, from, to, at)
   if from < at < to { same_emphasis(cuts, text, from, to, at) }
   if at < to and done < pattern.folded.size {
     (c, next) = (char_in(text, at), at + size_at(text, at))
@@ -77,20 +78,14 @@ proof fn same_rest(
       later = done + size_at(pattern.folded, done)
       if not pattern.is_gap_at(done) {
         if pattern.accepts(char_in(pattern.folded, done), c) {
-          same_rest(cuts, text, from, to, pattern, later, next, false)
+          same_rest(cuts, text, from, to, pattern, later, next, :empty)
         }
-      } else if c.is_space() or (c == '>' and is_after_break) {
-        same_rest(cuts, text, from, to, pattern, later, next, false)
-        same_rest(
-          cuts,
-          text,
-          from,
-          to,
-          pattern,
-          done,
-          next,
-          is_after_break or letters.is_line_break(c),
-        )
+      } else if gap.after(c) is some(longer) {
+        if longer is not :empty {
+          same_rest(cuts, text, from, to, pattern, later, next, :empty)
+        }
+
+        same_rest(cuts, text, from, to, pattern, done, next, longer)
       }
     }
   }
@@ -104,6 +99,71 @@ proof fn same_edge(cuts: Cuts, text: [u8], from: Int, to: Int, at: Int) {
   cut_is_edge(cuts, text, from)
   cut_is_edge(cuts, text, to)
   if from < at < to { letters.same_start_before(text, from, to, at) }
+}
+
+proof fn same_invisibles_start(cuts: Cuts, text: [u8], from: Int, to: Int, at: Int) {
+  require is_piece(cuts, text, from, to), from < at <= to
+
+  spec start = letters.invisibles_start(text, at)
+  claim from + letters.invisibles_start(text[from..to], at - from) == start
+  claim from == 0 or from < start
+
+  decreases at
+
+  cut_is_edge(cuts, text, from)
+  cut_is_edge(cuts, text, to)
+  before = letters.start_before(text, at)
+  letters.same_start_before(text, from, to, at)
+  letters.char_in_part(text, from, to, before - from)
+  if from < before { same_invisibles_start(cuts, text, from, to, before) }
+}
+
+proof fn same_invisibles_end(cuts: Cuts, text: [u8], from: Int, to: Int, at: Int) {
+  require is_piece(cuts, text, from, to), from <= at <= to, from < to
+  claim from + letters.invisibles_end(text[from..to], at - from)
+    == letters.invisibles_end(text, at)
+    <= to
+  decreases to - at
+
+  cut_is_edge(cuts, text, to)
+  if at < to {
+    letters.char_in_part(text, from, to, at - from)
+    if is_char_at(text, at) {
+      same_invisibles_end(cuts, text, from, to, at + size_at(text, at))
+    }
+  }
+}
+
+proof fn same_edge_across(cuts: Cuts, text: [u8], from: Int, to: Int, start: Int, end: Int) {
+  require is_piece(cuts, text, from, to), from <= start <= end <= to, from == 0 or from < start
+  require from < to
+  claim letters.is_edge_across(text[from..to], start - from, end - from)
+    == letters.is_edge_across(text, start, end)
+
+  cut_is_edge(cuts, text, from)
+  cut_is_edge(cuts, text, to)
+  if from < start {
+    letters.same_start_before(text, from, to, start)
+    letters.char_in_part(text, from, to, letters.start_before(text, start) - from)
+  }
+
+  if end < to { letters.char_in_part(text, from, to, end - from) }
+}
+
+proof fn same_phrase_edges(cuts: Cuts, text: [u8], from: Int, to: Int, at: Int) {
+  require is_piece(cuts, text, from, to), from <= at <= to
+  claim letters.may_start_phrase(text[from..to], at - from) == letters.may_start_phrase(text, at)
+  claim letters.may_end_phrase(text[from..to], at - from) == letters.may_end_phrase(text, at)
+
+  same_edge(cuts, text, from, to, at)
+  cut_is_edge(cuts, text, from)
+  cut_is_edge(cuts, text, to)
+  if from < at < to {
+    same_invisibles_start(cuts, text, from, to, at)
+    same_invisibles_end(cuts, text, from, to, at)
+    same_edge_across(cuts, text, from, to, letters.invisibles_start(text, at), at)
+    same_edge_across(cuts, text, from, to, at, letters.invisibles_end(text, at))
+  }
 }
 
 proof fn same_underscores_end(text: [u8], from: Int, to: Int, at: Int) {
@@ -147,9 +207,10 @@ proof fn same_end(
   claim (pattern.end_from(text[from..to], start - from) == end - from)
     == (pattern.end_from(text, start) == end)
 
-  if to < text.size { stops_at_cut(cuts, pattern, 0, text, start, false, to) }
-  same_rest(cuts, text, from, to, pattern, 0, start, false)
+  if to < text.size { stops_at_cut(cuts, pattern, 0, text, start, :empty, to) }
+  same_rest(cuts, text, from, to, pattern, 0, start, :empty)
   same_edge(cuts, text, from, to, start)
+  same_phrase_edges(cuts, text, from, to, start)
   if from < start { same_emphasis(cuts, text, from, to, start) }
 }
 

@@ -56,20 +56,24 @@ pub proof fn mark_has_bits(text: [u8], at: Int) {
 
 pub proof fn common_char_is_in_word(c: Char) {
   require is_common_char(c)
-  claim letters.is_word_char(c) and not c.is_space()
+  claim letters.is_word_char(c) and not letters.is_blank(c)
 
   prove every code in 0..0x800 { is_usual_char(Char.of(u32(code)) else ' ') }
 }
 
 spec fn is_usual_char(c: Char) -> Bool {
-  not is_common_char(c) or (letters.is_word_char(c) and not c.is_space())
+  not is_common_char(c) or (letters.is_word_char(c) and not letters.is_blank(c))
 }
 
 // Every word's edge is between two tokens, wherever the sketch begins, and so is each side of an
-// underscore.
+// underscore or an invisible character.
 pub proof fn edge_is_token(text: [u8], base: Int, at: Int) {
   require is_utf8(text), 0 <= base <= at <= text.size
-  require letters.is_edge(text, at) or text.get(at - 1) == '_' or text.get(at) == '_'
+  require letters.is_edge(text, at)
+    or text.get(at - 1) == '_'
+    or text.get(at) == '_'
+    or (is_char_at(text, at) and letters.is_invisible_at(text, letters.start_before(text, at)))
+    or letters.is_invisible_at(text, at)
 
   spec view = text[base..]
   claim is_token(view, at - base) and not is_first_of_two(view, at - base - 1)
