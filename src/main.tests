@@ -232,6 +232,16 @@ test "all of a page's prose is rewritten, and none of its markup" with scenarios
   expect_page(prose_pairs, "", page, page.replace("prose", "text"), prose_counts(count), " -m")
 }
 
+test "a block's code stays after a list mark and a tab, or a fence that's shown in it"
+    with scenarios {
+  page = each(
+    "1.\t```\n\tgit push master\n\t```\n\nThe master branch.\n\n```\ngit pull master\n```\n",
+    "```\n1. Run:\n    ```\n    git push master\n\t```\ngit pull master\n   ```\nThe master branch.\n",
+  )
+  new_page = page.replace("The master", "The main")
+  expect_page("master\tmain\n", "", page, new_page, "1\tmaster\tmain\n", " --markdown")
+}
+
 test "a block that's left open ends with its file" with scenarios {
   with_tool(() => {
     write_file("pairs", prose_pairs)
