@@ -127,3 +127,35 @@ test "a page of marks has the plain search's markup" (seed: u64, size: u8) {
   while text.size < size { text.add(samples.any_markup(edit rng)) }
   expect markup_chars(text) == plain_markup.markup_chars(text.char_list())
 }
+
+// Returns spaces and tabs that lead from the line's start to this column.
+fn any_indent(edit rng: random.Rng, column: Int) -> Text {
+  var indent = ""
+  for _ in 0..column / 4 { indent.add(["    ", "\t", " \t", "   \t"][rng.below(4)]) }
+  indent + " ".repeat(column % 4)
+}
+
+// Returns a code block as a writer might indent it, in lists or not, with fences shown inside it.
+fn any_block(edit rng: random.Rng) -> Text {
+  var column = rng.below(6), block = any_indent(edit rng, column)
+  for _ in 0..rng.below(3) {
+    (mark, space) = (["-", "*", "+", "1.", "123)"][rng.below(5)], [" ", "\t"][rng.below(2)])
+    block.add(mark + space)
+    column = (column + mark.size + 1).round_up(if space == "\t" { 4 } else { 1 })
+  }
+
+  fence = ["```", "~~~"][rng.below(2)]
+  block.add("{fence}\n")
+  for _ in 0..rng.below(4) {
+    block.add(any_indent(edit rng, column + 4 + rng.below(5)) + "{fence}\n")
+    block.add(any_indent(edit rng, column) + "code\n")
+  }
+
+  block + any_indent(edit rng, rng.below(column + 4)) + fence
+}
+
+test "each block that a writer lays out is markup, and the prose around it isn't" (seed: u64) {
+  var rng = random.new(seed), page = ""
+  for _ in 0..4 { page.add("prose\n«{any_block(edit rng)}»\n") }
+  expect_markup(page)
+}
