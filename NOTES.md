@@ -133,10 +133,12 @@ The ticket for articles doesn't settle these. Each says what the program does to
   only margin, or that could open a code block.
 - A line opens a **code block** if its margin is followed by three or more tildes, or three or more
   backticks with no later backtick on the line. That margin may also hold list marks: `-`, `*`, `+`,
-  or digits with `.` or `)`, each followed by a space. The block runs from that line's start through
-  the next line that has just a margin with equally many `>`, at least as many of the same fence
-  character, and perhaps spaces or tabs. That margin can't hold list marks, so a line such as
-  `- ~~~` inside a block is more code.
+  or digits with `.` or `)`, each followed by a space or a tab. The block runs from that line's
+  start through the next line that has just a margin with equally many `>`, at least as many of the
+  same fence character, and perhaps spaces or tabs. That margin can't hold list marks, so a line
+  such as `- ~~~` inside a block is more code.
+- So is a fence that starts four or more columns further in than the one that opened its block.
+  Columns count from the line's start, with a tab stop at every fourth.
 - **Inline code** is a run of backticks, through the next run of exactly that length in its
   paragraph.
 - A **comment** is `<!--` through the next `-->` after it. So `<!-->` isn't a whole one, and runs

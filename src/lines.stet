@@ -4,6 +4,10 @@ import ./markdown { Fence }
 const margin_bytes = ascii_set(" \t>")
 const digits = ascii_set("0123456789")
 pub const blanks = ascii_set(" \t")
+const tab_size = 4
+
+// A fence that's this many columns further in than its block's first is more code.
+const code_indent = 4
 
 // The line ends at `end`, and its LF is at `feed`. The last line may have none. `may_define`
 // says that it begins as a link definition's does.
@@ -74,7 +78,8 @@ pub fn fence_of(line: [u8]) -> Fence? {
   if mark is not '~' | '`' { return none }
   end = run_end(line, start, mark)
   if end - start < 3 or (mark == '`' and line[end..].has('`')) { return none }
-  Fence { mark, size: end - start, depth: depth_of(line[..start]) }
+  margin = line[..start]
+  Fence { mark, size: end - start, depth: depth_of(margin), column: column_after(margin) }
 }
 
 pub fn closes(line: [u8], fence: Fence) -> Bool {
@@ -85,9 +90,23 @@ pub fn closes(line: [u8], fence: Fence) -> Bool {
   end - start >= fence.size
     and depth_of(line[..start]) == fence.depth
     and line.skip(end, blanks) == line.size
+    and column_after(line[..start]) < fence.column + code_indent
 }
 
 fn depth_of(margin: [u8]) -> Size { margin.count(byte => byte == '>') }
+
+fn column_after(margin: [u8]) -> Size {
+  claim result == markdown.column_after(margin)
+
+  var column: Size = 0
+  for at, byte in margin {
+    invariant column == markdown.column_after(margin[..at])
+
+    column += if byte == '\t' { tab_size - column % tab_size } else { 1 }
+  }
+
+  column
+}
 
 fn list_margin_end(line: [u8]) -> Size {
   claim result == markdown.list_margin_end(line, 0)
@@ -98,7 +117,7 @@ fn list_margin_end(line: [u8]) -> Size {
 
     start = line.skip(at, margin_bytes)
     last = line.skip(start, digits)
-    [mark, ' ', ..] = line[last..] else return start
+    [mark, ' ' | '\t', ..] = line[last..] else return start
     is_list_mark = if last > start { mark is '.' | ')' } else { mark is '-' | '*' | '+' }
     if not is_list_mark { return start }
     at = last + 2

@@ -7,7 +7,8 @@ import ./overlaps { Span }
 import ./rules { between }
 
 // A code block's first line has `size` of the byte `mark`, after `depth` of a quotation's marks.
-pub data Fence { mark: u8, size: Size, depth: Size } where size >= 3
+// They start at `column`, which counts from 0.
+pub data Fence { mark: u8, size: Size, depth: Size, column: Size } where size >= 3
 
 // Only a comment or a code block can stay open past the end of a paragraph.
 pub type Open = nothing | comment | block(Fence)
@@ -175,8 +176,9 @@ pub spec fn fence_of(line: [u8]) -> Fence? {
   mark = try line.get(start)
   end = run_end(line, start, [mark])
   (size, depth) = (try Size.of(end - start), try Size.of(depth_of(line[..start])))
+  column = try Size.of(column_after(line[..start]))
   is_fence = mark == '~' or (mark == '`' and next_of(line, end, '`') == line.size)
-  if is_fence and size >= 3 { Fence { mark, size, depth } } else { none }
+  if is_fence and size >= 3 { Fence { mark, size, depth, column } } else { none }
 }
 
 pub spec fn closes(line: [u8], fence: Fence) -> Bool {
@@ -187,9 +189,19 @@ pub spec fn closes(line: [u8], fence: Fence) -> Bool {
   depth_of(line[..start]) == fence.depth
     and end - start >= fence.size
     and run_end(line, end, " \t") == line.size
+    and column_after(line[..start]) < fence.column + 4
 }
 
 pub spec fn depth_of(margin: [u8]) -> Int { margin.count(byte => byte == '>') }
+
+// There's a tab stop at every fourth column.
+pub spec fn column_after(margin: [u8]) -> Int {
+  claim 0 <= result <= 4 * margin.size
+
+  last = margin.last() else return 0
+  before = column_after(margin[..margin.size - 1])
+  if last == '\t' { before / 4 * 4 + 4 } else { before + 1 }
+}
 
 pub spec fn margin_end(line: [u8]) -> Int { run_end(line, 0, " \t>") }
 
@@ -201,7 +213,11 @@ pub spec fn list_margin_end(line: [u8], at: Int) -> Int {
   start = run_end(line, at, " \t>")
   last = run_end(line, start, "0123456789")
   is_list_mark = has_any_at(line, last, if last > start { ".)" } else { "-*+" })
-  if is_list_mark and line.get(last + 1) == ' ' { list_margin_end(line, last + 2) } else { start }
+  if is_list_mark and has_any_at(line, last + 1, " \t") {
+    list_margin_end(line, last + 2)
+  } else {
+    start
+  }
 }
 
 // The line that has the byte at `at`, without its LF or CRLF.

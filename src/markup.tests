@@ -37,12 +37,15 @@ test "a code block runs from its fence through one that's as long, and as deep" 
       "«- > 12. * + 3) ~~~\n> - ~~~\n> ~~~»\na",
       "«~~~\n~~~\ra\n\n<!--\n~~~»\na -->",
       "a\n«~~~\nb\n\nc»",
+      "«1.\t~~~\na»",
+      "\u{feff}«~~~\n    ~~~\n \t~~~\n   ~~~»\na",
+      "«> ~~~\n>     ~~~\n    > ~~~\n>\t ~~~»\na",
     )
   )
 }
 
 test "other lines open no code block" {
-  expect_markup(each("~~\na", "a ~~~\nb", "-~~~\na", "1.\t~~~\na", ". ~~~\na", "1- ~~~\na"))
+  expect_markup(each("~~\na", "a ~~~\nb", "-~~~\na", ". ~~~\na", "1- ~~~\na"))
   expect_markup(each("``` a`\nb", "a\r~~~\nb", "a\n\u{feff}~~~\nb"))
 }
 

@@ -28,30 +28,43 @@ fn begins(chars: [Char], start: Str) -> Bool { chars.first_items(start.size) == 
 fn after_list_marks(chars: [Char]) -> [Char] {
   rest = after(chars, " \t>")
   number = count_leading(rest, "0123456789")
-  marks: List<Text> = if number > 0 { [". ", ") "] } else { ["- ", "* ", "+ "] }
-  if marks.any(mark => begins(rest[number..], mark)) {
+  marks: List<Text> = if number > 0 { [".", ")"] } else { ["-", "*", "+"] }
+  if marks.any(mark => begins(rest[number..], "{mark} ") or begins(rest[number..], "{mark}\t")) {
     after_list_marks(rest[number + 2..])
   } else {
     rest
   }
 }
 
-// Returns the fence that a line opens, and how many `>` marks come before it.
-fn Row.fence(self) -> (Text, Int)? {
+// Returns the column where the line's last characters, `rest`, begin.
+fn Row.column_of(self, rest: [Char]) -> Int {
+  var spaced = ""
+  for c in @chars[..@chars.size - rest.size] {
+    spaced.add(" ")
+    while c == '\t' and spaced.size % 4 != 0 { spaced.add(" ") }
+  }
+
+  spaced.size
+}
+
+// Returns the fence that a line opens, how many `>` marks come before it, and its column.
+fn Row.fence(self) -> (Text, Int, Int)? {
   rest = after_list_marks(@chars)
   if not (begins(rest, "~~~") or (begins(rest, "```") and not after(rest, "`").has('`'))) {
     return none
   }
 
   mark = "{rest[0]}"
-  (mark.repeat(count_leading(rest, mark)), @chars[..@chars.size - rest.size].count(c => c == '>'))
+  depth = @chars[..@chars.size - rest.size].count(c => c == '>')
+  (mark.repeat(count_leading(rest, mark)), depth, @column_of(rest))
 }
 
-fn Row.closes(self, fence: Str, depth: Int) -> Bool {
+fn Row.closes(self, fence: Str, depth: Int, column: Int) -> Bool {
   rest = after(@chars, " \t>")
   begins(rest, fence)
     and after(after(rest, fence), " \t").is_empty()
     and @chars.count(c => c == '>') == depth
+    and @column_of(rest) - column < 4
 }
 
 fn paragraph_end(rows: [Row]) -> Int {
@@ -61,8 +74,8 @@ fn paragraph_end(rows: [Row]) -> Int {
 
 // Returns where the markup ends that opens at `at`, in the first of these rows.
 fn markup_end(text: [Char], rows: [Row], at: Int) -> Int? {
-  if at == rows[0].start and rows[0].fence() is some((fence, depth)) {
-    closing = rows[1..].first_where(row => row.closes(fence, depth)) else return text.size
+  if at == rows[0].start and rows[0].fence() is some((fence, depth, column)) {
+    closing = rows[1..].first_where(row => row.closes(fence, depth, column)) else return text.size
     return closing.end()
   }
 

@@ -62,7 +62,8 @@ const new_terms: List<Text> = [
 fn pick(edit rng: random.Rng, choices: [Text]) -> Text { choices[rng.below(choices.size)] }
 
 const line_starts: List<Text> = [
-  "\n", "\n", "\n\n", "\r\n", "\r\n\r\n", "\n> ", "\n[", "\n\t", "\n- ", "\n1. ",
+  "\n", "\n", "\n\n", "\r\n", "\r\n\r\n", "\n> ", "\n[", "\n\t", "\n- ", "\n1. ", "\n-\t", "\n   ",
+  "\n    ",
 ]
 
 // Some come twice, to be drawn more often.
