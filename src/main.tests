@@ -265,6 +265,17 @@ test "markup stops a term that overlaps it, but not a shorter one or a protected
   )
 }
 
+test "in Markdown, an entity stays whole, unless a term has all of it" with scenarios {
+  expect_page(
+    "copy\tduplicate\n&\tand\nTerms &amp; Conditions\tLegal Terms\nQ&A\tFAQ\n",
+    "",
+    "&copy; 2027. Copy & paste, cut &amp; paste. Terms &amp; Conditions. See the Q&A; then go.\n",
+    "&copy; 2027. Duplicate and paste, cut &amp; paste. Legal Terms. See the FAQ; then go.\n",
+    "1\tcopy\tduplicate\n1\t&\tand\n1\tTerms &amp; Conditions\tLegal Terms\n1\tQ&A\tFAQ\n",
+    " --markdown",
+  )
+}
+
 test "an article becomes the one that the pair gives" with scenarios {
   expect_page(
     "socket\tendpoint\tan\naction\thandler\ta\n",
