@@ -4,6 +4,7 @@ part proofs/rules
 
 import ./articles
 import ./casing
+import ./entities
 import ./glossary { Glossary, Pair }
 import ./markdown { Open }
 import ./overlaps { Match, Span }
@@ -235,7 +236,7 @@ pub spec fn are_off_limits(terms: Glossary, text: [u8], open: Open, spans: [Span
   }
 }
 
-// These six say what must never happen to a manual, apart from how the rules above prevent it.
+// These seven say what must never happen to a manual, apart from how the rules above prevent it.
 //
 // A protected phrase comes through whole, byte for byte.
 pub proof fn protected_survives(
@@ -325,6 +326,22 @@ pub proof fn markup_survives(terms: Glossary, text: [u8], open: Open, chosen: [M
   claim has_part(replaced(terms, text, open, chosen), text[span.start..span.end])
 
   untouched_survives(terms, text, open, chosen, span, text.size)
+}
+
+// In Markdown, a match that has any of an entity has all of it.
+pub proof fn no_entity_is_torn(
+  terms: Glossary,
+  text: [u8],
+  open: Open,
+  chosen: [Match],
+  entity: Span,
+) {
+  require terms.is_markdown, is_choice(terms, text, open, chosen), entities.is_entity(text, entity)
+  claim every winner in chosen {
+    if winner.span.overlaps(entity) {
+      winner.span.start <= entity.start and entity.end <= winner.span.end
+    }
+  }
 }
 
 // No character is torn.
