@@ -127,6 +127,9 @@ The ticket for articles doesn't settle these. Each says what the program does to
 ## Rules with `--markdown`
 - A term that overlaps markup is neither replaced nor counted, and a shorter one at the same place
   still applies. Protected phrases are found as ever, even across markup.
+- A term never begins or ends inside an entity: `&`, then 2 to 31 ASCII letters, digits or `#`, then
+  `;`. That's so even after a backslash. A term may contain a whole one, and a shorter term at the
+  same place still applies. This doesn't limit a protected phrase.
 - Markup is found in the original text, from its start, after any byte-order mark there. What opens
   first wins, and nothing opens inside it. Lines end in LF or CRLF, so a CR alone ends none.
 - A line's margin is its leading spaces, tabs and `>` marks. A paragraph ends before a line that's

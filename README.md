@@ -73,8 +73,9 @@ in its prose. Fenced code blocks, inline code, comments, tags, link targets, lin
     Master: run `git push master`, see [master](master.md) and _master_.
     Main: run `git push master`, see [main](master.md) and _main_.
 
-A term is also found inside `_…_` and `__…__`, though still not in `master_id`. Link text and labels
-are prose, so `[event loop][]` and its definition change together. These are the limits:
+A term is also found inside `_…_` and `__…__`, though still not in `master_id`. It never begins or
+ends inside an entity, so `copy` leaves `&copy;` alone. Link text and labels are prose, so
+`[event loop][]` and its definition change together. These are the limits:
 - Indented code, front matter and text between tags are prose, even in `<code>` or `<script>`.
 - A link's `#anchor` doesn't follow a renamed heading.
 - An unclosed code block or comment runs to the file's end, with no warning.
@@ -123,11 +124,11 @@ only the tests rule out.
   lines are read. It's also so with any invisible characters beside the white space between its
   words, and where an end would have its edge if those outside it weren't there.
 - With `--markdown`, the markup that NOTES.md lists comes through byte for byte. That isn't all that
-  a renderer would take for markup.
-- No term is missed that has such edges and, case aside, the glossary's exact spelling. One that's
-  wrapped over two lines doesn't have that spelling. A match is left only if it overlaps a protected
-  phrase, markup, or an earlier or longer match that's replaced. Just one choice of places fits
-  these rules.
+  a renderer would take for markup. No match has only part of an entity.
+- No term is missed that has such edges, outside Markdown's entities, and, case aside, the
+  glossary's exact spelling. One that's wrapped over two lines doesn't have that spelling. A match
+  is left only if it overlaps a protected phrase, markup, or an earlier or longer match that's
+  replaced. Just one choice of places fits these rules.
 - Each match gets its own pair's new term. If the pair has a third column, the article before the
   match becomes that one, unless it's protected, in markup, or in or before the previous match.
 - All else is the original, so no replacement is replaced again, and the new text is UTF-8. The text
@@ -136,9 +137,10 @@ only the tests rule out.
 - A pair's count is the number of its matches that were replaced.
 - None of that depends on what a core rewrote before.
 
-The proofs take a match, markup and an article to be what src/rules.stet, src/markdown.stet and
-src/articles.stet define. That those say what NOTES.md does is only tested, against a plain search
-that shares no code with the program. So are four things that the proofs take from the code:
+The proofs take a match, markup, an entity and an article to be what src/rules.stet,
+src/markdown.stet, src/entities.stet and src/articles.stet define. That those say what NOTES.md does
+is only tested, against a plain search that shares no code with the program. So are four things that
+the proofs take from the code:
 - Which characters are cases of one letter.
 - Which are part of a word, accents, apostrophes, line breaks or invisible.
 - How capitals are carried over, and that this changes nothing in a new term but its case.

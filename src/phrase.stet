@@ -4,6 +4,7 @@ part readings, proofs/phrase
 import masks
 import unicode
 import cpu/simd512
+import ./entities
 import ./glossary { Glossary }
 import ./letters { bytes_of, char_in, is_char_at, size_at }
 import ./rules { Gap, Pattern }
@@ -178,6 +179,7 @@ fn Phrase.may_start(self, text: [u8], at: Size) -> Bool {
   claim result == @pattern().may_start(text, at)
 
   if @role is :term(_) {
+    if @is_markdown and entities.splits_one(text, at) { return false }
     return letters.is_term_edge(text, at) or (@is_markdown and letters.is_after_emphasis(text, at))
   }
 
@@ -188,6 +190,7 @@ fn Phrase.may_end(self, text: [u8], at: Size) -> Bool {
   claim result == @pattern().may_end(text, at)
 
   if @role is :term(_) {
+    if @is_markdown and entities.splits_one(text, at) { return false }
     return letters.is_term_edge(text, at) or (@is_markdown and letters.is_before_emphasis(text, at))
   }
 

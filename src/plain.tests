@@ -63,6 +63,20 @@ fn term_edges_of(text: [Char], is_edge: [Bool]) -> List<Bool> {
   is_term_edge
 }
 
+// Returns those edges, less any that are inside an entity.
+fn outside_entities(text: [Char], is_edge: [Bool]) -> List<Bool> {
+  var is_outside = copy is_edge
+  for start, first in text {
+    if first != '&' { continue }
+    name = text[start + 1..start + 1 + (text[start + 1..].find(';') else 0)]
+    if 2 <= name.size <= 31 and name.all(c => c is 'a'..='z' | '0'..='9' | '#') {
+      is_outside[start + 1..start + name.size + 2].fill(false)
+    }
+  }
+
+  is_outside
+}
+
 // Returns whether a term may start at each place, and whether it may end there, in Markdown.
 fn with_emphasis(text: [Char], is_term_edge: [Bool]) -> (List<Bool>, List<Bool>) {
   var may_start = copy is_term_edge, may_end = copy is_term_edge, start = 0
@@ -266,7 +280,7 @@ pub fn plain_rewrite(
 
   is_term_edge = term_edges_of(text, is_edge)
   (may_start, may_end) = if is_markdown {
-    with_emphasis(text, is_term_edge)
+    with_emphasis(text, outside_entities(text, is_term_edge))
   } else {
     (is_term_edge, is_term_edge)
   }

@@ -8,6 +8,7 @@ part proofs/rewrite
 import cpu/simd512
 import ./articles
 import ./casing
+import ./entities
 import ./glossary { Glossary }
 import ./letters
 import ./markdown { Open }
@@ -271,6 +272,10 @@ simd fn Rewriter.replace_usual(
     new_start = written + (start - copied)
     if end > limit or new_start + stride > out.size { break }
     if not letters.are_term_edges(text, start, end) { break }
+    if @is_markdown and (entities.splits_one(text, start) or entities.splits_one(text, end)) {
+      break
+    }
+
     if @has_articles and articles.find(text, copied, start) is not none { break }
 
     spec found = Match { span: Span { start, end }, pair: spelling.pair }

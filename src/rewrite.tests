@@ -98,7 +98,27 @@ test in_markdown {
   "a\t1\na `b`\t2", "", "a `b`"           => "1 `b`"
   "a\t1\na `b\t2", "", "a `b"             => "2"
   "a\t1", "`b` a\na <b", "`b` a, a <b> a" => "`b` a, a <b> 1"
+  "a\t1\na &\t2", "", "a &amp; a &"       => "1 &amp; 2"
+  "a\t1", "copy; a", "&copy; a, a"        => "&copy; a, 1"
   "a\t`\nb\t2", "", "a b a"               => "` 2 `"
+}
+
+test "entities are told apart as the plain search does" {
+  set_time_limit(120s)
+  term = each("a", "a1", "&", "#", ";", "&a", "1;", "&a1;", "; &", "a&#")
+  for rest in all_texts(["&", "a", "1", "#", ";", "é"], 3) {
+    text = "a&{rest}; &"
+    expect emphasized(term, text)
+      == plain.plain_rewrite(text, [(term, "#")], [], is_markdown: true).text
+  }
+}
+
+test "an entity's name has 2 to 31 characters, and only counts in Markdown" {
+  size = each(1, 2, 31, 32)
+  name = "x".repeat(size)
+  (term, replaced) = each((name, "&#;"), ("&", "#{name};"), (";", "&{name}#"))
+  expect emphasized(term, "&{name};") == if 2 <= size <= 31 { "&{name};" } else { replaced }
+  expect rewritten("{term}\t#", "", "&{name};") == replaced
 }
 
 fn with_articles(more_pairs: Str, protected: Str, text: Str) -> Text {

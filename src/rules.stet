@@ -40,10 +40,12 @@ pub spec fn Pattern.accepts(self, wanted: Char, found: Char) -> Bool {
     or (@is_protected and letters.is_apostrophe(wanted) and letters.is_apostrophe(found))
 }
 
-// In Markdown, a term may be inside emphasis.
+// In Markdown, a term may be inside emphasis, but not inside an entity.
 pub spec fn Pattern.may_start(self, text: [u8], at: Int) -> Bool {
   if @is_protected {
     letters.may_start_phrase(text, at)
+  } else if @is_markdown and entities.is_inside_one(text, at) {
+    false
   } else {
     letters.is_edge_for_term(text, at) or (@is_markdown and letters.follows_emphasis(text, at))
   }
@@ -52,6 +54,8 @@ pub spec fn Pattern.may_start(self, text: [u8], at: Int) -> Bool {
 pub spec fn Pattern.may_end(self, text: [u8], at: Int) -> Bool {
   if @is_protected {
     letters.may_end_phrase(text, at)
+  } else if @is_markdown and entities.is_inside_one(text, at) {
+    false
   } else {
     letters.is_edge_for_term(text, at) or (@is_markdown and letters.precedes_emphasis(text, at))
   }

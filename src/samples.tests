@@ -182,7 +182,10 @@ pub fn any_sample(
     spaced = if rng.below(6) == 0 { next.replace(" ", pick(edit rng, gaps)) } else { next }
     spelled = if rng.below(3) == 0 { with_any_apostrophes(edit rng, spaced) } else { spaced }
     if has_articles and rng.below(2) == 0 { text.add(any_article(edit rng)) }
+    is_entity = is_markdown and rng.below(6) == 0
+    if is_entity { text.add(pick(edit rng, ["&", "&#", "&a#"])) }
     text.add(in_any_case(edit rng, spelled))
+    if is_entity { text.add(";") }
     if rng.below(2) == 0 { text.add(" ") }
     while is_markdown and rng.below(2) == 0 { text.add(any_markup(edit rng)) }
   }

@@ -3,6 +3,7 @@ part proofs/seams
 
 import ./articles
 import ./cuts { Cuts, keeps_article, nothing_spans, stops_at_cut }
+import ./entities
 import ./glossary { Glossary }
 import ./letters { char_in, is_char_at, is_edge, size_at }
 import ./markdown { Open }

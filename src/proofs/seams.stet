@@ -95,9 +95,11 @@ proof fn same_edge(cuts: Cuts, text: [u8], from: Int, to: Int, at: Int) {
   require is_piece(cuts, text, from, to), from <= at <= to
   claim is_edge(text[from..to], at - from) == is_edge(text, at)
   claim letters.is_edge_for_term(text[from..to], at - from) == letters.is_edge_for_term(text, at)
+  claim entities.is_inside_one(text[from..to], at - from) == entities.is_inside_one(text, at)
 
   cut_is_edge(cuts, text, from)
   cut_is_edge(cuts, text, to)
+  entities.same_in_part(text, from, to, at)
   if from < at < to { letters.same_start_before(text, from, to, at) }
 }
 
