@@ -547,6 +547,22 @@ test "files are added to any number of folders that are already there" with scen
   })
 }
 
+test "pages are saved beside the files that their folders already have" with scenarios {
+  with_tool(() => {
+    write_file("terms.tsv", "master\tmain\n")
+    for i, page in ["master\n", "Master, master\n", "MASTER\n"] {
+      write_file("doc/{i + 1}/a.md", page)
+    }
+
+    for i in 1..=2 { write_file("new/doc/{i}/pic.svg", "<svg/>\n") }
+    write_file("new/doc/3/a.md", "MAIN\n")
+    expect run_command("doc/1/a.md doc/2/a.md doc/3/a.md -g terms.tsv -o new")
+      == CommandResult { stdout: "4\tmaster\tmain\n" }
+    expect new_files().filter_map(read_file)
+      == ["main\n", "<svg/>\n", "Main, main\n", "<svg/>\n", "MAIN\n"]
+  })
+}
+
 test "a file that only begins like the new one, or stops short of it, isn't taken for it"
     with scenarios {
   with_tool(() => {
