@@ -563,6 +563,36 @@ test "pages are saved beside the files that their folders already have" with sce
   })
 }
 
+fn sync_count() -> Int {
+  Disk.sync.calls.size + Disk.sync_yielding.calls.size + FileControl.sync_filesystem.calls.size
+}
+
+// Of each four pages, the output has none of one's folders, some, all, and the new file too.
+test "whatever the output already has, a run syncs and locks no more than for a fresh one" (
+  picks: [u8; 16],
+) with scenarios {
+  set_time_limit(120s)
+  with_tool(() => {
+    names = List.filled_by(4 * picks.size, i => "{i}/part/a.md")
+    for i, name in names {
+      write_file(name, "cat")
+      write_file("new/{["old", "{i}/old", "{i}/part/old", name][(i + picks[i / 4]) % 4]}", "dog")
+    }
+
+    var costs = List<(Int, Int)>()
+    for out in ["fresh", "new"] {
+      (syncs, locks) = (sync_count(), FileControl.flock.calls.size)
+      expect run_command("{names.join(" ")} -g pairs -o {out}")
+        == CommandResult { stdout: counts(names.size, 0, 0) }
+      costs.push((sync_count() - syncs, FileControl.flock.calls.size - locks))
+    }
+
+    expect costs[1].0 <= costs[0].0 and costs[1].1 <= costs[0].1
+    power_loss()
+    expect names.all(name => read_file("new/{name}") == "dog")
+  })
+}
+
 test "a file that only begins like the new one, or stops short of it, isn't taken for it"
     with scenarios {
   with_tool(() => {
