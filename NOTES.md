@@ -100,6 +100,10 @@ The ticket for articles doesn't settle these. Each says what the program does to
   inside the output folder, named `.reterm-unfinished-` and 16 small hex digits. Only its owner can
   enter it. A killed run leaves it behind, and that user's next run that saves a file beside it
   removes it, unless the disk has no locks.
+- Folders that are already there share one hidden folder, in the first of them that will take it, if
+  they have the same disk, owner, group, mode and ACLs. So a new file gets the group and the ACL
+  that it would get if it were made in place. If the disk won't move a file from there to its own
+  folder, as between two quotas, it's written again in that folder. A pipe can't be, and fails.
 - Those hidden folders' names are reserved. A folder of yours with exactly such a name is removed
   like a killed run's, with all that's in it, even an input.
 - A large run syncs the output's whole disk, so it may wait for other programs' writes too. If a

@@ -88,6 +88,10 @@ group of terms to compare (src/prefilter.stet, src/search.stet). The cores share
 of about 256 KB (src/workers.stet). New files are written in a hidden folder, synced together, and
 only then given their names (src/batch.stet).
 
+Saving into folders that are already there takes about as long as into fresh ones, and no more file
+descriptors. That's if they're alike (src/homes.stet). Each other disk, owner, group, mode or ACL
+among them takes its own syncs, so 1,000 folders that all differ take some 3,000.
+
 bench/make_load.py writes 2 GB of manuals in four languages, with 800 pairs and 100 protected
 phrases. These times are for four cores of a Xeon, with the input cached. They include writing and
 syncing the new files, so they vary with the disk.
@@ -188,6 +192,8 @@ no more pieces are finished than were placed.
   ones included.
 - Reading an input's permissions and ACL, and giving its new file the mode that was worked out, even
   if the input changes mid-run.
+- That a new file gets its own folder's group and default ACL, wherever its stage is, and that
+  existing folders take no more syncs or locks than fresh ones.
 - That a file that fails stays in its stage, even on a disk that ignores case.
 - That two runs at once don't write over each other, or remove each other's stages.
 - That the command's text and counts are the very same as the plain version's, and the built

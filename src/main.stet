@@ -8,6 +8,7 @@ import system
 import unix { FileControl }
 import ./batch { Batch }
 import ./glossary { Glossary, Pair }
+import ./homes
 import ./output_names
 import ./stage
 import ./tally
@@ -98,8 +99,19 @@ fn run(options: Options, sizes: Sizes) -> u8 {
   out = io.Folder.open_or_create(options.out.path())
   setup = Setup(terms, sizes, output_names.are_nested(names))
   var totals = Totals { counts: List.filled(terms.pairs.size, 0) }
-  for homes in batch.plan(out, names) {
-    run_batch(setup, options.files, Batch(out, names, homes), edit totals)
+  files = List.filled_by(names.size, file => Size(file))
+  for groups in homes.shared(out, names, files).chunks(batch.max_groups) {
+    run_batch(setup, options.files, Batch(out, names, groups), edit totals)
+  }
+
+  // A disk may refuse a move between folders that seem alike, as it does between two quotas.
+  refused = files.filter(
+    file => totals.failures.get(file)?.reason == :cross_device
+      and workers.is_file(options.files[file].path())
+  )
+  for file in refused { _ = totals.failures.swap_remove(file) }
+  for groups in homes.separate(out, names, refused).chunks(batch.max_groups) {
+    run_batch(setup, options.files, Batch(out, names, groups), edit totals)
   }
 
   var exit_code: u8 = 0
@@ -134,7 +146,7 @@ claim before io.Folder.create_new(_, path) { stage.is_in_stage(path) }
 claim before io.Folder.open_to_write(_, path) { stage.is_in_stage(path) }
 claim never uses io.Folder.open_to_write except [stage.Stage.reopen]
 
-claim never uses io.Folder.rename_new except [batch.Batch.publish_home]
+claim never uses io.Folder.rename_new except [batch.Batch.publish_group]
 
 // Only what's in a stage is moved, and only stages are removed.
 claim before io.Folder.rename_new(_, from, _) { stage.is_in_stage(from) }

@@ -593,6 +593,59 @@ test "whatever the output already has, a run syncs and locks no more than for a 
   })
 }
 
+test "a folder on another disk gets its files, and they last" with scenarios {
+  with_tool(() => {
+    write_file("new/part/old.md", "old")
+    main_host().edit_disk(disk => disk.mount("new/part"))
+    expect run_command("a.md part/b.md -g pairs -p keep -o new")
+      == CommandResult { stdout: counts(3, 1, 1) }
+    expect FileControl.rename_new_in.calls.size == 2
+    power_loss()
+    expect new_files() == ["new/a.md", "new/part/b.md", "new/part/old.md"]
+    expect read_file("new/part/b.md") == "Dog and dog"
+  })
+}
+
+test "a file whose move between two folders is refused is written again, and counted once"
+    with scenarios {
+  with_tool(() => {
+    write_file("new/part/old.md", "old")
+    FileControl.rename_new_in.answer_next(:failed(:cross_device))
+    expect run_command("a.md part/b.md -g pairs -p keep -o new")
+      == CommandResult { stdout: counts(3, 1, 1) }
+    expect new_files() == ["new/a.md", "new/part/b.md", "new/part/old.md"]
+  })
+}
+
+test "a folder that can't be written to fails its own files, and no others" with scenarios {
+  with_tool(() => {
+    write_file("new/part/old.md", "old")
+    (closed, failed, table) =
+      each(("new", "a.md", counts(2, 0, 0)), ("new/part", "part/b.md", counts(1, 1, 1)))
+    file_details.chmod(system.any_path(closed), 0o555)
+    expect run_command("a.md part/b.md -g pairs -p keep -o new") == CommandResult {
+      exit_code: 1,
+      stdout: table,
+      stderr: "reterm: new/{failed}: access is denied\n",
+    }
+  })
+}
+
+test "a stage that can't be locked isn't left behind" with scenarios {
+  with_tool(() => {
+    FileControl.flock.answer_next(:failed(:too_many))
+    expect run_command("a.md -g pairs -o new").exit_code == 1
+    expect io.list_names("new") == []
+  })
+}
+
+test "two runs at once can add to the same folders, in either order" with scenarios {
+  with_tool(() => {
+    write_file("new/part/old.md", "old")
+    check_concurrent("a.md part/b.md -g pairs -o new", "part/b.md a.md -g pairs -o new")
+  })
+}
+
 test "a file that only begins like the new one, or stops short of it, isn't taken for it"
     with scenarios {
   with_tool(() => {

@@ -53,6 +53,7 @@ pub fn Stage.new(out: io.Folder, home: HomePath) -> Stage {
     lock = out.subfolder(path).lock(wait: 0s) catch e {
       if e.reason is :unsupported { return Stage { path, lock: none } }
       if e.reason is :busy | :missing { continue }
+      Stage { path, lock: none }.remove(out)
       fail e
     }
 

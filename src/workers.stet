@@ -65,7 +65,7 @@ pub fn create_all(setup: Setup, inputs: [cli.File], files: Batch) -> List<Job> {
   jobs
 }
 
-fn is_file(input: Path) -> Bool {
+pub fn is_file(input: Path) -> Bool {
   (io.stat(input) catch _ { none })?.kind == :file
 }
 

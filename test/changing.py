@@ -23,7 +23,7 @@ def pause_when(is_time, save):
 
 def is_writing():
     try:
-        return any(staged.stat().st_size > 0 for staged in Path("new").glob(".*/a.md"))
+        return any(staged.stat().st_size > 0 for staged in Path("new").glob(".*/*"))
     except FileNotFoundError:
         return False
 

@@ -1,16 +1,25 @@
 #!/usr/bin/env python3
 # Saves 1,000 pages into folders that are already there, with few file descriptors to do it.
+# Each must get the group and the ACL that a file made in its own folder gets.
+import errno
 import os
 import resource
+import struct
 import subprocess
 import time
 from pathlib import Path
 
+os.umask(0o022)
 Path("pairs").write_text("master\tmain\n")
 pages = [Path(f"doc/{number}/index.md") for number in range(1000)]
 for page in pages:
     page.parent.mkdir(parents=True)
     page.write_text(f"master of {page}\n")
+
+
+def access_of(path):
+    acls = [os.getxattr(path, name) for name in os.listxattr(path) if "acl" in name]
+    return path.stat().st_mode, path.stat().st_gid, acls
 
 
 def check(out, prepare=None):
@@ -30,7 +39,34 @@ def check(out, prepare=None):
     assert (run.returncode, run.stdout) == (0, b"1000\tmaster\tmain\n"), f"{out}: {run.returncode}"
     assert all((out / page).read_text() == f"main of {page}\n" for page in pages), f"{out} differs"
     assert not list(out.rglob(".*")), f"{out} has hidden folders"
+    for page in pages:
+        in_place = (out / page).with_name("in-place.md")
+        in_place.touch()
+        assert access_of(out / page) == access_of(in_place), f"{out / page} has other permissions"
 
 
 check(Path("fresh"))
 check(Path("ready"), lambda folder, number: None)
+
+
+def set_group(folder, number):
+    os.chown(folder, -1, groups[number % len(groups)])
+    folder.chmod(0o2755 if number % 3 else 0o755)
+
+
+# The entries are the owner, one more user, the group, the mask and the others.
+def set_default_acl(folder, number):
+    entries = [(1, 7), (2, 5), (4, 5), (16, 5), (32, 5 * (number % 2))]
+    acl = b"".join(struct.pack("<HHI", *entry, 1000 + number % 100) for entry in entries)
+    if number % 7:
+        os.setxattr(folder, "system.posix_acl_default", struct.pack("<I", 2) + acl)
+
+
+groups = [0, 12345] if os.getuid() == 0 else [os.getgid(), *os.getgroups()]
+check(Path("groups"), set_group)
+try:
+    check(Path("acls"), set_default_acl)
+except OSError as error:
+    if error.errno != errno.ENOTSUP:
+        raise
+    print("this disk has no ACLs, so they weren't tried")
