@@ -334,6 +334,24 @@ test "only the pair that's replaced gives an article, if it has one" with scenar
   )
 }
 
+test "of terms that begin alike, the longest that's whole and isn't protected wins" with scenarios {
+  page = "https://docs.example.com/guide/page-"
+  var pairs = "{page}1\tone\n{page}12\ttwelve\n{page}1/faq\thelp\n{page}2\ttwo\n"
+  var table = "2\t{page}1\tone\n1\t{page}12\ttwelve\n1\t{page}1/faq\thelp\n0\t{page}2\ttwo\n"
+  for number in 1000..each(1000, 1300) {
+    pairs.add("{page}{number}\tother\n")
+    table.add("0\t{page}{number}\tother\n")
+  }
+
+  expect_page(
+    pairs,
+    "faq.html\n",
+    "{page}1 {page}12 {page}123 {page}1/faq {page}1/faq.html\n",
+    "one twelve {page}123 help one/faq.html\n",
+    table,
+  )
+}
+
 test "a file that fails isn't counted, and doesn't stop the others" with scenarios {
   with_tool(() => {
     write_file("latin1", concat(["cat caf", [0xe9]]))
