@@ -104,12 +104,21 @@ syncing the new files, so they vary with the disk.
 With a third column on every pair, those manuals take about a tenth longer.
 
 A piece ends at white space that no phrase could span, with no invisible character beside it, and
-with a third column, not after "a" or "an". A file that has none, a file that changes while it's read, or a pipe is held in memory whole.
-That takes about twice its size, and some 20 bytes for each possible match. Terms that share their
-first word (up to 8 bytes of it) and the next 8 bytes are all possible matches at once. Here `_`
-ends a word too, so `config_option_…` is such a start. A thousand of those are over ten times
-slower, and 2,000 can take 50 times the size of a text that's full of them. A protected phrase that
-begins with `>` takes time by the square of the number of empty quoted lines in a row.
+with a third column, not after "a" or "an". A file that has none, a file that changes while it's
+read, or a pipe is held in memory whole. That takes about twice its size, and some 20 bytes for each
+possible match. A protected phrase that begins with `>` takes time by the square of the number of
+empty quoted lines in a row.
+
+Where many terms or protected phrases begin alike, a tree tells them apart (src/tree.stet). On
+500,000 short lines with a term on each, they take at most about twice the time and the memory of
+terms that differ in their first word. The tree doesn't look at white space, `>` or invisible
+characters, so phrases that differ only in those are still compared one by one.
+
+| Terms | Time | With the number in the first word |
+|-|-:|-:|
+| 20,000 like `https://docs.example.com/guide/page-123` | 0.29 s | 0.20 s |
+| 100,000 like `PN-123456` | 0.6 s | 0.6 s |
+| 1,000 like `config_option_123` | 0.04 s | 0.035 s |
 
 With `--markdown`, 350 MB of those manuals in one file take 0.45 s and 13 MB, against 0.25 s
 without. A piece then also has to end before an empty line, after one that doesn't end in white
@@ -202,3 +211,4 @@ no more pieces are finished than were placed.
   are never closed doesn't slow it down.
 - That a third column takes seconds and little memory on 200 MB, and that a long gap or run of marks
   doesn't slow it down.
+- That terms which begin alike take about the time and the memory of others.

@@ -71,19 +71,19 @@ pub fn parse_pairs(text: Str) -> List<Pair> {
 
 const line_ends = ascii_set("\n\r")
 
-// Reads a phrase from each line that isn't blank. Any text is a phrase, so nothing would notice if
-// lines that end in a CR alone were run together.
+// Reads a phrase from each line that isn't blank, once. Any text is a phrase, so nothing would
+// notice if lines that end in a CR alone were run together.
 pub fn parse_phrases(text: Str) -> List<Term> {
-  var phrases = List<Term>()
+  var phrases = Set<Term>()
   for line in text.split_in(line_ends) {
     visible = unicode.trim_where(line, c => letters.is_blank(c) or c == '\u{feff}')
-    phrases.push(Term.of(copy visible) else continue)
+    phrases.add(Term.of(copy visible) else continue)
 
     // An invisible end can make an edge that the phrase lacks without it, as in "a", U+FE0F, "b".
-    if trim(line) != visible { phrases.push(Term(copy trim(line))) }
+    if trim(line) != visible { phrases.add(Term(copy trim(line))) }
   }
 
-  phrases
+  phrases.keys()
 }
 
 // Returns a protected phrase with one space in place of each run of white space and the invisible

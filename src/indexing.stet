@@ -1,6 +1,11 @@
 // Builds the index of a glossary's phrases.
 part of search
 
+// A walk down the tree takes about as long as reading this many lanes, or as comparing the text
+// with this many phrases that the lanes can't tell apart.
+const max_slot_size = 128
+const max_lookalikes = 16
+
 // `tags` has a number for each pair, which its hits carry, to save the caller from looking it up.
 pub fn Index.new(terms: Glossary, tags: [u32]) -> Index {
   claim identical(result.terms, terms) and result.tags == tags
@@ -19,13 +24,19 @@ pub fn Index.new(terms: Glossary, tags: [u32]) -> Index {
   prove every next in openings { keys.has(next.key) }
   slot_shift = 64 - ((keys.size + 1) * slots_per_key).bit_width()
   slots = group_by_slot(openings, phrases, slot_shift)
-  (table, first_rows) = fill_table(slots, phrases, tags)
+  is_crowded = slots.map(slot => is_crowd(slot))
+  crowd = list_crowd(lists, is_crowded, slot_shift)
+  tree = Tree(phrases, crowd)
+  (table, first_rows) = fill_table(slots + node_slots(tree, lists, phrases), phrases, tags)
   Index {
     prefilter: Prefilter(phrases, keys),
     phrases,
     slot_shift,
     first_rows,
     table,
+    is_crowded,
+    has_crowds: not crowd.is_empty(),
+    tree,
     terms: proof_only(terms),
     tags: proof_only(tags),
     openings: proof_only(lists),
@@ -72,6 +83,52 @@ fn group_by_slot(openings: [Opening], phrases: [Phrase], shift: SlotShift) -> Li
   }
 
   slots
+}
+
+fn is_crowd(slot: [Opening]) -> Bool {
+  slot.size > max_slot_size
+    or (slot.size > max_lookalikes
+      and slot.size - Set.of(slot.map(next => next.tail)).size > max_lookalikes)
+}
+
+// Returns the numbers of the phrases that are in a crowded slot.
+fn list_crowd(lists: [List<Opening>], is_crowded: [Bool], shift: SlotShift) -> List<Size> {
+  claim every number, list in lists {
+    if any next in list { is_crowded.get(slot_of(next.key, shift)) == true } { result.has(number) }
+  }
+
+  var crowd = List<Size>()
+  for number, list in lists {
+    if list.any(next => is_crowded[slot_of(next.key, shift)]) { crowd.push(number) }
+  }
+
+  crowd
+}
+
+fn node_slots(tree: Tree, lists: [List<Opening>], phrases: [Phrase]) -> List<List<Opening>> {
+  proved require are_openings_of(phrases, lists)
+  claim every slot in result { is_longest_first(slot, phrases) }
+  claim every node: Size {
+    every number, list in lists {
+      if tree.offers(node, number) {
+        result.get(node) is some(slot) and every next in list { slot.has(next) }
+      }
+    }
+  }
+
+  tree.list_offers().map(numbers => slot_for(numbers, lists, phrases))
+}
+
+fn slot_for(numbers: [Size], lists: [List<Opening>], phrases: [Phrase]) -> List<Opening> {
+  proved require are_openings_of(phrases, lists)
+  claim is_longest_first(result, phrases)
+  claim every number in numbers {
+    lists.get(number) is some(list) and every next in list { result.has(next) }
+  }
+
+  var slot = numbers.flat_map(number => lists[number])
+  slot.sort_by_int(next => -size_of(phrases, next))
+  slot
 }
 
 // Also returns each slot's first row.

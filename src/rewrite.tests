@@ -221,6 +221,31 @@ test "hundreds of terms give the plain search's output" (seed: u64) {
   expect_plain_result(seed, 300, 400)
 }
 
+test "terms and phrases that begin alike give the plain search's output" (
+  seed: u64,
+  is_markdown: Bool,
+) {
+  set_time_limit(120s)
+  sample = samples.any_sample(seed, 200, 700, is_markdown, begin_alike: true)
+  actual = rewrite(sample.glossary, sample.text)
+  expect (actual.bytes.utf8_lossy(), actual.counts)
+    == (sample.expected.text, sample.expected.counts)
+}
+
+test "a protected phrase comes through in all its forms, among many that begin alike" (seed: u64) {
+  set_time_limit(120s)
+  (terms, page) = samples.any_protected_page(seed, has_invisibles: true)
+  others = List.filled_by(150, number => glossary.Term("{terms.protected[0]} {number}"))
+  expect rewrite(Glossary { ..terms, protected: terms.protected + others }, page).bytes.utf8()
+    == page
+}
+
+test "terms that begin alike are found, however many marks they begin with" {
+  marks = ">".repeat(each(1, 15, 16, 17, 18, 40))
+  pairs = List.filled_by(150, number => "{marks}{number}\t{number}\n").join("")
+  expect rewritten(pairs, "", "{marks}7 >{marks}149 {marks}150") == "7 >149 {marks}150"
+}
+
 test "a text of several chunks gives the plain search's output" (seed: u64) {
   set_time_limit(120s)
   expect_plain_result(seed, 5, 8300)

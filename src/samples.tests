@@ -117,11 +117,16 @@ fn with_any_apostrophes(edit rng: random.Rng, text: Str) -> Text {
   out
 }
 
-// Returns at most `count` phrases, which differ by more than their case.
-fn any_phrases(edit rng: random.Rng, count: Int) -> List<Text> {
+// Returns at most `count` phrases, which begin with `start` and differ by more than their case.
+fn any_phrases(edit rng: random.Rng, count: Int, start: Str) -> List<Text> {
   var phrases = List<Text>(), seen = Set<List<Char>>()
   for _ in 0..count {
-    var phrase = if phrases.size > 0 and rng.below(3) == 0 { pick(edit rng, phrases) } else { "" }
+    var phrase = if phrases.size > 0 and rng.below(3) == 0 {
+      pick(edit rng, phrases)
+    } else {
+      copy start
+    }
+
     for _ in 0..=rng.below(4) { phrase.add(any_part(edit rng)) }
     trimmed = unicode.trim(phrase)
     if not trimmed.is_empty() and seen.add(plain.folded_chars(trimmed)) { phrases.push(trimmed) }
@@ -167,10 +172,16 @@ pub fn any_sample(
   text_size: Int,
   is_markdown: Bool = false,
   has_articles: Bool = false,
+  begin_alike: Bool = false,
 ) -> Sample {
   var rng = random.new(seed)
-  terms = any_phrases(edit rng, term_count)
-  var protected = any_phrases(edit rng, rng.below(4) + term_count / 16)
+  var start = ""
+  if begin_alike {
+    for _ in 0..=rng.below(20) { start.add(any_part(edit rng)) }
+  }
+
+  terms = any_phrases(edit rng, term_count, start)
+  var protected = any_phrases(edit rng, rng.below(4) + term_count / 16, start)
   if has_articles {
     protected.push(pick(edit rng, ["an", "(a", "a *", "*", "[", "z a"]))
   }

@@ -3,7 +3,8 @@
 // Each stage costs more than the last, and sees far fewer positions:
 // 1. The prefilter's vector lookups keep the positions whose first bytes some phrase has.
 // 2. A position's key picks a small group of phrases. One vector compares the next eight bytes of
-//    the sketch with seven of them, so phrases that share a first word cost no more than one.
+//    the sketch with seven of them, so phrases that share a first word cost no more than one. If
+//    the group is a crowd, a walk down a tree picks a small one in its place.
 // 3. What's left is compared with the text itself. Only that can accept a match.
 part indexing, proofs/hits, proofs/index, proofs/matches
 
@@ -19,6 +20,7 @@ import ./phrase { Phrase }
 import ./prefilter { Chunk, Prefilter, chunk_size }
 import ./rules
 import ./sketch
+import ./tree { Tree }
 
 const lane_count = 8
 
@@ -44,13 +46,17 @@ type Table {
   openings: ProofOnly<List<List<Opening>>> = proof_only([[]]),
 }
 
-// A hash table of the phrases, by their keys. In each slot, longer phrases come first.
+// A hash table of the phrases, by their keys. In each slot, longer phrases come first. After
+// the keys' slots, there's one for each of the tree's nodes.
 pub type Index {
   phrases: List<Phrase>,  // The terms come first, so a term's number is its pair's.
   prefilter: Prefilter,
   slot_shift: SlotShift,
   first_rows: List<u32>,  // for each slot, where an empty one has row 0
   table: Table,
+  is_crowded: List<Bool>,  // for each of the keys' slots
+  has_crowds: Bool,
+  tree: Tree,  // of the crowded slots' phrases
   pub readonly terms: ProofOnly<Glossary>,
   pub readonly tags: ProofOnly<List<u32>>,
   openings: ProofOnly<List<List<Opening>>>,  // of each phrase
@@ -72,6 +78,11 @@ pub type Index {
         and @table.leads_to(row, next)
     }
   }
+
+  // If that slot is crowded, the phrase is in the tree too, and in the slot of each node that
+  // offers it.
+  claim are_in_tree(@tree, @phrases, @openings, @is_crowded, @slot_shift)
+  claim are_offered(@tree, @openings, @table, @first_rows, @is_crowded.size)
 
 // A position where the phrases in some lanes of a row may stand. `tag` is the longest one's, if
 // they're terms.
@@ -116,6 +127,7 @@ pub fn Index.find_hits(self, text: [u8], edit hits: Hits) {
 
     @prefilter.scan(text, start, edit hits.chunk)
     @make_probes(hits.chunk, edit hits.probes)
+    if @has_crowds { @avoid_crowds(text, start, hits.chunk, edit hits.probes) }
     count = @try_first_rows(hits.chunk.count, edit hits.probes)
     @add_hits(start, proof_only(min(start + chunk_size, text.size)), count, edit hits)
     prove every at in start..min(start + chunk_size, text.size) {
@@ -161,6 +173,26 @@ simd fn Index.make_probes(self, chunk: Chunk, edit probes: Probes) {
       prove words[i - at] == chunk.sketch.load_le64(chunk.passed[i])
       prove probes.tails[i] == probe_at(chunk, chunk.passed[i]).tail
     }
+  }
+}
+
+// Sends each probe of a crowded slot to the slot of the tree's node for its position.
+fn Index.avoid_crowds(self, text: [u8], chunk_start: Size, chunk: Chunk, edit probes: Probes) {
+  proved require every offset in chunk.passed[..chunk.count] { offset < chunk_size }
+  proved require every i in 0..chunk.count { @is_probe(chunk, probes, i) }
+  claim every i in 0..chunk.count { @is_routed(text, chunk_start, chunk, probes, i) }
+
+  for i in 0..chunk.count {
+    invariant every j in 0..i { @is_routed(text, chunk_start, chunk, probes, j) }
+    invariant every j in i..chunk.count { @is_probe(chunk, probes, j) }
+
+    offset = chunk.passed[i]
+    key = sketch.key_of(chunk.sketch.load_le64(offset))
+    if not @is_crowded[slot_of(key, @slot_shift)] { continue }
+    node = @tree.walk(text, chunk_start + offset) else continue
+    probes.rows[i] = @first_rows[@is_crowded.size + node]
+    proof node_has_crowd(self, text, chunk_start + offset, key, node)
+    proof probe_is_loaded(chunk, offset)
   }
 }
 

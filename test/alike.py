@@ -49,3 +49,14 @@ def check(shape, twin, count):
 check("config_option_{}", "option{}_config", 1000)
 check("PN-{:06}", "PN{:06}", 100_000)
 check("https://docs.example.com/guide/page-{}", "p{}://docs.example.com/guide/page-https", 20_000)
+check("the {} project", "p{} the project", 20_000)
+check("Документация-{}", "д{}-окументация", 5000)
+check("設定の項目{}", "{}設定の項目", 5000)
+check("x" * 100 + "{}", "{}" + "x" * 100, 2000)
+
+# A walk from each of these marks to the next letter would take hours.
+Path("pairs").write_text("".join(f">{number}\tnew\n" for number in range(200)))
+Path("a.md").write_text(">" * 2_000_000 + " >7")
+command = ["timeout", "20", os.environ["PROGRAM"], "a.md", "-g", "pairs", "-o", "new"]
+subprocess.run(command, check=True, stdout=subprocess.DEVNULL)
+assert Path("new/a.md").read_text() == ">" * 2_000_000 + " new"

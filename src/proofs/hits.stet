@@ -162,6 +162,41 @@ spec fn Index.is_probe(self, chunk: Chunk, probes: Probes, i: Int) -> Bool {
     and @first_rows.get(slot_of(probe.key, @slot_shift)) == probes.rows[i]
 }
 
+// The row leads to each opening with this key, of each phrase that stands at `start`.
+spec fn Index.serves(self, row: Int, key: u64, text: [u8], start: Int) -> Bool {
+  opaque
+
+  every number, list in @openings {
+    every next in list {
+      if next.key == key and @stands(number, text, start) { @table.leads_to(row, next) }
+    }
+  }
+}
+
+// The probe has the row of its key's slot, or one that's as good for its position.
+spec fn Index.is_routed(
+  self,
+  text: [u8],
+  chunk_start: Int,
+  chunk: Chunk,
+  probes: Probes,
+  i: Int,
+) -> Bool {
+  if not (0 <= i < chunk_size) { return false }
+  probe = probe_at(chunk, chunk.passed[i])
+  @is_probe(chunk, probes, i)
+    or (probes.tails[i] == probe.tail
+      and @serves(probes.rows[i], probe.key, text, chunk_start + chunk.passed[i]))
+}
+
+proof fn node_has_crowd(index: Index, text: [u8], start: Int, key: u64, node: Size) {
+  require index.is_crowded.get(slot_of(key, index.slot_shift)) == true
+  require index.tree.offers_all(node, text, start)
+  claim if index.first_rows.get(index.is_crowded.size + node) is some(row) {
+    index.serves(row, key, text, start)
+  }
+}
+
 proof fn probe_is_loaded(chunk: Chunk, offset: Int) {
   require 0 <= offset < chunk_size
 
@@ -269,7 +304,7 @@ proof fn chunk_has_hit(index: Index, text: [u8], start: Int, hits: Hits, at: Int
     }
   }
 
-  require every i in 0..chunk.count { index.is_probe(chunk, hits.probes, i) }
+  require every i in 0..chunk.count { index.is_routed(text, start, chunk, hits.probes, i) }
   require every i in 0..chunk.count { index.has_probe_hits(hits, start, i) }
 
   claim index.has_hit(hits.terms, hits.protected, at, number)
@@ -297,7 +332,7 @@ proof fn chunk_has_hit(index: Index, text: [u8], start: Int, hits: Hits, at: Int
       }
     }
   } by {
-    prove index.is_probe(chunk, hits.probes, i) and next.phrase == number
+    prove index.is_routed(text, start, chunk, hits.probes, i) and next.phrase == number
     prove index.table.leads_to(hits.probes.rows[i], next)
     prove any row in 0..index.table.rows.size {
       index.openings_in(row).has(next)

@@ -90,3 +90,38 @@ spec fn Table.leads_to(self, first: Int, next: Opening) -> Bool {
 spec fn Table.extends(self, before: Table) -> Bool {
   before.rows.is_prefix_of(@rows) and before.openings.is_prefix_of(@openings)
 }
+
+spec fn are_in_tree(
+  tree: Tree,
+  phrases: [Phrase],
+  lists: [List<Opening>],
+  is_crowded: [Bool],
+  shift: SlotShift,
+) -> Bool {
+  opaque
+
+  every number, list in lists {
+    if any next in list { is_crowded.get(slot_of(next.key, shift)) == true } {
+      phrases.get(number) is some(found) and tree.has(number, found.pattern())
+    }
+  }
+}
+
+spec fn are_offered(
+  tree: Tree,
+  lists: [List<Opening>],
+  table: Table,
+  first_rows: [u32],
+  first_slot: Int,
+) -> Bool {
+  opaque
+
+  every node: Size {
+    every number, list in lists {
+      if tree.offers(node, number) {
+        first_rows.get(first_slot + node) is some(row)
+          and every next in list { table.leads_to(row, next) }
+      }
+    }
+  }
+}
