@@ -1,13 +1,8 @@
 # Notes
 
 ## Open questions
-The ticket for articles doesn't settle these. Each says what the program does today.
-
-- **Does an article change if it's protected, in markup, or part of a term that's replaced?** No,
-  since rules 1, 9 and 2 come first. With "Vitamin A" protected, "Vitamin A socket" gives "Vitamin A
-  endpoint". The term after it is still replaced and counted.
-- **May the run of spaces after an article be empty?** No, so `a[socket]` and `a*socket` keep their
-  "a".
+- **Should folders that all differ in owner, group, mode or ACL be as fast as fresh ones?** Today
+  each kind takes its own syncs, so that a new file gets just what it would get in place (rule 8).
 
 ## Rules that must always hold
 1. My protected phrases are never touched, even by a term that only overlaps one. No invisible
@@ -23,7 +18,8 @@ The ticket for articles doesn't settle these. Each says what the program does to
 7. None of my files is ever overwritten, and no new file is left half written.
 8. A new file gives its group and others no permission that its input denies them, and they can't
    read it while it's being written. The exception is a disk that can't change permissions, where
-   they may be able to write or run it, but still not to read it.
+   they may be able to write or run it, but still not to read it. Users and groups that an output
+   folder's default ACL names count as the file's group.
 9. With `--markdown`, all markup comes through byte for byte, wherever it falls and however long it
    is, in a file of any size.
 10. A third column never changes which terms are replaced, or their counts.
@@ -39,6 +35,8 @@ The ticket for articles doesn't settle these. Each says what the program does to
   case, or of a dot between two of the digits 0 to 9. So `can` misses "can't", and `version 2`
   misses "version 2.5". A term may contain one, as `won't` does, and a shorter term at the same
   place still applies. None of this limits a protected phrase.
+- Any other apostrophe, and a comma between digits, is an edge. So with `he` to `they`, "he's" gives
+  "they's", and with `500` to `600`, "1,500" gives "1,600".
 - Only the text on both sides makes an edge, so `.NET` matches in "ASP.NET".
 - In Chinese, Japanese, Thai, Lao, Khmer and Burmese, which have no spaces, a term may start or end
   at any character, but doesn't part one from its marks.
@@ -69,7 +67,9 @@ The ticket for articles doesn't settle these. Each says what the program does to
   key", even at a sentence's start. All capitals are still carried over, and so is a title with more
   capitalized later words than the glossary's old term has, as in "API Key" for `api key`.
 - In any other mix of cases that fits no row of README.md's table, only the words' first letters
-  count. If those fit no row either, as in "sign In", the new term is as written.
+  count. If those fit no row either, just the first word's capital is carried over. So with `terms
+  of use` to `terms of service`, "Terms of Use" gives "Terms of service". If it has none, as in
+  "sign In", the new term is as written.
 - The glossary's own capitals are meant. With `Widget` to `gadget`, "Widget" becomes "gadget" even
   at a sentence's start. Its later capitals stay unless the text has none at all, so with `Sign In`
   to `Log On`, "Sign in" becomes "Log On".
@@ -85,7 +85,9 @@ The ticket for articles doesn't settle these. Each says what the program does to
 - A new file has the usual permissions, less any that its input denies the group or others. With
   umask 022, 0600 and 0640 stay, and 0444 and 0755 give 0644. A file that's already there keeps its
   own. Only the input's own permissions count, and not its folders'. A shell's pipe usually has
-  0600. New folders have the usual permissions, and an output folder's default ACL still applies.
+  0600. New folders have the usual permissions.
+- An output folder's default ACL still applies, as far as the new file's group permissions allow. So
+  a user whom it names may read the new file of a page with 0640, but not of one with 0600.
 - A new file gets the usual group, and not its input's. If those differ, or the input has an ACL,
   the new file's group and others get only what the input denies nobody. So 0644 stays 0644, but
   0640 gives 0600.
@@ -121,7 +123,10 @@ The ticket for articles doesn't settle these. Each says what the program does to
   byte-order mark (anywhere in the file), any of Unicode's white space, or one of `(`, `[`, `"`,
   `“`, `*` and `>`.
 - Between it and the term is a run of spaces, tabs and at most one line break (LF or CRLF), then any
-  number of `*`, `_` and `[`. That gap stays as it is.
+  number of `*`, `_` and `[`. That gap stays as it is. The run can't be empty, so `a[socket]` and
+  `a*socket` keep their "a".
+- An article stays if it's protected, in markup, or part of a term that's replaced. With "Vitamin A"
+  protected, "Vitamin A socket" gives "Vitamin A endpoint". The term is still replaced and counted.
 - Its first letter stays, and an n is added or dropped. An added n is a capital only after "A", and
   only if all capitals were carried over to the term. So with `CPU` to `engine`, "A CPU" gives "An
   engine". An n that's already there keeps its case.
@@ -147,7 +152,9 @@ The ticket for articles doesn't settle these. Each says what the program does to
 - So is a fence that starts four or more columns further in than the one that opened its block.
   Columns count from the line's start, with a tab stop at every fourth.
 - **Inline code** is a run of backticks, through the next run of exactly that length in its
-  paragraph.
+  paragraph. List items, headings and table rows don't end a paragraph. So a lone backtick in one
+  pairs with the first of the next inline code, and that code is then prose. With no other in its
+  paragraph, a lone backtick is prose itself.
 - A **comment** is `<!--` through the next `-->` after it. So `<!-->` isn't a whole one, and runs
   on to the next `-->`, or the file's end.
 - A **tag** is `<` and an ASCII letter or `/`, through the next `>` in its paragraph, even if that's

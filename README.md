@@ -22,16 +22,19 @@ Each line of the glossary has an old term, a tab and a new term, and perhaps a t
 Each line of a `--protect` file has a phrase. Give one glossary, and as many input and `--protect`
 files as you like. All are UTF-8.
 
-A new file is no more open than its input, so a page with mode 0600 gets a new file with 0600.
+A new file is no more open than its input, so a page with mode 0600 gets a new file with 0600. The
+exception is an output folder's default ACL: a user whom that names may do what the new file's group
+may, and so can read the new file of a page with 0640.
 
 The exit code is 0 if all went well, and 1 if a file failed, in which case the others are still
 written and counted. It's 2 if the run couldn't start, as with a bad glossary.
 
 ## What gets replaced
-Terms match in any case, but never start or end inside a word, a contraction such as "can't" or a
-number such as "2.5". A match that overlaps a protected phrase is ignored. Of the rest, the earliest
-wins, and then the longest. Replacement text is never searched, so two terms can swap. With the pair
-`sign in` and `log on`:
+Terms match in any case, but never start or end inside a word, at the apostrophe of n't, as in
+"can't", or at a dot between digits, as in "2.5". Other contractions and numbers can be split: `he`
+matches in "he's", and `500` in "1,500". A match that overlaps a protected phrase is ignored. Of the
+rest, the earliest wins, and then the longest. Replacement text is never searched, so two terms can
+swap. With the pair `sign in` and `log on`:
 
 | Found | Written |
 |-|-|
@@ -40,7 +43,9 @@ wins, and then the longest. Replacement text is never searched, so two terms can
 | Sign In | Log On |
 | SIGN IN | LOG ON |
 
-A name such as "WiFi" or "API key" doesn't pass on its capital, and gets the new term as written.
+A name such as "WiFi" or "API key" doesn't pass on its capital, and gets the new term as written. A
+title with a small word passes on just its first capital: with `terms of use` and `terms of
+service`, "Terms of Use" gives "Terms of service".
 
 A protected phrase is found in any case, with `'` or `’`, inside `_…_`, and wrapped over lines, even
 in a `>` quotation. An invisible character beside its words, such as the U+FE0F that an emoji picker
@@ -79,6 +84,8 @@ ends inside an entity, so `copy` leaves `&copy;` alone. Link text and labels are
 - Indented code, front matter and text between tags are prose, even in `<code>` or `<script>`.
 - A link's `#anchor` doesn't follow a renamed heading.
 - An unclosed code block or comment runs to the file's end, with no warning.
+- A lone backtick pairs with the next one before an empty line, even in another list item, heading
+  or table cell. The inline code that this one should have opened is then replaced as prose.
 
 [NOTES.md](NOTES.md) has the finer rules, and the open questions.
 

@@ -1,4 +1,6 @@
 # Reviews
+Both reviews' bugs have been fixed, and so have the fences, the entities, the invisible characters
+and the terms that begin alike. The owner has settled their other questions as the program was.
 
 ## 2027-01-07, at 175e399
 One bug was found, and it's a narrow one.

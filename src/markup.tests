@@ -65,6 +65,7 @@ test "inline code ends at a run that's just as long, in its paragraph" {
       "a «`b`» c «``d ` e ``` f``» g",
       "«`a\n> b\r\nc`» d\n«```e```» f",
       "`` a «`b`» c",
+      "- a «`\n- b `»c`",
       "`a\n\nb`\r\n \t>\r\nc`\n«- ~~~\n`»",
       "«`<!--`» a «<!-- ` -->» b `",
     )

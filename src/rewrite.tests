@@ -35,6 +35,11 @@ test rewritten {
   "", "", "a"                                       => "a"
 }
 
+test "other contractions and numbers are split, and a title with a small word isn't kept" {
+  pairs = "he\tthey\n500\t600\nterms of use\tterms of service"
+  expect rewritten(pairs, "", "he's 1,500 Terms of Use") == "they's 1,600 Terms of service"
+}
+
 fn all_texts(parts: [Text], count: Int) -> List<Text> {
   if count == 0 { return [""] }
   all_texts(parts, count - 1).flat_map(start => parts.map(part => start + part))

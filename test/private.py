@@ -51,6 +51,13 @@ try:
     assert new_mode(page_with_acl("one-reader.md", user=4, group=0, others=0)) == 0o600
     assert new_mode(page_with_acl("all-but-one.md", user=0, group=4, others=4)) == 0o600
     assert new_mode(page_with_acl("one-writer.md", user=6, group=4, others=4)) == 0o644
+
+    # A user whom the folder's default ACL names gets no more than the group's bits.
+    acl = os.getxattr("one-reader.md", "system.posix_acl_access")
+    os.setxattr("new", "system.posix_acl_default", acl)
+    assert new_mode(page("for-group.md", 0o640)) == 0o640
+    assert "system.posix_acl_access" in os.listxattr("new/for-group.md")
+    assert new_mode(page("for-owner.md", 0o600)) == 0o600
 except OSError as error:
     if error.errno != errno.ENOTSUP:
         raise
