@@ -237,7 +237,6 @@ pub proof fn keeps_article(cuts: Cuts, text: [u8], cut: Int, found: Match) {
   term = cuts.terms.pairs[found.pair].old_term
   letters.folds_well(char_in(term, 0))
   letters.folds_well(char_in(text, cut))
-  letters.bytes_are_char(letters.folded_from(term, 0), 0, letters.fold(char_in(term, 0)))
   prove may_end_article(text, cut) == false
 }
 

@@ -66,7 +66,6 @@ pub proof fn same_in_part(text: [u8], from: Int, to: Int, at: Int) {
   prove every span: Span {
     if is_entity(text, span) and span.start < at < span.end { is_inside_one(part, at - from) }
   } by {
-    prove from <= span.start and span.end <= to
     prove is_entity(part, Span { start: span.start - from, end: span.end - from })
   }
 }

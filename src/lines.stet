@@ -99,9 +99,7 @@ fn column_after(margin: [u8]) -> Size {
   claim result == markdown.column_after(margin)
 
   var column: Size = 0
-  for at, byte in margin {
-    invariant column == markdown.column_after(margin[..at])
-
+  for byte in margin {
     column += if byte == '\t' { tab_size - column % tab_size } else { 1 }
   }
 

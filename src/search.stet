@@ -183,9 +183,6 @@ fn Index.avoid_crowds(self, text: [u8], chunk_start: Size, chunk: Chunk, edit pr
   claim every i in 0..chunk.count { @is_routed(text, chunk_start, chunk, probes, i) }
 
   for i in 0..chunk.count {
-    invariant every j in 0..i { @is_routed(text, chunk_start, chunk, probes, j) }
-    invariant every j in i..chunk.count { @is_probe(chunk, probes, j) }
-
     offset = chunk.passed[i]
     key = sketch.key_of(chunk.sketch.load_le64(offset))
     if not @is_crowded[slot_of(key, @slot_shift)] { continue }
@@ -264,12 +261,6 @@ simd fn Index.add_hits(self, chunk_start: Size, end: ProofOnly<Int>, count: Size
 
   spec fitting = hits.probes.fitting[..count]
   for at, number in hits.probes.fitting[..count] {
-    invariant @are_listed(
-      hits.terms,
-      hits.protected,
-      if at == 0 { chunk_start } else { chunk_start + passed[fitting[at - 1]] + 1 },
-    )
-
     // Each probe that's been passed has all its hits.
     invariant every i in fitting[..at] { @has_probe_hits(hits, chunk_start, i) }
 
@@ -306,12 +297,8 @@ inline fn Index.add_hits_at(
   spec tail = probes.tails[number]
   var row = probes.rows[number], fitting = probes.lanes[number]
   loop {
-    spec terms_before = terms
-    spec protected_before = protected
     @add_row_hits(start, row, fitting, proof_only(tail), edit terms, edit protected)
-    prove every earlier in first..row { @has_row_at(terms, protected, start, earlier, tail) } by {
-      row_stays(self, terms_before, protected_before, terms, protected, start, earlier, tail)
-    }
+    prove every earlier in first..row { @has_row_at(terms, protected, start, earlier, tail) }
 
     proof last_lane_goes_on(self, row, tail, fitting)
     if fitting < next_row_lane { break }

@@ -77,7 +77,6 @@ pub fn Tree.new(phrases: [Phrase], members: [Size]) -> Tree {
 
   var nodes: List<Node> = [Node(copy members, 0, paths)], done: Size = 0
   while done < nodes.size {
-    invariant nodes.size > 0 and nodes[0].members == members
     invariant every i in 0..done { is_split(nodes[i], nodes, paths) }
 
     split(edit nodes, done, paths)
@@ -201,7 +200,6 @@ inline fn count_plain_bytes(text: [u8], start: Size, most: Size) -> Size {
 
   var count: Size = 0
   while count < most and text[start + count] is '!'..='=' | '?'..='~' {
-    invariant count <= most and count <= path_from(text, start).size
     invariant path_from(text, start)[count..] == path_from(text, start + count)
 
     proof letters.ascii_folds(char_in(text, start + count))

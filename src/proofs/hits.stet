@@ -207,22 +207,6 @@ proof fn probe_is_loaded(chunk: Chunk, offset: Int) {
       | (sketch.hash(sketch.key_of(word)) & sketch.spare_bits)
 }
 
-proof fn row_stays(
-  index: Index,
-  terms: [Hit],
-  protected: [Hit],
-  more_terms: [Hit],
-  more_protected: [Hit],
-  start: Int,
-  row: Int,
-  tail: u64,
-) {
-  require terms.is_prefix_of(more_terms), protected.is_prefix_of(more_protected)
-  claim if index.has_row_at(terms, protected, start, row, tail) {
-    index.has_row_at(more_terms, more_protected, start, row, tail)
-  }
-}
-
 proof fn probe_hits_stay(index: Index, before: Hits, hits: Hits, chunk_start: Int, i: Int) {
   require before.terms.is_prefix_of(hits.terms), before.protected.is_prefix_of(hits.protected)
   require identical(hits.chunk, before.chunk), identical(hits.probes, before.probes)
@@ -249,22 +233,6 @@ proof fn next_row_may_follow(index: Index, terms: [Hit], start: Int, row: Int) {
   }
 
   claim index.may_follow(terms, start, row + 1)
-
-  prove are_no_shorter(index.openings_in(row), index.openings_in(row + 1), index.phrases)
-  prove index.rows_descend(row, row + 1)
-
-  middle = phrase_size(index.phrases, index.openings_in(row)[0].phrase)
-  prove every next in index.openings_in(row + 1) {
-    middle >= phrase_size(index.phrases, next.phrase)
-  }
-
-  prove every hit in terms {
-    if index.rows_descend(hit.row, row) { index.rows_descend(hit.row, row + 1) }
-  } by {
-    prove every next in index.openings_in(hit.row) {
-      phrase_size(index.phrases, next.phrase) >= middle
-    }
-  }
 }
 
 proof fn lanes_are_split(index: Index, row: u32, tail: u64, lanes: u8, protected: u8, terms: u8) {

@@ -133,14 +133,7 @@ proof fn edge_is_across(text: [u8], start: Int, end: Int) {
 
   joined = text[..start] + text[end..]
   if 0 < start and end < text.size and is_char_at(joined, start) {
-    prove joined[..start] == text[..start] and joined[start..] == text[end..]
-    letters.char_in_part(joined, start, joined.size, 0)
-    letters.char_in_part(text, end, text.size, 0)
     letters.same_start_before(joined, 0, start, start)
-    letters.same_start_before(text, 0, start, start)
-    before = letters.start_before(text, start)
-    letters.char_in_part(joined, 0, start, before)
-    letters.char_in_part(text, 0, start, before)
   }
 }
 
@@ -183,10 +176,8 @@ proof fn plain_phrase_is_untouched(
   } by {
     if protected_pattern(phrase) is some(pattern)
         and pattern.plain_end(0, text, span.start) == span.end {
-      prove is_char_at(text, span.start) and span.end <= text.size
       if is_utf8(text) {
         edge_is_across(text, letters.invisibles_start(text, span.start), span.start)
-        edge_is_across(text, span.end, letters.invisibles_end(text, span.end))
       }
 
       plain_is_a_reading(pattern, 0, text, span.start, span.end)

@@ -97,7 +97,6 @@ proof fn same_edge(cuts: Cuts, text: [u8], from: Int, to: Int, at: Int) {
   claim letters.is_edge_for_term(text[from..to], at - from) == letters.is_edge_for_term(text, at)
   claim entities.is_inside_one(text[from..to], at - from) == entities.is_inside_one(text, at)
 
-  cut_is_edge(cuts, text, from)
   cut_is_edge(cuts, text, to)
   entities.same_in_part(text, from, to, at)
   if from < at < to { letters.same_start_before(text, from, to, at) }
@@ -112,11 +111,8 @@ proof fn same_invisibles_start(cuts: Cuts, text: [u8], from: Int, to: Int, at: I
 
   decreases at
 
-  cut_is_edge(cuts, text, from)
-  cut_is_edge(cuts, text, to)
   before = letters.start_before(text, at)
   letters.same_start_before(text, from, to, at)
-  letters.char_in_part(text, from, to, before - from)
   if from < before { same_invisibles_start(cuts, text, from, to, before) }
 }
 
@@ -127,9 +123,7 @@ proof fn same_invisibles_end(cuts: Cuts, text: [u8], from: Int, to: Int, at: Int
     <= to
   decreases to - at
 
-  cut_is_edge(cuts, text, to)
   if at < to {
-    letters.char_in_part(text, from, to, at - from)
     if is_char_at(text, at) {
       same_invisibles_end(cuts, text, from, to, at + size_at(text, at))
     }
@@ -142,14 +136,11 @@ proof fn same_edge_across(cuts: Cuts, text: [u8], from: Int, to: Int, start: Int
   claim letters.is_edge_across(text[from..to], start - from, end - from)
     == letters.is_edge_across(text, start, end)
 
-  cut_is_edge(cuts, text, from)
   cut_is_edge(cuts, text, to)
   if from < start {
     letters.same_start_before(text, from, to, start)
     letters.char_in_part(text, from, to, letters.start_before(text, start) - from)
   }
-
-  if end < to { letters.char_in_part(text, from, to, end - from) }
 }
 
 proof fn same_phrase_edges(cuts: Cuts, text: [u8], from: Int, to: Int, at: Int) {
@@ -158,8 +149,6 @@ proof fn same_phrase_edges(cuts: Cuts, text: [u8], from: Int, to: Int, at: Int) 
   claim letters.may_end_phrase(text[from..to], at - from) == letters.may_end_phrase(text, at)
 
   same_edge(cuts, text, from, to, at)
-  cut_is_edge(cuts, text, from)
-  cut_is_edge(cuts, text, to)
   if from < at < to {
     same_invisibles_start(cuts, text, from, to, at)
     same_invisibles_end(cuts, text, from, to, at)

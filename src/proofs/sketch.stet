@@ -86,7 +86,6 @@ pub proof fn edge_is_token(text: [u8], base: Int, at: Int) {
       and starts_letter(text, start)
       and starts_letter(text, at)
     letters.next_char(text, start)
-    prove letters.start_before(text, at) == start
     common_char_is_in_word(char_in(text, start))
     common_char_is_in_word(char_in(text, at))
   }
