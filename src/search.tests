@@ -26,7 +26,7 @@ test "however many phrases begin alike, a position is compared with few of them"
   (start_size, end_size) = (1 + rng.below(12), rng.below(3))
   start = any_parts(edit rng, start_size)
   end = any_parts(edit rng, end_size)
-  phrases = List.filled_by(400, number => glossary.Term("{start}{number}{end}."))
+  phrases = List.filled_by(400, number => glossary.Term("{start.trim_start()}{number}{end}."))
   pairs = phrases.map(old_term => glossary.Pair { old_term, new_term: "new" })
   terms = if are_protected {
     Glossary { pairs: [], protected: phrases }
