@@ -1,9 +1,5 @@
 # Notes
 
-## Open questions
-- **Should folders that all differ in owner, group, mode or ACL be as fast as fresh ones?** Today
-  each kind takes its own syncs, so that a new file gets just what it would get in place (rule 8).
-
 ## Rules that must always hold
 1. My protected phrases are never touched, even by a term that only overlaps one. No invisible
    character beside a phrase's words exposes it.
@@ -12,8 +8,9 @@
 4. No term is missed or found inside a word: the output and counts are those of a plain search of
    the whole file for every term. With `--markdown` that's every term in prose, and the underscores
    of emphasis aren't part of a word.
-5. Everything but the replaced terms, and the n of an article just before one whose pair has a third
-   column, comes through byte for byte.
+5. Everything but the replaced terms comes through byte for byte, except that a pair's third column
+   may add or drop the n of an article just before its term. That column never changes which terms
+   are replaced, or their counts, and a glossary without one pays nothing in speed for articles.
 6. Each pair's count is the number of times that it was replaced in the files that were written.
 7. None of my files is ever overwritten, and no new file is left half written.
 8. A new file gives its group and others no permission that its input denies them, and they can't
@@ -22,8 +19,6 @@
    folder's default ACL names count as the file's group.
 9. With `--markdown`, all markup comes through byte for byte, wherever it falls and however long it
    is, in a file of any size.
-10. A third column never changes which terms are replaced, or their counts.
-11. A glossary without a third column changes no article, and pays nothing in speed for them.
 
 ## Other rules
 - Word characters are letters, digits, accents, `_`, soft hyphens and the joiners U+200C and U+200D.
@@ -106,6 +101,7 @@
   they have the same disk, owner, group, mode and ACLs. So a new file gets the group and the ACL
   that it would get if it were made in place. If the disk won't move a file from there to its own
   folder, as between two quotas, it's written again in that folder. A pipe can't be, and fails.
+- Folders that differ in any of those may each take their own syncs.
 - Those hidden folders' names are reserved. A folder of yours with exactly such a name is removed
   like a killed run's, with all that's in it, even an input.
 - A large run syncs the output's whole disk, so it may wait for other programs' writes too. If a
