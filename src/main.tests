@@ -5,6 +5,7 @@ import system { Fs }
 import tasks
 import ./reference
 import ./samples
+import ./scenes/helpers { before_each_file_operation, new_files }
 import server/scenarios {
   CommandResult, check_all_or_nothing, check_concurrent, main_host, power_loss, read_file,
   run_command, set_disk_fault, wait, write_file,
@@ -428,15 +429,6 @@ test "two runs at once act as if one ran after the other" with scenarios {
   with_tool(() => check_concurrent("a.md -g pairs -o new", "a.md -g other-pairs -o new", busy: [
     "it's busy",
   ]))
-}
-
-fn new_files() -> List<Text> {
-  var names = List<Text>()
-  main_host().edit_disk(disk => {
-    names = disk.files.keys().filter(name => name.contains("new/"))
-  })
-
-  names.sorted()
 }
 
 test "a file that fails leaves nothing behind, even in a folder that's new" with scenarios {
@@ -923,40 +915,34 @@ test "if a file loses its name after it's counted, the counts are right or aren'
   set_time_limit(120s)
   (edited, must_lose_counts) = each(("cat, cat", false), ("cat", true), ("cat dog", true))
   with_tool(() => {
-    var were_counts_lost = false, operation = 0
-    loop {
-      operation += 1
-      out = "new{operation}"
-      write_file("b.md", "Cat and cat")
-      (result, was_free) = sim.pause_at_file_operation(
-        operation,
-        1m,
-        () => run_command("a.md b.md -g pairs -p keep -o {out}"),
-        _ => {
-          if read_file("{out}/b.md") is not none { return false }
-          write_file("{out}/b.md", "mine")
-          write_file("b.md", edited)
-          true
-        },
-      )
+    var were_counts_lost = false
+    before_each_file_operation(
+      "a.md b.md -g pairs -p keep",
+      prepare: () => write_file("b.md", "Cat and cat"),
+      interrupt: out => {
+        if read_file("{out}/b.md") is not none { return false }
+        write_file("{out}/b.md", "mine")
+        write_file("b.md", edited)
+        true
+      },
+      check: (out, result, was_free) => {
+        expect read_file("{out}/a.md") == "Log On, dog.\nA hot dog for the CAT.\n"
+        if was_free != true {
+          expect result == CommandResult { stdout: counts(3, 1, 1) }
+          return
+        }
 
-      expect read_file("{out}/a.md") == "Log On, dog.\nA hot dog for the CAT.\n"
-      if was_free != true {
-        expect result == CommandResult { stdout: counts(3, 1, 1) }
-        if was_free is none { break }
-        continue
-      }
-
-      expect read_file("{out}/b.md") == "mine"
-      taken = "reterm: {out}/b.md: it already exists\n"
-      lost = "reterm: the counts were lost: a file that failed couldn't be counted again\n"
-      if result.stdout.is_empty() {
-        expect result == CommandResult { exit_code: 1, stderr: taken + lost }
-        were_counts_lost = true
-      } else {
-        expect result == CommandResult { exit_code: 1, stdout: counts(1, 1, 1), stderr: taken }
-      }
-    }
+        expect read_file("{out}/b.md") == "mine"
+        taken = "reterm: {out}/b.md: it already exists\n"
+        lost = "reterm: the counts were lost: a file that failed couldn't be counted again\n"
+        if result.stdout.is_empty() {
+          expect result == CommandResult { exit_code: 1, stderr: taken + lost }
+          were_counts_lost = true
+        } else {
+          expect result == CommandResult { exit_code: 1, stdout: counts(1, 1, 1), stderr: taken }
+        }
+      },
+    )
 
     expect were_counts_lost == must_lose_counts
   })
@@ -990,26 +976,21 @@ test "whatever befalls its new file, an input is only read in pieces" with scena
     () => run_with(Sizes { piece: 60_000 }),
     () => {
       write_file("long.md", "cat {"x".repeat(395)} ".repeat(500))
-      var operation = 0
-      loop {
-        operation += 1
-        out = "new{operation}"
-        main_host().edit_disk(disk => { (disk.free_bytes, disk.failing_syncs) = (1 << 30, 0) })
-        (result, was_paused) = sim.pause_at_file_operation(
-          operation,
-          1m,
-          () => run_command("long.md -g pairs -o {out}"),
-          _ => match fault {
-            "full" => main_host().edit_disk(disk => { disk.free_bytes = 0 })
-            "sync" => main_host().edit_disk(disk => { disk.failing_syncs = 1 })
-            else => if read_file("{out}/long.md") is none { write_file("{out}/long.md", "mine") }
-          },
-        )
-
-        expect largest_read() <= 64 * 1024
-        expect result.stdout == [counts(500, 0, 0), counts(0, 0, 0), ""][result.exit_code]
-        if was_paused is none { break }
-      }
+      before_each_file_operation(
+        "long.md -g pairs",
+        prepare: () => {
+          main_host().edit_disk(disk => { (disk.free_bytes, disk.failing_syncs) = (1 << 30, 0) })
+        },
+        interrupt: out => match fault {
+          "full" => main_host().edit_disk(disk => { disk.free_bytes = 0 })
+          "sync" => main_host().edit_disk(disk => { disk.failing_syncs = 1 })
+          else => if read_file("{out}/long.md") is none { write_file("{out}/long.md", "mine") }
+        },
+        check: (_, result, _) => {
+          expect largest_read() <= 64 * 1024
+          expect result.stdout == [counts(500, 0, 0), counts(0, 0, 0), ""][result.exit_code]
+        },
+      )
     },
   )
 }
@@ -1084,40 +1065,37 @@ test "a private page's new file is never open to others, even if the page is mad
   set_time_limit(120s)
   change = each("none", "edited", "replaced")
   with_small_pieces(() => {
-    var operation = 0, was_staged = false
-    loop {
-      operation += 1
-      out = "new{operation}"
-      write_file("b.md", if change == "none" { "a secret cat" } else { "a public cat, for now" })
-      file_details.chmod("b.md", if change == "none" { 0o600 } else { 0o644 })
-      (result, has_stage) = sim.pause_at_file_operation(
-        operation,
-        1m,
-        () => run_command("b.md -g pairs -o {out}"),
-        _ => {
-          paths = main_host().edit_disk(disk => disk.files.keys())
-          unfinished = paths.filter(path => path.starts_with("{out}/."))
-          expect not unfinished.any(is_exposed)
-          if change == "replaced" {
-            io.save_private("next.md", "a secret cat")
-            io.rename("next.md", "b.md")
-          } else if change == "edited" {
-            file_details.chmod("b.md", 0o600)
-            write_file("b.md", "a secret cat")
-          }
+    var was_staged = false
+    before_each_file_operation(
+      "b.md -g pairs",
+      prepare: () => {
+        write_file("b.md", if change == "none" { "a secret cat" } else { "a public cat, for now" })
+        file_details.chmod("b.md", if change == "none" { 0o600 } else { 0o644 })
+      },
+      interrupt: out => {
+        paths = main_host().edit_disk(disk => disk.files.keys())
+        unfinished = paths.filter(path => path.starts_with("{out}/."))
+        expect not unfinished.any(is_exposed)
+        if change == "replaced" {
+          io.save_private("next.md", "a secret cat")
+          io.rename("next.md", "b.md")
+        } else if change == "edited" {
+          file_details.chmod("b.md", 0o600)
+          write_file("b.md", "a secret cat")
+        }
 
-          not unfinished.is_empty()
-        },
-      )
+        not unfinished.is_empty()
+      },
+      check: (out, result, has_stage) => {
+        expect result == CommandResult { stdout: counts(1, 0, 0) }
+        if read_file("{out}/b.md") != "a public dog, for now" {
+          expect read_file("{out}/b.md") == "a secret dog"
+          expect mode_of(system.any_path("{out}/b.md")) == 0o600
+        }
 
-      expect result == CommandResult { stdout: counts(1, 0, 0) }
-      if read_file("{out}/b.md") != "a public dog, for now" {
-        expect read_file("{out}/b.md") == "a secret dog"
-        expect mode_of(system.any_path("{out}/b.md")) == 0o600
-      }
-
-      was_staged = (has_stage else break) or was_staged
-    }
+        if has_stage == true { was_staged = true }
+      },
+    )
 
     expect was_staged
   })
