@@ -5,18 +5,20 @@ import system { Fs }
 import tasks
 import ./reference
 import ./samples
-import ./scenes/helpers { before_each_file_operation, new_files }
+import ./scenes/helpers { before_each_file_operation, expect_page, new_files }
 import server/scenarios {
   CommandResult, check_all_or_nothing, check_concurrent, main_host, power_loss, read_file,
   run_command, set_disk_fault, wait, write_file,
 }
 
-fn with_tool(scene: fn()) { with_main(main, scene) }
+pub fn with_tool(scene: fn()) { with_main(main, scene) }
 
 // Here even the smallest file has several pieces, for three cores to share, and is synced early.
-const small = Sizes { piece: 5, sync: 10 }
+pub const small = Sizes { piece: 5, sync: 10 }
 
-fn with_small_pieces(scene: fn()) { with_main(() => run_with(small), scene) }
+pub fn with_small_pieces(scene: fn()) { with_sizes(small, scene) }
+
+pub fn with_sizes(sizes: Sizes, scene: fn()) { with_main(() => run_with(sizes), scene) }
 
 fn with_main(program: concurrent fn() -> u8, scene: fn()) {
   scenarios.run(
@@ -34,7 +36,8 @@ fn with_main(program: concurrent fn() -> u8, scene: fn()) {
   )
 }
 
-fn counts(cat: Int, dog: Int, sign_in: Int) -> Text {
+// What the command prints for the glossary "pairs".
+pub fn counts(cat: Int, dog: Int, sign_in: Int) -> Text {
   "{cat}\tcat\tdog\n{dog}\tdog\tcat\n{sign_in}\tsign in\tlog on\n0\tunused\tnever\n"
 }
 
@@ -46,140 +49,6 @@ test "it writes new files, and a count for each pair" with scenarios {
     expect read_file("new/part/b.md") == "Dog and dog"
     expect read_file("part/b.md") == "Cat and cat"
   })
-}
-
-test "every list of protected phrases applies" with scenarios {
-  with_tool(() => {
-    write_file("keep-more", "sign in")
-    expect run_command("a.md -g pairs -p keep -p keep-more -o new").stdout == counts(1, 1, 0)
-  })
-}
-
-test "a protected phrase is safe in a list with CR line ends, or one that cat has joined"
-    with scenarios {
-  with_tool(() => {
-    write_file("keep", each("Visa\rhot dog\r", "\u{feff}Visa\r\n\u{feff}hot dog\r\n"))
-    expect run_command("a.md -g pairs -p keep -o new") == CommandResult { stdout: counts(1, 1, 1) }
-    expect read_file("new/a.md") == "Log On, dog.\nA hot dog for the CAT.\n"
-  })
-}
-
-// Runs the command on one page, both whole and in small pieces.
-fn expect_page(pairs: Str, keep: Str, page: Str, new_page: Str, table: Str, options: Str = "") {
-  sizes = each(Sizes {}, small)
-  with_main(
-    () => run_with(sizes),
-    () => {
-      write_file("terms.tsv", pairs)
-      write_file("keep.txt", keep)
-      write_file("a.md", page)
-      result = run_command("a.md -g terms.tsv -p keep.txt -o new{options}")
-      expect read_file("new/a.md") == new_page
-      expect result == CommandResult { stdout: table }
-    },
-  )
-}
-
-test "a protected phrase is safe between underscores" with scenarios {
-  expect_page(
-    "master\tmain\n",
-    "Visa Master Card\n",
-    "_Visa Master Card_ and __Visa Master Card__, Visa Master Cards, _master_, master\n",
-    "_Visa Master Card_ and __Visa Master Card__, Visa Main Cards, _master_, main\n",
-    "2\tmaster\tmain\n",
-  )
-}
-
-test "a protected phrase is safe with either apostrophe, but a term needs its own" with scenarios {
-  expect_page(
-    "master\tmain\nuser's guide\thandbook\n",
-    "master's degree\nKing’s Master\n",
-    "A master’s degree, King's Master, the master’s key, a user’s guide.\n",
-    "A master’s degree, King's Master, the main’s key, a user’s guide.\n",
-    "1\tmaster\tmain\n0\tuser's guide\thandbook\n",
-  )
-}
-
-test "a protected phrase is safe when it's wrapped in a quotation" with scenarios {
-  expect_page(
-    "master\tmain\n",
-    "Visa Master Card\n",
-    "> Visa Master\n> Card\n\n> > Visa\r\n> > Master Card\n\nVisa > Master Card\n",
-    "> Visa Master\n> Card\n\n> > Visa\r\n> > Master Card\n\nVisa > Main Card\n",
-    "1\tmaster\tmain\n",
-  )
-}
-
-test "a protected phrase is safe before a variation selector" with scenarios {
-  safe = "Acme Widget®\u{fe0f}, Acme Widget®, Zed™\u{fe0f} Widget, マスター辻\u{e0100}"
-  expect_page(
-    "widget\tgadget\nマスター\tメイン\n",
-    "Acme Widget®\nZed™ Widget\nマスター辻\n",
-    "{safe}, one widget.\n",
-    "{safe}, one gadget.\n",
-    "1\twidget\tgadget\n0\tマスター\tメイン\n",
-  )
-}
-
-test "an invisible character only counts inside a protected phrase's word" with scenarios {
-  safe = "Widget Pro\u{200d} and \u{200c}My Widget and Widget \u{200b}Pro"
-  expect_page(
-    "widget\tgadget\n",
-    "Widget Pro\nMy Widget\n",
-    "{safe}, but Widget Pro\u{ad}cess.\n",
-    "{safe}, but Gadget Pro\u{ad}cess.\n",
-    "1\twidget\tgadget\n",
-  )
-}
-
-test "a phrase is protected though its line has invisible characters" with scenarios {
-  expect_page(
-    "widget\tgadget\n",
-    "Widget Pro\u{200b}\n\u{200b}\nAcme®\u{fe0f} Widget\n",
-    "Widget Pro, Acme® Widget, Widget Pros.\n",
-    "Widget Pro, Acme® Widget, Gadget Pros.\n",
-    "1\twidget\tgadget\n",
-  )
-}
-
-test "a term isn't found inside a contraction" with scenarios {
-  expect_page(
-    "can\tmay\nwon't\twill not\nyou\twe\nyou can\tone may\nécran\tmoniteur\n",
-    "",
-    "You can't, CAN’T or won't, but they can. The can's lid, l'écran.\n",
-    "We can't, CAN’T or will not, but they may. The may's lid, l'moniteur.\n",
-    "2\tcan\tmay\n1\twon't\twill not\n1\tyou\twe\n0\tyou can\tone may\n1\técran\tmoniteur\n",
-  )
-}
-
-test "a term isn't found inside a number" with scenarios {
-  expect_page(
-    "version 2\tversion 3\n5\tfive\n",
-    "",
-    "Take version 2.5, or version 2. Then version 2.x, 5.1, 1.5 and 5.\n",
-    "Take version 2.5, or version 3. Then version 3.x, 5.1, 1.5 and five.\n",
-    "2\tversion 2\tversion 3\n1\t5\tfive\n",
-  )
-}
-
-test "a protected phrase can end inside either, and have a mark of its own" with scenarios {
-  expect_page(
-    "version\trelease\nfile\tdocument\nyou\twe\n",
-    "version 2\nFile > Save\nyou can\n",
-    "In version 2.5 you can't use File\n> Save on a file of version 3.\n",
-    "In version 2.5 you can't use File\n> Save on a document of release 3.\n",
-    "1\tversion\trelease\n1\tfile\tdocument\n0\tyou\twe\n",
-  )
-}
-
-test "a name's capital isn't passed on" with scenarios {
-  expect_page(
-    "wifi\twireless\napi key\taccess token\nsign-up\topt-in\nsign in\tlog on\n",
-    "",
-    "WiFi, Wifi, API key, API Key, API KEY, Sign-Up, SIgn in\n",
-    "wireless, Wireless, access token, Access Token, ACCESS TOKEN, Opt-in, log on\n",
-    "2\twifi\twireless\n3\tapi key\taccess token\n1\tsign-up\topt-in\n1\tsign in\tlog on\n",
-  )
 }
 
 test "in Markdown, a term is found inside emphasis" with scenarios {
@@ -332,24 +201,6 @@ test "only the pair that's replaced gives an article, if it has one" with scenar
     "an endpoint, a channel, an hour, a day, a item, an cancel\n",
     "1\tsocket\tendpoint\n1\tsocket pair\tchannel\n1\tday\thour\n1\thour\tday\n"
       + "1\tmodule\titem\n1\tabort\tcancel\n",
-  )
-}
-
-test "of terms that begin alike, the longest that's whole and isn't protected wins" with scenarios {
-  page = "https://docs.example.com/guide/page-"
-  var pairs = "{page}1\tone\n{page}12\ttwelve\n{page}1/faq\thelp\n{page}2\ttwo\n"
-  var table = "2\t{page}1\tone\n1\t{page}12\ttwelve\n1\t{page}1/faq\thelp\n0\t{page}2\ttwo\n"
-  for number in 1000..each(1000, 1300) {
-    pairs.add("{page}{number}\tother\n")
-    table.add("0\t{page}{number}\tother\n")
-  }
-
-  expect_page(
-    pairs,
-    "faq.html\n",
-    "{page}1 {page}12 {page}123 {page}1/faq {page}1/faq.html\n",
-    "one twelve {page}123 help one/faq.html\n",
-    table,
   )
 }
 
@@ -790,16 +641,13 @@ fn expect_plain_result(sample: samples.Sample) {
 
 test "a piece runs on to a cut that's far away" with scenarios {
   set_time_limit(120s)
-  with_main(
-    () => run_with(Sizes { piece: 100 }),
-    () => {
-      run = "cat,".repeat(each(100, 146, 147, 148, 149, 150, 151, 152, 153, 600))
-      write_file("a.md", "{run}hot dog {run} sign in and then a dog")
-      expect run_command("a.md -g pairs -p keep -o new").stdout == counts(run.size / 2, 1, 1)
-      swapped = run.replace("cat", "dog")
-      expect read_file("new/a.md") == "{swapped}hot dog {swapped} log on and then a cat"
-    },
-  )
+  with_sizes(Sizes { piece: 100 }, () => {
+    run = "cat,".repeat(each(100, 146, 147, 148, 149, 150, 151, 152, 153, 600))
+    write_file("a.md", "{run}hot dog {run} sign in and then a dog")
+    expect run_command("a.md -g pairs -p keep -o new").stdout == counts(run.size / 2, 1, 1)
+    swapped = run.replace("cat", "dog")
+    expect read_file("new/a.md") == "{swapped}hot dog {swapped} log on and then a cat"
+  })
 }
 
 test "a bad byte in any piece fails the whole file" with scenarios {
@@ -956,15 +804,12 @@ fn largest_read() -> Int {
 }
 
 test "an input isn't read whole just to say that its name is a folder's" with scenarios {
-  with_main(
-    () => run_with(Sizes { piece: 400 }),
-    () => {
-      write_file("long.md", "cat ".repeat(500))
-      write_file("new/long.md/old.md", "old")
-      expect run_command("long.md -g pairs -o new").stderr == "reterm: new/long.md: it's a folder\n"
-      expect largest_read() < 1000
-    },
-  )
+  with_sizes(Sizes { piece: 400 }, () => {
+    write_file("long.md", "cat ".repeat(500))
+    write_file("new/long.md/old.md", "old")
+    expect run_command("long.md -g pairs -o new").stderr == "reterm: new/long.md: it's a folder\n"
+    expect largest_read() < 1000
+  })
 }
 
 // The fault comes before each file operation in turn, so it also comes after the file is counted.
@@ -972,27 +817,24 @@ test "an input isn't read whole just to say that its name is a folder's" with sc
 test "whatever befalls its new file, an input is only read in pieces" with scenarios {
   set_time_limit(120s)
   fault = each("full", "sync", "taken")
-  with_main(
-    () => run_with(Sizes { piece: 60_000 }),
-    () => {
-      write_file("long.md", "cat {"x".repeat(395)} ".repeat(500))
-      before_each_file_operation(
-        "long.md -g pairs",
-        prepare: () => {
-          main_host().edit_disk(disk => { (disk.free_bytes, disk.failing_syncs) = (1 << 30, 0) })
-        },
-        interrupt: out => match fault {
-          "full" => main_host().edit_disk(disk => { disk.free_bytes = 0 })
-          "sync" => main_host().edit_disk(disk => { disk.failing_syncs = 1 })
-          else => if read_file("{out}/long.md") is none { write_file("{out}/long.md", "mine") }
-        },
-        check: (_, result, _) => {
-          expect largest_read() <= 64 * 1024
-          expect result.stdout == [counts(500, 0, 0), counts(0, 0, 0), ""][result.exit_code]
-        },
-      )
-    },
-  )
+  with_sizes(Sizes { piece: 60_000 }, () => {
+    write_file("long.md", "cat {"x".repeat(395)} ".repeat(500))
+    before_each_file_operation(
+      "long.md -g pairs",
+      prepare: () => {
+        main_host().edit_disk(disk => { (disk.free_bytes, disk.failing_syncs) = (1 << 30, 0) })
+      },
+      interrupt: out => match fault {
+        "full" => main_host().edit_disk(disk => { disk.free_bytes = 0 })
+        "sync" => main_host().edit_disk(disk => { disk.failing_syncs = 1 })
+        else => if read_file("{out}/long.md") is none { write_file("{out}/long.md", "mine") }
+      },
+      check: (_, result, _) => {
+        expect largest_read() <= 64 * 1024
+        expect result.stdout == [counts(500, 0, 0), counts(0, 0, 0), ""][result.exit_code]
+      },
+    )
+  })
 }
 
 fn mode_of(path: Path) -> Int? { file_details.metadata(path, false)?.mode }

@@ -1,6 +1,20 @@
 // What the scenes share.
 import sim
-import server/scenarios { CommandResult, main_host, run_command }
+import server/scenarios { CommandResult, main_host, read_file, run_command, write_file }
+import ../main { small, with_sizes }
+import ../workers { Sizes }
+
+// Runs the command on one page, both whole and in small pieces.
+pub fn expect_page(pairs: Str, keep: Str, page: Str, new_page: Str, table: Str, options: Str = "") {
+  with_sizes(each(Sizes {}, small), () => {
+    write_file("terms.tsv", pairs)
+    write_file("keep.txt", keep)
+    write_file("a.md", page)
+    result = run_command("a.md -g terms.tsv -p keep.txt -o new{options}")
+    expect read_file("new/a.md") == new_page
+    expect result == CommandResult { stdout: table }
+  })
+}
 
 // Returns the path of every file in the folder "new", hidden ones too, in order.
 pub fn new_files() -> List<Text> {
