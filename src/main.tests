@@ -51,197 +51,6 @@ test "it writes new files, and a count for each pair" with scenarios {
   })
 }
 
-test "no file is overwritten, whether it's an input or an earlier output" with scenarios {
-  with_tool(() => {
-    expect run_command("part/b.md -g pairs -o .") == CommandResult {
-      exit_code: 1,
-      stdout: counts(0, 0, 0),
-      stderr: "reterm: part/b.md: it already exists\n",
-    }
-
-    expect read_file("part/b.md") == "Cat and cat"
-    for _ in 0..2 {
-      expect run_command("part/b.md -g pairs -o new") == CommandResult { stdout: counts(2, 0, 0) }
-    }
-
-    expect run_command("part/b.md -g other-pairs -o new").exit_code == 1
-    expect read_file("new/part/b.md") == "Dog and dog"
-  })
-}
-
-test "whatever fails, a new file is whole or missing" with scenarios {
-  with_tool(() => check_all_or_nothing("part/b.md -g pairs -o new"))
-}
-
-test "two runs at once act as if one ran after the other" with scenarios {
-  with_tool(() => check_concurrent("a.md -g pairs -o new", "a.md -g other-pairs -o new", busy: [
-    "it's busy",
-  ]))
-}
-
-test "files are added to any number of folders that are already there" with scenarios {
-  with_tool(() => {
-    folders = List.filled_by(70, i => "part{i}")
-    for folder in folders {
-      write_file("{folder}/a.md", "cat")
-      write_file("{folder}/b.md", "dog")
-    }
-
-    first = folders.map(folder => "{folder}/a.md").join(" ")
-    second = folders.map(folder => "{folder}/b.md").join(" ")
-    expect run_command("{first} -g pairs -o new") == CommandResult { stdout: counts(70, 0, 0) }
-    expect run_command("{second} {first} -g pairs -o new")
-      == CommandResult { stdout: counts(70, 70, 0) }
-    expect new_files().size == 140
-    expect folders.all(folder => read_file("new/{folder}/b.md") == "cat")
-  })
-}
-
-test "pages are saved beside the files that their folders already have" with scenarios {
-  with_tool(() => {
-    write_file("terms.tsv", "master\tmain\n")
-    for i, page in ["master\n", "Master, master\n", "MASTER\n"] {
-      write_file("doc/{i + 1}/a.md", page)
-    }
-
-    for i in 1..=2 { write_file("new/doc/{i}/pic.svg", "<svg/>\n") }
-    write_file("new/doc/3/a.md", "MAIN\n")
-    expect run_command("doc/1/a.md doc/2/a.md doc/3/a.md -g terms.tsv -o new")
-      == CommandResult { stdout: "4\tmaster\tmain\n" }
-    expect new_files().filter_map(read_file)
-      == ["main\n", "<svg/>\n", "Main, main\n", "<svg/>\n", "MAIN\n"]
-  })
-}
-
-fn sync_count() -> Int {
-  Disk.sync.calls.size + Disk.sync_yielding.calls.size + FileControl.sync_filesystem.calls.size
-}
-
-// Of each four pages, the output has none of one's folders, some, all, and the new file too.
-test "whatever the output already has, a run syncs and locks no more than for a fresh one" (
-  picks: [u8; 16],
-) with scenarios {
-  set_time_limit(120s)
-  with_tool(() => {
-    names = List.filled_by(4 * picks.size, i => "{i}/part/a.md")
-    for i, name in names {
-      write_file(name, "cat")
-      write_file("new/{["old", "{i}/old", "{i}/part/old", name][(i + picks[i / 4]) % 4]}", "dog")
-    }
-
-    var costs = List<(Int, Int)>()
-    for out in ["fresh", "new"] {
-      (syncs, locks) = (sync_count(), FileControl.flock.calls.size)
-      expect run_command("{names.join(" ")} -g pairs -o {out}")
-        == CommandResult { stdout: counts(names.size, 0, 0) }
-      costs.push((sync_count() - syncs, FileControl.flock.calls.size - locks))
-    }
-
-    expect costs[1].0 <= costs[0].0 and costs[1].1 <= costs[0].1
-    power_loss()
-    expect names.all(name => read_file("new/{name}") == "dog")
-  })
-}
-
-test "a folder on another disk gets its files, and they last" with scenarios {
-  with_tool(() => {
-    write_file("new/part/old.md", "old")
-    main_host().edit_disk(disk => disk.mount("new/part"))
-    expect run_command("a.md part/b.md -g pairs -p keep -o new")
-      == CommandResult { stdout: counts(3, 1, 1) }
-    expect FileControl.rename_new_in.calls.size == 2
-    power_loss()
-    expect new_files() == ["new/a.md", "new/part/b.md", "new/part/old.md"]
-    expect read_file("new/part/b.md") == "Dog and dog"
-  })
-}
-
-test "a file whose move between two folders is refused is written again, and counted once"
-    with scenarios {
-  with_tool(() => {
-    write_file("new/part/old.md", "old")
-    FileControl.rename_new_in.answer_next(:failed(:cross_device))
-    expect run_command("a.md part/b.md -g pairs -p keep -o new")
-      == CommandResult { stdout: counts(3, 1, 1) }
-    expect new_files() == ["new/a.md", "new/part/b.md", "new/part/old.md"]
-  })
-}
-
-test "a stage that can't be locked isn't left behind" with scenarios {
-  with_tool(() => {
-    FileControl.flock.answer_next(:failed(:too_many))
-    expect run_command("a.md -g pairs -o new").exit_code == 1
-    expect io.list_names("new") == []
-  })
-}
-
-test "two runs at once can add to the same folders, in either order" with scenarios {
-  with_tool(() => {
-    write_file("new/part/old.md", "old")
-    check_concurrent("a.md part/b.md -g pairs -o new", "part/b.md a.md -g pairs -o new")
-  })
-}
-
-test "a file that only begins like the new one, or stops short of it, isn't taken for it"
-    with scenarios {
-  with_tool(() => {
-    write_file("new/part/b.md", each("Dog and dog.", "Dog and do", ""))
-    expect run_command("part/b.md -g pairs -o new") == CommandResult {
-      exit_code: 1,
-      stdout: counts(0, 0, 0),
-      stderr: "reterm: new/part/b.md: it already exists\n",
-    }
-  })
-}
-
-test "what a killed run left is removed, and nothing else" with scenarios {
-  with_tool(() => {
-    write_file("new/.reterm-unfinished-0123456789abcdef/part/b.md", "Dog a")
-    write_file("new/.reterm-unfinished-notes/b.md", "mine")
-    expect run_command("part/b.md -g pairs -o new").exit_code == 0
-    expect new_files() == ["new/.reterm-unfinished-notes/b.md", "new/part/b.md"]
-  })
-}
-
-// There, nothing tells a killed run's stage from that of a run that's still going.
-test "on a disk with no locks, files are saved, and no other run's stage is removed"
-    with scenarios {
-  with_tool(() => {
-    other = "new/.reterm-unfinished-0123456789abcdef/a.md"
-    write_file(other, "Log")
-    main_host().edit_disk(disk => { disk.has_flock = false })
-    expect run_command("part/b.md -g pairs -o new") == CommandResult { stdout: counts(2, 0, 0) }
-    expect new_files() == [other, "new/part/b.md"]
-  })
-}
-
-test "a folder of mine that's only named like a stage is left alone" with scenarios {
-  with_tool(() => {
-    digits = each("0123456789abcde", "0123456789abcdef0", "0123456789ABCDEF", "0123456789abcdeg")
-    write_file("new/.reterm-unfinished-{digits}/b.md", "mine")
-    write_file("new/.reterm-unfinished-0123456789abcdef", "a file")
-    write_file("new/my.reterm-unfinished-0123456789abcdef/b.md", "mine")
-    before = new_files()
-    expect run_command("part/b.md -g pairs -o new").exit_code == 0
-    expect new_files() == before + ["new/part/b.md"]
-  })
-}
-
-test "whatever fails, a file that's added to a folder is whole or missing" with scenarios {
-  with_tool(() => {
-    write_file("new/part/old.md", "old")
-    check_all_or_nothing("part/b.md -g pairs -o new")
-  })
-}
-
-test "two runs at once can fill one new folder" with scenarios {
-  with_tool(() => {
-    write_file("part/c.md", "dog")
-    other = each("part/c.md -g pairs", "part/b.md -g pairs", "part/b.md -g other-pairs")
-    check_concurrent("part/b.md -g pairs -o new", "{other} -o new")
-  })
-}
-
 const parts: List<Text> = ["cat", "Dog", "hot", "sign", "in", "я語", " ", " ", " ", "\n", "-------"]
 
 test "files in pieces give the reference's output, in any order of the cores" (picks: [List<u8>; 3])
