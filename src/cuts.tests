@@ -1,6 +1,6 @@
 import ./reference { Rewritten }
 import ./rewrite
-import ./samples
+import ./samples { expect_plain_result }
 
 fn glossary_of(pairs: Str, protected: Str) -> Glossary {
   Glossary { pairs: glossary.parse_pairs(pairs), protected: glossary.parse_phrases(protected) }
@@ -50,16 +50,12 @@ test "pieces give the same output and counts as the whole" (picks: List<u8>) {
 
 test "pieces give the plain search's output, whatever the glossary" (seed: u64, term_count: u8) {
   sample = samples.any_sample(seed, 1 + term_count % 12, 300)
-  actual = rewrite_in_pieces(sample.glossary, sample.text)
-  expect actual.bytes.utf8() == sample.expected.text
-  expect actual.counts == sample.expected.counts
+  expect_plain_result(sample, rewrite_in_pieces(sample.glossary, sample.text))
 }
 
 test "pieces of Markdown give the plain search's output" (seed: u64, term_count: u8) {
   sample = samples.any_sample(seed, 1 + term_count % 12, 700, is_markdown: true)
-  actual = rewrite_in_pieces(sample.glossary, sample.text)
-  expect (actual.bytes.utf8_lossy(), actual.counts)
-    == (sample.expected.text, sample.expected.counts)
+  expect_plain_result(sample, rewrite_in_pieces(sample.glossary, sample.text))
 }
 
 test "pieces with articles give the plain search's output" (
@@ -68,9 +64,7 @@ test "pieces with articles give the plain search's output" (
   is_markdown: Bool,
 ) {
   sample = samples.any_sample(seed, 1 + terms % 12, 500, is_markdown, has_articles: true)
-  actual = rewrite_in_pieces(sample.glossary, sample.text)
-  expect (actual.bytes.utf8_lossy(), actual.counts)
-    == (sample.expected.text, sample.expected.counts)
+  expect_plain_result(sample, rewrite_in_pieces(sample.glossary, sample.text))
 }
 
 test "a protected phrase comes through in all its forms, whole or in pieces" (seed: u64) {

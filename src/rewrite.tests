@@ -2,7 +2,7 @@ import unicode
 import ./glossary
 import ./letters
 import ./plain
-import ./samples
+import ./samples { Sample }
 
 fn rewritten(pairs: Str, protected: Str, text: Str, is_markdown: Bool = false) -> Text {
   terms = Glossary {
@@ -180,23 +180,22 @@ test "a phrase is found next to Japanese, however that's encoded" {
 // The first word is "bug", and its last character is ｸ with a voicing mark.
 expect rewritten("ﾊﾞｸ\t獏", "", "ﾊﾞｸﾞ ﾊﾞｸ") == "ﾊﾞｸﾞ 獏"
 
-fn expect_plain_result(seed: u64, term_count: Int, text_size: Int) {
-  sample = samples.any_sample(seed, term_count, text_size)
+fn expect_like_plain_search(sample: Sample) {
+  samples.expect_plain_result(sample, rewrite(sample.glossary, sample.text))
+}
+
+fn expect_like_both_models(sample: Sample) {
   actual = rewrite(sample.glossary, sample.text)
-  expect actual.bytes.utf8() == sample.expected.text
-  expect actual.counts == sample.expected.counts
+  samples.expect_plain_result(sample, actual)
+  expect actual == reference.rewrite(sample.glossary, sample.text)
 }
 
 test "a few terms give the plain search's output" (seed: u64, term_count: u8, text_size: u8) {
-  expect_plain_result(seed, 1 + term_count % 12, text_size)
+  expect_like_plain_search(samples.any_sample(seed, 1 + term_count % 12, text_size))
 }
 
 test "Markdown gives the plain search's output, and the reference's" (seed: u64, terms: u8) {
-  sample = samples.any_sample(seed, 1 + terms % 12, 700, is_markdown: true)
-  actual = rewrite(sample.glossary, sample.text)
-  expect (actual.bytes.utf8_lossy(), actual.counts)
-    == (sample.expected.text, sample.expected.counts)
-  expect actual == reference.rewrite(sample.glossary, sample.text)
+  expect_like_both_models(samples.any_sample(seed, 1 + terms % 12, 700, is_markdown: true))
 }
 
 test "articles give the plain search's output, and the reference's" (
@@ -204,11 +203,9 @@ test "articles give the plain search's output, and the reference's" (
   terms: u8,
   is_markdown: Bool,
 ) {
-  sample = samples.any_sample(seed, 1 + terms % 12, 700, is_markdown, has_articles: true)
-  actual = rewrite(sample.glossary, sample.text)
-  expect (actual.bytes.utf8_lossy(), actual.counts)
-    == (sample.expected.text, sample.expected.counts)
-  expect actual == reference.rewrite(sample.glossary, sample.text)
+  expect_like_both_models(
+    samples.any_sample(seed, 1 + terms % 12, 700, is_markdown, has_articles: true)
+  )
 }
 
 test "a third column changes no count, and no byte but an n" (seed: u64, is_markdown: Bool) {
@@ -223,7 +220,7 @@ test "a third column changes no count, and no byte but an n" (seed: u64, is_mark
 
 test "hundreds of terms give the plain search's output" (seed: u64) {
   set_time_limit(120s)
-  expect_plain_result(seed, 300, 400)
+  expect_like_plain_search(samples.any_sample(seed, 300, 400))
 }
 
 test "terms and phrases that begin alike give the plain search's output" (
@@ -231,10 +228,7 @@ test "terms and phrases that begin alike give the plain search's output" (
   is_markdown: Bool,
 ) {
   set_time_limit(120s)
-  sample = samples.any_sample(seed, 200, 700, is_markdown, begin_alike: true)
-  actual = rewrite(sample.glossary, sample.text)
-  expect (actual.bytes.utf8_lossy(), actual.counts)
-    == (sample.expected.text, sample.expected.counts)
+  expect_like_plain_search(samples.any_sample(seed, 200, 700, is_markdown, begin_alike: true))
 }
 
 test "a protected phrase comes through in all its forms, among many that begin alike" (seed: u64) {
@@ -253,7 +247,7 @@ test "terms that begin alike are found, however many marks they begin with" {
 
 test "a text of several chunks gives the plain search's output" (seed: u64) {
   set_time_limit(120s)
-  expect_plain_result(seed, 5, 8300)
+  expect_like_plain_search(samples.any_sample(seed, 5, 8300))
 }
 
 test "a match is found wherever a block or a chunk ends" {
@@ -291,11 +285,7 @@ expect rewritten("straße\tweg", "", "STRASSE Straße STRAẞE") == "STRASSE Weg
 
 // This text is long enough for most matches to take the fast way.
 test "capitals are carried over as the plain search and the reference do" (seed: u64, terms: u8) {
-  sample = samples.any_sample(seed, 1 + terms % 20, 700)
-  actual = rewrite(sample.glossary, sample.text)
-  expect (actual.bytes.utf8_lossy(), actual.counts)
-    == (sample.expected.text, sample.expected.counts)
-  expect actual == reference.rewrite(sample.glossary, sample.text)
+  expect_like_both_models(samples.any_sample(seed, 1 + terms % 20, 700))
 }
 
 test "a workspace keeps nothing from one text to the next" (seed: u64, sizes: [u16; 3]) {

@@ -4,8 +4,14 @@ import random
 import unicode
 import ./glossary { Glossary, Pair }
 import ./plain { PlainResult }
+import ./reference { Rewritten }
 
 pub data Sample { glossary: Glossary, text: Text, expected: PlainResult }
+
+pub fn expect_plain_result(sample: Sample, actual: Rewritten) {
+  expect actual.bytes.utf8() == sample.expected.text
+  expect actual.counts == sample.expected.counts
+}
 
 // There are few parts, so that terms often overlap and share prefixes. They have characters of
 // every size in UTF-8, and ß, whose capital has another size.

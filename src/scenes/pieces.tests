@@ -45,22 +45,23 @@ test "files in pieces give the reference's output, in any order of the cores" (p
 test "a file in pieces gives the plain search's output, whatever the glossary" (seed: u64)
     with scenarios {
   set_time_limit(120s)
-  expect_plain_result(samples.any_sample(seed, 6, 700))
+  expect_saved_and_counted(samples.any_sample(seed, 6, 700))
 }
 
 test "Markdown in pieces gives the plain search's output, in any order of the cores" (seed: u64)
     with scenarios {
   set_time_limit(120s)
-  expect_plain_result(samples.any_sample(seed, 6, 400, is_markdown: true))
+  expect_saved_and_counted(samples.any_sample(seed, 6, 400, is_markdown: true))
 }
 
 test "articles in pieces give the plain search's output" (seed: u64, is_markdown: Bool)
     with scenarios {
   set_time_limit(120s)
-  expect_plain_result(samples.any_sample(seed, 6, 300, is_markdown, has_articles: true))
+  expect_saved_and_counted(samples.any_sample(seed, 6, 300, is_markdown, has_articles: true))
 }
 
-fn expect_plain_result(sample: samples.Sample) {
+// Runs the command on the sample, in small pieces.
+fn expect_saved_and_counted(sample: samples.Sample) {
   with_small_pieces(() => {
     var rows = "", table = ""
     for number, pair in sample.glossary.pairs {
