@@ -1,6 +1,6 @@
 import ./reference { Rewritten }
 import ./rewrite
-import ./samples { expect_plain_result }
+import ./samples { Format, expect_plain_result }
 
 fn glossary_of(pairs: Str, protected: Str) -> Glossary {
   Glossary { pairs: glossary.parse_pairs(pairs), protected: glossary.parse_phrases(protected) }
@@ -54,16 +54,12 @@ test "pieces give the plain search's output, whatever the glossary" (seed: u64, 
 }
 
 test "pieces of Markdown give the plain search's output" (seed: u64, term_count: u8) {
-  sample = samples.any_sample(seed, 1 + term_count % 12, 700, is_markdown: true)
+  sample = samples.any_sample(seed, 1 + term_count % 12, 700, :markdown)
   expect_plain_result(sample, rewrite_in_pieces(sample.glossary, sample.text))
 }
 
-test "pieces with articles give the plain search's output" (
-  seed: u64,
-  terms: u8,
-  is_markdown: Bool,
-) {
-  sample = samples.any_sample(seed, 1 + terms % 12, 500, is_markdown, has_articles: true)
+test "pieces with articles give the plain search's output" (seed: u64, terms: u8, format: Format) {
+  sample = samples.any_sample(seed, 1 + terms % 12, 500, format, :with_articles)
   expect_plain_result(sample, rewrite_in_pieces(sample.glossary, sample.text))
 }
 

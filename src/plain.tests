@@ -1,6 +1,7 @@
 // A plain search that tries every term at every position, as a model of the rewriter. It's written
 // from the rules in README.md and NOTES.md, and calls neither the program's code nor Unicode's
 // tables. So it knows only ASCII and the characters that are listed here.
+import ./glossary { Pair }
 import ./plain_markup
 
 pub data PlainResult { text: Text, counts: List<Int> }
@@ -259,17 +260,15 @@ fn with_article(
   text_of(text[from..to])
 }
 
-// `articles` has the third column of the pairs that have one, by their numbers.
 pub fn plain_rewrite(
   original: Str,
-  pairs: [(Text, Text)],
+  pairs: [Pair],
   phrases: [Text],
   is_markdown: Bool = false,
-  articles: Map<Int, Text> = Map(),
 ) -> PlainResult {
   chars = original.char_list()
   text = folded_chars(original)
-  terms = pairs.map(pair => folded_chars(pair.0))
+  terms = pairs.map(pair => folded_chars(pair.old_term))
   is_edge = edges_of(chars)
   is_protected = protected_chars(original, is_edge, phrases)
   is_markup = if is_markdown {
@@ -302,11 +301,11 @@ pub fn plain_rewrite(
     }
 
     if best is some(number) {
-      (old_term, new_term) = pairs[number]
+      Pair { old_term, new_term, article } = pairs[number]
       found = chars[at..at + longest]
-      if articles.get(number) is some(wanted) {
+      if article is some(wanted) {
         is_all_capitals = is_in_capitals(found, old_term.char_list())
-        out.add(with_article(chars, is_kept, copied, at, wanted, is_all_capitals))
+        out.add(with_article(chars, is_kept, copied, at, wanted.name, is_all_capitals))
       } else {
         out.add(text_of(chars[copied..at]))
       }

@@ -1,8 +1,8 @@
 import unicode
-import ./glossary
+import ./glossary { Article, Pair }
 import ./letters
 import ./plain
-import ./samples { Sample }
+import ./samples { Format, Sample }
 
 fn rewritten(pairs: Str, protected: Str, text: Str, is_markdown: Bool = false) -> Text {
   terms = Glossary {
@@ -40,6 +40,8 @@ test "other contractions and numbers are split, and a title with a small word is
   expect rewritten(pairs, "", "he's 1,500 Terms of Use") == "they's 1,600 Terms of service"
 }
 
+fn pair_of(old_term: Str, new_term: Str) -> Pair { Pair { old_term, new_term } }
+
 fn all_texts(parts: [Text], count: Int) -> List<Text> {
   if count == 0 { return [""] }
   all_texts(parts, count - 1).flat_map(start => parts.map(part => start + part))
@@ -49,17 +51,18 @@ fn all_texts(parts: [Text], count: Int) -> List<Text> {
 test "marks and white space are told apart as the plain search does" {
   set_time_limit(120s)
   phrase = each("a b", "a > b", "a >b", "a> b", "a > > b", "a >", "a > >", "> b")
+  pairs = [pair_of("a", "1"), pair_of("b", "2"), pair_of(">", "3")]
   for rest in all_texts([">", " ", "\n", "\u{301}", "b"], 5) {
     expect rewritten("a\t1\nb\t2\n>\t3", phrase, "a{rest}")
-      == plain.plain_rewrite("a{rest}", [("a", "1"), ("b", "2"), (">", "3")], [phrase]).text
+      == plain.plain_rewrite("a{rest}", pairs, [phrase]).text
   }
 }
 
 test "invisible characters are told apart as the plain search does" {
   set_time_limit(120s)
   phrase = each("a b", "a", "b", "a\u{fe0f}", "\u{200b}b", "a\u{ad} \u{ad}b")
+  pairs = [pair_of("a", "1"), pair_of("b", "2"), pair_of("\u{200b}", "3")]
   for rest in all_texts([" ", "\u{ad}", "\u{200b}", "\u{fe0f}", "_", "b"], 4) {
-    pairs: List<(Text, Text)> = [("a", "1"), ("b", "2"), ("\u{200b}", "3")]
     expect rewritten("a\t1\nb\t2\n\u{200b}\t3", phrase, "a{rest}")
       == plain.plain_rewrite("a{rest}", pairs, [phrase]).text
   }
@@ -80,7 +83,8 @@ test "a term's ends keep out of contractions and numbers, and of nothing else" {
   set_time_limit(120s)
   term = each("n", "t", "'", "’", "n'", "’t", "n't", "0", "9", ".", "0.", ".9", "0.9")
   for text in all_texts(["n", "N", "t", "T", "'", "’", "‘", "0", "9", ".", "é", ":"], 3) {
-    expect rewritten("{term}\t#", "", text) == plain.plain_rewrite(text, [(term, "#")], []).text
+    expect rewritten("{term}\t#", "", text)
+      == plain.plain_rewrite(text, [pair_of(term, "#")], []).text
   }
 }
 
@@ -114,7 +118,7 @@ test "entities are told apart as the plain search does" {
   for rest in all_texts(["&", "a", "1", "#", ";", "é"], 3) {
     text = "a&{rest}; &"
     expect emphasized(term, text)
-      == plain.plain_rewrite(text, [(term, "#")], [], is_markdown: true).text
+      == plain.plain_rewrite(text, [pair_of(term, "#")], [], is_markdown: true).text
   }
 }
 
@@ -153,12 +157,11 @@ test "an article in markup stays, even if its term is in prose" {
 
 test "articles and gaps are told apart as the plain search does" {
   set_time_limit(120s)
-  (before, wanted) = (each("a", "xa", "(An"), each("a", "an"))
-  articles = Map.of_pairs([(0, Text(wanted))])
+  (before, wanted) = (each("a", "xa", "(An"), each(Article.all))
+  pair = Pair { old_term: "bc", new_term: "#", article: wanted }
   for gap in all_texts([" ", "\n", "\r", "*", "n", "A"], 4) {
     text = "{before}{gap}BC"
-    expect rewritten("bc\t#\t{wanted}", "", text)
-      == plain.plain_rewrite(text, [("bc", "#")], [], articles: articles).text
+    expect rewritten("bc\t#\t{wanted.name}", "", text) == plain.plain_rewrite(text, [pair], []).text
   }
 }
 
@@ -167,7 +170,7 @@ test "underscores are told apart as the plain search does" {
   term = each("a", "_a", "a_", "_", "a_a", "-", "\u{301}")
   for text in all_texts(["a", "_", "-", "я", "\u{301}"], 5) {
     expect emphasized(term, text)
-      == plain.plain_rewrite(text, [(term, "#")], [], is_markdown: true).text
+      == plain.plain_rewrite(text, [pair_of(term, "#")], [], is_markdown: true).text
   }
 }
 
@@ -195,22 +198,20 @@ test "a few terms give the plain search's output" (seed: u64, term_count: u8, te
 }
 
 test "Markdown gives the plain search's output, and the reference's" (seed: u64, terms: u8) {
-  expect_like_both_models(samples.any_sample(seed, 1 + terms % 12, 700, is_markdown: true))
+  expect_like_both_models(samples.any_sample(seed, 1 + terms % 12, 700, :markdown))
 }
 
 test "articles give the plain search's output, and the reference's" (
   seed: u64,
   terms: u8,
-  is_markdown: Bool,
+  format: Format,
 ) {
-  expect_like_both_models(
-    samples.any_sample(seed, 1 + terms % 12, 700, is_markdown, has_articles: true)
-  )
+  expect_like_both_models(samples.any_sample(seed, 1 + terms % 12, 700, format, :with_articles))
 }
 
-test "a third column changes no count, and no byte but an n" (seed: u64, is_markdown: Bool) {
-  sample = samples.any_sample(seed, 6, 700, is_markdown, has_articles: true)
-  pairs = sample.glossary.pairs.map(pair => glossary.Pair { ..pair, article: none })
+test "a third column changes no count, and no byte but an n" (seed: u64, format: Format) {
+  sample = samples.any_sample(seed, 6, 700, format, :with_articles)
+  pairs = sample.glossary.pairs.map(pair => Pair { ..pair, article: none })
   with_column = rewrite(sample.glossary, sample.text)
   without = rewrite(Glossary { ..sample.glossary, pairs }, sample.text)
   expect with_column.counts == without.counts
@@ -225,10 +226,10 @@ test "hundreds of terms give the plain search's output" (seed: u64) {
 
 test "terms and phrases that begin alike give the plain search's output" (
   seed: u64,
-  is_markdown: Bool,
+  format: Format,
 ) {
   set_time_limit(120s)
-  expect_like_plain_search(samples.any_sample(seed, 200, 700, is_markdown, begin_alike: true))
+  expect_like_plain_search(samples.any_sample(seed, 200, 700, format, :beginning_alike))
 }
 
 test "a protected phrase comes through in all its forms, among many that begin alike" (seed: u64) {

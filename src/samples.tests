@@ -2,7 +2,7 @@
 // it.
 import random
 import unicode
-import ./glossary { Glossary, Pair }
+import ./glossary { Article, Glossary, Pair }
 import ./plain { PlainResult }
 import ./reference { Rewritten }
 
@@ -172,61 +172,76 @@ fn any_article(edit rng: random.Rng) -> Text {
     + pick(edit rng, article_marks)
 }
 
+pub type Format = text | markdown
+
+// What's special about a sample's glossary.
+pub type Kind = ordinary | with_articles | beginning_alike
+
 pub fn any_sample(
   seed: u64,
   term_count: Int,
   text_size: Int,
-  is_markdown: Bool = false,
-  has_articles: Bool = false,
-  begin_alike: Bool = false,
+  format: Format = :text,
+  kind: Kind = :ordinary,
 ) -> Sample {
   var rng = random.new(seed)
-  var start = ""
-  if begin_alike {
-    for _ in 0..=rng.below(20) { start.add(any_part(edit rng)) }
-  }
-
+  start = if kind is :beginning_alike { any_start(edit rng) } else { "" }
   terms = any_phrases(edit rng, term_count, start)
   var protected = any_phrases(edit rng, rng.below(4) + term_count / 16, start)
-  if has_articles {
+  if kind is :with_articles {
     protected.push(pick(edit rng, ["an", "(a", "a *", "*", "[", "z a"]))
   }
 
-  phrases = terms + protected + common_parts
+  text = any_text(edit rng, terms + protected + common_parts, text_size, format, kind)
+  pairs = any_pairs(edit rng, terms, kind)
+  is_markdown = format is :markdown
+  Sample {
+    glossary: Glossary {
+      pairs,
+      protected: glossary.parse_phrases(protected.join("\n")),
+      is_markdown,
+    },
+    expected: plain.plain_rewrite(text, pairs, protected, is_markdown),
+    text,
+  }
+}
+
+fn any_start(edit rng: random.Rng) -> Text {
+  var start = ""
+  for _ in 0..=rng.below(20) { start.add(any_part(edit rng)) }
+  start
+}
+
+// Returns at least `size` bytes, which are mostly these phrases in their many forms.
+fn any_text(edit rng: random.Rng, phrases: [Text], size: Int, format: Format, kind: Kind) -> Text {
   var text = ""
-  while text.size < text_size {
+  while text.size < size {
     next = if rng.below(8) == 0 { pick(edit rng, rare_parts) } else { pick(edit rng, phrases) }
     spaced = if rng.below(6) == 0 { next.replace(" ", pick(edit rng, gaps)) } else { next }
     spelled = if rng.below(3) == 0 { with_any_apostrophes(edit rng, spaced) } else { spaced }
-    if has_articles and rng.below(2) == 0 { text.add(any_article(edit rng)) }
-    is_entity = is_markdown and rng.below(6) == 0
+    if kind is :with_articles and rng.below(2) == 0 { text.add(any_article(edit rng)) }
+    is_entity = format is :markdown and rng.below(6) == 0
     if is_entity { text.add(pick(edit rng, ["&", "&#", "&a#"])) }
     text.add(in_any_case(edit rng, spelled))
     if is_entity { text.add(";") }
     if rng.below(2) == 0 { text.add(" ") }
-    while is_markdown and rng.below(2) == 0 { text.add(any_markup(edit rng)) }
+    while format is :markdown and rng.below(2) == 0 { text.add(any_markup(edit rng)) }
   }
 
-  var pairs = List<(Text, Text)>(), articles = Map<Int, Text>()
+  text
+}
+
+fn any_pairs(edit rng: random.Rng, terms: [Text], kind: Kind) -> List<Pair> {
+  var pairs = List<Pair>()
   for number, term in terms {
     ending = if rng.below(16) == 0 { "x".repeat(70) } else { pick(edit rng, ["", "{number}"]) }
-    pairs.push((in_any_case(edit rng, term), pick(edit rng, new_terms) + ending))
-    if has_articles and rng.below(4) > 0 { articles[number] = pick(edit rng, ["a", "an"]) }
+    old_term = in_any_case(edit rng, term)
+    var pair = Pair { old_term, new_term: pick(edit rng, new_terms) + ending }
+    if kind is :with_articles and rng.below(4) > 0 { pair.article = Article.all[rng.below(2)] }
+    pairs.push(pair)
   }
 
-  Sample {
-    glossary: Glossary {
-      pairs: List.filled_by(pairs.size, number => Pair {
-        old_term: pairs[number].0,
-        new_term: pairs[number].1,
-        article: glossary.Article.from_name(articles.get(number) else ""),
-      }),
-      protected: glossary.parse_phrases(protected.join("\n")),
-      is_markdown,
-    },
-    expected: plain.plain_rewrite(text, pairs, protected, is_markdown, articles),
-    text,
-  }
+  pairs
 }
 
 const phrase_words: List<Text> = [

@@ -8,7 +8,7 @@ import server/scenarios {
 import ../glossary { Glossary }
 import ../main { counts, with_editor, with_sizes, with_small_pieces }
 import ../reference
-import ../samples
+import ../samples { Format }
 import ../workers { Sizes }
 import ./helpers { before_each_file_operation }
 
@@ -51,13 +51,13 @@ test "a file in pieces gives the plain search's output, whatever the glossary" (
 test "Markdown in pieces gives the plain search's output, in any order of the cores" (seed: u64)
     with scenarios {
   set_time_limit(120s)
-  expect_saved_and_counted(samples.any_sample(seed, 6, 400, is_markdown: true))
+  expect_saved_and_counted(samples.any_sample(seed, 6, 400, :markdown))
 }
 
-test "articles in pieces give the plain search's output" (seed: u64, is_markdown: Bool)
+test "articles in pieces give the plain search's output" (seed: u64, format: Format)
     with scenarios {
   set_time_limit(120s)
-  expect_saved_and_counted(samples.any_sample(seed, 6, 300, is_markdown, has_articles: true))
+  expect_saved_and_counted(samples.any_sample(seed, 6, 300, format, :with_articles))
 }
 
 // Runs the command on the sample, in small pieces.
