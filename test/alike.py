@@ -1,21 +1,15 @@
 #!/usr/bin/env python3
 # Runs the built program on glossaries whose terms begin alike. Each is held to the processor time
 # and the memory of a twin, whose terms are as long, and differ in their first word.
-import os
 import random
 import shutil
-import subprocess
-import sys
 from pathlib import Path
 
+from helpers import measure
+
+ARGUMENTS = ["a.md", "-g", "pairs", "-o", "new"]
 LINES = 500_000
 rng = random.Random(1)
-
-# A child's peak memory starts at its parent's, so a small process runs the program.
-MEASURE = """import resource, subprocess, sys
-subprocess.run(["timeout", "20", *sys.argv[1:]], check=True, stdout=open("table", "w"))
-used = resource.getrusage(resource.RUSAGE_CHILDREN)
-print(used.ru_utime, used.ru_maxrss / 1024)"""
 
 
 def run(shape, count):
@@ -24,17 +18,16 @@ def run(shape, count):
     picks = rng.choices(range(count), k=LINES)
     Path("pairs").write_text("".join(f"{term}\tnew{i}\n" for i, term in enumerate(terms)))
     Path("a.md").write_text("".join(f"See {terms[i]} now.\n" for i in picks))
-    command = [os.environ["PROGRAM"], "a.md", "-g", "pairs", "-o", "new"]
-    used = subprocess.check_output([sys.executable, "-c", MEASURE, *command])
+    measured = measure(ARGUMENTS, time_limit=20)
 
     counts = [0] * count
     for i in picks:
         counts[i] += 1
     table = "".join(f"{counts[i]}\t{term}\tnew{i}\n" for i, term in enumerate(terms))
-    assert Path("table").read_text() == table, f"{shape} has other counts"
+    assert measured.table == table, f"{shape} has other counts"
     assert Path("new/a.md").read_text() == "".join(f"See new{i} now.\n" for i in picks), shape
     shutil.rmtree("new")
-    return [float(number) for number in used.split()]
+    return measured.seconds, measured.megabytes
 
 
 def check(shape, twin, count):
@@ -57,6 +50,5 @@ check("x" * 100 + "{}", "{}" + "x" * 100, 2000)
 # A walk from each of these marks to the next letter would take hours.
 Path("pairs").write_text("".join(f">{number}\tnew\n" for number in range(200)))
 Path("a.md").write_text(">" * 2_000_000 + " >7")
-command = ["timeout", "20", os.environ["PROGRAM"], "a.md", "-g", "pairs", "-o", "new"]
-subprocess.run(command, check=True, stdout=subprocess.DEVNULL)
+measure(ARGUMENTS, time_limit=20)
 assert Path("new/a.md").read_text() == ">" * 2_000_000 + " new"

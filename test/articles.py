@@ -1,37 +1,17 @@
 #!/usr/bin/env python3
 # Runs the built program on large files that are full of articles, and whose new forms are known.
-import os
-import subprocess
-import time
 from pathlib import Path
+
+from helpers import check_copies
 
 Path("pairs").write_text("socket\tendpoint\tan\naction\thandler\ta\n*\t+\tan\n")
 Path("keep").write_text("Grade A\n[\n")
 
 
 def check(name, part, new_part, copies=1, options=()):
-    """Returns the run's peak memory, in megabytes."""
-    with open(name, "wb") as file:
-        for _ in range(copies):
-            file.write(part)
-
-    started = time.monotonic()
-    command = [os.environ["PROGRAM"], name, "-g", "pairs", "-p", "keep", "-o", "new", *options]
-    run = subprocess.Popen(["timeout", "30", *command], stdout=subprocess.PIPE)
-    table = run.stdout.read().decode()
-    _, status, usage = os.wait4(run.pid, 0)
-    print(f"{name}: {time.monotonic() - started:.2f} s")
-
-    assert status == 0, f"{name} failed, or took too long"
     counts = [part.lower().count(term) * copies for term in (b"socket", b"action", b"*")]
-    assert table == "{}\tsocket\tendpoint\n{}\taction\thandler\n{}\t*\t+\n".format(*counts), table
-    with open(f"new/{name}", "rb") as file:
-        assert all(file.read(len(new_part)) == new_part for _ in range(copies)), f"{name} differs"
-        assert file.read() == b"", f"{name} is too long"
-
-    os.remove(name)
-    os.remove(f"new/{name}")
-    return usage.ru_maxrss // 1024
+    table = "{}\tsocket\tendpoint\n{}\taction\thandler\n{}\t*\t+\n".format(*counts)
+    return check_copies(name, part, new_part, copies, table, ["-p", "keep", *options])
 
 
 # Most of this page's white space follows an article, so most pieces would end at one if they could.

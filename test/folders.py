@@ -4,10 +4,11 @@
 import errno
 import os
 import resource
-import struct
 import subprocess
 import time
 from pathlib import Path
+
+from helpers import pack_acl
 
 os.umask(0o022)
 Path("pairs").write_text("master\tmain\n")
@@ -54,12 +55,11 @@ def set_group(folder, number):
     folder.chmod(0o2755 if number % 3 else 0o755)
 
 
-# The entries are the owner, one more user, the group, the mask and the others.
 def set_default_acl(folder, number):
-    entries = [(1, 7), (2, 5), (4, 5), (16, 5), (32, 5 * (number % 2))]
-    acl = b"".join(struct.pack("<HHI", *entry, 1000 + number % 100) for entry in entries)
+    others = 5 * (number % 2)
+    acl = pack_acl(owner=7, user=5, group=5, mask=5, others=others, user_id=1000 + number % 100)
     if number % 7:
-        os.setxattr(folder, "system.posix_acl_default", struct.pack("<I", 2) + acl)
+        os.setxattr(folder, "system.posix_acl_default", acl)
 
 
 groups = [0, 12345] if os.getuid() == 0 else [os.getgid(), *os.getgroups()]

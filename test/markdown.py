@@ -1,37 +1,16 @@
 #!/usr/bin/env python3
 # Runs the built program with --markdown on large files. Their prose says "cat", and their markup
 # says "CAT", so what must come out is known without a search.
-import os
-import subprocess
-import time
 from pathlib import Path
+
+from helpers import check_copies
 
 Path("pairs").write_text("cat\tlion\n")
 
 
 def check(name, part, copies=1):
-    """Returns the run's peak memory, in megabytes."""
-    with open(name, "wb") as file:
-        for _ in range(copies):
-            file.write(part)
-
-    started = time.monotonic()
-    command = ["timeout", "30", os.environ["PROGRAM"], name, "-m", "-g", "pairs", "-o", "new"]
-    run = subprocess.Popen(command, stdout=subprocess.PIPE)
-    table = run.stdout.read().decode()
-    _, status, usage = os.wait4(run.pid, 0)
-    print(f"{name}: {time.monotonic() - started:.2f} s")
-
-    assert status == 0, f"{name} failed, or took too long"
-    assert table == f"{part.count(b'cat') * copies}\tcat\tlion\n", f"{name} has the count {table}"
-    expected = part.replace(b"cat", b"lion")
-    with open(f"new/{name}", "rb") as file:
-        assert all(file.read(len(expected)) == expected for _ in range(copies)), f"{name} differs"
-        assert file.read() == b"", f"{name} is too long"
-
-    os.remove(name)
-    os.remove(f"new/{name}")
-    return usage.ru_maxrss // 1024
+    table = f"{part.count(b'cat') * copies}\tcat\tlion\n"
+    return check_copies(name, part, part.replace(b"cat", b"lion"), copies, table, ["-m"])
 
 
 page = b"""# The cat

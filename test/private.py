@@ -2,9 +2,10 @@
 # Checks the built program's permissions on a real disk, with a real umask, links, pipes and ACLs.
 import errno
 import os
-import struct
 import subprocess
 from pathlib import Path
+
+from helpers import pack_acl
 
 os.umask(0o022)
 Path("pairs").write_text("cat\tdog\n")
@@ -39,10 +40,8 @@ with subprocess.Popen(["sh", "-c", "printf cat > pipe"]):
     assert new_mode("pipe") == 0o640
 
 
-# Each entry is a tag and its rights: the owner, one more user, the group, the mask and the others.
 def page_with_acl(name, user, group, others):
-    entries = [(1, 6), (2, user), (4, group), (16, user | group), (32, others)]
-    acl = struct.pack("<I", 2) + b"".join(struct.pack("<HHI", *entry, 12345) for entry in entries)
+    acl = pack_acl(owner=6, user=user, group=group, mask=user | group, others=others, user_id=12345)
     os.setxattr(page(name, 0o600), "system.posix_acl_access", acl)
     return name
 
