@@ -10,8 +10,9 @@ import io
 import system { FsError }
 import unicode
 import unix { FileControl }
-import ./homes { Group, Member, folders_of, parent_of }
+import ./homes { Group, Member }
 import ./new_file { NewFile }
+import ./out_paths { folders_of, parent_of }
 import ./privacy { Access }
 import ./stage { Stage }
 
@@ -62,7 +63,7 @@ pub fn Batch.jobs(self) -> List<Job> {
 }
 
 pub fn Batch.error(self, job: Job, reason: FsError) -> io.Error {
-  @out.error(@names[job.member.file], reason)
+  @out.error(@names[job.member.input], reason)
 }
 
 fn Batch.stage_of(self, job: Job) -> read Stage {
@@ -85,7 +86,7 @@ fn Batch.staged_path(self, job: Job, name: Str) -> Text {
 
 // Keep the file open for as long as the NewFile is used. It's made as private as `input`.
 pub fn Batch.open(self, job: Job, input: io.File) -> (io.File, NewFile) {
-  name = @names[job.member.file]
+  name = @names[job.member.input]
   file = if job.member.is_taken {
     @out.open(name)
   } else if job.is_created {
@@ -115,7 +116,7 @@ pub fn Batch.keep_private(self, job: Job, input: io.File, output: io.File) {
 
     // A disk such as exFAT has one mode for all its files, and refuses or ignores a change. It can
     // still take a file that the same people may read.
-    path = @staged_path(job, @names[job.member.file])
+    path = @staged_path(job, @names[job.member.input])
     file_details.set_metadata(@out, path, mode: mode) catch e {
       if e.reason is not :denied | :unsupported { fail e }
     }
@@ -135,11 +136,11 @@ pub fn Batch.create_early(self, job: Job) -> Bool {
 }
 
 fn Batch.create(self, job: Job) -> io.File {
-  path = @staged_path(job, @names[job.member.file])
+  path = @staged_path(job, @names[job.member.input])
   @out.create_new(path, none) catch e {
     if e.reason is not :missing { fail @error(job, e.reason) }
     {
-      @out.make_folders(parent_of(path).trim_suffix("/"), durable: false)
+      @out.make_folders(parent_of(path), durable: false)
       @out.create_new(path, none)
     } catch again {
       fail @error(job, again.reason)
@@ -190,7 +191,7 @@ pub fn Batch.fail_all(self, reason: FsError, edit failures: Failures) {
 fn Batch.fail_groups(self, groups: [Group], reason: FsError, edit failures: Failures) {
   for group in groups {
     for member in group.members {
-      _ = failures.get_or_insert(member.file, @out.error(@names[member.file], reason))
+      _ = failures.get_or_insert(member.input, @out.error(@names[member.input], reason))
     }
   }
 }
@@ -210,16 +211,16 @@ fn Batch.publish_group(self, number: Size, edit failures: Failures, edit to_sync
 
   // A folder takes all that's in it along, and only the disk knows for sure which names lead there.
   var fates = Map<Text, Fate>()
-  var may_move_folders = not group.members.any(member => failures.has(member.file))
-    and not have_alike_folders(group.members.map(member => @names[member.file][..]))
+  var may_move_folders = not group.members.any(member => failures.has(member.input))
+    and not have_alike_folders(group.members.map(member => @names[member.input][..]))
   for member in group.members {
-    if failures.has(member.file) { continue }
-    name = @names[member.file]
+    if failures.has(member.input) { continue }
+    name = @names[member.input]
     if member.is_taken {
       add_with_folders(name, edit to_sync)
     } else {
       @move_out(Job { group: number, member }, may_move_folders, edit fates, edit to_sync) catch e {
-        failures[member.file] = @out.error(name, e.reason)
+        failures[member.input] = @out.error(name, e.reason)
         may_move_folders = false
       }
     }
@@ -231,7 +232,8 @@ fn have_alike_folders(names: [Str]) -> Bool {
   var folders = Set<Text>(), keys = Set<Text>()
   for name in names {
     for folder in folders_of(name) {
-      if folders.add(folder) and not keys.add(unicode.name_key(folder)) { return true }
+      // Without the slash, the key would leave out any white space at the name's end.
+      if folders.add(folder) and not keys.add(unicode.name_key("{folder}/")) { return true }
     }
   }
 
@@ -240,9 +242,9 @@ fn have_alike_folders(names: [Str]) -> Bool {
 
 // A name may have been made by a run that was killed before it synced, and so may its folders.
 fn add_with_folders(name: Str, edit to_sync: Set<Text>) {
-  to_sync.add(name.trim_suffix("/"))
+  to_sync.add(name)
   to_sync.add("")
-  for folder in folders_of(name) { to_sync.add(folder.trim_suffix("/")) }
+  for folder in folders_of(name) { to_sync.add(folder) }
 }
 
 fn Batch.move_out(
@@ -252,11 +254,11 @@ fn Batch.move_out(
   edit fates: Map<Text, Fate>,
   edit to_sync: Set<Text>,
 ) {
-  name = @names[job.member.file]
+  name = @names[job.member.input]
   for folder in folders_of(name) {
     if folder.size <= job.member.home_size { continue }
     if may_move_folders and not fates.has(folder) {
-      was_free = @move(job, folder.trim_suffix("/"), edit to_sync)
+      was_free = @move(job, folder, edit to_sync)
       fates[folder] = if was_free { :moved_whole } else { :split }
     }
 
@@ -273,10 +275,8 @@ fn Batch.move_out(
 // Returns false if the name is taken.
 fn Batch.move(self, job: Job, name: Str, edit to_sync: Set<Text>) -> Bool {
   parent = parent_of(name)
-  if not to_sync.has(parent.trim_suffix("/")) {
-    if parent.size > job.member.home_size {
-      @out.make_folders(parent.trim_suffix("/"), durable: false)
-    }
+  if not to_sync.has(parent) {
+    if parent.size > job.member.home_size { @out.make_folders(parent, durable: false) }
 
     add_with_folders(parent, edit to_sync)
   }

@@ -6,13 +6,16 @@ import cores
 import file_details
 import io
 import unix { FileInfo }
-import ./stage { HomePath }
+import ./out_paths { folders_of, parent_of }
 
-// `file` is the input's position on the command line, and its name begins with `home_size` bytes of
-// its home's. What comes next, which is the file or a new folder, is called `entry` in the stage.
-pub data Member { file: Size, is_taken: Bool, home_size: Size, entry: Size }
+// `input` is the position of the file's input on the command line. The first `home_size` bytes of
+// its path are its home's. Next comes its entry in that home, which is the file or a new folder.
+//
+// Homes that share a stage may each get an entry of one name, such as index.md. So in the stage an
+// entry is named by a number, `entry_number`, which is the position of the first input that has it.
+pub data Member { input: Size, is_taken: Bool, home_size: Size, entry_number: Size }
 
-pub data Group { homes: List<HomePath> = [], members: List<Member> = [] }
+pub data Group { homes: List<Text> = [], members: List<Member> = [] }
 
 // A folder's disk, its permissions, and attributes such as its ACLs.
 data Likeness {
@@ -24,14 +27,14 @@ data Likeness {
   attributes: List<(Text, List<u8>)>,
 }
 
-// Returns a group for each home of these files. `names` has the path of every input's new file,
-// inside `out`.
-pub fn separate(out: io.Folder, names: [Text], files: [Size]) -> List<Group> {
+// Returns a group for each home of these inputs' new files. `names` has the path of every input's
+// new file, inside `out`.
+pub fn separate(out: io.Folder, names: [Text], inputs: [Size]) -> List<Group> {
   var is_folder = Map<Text, Bool>()
-  var entries = Map<Text, Size>()
+  var entry_numbers = Map<Text, Size>()
   var members = Map<Text, List<Member>>()
-  for file in files {
-    name = names[file]
+  for input in inputs {
+    name = names[input]
     var home = ""[..]
     for folder in folders_of(name) {
       if not is_folder.get_or_insert_by(folder, () => has_folder(out, folder)) { break }
@@ -40,16 +43,17 @@ pub fn separate(out: io.Folder, names: [Text], files: [Size]) -> List<Group> {
 
     // If the name can't be looked up, saving the file will say why.
     is_taken = home == parent_of(name) and (out.exists(name) catch _ { false })
-    entry = entries.get_or_insert(name[..entry_end(name, home.size)], file)
-    members.get_or_insert(home, []).push(Member { file, is_taken, home_size: home.size, entry })
+    entry_number = entry_numbers.get_or_insert(name[..entry_end(name, home.size)], input)
+    member = Member { input, is_taken, home_size: home.size, entry_number }
+    members.get_or_insert(home, []).push(member)
   }
 
-  members.map((home, list) => Group { homes: [HomePath(home)], members: list })
+  members.map((home, list) => Group { homes: [home], members: list })
 }
 
 // Like `separate`, with one group for all the homes that are alike.
-pub fn shared(out: io.Folder, names: [Text], files: [Size]) -> List<Group> {
-  apart = separate(out, names, files)
+pub fn shared(out: io.Folder, names: [Text], inputs: [Size]) -> List<Group> {
+  apart = separate(out, names, inputs)
   likenesses = cores.map(apart, group => likeness_of(out, group.homes[0]))
   var groups = List<Group>(), numbers = Map<Likeness, Size>()
   for at, group in apart {
@@ -68,12 +72,12 @@ pub fn shared(out: io.Folder, names: [Text], files: [Size]) -> List<Group> {
 }
 
 // Returns none if it can't be read, and then the home is like no other.
-fn likeness_of(out: io.Folder, home: HomePath) -> Likeness? {
+fn likeness_of(out: io.Folder, home: Str) -> Likeness? {
   if home.is_empty() {
     return Likeness.of(out) catch _ { none }
   }
 
-  Likeness.of(out.subfolder(home.trim_suffix("/"))) catch _ { none }
+  Likeness.of(out.subfolder(home)) catch _ { none }
 }
 
 fn Likeness.of(folder: io.Folder) -> Likeness {
@@ -101,17 +105,15 @@ fn attributes_of(folder: io.Folder) -> List<(Text, List<u8>)> {
 }
 
 // Returns the path in the stage for the member's name, or for one of its new folders.
-pub fn Member.staged(self, name: Str) -> Text { "{@entry}{name[entry_end(name, @home_size)..]}" }
+pub fn Member.staged(self, name: Str) -> Text {
+  "{@entry_number}{name[entry_end(name, @home_size)..]}"
+}
 
-fn entry_end(name: Str, home_size: Size) -> Size { home_size + name[home_size..].find_or_end('/') }
+fn entry_end(name: Str, home_size: Size) -> Size {
+  start = if home_size == 0 { 0 } else { home_size + 1 }
+  start + name[start..].find_or_end('/')
+}
 
 fn has_folder(out: io.Folder, folder: Str) -> Bool {
-  (out.stat(folder.trim_suffix("/")) catch _ { none })?.kind == :folder
+  (out.stat(folder) catch _ { none })?.kind == :folder
 }
-
-// Returns "a/" and "a/b/" for "a/b/c".
-pub fn folders_of(name: Str) -> List<Str> {
-  name.bytes.find_all_bytes("/").map(at => name[..at + 1])
-}
-
-pub fn parent_of(name: Str) -> Str { name[..(name.find_last('/') else -1) + 1] }

@@ -61,16 +61,16 @@ type Totals { counts: List<Int>, are_counts_lost: Bool = false, failures: batch.
 fn run_batch(setup: Setup, inputs: [cli.File], files: Batch, edit totals: Totals) {
   jobs = workers.create_all(setup, inputs, files)
   (counted, sync_failure) = workers.rewrite_all(setup, inputs, files, jobs)
-  for job, e in counted.failures { totals.failures[jobs[job].member.file] = e }
+  for job, e in counted.failures { totals.failures[jobs[job].member.input] = e }
   if sync_failure is some(reason) { files.fail_all(reason, edit totals.failures) }
   files.publish(edit totals.failures)
 
   var saved = counted
   for number, job in jobs {
-    if saved.failures.has(number) or not totals.failures.has(job.member.file) { continue }
+    if saved.failures.has(number) or not totals.failures.has(job.member.input) { continue }
     saved.take_back(
       number,
-      () => workers.count_again(setup, inputs[job.member.file].path()),
+      () => workers.count_again(setup, inputs[job.member.input].path()),
     ) catch _ {
       totals.are_counts_lost = true
     }

@@ -7,14 +7,12 @@
 // private as its input, and read it later.
 import codec
 import io
+import ./out_paths
 
 const prefix = ".reterm-unfinished-"
 const random_bytes = 8
 
 const name_size = prefix.size + 2 * random_bytes
-
-// A folder inside the output folder, as a path that's empty or ends in a slash.
-pub type HomePath = Text where it.is_empty() or it.ends_with("/")
 
 // `path` is inside the output folder. There's no lock on a disk that has none.
 pub type Stage { pub readonly path: Text, lock: io.Lock? }
@@ -40,13 +38,13 @@ fn is_stage_name(name: Str) -> Bool {
   digits.size == 2 * random_bytes and digits.bytes.all(digit => digit is '0'..='9' | 'a'..='f')
 }
 
-pub fn Stage.new(out: io.Folder, home: HomePath) -> Stage {
+pub fn Stage.new(out: io.Folder, home: Str) -> Stage {
   claim if succeeds {
     any io.Folder.make_folders(_, made, mode) returned _ { made == result.path and mode == 0o700 }
   }
 
   loop {
-    path = "{home}{prefix}{codec.hex(Random.bytes(random_bytes))}"
+    path = out_paths.join(home, "{prefix}{codec.hex(Random.bytes(random_bytes))}")
     out.make_folders(path, mode: 0o700, durable: false)
 
     // Until it's locked, another run may take it for a stale one. Then this tries another name.
@@ -80,11 +78,11 @@ pub fn Stage.remove(self, out: io.Folder) {
   out.remove_tree(@path, durable: false) catch _ {}
 }
 
-pub fn remove_stale(out: io.Folder, home: HomePath) {
-  names = out.list_names(home.trim_suffix("/")) catch _ { return }
+pub fn remove_stale(out: io.Folder, home: Str) {
+  names = out.list_names(home) catch _ { return }
   for name in names {
     if is_stage_name(name) {
-      remove_if_unlocked(out, "{home}{name}") catch _ {}
+      remove_if_unlocked(out, out_paths.join(home, name)) catch _ {}
     }
   }
 }

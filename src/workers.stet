@@ -53,7 +53,7 @@ pub fn create_all(setup: Setup, inputs: [cli.File], files: Batch) -> List<Job> {
     share = jobs[first..].first_items(share_size)
     share.map(job => {
       // An input that's a folder mustn't take the name that the files in it need.
-      if setup.are_names_nested and not is_file(inputs[job.member.file].path()) { return false }
+      if setup.are_names_nested and not is_file(inputs[job.member.input].path()) { return false }
       files.create_early(job)
     })
   })
@@ -110,7 +110,7 @@ fn Worker.run(edit self, core: Size) {
   }
 }
 
-fn Worker.path_of(self, job: Size) -> Path { @inputs[@jobs[job].member.file].path() }
+fn Worker.path_of(self, job: Size) -> Path { @inputs[@jobs[job].member.input].path() }
 
 fn Worker.begin(edit self, job: Size) {
   input = io.open(@path_of(job)) catch e { return give_up(job, e) }
