@@ -4,6 +4,8 @@
 // disk and the permissions that it would have if it were written in place, less any that its input
 // denies. Then the stages are synced, and their files moved out. A new folder moves with all that's
 // in it, unless a file of its stage has failed.
+part publishing
+
 import cores
 import file_details
 import io
@@ -157,32 +159,8 @@ pub fn Batch.sync_so_far(self) {
   }
 }
 
-// What has become of a folder that wasn't there when the run began.
-type Fate = moved_whole | split
-
-// The files of a batch that aren't saved, and why.
+// Why files aren't saved, by their inputs' positions.
 pub type Failures = Map<Size, io.Error>
-
-// Gives each file its name, unless it's in `failures`, and adds those that can't be saved. The rest
-// are durable when this returns.
-pub fn Batch.publish(self, edit failures: Failures) {
-  // A stage's sync may cover the whole disk, and a write that's lost is reported to just one sync.
-  claim before io.Folder.rename_new(_, _, _) { io.Folder.sync_tree never failed _ }
-
-  var to_sync = Set<Text>()
-  for number in 0..@groups.size {
-    @publish_group(number, edit failures, edit to_sync) catch e {
-      @fail_groups(@groups[number..], e.reason, edit failures)
-      break
-    }
-  }
-
-  for staging in @stagings {
-    if staging is :open(made) { made.remove(@out) }
-  }
-
-  @out.sync_all(to_sync.keys()) catch e { @fail_all(e.reason, edit failures) }
-}
 
 pub fn Batch.fail_all(self, reason: FsError, edit failures: Failures) {
   @fail_groups(@groups, reason, edit failures)
@@ -194,97 +172,4 @@ fn Batch.fail_groups(self, groups: [Group], reason: FsError, edit failures: Fail
       _ = failures.get_or_insert(member.input, @out.error(@names[member.input], reason))
     }
   }
-}
-
-// Fails, having moved nothing, if the group's stage can't be synced.
-fn Batch.publish_group(self, number: Size, edit failures: Failures, edit to_sync: Set<Text>) {
-  // Nothing gets its name until its stage has been synced.
-  claim before io.Folder.rename_new(_, from, _) {
-    any io.Folder.sync_tree(_, synced) returned _ {
-      stage.is_stage(synced) and from.starts_with("{synced}/")
-    }
-  }
-
-  group = @groups[number]
-
-  if @stagings[number] is :open(made) { @out.sync_tree(made.path) }
-
-  // A folder takes all that's in it along, and only the disk knows for sure which names lead there.
-  var fates = Map<Text, Fate>()
-  var may_move_folders = not group.members.any(member => failures.has(member.input))
-    and not have_alike_folders(group.members.map(member => @names[member.input][..]))
-  for member in group.members {
-    if failures.has(member.input) { continue }
-    name = @names[member.input]
-    if member.is_taken {
-      add_with_folders(name, edit to_sync)
-    } else {
-      @move_out(Job { group: number, member }, may_move_folders, edit fates, edit to_sync) catch e {
-        failures[member.input] = @out.error(name, e.reason)
-        may_move_folders = false
-      }
-    }
-  }
-}
-
-// Returns true if these names have two folders that a disk which ignores case could take for one.
-fn have_alike_folders(names: [Str]) -> Bool {
-  var folders = Set<Text>(), keys = Set<Text>()
-  for name in names {
-    for folder in folders_of(name) {
-      // Without the slash, the key would leave out any white space at the name's end.
-      if folders.add(folder) and not keys.add(unicode.name_key("{folder}/")) { return true }
-    }
-  }
-
-  false
-}
-
-// A name may have been made by a run that was killed before it synced, and so may its folders.
-fn add_with_folders(name: Str, edit to_sync: Set<Text>) {
-  to_sync.add(name)
-  to_sync.add("")
-  for folder in folders_of(name) { to_sync.add(folder) }
-}
-
-fn Batch.move_out(
-  self,
-  job: Job,
-  may_move_folders: Bool,
-  edit fates: Map<Text, Fate>,
-  edit to_sync: Set<Text>,
-) {
-  name = @names[job.member.input]
-  for folder in folders_of(name) {
-    if folder.size <= job.member.home_size { continue }
-    if may_move_folders and not fates.has(folder) {
-      was_free = @move(job, folder, edit to_sync)
-      fates[folder] = if was_free { :moved_whole } else { :split }
-    }
-
-    if fates.get(folder) == :moved_whole { return }
-  }
-
-  // Another run may have saved the same bytes meanwhile.
-  if not @move(job, name, edit to_sync) {
-    new_file.compare_files(@out.open(@staged_path(job, name)), @out.open(name))
-    add_with_folders(name, edit to_sync)
-  }
-}
-
-// Returns false if the name is taken.
-fn Batch.move(self, job: Job, name: Str, edit to_sync: Set<Text>) -> Bool {
-  parent = parent_of(name)
-  if not to_sync.has(parent) {
-    if parent.size > job.member.home_size { @out.make_folders(parent, durable: false) }
-
-    add_with_folders(parent, edit to_sync)
-  }
-
-  @out.rename_new(@staged_path(job, name), name, durable: false) catch e {
-    if e.reason is :exists { return false }
-    fail @out.error(name, e.reason)
-  }
-
-  true
 }
