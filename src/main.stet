@@ -6,27 +6,26 @@ import file_details
 import io
 import system
 import unix { FileControl }
-import ./batch { Batch }
+import ./batch
 import ./glossary { Glossary, Pair }
-import ./homes
 import ./output_names
+import ./saving
 import ./stage
-import ./tally
 import ./workers { Setup, Sizes }
 
 // Replaces a whole glossary of terms in one pass, and prints a count for each pair.
 data Options {
-  files: Files,
+  inputs: Inputs,
   glossary: cli.File,       // on each line: an old term, a tab, a new term, maybe a tab and a or an
   protect: List<cli.File>,  // phrases that must stay as they are, one on each line
   markdown: Bool,           // leave Markdown's code, comments, tags and links alone
   out: cli.File,            // the folder for the new files
 }
 
-type Files = List<cli.File> where it.size > 0
+type Inputs = List<cli.File> where it.size > 0
 
 Options is cli.Cli {
-  files as "FILE",
+  inputs as "FILE",
   glossary as "-g --glossary PAIRS",
   protect as "-p --protect PHRASES",
   markdown as "-m --markdown",
@@ -46,37 +45,13 @@ fn read_glossary(options: Options) -> Glossary {
   Glossary { pairs, protected, is_markdown: options.markdown }
 }
 
-fn new_names(files: [cli.File]) -> List<Text> {
-  paths: List<Text> = files.map(file => copy file.text())
+fn new_names(inputs: [cli.File]) -> List<Text> {
+  paths: List<Text> = inputs.map(file => copy file.text())
   output_names.for_inputs(paths) catch clash {
     fail Refusal {
       message: "{paths[clash.first]} and {paths[clash.second]} would have the same new file",
     }
   }
-}
-
-// The counts of the files that were written, and why the others weren't.
-type Totals { counts: List<Int>, are_counts_lost: Bool = false, failures: batch.Failures = Map() }
-
-fn run_batch(setup: Setup, inputs: [cli.File], files: Batch, edit totals: Totals) {
-  jobs = workers.create_all(setup, inputs, files)
-  (counted, sync_failure) = workers.rewrite_all(setup, inputs, files, jobs)
-  for job, e in counted.failures { totals.failures[jobs[job].member.input] = e }
-  if sync_failure is some(reason) { files.fail_all(reason, edit totals.failures) }
-  files.publish(edit totals.failures)
-
-  var saved = counted
-  for number, job in jobs {
-    if saved.failures.has(number) or not totals.failures.has(job.member.input) { continue }
-    saved.take_back(
-      number,
-      () => workers.count_again(setup, inputs[job.member.input].path()),
-    ) catch _ {
-      totals.are_counts_lost = true
-    }
-  }
-
-  tally.add_counts(edit totals.counts, saved.counts)
 }
 
 fn count_table(pairs: [Pair], counts: [Int]) -> Text {
@@ -95,28 +70,14 @@ fn report(exit_code: u8, message: Str) -> u8 {
 
 fn run(options: Options, sizes: Sizes) -> u8 {
   terms = read_glossary(options)
-  names = new_names(options.files)
+  names = new_names(options.inputs)
   out = io.Folder.open_or_create(options.out.path())
   setup = Setup(terms, sizes, output_names.are_nested(names))
-  var totals = Totals { counts: List.filled(terms.pairs.size, 0) }
-  files = List.filled_by(names.size, file => Size(file))
-  for groups in homes.shared(out, names, files).chunks(batch.max_groups) {
-    run_batch(setup, options.files, Batch(out, names, groups), edit totals)
-  }
-
-  // A disk may refuse a move between folders that seem alike, as it does between two quotas.
-  refused = files.filter(
-    file => totals.failures.get(file)?.reason == :cross_device
-      and workers.is_file(options.files[file].path())
-  )
-  for file in refused { _ = totals.failures.swap_remove(file) }
-  for groups in homes.separate(out, names, refused).chunks(batch.max_groups) {
-    run_batch(setup, options.files, Batch(out, names, groups), edit totals)
-  }
+  totals = saving.save_all(setup, options.inputs, out, names)
 
   var exit_code: u8 = 0
-  for file in 0..names.size {
-    if totals.failures.get(file) is some(e) { exit_code = report(1, e.unquoted()) }
+  for input in 0..names.size {
+    if totals.failures.get(input) is some(e) { exit_code = report(1, e.unquoted()) }
   }
 
   if totals.are_counts_lost {

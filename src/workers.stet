@@ -36,7 +36,7 @@ pub fn Setup.new(terms: Glossary, sizes: Sizes, are_names_nested: Bool) -> Setup
 type Worker {
   setup: read Setup,
   inputs: [cli.File],
-  files: read Batch,
+  batch: read Batch,
   jobs: [Job],
   buffer: List<u8> = [],
   space: Workspace = Workspace(),
@@ -45,8 +45,8 @@ type Worker {
 
 // Returns the batch's jobs, with most of their staged files created. A sync locks the folders that
 // it's writing out, so a core that created a file during one would wait for the disk.
-pub fn create_all(setup: Setup, inputs: [cli.File], files: Batch) -> List<Job> {
-  var jobs = files.jobs()
+pub fn create_all(setup: Setup, inputs: [cli.File], batch: Batch) -> List<Job> {
+  var jobs = batch.jobs()
   share_size = jobs.size.ceil_div(cores.count())
   firsts = List.filled_by(jobs.size.ceil_div(share_size), share => share * share_size)
   created = cores.map(firsts, first => {
@@ -54,7 +54,7 @@ pub fn create_all(setup: Setup, inputs: [cli.File], files: Batch) -> List<Job> {
     share.map(job => {
       // An input that's a folder mustn't take the name that the files in it need.
       if setup.are_names_nested and not is_file(inputs[job.member.input].path()) { return false }
-      files.create_early(job)
+      batch.create_early(job)
     })
   })
 
@@ -74,15 +74,15 @@ pub fn is_file(input: Path) -> Bool {
 pub fn rewrite_all(
   setup: Setup,
   inputs: [cli.File],
-  files: Batch,
+  batch: Batch,
   jobs: [Job],
 ) -> (Tally, FsError?) {
   core_count = min(cores.count(), 255)
   pair_count = setup.rewriter.pair_count
   with Work = Board(jobs.size, core_count, pair_count, setup.sizes.sync) {
     cores.each(core_count + 1, core => {
-      if core == core_count { return sync_meanwhile(files) }
-      var worker = Worker { setup, inputs, files, jobs, counts: List.filled(pair_count, 0) }
+      if core == core_count { return sync_meanwhile(batch) }
+      var worker = Worker { setup, inputs, batch, jobs, counts: List.filled(pair_count, 0) }
       worker.run(core)
     })
 
@@ -92,9 +92,9 @@ pub fn rewrite_all(
 
 // Nothing relies on these syncs, which only leave less for the last. But a failed write may be
 // reported to just one sync, so a failure here counts.
-fn sync_meanwhile(files: Batch) {
+fn sync_meanwhile(batch: Batch) {
   while board.sync_wanted.wait_for_item(() => Work.wants_sync()) is :ok(true) {
-    files.sync_so_far() catch e { return Work.fail_sync(e) }
+    batch.sync_so_far() catch e { return Work.fail_sync(e) }
   }
 }
 
@@ -116,7 +116,7 @@ fn Worker.begin(edit self, job: Size) {
   input = io.open(@path_of(job)) catch e { return give_up(job, e) }
   opened = input.stat() catch e { return give_up(job, e) }
   if opened.kind is not :file or opened.size == 0 { return @rewrite_whole(job, input) }
-  (output, target) = @files.open(@jobs[job], input) catch e { return give_up(job, e) }
+  (output, target) = @batch.open(@jobs[job], input) catch e { return give_up(job, e) }
 
   source = Source { id: input.handle.id(), size: opened.size, piece_size: @setup.sizes.piece }
   assembly = Assembly(source.piece_count(), @counts.size)
@@ -133,7 +133,7 @@ fn Worker.rewrite_whole(edit self, job: Size, input: io.File) {
   Work.end_unopened()
   outcome = {
     @rewrite_bytes(job, input.read_all())
-    (_output, target) = @files.open(@jobs[job], input)
+    (_output, target) = @batch.open(@jobs[job], input)
     @save_whole(job, target)
   } catch e {
     Outcome.failed(e)
@@ -171,7 +171,7 @@ fn Worker.rewrite_bytes(edit self, job: Size, bytes: [u8]) {
 }
 
 fn Worker.save_whole(self, job: Size, target: NewFile) -> Outcome {
-  target.put_whole(@space.output()) catch reason { fail @files.error(@jobs[job], reason) }
+  target.put_whole(@space.output()) catch reason { fail @batch.error(@jobs[job], reason) }
   :read_once(@counts)
 }
 
@@ -286,14 +286,14 @@ fn Worker.finish(edit self, take transfer: Transfer) -> Outcome {
   if transfer.fault is some(:unread) or transfer.input.stat() != transfer.opened {
     input = io.open(@path_of(job))
     @rewrite_bytes(job, input.read_all())
-    @files.keep_private(@jobs[job], input, transfer.output)
+    @batch.keep_private(@jobs[job], input, transfer.output)
     return @save_whole(job, transfer.target)
   }
 
   if transfer.fault is some(:not_utf8) { fail io.error(@path_of(job), :not_utf8) }
-  if transfer.fault is some(:unwritten(reason)) { fail @files.error(@jobs[job], reason) }
+  if transfer.fault is some(:unwritten(reason)) { fail @batch.error(@jobs[job], reason) }
   transfer.target.end_at(transfer.assembly.new_size) catch reason {
-    fail @files.error(@jobs[job], reason)
+    fail @batch.error(@jobs[job], reason)
   }
 
   :streamed(transfer.assembly.counts)
