@@ -136,14 +136,6 @@ pub proof fn pieces_cover(source: Source, cuts: Cuts, contents: [u8]) {
   }
 }
 
-pub proof fn starts_rise(source: Source, cuts: Cuts, contents: [u8], number: Int) {
-  require number >= 0
-  claim 0
-    <= source.piece_start(cuts, contents, number)
-    <= source.piece_start(cuts, contents, number + 1)
-    <= contents.size
-}
-
 // What `Cuts.find` says of a part of the file, from `start` up to `end`, goes for the whole.
 proof fn found_in_part(
   cuts: Cuts,

@@ -70,8 +70,3 @@ pub proof fn char_in_part(text: [u8], from: Int, to: Int, at: Int) {
   claim char_in(part, at) == char_in(text, from + at)
     and size_at(part, at) == size_at(text, from + at)
 }
-
-pub proof fn ascii_space_is_edge(text: [u8], at: Int) {
-  require 0 <= at < text.size, text[at] == ' ' or text[at] == '\n' or text[at] == '\r'
-  claim is_edge(text, at)
-}

@@ -1,10 +1,5 @@
 part of sketch
 
-pub proof fn common_char_starts_letter(text: [u8], at: Int) {
-  require is_char_at(text, at)
-  claim starts_letter(text, at) == is_common_char(char_in(text, at))
-}
-
 spec fn marks_of(c: Char, is_after_letter: Bool) -> [u8] {
   claim result.size == bytes_of(c).size
 
@@ -18,12 +13,6 @@ spec fn marks_of(c: Char, is_after_letter: Bool) -> [u8] {
       is_letter and i == 1,
     )
   })
-}
-
-pub proof fn char_keeps_key(longer: Sketch, before: Sketch, c: Char) {
-  require longer.adds(before, c), before.is_key_known()
-  claim longer.is_key_known() and longer.bytes.size > before.bytes.size
-  claim if before.is_key_whole() { longer.is_key_whole() }
 }
 
 // A sketch that's made a character at a time is the text's.
