@@ -1,6 +1,7 @@
 // Finds the "a" or "an" that's just before a term, and respells it.
+import ./chars { char_in, start_before }
 import ./glossary { Article }
-import ./letters { char_in, start_before }
+import ./letters
 import ./markdown { has_any_at }
 import ./overlaps { Span }
 
@@ -78,7 +79,7 @@ pub fn find(text: [u8], from: Size, at: Size) -> Span? {
     else => return none
   }
 
-  is_word = end < spaces_end and (start == 0 or is_lead(letters.char_before(text, start)))
+  is_word = end < spaces_end and (start == 0 or is_lead(chars.char_before(text, start)))
   if is_word { Span { start, end } } else { none }
 }
 
@@ -136,7 +137,7 @@ pub proof fn same_in_part(text: [u8], from: Int, to: Int, at: Size) {
   prove from + end == run_start(text, from + line_end, " \t")
   start = if has_any_at(part, end - 1, "nN") { end - 2 } else { end - 1 }
   if start > 0 {
-    letters.same_start_before(text, from, to, from + start)
-    letters.char_in_part(text, from, to, start_before(part, start))
+    chars.same_start_before(text, from, to, from + start)
+    chars.char_in_part(text, from, to, start_before(part, start))
   }
 }

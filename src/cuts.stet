@@ -11,8 +11,9 @@
 part proofs/cuts
 
 import ./articles
+import ./chars { after_spaces, char_in, is_char_at, size_at }
 import ./glossary { Glossary }
-import ./letters { after_spaces, char_in, is_char_at, size_at }
+import ./letters
 import ./markdown
 import ./overlaps { Match }
 import ./rules { Gap, Pattern }
@@ -86,11 +87,11 @@ fn add_joins(edit joins: Joins, folded: Str) {
   while at < folded.size {
     invariant joins.has_all(old joins) and every i in 0..at { has_join_at(joins, folded, i) }
 
-    (c, size) = letters.char_at(folded, at)
-    next = letters.skip_spaces(folded, at + size)
+    (c, size) = chars.char_at(folded, at)
+    next = chars.skip_spaces(folded, at + size)
     if c.is_space() or next > at + size {
       before = if c.is_space() { '>' } else { c }
-      joins.add(join_of(before, letters.char_at(folded, next).0))
+      joins.add(join_of(before, chars.char_at(folded, next).0))
       joins.add(join_of(before, '>'))
     }
 
@@ -157,7 +158,7 @@ fn Cuts.is_cut(self, bytes: [u8], at: Size) -> Bool {
   if @has_articles and is_after_article(bytes[..at]) { return false }
   var start = at - 1, end = at
   first = max(at - reach_back, 0)
-  while start > first and letters.is_continuation_byte(bytes[start]) {
+  while start > first and chars.is_continuation_byte(bytes[start]) {
     invariant start_of_last(bytes, start + 1, first) == start_of_last(bytes, at, first)
 
     start -= 1

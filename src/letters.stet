@@ -2,6 +2,9 @@
 part proofs/letters
 
 import unicode
+import ./chars {
+  bytes_of, char_at, char_before, char_in, is_char_at, size_at, start_before, step_back,
+}
 
 const case_table = list_cases()
 
@@ -164,55 +167,12 @@ pub inline fn is_ascii_alphanumeric(byte: u8) -> Bool {
 
 pub inline fn is_word_char(c: Char) -> Bool { traits_of(c).is_in_word }
 
-pub inline fn is_continuation_byte(byte: u8) -> Bool { (byte & 0xc0) == 0x80 }
-
-// These say what the functions below have to work out, for claims.
-pub spec fn is_char_at(text: [u8], at: Int) -> Bool { 0 <= at < text.size and utf8_whole(text, at) }
-
-pub spec fn char_in(text: [u8], at: Int) -> Char {
-  opaque
-
-  claim if is_char_at(text, at) { Int(result) == utf8_point(text, at) }
-
-  if is_char_at(text, at) { Char.of(u32(utf8_point(text, at))) else '?' } else { '?' }
-}
-
-pub spec fn size_at(text: [u8], at: Int) -> Int {
-  if is_char_at(text, at) { utf8_width(text[at]) } else { 1 }
-}
-
-pub spec fn bytes_of(c: Char) -> [u8] { utf8_of(Int(c)) }
-
-pub fn spell(c: Char) -> Text {
-  claim result.bytes == bytes_of(c)
-
-  "{c}"
-}
-
 // The text from `at` on, with each character folded.
 pub spec fn folded_from(text: [u8], at: Int) -> [u8] {
   decreases text.size - at
 
   if not is_char_at(text, at) { return [] }
   bytes_of(fold(char_in(text, at))) + folded_from(text, at + size_at(text, at))
-}
-
-pub spec fn start_before(text: [u8], at: Int) -> Int {
-  claim result < at
-
-  if 0 < at <= text.size and is_continuation_byte(text[at - 1]) {
-    start_before(text, at - 1)
-  } else {
-    at - 1
-  }
-}
-
-pub spec fn after_spaces(text: [u8], at: Int) -> Int {
-  claim at <= result <= max(at, text.size)
-  decreases text.size - at
-
-  if not (is_char_at(text, at) and char_in(text, at).is_space()) { return at }
-  after_spaces(text, at + size_at(text, at))
 }
 
 pub spec fn is_invisible_at(text: [u8], at: Int) -> Bool {
@@ -331,46 +291,6 @@ pub spec fn underscores_end(text: [u8], at: Int) -> Int {
   decreases text.size - at
 
   if text.get(at) == '_' { underscores_end(text, at + 1) } else { at }
-}
-
-// From here on, `text` has to be UTF-8.
-//
-// Returns the character that starts at byte `at`, and its size in bytes.
-pub inline fn char_at(text: [u8], at: Size) -> (Char, Size) {
-  require at < text.size
-  claim is_char_at(text, at) and result == (char_in(text, at), size_at(text, at))
-
-  if text[at] < 128 { return (Char(text[at]), 1) }
-  text.decode_char(at) else panic("a position is inside a character")
-}
-
-pub inline fn char_before(text: [u8], at: Size) -> Char {
-  require 0 < at <= text.size
-  claim result == char_in(text, start_before(text, at))
-
-  char_at(text, step_back(text, at)).0
-}
-
-inline fn step_back(text: [u8], at: Size) -> Size {
-  require 0 < at <= text.size
-  claim result == start_before(text, at)
-
-  var start = at - 1
-  while is_continuation_byte(text[start]) { start -= 1 }
-  start
-}
-
-pub fn skip_spaces(text: [u8], from: Size) -> Size {
-  claim result == after_spaces(text, from)
-
-  var at = from
-  while at < text.size {
-    (c, size) = char_at(text, at)
-    if not c.is_space() { break }
-    at += size
-  }
-
-  at
 }
 
 // Returns true unless `at`, which is between two characters, splits a word or takes a character

@@ -2,7 +2,8 @@
 // markup, and about leaving it alone, are in their terms.
 part proofs/markdown
 
-import ./letters { char_in, is_char_at }
+import ./chars { char_in, is_char_at }
+import ./letters
 import ./overlaps { Span }
 import ./rules { between }
 

@@ -1,6 +1,7 @@
 // The ways in which a phrase's sketch can begin.
 part proofs/opening
 
+import ./chars
 import ./letters
 import ./phrase { Phrase }
 import ./rules { Pattern }
@@ -79,7 +80,7 @@ fn sketches_from(phrase: Phrase, done: Size, so_far: Sketch) -> List<Sketch> {
   }
 
   // A gap is usually one byte. Any other has a second byte of white space, or a `>`.
-  (c, char_size) = letters.char_at(phrase.folded, done)
+  (c, char_size) = chars.char_at(phrase.folded, done)
   if phrase.is_gap(c) {
     one_byte = marked(so_far, token_start)
     wide = marked(one_byte, sketch.gap_like)

@@ -4,9 +4,10 @@ part readings, proofs/phrase
 import masks
 import unicode
 import cpu/simd512
+import ./chars { bytes_of, char_in, is_char_at, size_at }
 import ./entities
 import ./glossary { Glossary }
-import ./letters { bytes_of, char_in, is_char_at, size_at }
+import ./letters
 import ./rules { Gap, Pattern }
 
 pub type Role = term(pair: Size) | protected
@@ -52,10 +53,10 @@ fn Phrase.new(text: Str, role: Role, is_markdown: Bool) -> Phrase {
       }
     }
 
-    (c, size) = letters.char_at(folded, at)
+    (c, size) = chars.char_at(folded, at)
     if c == ' '
         and role is :protected
-        and (at == 0 or letters.is_blank(letters.char_at(folded, at + 1).0)) {
+        and (at == 0 or letters.is_blank(chars.char_at(folded, at + 1).0)) {
       panic("a gap is between two words")
     }
 
@@ -216,7 +217,7 @@ pub fn Phrase.quick_end_from(self, text: [u8], start: Size) -> Size? {
 
   // A character may be only half compared, and a gap may go on in the text.
   while 0 < done < @folded.size
-      and (letters.is_continuation_byte(@folded[done]) or @folded[done - 1] == ' ') {
+      and (chars.is_continuation_byte(@folded[done]) or @folded[done - 1] == ' ') {
     done -= 1
   }
 
@@ -232,7 +233,7 @@ simd fn Phrase.count_usual_bytes(self, text: [u8]) -> Size {
   simd512.enable()
   small = masks.bitmask_x64(k => text[k] == @small[k])
   capital = masks.bitmask_x64(k => text[k] == @capital[k])
-  inner = masks.bitmask_x64(k => letters.is_continuation_byte(text[k]))
+  inner = masks.bitmask_x64(k => chars.is_continuation_byte(text[k]))
   unmixed = (small & (small <<% 1)) | (capital & (capital <<% 1))
   unusual = ~(small | capital) | (inner & ~unmixed)
 
@@ -259,11 +260,11 @@ fn Phrase.end_after(self, text: [u8], start: Size, matched: Size) -> Size? {
       continue
     }
 
-    (wanted, wanted_size) = letters.char_at(@folded, done)
-    (c, size) = letters.char_at(text, at)
+    (wanted, wanted_size) = chars.char_at(@folded, done)
+    (c, size) = chars.char_at(text, at)
     if @is_gap(wanted) {
       if not letters.is_blank(c) { return none }
-      end = letters.skip_spaces(text, at)
+      end = chars.skip_spaces(text, at)
       if text.get(end) == '>' or letters.has_invisible(text, end) {
         return if @may_start(text, start) { @furthest_end(done, text, at) } else { none }
       }

@@ -13,6 +13,7 @@ import masks
 import cpu/filters
 import cpu/simd
 import cpu/simd512
+import ./chars
 import ./lanes { is_rising, numbers_below }
 import ./letters
 import ./phrase { Phrase }
@@ -126,7 +127,7 @@ fn add_all(edit tables: Tables, phrases: [Phrase], are_letters: Bool) {
       if may_begin(phrases[i].pattern(), are_letters) { numbers.has(i) }
     }
 
-    initials = phrase.forms_of(letters.char_at(phrase.folded, 0).0)
+    initials = phrase.forms_of(chars.char_at(phrase.folded, 0).0)
     if initials.any(c => sketch.is_common_char(c) == are_letters) { numbers.push(number) }
   }
 
@@ -164,7 +165,7 @@ fn add(edit tables: Tables, phrase: Phrase, group: Group) {
     // Each spelling has passed so far, and goes on at one of the offsets.
     invariant is_on_track(tables, phrase.pattern(), group, done, offsets)
 
-    (c, size) = letters.char_at(phrase.folded, done)
+    (c, size) = chars.char_at(phrase.folded, done)
     if phrase.is_gap(c) { break }
     spec before = tables
     next = add_char(edit tables, phrase.forms_of(c), offsets, group)
@@ -196,7 +197,7 @@ fn add_char(edit tables: Tables, forms: [Char], offsets: [Offset], group: Group)
 
   var next = List<Offset>()
   for done, form in forms {
-    spelling = letters.spell(form)
+    spelling = chars.spell(form)
     for at, offset in offsets {
       invariant every i in 0..done {
         every other in offsets { has_form(tables, group, forms[i], other, next) }
@@ -333,7 +334,7 @@ simd fn Prefilter.find_starts(
 
     at = block * block_size
     ascii = masks.bitmask_x64(k => letters.is_ascii_alphanumeric(bytes[at + k]))
-    inner = masks.bitmask_x64(k => letters.is_continuation_byte(bytes[at + k]))
+    inner = masks.bitmask_x64(k => chars.is_continuation_byte(bytes[at + k]))
     leads = masks.bitmask_x64(k => (bytes[at + k] & 0xe0) == 0xc0)
 
     // Most blocks have no characters of two bytes, and so get a copy of the code that's simpler.

@@ -24,7 +24,7 @@ fn Phrase.furthest_end(self, done: Size, text: [u8], from: Size) -> Size? {
 
     if readings.any(reading => reading.done >= @folded.size) and @may_end(text, at) { end = at }
     if at == text.size { break }
-    (c, size) = letters.char_at(text, at)
+    (c, size) = chars.char_at(text, at)
     next = @read_on(readings, c)
     proof readings_go_on(self, readings, next, text, at)
     (readings, at) = (next, at + size)
@@ -42,7 +42,7 @@ fn Phrase.read_on(self, readings: [Reading], c: Char) -> List<Reading> {
     invariant @are_next(next, readings[..number], c)
 
     if reading.done >= @folded.size { continue }
-    (wanted, size) = letters.char_at(@folded, reading.done)
+    (wanted, size) = chars.char_at(@folded, reading.done)
     if not @is_gap(wanted) {
       if @accepts(wanted, c) { next.push_unique(Reading { done: reading.done + size }) }
     } else if reading.gap.after(c) is some(gap) {

@@ -2,6 +2,7 @@
 // splice the replacements in. The command doesn't run this. Tests compare the rewriter with it.
 import ./articles
 import ./casing
+import ./chars
 import ./glossary { Glossary }
 import ./letters
 import ./markdown
@@ -66,7 +67,7 @@ fn Reference.find_all(self, text: Str) -> Found {
       every next in @phrases { found.has(next, text, earlier) }
     }
 
-    if letters.is_continuation_byte(text[start]) { continue }
+    if chars.is_continuation_byte(text[start]) { continue }
     for at, next in @phrases {
       invariant every i in 0..at { found.has(@phrases[i], text, start) }
 

@@ -4,11 +4,12 @@ part proofs/rules
 
 import ./articles
 import ./casing
+import ./chars { after_spaces, char_in, is_char_at, size_at }
 import ./entities
 import ./glossary { Glossary, Pair }
 import ./markdown { Open }
 import ./overlaps { Match, Span }
-import ./letters { after_spaces, folded_from, char_in, fold, is_char_at, is_edge, size_at }
+import ./letters { folded_from, fold, is_edge }
 
 // A phrase whose letters are folded. In a protected one, each space is a gap, which stands for any
 // run of white space, and for what else `Gap.after` takes.

@@ -2,10 +2,11 @@
 part proofs/seams
 
 import ./articles
+import ./chars { char_in, is_char_at, size_at }
 import ./cuts { Cuts, keeps_article, nothing_spans, stops_at_cut }
 import ./entities
 import ./glossary { Glossary }
-import ./letters { char_in, is_char_at, is_edge, size_at }
+import ./letters { is_edge }
 import ./markdown { Open }
 import ./overlaps { Match, Span }
 import ./pieces { Source }

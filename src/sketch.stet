@@ -6,7 +6,8 @@
 // Different texts can have one sketch, so a sketch can only rule a match out.
 part proofs/sketch
 
-import ./letters { bytes_of, char_in, is_char_at, size_at }
+import ./chars { bytes_of, char_in, is_char_at, size_at }
+import ./letters
 
 pub const token_start: u8 = 0x80
 
@@ -80,7 +81,7 @@ pub spec fn ends_letter(text: [u8], at: Int) -> Bool {
 }
 
 pub spec fn is_token(text: [u8], at: Int) -> Bool {
-  not (letters.is_continuation_byte(byte_at(text, at))
+  not (chars.is_continuation_byte(byte_at(text, at))
     or (starts_letter(text, at) and ends_letter(text, at - 1)))
 }
 
@@ -132,7 +133,7 @@ pub spec fn Sketch.adds(self, before: Sketch, c: Char) -> Bool {
 pub fn Sketch.add(edit self, c: Char) {
   claim @adds(old self, c)
 
-  spelling = letters.spell(c)
+  spelling = chars.spell(c)
   is_letter = is_common_char(c)
   for i, byte in spelling.bytes {
     // The character's first `i` marks have been added.

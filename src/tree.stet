@@ -5,7 +5,8 @@
 // others aren't compared, so the tree can only rule a match out.
 part proofs/tree
 
-import ./letters { char_in, is_char_at, size_at }
+import ./chars { char_in, is_char_at, size_at }
+import ./letters
 import ./phrase { Phrase }
 import ./rules { Pattern }
 
@@ -52,7 +53,7 @@ fn path_of(text: Str) -> List<Char> {
   while at < text.size {
     invariant path + path_from(text, at) == path_from(text, 0)
 
-    (c, size) = letters.char_at(text, at)
+    (c, size) = chars.char_at(text, at)
     if step_for(c) is some(step) { path.push(step) }
     at += size
   }
@@ -178,7 +179,7 @@ pub fn Tree.walk(self, text: [u8], start: Size) -> Size? {
 
     skipped = count_plain_bytes(text, at, min(@nodes[node].at - count, text.size - at - 1))
     (at, count) = (at + skipped, count + skipped)
-    (c, size) = letters.char_at(text, at)
+    (c, size) = chars.char_at(text, at)
     at += size
     step = step_for(c) else {
       if count == 0 and at - start > max_skip { return none }

@@ -2,6 +2,7 @@
 // quote every few lines, since it switches between a loop for ASCII and one for the rest.
 import masks
 import cpu/simd512
+import ./chars
 import ./letters
 
 const block_size = 64
@@ -24,7 +25,7 @@ pub fn is_valid(bytes: [u8]) -> Bool {
 
     // The library takes what's odd, and the end. It gets whole characters, if there are any.
     var end = min(checked + 16 * block_size, bytes.size)
-    while end < bytes.size and letters.is_continuation_byte(bytes[end]) { end += 1 }
+    while end < bytes.size and chars.is_continuation_byte(bytes[end]) { end += 1 }
     proof grows(bytes, checked, end)
     if bytes[checked..end].utf8() is none { return false }
     checked = end
@@ -74,7 +75,7 @@ simd fn count_plain_bytes(bytes: [u8]) -> Size {
     invariant owed < 4 and has_bit(owed, 0) == is_owed(bytes, at)
     invariant has_bit(owed, 1) == is_at_least(bytes, at - 1, 0xe0)
 
-    inner = masks.bitmask_x64(k => letters.is_continuation_byte(bytes[at + k]))
+    inner = masks.bitmask_x64(k => chars.is_continuation_byte(bytes[at + k]))
     firsts = masks.bitmask_x64(k => bytes[at + k] >= 0xc0)
     of_three = masks.bitmask_x64(k => bytes[at + k] >= 0xe0)
     odd = masks.bitmask_x64(k => is_odd_first_byte(bytes[at + k]))

@@ -124,7 +124,7 @@ proof fn gap_goes_on(
   done: Int,
 ) {
   require is_marked(one_byte, so_far, token_start), is_marked(wide, one_byte, sketch.gap_like)
-  require letters.is_char_at(pattern.folded, done), pattern.is_gap_at(done)
+  require chars.is_char_at(pattern.folded, done), pattern.is_gap_at(done)
   require go_on_from(rest, one_byte, pattern, done + 1)
   claim go_on_from(rest + [wide], so_far, pattern, done)
 
@@ -147,13 +147,13 @@ proof fn gap_fits(
   start: Int,
 ) {
   require is_marked(one_byte, so_far, token_start), is_marked(wide, one_byte, sketch.gap_like)
-  require letters.is_char_at(pattern.folded, done),
+  require chars.is_char_at(pattern.folded, done),
     pattern.is_gap_at(done),
     has_rest(so_far, pattern, done, text, start)
   claim wide.fits(text[start..]) or has_rest(one_byte, pattern, done + 1, text, start)
 
   (view, offset, at) = (text[start..], so_far.bytes.size, start + so_far.bytes.size)
-  if sketch.starts_letter(text, at) { sketch.common_char_is_in_word(letters.char_in(text, at)) }
+  if sketch.starts_letter(text, at) { sketch.common_char_is_in_word(chars.char_in(text, at)) }
   sketch.mark_has_bits(view, offset)
   sketch.mark_has_bits(view, offset + 1)
   if '>' < sketch.byte_at(text, at + 1) < 0x80 {
@@ -162,14 +162,14 @@ proof fn gap_fits(
 }
 
 proof fn char_goes_on(all: [Sketch], forms: [Sketch], so_far: Sketch, pattern: Pattern, done: Int) {
-  require letters.is_char_at(pattern.folded, done), not pattern.is_gap_at(done)
+  require chars.is_char_at(pattern.folded, done), not pattern.is_gap_at(done)
   require every form: Char {
-    if pattern.accepts(letters.char_in(pattern.folded, done), form) {
+    if pattern.accepts(chars.char_in(pattern.folded, done), form) {
       any longer in forms { longer.adds(so_far, form) }
     }
   }
 
-  spec later = done + letters.size_at(pattern.folded, done)
+  spec later = done + chars.size_at(pattern.folded, done)
 
   require every longer in forms { go_on_from(all, longer, pattern, later) }
 
@@ -181,9 +181,8 @@ proof fn char_goes_on(all: [Sketch], forms: [Sketch], so_far: Sketch, pattern: P
     }
   } by {
     at = start + so_far.bytes.size
-    form = letters.char_in(text, at)
-    prove letters.is_char_at(text, at)
-      and pattern.accepts(letters.char_in(pattern.folded, done), form)
+    form = chars.char_in(text, at)
+    prove chars.is_char_at(text, at) and pattern.accepts(chars.char_in(pattern.folded, done), form)
     prove every longer in forms {
       if longer.adds(so_far, form) { fit_any(all, text[start..]) }
     } by {

@@ -44,7 +44,7 @@ proof fn usual_char_matches(phrase: Phrase, text: [u8], start: Int, at: Int) {
   (c, size) = (char_in(phrase.folded, at), size_at(phrase.folded, at))
   capital = usual_capital(c)
 
-  if capital == c { letters.bytes_are_char(text, start + at, c) }
+  if capital == c { chars.bytes_are_char(text, start + at, c) }
 }
 
 proof fn usual_start_matches(phrase: Phrase, text: [u8], start: Int, from: Int, to: Int) {
@@ -58,7 +58,7 @@ proof fn usual_start_matches(phrase: Phrase, text: [u8], start: Int, from: Int, 
 
   if from < to {
     next = from + size_at(phrase.folded, from)
-    letters.next_char(phrase.folded, from)
+    chars.next_char(phrase.folded, from)
     usual_char_matches(phrase, text, start, from)
     if phrase.is_gap(char_in(phrase.folded, from)) {
       usual_char_matches(phrase, text, start, next)

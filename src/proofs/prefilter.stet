@@ -50,7 +50,7 @@ proof fn masks_mark(
 ) {
   require every k in 0..64 {
     has_bit(ascii, k) == letters.is_ascii_alphanumeric(sketch.byte_at(text, at + k))
-      and has_bit(inner, k) == letters.is_continuation_byte(sketch.byte_at(text, at + k))
+      and has_bit(inner, k) == chars.is_continuation_byte(sketch.byte_at(text, at + k))
       and has_bit(firsts, k) == sketch.is_first_of_two(text, at + k)
   }
 
@@ -103,7 +103,7 @@ spec fn is_in_group(tables: Tables, pattern: Pattern, group: Int) -> Bool {
 // Some spelling of the pattern begins with a common letter, or with something else.
 spec fn may_begin(pattern: Pattern, is_letter: Bool) -> Bool {
   any c: Char {
-    pattern.accepts(letters.char_in(pattern.folded, 0), c) and sketch.is_common_char(c) == is_letter
+    pattern.accepts(chars.char_in(pattern.folded, 0), c) and sketch.is_common_char(c) == is_letter
   }
 }
 
@@ -130,7 +130,7 @@ proof fn groups_let_through(filter: Prefilter, pattern: Pattern) {
 }
 
 spec fn has_form(tables: Tables, group: Int, form: Char, offset: Int, next: [Offset]) -> Bool {
-  spelling = letters.bytes_of(form)
+  spelling = chars.bytes_of(form)
   offset >= 0
     and (every i in 0..min(spelling.size, prefix_size - offset) {
       has_bit(tables[offset + i][spelling[i] & 31], group)
@@ -182,14 +182,14 @@ proof fn track_goes_on(
   next: [Offset],
 ) {
   require has_more(tables, before), is_on_track(before, pattern, group, done, offsets)
-  require letters.is_char_at(pattern.folded, done), not pattern.is_gap_at(done)
+  require chars.is_char_at(pattern.folded, done), not pattern.is_gap_at(done)
   require every form: Char {
-    if pattern.accepts(letters.char_in(pattern.folded, done), form) {
+    if pattern.accepts(chars.char_in(pattern.folded, done), form) {
       every offset in offsets { has_form(tables, group, form, offset, next) }
     }
   }
 
-  spec later = done + letters.size_at(pattern.folded, done)
+  spec later = done + chars.size_at(pattern.folded, done)
   claim is_on_track(tables, pattern, group, later, next)
 
   prove every text: List<u8> {
@@ -206,8 +206,8 @@ proof fn track_goes_on(
       }
     } by {
       (form, end) =
-        (letters.char_in(text, start + offset), offset + letters.size_at(text, start + offset))
-      letters.char_has_bytes(text, start + offset)
+        (chars.char_in(text, start + offset), offset + chars.size_at(text, start + offset))
+      chars.char_has_bytes(text, start + offset)
       prove has_form(tables, group, form, offset, next)
     }
   }

@@ -57,7 +57,7 @@ pub proof fn folding_alike_matches(
 
   if at < found.size {
     (c, next) = (char_in(found, at), at + size_at(found, at))
-    wanted = letters.bytes_of(fold(c))
+    wanted = chars.bytes_of(fold(c))
     folding_alike_matches(term, done + wanted.size, found, next, text, start)
   }
 }
@@ -133,7 +133,7 @@ proof fn edge_is_across(text: [u8], start: Int, end: Int) {
 
   joined = text[..start] + text[end..]
   if 0 < start and end < text.size and is_char_at(joined, start) {
-    letters.same_start_before(joined, 0, start, start)
+    chars.same_start_before(joined, 0, start, start)
   }
 }
 

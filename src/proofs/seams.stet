@@ -99,7 +99,7 @@ proof fn same_edge(cuts: Cuts, text: [u8], from: Int, to: Int, at: Int) {
 
   cut_is_edge(cuts, text, to)
   entities.same_in_part(text, from, to, at)
-  if from < at < to { letters.same_start_before(text, from, to, at) }
+  if from < at < to { chars.same_start_before(text, from, to, at) }
 }
 
 proof fn same_invisibles_start(cuts: Cuts, text: [u8], from: Int, to: Int, at: Int) {
@@ -111,8 +111,8 @@ proof fn same_invisibles_start(cuts: Cuts, text: [u8], from: Int, to: Int, at: I
 
   decreases at
 
-  before = letters.start_before(text, at)
-  letters.same_start_before(text, from, to, at)
+  before = chars.start_before(text, at)
+  chars.same_start_before(text, from, to, at)
   if from < before { same_invisibles_start(cuts, text, from, to, before) }
 }
 
@@ -138,8 +138,8 @@ proof fn same_edge_across(cuts: Cuts, text: [u8], from: Int, to: Int, start: Int
 
   cut_is_edge(cuts, text, to)
   if from < start {
-    letters.same_start_before(text, from, to, start)
-    letters.char_in_part(text, from, to, letters.start_before(text, start) - from)
+    chars.same_start_before(text, from, to, start)
+    chars.char_in_part(text, from, to, chars.start_before(text, start) - from)
   }
 }
 
@@ -178,11 +178,11 @@ proof fn same_emphasis(cuts: Cuts, text: [u8], from: Int, to: Int, at: Int) {
   same_underscores_end(text, from, to, at)
   (start, end) = (letters.underscores_start(text, at), letters.underscores_end(text, at))
   if from < start {
-    letters.same_start_before(text, from, to, start)
-    letters.char_in_part(text, from, to, letters.start_before(text, start) - from)
+    chars.same_start_before(text, from, to, start)
+    chars.char_in_part(text, from, to, chars.start_before(text, start) - from)
   }
 
-  if end < to { letters.char_in_part(text, from, to, end - from) }
+  if end < to { chars.char_in_part(text, from, to, end - from) }
 }
 
 proof fn same_end(

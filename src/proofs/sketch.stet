@@ -61,7 +61,7 @@ pub proof fn edge_is_token(text: [u8], base: Int, at: Int) {
   require letters.is_edge(text, at)
     or text.get(at - 1) == '_'
     or text.get(at) == '_'
-    or (is_char_at(text, at) and letters.is_invisible_at(text, letters.start_before(text, at)))
+    or (is_char_at(text, at) and letters.is_invisible_at(text, chars.start_before(text, at)))
     or letters.is_invisible_at(text, at)
 
   spec view = text[base..]
@@ -74,7 +74,7 @@ pub proof fn edge_is_token(text: [u8], base: Int, at: Int) {
       and at < text.size
       and starts_letter(text, start)
       and starts_letter(text, at)
-    letters.next_char(text, start)
+    chars.next_char(text, start)
     common_char_is_in_word(char_in(text, start))
     common_char_is_in_word(char_in(text, at))
   }
