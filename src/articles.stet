@@ -1,7 +1,6 @@
 // Finds the "a" or "an" that's just before a term, and respells it.
 import ./chars { char_in, start_before }
 import ./glossary { Article }
-import ./letters
 import ./markdown { has_any_at }
 import ./overlaps { Span }
 

@@ -3,7 +3,6 @@
 part proofs/markdown
 
 import ./chars { char_in, is_char_at }
-import ./letters
 import ./overlaps { Span }
 import ./rules { between }
 

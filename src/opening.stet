@@ -2,7 +2,6 @@
 part proofs/opening
 
 import ./chars
-import ./letters
 import ./phrase { Phrase }
 import ./rules { Pattern }
 import ./sketch { Sketch, key_size, token_start }

@@ -5,6 +5,7 @@ import masks
 import unicode
 import cpu/simd512
 import ./chars { bytes_of, char_in, is_char_at, size_at }
+import ./edges
 import ./entities
 import ./glossary { Glossary }
 import ./letters
@@ -181,10 +182,10 @@ fn Phrase.may_start(self, text: [u8], at: Size) -> Bool {
 
   if @role is :term(_) {
     if @is_markdown and entities.splits_one(text, at) { return false }
-    return letters.is_term_edge(text, at) or (@is_markdown and letters.is_after_emphasis(text, at))
+    return edges.is_term_edge(text, at) or (@is_markdown and edges.is_after_emphasis(text, at))
   }
 
-  letters.is_phrase_start(text, at)
+  edges.is_phrase_start(text, at)
 }
 
 fn Phrase.may_end(self, text: [u8], at: Size) -> Bool {
@@ -192,10 +193,10 @@ fn Phrase.may_end(self, text: [u8], at: Size) -> Bool {
 
   if @role is :term(_) {
     if @is_markdown and entities.splits_one(text, at) { return false }
-    return letters.is_term_edge(text, at) or (@is_markdown and letters.is_before_emphasis(text, at))
+    return edges.is_term_edge(text, at) or (@is_markdown and edges.is_before_emphasis(text, at))
   }
 
-  letters.is_phrase_end(text, at)
+  edges.is_phrase_end(text, at)
 }
 
 // Returns where the phrase ends, if it stands at `start`.
@@ -265,7 +266,7 @@ fn Phrase.end_after(self, text: [u8], start: Size, matched: Size) -> Size? {
     if @is_gap(wanted) {
       if not letters.is_blank(c) { return none }
       end = chars.skip_spaces(text, at)
-      if text.get(end) == '>' or letters.has_invisible(text, end) {
+      if text.get(end) == '>' or edges.has_invisible(text, end) {
         return if @may_start(text, start) { @furthest_end(done, text, at) } else { none }
       }
 

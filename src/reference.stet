@@ -4,7 +4,6 @@ import ./articles
 import ./casing
 import ./chars
 import ./glossary { Glossary }
-import ./letters
 import ./markdown
 import ./markup
 import ./overlaps { Match, Span }

@@ -8,6 +8,7 @@ part proofs/rewrite
 import cpu/simd512
 import ./articles
 import ./casing
+import ./edges
 import ./entities
 import ./glossary { Glossary }
 import ./letters
@@ -271,7 +272,7 @@ simd fn Rewriter.replace_usual(
     end = start + spelling.size
     new_start = written + (start - copied)
     if end > limit or new_start + stride > out.size { break }
-    if not letters.are_term_edges(text, start, end) { break }
+    if not edges.are_term_edges(text, start, end) { break }
     if @is_markdown and (entities.splits_one(text, start) or entities.splits_one(text, end)) {
       break
     }

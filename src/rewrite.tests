@@ -1,4 +1,5 @@
 import unicode
+import ./edges
 import ./glossary { Article, Pair }
 import ./letters
 import ./plain
@@ -13,7 +14,7 @@ fn rewritten(pairs: Str, protected: Str, text: Str, is_markdown: Bool = false) -
 
   // The ends of a text take the slow way, so it's also tried with room around it. An accent at its
   // start would join whatever came before.
-  before = if letters.is_word_edge("\n{text}", 1) { "\n" } else { "" }
+  before = if edges.is_word_edge("\n{text}", 1) { "\n" } else { "" }
   after = "\n".repeat(2 * stride)
   bytes = rewrite(terms, text).bytes
   expect rewrite(terms, "{before}{text}{after}").bytes == concat([before, bytes, after])

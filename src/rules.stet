@@ -5,11 +5,12 @@ part proofs/rules
 import ./articles
 import ./casing
 import ./chars { after_spaces, char_in, is_char_at, size_at }
+import ./edges { is_edge }
 import ./entities
 import ./glossary { Glossary, Pair }
 import ./markdown { Open }
 import ./overlaps { Match, Span }
-import ./letters { folded_from, fold, is_edge }
+import ./letters { folded_from, fold }
 
 // A phrase whose letters are folded. In a protected one, each space is a gap, which stands for any
 // run of white space, and for what else `Gap.after` takes.
@@ -44,21 +45,21 @@ pub spec fn Pattern.accepts(self, wanted: Char, found: Char) -> Bool {
 // In Markdown, a term may be inside emphasis, but not inside an entity.
 pub spec fn Pattern.may_start(self, text: [u8], at: Int) -> Bool {
   if @is_protected {
-    letters.may_start_phrase(text, at)
+    edges.may_start_phrase(text, at)
   } else if @is_markdown and entities.is_inside_one(text, at) {
     false
   } else {
-    letters.is_edge_for_term(text, at) or (@is_markdown and letters.follows_emphasis(text, at))
+    edges.is_edge_for_term(text, at) or (@is_markdown and edges.follows_emphasis(text, at))
   }
 }
 
 pub spec fn Pattern.may_end(self, text: [u8], at: Int) -> Bool {
   if @is_protected {
-    letters.may_end_phrase(text, at)
+    edges.may_end_phrase(text, at)
   } else if @is_markdown and entities.is_inside_one(text, at) {
     false
   } else {
-    letters.is_edge_for_term(text, at) or (@is_markdown and letters.precedes_emphasis(text, at))
+    edges.is_edge_for_term(text, at) or (@is_markdown and edges.precedes_emphasis(text, at))
   }
 }
 
@@ -281,8 +282,7 @@ pub proof fn plain_phrase_survives(
 
 // Each end is at a word's edge, or would be if the invisible characters outside it weren't there.
 spec fn has_edges(text: [u8], span: Span) -> Bool {
-  (start, end) =
-    (letters.invisibles_start(text, span.start), letters.invisibles_end(text, span.end))
+  (start, end) = (edges.invisibles_start(text, span.start), edges.invisibles_end(text, span.end))
   (is_edge(text, span.start) or has_edge_without(text, start, span.start))
     and (is_edge(text, span.end) or has_edge_without(text, span.end, end))
 }
@@ -305,7 +305,7 @@ spec fn Pattern.plain_end(self, done: Int, text: [u8], at: Int) -> Int? {
   if not (is_char_at(@folded, done) and is_char_at(text, at)) { return none }
   (wanted, found, next) = (char_in(@folded, done), char_in(text, at), done + size_at(@folded, done))
   if @is_gap_at(done) {
-    has_space = char_in(text, letters.invisibles_end(text, at)).is_space()
+    has_space = char_in(text, edges.invisibles_end(text, at)).is_space()
     if has_space { @plain_end(next, text, after_blanks(text, at)) } else { none }
   } else {
     if fold(found) == wanted { @plain_end(next, text, at + size_at(text, at)) } else { none }

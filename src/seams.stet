@@ -4,9 +4,9 @@ part proofs/seams
 import ./articles
 import ./chars { char_in, is_char_at, size_at }
 import ./cuts { Cuts, keeps_article, nothing_spans, stops_at_cut }
+import ./edges { is_edge }
 import ./entities
 import ./glossary { Glossary }
-import ./letters { is_edge }
 import ./markdown { Open }
 import ./overlaps { Match, Span }
 import ./pieces { Source }

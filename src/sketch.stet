@@ -7,6 +7,7 @@
 part proofs/sketch
 
 import ./chars { bytes_of, char_in, is_char_at, size_at }
+import ./edges
 import ./letters
 
 pub const token_start: u8 = 0x80

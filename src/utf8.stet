@@ -3,7 +3,6 @@
 import masks
 import cpu/simd512
 import ./chars
-import ./letters
 
 const block_size = 64
 

@@ -27,8 +27,3 @@ pub proof fn folded_stays(text: [u8], from: Int, at: Int) {
     folded_stays(text, from + size_at(text, from), at - size)
   }
 }
-
-proof fn ascii_edge(text: [u8], at: Int) {
-  require 0 < at < text.size, text[at - 1] < 128, text[at] < 128
-  claim if (first_ties[text[at - 1]] & second_ties[text[at]]) == 0 { is_edge_for_term(text, at) }
-}

@@ -97,7 +97,7 @@ pub proof fn gap_takes_spaces(pattern: Pattern, done: Int, text: [u8], at: Int, 
   spec whole = pattern.reading_end(done, text, at, gap)
   claim further(whole, pattern.rest_end(done + 1, text, end)) == whole
   claim if text.get(end) != '>'
-      and not letters.is_invisible_at(text, end)
+      and not edges.is_invisible_at(text, end)
       and is_char_at(pattern.folded, done + 1)
       and not char_in(pattern.folded, done + 1).is_space() {
     whole == pattern.rest_end(done + 1, text, end)
@@ -114,7 +114,7 @@ pub proof fn gap_takes_spaces(pattern: Pattern, done: Int, text: [u8], at: Int, 
 proof fn gap_takes_blanks(pattern: Pattern, done: Int, text: [u8], at: Int, gap: Gap) {
   require is_char_at(pattern.folded, done), pattern.is_gap_at(done)
   require is_char_at(text, at), letters.is_blank(char_in(text, at))
-  require gap is not :empty or char_in(text, letters.invisibles_end(text, at)).is_space()
+  require gap is not :empty or char_in(text, edges.invisibles_end(text, at)).is_space()
 
   spec whole = pattern.reading_end(done, text, at, gap)
   claim further(whole, pattern.rest_end(done + 1, text, after_blanks(text, at))) == whole
@@ -129,7 +129,7 @@ proof fn gap_takes_blanks(pattern: Pattern, done: Int, text: [u8], at: Int, gap:
 
 proof fn edge_is_across(text: [u8], start: Int, end: Int) {
   require 0 <= start <= end <= text.size, is_utf8(text), not is_continuation_byte(text, start)
-  claim if has_edge_without(text, start, end) { letters.is_edge_across(text, start, end) }
+  claim if has_edge_without(text, start, end) { edges.is_edge_across(text, start, end) }
 
   joined = text[..start] + text[end..]
   if 0 < start and end < text.size and is_char_at(joined, start) {
@@ -177,7 +177,7 @@ proof fn plain_phrase_is_untouched(
     if protected_pattern(phrase) is some(pattern)
         and pattern.plain_end(0, text, span.start) == span.end {
       if is_utf8(text) {
-        edge_is_across(text, letters.invisibles_start(text, span.start), span.start)
+        edge_is_across(text, edges.invisibles_start(text, span.start), span.start)
       }
 
       plain_is_a_reading(pattern, 0, text, span.start, span.end)

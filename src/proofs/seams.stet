@@ -94,7 +94,7 @@ proof fn same_rest(
 proof fn same_edge(cuts: Cuts, text: [u8], from: Int, to: Int, at: Int) {
   require is_piece(cuts, text, from, to), from <= at <= to
   claim is_edge(text[from..to], at - from) == is_edge(text, at)
-  claim letters.is_edge_for_term(text[from..to], at - from) == letters.is_edge_for_term(text, at)
+  claim edges.is_edge_for_term(text[from..to], at - from) == edges.is_edge_for_term(text, at)
   claim entities.is_inside_one(text[from..to], at - from) == entities.is_inside_one(text, at)
 
   cut_is_edge(cuts, text, to)
@@ -105,8 +105,8 @@ proof fn same_edge(cuts: Cuts, text: [u8], from: Int, to: Int, at: Int) {
 proof fn same_invisibles_start(cuts: Cuts, text: [u8], from: Int, to: Int, at: Int) {
   require is_piece(cuts, text, from, to), from < at <= to
 
-  spec start = letters.invisibles_start(text, at)
-  claim from + letters.invisibles_start(text[from..to], at - from) == start
+  spec start = edges.invisibles_start(text, at)
+  claim from + edges.invisibles_start(text[from..to], at - from) == start
   claim from == 0 or from < start
 
   decreases at
@@ -118,8 +118,8 @@ proof fn same_invisibles_start(cuts: Cuts, text: [u8], from: Int, to: Int, at: I
 
 proof fn same_invisibles_end(cuts: Cuts, text: [u8], from: Int, to: Int, at: Int) {
   require is_piece(cuts, text, from, to), from <= at <= to, from < to
-  claim from + letters.invisibles_end(text[from..to], at - from)
-    == letters.invisibles_end(text, at)
+  claim from + edges.invisibles_end(text[from..to], at - from)
+    == edges.invisibles_end(text, at)
     <= to
   decreases to - at
 
@@ -133,8 +133,8 @@ proof fn same_invisibles_end(cuts: Cuts, text: [u8], from: Int, to: Int, at: Int
 proof fn same_edge_across(cuts: Cuts, text: [u8], from: Int, to: Int, start: Int, end: Int) {
   require is_piece(cuts, text, from, to), from <= start <= end <= to, from == 0 or from < start
   require from < to
-  claim letters.is_edge_across(text[from..to], start - from, end - from)
-    == letters.is_edge_across(text, start, end)
+  claim edges.is_edge_across(text[from..to], start - from, end - from)
+    == edges.is_edge_across(text, start, end)
 
   cut_is_edge(cuts, text, to)
   if from < start {
@@ -145,22 +145,21 @@ proof fn same_edge_across(cuts: Cuts, text: [u8], from: Int, to: Int, start: Int
 
 proof fn same_phrase_edges(cuts: Cuts, text: [u8], from: Int, to: Int, at: Int) {
   require is_piece(cuts, text, from, to), from <= at <= to
-  claim letters.may_start_phrase(text[from..to], at - from) == letters.may_start_phrase(text, at)
-  claim letters.may_end_phrase(text[from..to], at - from) == letters.may_end_phrase(text, at)
+  claim edges.may_start_phrase(text[from..to], at - from) == edges.may_start_phrase(text, at)
+  claim edges.may_end_phrase(text[from..to], at - from) == edges.may_end_phrase(text, at)
 
   same_edge(cuts, text, from, to, at)
   if from < at < to {
     same_invisibles_start(cuts, text, from, to, at)
     same_invisibles_end(cuts, text, from, to, at)
-    same_edge_across(cuts, text, from, to, letters.invisibles_start(text, at), at)
-    same_edge_across(cuts, text, from, to, at, letters.invisibles_end(text, at))
+    same_edge_across(cuts, text, from, to, edges.invisibles_start(text, at), at)
+    same_edge_across(cuts, text, from, to, at, edges.invisibles_end(text, at))
   }
 }
 
 proof fn same_underscores_end(text: [u8], from: Int, to: Int, at: Int) {
   require 0 <= from <= at <= to <= text.size, text.get(to) != '_'
-  claim from + letters.underscores_end(text[from..to], at - from)
-    == letters.underscores_end(text, at)
+  claim from + edges.underscores_end(text[from..to], at - from) == edges.underscores_end(text, at)
   decreases to - at
 
   if at < to { same_underscores_end(text, from, to, at + 1) }
@@ -171,12 +170,12 @@ proof fn same_emphasis(cuts: Cuts, text: [u8], from: Int, to: Int, at: Int) {
   require is_piece(cuts, text, from, to), from < at < to
 
   spec piece = text[from..to]
-  claim letters.follows_emphasis(piece, at - from) == letters.follows_emphasis(text, at)
-  claim letters.precedes_emphasis(piece, at - from) == letters.precedes_emphasis(text, at)
+  claim edges.follows_emphasis(piece, at - from) == edges.follows_emphasis(text, at)
+  claim edges.precedes_emphasis(piece, at - from) == edges.precedes_emphasis(text, at)
 
   cut_is_edge(cuts, text, to)
   same_underscores_end(text, from, to, at)
-  (start, end) = (letters.underscores_start(text, at), letters.underscores_end(text, at))
+  (start, end) = (edges.underscores_start(text, at), edges.underscores_end(text, at))
   if from < start {
     chars.same_start_before(text, from, to, start)
     chars.char_in_part(text, from, to, chars.start_before(text, start) - from)
