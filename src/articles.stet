@@ -1,5 +1,5 @@
 // Finds the "a" or "an" that's just before a term, and respells it.
-import ./chars { char_in, start_before }
+import ./chars { char_in, step_back_spec }
 import ./glossary { Article }
 import ./markdown { has_any_at }
 import ./overlaps { Span }
@@ -24,7 +24,7 @@ pub spec fn before(text: [u8], at: Size) -> Span? {
 pub spec fn is_article(text: [u8], start: Int, end: Int) -> Bool {
   has_any_at(text, start, "aA")
     and (end == start + 1 or (end == start + 2 and has_any_at(text, start + 1, "nN")))
-    and (start == 0 or may_lead(char_in(text, start_before(text, start))))
+    and (start == 0 or may_lead(char_in(text, step_back_spec(text, start))))
 }
 
 spec fn may_lead(c: Char) -> Bool {
@@ -136,7 +136,7 @@ pub proof fn same_in_part(text: [u8], from: Int, to: Int, at: Size) {
   prove from + end == run_start(text, from + line_end, " \t")
   start = if has_any_at(part, end - 1, "nN") { end - 2 } else { end - 1 }
   if start > 0 {
-    chars.same_start_before(text, from, to, from + start)
-    chars.char_in_part(text, from, to, start_before(part, start))
+    chars.same_step_back(text, from, to, from + start)
+    chars.char_in_part(text, from, to, step_back_spec(part, start))
   }
 }

@@ -29,11 +29,11 @@ pub inline fn char_at(text: [u8], at: Size) -> (Char, Size) {
   text.decode_char(at) else panic("a position is inside a character")
 }
 
-pub spec fn start_before(text: [u8], at: Int) -> Int {
+pub spec fn step_back_spec(text: [u8], at: Int) -> Int {
   claim result < at
 
   if 0 < at <= text.size and is_continuation_byte(text[at - 1]) {
-    start_before(text, at - 1)
+    step_back_spec(text, at - 1)
   } else {
     at - 1
   }
@@ -41,7 +41,7 @@ pub spec fn start_before(text: [u8], at: Int) -> Int {
 
 pub inline fn step_back(text: [u8], at: Size) -> Size {
   require 0 < at <= text.size
-  claim result == start_before(text, at)
+  claim result == step_back_spec(text, at)
 
   var start = at - 1
   while is_continuation_byte(text[start]) { start -= 1 }
@@ -50,21 +50,21 @@ pub inline fn step_back(text: [u8], at: Size) -> Size {
 
 pub inline fn char_before(text: [u8], at: Size) -> Char {
   require 0 < at <= text.size
-  claim result == char_in(text, start_before(text, at))
+  claim result == char_in(text, step_back_spec(text, at))
 
   char_at(text, step_back(text, at)).0
 }
 
-pub spec fn after_spaces(text: [u8], at: Int) -> Int {
+pub spec fn skip_spaces_spec(text: [u8], at: Int) -> Int {
   claim at <= result <= max(at, text.size)
   decreases text.size - at
 
   if not (is_char_at(text, at) and char_in(text, at).is_space()) { return at }
-  after_spaces(text, at + size_at(text, at))
+  skip_spaces_spec(text, at + size_at(text, at))
 }
 
 pub fn skip_spaces(text: [u8], from: Size) -> Size {
-  claim result == after_spaces(text, from)
+  claim result == skip_spaces_spec(text, from)
 
   var at = from
   while at < text.size {

@@ -11,7 +11,7 @@
 part proofs/cuts
 
 import ./articles
-import ./chars { after_spaces, char_in, is_char_at, size_at }
+import ./chars { char_in, is_char_at, size_at, skip_spaces_spec }
 import ./glossary { Glossary }
 import ./letters
 import ./markdown

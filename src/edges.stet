@@ -1,29 +1,29 @@
 // Where a word, a term, a protected phrase and emphasis may begin and end.
 //
-// Each function comes just after the `spec fn` that defines its answer, for claims. That never
-// runs, and takes any bytes, but a function's `text` has to be UTF-8.
-import ./chars { char_at, char_before, char_in, is_char_at, size_at, start_before, step_back }
+// A name that ends in `_spec` defines, for claims, what the function after it has to work out. It
+// never runs, and takes any bytes, but the function's `text` has to be UTF-8.
+import ./chars { char_at, char_before, char_in, is_char_at, size_at, step_back, step_back_spec }
 import ./letters { is_invisible, is_word_char, traits_of }
 
 // No word goes on across this position, and no accent follows it.
-pub spec fn is_edge(text: [u8], at: Int) -> Bool {
+pub spec fn is_word_edge_spec(text: [u8], at: Int) -> Bool {
   opaque
 
-  is_edge_across(text, at, at)
+  is_word_edge_across_spec(text, at, at)
 }
 
 // Returns true unless `at`, which is between two characters, splits a word or takes a character
 // away from its accent.
 pub fn is_word_edge(text: [u8], at: Size) -> Bool {
   require at <= text.size
-  claim result == is_edge(text, at)
+  claim result == is_word_edge_spec(text, at)
 
   is_word_edge_across(text, at, at)
 }
 
 // There would be an edge here, if the bytes from `start` up to `end` weren't there.
-pub spec fn is_edge_across(text: [u8], start: Int, end: Int) -> Bool {
-  (before, after) = (char_in(text, start_before(text, start)), char_in(text, end))
+pub spec fn is_word_edge_across_spec(text: [u8], start: Int, end: Int) -> Bool {
+  (before, after) = (char_in(text, step_back_spec(text, start)), char_in(text, end))
   start == 0
     or end == text.size
     or (is_char_at(text, end)
@@ -32,7 +32,7 @@ pub spec fn is_edge_across(text: [u8], start: Int, end: Int) -> Bool {
 
 inline fn is_word_edge_across(text: [u8], start: Size, end: Size) -> Bool {
   require start <= end <= text.size
-  claim result == is_edge_across(text, start, end)
+  claim result == is_word_edge_across_spec(text, start, end)
 
   if start == 0 or end == text.size { return true }
   after = traits_of(char_at(text, end).0)
@@ -48,12 +48,12 @@ pub spec fn is_link(text: [u8], start: Int, end: Int) -> Bool {
 }
 
 // A word's edge that's on neither side of a link, which has one byte or three.
-pub spec fn is_edge_for_term(text: [u8], at: Int) -> Bool {
+pub spec fn is_term_edge_spec(text: [u8], at: Int) -> Bool {
   opaque
 
-  claim if result { is_edge(text, at) }
+  claim if result { is_word_edge_spec(text, at) }
 
-  is_edge(text, at)
+  is_word_edge_spec(text, at)
     and not (is_link(text, at, at + 1) or is_link(text, at, at + 3))
     and not (is_link(text, at - 1, at) or is_link(text, at - 3, at))
 }
@@ -62,7 +62,7 @@ pub spec fn is_edge_for_term(text: [u8], at: Int) -> Bool {
 // either.
 pub fn is_term_edge(text: [u8], at: Size) -> Bool {
   require at <= text.size
-  claim result == is_edge_for_term(text, at)
+  claim result == is_term_edge_spec(text, at)
 
   is_word_edge(text, at) and not is_beside_link(text[..at], text[at..])
 }
@@ -82,7 +82,7 @@ inline fn is_beside_link(before: [u8], after: [u8]) -> Bool {
 // Like `is_term_edge` at both ends of a part of the text, which has more on each side.
 pub inline fn are_term_edges(text: [u8], start: Size, end: Size) -> Bool {
   require 0 < start < end < text.size
-  claim result == (is_edge_for_term(text, start) and is_edge_for_term(text, end))
+  claim result == (is_term_edge_spec(text, start) and is_term_edge_spec(text, end))
 
   around_start = text.load_le16(start - 1)
   around_end = text.load_le16(end - 1)
@@ -115,15 +115,15 @@ inline fn ties_of(bytes: u16) -> u8 { first_ties[bytes & 0xff] & second_ties[byt
 
 proof fn ascii_edge(text: [u8], at: Int) {
   require 0 < at < text.size, text[at - 1] < 128, text[at] < 128
-  claim if (first_ties[text[at - 1]] & second_ties[text[at]]) == 0 { is_edge_for_term(text, at) }
+  claim if (first_ties[text[at - 1]] & second_ties[text[at]]) == 0 { is_term_edge_spec(text, at) }
 }
 
-pub spec fn is_invisible_at(text: [u8], at: Int) -> Bool {
+pub spec fn has_invisible_spec(text: [u8], at: Int) -> Bool {
   is_char_at(text, at) and is_invisible(char_in(text, at))
 }
 
 pub inline fn has_invisible(text: [u8], at: Size) -> Bool {
-  claim result == is_invisible_at(text, at)
+  claim result == has_invisible_spec(text, at)
 
   at < text.size and is_invisible(char_at(text, at).0)
 }
@@ -132,33 +132,37 @@ pub spec fn invisibles_start(text: [u8], at: Int) -> Int {
   claim min(at, 0) <= result <= at and (result == at or is_char_at(text, result))
   decreases at
 
-  start = start_before(text, at)
-  if is_invisible_at(text, start) { invisibles_start(text, start) } else { at }
+  start = step_back_spec(text, at)
+  if has_invisible_spec(text, start) { invisibles_start(text, start) } else { at }
 }
 
 pub spec fn invisibles_end(text: [u8], at: Int) -> Int {
   claim at <= result <= max(at, text.size)
   decreases text.size - at
 
-  if is_invisible_at(text, at) { invisibles_end(text, at + size_at(text, at)) } else { at }
+  if has_invisible_spec(text, at) { invisibles_end(text, at + size_at(text, at)) } else { at }
 }
 
 // A protected phrase may begin at any word's edge or just after an underscore, and end at any
 // word's edge or just before an underscore. Invisible characters there don't stand in its way.
-pub spec fn may_start_phrase(text: [u8], at: Int) -> Bool {
+pub spec fn is_phrase_start_spec(text: [u8], at: Int) -> Bool {
   opaque
 
   claim if result {
-    is_edge(text, at) or text.get(at - 1) == '_' or is_invisible_at(text, start_before(text, at))
+    is_word_edge_spec(text, at)
+      or text.get(at - 1) == '_'
+      or has_invisible_spec(text, step_back_spec(text, at))
   }
 
   start = invisibles_start(text, at)
-  is_edge(text, at) or is_edge_across(text, start, at) or text.get(start - 1) == '_'
+  is_word_edge_spec(text, at)
+    or is_word_edge_across_spec(text, start, at)
+    or text.get(start - 1) == '_'
 }
 
 pub fn is_phrase_start(text: [u8], at: Size) -> Bool {
   require at <= text.size
-  claim result == may_start_phrase(text, at)
+  claim result == is_phrase_start_spec(text, at)
 
   if is_word_edge(text, at) { return true }
   var start = at
@@ -171,20 +175,20 @@ pub fn is_phrase_start(text: [u8], at: Size) -> Bool {
   is_word_edge_across(text, start, at) or text[start - 1] == '_'
 }
 
-pub spec fn may_end_phrase(text: [u8], at: Int) -> Bool {
+pub spec fn is_phrase_end_spec(text: [u8], at: Int) -> Bool {
   opaque
 
   claim if result {
-    is_edge(text, at) or text.get(at) == '_' or is_invisible_at(text, at)
+    is_word_edge_spec(text, at) or text.get(at) == '_' or has_invisible_spec(text, at)
   }
 
   end = invisibles_end(text, at)
-  is_edge(text, at) or is_edge_across(text, at, end) or text.get(end) == '_'
+  is_word_edge_spec(text, at) or is_word_edge_across_spec(text, at, end) or text.get(end) == '_'
 }
 
 pub fn is_phrase_end(text: [u8], at: Size) -> Bool {
   require at <= text.size
-  claim result == may_end_phrase(text, at)
+  claim result == is_phrase_end_spec(text, at)
 
   if is_word_edge(text, at) { return true }
   var end = at
@@ -214,7 +218,7 @@ pub spec fn underscores_end(text: [u8], at: Int) -> Int {
 }
 
 // A run of underscores ends here, and has no word character before it.
-pub spec fn follows_emphasis(text: [u8], at: Int) -> Bool {
+pub spec fn is_after_emphasis_spec(text: [u8], at: Int) -> Bool {
   opaque
 
   claim if result { text.get(at - 1) == '_' }
@@ -222,12 +226,12 @@ pub spec fn follows_emphasis(text: [u8], at: Int) -> Bool {
   start = underscores_start(text, at)
   start < at
     and text.get(at) != '_'
-    and (start == 0 or not is_word_char(char_in(text, start_before(text, start))))
+    and (start == 0 or not is_word_char(char_in(text, step_back_spec(text, start))))
 }
 
 pub fn is_after_emphasis(text: [u8], at: Size) -> Bool {
   require at <= text.size
-  claim result == follows_emphasis(text, at)
+  claim result == is_after_emphasis_spec(text, at)
 
   if text.get(at) == '_' { return false }
   start = (text[..at].find_last_where(byte => byte != '_') else -1) + 1
@@ -235,7 +239,7 @@ pub fn is_after_emphasis(text: [u8], at: Size) -> Bool {
 }
 
 // A run of underscores begins here, and has no word character after it.
-pub spec fn precedes_emphasis(text: [u8], at: Int) -> Bool {
+pub spec fn is_before_emphasis_spec(text: [u8], at: Int) -> Bool {
   opaque
 
   claim if result { text.get(at) == '_' }
@@ -248,7 +252,7 @@ pub spec fn precedes_emphasis(text: [u8], at: Int) -> Bool {
 
 pub fn is_before_emphasis(text: [u8], at: Size) -> Bool {
   require at <= text.size
-  claim result == precedes_emphasis(text, at)
+  claim result == is_before_emphasis_spec(text, at)
 
   if text.get(at - 1) == '_' { return false }
   end = text.skip(at, "_")

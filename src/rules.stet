@@ -4,13 +4,13 @@ part proofs/rules
 
 import ./articles
 import ./casing
-import ./chars { after_spaces, char_in, is_char_at, size_at }
-import ./edges { is_edge }
+import ./chars { char_in, is_char_at, size_at, skip_spaces_spec }
+import ./edges { is_word_edge_spec }
 import ./entities
 import ./glossary { Glossary, Pair }
 import ./markdown { Open }
 import ./overlaps { Match, Span }
-import ./letters { folded_from, fold }
+import ./letters { fold, folded_from }
 
 // A phrase whose letters are folded. In a protected one, each space is a gap, which stands for any
 // run of white space, and for what else `Gap.after` takes.
@@ -45,21 +45,21 @@ pub spec fn Pattern.accepts(self, wanted: Char, found: Char) -> Bool {
 // In Markdown, a term may be inside emphasis, but not inside an entity.
 pub spec fn Pattern.may_start(self, text: [u8], at: Int) -> Bool {
   if @is_protected {
-    edges.may_start_phrase(text, at)
+    edges.is_phrase_start_spec(text, at)
   } else if @is_markdown and entities.is_inside_one(text, at) {
     false
   } else {
-    edges.is_edge_for_term(text, at) or (@is_markdown and edges.follows_emphasis(text, at))
+    edges.is_term_edge_spec(text, at) or (@is_markdown and edges.is_after_emphasis_spec(text, at))
   }
 }
 
 pub spec fn Pattern.may_end(self, text: [u8], at: Int) -> Bool {
   if @is_protected {
-    edges.may_end_phrase(text, at)
+    edges.is_phrase_end_spec(text, at)
   } else if @is_markdown and entities.is_inside_one(text, at) {
     false
   } else {
-    edges.is_edge_for_term(text, at) or (@is_markdown and edges.precedes_emphasis(text, at))
+    edges.is_term_edge_spec(text, at) or (@is_markdown and edges.is_before_emphasis_spec(text, at))
   }
 }
 
@@ -283,12 +283,13 @@ pub proof fn plain_phrase_survives(
 // Each end is at a word's edge, or would be if the invisible characters outside it weren't there.
 spec fn has_edges(text: [u8], span: Span) -> Bool {
   (start, end) = (edges.invisibles_start(text, span.start), edges.invisibles_end(text, span.end))
-  (is_edge(text, span.start) or has_edge_without(text, start, span.start))
-    and (is_edge(text, span.end) or has_edge_without(text, span.end, end))
+  (is_word_edge_spec(text, span.start) or has_edge_without(text, start, span.start))
+    and (is_word_edge_spec(text, span.end) or has_edge_without(text, span.end, end))
 }
 
 spec fn has_edge_without(text: [u8], start: Int, end: Int) -> Bool {
-  is_utf8(text) and is_edge(between(text, 0, start) + between(text, end, text.size), start)
+  is_utf8(text)
+    and is_word_edge_spec(between(text, 0, start) + between(text, end, text.size), start)
 }
 
 // Returns where the pattern ends, if it's there with its own punctuation, and only white space and

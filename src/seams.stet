@@ -4,7 +4,7 @@ part proofs/seams
 import ./articles
 import ./chars { char_in, is_char_at, size_at }
 import ./cuts { Cuts, keeps_article, nothing_spans, stops_at_cut }
-import ./edges { is_edge }
+import ./edges { is_word_edge_spec }
 import ./entities
 import ./glossary { Glossary }
 import ./markdown { Open }

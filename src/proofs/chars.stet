@@ -18,13 +18,13 @@ pub proof fn next_char(text: [u8], at: Int) {
   claim at + size_at(text, at) == text.size or is_char_at(text, at + size_at(text, at))
 }
 
-pub proof fn same_start_before(text: [u8], from: Int, to: Int, at: Int) {
+pub proof fn same_step_back(text: [u8], from: Int, to: Int, at: Int) {
   require 0 <= from < at <= to <= text.size, not is_continuation_byte(text[from])
-  claim from + start_before(text[from..to], at - from) == start_before(text, at)
-  claim from <= start_before(text, at) < at
+  claim from + step_back_spec(text[from..to], at - from) == step_back_spec(text, at)
+  claim from <= step_back_spec(text, at) < at
   decreases at
 
-  if at - 1 > from { same_start_before(text, from, to, at - 1) }
+  if at - 1 > from { same_step_back(text, from, to, at - 1) }
 }
 
 // A part of a text has the text's characters, unless it ends inside one.

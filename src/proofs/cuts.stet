@@ -33,7 +33,7 @@ spec fn may_end_article(bytes: [u8], at: Int) -> Bool {
 // White space itself may end in a `>`, which is joined in the same way.
 spec fn has_join_at(joins: Joins, folded: [u8], at: Int) -> Bool {
   (c, end) = (char_in(folded, at), at + size_at(folded, at))
-  (before, next) = (if c.is_space() { '>' } else { c }, after_spaces(folded, end))
+  (before, next) = (if c.is_space() { '>' } else { c }, skip_spaces_spec(folded, end))
   if is_char_at(folded, at) and (c.is_space() or next > end) {
     is_char_at(folded, next)
       and joins.has(join_of(before, char_in(folded, next)))
@@ -66,7 +66,7 @@ proof fn same_gap_end(whole: [u8], from: Int, to: Int, at: Int, last: Int) {
 proof fn cut_follows_word(cuts: Cuts, text: [u8], cut: Int, at: Int) {
   require is_utf8(text), cuts.is_at(text, cut), is_char_at(text, at), at < cut
   claim cut < text.size and text[cut] < 128 and char_in(text, cut).is_space()
-  claim at + size_at(text, at) <= cut and after_spaces(text, at) < cut
+  claim at + size_at(text, at) <= cut and skip_spaces_spec(text, at) < cut
   claim if at + size_at(text, at) == cut {
     at == start_of_last(text, cut, max(cut - reach_back, 0))
   }
@@ -126,7 +126,7 @@ proof fn gap_leads_to(pattern: Pattern, done: Int, text: [u8], at: Int, gap: Gap
   require 0 <= at <= end < text.size, every i in at..end { gap_bytes.has(text[i]) }
   require is_char_at(text, end), not letters.is_blank(char_in(text, end))
 
-  spec next = after_spaces(pattern.folded, done)
+  spec next = skip_spaces_spec(pattern.folded, done)
   claim if pattern.reading_end(done, text, at, gap) is not none
       and is_char_at(pattern.folded, next) {
     char_in(text, end) == '>' or pattern.accepts(char_in(pattern.folded, next), char_in(text, end))

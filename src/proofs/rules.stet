@@ -93,11 +93,11 @@ pub proof fn gap_takes_spaces(pattern: Pattern, done: Int, text: [u8], at: Int, 
   require is_char_at(pattern.folded, done), pattern.is_gap_at(done)
   require is_char_at(text, at), char_in(text, at).is_space()
 
-  spec end = after_spaces(text, at)
+  spec end = skip_spaces_spec(text, at)
   spec whole = pattern.reading_end(done, text, at, gap)
   claim further(whole, pattern.rest_end(done + 1, text, end)) == whole
   claim if text.get(end) != '>'
-      and not edges.is_invisible_at(text, end)
+      and not edges.has_invisible_spec(text, end)
       and is_char_at(pattern.folded, done + 1)
       and not char_in(pattern.folded, done + 1).is_space() {
     whole == pattern.rest_end(done + 1, text, end)
@@ -129,11 +129,11 @@ proof fn gap_takes_blanks(pattern: Pattern, done: Int, text: [u8], at: Int, gap:
 
 proof fn edge_is_across(text: [u8], start: Int, end: Int) {
   require 0 <= start <= end <= text.size, is_utf8(text), not is_continuation_byte(text, start)
-  claim if has_edge_without(text, start, end) { edges.is_edge_across(text, start, end) }
+  claim if has_edge_without(text, start, end) { edges.is_word_edge_across_spec(text, start, end) }
 
   joined = text[..start] + text[end..]
   if 0 < start and end < text.size and is_char_at(joined, start) {
-    chars.same_start_before(joined, 0, start, start)
+    chars.same_step_back(joined, 0, start, start)
   }
 }
 

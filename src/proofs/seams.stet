@@ -26,7 +26,7 @@ spec fn is_piece(cuts: Cuts, text: [u8], from: Int, to: Int) -> Bool {
 
 proof fn cut_is_edge(cuts: Cuts, text: [u8], at: Int) {
   require is_utf8(text), at == 0 or at == text.size or cuts.is_at(text, at)
-  claim is_edge(text, at) and not is_continuation_byte(text, at)
+  claim is_word_edge_spec(text, at) and not is_continuation_byte(text, at)
   claim at == 0 or at == text.size or text[at] is ' ' | '\n' | '\r'
 }
 
@@ -93,13 +93,13 @@ proof fn same_rest(
 
 proof fn same_edge(cuts: Cuts, text: [u8], from: Int, to: Int, at: Int) {
   require is_piece(cuts, text, from, to), from <= at <= to
-  claim is_edge(text[from..to], at - from) == is_edge(text, at)
-  claim edges.is_edge_for_term(text[from..to], at - from) == edges.is_edge_for_term(text, at)
+  claim is_word_edge_spec(text[from..to], at - from) == is_word_edge_spec(text, at)
+  claim edges.is_term_edge_spec(text[from..to], at - from) == edges.is_term_edge_spec(text, at)
   claim entities.is_inside_one(text[from..to], at - from) == entities.is_inside_one(text, at)
 
   cut_is_edge(cuts, text, to)
   entities.same_in_part(text, from, to, at)
-  if from < at < to { chars.same_start_before(text, from, to, at) }
+  if from < at < to { chars.same_step_back(text, from, to, at) }
 }
 
 proof fn same_invisibles_start(cuts: Cuts, text: [u8], from: Int, to: Int, at: Int) {
@@ -111,8 +111,8 @@ proof fn same_invisibles_start(cuts: Cuts, text: [u8], from: Int, to: Int, at: I
 
   decreases at
 
-  before = chars.start_before(text, at)
-  chars.same_start_before(text, from, to, at)
+  before = chars.step_back_spec(text, at)
+  chars.same_step_back(text, from, to, at)
   if from < before { same_invisibles_start(cuts, text, from, to, before) }
 }
 
@@ -133,20 +133,21 @@ proof fn same_invisibles_end(cuts: Cuts, text: [u8], from: Int, to: Int, at: Int
 proof fn same_edge_across(cuts: Cuts, text: [u8], from: Int, to: Int, start: Int, end: Int) {
   require is_piece(cuts, text, from, to), from <= start <= end <= to, from == 0 or from < start
   require from < to
-  claim edges.is_edge_across(text[from..to], start - from, end - from)
-    == edges.is_edge_across(text, start, end)
+  claim edges.is_word_edge_across_spec(text[from..to], start - from, end - from)
+    == edges.is_word_edge_across_spec(text, start, end)
 
   cut_is_edge(cuts, text, to)
   if from < start {
-    chars.same_start_before(text, from, to, start)
-    chars.char_in_part(text, from, to, chars.start_before(text, start) - from)
+    chars.same_step_back(text, from, to, start)
+    chars.char_in_part(text, from, to, chars.step_back_spec(text, start) - from)
   }
 }
 
 proof fn same_phrase_edges(cuts: Cuts, text: [u8], from: Int, to: Int, at: Int) {
   require is_piece(cuts, text, from, to), from <= at <= to
-  claim edges.may_start_phrase(text[from..to], at - from) == edges.may_start_phrase(text, at)
-  claim edges.may_end_phrase(text[from..to], at - from) == edges.may_end_phrase(text, at)
+  claim edges.is_phrase_start_spec(text[from..to], at - from)
+    == edges.is_phrase_start_spec(text, at)
+  claim edges.is_phrase_end_spec(text[from..to], at - from) == edges.is_phrase_end_spec(text, at)
 
   same_edge(cuts, text, from, to, at)
   if from < at < to {
@@ -170,15 +171,15 @@ proof fn same_emphasis(cuts: Cuts, text: [u8], from: Int, to: Int, at: Int) {
   require is_piece(cuts, text, from, to), from < at < to
 
   spec piece = text[from..to]
-  claim edges.follows_emphasis(piece, at - from) == edges.follows_emphasis(text, at)
-  claim edges.precedes_emphasis(piece, at - from) == edges.precedes_emphasis(text, at)
+  claim edges.is_after_emphasis_spec(piece, at - from) == edges.is_after_emphasis_spec(text, at)
+  claim edges.is_before_emphasis_spec(piece, at - from) == edges.is_before_emphasis_spec(text, at)
 
   cut_is_edge(cuts, text, to)
   same_underscores_end(text, from, to, at)
   (start, end) = (edges.underscores_start(text, at), edges.underscores_end(text, at))
   if from < start {
-    chars.same_start_before(text, from, to, start)
-    chars.char_in_part(text, from, to, chars.start_before(text, start) - from)
+    chars.same_step_back(text, from, to, start)
+    chars.char_in_part(text, from, to, chars.step_back_spec(text, start) - from)
   }
 
   if end < to { chars.char_in_part(text, from, to, end - from) }

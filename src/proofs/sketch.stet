@@ -58,11 +58,11 @@ spec fn is_usual_char(c: Char) -> Bool {
 // underscore or an invisible character.
 pub proof fn edge_is_token(text: [u8], base: Int, at: Int) {
   require is_utf8(text), 0 <= base <= at <= text.size
-  require edges.is_edge(text, at)
+  require edges.is_word_edge_spec(text, at)
     or text.get(at - 1) == '_'
     or text.get(at) == '_'
-    or (is_char_at(text, at) and edges.is_invisible_at(text, chars.start_before(text, at)))
-    or edges.is_invisible_at(text, at)
+    or (is_char_at(text, at) and edges.has_invisible_spec(text, chars.step_back_spec(text, at)))
+    or edges.has_invisible_spec(text, at)
 
   spec view = text[base..]
   claim is_token(view, at - base) and not is_first_of_two(view, at - base - 1)
