@@ -4,7 +4,7 @@ import ./glossary { Article }
 import ./markdown { has_any_at }
 import ./overlaps { Span }
 
-const blanks = ascii_set(" \t")
+const space_or_tab = ascii_set(" \t")
 const marks = ascii_set("*_[")
 
 // These say what the functions below have to work out, for claims.
@@ -63,12 +63,12 @@ pub fn find(text: [u8], from: Size, at: Size) -> Span? {
   spaces_end = skip_back(text, from, at, marks)
   spec whole_end = run_start(text, at, "*_[")
   prove spaces_end == max(from, whole_end)
-  var end = skip_back(text, from, spaces_end, blanks)
+  var end = skip_back(text, from, spaces_end, space_or_tab)
   spec line_start = run_start(text, whole_end, " \t")
   prove end == max(from, line_start)
   if end > from and text[end - 1] == '\n' {
     end -= if text[from..end].ends_with("\r\n") { 2 } else { 1 }
-    end = skip_back(text, from, end, blanks)
+    end = skip_back(text, from, end, space_or_tab)
   }
 
   prove end == max(from, run_start(text, break_start(text, line_start), " \t"))

@@ -111,8 +111,8 @@ pub spec fn Cuts.is_at(self, bytes: [u8], at: Int) -> Bool {
   (before, after) = (char_in(bytes, start), char_in(bytes, end))
   is_char_at(bytes, start)
     and is_char_at(bytes, end)
-    and not (letters.is_blank(before)
-      or letters.is_blank(after)
+    and not (letters.is_space_or_invisible(before)
+      or letters.is_space_or_invisible(after)
       or @joins.has(join_of(letters.fold(before), letters.fold(after))))
 }
 
@@ -173,8 +173,8 @@ fn Cuts.is_cut(self, bytes: [u8], at: Size) -> Bool {
   (before, _) = bytes.decode_char(start) else return false
   (after, _) = bytes.decode_char(end) else return false
   prove before == char_in(bytes, start) and after == char_in(bytes, end)
-  not (letters.is_blank(before)
-    or letters.is_blank(after)
+  not (letters.is_space_or_invisible(before)
+    or letters.is_space_or_invisible(after)
     or @joins.has(join_of(letters.fold(before), letters.fold(after))))
 }
 

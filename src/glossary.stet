@@ -76,7 +76,7 @@ const line_ends = ascii_set("\n\r")
 pub fn parse_phrases(text: Str) -> List<Term> {
   var phrases = Set<Term>()
   for line in text.split_in(line_ends) {
-    visible = unicode.trim_where(line, c => letters.is_blank(c) or c == '\u{feff}')
+    visible = unicode.trim_where(line, c => letters.is_space_or_invisible(c) or c == '\u{feff}')
     phrases.add(Term.of(copy visible) else continue)
 
     // An invisible end can make an edge that the phrase lacks without it, as in "a", U+FE0F, "b".
@@ -90,7 +90,7 @@ pub fn parse_phrases(text: Str) -> List<Term> {
 // characters beside it, or none if it has no words.
 pub fn single_spaced(phrase: Str) -> Term? {
   var spaced = ""
-  for run in phrase.char_list().chunks_by(letters.is_blank) {
+  for run in phrase.char_list().chunks_by(letters.is_space_or_invisible) {
     if run.any(c => c.is_space()) {
       spaced.push(' ')
     } else {

@@ -85,7 +85,7 @@ pub fn is_invisible(c: Char) -> Bool {
   c is '\u{ad}' | '\u{200b}'..='\u{200d}' | '\u{fe00}'..='\u{fe0f}' | '\u{e0100}'..='\u{e01ef}'
 }
 
-pub fn is_blank(c: Char) -> Bool { c.is_space() or is_invisible(c) }
+pub fn is_space_or_invisible(c: Char) -> Bool { c.is_space() or is_invisible(c) }
 
 // Returns one character for both apostrophes.
 pub fn straighten(c: Char) -> Char {
@@ -136,7 +136,7 @@ spec fn is_listed(others: Map<Char, List<Char>>, c: Char) -> Bool {
 }
 
 fn is_plain_case(c: Char) -> Bool {
-  fold(fold(c)) == fold(c) and not is_blank(c) and not is_blank(fold(c))
+  fold(fold(c)) == fold(c) and not is_space_or_invisible(c) and not is_space_or_invisible(fold(c))
 }
 
 // The build runs this on every character, so the proofs needn't follow Unicode's tables.
@@ -149,7 +149,10 @@ fn list_cases() -> Cases {
 
     c = Char.of(u32(code)) else continue
     if fold(c) == c { continue }
-    if not is_plain_case(c) { panic("a case folds just once, and isn't blank") }
+    if not is_plain_case(c) {
+      panic("a case folds just once, and isn't white space or invisible")
+    }
+
     others.get_or_insert(fold(c), []).push(c)
   }
 

@@ -3,7 +3,7 @@ import ./markdown { Fence }
 
 const margin_bytes = ascii_set(" \t>")
 const digits = ascii_set("0123456789")
-pub const blanks = ascii_set(" \t")
+pub const space_or_tab = ascii_set(" \t")
 const tab_size = 4
 
 // A fence that's this many columns further in than its block's first is more code.
@@ -89,7 +89,7 @@ pub fn closes(line: [u8], fence: Fence) -> Bool {
   end = run_end(line, start, fence.mark)
   end - start >= fence.size
     and depth_of(line[..start]) == fence.depth
-    and line.skip(end, blanks) == line.size
+    and line.skip(end, space_or_tab) == line.size
     and column_after(line[..start]) < fence.column + code_indent
 }
 

@@ -96,7 +96,7 @@ fn inline_step(text: [u8], line: Line, at: Size, edit ahead: Closers) -> Step? {
     ['<', 'a'..='z' | 'A'..='Z' | '/', ..] => markup_to(try ahead.tag_end(at))
     [']', '(', ..] => markup_to(try ahead.target_end(at + 1))
     [']', ':', ..] if line.may_define =>
-      markup_to(closers.word_end(text, text.skip(at + 2, lines.blanks), ""))
+      markup_to(closers.word_end(text, text.skip(at + 2, lines.space_or_tab), ""))
     ['h', 't', 't', 'p', ':', '/', '/', ..] | ['h', 't', 't', 'p', 's', ':', '/', '/', ..] =>
       markup_to(closers.word_end(text, at, "<`"))
     else => none

@@ -57,7 +57,7 @@ fn Phrase.new(text: Str, role: Role, is_markdown: Bool) -> Phrase {
     (c, size) = chars.char_at(folded, at)
     if c == ' '
         and role is :protected
-        and (at == 0 or letters.is_blank(chars.char_at(folded, at + 1).0)) {
+        and (at == 0 or letters.is_space_or_invisible(chars.char_at(folded, at + 1).0)) {
       panic("a gap is between two words")
     }
 
@@ -264,7 +264,7 @@ fn Phrase.end_after(self, text: [u8], start: Size, matched: Size) -> Size? {
     (wanted, wanted_size) = chars.char_at(@folded, done)
     (c, size) = chars.char_at(text, at)
     if @is_gap(wanted) {
-      if not letters.is_blank(c) { return none }
+      if not letters.is_space_or_invisible(c) { return none }
       end = chars.skip_spaces(text, at)
       if text.get(end) == '>' or edges.has_invisible(text, end) {
         return if @may_start(text, start) { @furthest_end(done, text, at) } else { none }

@@ -307,13 +307,17 @@ spec fn Pattern.plain_end(self, done: Int, text: [u8], at: Int) -> Int? {
   (wanted, found, next) = (char_in(@folded, done), char_in(text, at), done + size_at(@folded, done))
   if @is_gap_at(done) {
     has_space = char_in(text, edges.invisibles_end(text, at)).is_space()
-    if has_space { @plain_end(next, text, after_blanks(text, at)) } else { none }
+    if has_space {
+      @plain_end(next, text, after_spaces_and_invisibles(text, at))
+    } else {
+      none
+    }
   } else {
     if fold(found) == wanted { @plain_end(next, text, at + size_at(text, at)) } else { none }
   }
 }
 
-spec fn after_blanks(text: [u8], at: Int) -> Int {
+spec fn after_spaces_and_invisibles(text: [u8], at: Int) -> Int {
   claim at <= result <= max(at, text.size)
   claim if is_utf8(text) and not is_continuation_byte(text, at) {
     not is_continuation_byte(text, result)
@@ -321,8 +325,8 @@ spec fn after_blanks(text: [u8], at: Int) -> Int {
 
   decreases text.size - at
 
-  if not (is_char_at(text, at) and letters.is_blank(char_in(text, at))) { return at }
-  after_blanks(text, at + size_at(text, at))
+  if not (is_char_at(text, at) and letters.is_space_or_invisible(char_in(text, at))) { return at }
+  after_spaces_and_invisibles(text, at + size_at(text, at))
 }
 
 // Any run of markup comes through whole too, however long it is.

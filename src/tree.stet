@@ -43,7 +43,11 @@ spec fn path_from(text: [u8], at: Int) -> [Char] {
 
 inline fn step_for(c: Char) -> Char? {
   folded = letters.fold(c)
-  if folded == '>' or letters.is_blank(folded) { none } else { letters.straighten(folded) }
+  if folded == '>' or letters.is_space_or_invisible(folded) {
+    none
+  } else {
+    letters.straighten(folded)
+  }
 }
 
 fn path_of(text: Str) -> List<Char> {

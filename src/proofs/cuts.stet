@@ -107,8 +107,8 @@ pub proof fn stops_at_cut(
     } else {
       gap_end = end_of_gap(text, cut, cut + max_gap)
       prove is_char_at(text, gap_end)
-        and not letters.is_blank(char_in(text, gap_end))
-        and not letters.is_blank(char_in(text, at))
+        and not letters.is_space_or_invisible(char_in(text, gap_end))
+        and not letters.is_space_or_invisible(char_in(text, at))
       letters.folds_well(char_in(text, at))
       letters.folds_well(char_in(text, cut))
       letters.ascii_folds('>')
@@ -124,7 +124,7 @@ pub proof fn stops_at_cut(
 // character.
 proof fn gap_leads_to(pattern: Pattern, done: Int, text: [u8], at: Int, gap: Gap, end: Int) {
   require 0 <= at <= end < text.size, every i in at..end { gap_bytes.has(text[i]) }
-  require is_char_at(text, end), not letters.is_blank(char_in(text, end))
+  require is_char_at(text, end), not letters.is_space_or_invisible(char_in(text, end))
 
   spec next = skip_spaces_spec(pattern.folded, done)
   claim if pattern.reading_end(done, text, at, gap) is not none

@@ -2,7 +2,7 @@ part of letters
 
 pub proof fn folds_well(c: Char) {
   claim fold(fold(c)) == fold(c)
-  claim fold(c) == c or not (is_blank(c) or is_blank(fold(c)))
+  claim fold(c) == c or not (is_space_or_invisible(c) or is_space_or_invisible(fold(c)))
   claim is_listed(case_table.others, c)
 
   prove is_listed(case_table.others, c)

@@ -4,13 +4,15 @@ spec fn is_window_of(window: [u8], bytes: [u8]) -> Bool {
   every i in 0..min(bytes.size, window.size) { window[i] == bytes[i] }
 }
 
-// The character here is folded, and if it's a gap, it's between two that aren't blank.
+// The character here is folded, and if it's a gap, it's between two that can be seen.
 spec fn is_usual_at(folded: [u8], role: Role, at: Int) -> Bool {
   c = char_in(folded, at)
   letters.fold(c) == c
     and (c != ' '
       or role is not :protected
-      or (at > 0 and is_char_at(folded, at + 1) and not letters.is_blank(char_in(folded, at + 1))))
+      or (at > 0
+        and is_char_at(folded, at + 1)
+        and not letters.is_space_or_invisible(char_in(folded, at + 1))))
 }
 
 spec fn has_capital_at(capitals: [u8], folded: [u8], at: Int) -> Bool {

@@ -111,19 +111,32 @@ pub proof fn gap_takes_spaces(pattern: Pattern, done: Int, text: [u8], at: Int, 
   }
 }
 
-proof fn gap_takes_blanks(pattern: Pattern, done: Int, text: [u8], at: Int, gap: Gap) {
+proof fn gap_takes_spaces_and_invisibles(
+  pattern: Pattern,
+  done: Int,
+  text: [u8],
+  at: Int,
+  gap: Gap,
+) {
   require is_char_at(pattern.folded, done), pattern.is_gap_at(done)
-  require is_char_at(text, at), letters.is_blank(char_in(text, at))
+  require is_char_at(text, at), letters.is_space_or_invisible(char_in(text, at))
   require gap is not :empty or char_in(text, edges.invisibles_end(text, at)).is_space()
 
   spec whole = pattern.reading_end(done, text, at, gap)
-  claim further(whole, pattern.rest_end(done + 1, text, after_blanks(text, at))) == whole
+  claim further(whole, pattern.rest_end(done + 1, text, after_spaces_and_invisibles(text, at)))
+    == whole
 
   decreases text.size - at
 
   after = at + size_at(text, at)
-  if is_char_at(text, after) and letters.is_blank(char_in(text, after)) {
-    gap_takes_blanks(pattern, done, text, after, gap.after(char_in(text, at)) else gap)
+  if is_char_at(text, after) and letters.is_space_or_invisible(char_in(text, after)) {
+    gap_takes_spaces_and_invisibles(
+      pattern,
+      done,
+      text,
+      after,
+      gap.after(char_in(text, at)) else gap,
+    )
   }
 }
 
@@ -145,8 +158,8 @@ proof fn plain_is_a_reading(pattern: Pattern, done: Int, text: [u8], at: Int, en
   if done < pattern.folded.size {
     next = done + size_at(pattern.folded, done)
     if pattern.is_gap_at(done) {
-      gap_takes_blanks(pattern, done, text, at, :empty)
-      plain_is_a_reading(pattern, next, text, after_blanks(text, at), end)
+      gap_takes_spaces_and_invisibles(pattern, done, text, at, :empty)
+      plain_is_a_reading(pattern, next, text, after_spaces_and_invisibles(text, at), end)
     } else {
       plain_is_a_reading(pattern, next, text, at + size_at(text, at), end)
     }

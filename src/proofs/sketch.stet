@@ -45,13 +45,13 @@ pub proof fn mark_has_bits(text: [u8], at: Int) {
 
 pub proof fn common_char_is_in_word(c: Char) {
   require is_common_char(c)
-  claim letters.is_word_char(c) and not letters.is_blank(c)
+  claim letters.is_word_char(c) and not letters.is_space_or_invisible(c)
 
   prove every code in 0..0x800 { is_usual_char(Char.of(u32(code)) else ' ') }
 }
 
 spec fn is_usual_char(c: Char) -> Bool {
-  not is_common_char(c) or (letters.is_word_char(c) and not letters.is_blank(c))
+  not is_common_char(c) or (letters.is_word_char(c) and not letters.is_space_or_invisible(c))
 }
 
 // Every word's edge is between two tokens, wherever the sketch begins, and so is each side of an
