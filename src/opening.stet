@@ -78,7 +78,8 @@ fn sketches_from(phrase: Phrase, done: Size, so_far: Sketch) -> List<Sketch> {
     return [whole]
   }
 
-  // A gap is usually one byte. Any other has a second byte of white space, or a `>`.
+  // A gap is usually one byte. Any other's second byte is a `>`, or part of white space or of an
+  // invisible character.
   (c, char_size) = chars.char_at(phrase.folded, done)
   if phrase.is_gap(c) {
     one_byte = marked(so_far, token_start)

@@ -13,8 +13,8 @@ pub fn Span.ranks_with_or_above(self, other: Span) -> Bool {
   @start < other.start or (@start == other.start and @end >= other.end)
 }
 
-pub spec fn touches(span: Span, protected: [Span]) -> Bool {
-  any phrase in protected { phrase.overlaps(span) }
+pub spec fn touches(span: Span, off_limits: [Span]) -> Bool {
+  any other in off_limits { other.overlaps(span) }
 }
 
 pub spec fn are_in_order(spans: [Span]) -> Bool {
@@ -23,15 +23,14 @@ pub spec fn are_in_order(spans: [Span]) -> Bool {
   }
 }
 
-// Like `touches`, for just the protected spans that start at `from` or later. They're the last
-// ones.
-pub fn touches_since(span: Span, protected: [Span], from: Size) -> Bool {
-  proved require are_in_order(protected)
-  claim result == any phrase in protected { phrase.start >= from and phrase.overlaps(span) }
+// Like `touches`, for just the spans that start at `from` or later. They're the last ones.
+pub fn touches_since(span: Span, off_limits: [Span], from: Size) -> Bool {
+  proved require are_in_order(off_limits)
+  claim result == any other in off_limits { other.start >= from and other.overlaps(span) }
 
-  for phrase in reverse protected {
-    if phrase.start < from { break }
-    if phrase.overlaps(span) { return true }
+  for other in reverse off_limits {
+    if other.start < from { break }
+    if other.overlaps(span) { return true }
   }
 
   false
@@ -44,28 +43,28 @@ pub spec fn is_decided(span: Span, chosen: [Match]) -> Bool {
   }
 }
 
-// Returns the matches to replace. `found` has to be in order of rank, and `protected` in order of
+// Returns the matches to replace. `found` has to be in order of rank, and `off_limits` in order of
 // start.
-pub fn settle(found: [Match], protected: [Span]) -> List<Match> {
+pub fn settle(found: [Match], off_limits: [Span]) -> List<Match> {
   require every i in 1..found.size { found[i - 1].span.ranks_with_or_above(found[i].span) }
-  require every i in 1..protected.size { protected[i - 1].start <= protected[i].start }
+  require every i in 1..off_limits.size { off_limits[i - 1].start <= off_limits[i].start }
 
   // Only what was found is replaced, and no byte of it twice.
   claim every winner in result { found.has(winner) }
   claim every i in 1..result.size { result[i - 1].span.end <= result[i].span.start }
 
-  // No byte of a protected phrase is replaced.
-  claim every winner in result { not touches(winner.span, protected) }
+  // No byte that's off limits is replaced.
+  claim every winner in result { not touches(winner.span, off_limits) }
 
-  // A match is only left out for a protected phrase, or for an earlier or longer one that's chosen.
+  // A match is only left out for what's off limits, or for an earlier or longer one that's chosen.
   claim every other in found {
-    touches(other.span, protected) or is_decided(other.span, result)
+    touches(other.span, off_limits) or is_decided(other.span, result)
   }
 
   var chosen = List<Match>(), free_from: Size = 0, passed: Size = 0
   for at, candidate in found {
     invariant if at < found.size {
-      every i in 0..passed { protected[i].end <= found[at].span.start }
+      every i in 0..passed { off_limits[i].end <= found[at].span.start }
     }
 
     invariant free_from == if chosen.last() is some(last) { last.span.end } else { 0 }
@@ -73,18 +72,18 @@ pub fn settle(found: [Match], protected: [Span]) -> List<Match> {
       last.span.ranks_with_or_above(found[at].span)
     }
 
-    invariant every winner in chosen { found.has(winner) and not touches(winner.span, protected) }
+    invariant every winner in chosen { found.has(winner) and not touches(winner.span, off_limits) }
 
     // Each match that's been passed was chosen, or left out for a reason.
     invariant every i in 0..at {
-      touches(found[i].span, protected) or is_decided(found[i].span, chosen)
+      touches(found[i].span, off_limits) or is_decided(found[i].span, chosen)
     }
 
     span = candidate.span
-    while passed < protected.size and protected[passed].end <= span.start { passed += 1 }
+    while passed < off_limits.size and off_limits[passed].end <= span.start { passed += 1 }
 
-    is_protected = passed < protected.size and protected[passed].start < span.end
-    if span.start >= free_from and not is_protected {
+    is_off_limits = passed < off_limits.size and off_limits[passed].start < span.end
+    if span.start >= free_from and not is_off_limits {
       chosen.push(candidate)
       free_from = span.end
     }

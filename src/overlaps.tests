@@ -1,6 +1,6 @@
-fn settled(found: [(Size, Size)], protected: [(Size, Size)]) -> List<(Size, Size)> {
+fn settled(found: [(Size, Size)], off_limits: [(Size, Size)]) -> List<(Size, Size)> {
   matches = found.map(((start, end)) => Match { span: Span { start, end }, pair: 0 })
-  spans = protected.map(((start, end)) => Span { start, end })
+  spans = off_limits.map(((start, end)) => Span { start, end })
   settle(matches, spans).map(chosen => (chosen.span.start, chosen.span.end))
 }
 

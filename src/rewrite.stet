@@ -43,8 +43,8 @@ pub spec fn Rewriter.terms(self) -> Glossary { @index.terms }
 // The memory for rewriting one text after another.
 pub type Workspace {
   hits: Hits = Hits(),
-  protected: List<Span> = [],  // phrases and markup
-  bytes: List<u8> = [],        // The new text is at the start, and the rest is room.
+  off_limits: List<Span> = [],  // protected phrases and markup
+  bytes: List<u8> = [],         // The new text is at the start, and the rest is room.
   size: Size = 0,
   pub readonly left_open: Open = :nothing,                       // at the end of the last text
   pub readonly chosen: ProofOnly<List<Match>> = proof_only([]),  // the matches that were replaced
@@ -107,13 +107,13 @@ pub fn Rewriter.rewrite_into(
   }
 
   @index.find_hits(text, edit space.hits)
-  @index.find_protected(text, space.hits, edit space.protected)
-  space.left_open = if @is_markdown { markup.find(text, open, edit space.protected) } else { open }
+  @index.find_protected(text, space.hits, edit space.off_limits)
+  space.left_open = if @is_markdown { markup.find(text, open, edit space.off_limits) } else { open }
   space.bytes.grow_to(text.size + text.size / 16 + stride + max_size, 0)
 
-  var progress = Progress {}, hits = space.hits.terms[..], protected = space.protected[..]
-  var limit = protected.first()?.start else text.size
-  spec all = space.protected
+  var progress = Progress {}, hits = space.hits.terms[..], off_limits = space.off_limits[..]
+  var limit = off_limits.first()?.start else text.size
+  spec all = space.off_limits
   spec room = space.bytes.size
   spec var passed = 0
   proof search.terms_are_hit(@index, text, space.hits)
@@ -123,7 +123,7 @@ pub fn Rewriter.rewrite_into(
       and @is_written(text, open, progress, space.bytes)
     invariant are_counted(counts, progress.chosen, old counts, []) and space.bytes.size >= room
     invariant 0 <= passed <= all.size
-      and protected == all[passed..]
+      and off_limits == all[passed..]
       and limit == limit_at(all, passed, text)
     invariant hits.is_empty() or every i in 0..passed { all[i].end <= hits[0].start }
 
@@ -141,9 +141,9 @@ pub fn Rewriter.rewrite_into(
     hit = hits.first() else break
 
     // A match that starts here or later, and ends by `limit`, touches nothing that's off limits.
-    if protected.first() is some(next) and next.end <= hit.start {
-      protected = protected[1..]
-      limit = protected.first()?.start else text.size
+    if off_limits.first() is some(next) and next.end <= hit.start {
+      off_limits = off_limits[1..]
+      limit = off_limits.first()?.start else text.size
       spec passed += 1
     } else {
       proof limit_is_clear(self, text, open, all, passed, hit.start)
@@ -151,7 +151,7 @@ pub fn Rewriter.rewrite_into(
         text,
         proof_only(open),
         hits,
-        space.protected[..space.protected.size - protected.size],
+        space.off_limits[..space.off_limits.size - off_limits.size],
         limit,
         edit progress,
         edit space.bytes,

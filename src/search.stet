@@ -1,6 +1,6 @@
 // Finds where the old terms and the protected phrases may stand in a text.
 //
-// Each stage costs more than the last, and sees far fewer positions:
+// Each step costs more than the last, and sees far fewer positions:
 // 1. The prefilter's vector lookups keep the positions whose first bytes some phrase has.
 // 2. A position's key picks a small group of phrases. One vector compares the next eight bytes of
 //    the sketch with seven of them, so phrases that share a first word cost no more than one. If

@@ -253,7 +253,8 @@ proof fn lanes_are_split(index: Index, row: u32, tail: u64, lanes: u8, protected
   prove index.table.has_row(row, index.phrases, index.tags)
 }
 
-// This joins the stages: a phrase's position passes the prefilter, and its probe fits a lane.
+// This joins the search's steps: a phrase's position passes the prefilter, and its probe fits a
+// lane.
 proof fn chunk_has_hit(index: Index, text: [u8], start: Int, hits: Hits, at: Int, number: Int) {
   spec chunk = hits.chunk
   spec view = rules.between(text, start, text.size)

@@ -40,8 +40,8 @@ spec fn are_counted(
   }
 }
 
-spec fn limit_at(protected: [Span], passed: Int, text: [u8]) -> Int {
-  if protected.get(passed) is some(next) { next.start } else { text.size }
+spec fn limit_at(off_limits: [Span], passed: Int, text: [u8]) -> Int {
+  if off_limits.get(passed) is some(next) { next.start } else { text.size }
 }
 
 // No byte from `start` up to `limit` is off limits.
@@ -99,17 +99,17 @@ proof fn limit_is_clear(
   rewriter: Rewriter,
   text: [u8],
   open: Open,
-  protected: [Span],
+  off_limits: [Span],
   passed: Int,
   start: Int,
 ) {
-  require rules.are_off_limits(rewriter.terms(), text, open, protected),
-    0 <= passed <= protected.size
-  require every i in 0..passed { protected[i].end <= start }
+  require rules.are_off_limits(rewriter.terms(), text, open, off_limits),
+    0 <= passed <= off_limits.size
+  require every i in 0..passed { off_limits[i].end <= start }
 
-  spec limit = limit_at(protected, passed, text)
+  spec limit = limit_at(off_limits, passed, text)
   claim rewriter.is_clear(text, open, start, limit)
-  claim if passed == protected.size or protected[passed].end > start {
+  claim if passed == off_limits.size or off_limits[passed].end > start {
     rewriter.is_blocked(text, open, start, limit)
   }
 }
