@@ -1,4 +1,4 @@
-import ./reference { Rewritten }
+import ./reference/reference { Rewritten }
 import ./rewrite
 import ./samples { Format, expect_plain_result }
 

@@ -15,7 +15,7 @@ import ./letters
 import ./markdown { Open }
 import ./markup
 import ./overlaps { Match, Span }
-import ./reference { Rewritten }
+import ./reference/reference { Rewritten }
 import ./rules
 import ./search { Hit, Hits, Index }
 import ./spellings { Spellings, max_size }

@@ -4,7 +4,7 @@ import random
 import unicode
 import ./glossary { Article, Glossary, Pair }
 import ./plain { PlainResult }
-import ./reference { Rewritten }
+import ./reference/reference { Rewritten }
 
 pub data Sample { glossary: Glossary, text: Text, expected: PlainResult }
 

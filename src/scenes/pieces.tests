@@ -7,7 +7,7 @@ import server/scenarios {
 }
 import ../glossary { Glossary }
 import ../main { counts, with_editor, with_sizes, with_small_pieces }
-import ../reference
+import ../reference/reference
 import ../samples { Format }
 import ../workers { Sizes }
 import ./helpers { before_each_file_operation }

@@ -1,20 +1,22 @@
 // The plain way to apply a glossary: try every phrase at every position, settle the overlaps, and
-// splice the replacements in. The command doesn't run this. Tests compare the rewriter with it.
-import ./articles
-import ./casing
-import ./chars
-import ./glossary { Glossary }
-import ./markdown
-import ./markup
-import ./overlaps { Match, Span }
-import ./phrase { Phrase }
-import ./rules
+// splice the replacements in. The command runs nothing in this folder. Tests compare the rewriter
+// with it.
+import ../articles
+import ../casing
+import ../chars
+import ../glossary { Glossary }
+import ../markdown
+import ../markup
+import ../overlaps { Match, Span }
+import ../phrase { Phrase }
+import ../rules
 import ./splice { Edit }
+import ./settling
 
 // `counts` has the number of replacements for each pair, in the glossary's order.
 pub data Rewritten { bytes: List<u8>, counts: List<Int> }
 
-// Both lists are in the order that `overlaps.settle` needs, and their spans may overlap.
+// Both lists are in the order that `settling.settle` needs, and their spans may overlap.
 data Found { matches: List<Match> = [], protected: List<Span> = [] }
 
 type Reference { terms: read Glossary, phrases: List<Phrase> }
@@ -111,11 +113,11 @@ fn Reference.choose(self, text: Str) -> List<Match> {
   // Everything that was found is settled, against every protected phrase that was found, and any
   // markup.
   claim result
-    == overlaps.settle(@find_all(text).matches, @with_markup(text, @find_all(text).protected))
+    == settling.settle(@find_all(text).matches, @with_markup(text, @find_all(text).protected))
   claim rules.is_choice(@terms, text, :nothing, result)
 
   found = @find_all(text)
-  overlaps.settle(found.matches, @with_markup(text, found.protected))
+  settling.settle(found.matches, @with_markup(text, found.protected))
 }
 
 fn Reference.with_markup(self, text: Str, protected: [Span]) -> List<Span> {

@@ -1,7 +1,8 @@
-// Builds the new text from the original and the replacements that were chosen.
-import ./glossary { Glossary }
-import ./overlaps { Match, Span }
-import ./rules { between }
+// The reference's way to build the new text from the original and the replacements that were
+// chosen. The command doesn't run this.
+import ../glossary { Glossary }
+import ../overlaps { Match, Span }
+import ../rules { between }
 
 pub data Edit { span: Span, replacement: List<u8> }
 
