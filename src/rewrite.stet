@@ -15,7 +15,6 @@ import ./letters
 import ./markdown { Open }
 import ./markup
 import ./overlaps { Match, Span }
-import ./reference/reference { Rewritten }
 import ./rules
 import ./search { Hit, Hits, Index }
 import ./spellings { Spellings, max_size }
@@ -74,14 +73,6 @@ pub fn Rewriter.new(glossary: Glossary) -> Rewriter {
     is_markdown: glossary.is_markdown,
     has_articles: glossary.has_articles(),
   }
-}
-
-pub fn rewrite(glossary: Glossary, text: Str) -> Rewritten {
-  tested claim same as reference.rewrite
-
-  var space = Workspace(), counts = List.filled(glossary.pairs.size, 0)
-  Rewriter(glossary).rewrite_into(text, :nothing, edit space, edit counts)
-  Rewritten { bytes: space.output(), counts }
 }
 
 // Adds the number of replacements for each pair to `counts`. Every match is chosen in the original

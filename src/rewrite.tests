@@ -3,7 +3,18 @@ import ./edges
 import ./glossary { Article, Pair }
 import ./letters
 import ./plain
+import ./reference/reference { Rewritten }
 import ./samples { Format, Sample }
+
+// Rewrites one whole text with the command's rewriter. Each call that this file's tests make is
+// also compared with the reference.
+pub fn rewrite(glossary: Glossary, text: Str) -> Rewritten {
+  tested claim same as reference.rewrite
+
+  var space = Workspace(), counts = List.filled(glossary.pairs.size, 0)
+  Rewriter(glossary).rewrite_into(text, :nothing, edit space, edit counts)
+  Rewritten { bytes: space.output(), counts }
+}
 
 fn rewritten(pairs: Str, protected: Str, text: Str, is_markdown: Bool = false) -> Text {
   terms = Glossary {
