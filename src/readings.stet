@@ -45,11 +45,22 @@ fn Phrase.read_on(self, readings: [Reading], c: Char) -> List<Reading> {
     (wanted, size) = chars.char_at(@folded, reading.done)
     if not @is_gap(wanted) {
       if @accepts(wanted, c) { next.push_unique(Reading { done: reading.done + size }) }
-    } else if reading.gap.after(c) is some(gap) {
+    } else if widen(reading.gap, c) is some(gap) {
       if gap is not :empty { next.push_unique(Reading { done: reading.done + size }) }
       next.push_unique(Reading { done: reading.done, gap })
     }
   }
 
   next
+}
+
+// Returns the gap with one more character, or none if it can't take that.
+fn widen(gap: Gap, c: Char) -> Gap? {
+  claim result == gap.after(c)
+
+  if c.is_space() {
+    return if gap is :broken or letters.is_line_break(c) { :broken } else { :spaced }
+  }
+
+  if (gap is :broken and c == '>') or letters.is_invisible(c) { gap } else { none }
 }

@@ -21,7 +21,7 @@ pub type Gap = empty | spaced | broken
 
 // A gap takes in invisible characters, and after a line break, a quotation's `>` marks. Returns
 // none if it can't take this character.
-pub fn Gap.after(self, c: Char) -> Gap? {
+pub spec fn Gap.after(self, c: Char) -> Gap? {
   if letters.is_line_break(c) { return :broken }
   if c.is_space() {
     return if self is :empty { :spaced } else { self }
