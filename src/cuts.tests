@@ -45,7 +45,7 @@ const parts: List<Text> = ["a", "b", "Я", "語", "\u{301}", "+", " ", " ", " ",
 test "pieces give the same output and counts as the whole" (picks: List<u8>) {
   terms = glossary_of("a\tone\na b\ttwo\nя  +\tthree\n語\tfour\n\u{301}\tfive", "b a\n+ 語 a")
   text = picks.map(pick => parts[pick % parts.size]).join("") + ".".repeat(reach)
-  expect rewrite_in_pieces(terms, text) == rewrite.rewrite(terms, text)
+  expect rewrite_in_pieces(terms, text) == rewrite_whole(terms, text)
 }
 
 test "pieces give the plain search's output, whatever the glossary" (seed: u64, term_count: u8) {
@@ -65,7 +65,7 @@ test "pieces with articles give the plain search's output" (seed: u64, terms: u8
 
 test "a protected phrase comes through in all its forms, whole or in pieces" (seed: u64) {
   (terms, page) = samples.any_protected_page(seed, has_invisibles: false)
-  expect rewrite.rewrite(terms, page).bytes.utf8() == page
+  expect rewrite_whole(terms, page).bytes.utf8() == page
   expect rewrite_in_pieces(terms, page).bytes.utf8() == page
 }
 
@@ -73,8 +73,15 @@ test "no invisible character beside a phrase's words exposes it, in the page or 
   seed: u64,
 ) {
   (terms, page) = samples.any_protected_page(seed, has_invisibles: true)
-  expect rewrite.rewrite(terms, page).bytes.utf8() == page
+  expect rewrite_whole(terms, page).bytes.utf8() == page
   expect rewrite_in_pieces(terms, page).bytes.utf8() == page
+}
+
+// The claim on `rewrite.rewrite` is only tried by the tests in its own file.
+fn rewrite_whole(terms: Glossary, text: Str) -> Rewritten {
+  whole = rewrite.rewrite(terms, text)
+  expect whole == reference.rewrite(terms, text)
+  whole
 }
 
 // Cuts the text wherever it can be cut.
