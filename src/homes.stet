@@ -6,7 +6,7 @@ import cores
 import file_details
 import io
 import unix { FileInfo }
-import ./out_paths { folders_of, parent_of }
+import ./out_paths { FolderPath, folders_of, parent_of }
 
 // `input` is the position of the file's input on the command line. The first `home_size` bytes of
 // its path are its home's. Next comes its entry in that home, which is the file or a new folder.
@@ -15,7 +15,7 @@ import ./out_paths { folders_of, parent_of }
 // entry is named by a number, `entry_number`, which is the position of the first input that has it.
 pub data Member { input: Size, is_taken: Bool, home_size: Size, entry_number: Size }
 
-pub data Group { homes: List<Text> = [], members: List<Member> = [] }
+pub data Group { homes: List<FolderPath> = [], members: List<Member> = [] }
 
 // A folder's disk, its permissions, and attributes such as its ACLs.
 data Likeness {
@@ -48,7 +48,7 @@ pub fn separate(out: io.Folder, names: [Text], inputs: [Size]) -> List<Group> {
     members.get_or_insert(home, []).push(member)
   }
 
-  members.map((home, list) => Group { homes: [home], members: list })
+  members.map((home, list) => Group { homes: [FolderPath(home)], members: list })
 }
 
 // Like `separate`, with one group for all the homes that are alike.
@@ -72,7 +72,7 @@ pub fn shared(out: io.Folder, names: [Text], inputs: [Size]) -> List<Group> {
 }
 
 // Returns none if it can't be read, and then the home is like no other.
-fn likeness_of(out: io.Folder, home: Str) -> Likeness? {
+fn likeness_of(out: io.Folder, home: FolderPath) -> Likeness? {
   if home.is_empty() {
     return Likeness.of(out) catch _ { none }
   }

@@ -1,5 +1,7 @@
 // Paths inside the output folder. None ends in a slash, and the output folder's own is empty.
 
+pub type FolderPath = Text where not it.ends_with("/")
+
 pub fn join(folder: Str, name: Str) -> Text {
   if folder.is_empty() { copy name } else { "{folder}/{name}" }
 }

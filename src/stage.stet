@@ -7,7 +7,7 @@
 // private as its input, and read it later.
 import codec
 import io
-import ./out_paths
+import ./out_paths { FolderPath }
 
 const prefix = ".reterm-unfinished-"
 const random_bytes = 8
@@ -38,7 +38,7 @@ fn is_stage_name(name: Str) -> Bool {
   digits.size == 2 * random_bytes and digits.bytes.all(digit => digit is '0'..='9' | 'a'..='f')
 }
 
-pub fn Stage.new(out: io.Folder, home: Str) -> Stage {
+pub fn Stage.new(out: io.Folder, home: FolderPath) -> Stage {
   claim if succeeds {
     any io.Folder.make_folders(_, made, mode) returned _ { made == result.path and mode == 0o700 }
   }
@@ -78,7 +78,7 @@ pub fn Stage.remove(self, out: io.Folder) {
   out.remove_tree(@path, durable: false) catch _ {}
 }
 
-pub fn remove_stale(out: io.Folder, home: Str) {
+pub fn remove_stale(out: io.Folder, home: FolderPath) {
   names = out.list_names(home) catch _ { return }
   for name in names {
     if is_stage_name(name) {
