@@ -58,9 +58,10 @@ fn Phrase.read_on(self, readings: [Reading], c: Char) -> List<Reading> {
 fn widen(gap: Gap, c: Char) -> Gap? {
   claim result == gap.after(c)
 
+  if letters.is_line_break(c) { return :broken }
   if c.is_space() {
-    return if gap is :broken or letters.is_line_break(c) { :broken } else { :spaced }
+    return if gap is :empty { :spaced } else { gap }
   }
 
-  if (gap is :broken and c == '>') or letters.is_invisible(c) { gap } else { none }
+  if letters.is_invisible(c) or (c == '>' and gap is :broken) { gap } else { none }
 }
