@@ -20,18 +20,15 @@
 9. With `--markdown`, all markup comes through byte for byte, wherever it falls and however long it
    is, in a file of any size.
 
-## Other rules
+The rest of this page has the rules that neither SPEC.md nor README.md gives.
+
+## Terms
 - Word characters are letters, digits, accents, `_`, soft hyphens and the joiners U+200C and U+200D.
   A hyphen, a dot or an apostrophe ends a word, so "widget's" and "widget-based" match `widget`.
-- For terms, `_` is part of a word, which keeps `widget_id` safe, and misses `_widget_` unless
-  `--markdown` is given.
-- A term that's wrapped over two lines is missed: a space in an old term matches one space.
-- A term never begins or ends on either side of an apostrophe (`'` or `’`) between n and t, in any
-  case, or of a dot between two of the digits 0 to 9. So `can` misses "can't", and `version 2`
-  misses "version 2.5". A term may contain one, as `won't` does, and a shorter term at the same
-  place still applies. None of this limits a protected phrase.
-- Any other apostrophe, and a comma between digits, is an edge. So with `he` to `they`, "he's" gives
-  "they's", and with `500` to `600`, "1,500" gives "1,600".
+  But `widget_id` doesn't, and without `--markdown` nor does `_widget_`.
+- A term never begins or ends beside a `'` or `’` between n and t, in any case, or beside a dot
+  between two of the digits 0 to 9. So `version 2` misses "version 2.5". A term may contain either,
+  as `won't` does, and neither limits a protected phrase.
 - Only the text on both sides makes an edge, so `.NET` matches in "ASP.NET".
 - In Chinese, Japanese, Thai, Lao, Khmer and Burmese, which have no spaces, a term may start or end
   at any character, but doesn't part one from its marks.
@@ -40,8 +37,10 @@
   "e" followed by an accent.
 - No language's own rules are known. Turkish "iptal" is capitalized as "IPTAL", Greek "οδός" misses
   "ΟΔΟΣ", and Korean "위젯" misses "위젯을", whose particle is part of the word.
-- Protected phrases ignore case, so protecting "Windows" protects "windows" too.
-- If the longest term at a position overlaps a protected phrase, a shorter one there still applies.
+- If the longest term at a place is ruled out, by its end, a protected phrase or markup, a shorter
+  one there still applies.
+
+## Protected phrases
 - A protected phrase begins at a word's edge or just after an underscore, and ends at a word's edge
   or just before one. A space in it matches any run of white space, and `'` and `’` match each
   other. In a term they don't.
@@ -57,84 +56,79 @@
   Process" with a soft hyphen after "Pro".
 - A protected phrase is only found across a line break where it has a space, so a Japanese one
   isn't. No warning says that a phrase was never found.
+
+## Capitals
 - Text that's spelled just as the glossary's old term gets the new term just as written.
-- So does text with a capital directly after a letter, before its first space, as in "WiFi" or "API
-  key", even at a sentence's start. All capitals are still carried over, and so is a title with more
+- So does a name, even at a sentence's start. That's text with a capital directly after a letter,
+  before its first space. All capitals are still carried over, and so is a title with more
   capitalized later words than the glossary's old term has, as in "API Key" for `api key`.
 - In any other mix of cases that fits no row of README.md's table, only the words' first letters
-  count. If those fit no row either, just the first word's capital is carried over. So with `terms
-  of use` to `terms of service`, "Terms of Use" gives "Terms of service". If it has none, as in
-  "sign In", the new term is as written.
+  count. If those fit no row either, just the first word's capital is carried over. If it has none,
+  as in "sign In", the new term is as written.
 - The glossary's own capitals are meant. With `Widget` to `gadget`, "Widget" becomes "gadget" even
   at a sentence's start. Its later capitals stay unless the text has none at all, so with `Sign In`
   to `Log On`, "Sign in" becomes "Log On".
 - Only a space begins a word for capitals, so with `sign-up` to `opt-in`, "Sign-Up" gives "Opt-in".
 - A new word with capitals of its own, such as iPhone or API, keeps them, unless the text found is
   all capitals. One capital letter alone counts as capitalized, and not as all capitals.
-- Without `--markdown`, terms in code blocks and links are replaced too.
+
+## The glossary and the lists of phrases
 - Terms and phrases are trimmed of white space and byte-order marks, blank lines are skipped, and
   there are no comments. A phrase's line may end in a CR alone, but a glossary like that is refused.
 - A glossary with a blank term, or the same old term twice in any case, is refused.
+- A glossary's third column is `a` or `an`, in any case, trimmed like a term. An empty one is the
+  same as none. Anything else there is refused, and so is a fourth column, even an empty one.
+
+## Files
 - A new file has its input's path inside the output folder, less a leading `/` and anything up to
   the last `..`. If two inputs would get one path, the run is refused.
 - A new file has the usual permissions, less any that its input denies the group or others. With
   umask 022, 0600 and 0640 stay, and 0444 and 0755 give 0644. A file that's already there keeps its
   own. Only the input's own permissions count, and not its folders'. A shell's pipe usually has
   0600. New folders have the usual permissions.
-- An output folder's default ACL still applies, as far as the new file's group permissions allow. So
-  a user whom it names may read the new file of a page with 0640, but not of one with 0600.
 - A new file gets the usual group, and not its input's. If those differ, or the input has an ACL,
   the new file's group and others get only what the input denies nobody. So 0644 stays 0644, but
   0640 gives 0600.
 - On a disk that can't change permissions, such as exFAT, a file fails if anyone could read it whom
   its input doesn't allow. Any other is saved.
-- If a new file's name is taken, that input fails, unless the file there already has exactly the new
-  bytes. So a run can be repeated, but a changed glossary needs a fresh folder.
-- An input that isn't UTF-8 fails, and gets no new file.
+- If a file already has a new file's name and exactly its bytes, that input counts as written. So a
+  run can be repeated.
+- An input that isn't UTF-8 fails, but the run goes on.
 - Its size and time tell whether an input has changed mid-run, and then it's read again. So one
   that's overwritten by a tool that keeps both may come out as a mix of two versions.
 - New files get their names together, near the end of a run. Until then they're in a hidden folder
-  inside the output folder, named `.reterm-unfinished-` and 16 small hex digits. Only its owner can
-  enter it. A killed run leaves it behind, and that user's next run that saves a file beside it
-  removes it, unless the disk has no locks.
+  inside the output folder, named as README.md says, in small letters. A killed run leaves it
+  behind, and that user's next run that saves a file beside it removes it, unless the disk has no
+  locks.
 - Folders that are already there share one hidden folder, in the first of them that will take it, if
   they have the same disk, owner, group, mode and ACLs. So a new file gets the group and the ACL
   that it would get if it were made in place. If the disk won't move a file from there to its own
   folder, as between two quotas, it's written again in that folder. A pipe can't be, and fails.
-- Folders that differ in any of those may each take their own syncs.
-- Those hidden folders' names are reserved. A folder of yours with exactly such a name is removed
-  like a killed run's, with all that's in it, even an input.
+- Saving into folders that share a hidden folder takes no more syncs or file descriptors than saving
+  into fresh ones. Folders that differ may each take their own syncs, about three.
 - A large run syncs the output's whole disk, so it may wait for other programs' writes too. If a
   sync fails, so do all the files that may have shared it, even in other folders. If it's the last
   one, they have their names by then, and are whole. The same command, run again, counts them.
 - If a file can't be given its name, and its input has changed or gone by then, no counts are
   printed, since they'd be wrong. The run says so, and exits with 1.
 
-## Rules for articles
-- A glossary's third column is `a` or `an`, in any case, trimmed like a term. An empty one is the
-  same as none. Anything else there is refused, and so is a fourth column, even an empty one.
-- Where such a pair is replaced, an article just before the term becomes that one, with `--markdown`
-  or without. Articles aren't counted.
+## Articles
 - An article is "a" or "an", in any case, in the original text. It follows the file's start, a
   byte-order mark (anywhere in the file), any of Unicode's white space, or one of `(`, `[`, `"`,
   `“`, `*` and `>`.
 - Between it and the term is a run of spaces, tabs and at most one line break (LF or CRLF), then any
   number of `*`, `_` and `[`. That gap stays as it is. The run can't be empty, so `a[socket]` and
   `a*socket` keep their "a".
-- An article stays if it's protected, in markup, or part of a term that's replaced. With "Vitamin A"
-  protected, "Vitamin A socket" gives "Vitamin A endpoint". The term is still replaced and counted.
-- Its first letter stays, and an n is added or dropped. An added n is a capital only after "A", and
-  only if all capitals were carried over to the term. So with `CPU` to `engine`, "A CPU" gives "An
-  engine". An n that's already there keeps its case.
+- Articles aren't counted. A term whose article has to stay is still replaced and counted.
+- An added n is a capital only after "A", and only if all capitals were carried over to the term. So
+  with `CPU` to `engine`, "A CPU" gives "An engine". An n that's already there keeps its case.
 - An article belongs to the first term that's replaced after it. So if `*` is an old term too, the
   "a" of `a *socket` goes by that pair.
 
-## Rules with `--markdown`
-- A term that overlaps markup is neither replaced nor counted, and a shorter one at the same place
-  still applies. Protected phrases are found as ever, even across markup.
-- A term never begins or ends inside an entity: `&`, then 2 to 31 ASCII letters, digits or `#`, then
-  `;`. That's so even after a backslash. A term may contain a whole one, and a shorter term at the
-  same place still applies. This doesn't limit a protected phrase.
+## With `--markdown`
+- A protected phrase is found even across markup.
+- An entity is `&`, then 2 to 31 ASCII letters, digits or `#`, then `;`, even after a backslash. A
+  term may contain a whole one, and a protected phrase may begin or end inside one.
 - Markup is found in the original text, from its start, after any byte-order mark there. What opens
   first wins, and nothing opens inside it. Lines end in LF or CRLF, so a CR alone ends none.
 - A line's margin is its leading spaces, tabs and `>` marks. A paragraph ends before a line that's
@@ -148,9 +142,7 @@
 - So is a fence that starts four or more columns further in than the one that opened its block.
   Columns count from the line's start, with a tab stop at every fourth.
 - **Inline code** is a run of backticks, through the next run of exactly that length in its
-  paragraph. List items, headings and table rows don't end a paragraph. So a lone backtick in one
-  pairs with the first of the next inline code, and that code is then prose. With no other in its
-  paragraph, a lone backtick is prose itself.
+  paragraph.
 - A **comment** is `<!--` through the next `-->` after it. So `<!-->` isn't a whole one, and runs
   on to the next `-->`, or the file's end.
 - A **tag** is `<` and an ASCII letter or `/`, through the next `>` in its paragraph, even if that's
@@ -161,8 +153,8 @@
 - An **address** is `http://` or `https://`, in small letters, up to white space, `<` or a backtick.
 - The white space that ends a definition or an address is any of Unicode's, such as a no-break or an
   ideographic space.
-- An unclosed block or comment runs to the file's end. Any other unclosed opener is prose, and for
-  inline code that's the whole run of backticks.
+- An unclosed opener is prose, unless it opens a block or a comment. For inline code that's the
+  whole run of backticks.
 - In prose only, a backslash makes a following backslash, backtick, `<` or `]` an ordinary
   character. A run of backticks may begin right after one that's been made ordinary.
 - A term may also begin just after a run of underscores that has no word character before it, and
